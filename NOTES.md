@@ -1,0 +1,41 @@
+# Notes
+
+## Open questions about the spec
+- **May a storekeeper skip a circle?** The spec sets no least number of days, so 0 is allowed, for either circle. An item with 0 and 0 reaches dealers at once, though a company request still comes first.
+- **Does the ranking bind the storekeeper?** The spec only says so for dealers. Here it does for everyone: an item goes to the first in line, and to choose someone else, the storekeeper declines those ahead and says why.
+- **Can a lot be split?** Here it goes whole, to one response. To split 120 joints of pipe, list them as several lots.
+- **Is a division a circle of its own?** The spec gives two periods, so there are three circles: the field, the company and dealers. A division is only shown beside its fields' names.
+- **Which currency?** Every amount is in US dollars.
+
+## Rules that must always hold
+1. Nobody sees a listing before it reaches their circle, not even an admin.
+2. Nobody answers a listing before it reaches their circle, or after it has closed.
+3. A listing's days never change, so each circle gets all the time that it was promised.
+4. Responses are ranked by closest circle, then by highest value, and then by which came first.
+5. An item never goes to a dealer while a company request is waiting, even from an old screen.
+6. An item only goes to the first in line, and only once. Nobody releases an item to themselves.
+7. Nobody is declined without a reason. The reason, who gave it and when are kept for good.
+8. Only a field's own storekeepers list, edit, withdraw, decline and release for it.
+9. Nobody responds in another's name, or takes back another's response. What a response says never changes.
+10. An item's description doesn't change while someone is waiting for it, and a closed listing never changes.
+11. A dealer learns nothing about anyone else's bid or request. An engineer never sees another's amount.
+12. Only an admin gives out posts and edits the fields.
+
+Each person has one post, which says what they may see and do:
+
+| Post | Sees a listing | May |
+|-|-|-|
+| Storekeeper of a field | Their field's at once, and others' when they reach the company | List, edit, withdraw, decline and release for their field, and see its responses and savings |
+| Engineer at a field | The same | Request an item, change or take back the request, and see their place in line |
+| Head office | When it reaches the company | Read its responses and reasons, and see every field's savings |
+| Dealer | When it reaches dealers | Bid, and change or take back the bid |
+| None yet | Never | Wait for an admin to give them a post |
+
+## Other rules that a user would notice
+- A day is 24 hours, counted from the moment of listing, so it's the same in every time zone. A circle may have up to 365.
+- A listing stops widening when it closes. One that's released within its field is never shown outside it, and head office sees only the field, the date and the money.
+- Money saved is the purchase that the chosen request avoids. Money recovered is the chosen bid.
+- A release ends the responses that ranked lower, whose authors are told so. Withdrawing a listing takes a reason, which everyone who was waiting is shown.
+- A person has one waiting response to a listing. Changing it takes the old one back and adds a new one, which counts as later in a tie. Someone who was declined may answer again, up to 20 responses in all.
+- A response keeps the circle that its author was in when they made it. It keeps waiting if they move or their account is disabled.
+- Being an admin is apart from having a post. The first admin starts at head office. An admin can give anyone any post, including themselves, so has to be trusted.
