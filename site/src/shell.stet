@@ -1,0 +1,43 @@
+// The frame around every screen that needs an account.
+import avatar { Avatar }
+import icons { Icon }
+import router
+import widgets/menus
+import ../../src/account
+import ./layout { Layout, Logo }
+
+pub view Shell(children: view()) in Layout {
+  live name = await Server.account.my_name()
+  live is_staff = await Server.account.is_staff()
+
+  task live { await Server.follow_changes() }
+
+  <div class="shell">
+    <header>
+      <a class="brand" href="/"><Logo/>"Our Own Fields First"</a>
+      <nav>
+        <NavLink section="" icon={icons.layout_grid}>"Board"</NavLink>
+        if @is_staff {
+          <NavLink section="people" icon={icons.users}>"People"</NavLink>
+          <NavLink section="fields" icon={icons.map_pin}>"Fields"</NavLink>
+        }
+      </nav>
+      <menus.Menu class="ghost" aria-label="Account menu">
+        view label() {
+          <Avatar name={@name}/> <span class="wide-only">{@name}</span>
+        }
+        <menus.MenuLink href="/account">"Your account"</menus.MenuLink>
+        <menus.MenuItem on.click={Server.sign_out("/")}>"Sign out"</menus.MenuItem>
+      </menus.Menu>
+    </header>
+    <main class="flow">children()</main>
+  </div>
+}
+
+view NavLink(section: Str, icon: icons.Drawing, children: view()) {
+  live is_current = (router.segments().first() else "") == section
+
+  <a href="/{section}" aria-current={if @is_current { "page" }}>
+    <Icon name={icon}/>children()
+  </a>
+}
