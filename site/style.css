@@ -12,6 +12,9 @@
 .logo { width: 1.75rem; height: 1.75rem; flex: none }
 .logo circle { fill: var(--circle); stroke: var(--background); stroke-width: 1 }
 
+.two-lines { display: grid; line-height: 1.3; text-align: start }
+.two-lines b { font-weight: 550 }
+.two-lines small { font-weight: 400; color: var(--muted-foreground) }
 .short-form { max-width: 28rem }
 
 .sign-in { width: 100%; max-width: 24rem; margin-inline: auto }

@@ -4,7 +4,8 @@ import calls { Edit }
 import fields
 import unicode
 import server/backend { Staff, Tx }
-import ./state { Name, OilField, State }
+import ../share/posts { Name }
+import ./state { OilField, State }
 
 pub data FieldDetails { name: Name, division: Name }
 pub data ListedField { key id: Text, field: FieldDetails }

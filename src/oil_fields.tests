@@ -3,6 +3,10 @@ import server/scenarios
 import ./account { joined, signed_in }
 import ./main { play }
 
+pub fn add_field(name: Str, division: Str = "Permian") -> Text {
+  signed_in("admin").send(Server.oil_fields.add(FieldDetails { name, division }))
+}
+
 with scenarios
 
 test "an admin adds fields and renames one, but can't use a name twice" with test_tabs {

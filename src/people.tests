@@ -1,59 +1,92 @@
-import test_tabs { open_tab }
+import calls { Edit }
+import test_tabs { css, in_row }
 import server/scenarios { TestClient, anonymous, checkpoint }
-import ./account { mailed_code, signed_in }
+import ./account { joined, mailed_code, signed_in }
 import ./main { play }
+import ./oil_fields { add_field }
 import ./people
 import ./reset
-import ./roles { Role }
 
-// Returns someone whom the admin has invited, and their account's id.
-pub fn invited(name: Str, role: Role = :member) -> (TestClient, Text) {
+// Returns someone whom the admin has invited.
+pub fn invited(name: Str, post: Post = :unplaced) -> TestClient {
   (admin, since) = (signed_in("admin"), checkpoint())
-  admin.send(Server.people.invite(name, "{name}@example.com", role))
+  admin.send(Server.people.invite(Invitation { name, email: "{name}@example.com", post }))
   anonymous().send(Server.reset.set_password(mailed_code(name, since), "a-password"))
-  (signed_in(name), id_of(admin, name))
+  signed_in(name)
 }
 
-fn id_of(staff: TestClient, name: Str) -> Text {
-  everyone = staff.send(Server.people.list())
-  copy (everyone.first_where(it => it.email == "{name}@example.com") else panic("not listed")).id
+pub fn account_of(name: Str) -> Account {
+  everyone = signed_in("admin").send(Server.people.list())
+  copy (everyone.first_where(it => it.email == "{name}@example.com") else panic("not listed"))
 }
 
-test "an admin invites someone as staff, demotes them, and disables them"
-    with scenarios, test_tabs {
+pub fn give_post(name: Str, post: Post) {
+  person = account_of(name)
+  _ = signed_in("admin").send(Server.people.set_post(person.id, Edit.of(person.post, post)))
+}
+
+with scenarios
+
+test "an admin invites an engineer, makes them an admin, demotes them and disables them"
+    with test_tabs {
   play(() => {
-    (office, since) = (signed_in("admin").open_tab("/"), checkpoint())
-    office.click("People")
+    _ = add_field("Red Mesa")
+    (office, since) = (signed_in("admin").open_tab("/people"), checkpoint())
+    office.click("Invite someone")
     office.type("Their name", "ann")
     office.type("Their email", "ann@example.com")
-    office.type("Their role", "staff")
+    office.type(css("dialog select"), "Engineer")
+    office.type("Works at", "Red Mesa")
     office.click("Invite")
     anonymous().send(Server.reset.set_password(mailed_code("ann", since), "a-password"))
 
     ann = signed_in("ann")
+    me = ann.send(Server.account.me())
+    expect me.post is :engineer(_) and me.workplace == "Red Mesa"
+    office.click("More for ann@example.com")
+    office.click("Make an admin")
     expect ann.send(Server.people.list()).size == 2
-    office.click("Make ann@example.com member")
+    office.click("More for ann@example.com")
+    office.click("Remove as admin")
     expect ann.send(Server.people.list()) fails e and e.kind is :forbidden
-    office.click("Disable ann@example.com")
+    office.click("More for ann@example.com")
+    office.click("Disable")
     expect ann.send(Server.people.list()) fails e and e.kind is :signed_out
   })
 }
 
-test "staff can't give a role, or change their equals or an admin" with scenarios {
+test "someone who joins waits until an admin gives them a post" with test_tabs {
   play(() => {
-    ((ann, _), _) = (invited("ann", :staff), invited("bo", :staff))
-    inviting = Server.people.invite("cy", "cy@example.com", :staff)
-    expect ann.send(inviting) fails e and e.kind is :forbidden
-    for person in ann.send(Server.people.list()) {
-      expect ann.send(Server.people.set_disabled(person.id, true)) fails e and e.kind is :forbidden
-    }
+    dee = joined("dee")
+    expect dee.send(Server.account.me()).post is :unplaced
+    office = signed_in("admin").open_tab("/people")
+    expect office.is_visible("1 person is waiting for a post.")
+    office.click("Set post of dee@example.com")
+    office.type(css("dialog select"), "Dealer")
+    office.type("Firm", "Dee's Salvage")
+    office.click("Save")
+    expect dee.send(Server.account.me()).post == :dealer("Dee's Salvage")
+    expect office.is_visible(in_row("dee@example.com", css("td", text: "Dee's Salvage")))
+    expect not office.has_text(css("main"), "waiting for a post")
   })
 }
 
-test "an admin can disable another, even the first, but not themselves" with scenarios {
+test "only an admin gives a post, and only at a field that exists" {
   play(() => {
-    ((ann, ann_id), first) = (invited("ann", :admin), signed_in("admin"))
-    ann.send(Server.people.set_disabled(id_of(ann, "admin"), true))
+    (dee, id) = (joined("dee"), account_of("dee").id)
+    expect dee.send(Server.people.set_post(id, Edit.of(Post.unplaced, :head_office))) fails e
+      and e.kind is :forbidden
+    expect give_post("dee", :engineer("nowhere")) fails e
+      and e.message == "Choose one of the fields."
+  })
+}
+
+test "an admin can disable another, even the first, but not themselves" {
+  play(() => {
+    (ann, first) = (invited("ann"), signed_in("admin"))
+    (ann_id, first_id) = (account_of("ann").id, account_of("admin").id)
+    first.send(Server.people.set_role(ann_id, :admin))
+    ann.send(Server.people.set_disabled(first_id, true))
     expect first.send(Server.people.list()) fails e and e.kind is :signed_out
     expect ann.send(Server.people.set_disabled(ann_id, true)) fails e and e.kind is :forbidden
   })

@@ -12,14 +12,19 @@ fn is_allowed(user_id: Str, role: Int = 0, make_edit: fn(edit State)) -> Bool {
   tx.broken_rule is none
 }
 
-test "only staff can set someone else's name" {
-  expect is_allowed("ann", current => current.names.put("ann", "Ann"))
-  expect not is_allowed("bo", current => current.names.put("ann", "Ann"))
-  expect is_allowed("bo", Role.staff.rank(), current => current.names.put("ann", "Ann"))
+const admin = Role.admin.rank()
+
+test "only an admin gives out posts" {
+  (newcomer, engineer) =
+    (Person { name: "Bo", post: :unplaced }, Person { name: "Bo", post: :engineer("mesa") })
+  expect is_allowed("bo", current => current.people.put("bo", newcomer))
+  expect not is_allowed("cy", current => current.people.put("bo", newcomer))
+  expect not is_allowed("bo", current => current.people.put("bo", engineer))
+  expect is_allowed("cy", admin, current => current.people.put("bo", engineer))
 }
 
-test "only staff edit the fields, and none is removed" {
-  expect is_allowed("ann", Role.staff.rank(), current => current.oil_fields.put("new", mesa))
+test "only an admin edits the fields, and none is removed" {
+  expect is_allowed("ann", admin, current => current.oil_fields.put("new", mesa))
   expect not is_allowed("ann", current => current.oil_fields.put("new", mesa))
-  expect not is_allowed("ann", Role.staff.rank(), current => current.oil_fields.remove("mesa"))
+  expect not is_allowed("ann", admin, current => current.oil_fields.remove("mesa"))
 }

@@ -5,7 +5,7 @@ import extra/data_table
 import icons { Icon }
 import widgets/dialog
 import ../../src/oil_fields { FieldDetails, ListedField }
-import ./layout { Field }
+import ./layout { DialogButtons, Field }
 import ./shell { Shell }
 
 view FieldsScreen() at "/fields" in Shell {
@@ -93,8 +93,5 @@ view EditFieldDialog(row: ListedField, on.close) {
 view FieldInputs(edit field: Draft<FieldDetails>, on.cancel) {
   <Field label="Name" value={edit @field.name} required autofocus/>
   <Field label="Division" value={edit @field.division} required/>
-  <footer>
-    <button type="button" on.click={on.cancel()}>"Cancel"</button>
-    <button class="primary">"Save"</button>
-  </footer>
+  <DialogButtons accept="Save" on.cancel={on.cancel()}/>
 }

@@ -23,6 +23,15 @@ pub view Layout(children: view()) {
 // the div.
 pub view Field(label: Str, ...input) {<div><label>{label} <input .../></label></div>}
 
+pub view DialogButtons(accept: Str, is_destructive: Bool = false, on.cancel) {
+  <footer>
+    <button type="button" on.click={on.cancel()}>"Cancel"</button>
+    <button class={if is_destructive { "danger" } else { "primary" }}>
+      {accept}
+    </button>
+  </footer>
+}
+
 // Three circles that widen from one point, as a listing's do.
 pub view Logo() {
   <svg class="logo" viewBox="0 0 32 32" aria-hidden="true">

@@ -7,8 +7,7 @@ import ../../src/account
 import ./layout { Layout, Logo }
 
 pub view Shell(children: view()) in Layout {
-  live name = await Server.account.my_name()
-  live is_staff = await Server.account.is_staff()
+  live me = await Server.account.me()
 
   task live { await Server.follow_changes() }
 
@@ -17,14 +16,20 @@ pub view Shell(children: view()) in Layout {
       <a class="brand" href="/"><Logo/>"Our Own Fields First"</a>
       <nav>
         <NavLink section="" icon={icons.layout_grid}>"Board"</NavLink>
-        if @is_staff {
+        if @me.is_admin {
           <NavLink section="people" icon={icons.users}>"People"</NavLink>
           <NavLink section="fields" icon={icons.map_pin}>"Fields"</NavLink>
         }
       </nav>
       <menus.Menu class="ghost" aria-label="Account menu">
         view label() {
-          <Avatar name={@name}/> <span class="wide-only">{@name}</span>
+          <Avatar name={@me.name}/>
+          <span class="two-lines wide-only">
+            <b>{@me.name}</b>
+            <small>
+              {@me.post.title()} if not @me.workplace.is_empty() { ", {@me.workplace}" }
+            </small>
+          </span>
         }
         <menus.MenuLink href="/account">"Your account"</menus.MenuLink>
         <menus.MenuItem on.click={Server.sign_out("/")}>"Sign out"</menus.MenuItem>
