@@ -2,7 +2,9 @@ import server/access_test { Customer }
 import server/scenarios { anonymous }
 import server/two_worlds
 import ./account { joined, signed_in }
+import ./cast { list_item, pump }
 import ./main { play }
+import ./oil_fields { add_field }
 import ./people { Invitation, account_of, invited }
 
 // This fails if a user can see or change what's another's, or use what's only for staff. It finds
@@ -38,14 +40,16 @@ test "only an admin can tell what a member's email address is" with scenarios {
   })
 }
 
-// This is called for each of two users, on one server. If the test can't make an export work, it
-// prints a line to add here, and a release waits for that.
+// This is called for each of two fields, whose listings have yet to reach the other. If the test
+// can't make an export work, it prints a line to add here, and a release waits for that.
 fn set_up_users(name: Str) -> Customer {
-  (user, signed_out, admin) = (joined(name), joined("old-{name}"), signed_in("admin"))
+  (field, admin) = (add_field("{name} field", "{name} division"), signed_in("admin"))
+  (keeper, engineer) = (invited(name, :storekeeper(field)), invited("eng-{name}", :engineer(field)))
+  (leaver, signed_out) = (invited("left-{name}", :storekeeper(field)), joined("old-{name}"))
   expect signed_out.post("/_calls/sign_out", "").status() == 204
-  leaver = invited("left-{name}", :head_office)
+  _ = list_item(keeper, pump("{name} pump"), days: (30, 30))
   Customer {
-    people: [user],
+    people: [keeper, engineer],
     staff: [copy admin],
     staff_only: ["/_calls/people/*", "/_calls/oil_fields/*"],
     refused: [(signed_out, "/_calls/account/me")],

@@ -1,10 +1,13 @@
 // What the server saves, and the rules that it follows. Rows are held in memory, and each change is
 // synced to a log on disk before the reply is sent.
 import server/members
+import server/private_rows { Private }
 import server/saved_state
 import server/store
 import ../share/posts { Name, Post }
+import ./records { Listing }
 import ./roles { Role }
+import ./rules { Actor }
 
 // Show others this name, and not an email address.
 pub data Person { name: Name, post: Post }
@@ -12,8 +15,9 @@ pub data Person { name: Name, post: Post }
 pub data OilField { name: Name, division: Name }
 
 pub type State {
-  pub people: store.Table<Text, Person> = store.Table(),        // by account id
-  pub oil_fields: store.Table<Text, OilField> = store.Table(),  // by id
+  pub people: store.Table<Text, Person> = store.Table(),              // by account id
+  pub oil_fields: store.Table<Text, OilField> = store.Table(),        // by id
+  pub listings: store.Table<Text, Private<Listing>> = store.Table(),  // by id
 }
 
 pub State is store.Tables
@@ -38,7 +42,8 @@ pub State is saved_state.Stored {
   // This runs after every change, whichever mutation, job or sign-up made it. If a rule is broken,
   // nothing is saved.
   fn rules(before: State, after: State, edit tx: saved_state.Tx) {
-    State { people, oil_fields } = after
+    State { people, oil_fields, listings } = after
+    actor = Actor { id: tx.user_id, post: before.post_of(tx.user_id), now: tx.now }
     is_admin = tx.role >= Role.admin.rank()
 
     is_joining = people.all_changes(before.people, (id, was, person) => {
@@ -50,7 +55,43 @@ pub State is saved_state.Stored {
     fields_in_order =
       oil_fields.all_changes(before.oil_fields, (_, _, field) => { is_admin and field is not none })
     tx.guard_rule("only an admin edits the fields, and none is removed", fields_in_order)
+
+    starts_properly = listings.all_changes(before.listings, (_, was, now) => {
+      now is some(stored) and (was is not none or rules.starts_properly(unsealed(stored), actor))
+    })
+
+    kept_starts_properly = tx.keeps_rule(
+      "a listing is started today by its storekeeper, and never removed",
+      starts_properly,
+    )
+    proved require kept_starts_properly
+
+    keeps_its_terms = all_edits(before, after, rules.keeps_its_terms)
+    kept_keeps_its_terms = tx.keeps_rule("a listing's field and days never change", keeps_its_terms)
+    proved require kept_keeps_its_terms
   }
+}
+
+// Whether the rule holds for every listing that has been edited, as it was and as it is now.
+fn all_edits(before: State, after: State, rule: fn(Listing, Listing) -> Bool) -> Bool {
+  after.listings.all_changes(before.listings, (_, was, now) => {
+    if was is some(earlier) and now is some(later) {
+      rule(unsealed(earlier), unsealed(later))
+    } else {
+      true
+    }
+  })
+}
+
+// This tests nothing, so main.stet has a claim that lists who may call it.
+pub fn unsealed(stored: Private<Listing>) -> read Listing {
+  from stored
+
+  stored.read(private_rows.read_as(stored.owner)) else panic("that's its owner")
+}
+
+pub fn State.save_listing(edit self, id: Str, listing: Listing) {
+  @listings.put(id, Private(listing.field_id, listing))
 }
 
 pub fn State.post_of(self, user_id: Str) -> Post {

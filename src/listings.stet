@@ -1,0 +1,70 @@
+// Listing an item, and looking at one listing.
+import calls
+import server/backend { After, Now, Tx, User }
+import ../share/circles { Circle, Days, Schedule }
+import ../share/items { Item }
+import ./access
+import ./records { Listing }
+import ./state { State }
+
+pub data ListingPage {
+  id: Text,
+  item: Item,
+  field: Text,
+  division: Text,
+  listed_by: Text,
+  schedule: Schedule,
+  reach: Circle,
+}
+
+export query one(user: User, db: State, now: Now, id: Text) -> ListingPage {
+  viewer = access.viewer(db, user, now)
+  stored = db.listings.get(id) else fail access.no_such_listing()
+  posting = access.posting(viewer, stored) else fail access.no_such_listing()
+  field = db.oil_field(posting.field_id)
+  ListingPage {
+    id,
+    item: posting.item,
+    field: field.name,
+    division: field.division,
+    listed_by: db.name_of(posting.listed_by),
+    schedule: posting.schedule,
+    reach: posting.schedule.reach(now),
+  }
+}
+
+pub data Offer { item: Item, field_days: Days = 14, company_days: Days = 30 }
+
+// Returns the new listing's id.
+export mutation add(_user: User, offer: Offer) -> After<NewListing, Text> {
+  After(NewListing { id: new_reference(), offer })
+}
+
+data NewListing { id: Text, offer: Offer }
+
+NewListing is backend.Change {
+  fn save(self, _user: User, edit db: State, edit tx: Tx) -> Text {
+    field_id = access.own_field(db, tx)
+    if db.listings.has(@id) { fail calls.invalid("That wasn't saved. Please try again.") }
+
+    Offer { item, field_days, company_days } = @offer
+    schedule = Schedule { listed_at: tx.now, field_days, company_days }
+    db.save_listing(@id, Listing { field_id, listed_by: tx.user_id, schedule, item })
+    @id
+  }
+}
+
+// These are hard to misread on a tag, and have no vowels to spell words with.
+const reference_letters = "23456789BCDFGHJKMNPQRSTVWXZ"
+
+// An id such as K7QM-2X9D. It's random, since gaps in a count would tell dealers how many listings
+// they haven't been shown.
+fn new_reference() -> Text {
+  var reference = ""
+  for place in 0..8 {
+    if place == 4 { reference.push('-') }
+    reference.push_char(Char(reference_letters[Random.below(reference_letters.size)]))
+  }
+
+  reference
+}
