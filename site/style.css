@@ -16,6 +16,32 @@
 .two-lines b { font-weight: 550 }
 .two-lines small { font-weight: 400; color: var(--muted-foreground) }
 .short-form { max-width: 28rem }
+.side-by-side { display: grid; grid-template-columns: 1fr 1fr; gap: 1rem; align-items: start }
+.with-aside { display: grid; grid-template-columns: minmax(0, 1fr); gap: 1.25rem; align-items: start; max-width: none }
+.typed { white-space: pre-line; overflow-wrap: anywhere }
+h1 { overflow-wrap: anywhere }
+.card h2 { font-size: 1.05rem }
+
+@media (min-width: 60rem) {
+  .with-aside { grid-template-columns: minmax(0, 1fr) 24rem }
+}
+
+.badge.circle {
+  background: color-mix(in oklab, var(--circle) 15%, var(--card));
+  color: color-mix(in oklab, var(--circle) 65%, var(--foreground));
+}
+
+/* Equipment is drawn as if on graph paper. */
+.picture {
+  --line: color-mix(in oklab, var(--primary) 9%, transparent);
+  display: grid; aspect-ratio: 16 / 10; overflow: hidden; border-radius: var(--radius);
+  background: linear-gradient(var(--line) 1px, transparent 0) 0 0 / 16px 16px,
+    linear-gradient(90deg, var(--line) 1px, transparent 0) 0 0 / 16px 16px, var(--muted);
+}
+.drawing {
+  width: 72%; margin: auto;
+  fill: var(--card); stroke: var(--primary-text); stroke-width: 1.3; stroke-linejoin: round;
+}
 
 .sign-in { width: 100%; max-width: 24rem; margin-inline: auto }
 .signed-out { visibility: hidden }

@@ -1,3 +1,4 @@
+import test_tabs { css }
 import server/scenarios { anonymous, kill, move_clock, start }
 import ./account { joined, signed_in }
 import ./cast { can_see, list_item, new_cast, pump }
@@ -59,5 +60,48 @@ test "an item is listed once, even if it's sent again after the server is killed
     start([])
     expect list_item(same_call) == id
     expect scenarios.stored_rows("listings").size == 1
+  })
+}
+
+// ## Through the page
+
+test "a storekeeper lists pipe, and sees beforehand when it will reach each circle" with test_tabs {
+  play(() => {
+    tab = new_cast().sam.open_tab("/new")
+    tab.type("What is it?", "Casing, 7 in")
+    tab.type("Kind", "Pipe")
+    tab.type("Condition", "Unused")
+    tab.type("Quantity", "1200")
+    tab.type("Counted in", "feet")
+    tab.type("Where it's kept", "Rack C")
+    tab.type("Days within your field", "400")
+    tab.click("List it")
+    expect tab.is_visible("Enter from 0 to 365 days.")
+
+    tab.type("Days within your field", "10")
+    tab.type("Then days within the company", "25")
+    dates: List<Text> = [
+      "Since Mar 1, 2027, 9:00 AM",
+      "From Mar 11, 2027, 9:00 AM",
+      "From Apr 5, 2027, 9:00 AM",
+    ]
+    expect tab.texts(css(".timeline small")) == dates
+    tab.click("List it")
+    expect tab.address().starts_with("/listings/") and tab.texts(css(".timeline small")) == dates
+    expect tab.texts(css(".facts dd"))[..5] == ["Pipe", "1,200 feet", "Unused", "Rack C", "sam"]
+    expect tab.is_visible("Field only") and tab.count(css(".rings .reached")) == 1
+  })
+}
+
+test "a link to a listing shows nothing until it has reached the person's circle" with test_tabs {
+  play(() => {
+    cast = new_cast()
+    tab = cast.gus.open_tab("/listings/{list_item(cast.sam, days: (1, 1))}")
+    expect tab.texts(css("h1")) == ["There's no such listing, or it hasn't reached you yet."]
+    move_clock(24h)
+    tab.reload()
+    expect tab.texts(css("h1")) == ["Triplex pump"] and tab.is_visible("Company-wide")
+    expect tab.texts(css(".timeline .reached b")) == ["Red Mesa", "The whole company"]
+    expect tab.count(css(".rings .reached")) == 2
   })
 }

@@ -6,6 +6,8 @@ import ./entrance { Welcome }
 import ./account_screen
 import ./fields_screen
 import ./board_screen
+import ./listing_screen
+import ./new_listing_screen
 import ./people_screen
 import ./reset_screens
 import ./sign_in { SignInForm }
