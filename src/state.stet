@@ -14,10 +14,20 @@ pub data Person { name: Name, post: Post }
 
 pub data OilField { name: Name, division: Name }
 
+pub data ListingIndexes { open: store.Index<Moment> }
+
+pub ListingIndexes is store.Indexes<Text, Private<Listing>> {
+  fn add_keys(edit self, _id: Text, stored: Private<Listing>) {
+    listing = stored.read_for_index(@open)
+    @open.add(listing.schedule.listed_at)
+  }
+}
+
 pub type State {
-  pub people: store.Table<Text, Person> = store.Table(),              // by account id
-  pub oil_fields: store.Table<Text, OilField> = store.Table(),        // by id
-  pub listings: store.Table<Text, Private<Listing>> = store.Table(),  // by id
+  pub people: store.Table<Text, Person> = store.Table(),        // by account id
+  pub oil_fields: store.Table<Text, OilField> = store.Table(),  // by id
+  // by id
+  pub listings: store.Table<Text, Private<Listing>, store.InMemory, ListingIndexes> = store.Table(),
 }
 
 pub State is store.Tables

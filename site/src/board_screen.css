@@ -1,0 +1,24 @@
+.filters input { flex: 1 1 16rem; width: auto; max-width: 28rem }
+.segmented { max-width: 100%; overflow-x: auto }
+.segmented small { color: var(--muted-foreground) }
+
+.cards {
+  display: grid; grid-template-columns: repeat(auto-fill, minmax(15.5rem, 1fr)); gap: 1.1rem;
+  padding: 0; list-style: none;
+}
+.card { position: relative; display: flex; flex-direction: column; margin: 0; padding: 0; overflow: hidden }
+.card:hover, .card:focus-within { border-color: var(--ring) }
+.card .picture { aspect-ratio: 16 / 9; border-radius: 0 }
+.words { display: grid; gap: .3rem; align-content: start; flex: 1; padding: .9rem 1rem }
+.card h2 { font-size: 1rem; line-height: 1.3; overflow-wrap: anywhere }
+h2 a { color: inherit; text-decoration: none }
+h2 a::after { content: ""; position: absolute; inset: 0 }
+.place { display: flex; flex-wrap: wrap; align-items: center; gap: .35rem }
+footer { display: flex; align-items: center; gap: .55rem; padding: .6rem 1rem; border-top: 1px solid var(--border) }
+footer :global(svg.rings) { width: 1.5rem }
+
+@media (max-width: 36rem) {
+  .card { display: grid; grid-template-columns: 6rem 1fr }
+  .card .picture { aspect-ratio: auto }
+  footer { grid-column: 1 / -1 }
+}

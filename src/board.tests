@@ -1,0 +1,88 @@
+import test_tabs { css }
+import server/scenarios { becomes_true, move_clock }
+import ../share/items { Item }
+import ./account { joined }
+import ./cast { list_item, new_cast, pump }
+import ./main { play }
+import ./people { invited }
+
+with scenarios
+
+const titles = ".cards h2"
+
+test "each person's board has what has reached them, with their own field first" with test_tabs {
+  play(() => {
+    cast = new_cast()
+    kit = invited("kit", :storekeeper(cast.gannet))
+    _ = list_item(cast.sam, pump("Old pump"), days: (1, 1))
+    _ = list_item(cast.sam, pump("Mesa pump"), days: (2, 9))
+    _ = list_item(kit, pump("Gannet pump"), days: (2, 9))
+    _ = list_item(cast.sam, pump("New pump"), days: (5, 9))
+    move_clock(3 * 24h)
+
+    eve = cast.eve.open_tab("/")
+    expect eve.texts(css(titles)) == ["New pump", "Mesa pump", "Old pump", "Gannet pump"]
+    expect eve.texts(css(".cards footer")) == [
+      "Field only until Mar 6",
+      "Company only until Mar 12",
+      "Open to dealers since Mar 3",
+      "Company only until Mar 12",
+    ]
+    expect eve.count(css(".badge", text: "Your field")) == 3
+    expect cast.gus.open_tab("/").texts(css(titles)) == ["Gannet pump", "Mesa pump", "Old pump"]
+    dee = cast.dee.open_tab("/")
+    expect dee.texts(css(titles)) == ["Old pump"]
+    expect dee.texts(css(".segmented button"))
+      == ["All 1", "Pumps 1", "Valves 0", "Pipe 0", "Other 0"]
+
+    newcomer = joined("new").open_tab("/")
+    expect newcomer.has_text(css("main"), "once an admin has given you a post")
+    expect newcomer.count(css(titles)) == 0
+  })
+}
+
+test "a listing appears on an open board when its day comes" with test_tabs {
+  play(() => {
+    cast = new_cast()
+    _ = list_item(cast.sam, days: (1, 5))
+    tab = cast.gus.open_tab("/")
+    expect tab.is_visible("Nothing is on offer to you yet. Listings appear here as they reach you.")
+    move_clock(24h)
+    expect becomes_true(10s, () => tab.is_visible("Triplex pump"))
+  })
+}
+
+test "the board is searched by every word, and narrowed by kind" with test_tabs {
+  play(() => {
+    cast = new_cast()
+    _ = list_item(cast.sam, Item {
+      ..pump("Gate valve"),
+      category: :valve,
+      description: "Cameron, 6 in",
+    })
+
+    _ = list_item(cast.sam, Item { ..pump("Ball valve"), category: :valve })
+    _ = list_item(cast.sam, Item { ..pump(), description: "With Cameron seals" })
+    tab = cast.eve.open_tab("/")
+    tab.type("Search", "CAMERON")
+    expect tab.texts(css(titles)) == ["Triplex pump", "Gate valve"]
+    tab.click("Valves 1")
+    expect tab.texts(css(titles)) == ["Gate valve"]
+    tab.type("Search", "ball cameron")
+    expect tab.is_visible("Nothing that has reached you matches that.")
+  })
+}
+
+test "the second page starts where the first one ends, and there's none after it" {
+  play(() => {
+    sam = new_cast().sam
+    for number in 1..=26 {
+      _ = list_item(sam, pump("{number}"))
+      move_clock(1s)
+    }
+
+    first = sam.send(Server.board.browse("", none, -5))
+    expect first.cards.size == 24 and first.cards[23].title == "3" and first.page_count == 2
+    expect sam.send(Server.board.browse("", none, 99)).cards.map(it => it.title) == ["2", "1"]
+  })
+}
