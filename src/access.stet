@@ -43,7 +43,7 @@ pub data Posting {
 pub fn posting(viewer: Viewer, stored: Private<Listing>) -> Posting? {
   listing = unsealed(stored)
   circle = try reached_circle(listing, viewer.post, viewer.now)
-  Listing { field_id, listed_by, schedule, item } = listing
+  Listing { field_id, listed_by, schedule, item, .. } = listing
   Posting { field_id, listed_by, schedule, item, circle }
 }
 

@@ -1,0 +1,8 @@
+// Every amount is exact, and in this currency.
+pub const currency = "USD"
+
+pub type Money = Decimal(2)
+
+// The purchase that a request would avoid, or what a dealer bids, for the whole lot.
+pub type Amount = Money
+  where 0.01 <= it <= 1_000_000_000, "Enter an amount from $0.01 to $1,000,000,000."
