@@ -7,6 +7,7 @@ import ../share/circles { Circle, Schedule, circle_of }
 import ../share/items { Item }
 import ../share/posts { FieldId, Post }
 import ./records { Listing }
+import ./standings { Standing }
 import ./state { State, unsealed }
 
 // Who is looking, and when. Only this module can make one, so a query can't ask as someone else.
@@ -23,6 +24,12 @@ fn reached_circle(listing: Listing, post: Post, now: Moment) -> Circle? {
   circle = try circle_of(post, listing.field_id)
   if listing.schedule.has_reached(circle, now) { circle } else { none }
 }
+
+fn keeps(post: Post, field_id: FieldId) -> Bool { post == :storekeeper(field_id) }
+
+fn oversees(post: Post, field_id: FieldId) -> Bool { keeps(post, field_id) or post is :head_office }
+
+fn answers(post: Post) -> Bool { post is :engineer(_) | :dealer(_) }
 
 // A listing that's hidden gets the same words as one that doesn't exist.
 pub fn no_such_listing() -> calls.CallError {
@@ -47,11 +54,54 @@ pub fn posting(viewer: Viewer, stored: Private<Listing>) -> Posting? {
   Posting { field_id, listed_by, schedule, item, circle }
 }
 
+// What the viewer is to a listing, which decides what its page offers.
+pub type Part = keeper | overseer | responder | onlooker
+
+pub fn part(viewer: Viewer, field_id: FieldId) -> Part {
+  if keeps(viewer.post, field_id) { return :keeper }
+  if oversees(viewer.post, field_id) { return :overseer }
+  if answers(viewer.post) { :responder } else { :onlooker }
+}
+
+// The responses that the viewer may see, which are their own unless they oversee the listing.
+pub fn visible_standings(viewer: Viewer, stored: Private<Listing>) -> List<Standing> {
+  listing = unsealed(stored)
+  circle = reached_circle(listing, viewer.post, viewer.now) else return []
+  all = standings.of(listing)
+  if oversees(viewer.post, listing.field_id) { return all }
+
+  // A response's number would tell how many others there are, and so would a bid's place.
+  own = all.filter(it => it.response.author_id == viewer.id)
+  List.filled_by(own.size, number => {
+    is_sealed = circle is :dealers or own[number].response.circle is :dealers
+    Standing { ..own[number], number, place: if is_sealed { none } else { own[number].place } }
+  })
+}
+
 // ## Changing
+// These return a whole listing, with everyone's responses. Each takes a Tx, which no query has.
 
 // Returns the field that the caller may list items for.
 pub fn own_field(db: State, tx: Tx) -> FieldId {
   :storekeeper(field_id) =
     db.post_of(tx.user_id) else fail calls.forbidden("Only a storekeeper can list an item.")
   field_id
+}
+
+pub fn listing_in_reach(db: State, tx: Tx, id: Str) -> Listing {
+  stored = db.listings.get(id) else fail no_such_listing()
+  listing = unsealed(stored)
+  if reached_circle(listing, db.post_of(tx.user_id), tx.now) is none { fail no_such_listing() }
+  listing
+}
+
+// Also returns the circle that the caller answers from.
+pub fn listing_to_answer(db: State, tx: Tx, id: Str) -> (Listing, Circle) {
+  (listing, post) = (listing_in_reach(db, tx, id), db.post_of(tx.user_id))
+  if not answers(post) {
+    fail calls.forbidden("Only engineers and dealers can answer a listing.")
+  }
+
+  circle = circle_of(post, listing.field_id) else panic("it has reached them")
+  (listing, circle)
 }

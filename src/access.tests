@@ -2,7 +2,7 @@ import server/access_test { Customer }
 import server/scenarios { anonymous }
 import server/two_worlds
 import ./account { joined, signed_in }
-import ./cast { list_item, pump }
+import ./cast { list_item, pump, respond, take_back }
 import ./main { play }
 import ./oil_fields { add_field }
 import ./people { Invitation, account_of, invited }
@@ -47,7 +47,10 @@ fn set_up_users(name: Str) -> Customer {
   (keeper, engineer) = (invited(name, :storekeeper(field)), invited("eng-{name}", :engineer(field)))
   (leaver, signed_out) = (invited("left-{name}", :storekeeper(field)), joined("old-{name}"))
   expect signed_out.post("/_calls/sign_out", "").status() == 204
-  _ = list_item(keeper, pump("{name} pump"), days: (30, 30))
+  id = list_item(keeper, pump("{name} pump"), days: (30, 30))
+  respond(engineer, id, 400, note: "{name} mistake")
+  take_back(engineer, id)
+  respond(engineer, id, 500, note: "{name} purchase")
   Customer {
     people: [keeper, engineer],
     staff: [copy admin],

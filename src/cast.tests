@@ -1,10 +1,13 @@
 // The people that scenes use, and the things that they often do.
-import server/scenarios { TestClient, move_clock }
+import calls { Seen }
+import server/scenarios { TestClient }
 import ../share/circles { Days }
-import ../share/items { Item, Title }
-import ./listings { Offer }
+import ../share/items { Item, Note, Title }
+import ../share/money { Amount }
+import ./listings { ListingPage, Offer }
 import ./oil_fields { add_field }
 import ./people { invited }
+import ./responses
 
 pub data Cast {
   mesa: Text,  // The id of Red Mesa, which is the field that lists things.
@@ -43,4 +46,20 @@ pub fn can_see(person: TestClient, id: Str) -> Bool {
   }
 
   true
+}
+
+pub fn page_of(person: TestClient, id: Str) -> ListingPage { person.send(Server.listings.one(id)) }
+
+pub fn respond(person: TestClient, id: Str, amount: Amount, note: Note = "A new one") {
+  person.send(Server.responses.send(Seen.of(page_of(person, id).subject), amount, note))
+}
+
+pub fn take_back(person: TestClient, id: Str) {
+  person.send(Server.responses.take_back(Seen.of(page_of(person, id).subject)))
+}
+
+// The names of those who are in line, in order.
+pub fn line_of(keeper: TestClient, id: Str) -> List<Text> {
+  waiting = page_of(keeper, id).entries.filter(it => it.place is not none)
+  waiting.sorted_by(it => it.place else 0).map(it => it.author)
 }

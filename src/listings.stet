@@ -3,8 +3,10 @@ import calls
 import server/backend { After, Now, Tx, User }
 import ../share/circles { Circle, Days, Schedule }
 import ../share/items { Item }
-import ./access
+import ./access { Part }
+import ./entries { Entry }
 import ./records { Listing }
+import ./responses { Subject }
 import ./state { State }
 
 pub data ListingPage {
@@ -15,6 +17,10 @@ pub data ListingPage {
   listed_by: Text,
   schedule: Schedule,
   reach: Circle,
+  circle: Circle,  // The viewer's own.
+  part: Part,
+  subject: Subject,
+  entries: List<Entry>,
 }
 
 export query one(user: User, db: State, now: Now, id: Text) -> ListingPage {
@@ -22,6 +28,8 @@ export query one(user: User, db: State, now: Now, id: Text) -> ListingPage {
   stored = db.listings.get(id) else fail access.no_such_listing()
   posting = access.posting(viewer, stored) else fail access.no_such_listing()
   field = db.oil_field(posting.field_id)
+  standings = access.visible_standings(viewer, stored)
+  sent = standings.count(it => it.response.author_id == viewer.id)
   ListingPage {
     id,
     item: posting.item,
@@ -30,6 +38,10 @@ export query one(user: User, db: State, now: Now, id: Text) -> ListingPage {
     listed_by: db.name_of(posting.listed_by),
     schedule: posting.schedule,
     reach: posting.schedule.reach(now),
+    circle: posting.circle,
+    part: access.part(viewer, posting.field_id),
+    subject: Subject { id, item: posting.item, sent },
+    entries: standings.map(it => Entry(db, it)),
   }
 }
 

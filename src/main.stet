@@ -19,7 +19,12 @@ import ./state { database }
 
 // Only these can look inside a saved listing. Each function in access.stet says whom it does so
 // for.
-claim never uses private_rows.read_as except [access.posting, state.State.rules]
+claim never uses private_rows.read_as except [
+  access.posting,
+  access.visible_standings,
+  access.listing_in_reach,
+  state.State.rules,
+]
 
 fn main() {
   system.private_file_modes()  // so that this machine's other users can't read what it saves

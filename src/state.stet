@@ -70,15 +70,24 @@ pub State is saved_state.Stored {
       now is some(stored) and (was is not none or rules.starts_properly(unsealed(stored), actor))
     })
 
-    kept_starts_properly = tx.keeps_rule(
+    kept_start = tx.keeps_rule(
       "a listing is started today by its storekeeper, and never removed",
       starts_properly,
     )
-    proved require kept_starts_properly
+    proved require kept_start
 
     keeps_its_terms = all_edits(before, after, rules.keeps_its_terms)
-    kept_keeps_its_terms = tx.keeps_rule("a listing's field and days never change", keeps_its_terms)
-    proved require kept_keeps_its_terms
+    kept_terms = tx.keeps_rule("a listing's field and days never change", keeps_its_terms)
+    proved require kept_terms
+
+    in_turn = all_edits(before, after, (was, now) => rules.is_answered_in_turn(was, now, actor))
+    kept_in_turn =
+      tx.keeps_rule("people answer as themselves, once a listing has reached them", in_turn)
+    proved require kept_in_turn
+
+    intact = all_edits(before, after, (was, now) => rules.keeps_responses(was, now, actor))
+    kept_intact = tx.keeps_rule("a response only ends when its author takes it back", intact)
+    proved require kept_intact
   }
 }
 

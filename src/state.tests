@@ -1,8 +1,10 @@
 // These tests break each rule in `State.rules` on purpose. The mutations never do, so nothing else
 // would notice if a rule were weakened or removed.
 
-import ../share/circles { Schedule }
+import ../share/circles { Circle, Schedule }
+import ../share/money { Amount }
 import ./cast { pump }
+import ./records { Response }
 
 const mesa = OilField { name: "Red Mesa", division: "Permian" }
 
@@ -24,6 +26,13 @@ fn sample_state() -> State {
   sample.people.insert("dee", Person { name: "Dee", post: :dealer("Dee Salvage") })
   sample
 }
+
+fn response(author_id: Str, circle: Circle, on_day: Int, amount: Amount = 100) -> Response {
+  post = sample_state().post_of(author_id)
+  Response { author_id, post, circle, amount, note: "A new one", made_at: day(on_day) }
+}
+
+fn listing_with(responses: [Response]) -> Listing { Listing { ..new_listing(), responses } }
 
 // Returns the name of the rule that the change breaks, or "" if it's allowed.
 fn broken_rule(before: State, after: State, user_id: Str, now: Moment, role: Int = 0) -> Text {
@@ -88,4 +97,30 @@ test "a listing's field and days never change" {
   expect rule_against("sam", 1, new_listing(), it => it.schedule.field_days = 0) == rule
   expect rule_against("sam", 1, new_listing(), it => it.schedule.company_days = 11) == rule
   expect rule_against("sam", 1, new_listing(), it => it.field_id = "gannet") == rule
+}
+
+fn rule_against_adding(user_id: Str, on_day: Int, added: Response) -> Text {
+  rule_against(user_id, on_day, new_listing(), it => it.responses.push(added))
+}
+
+test "people answer as themselves, once a listing has reached them" {
+  rule = "people answer as themselves, once a listing has reached them"
+  expect rule_against_adding("gus", 10, response("gus", :company, 10)) == ""
+  expect rule_against_adding("dee", 20, response("dee", :dealers, 20)) == ""
+  expect rule_against_adding("gus", 9, response("gus", :company, 9)) == rule
+  expect rule_against_adding("dee", 19, response("dee", :dealers, 19)) == rule
+  expect rule_against_adding("gus", 10, response("gus", :field, 10)) == rule
+  expect rule_against_adding("sam", 10, response("eve", :field, 10)) == rule
+  expect rule_against_adding("sam", 10, response("sam", :field, 10)) == rule
+  expect rule_against_adding("eve", 10, Response { ..response("eve", :field, 10), note: "" })
+    == rule
+}
+
+test "a response is never reworded or removed, and only its author takes it back" {
+  asked = listing_with([response("eve", :field, 1)])
+  expect rule_against("eve", 2, asked, it => it.responses[0].status = :taken_back(day(2))) == ""
+  expect rule_against("sam", 2, asked, it => it.responses[0].status = :taken_back(day(2)))
+    .starts_with("a response")
+  expect rule_against("eve", 2, asked, it => it.responses[0].amount = 900).starts_with("a response")
+  expect rule_against("sam", 2, asked, it => it.responses.clear()).starts_with("a response")
 }

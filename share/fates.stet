@@ -1,0 +1,6 @@
+// What has become of a request or a bid.
+
+pub table Fate | title: Str {
+  waiting      | "Waiting"
+  taken_back   | "Taken back"
+}

@@ -1,0 +1,67 @@
+// An engineer's requests and a dealer's bids.
+import calls { Seen }
+import server/backend { Tx }
+import ../share/items { Item, Note }
+import ../share/money { Amount }
+import ./access
+import ./records { Listing, Response }
+import ./state { State }
+
+// What a person was looking at when they answered. `sent` counts their own responses to it, so an
+// old screen can't replace or take back one that it hasn't shown.
+pub data Subject { key id: Text, item: Item, sent: Int }
+
+// This keeps one person from making a listing's row grow without end.
+const max_responses_each = 20
+
+// If the caller already has a response waiting, this takes its place.
+export mutation send(edit db: State, edit tx: Tx, seen: Seen<Subject>, amount: Amount, note: Note) {
+  id = seen.value.id
+  (found, circle) = access.listing_to_answer(db, tx, id)
+  var listing = found
+  check_unchanged(seen, listing, tx.user_id)
+  if seen.value.sent >= max_responses_each {
+    fail calls.invalid(
+      "You've answered this listing {max_responses_each} times, which is the most that anyone can."
+    )
+  }
+
+  if circle is not :dealers and note.is_blank() {
+    fail calls.invalid("Say which purchase this would avoid.", field: "note")
+  }
+
+  if waiting_response(listing, tx.user_id) is some(number) {
+    listing.responses[number].status = :taken_back(tx.now)
+  }
+
+  post = db.post_of(tx.user_id)
+  listing.responses.push(Response {
+    author_id: tx.user_id,
+    post,
+    circle,
+    amount,
+    note,
+    made_at: tx.now,
+  })
+
+  db.save_listing(id, listing)
+}
+
+export mutation take_back(edit db: State, edit tx: Tx, seen: Seen<Subject>) {
+  id = seen.value.id
+  var listing = access.listing_in_reach(db, tx, id)
+  check_unchanged(seen, listing, tx.user_id)
+  number = waiting_response(listing, tx.user_id)
+    else fail calls.invalid("You have nothing waiting on this listing.")
+  listing.responses[number].status = :taken_back(tx.now)
+  db.save_listing(id, listing)
+}
+
+fn waiting_response(listing: Listing, author_id: Str) -> Size? {
+  listing.responses.find_where(it => it.author_id == author_id and it.status is :waiting)
+}
+
+fn check_unchanged(seen: Seen<Subject>, listing: Listing, author_id: Str) {
+  sent = listing.responses.count(it => it.author_id == author_id)
+  seen.check_unchanged(Subject { id: seen.value.id, item: listing.item, sent })
+}
