@@ -3,4 +3,7 @@
 pub table Fate | title: Str {
   waiting      | "Waiting"
   taken_back   | "Taken back"
+  declined     | "Declined"
+  accepted     | "Accepted"
+  outranked    | "Went to another"
 }

@@ -28,6 +28,9 @@ pub type Quantity = Int where 1 <= it <= 1_000_000, "Enter a whole number from 1
 pub type Location = Text where it.char_count() <= 120, "Keep this to 120 characters."
 pub type Note = Text where it.char_count() <= 2_000, "Keep this to 2,000 characters."
 
+pub type Reason = Text
+  where not it.is_blank() and it.char_count() <= 2_000, "Give a reason, in up to 2,000 characters."
+
 // One lot, which goes whole to whoever gets it. Everyone who can see its listing sees all of this.
 pub data Item {
   title: Title,

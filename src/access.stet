@@ -22,7 +22,7 @@ pub fn viewer(db: State, user: User, now: Moment) -> Viewer {
 // Returns the post's circle if the listing has reached it.
 fn reached_circle(listing: Listing, post: Post, now: Moment) -> Circle? {
   circle = try circle_of(post, listing.field_id)
-  if listing.schedule.has_reached(circle, now) { circle } else { none }
+  if Int(circle) <= Int(listing.reach(now)) { circle } else { none }
 }
 
 fn keeps(post: Post, field_id: FieldId) -> Bool { post == :storekeeper(field_id) }
@@ -45,13 +45,23 @@ pub data Posting {
   schedule: Schedule,
   item: Item,
   circle: Circle,
+  reach: Circle,
+  closed_at: Moment?,
 }
 
 pub fn posting(viewer: Viewer, stored: Private<Listing>) -> Posting? {
   listing = unsealed(stored)
   circle = try reached_circle(listing, viewer.post, viewer.now)
   Listing { field_id, listed_by, schedule, item, .. } = listing
-  Posting { field_id, listed_by, schedule, item, circle }
+  Posting {
+    field_id,
+    listed_by,
+    schedule,
+    item,
+    circle,
+    reach: listing.reach(viewer.now),
+    closed_at: listing.closed_at(),
+  }
 }
 
 // What the viewer is to a listing, which decides what its page offers.
@@ -88,16 +98,28 @@ pub fn own_field(db: State, tx: Tx) -> FieldId {
   field_id
 }
 
-pub fn listing_in_reach(db: State, tx: Tx, id: Str) -> Listing {
+pub fn open_listing(db: State, tx: Tx, id: Str) -> Listing {
   stored = db.listings.get(id) else fail no_such_listing()
   listing = unsealed(stored)
   if reached_circle(listing, db.post_of(tx.user_id), tx.now) is none { fail no_such_listing() }
+  match listing.stage {
+    :open => listing
+    :released(_) => fail calls.invalid("This item has already been released.")
+  }
+}
+
+pub fn listing_to_keep(db: State, tx: Tx, id: Str) -> Listing {
+  listing = open_listing(db, tx, id)
+  if not keeps(db.post_of(tx.user_id), listing.field_id) {
+    fail calls.forbidden("Only a storekeeper of the field that has this item can do that.")
+  }
+
   listing
 }
 
 // Also returns the circle that the caller answers from.
 pub fn listing_to_answer(db: State, tx: Tx, id: Str) -> (Listing, Circle) {
-  (listing, post) = (listing_in_reach(db, tx, id), db.post_of(tx.user_id))
+  (listing, post) = (open_listing(db, tx, id), db.post_of(tx.user_id))
   if not answers(post) {
     fail calls.forbidden("Only engineers and dealers can answer a listing.")
   }

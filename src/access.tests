@@ -2,7 +2,7 @@ import server/access_test { Customer }
 import server/scenarios { anonymous }
 import server/two_worlds
 import ./account { joined, signed_in }
-import ./cast { list_item, pump, respond, take_back }
+import ./cast { decline, list_item, pump, release, respond, take_back }
 import ./main { play }
 import ./oil_fields { add_field }
 import ./people { Invitation, account_of, invited }
@@ -51,6 +51,11 @@ fn set_up_users(name: Str) -> Customer {
   respond(engineer, id, 400, note: "{name} mistake")
   take_back(engineer, id)
   respond(engineer, id, 500, note: "{name} purchase")
+  gone = list_item(keeper, pump("{name} spare"), days: (30, 30))
+  respond(engineer, gone, 300, note: "{name} wish")
+  decline(keeper, gone, 0, "{name} reason")
+  respond(engineer, gone, 200, note: "{name} need")
+  release(keeper, gone, 1, note: "{name} gate")
   Customer {
     people: [keeper, engineer],
     staff: [copy admin],

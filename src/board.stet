@@ -35,7 +35,7 @@ export query browse(
   var found = List<Card>()
   for row in db.listings.all_by(it => it.open).reversed() {
     posting = access.posting(viewer, row.value()) else continue
-    card = Card(db, row.key(), posting, now)
+    card = Card(db, row.key(), posting)
     if is_match(card, posting, search) { found.push(card) }
   }
 
@@ -48,7 +48,7 @@ export query browse(
   Board { cards, counts, page: shown, page_count }
 }
 
-fn Card.new(db: State, id: Str, posting: Posting, now: Moment) -> Card {
+fn Card.new(db: State, id: Str, posting: Posting) -> Card {
   item = posting.item
   Card {
     id,
@@ -58,7 +58,7 @@ fn Card.new(db: State, id: Str, posting: Posting, now: Moment) -> Card {
     field: db.oil_field(posting.field_id).name,
     is_own_field: posting.circle is :field,
     schedule: posting.schedule,
-    reach: posting.schedule.reach(now),
+    reach: posting.reach,
   }
 }
 

@@ -2,8 +2,10 @@
 import calls { Seen }
 import server/scenarios { TestClient }
 import ../share/circles { Days }
-import ../share/items { Item, Note, Title }
+import ../share/fates { Fate }
+import ../share/items { Item, Note, Reason, Title }
 import ../share/money { Amount }
+import ./decisions
 import ./listings { ListingPage, Offer }
 import ./oil_fields { add_field }
 import ./people { invited }
@@ -56,6 +58,18 @@ pub fn respond(person: TestClient, id: Str, amount: Amount, note: Note = "A new 
 
 pub fn take_back(person: TestClient, id: Str) {
   person.send(Server.responses.take_back(Seen.of(page_of(person, id).subject)))
+}
+
+pub fn release(keeper: TestClient, id: Str, number: Size, note: Note = "") {
+  keeper.send(Server.decisions.release(id, number, note))
+}
+
+pub fn decline(keeper: TestClient, id: Str, number: Size, reason: Reason) {
+  keeper.send(Server.decisions.decline(id, number, reason))
+}
+
+pub fn fates_of(person: TestClient, id: Str) -> List<Fate> {
+  page_of(person, id).entries.map(it => it.fate)
 }
 
 // The names of those who are in line, in order.

@@ -2,7 +2,7 @@
 import ../share/circles { Circle }
 import ../share/fates { Fate }
 import ../share/money { Amount }
-import ./standings { Standing }
+import ./standings { Standing, Verdict }
 import ./state { State }
 
 pub data Entry {
@@ -15,10 +15,11 @@ pub data Entry {
   made_at: Moment,
   fate: Fate,
   place: Int?,
+  verdict: Verdict?,  // Its `by` is a name.
 }
 
 pub fn Entry.new(db: State, standing: Standing) -> Entry {
-  Standing { number, response, fate, place } = standing
+  Standing { number, response, fate, place, verdict } = standing
   Entry {
     number,
     author: db.name_of(response.author_id),
@@ -29,5 +30,6 @@ pub fn Entry.new(db: State, standing: Standing) -> Entry {
     made_at: response.made_at,
     fate,
     place,
+    verdict: verdict.map(it => Verdict { ..it, by: db.name_of(it.by) }),
   }
 }

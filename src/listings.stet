@@ -17,6 +17,7 @@ pub data ListingPage {
   listed_by: Text,
   schedule: Schedule,
   reach: Circle,
+  closed_at: Moment?,
   circle: Circle,  // The viewer's own.
   part: Part,
   subject: Subject,
@@ -37,7 +38,8 @@ export query one(user: User, db: State, now: Now, id: Text) -> ListingPage {
     division: field.division,
     listed_by: db.name_of(posting.listed_by),
     schedule: posting.schedule,
-    reach: posting.schedule.reach(now),
+    reach: posting.reach,
+    closed_at: posting.closed_at,
     circle: posting.circle,
     part: access.part(viewer, posting.field_id),
     subject: Subject { id, item: posting.item, sent },

@@ -22,7 +22,7 @@ import ./state { database }
 claim never uses private_rows.read_as except [
   access.posting,
   access.visible_standings,
-  access.listing_in_reach,
+  access.open_listing,
   state.State.rules,
 ]
 

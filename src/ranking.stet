@@ -36,7 +36,7 @@ pub fn line(responses: [Response]) -> List<Size> {
 }
 
 // The closer circle wins, then the higher value, and then whichever came first.
-spec fn is_ahead(responses: [Response], one: Size, other: Size) -> Bool {
+pub spec fn is_ahead(responses: [Response], one: Size, other: Size) -> Bool {
   (first, second) = (responses[one], responses[other])
   if first.circle != second.circle { return first.circle is :field or second.circle is :dealers }
   if first.amount != second.amount { first.amount > second.amount } else { one < other }

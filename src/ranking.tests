@@ -4,7 +4,7 @@ import ../share/money { Amount }
 fn response(circle: Circle, amount: Amount) -> Response {
   Response {
     author_id: "",
-    post: :unplaced,
+    post: if circle is :dealers { :dealer("Dee Salvage") } else { :engineer("mesa") },
     circle,
     amount,
     note: "A new one",

@@ -1,11 +1,14 @@
 // A listing, as it's saved. Its responses are in the same row, so whatever decides on one has all
 // the others in hand.
 import ../share/circles { Circle, Schedule }
-import ../share/items { Item, Note }
+import ../share/items { Item, Note, Reason }
 import ../share/money { Amount }
 import ../share/posts { FieldId, Post }
 
-pub type Status = waiting | taken_back(Moment)
+// A storekeeper's refusal, which can't be made without a reason.
+pub data Decision { by: Text, at: Moment, reason: Reason }
+
+pub type Status = waiting | taken_back(Moment) | declined(Decision)
 
 // An engineer's request or a dealer's bid. `post` and `circle` are its author's when they made it.
 // A request's note says which purchase it would avoid.
@@ -17,7 +20,13 @@ pub data Response {
   note: Note,
   made_at: Moment,
   status: Status = :waiting,
-}
+} where (circle is :dealers) == (post is :dealer(_))
+
+// `number` is that of the response which got the item.
+pub data Release { number: Size, by: Text, at: Moment, note: Note }
+
+// Closing a listing leaves its responses as they were, as a record of who was waiting.
+pub type Stage = open | released(Release)
 
 // Responses are only ever added, so each is known by its place in the list, which is its number.
 pub data Listing {
@@ -26,4 +35,27 @@ pub data Listing {
   schedule: Schedule,
   item: Item,
   responses: List<Response> = [],
+  stage: Stage = :open,
+}
+
+pub fn Listing.end_response(edit self, number: Size, status: Status) {
+  claim identical(self, Listing { ..old self, responses: @responses })
+  claim @responses.size == old @responses.size
+  claim every at, earlier in old @responses {
+    identical(@responses[at], if at == number { Response { ..earlier, status } } else { earlier })
+  }
+
+  @responses[number].status = status
+}
+
+pub fn Listing.closed_at(self) -> Moment? {
+  match @stage {
+    :open => none
+    :released(release) => release.at
+  }
+}
+
+// A listing stops widening when it closes.
+pub fn Listing.reach(self, now: Moment) -> Circle {
+  @schedule.reach(min(now, @closed_at() else now))
 }

@@ -31,7 +31,7 @@ export mutation send(edit db: State, edit tx: Tx, seen: Seen<Subject>, amount: A
   }
 
   if waiting_response(listing, tx.user_id) is some(number) {
-    listing.responses[number].status = :taken_back(tx.now)
+    listing.end_response(number, :taken_back(tx.now))
   }
 
   post = db.post_of(tx.user_id)
@@ -49,11 +49,11 @@ export mutation send(edit db: State, edit tx: Tx, seen: Seen<Subject>, amount: A
 
 export mutation take_back(edit db: State, edit tx: Tx, seen: Seen<Subject>) {
   id = seen.value.id
-  var listing = access.listing_in_reach(db, tx, id)
+  var listing = access.open_listing(db, tx, id)
   check_unchanged(seen, listing, tx.user_id)
   number = waiting_response(listing, tx.user_id)
     else fail calls.invalid("You have nothing waiting on this listing.")
-  listing.responses[number].status = :taken_back(tx.now)
+  listing.end_response(number, :taken_back(tx.now))
   db.save_listing(id, listing)
 }
 

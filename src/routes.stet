@@ -4,6 +4,7 @@ import server/http
 import ./account
 import ./account_mail
 import ./board
+import ./decisions
 import ./listings
 import ./oil_fields
 import ./people
@@ -22,6 +23,7 @@ pub fn config() -> http.Config {
 pub fn add(edit router: backend.Router) {
   account.add_routes(edit router)
   board.add_routes(edit router)
+  decisions.add_routes(edit router)
   listings.add_routes(edit router)
   oil_fields.add_routes(edit router)
   people.add_routes(edit router)

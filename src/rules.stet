@@ -14,6 +14,7 @@ pub fn starts_properly(listing: Listing, actor: Actor) -> Bool {
     and listing.listed_by == actor.id
     and listing.schedule.listed_at == actor.now
     and listing.responses.is_empty()
+    and listing.stage is :open
 }
 
 pub fn keeps_its_terms(was: Listing, now: Listing) -> Bool {
@@ -35,20 +36,68 @@ pub fn is_answered_in_turn(was: Listing, now: Listing, actor: Actor) -> Bool {
   }
 }
 
-// A response is never removed or reworded. All that can happen to it is that it stops waiting.
-pub fn keeps_responses(was: Listing, now: Listing, actor: Actor) -> Bool {
+// A response is never removed or reworded. Only its status can change.
+pub fn keeps_responses(was: Listing, now: Listing) -> Bool {
   now.responses.size >= was.responses.size and every number in 0..was.responses.size {
-    (earlier, later) = (was.responses[number], now.responses[number])
-    later == earlier
-      or (earlier.status is :waiting
-        and later == Response { ..earlier, status: later.status }
-        and may_end(later, actor))
+    now.responses[number]
+      == Response { ..was.responses[number], status: now.responses[number].status }
   }
 }
 
-fn may_end(response: Response, actor: Actor) -> Bool {
+// A response ends once, so a reason that's been recorded is never replaced.
+pub fn ends_responses_fairly(was: Listing, now: Listing, actor: Actor) -> Bool {
+  every number in 0..min(was.responses.size, now.responses.size) {
+    (earlier, later) = (was.responses[number], now.responses[number])
+    if earlier.status is :waiting {
+      may_end(was, later, actor)
+    } else {
+      later.status == earlier.status
+    }
+  }
+}
+
+fn may_end(listing: Listing, response: Response, actor: Actor) -> Bool {
   match response.status {
     :waiting => true
     :taken_back(at) => response.author_id == actor.id and at == actor.now
+    :declined(decision) =>
+      actor.keeps(listing) and decision.by == actor.id and decision.at == actor.now
   }
+}
+
+pub fn stays_closed(was: Listing, now: Listing) -> Bool { was.stage is :open or now == was }
+
+// Closing is a change of its own, so the responses that it's judged by are those that were saved.
+pub fn is_closed_by_keeper(was: Listing, now: Listing, actor: Actor) -> Bool {
+  if was.stage is not :open { return true }
+  (by, at) = match now.stage {
+    :open => return true
+    :released(release) => (release.by, release.at)
+  }
+
+  actor.keeps(was) and by == actor.id and at == actor.now and now.responses == was.responses
+}
+
+pub fn goes_to_first_in_line(was: Listing, now: Listing, actor: Actor) -> Bool {
+  (:open, :released(release)) = (was.stage, now.stage) else return true
+  chosen = was.responses.get(release.number) else return false
+  chosen.status is :waiting
+    and chosen.author_id != actor.id
+    and every number in 0..was.responses.size {
+      other = was.responses[number]
+      other.status is not :waiting
+        or Int(other.circle) > Int(chosen.circle)
+        or (other.circle == chosen.circle
+          and (other.amount < chosen.amount
+            or (other.amount == chosen.amount and number >= release.number)))
+    }
+}
+
+// This follows from the rule above. It's the harm that matters most, so it's also said by itself,
+// with no mention of the ranking.
+pub fn puts_the_company_first(was: Listing, now: Listing) -> Bool {
+  (:open, :released(release)) = (was.stage, now.stage) else return true
+  chosen = now.responses.get(release.number) else return false
+  chosen.post is not :dealer(_)
+    or now.responses.all(it => it.post is :dealer(_) or it.status is not :waiting)
 }

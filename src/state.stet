@@ -19,7 +19,7 @@ pub data ListingIndexes { open: store.Index<Moment> }
 pub ListingIndexes is store.Indexes<Text, Private<Listing>> {
   fn add_keys(edit self, _id: Text, stored: Private<Listing>) {
     listing = stored.read_for_index(@open)
-    @open.add(listing.schedule.listed_at)
+    if listing.stage is :open { @open.add(listing.schedule.listed_at) }
   }
 }
 
@@ -85,9 +85,30 @@ pub State is saved_state.Stored {
       tx.keeps_rule("people answer as themselves, once a listing has reached them", in_turn)
     proved require kept_in_turn
 
-    intact = all_edits(before, after, (was, now) => rules.keeps_responses(was, now, actor))
-    kept_intact = tx.keeps_rule("a response only ends when its author takes it back", intact)
+    intact = all_edits(before, after, rules.keeps_responses)
+    kept_intact = tx.keeps_rule("a response is never reworded or removed", intact)
     proved require kept_intact
+
+    fair = all_edits(before, after, (was, now) => rules.ends_responses_fairly(was, now, actor))
+    kept_fair = tx.keeps_rule("only its author or the storekeeper ends a response", fair)
+    proved require kept_fair
+
+    kept_closed =
+      tx.keeps_rule("a closed listing never changes", all_edits(before, after, rules.stays_closed))
+    proved require kept_closed
+
+    by_keeper = all_edits(before, after, (was, now) => rules.is_closed_by_keeper(was, now, actor))
+    kept_by_keeper = tx.keeps_rule("only its storekeeper closes a listing", by_keeper)
+    proved require kept_by_keeper
+
+    company_first = all_edits(before, after, rules.puts_the_company_first)
+    kept_company_first =
+      tx.keeps_rule("no dealer gets what the company is waiting for", company_first)
+    proved require kept_company_first
+
+    in_order = all_edits(before, after, (was, now) => rules.goes_to_first_in_line(was, now, actor))
+    kept_in_order = tx.keeps_rule("an item goes to the first in line", in_order)
+    proved require kept_in_order
   }
 }
 

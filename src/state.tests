@@ -4,7 +4,7 @@
 import ../share/circles { Circle, Schedule }
 import ../share/money { Amount }
 import ./cast { pump }
-import ./records { Response }
+import ./records { Decision, Release, Response, Stage, Status }
 
 const mesa = OilField { name: "Red Mesa", division: "Permian" }
 
@@ -116,11 +116,71 @@ test "people answer as themselves, once a listing has reached them" {
     == rule
 }
 
-test "a response is never reworded or removed, and only its author takes it back" {
-  asked = listing_with([response("eve", :field, 1)])
+fn declined_by(user_id: Str) -> Status {
+  :declined(Decision { by: user_id, at: day(25), reason: "No" })
+}
+
+test "a response is never reworded or removed" {
+  (rule, asked) =
+    ("a response is never reworded or removed", listing_with([response("eve", :field, 1)]))
+  expect rule_against("eve", 2, asked, it => it.responses[0].amount = 900) == rule
+  expect rule_against("sam", 2, asked, it => it.responses.clear()) == rule
+}
+
+test "only its author or the storekeeper ends a response" {
+  (rule, asked) = (
+    "only its author or the storekeeper ends a response",
+    listing_with([response("eve", :field, 1)]),
+  )
   expect rule_against("eve", 2, asked, it => it.responses[0].status = :taken_back(day(2))) == ""
-  expect rule_against("sam", 2, asked, it => it.responses[0].status = :taken_back(day(2)))
-    .starts_with("a response")
-  expect rule_against("eve", 2, asked, it => it.responses[0].amount = 900).starts_with("a response")
-  expect rule_against("sam", 2, asked, it => it.responses.clear()).starts_with("a response")
+  expect rule_against("sam", 2, asked, it => it.responses[0].status = :taken_back(day(2))) == rule
+  expect rule_against("sam", 25, asked, it => it.responses[0].status = declined_by("sam")) == ""
+  expect rule_against("kit", 25, asked, it => it.responses[0].status = declined_by("kit")) == rule
+  expect rule_against("sam", 25, asked, it => it.responses[0].status = declined_by("kit")) == rule
+
+  refused = listing_with([Response { ..response("eve", :field, 1), status: declined_by("kit") }])
+  expect rule_against(
+    "sam",
+    25,
+    refused,
+    it => it.responses[0].status = each(Status.waiting, declined_by("sam")),
+  ) == rule
+}
+
+fn released_to(number: Size, by: Str = "sam") -> Stage {
+  :released(Release { number, by, at: day(25), note: "" })
+}
+
+fn rule_against_release(responses: [Response], number: Size) -> Text {
+  rule_against("sam", 25, listing_with(responses), it => it.stage = released_to(number))
+}
+
+test "no dealer gets what the company is waiting for" {
+  (bid, request) = (response("dee", :dealers, 20, 9_000), response("gus", :company, 21, 1))
+  expect rule_against_release([bid, request], 0) == "no dealer gets what the company is waiting for"
+  expect rule_against_release([bid, Response { ..request, status: declined_by("sam") }], 0) == ""
+}
+
+test "an item goes to the first in line" {
+  rule = "an item goes to the first in line"
+  (near, far) = (response("eve", :field, 20, 1), response("gus", :company, 20, 500))
+  expect rule_against_release([far, near], 1) == ""
+  expect rule_against_release([far, near], 0) == rule
+  expect rule_against_release([far, response("gus", :company, 20, 501)], 0) == rule
+  expect rule_against_release([far, far], 1) == rule
+  expect rule_against_release([Response { ..near, status: declined_by("sam") }], 0) == rule
+  expect rule_against_release([Response { ..near, author_id: "sam" }], 0) == rule
+}
+
+test "only its storekeeper closes a listing, which then never changes" {
+  asked = listing_with([response("eve", :field, 1)])
+  for (actor, by) in [("kit", "kit"), ("sam", "kit")] {
+    expect rule_against(actor, 25, asked, it => it.stage = released_to(0, by))
+      == "only its storekeeper closes a listing"
+  }
+
+  (rule, closed) = ("a closed listing never changes", Listing { ..asked, stage: released_to(0) })
+  expect rule_against("sam", 26, closed, it => it.stage = :open) == rule
+  expect rule_against("dee", 26, closed, it => it.responses.push(response("dee", :dealers, 26)))
+    == rule
 }

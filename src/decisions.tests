@@ -1,0 +1,145 @@
+import calls { Seen }
+import tasks
+import server/scenarios { kill, move_clock, start }
+import ./account { signed_in }
+import ./cast {
+  can_see, decline, fates_of, line_of, list_item, new_cast, page_of, release, respond, take_back,
+}
+import ./main { play }
+import ./people { give_post, invited }
+import ./board
+import ./responses
+
+with scenarios
+
+test "an item goes to a dealer only once every company request has been declined" {
+  play(() => {
+    cast = new_cast()
+    id = list_item(cast.sam)
+    respond(cast.dee, id, 90_000)
+    respond(cast.gus, id, 200)
+    respond(cast.eve, id, 100)
+    for request in [2, 1] {
+      expect release(cast.sam, id, 0) fails e
+        and e.message.starts_with("A company request is waiting")
+      decline(cast.sam, id, request, "Wrong pressure class")
+    }
+
+    release(cast.sam, id, 0)
+    kill()
+    start([])
+    expect fates_of(cast.sam, id) == [:accepted, :declined, :declined]
+    verdict = page_of(cast.gus, id).entries[0].verdict
+    expect verdict?.words == "Wrong pressure class" and verdict?.by == "sam"
+  })
+}
+
+test "nobody is declined without a reason, even by a call that skips the page" {
+  play(() => {
+    cast = new_cast()
+    id = list_item(cast.sam)
+    respond(cast.eve, id, 100)
+    for reason in ["", `,"reason":""`, `,"reason":" \n\u00a0"`] {
+      body = `{"id":"` + id + `","number":0` + reason + `}`
+      expect cast.sam.post("/_calls/decisions/decline", body).status() == 400
+    }
+
+    expect line_of(cast.sam, id) == ["eve"]
+  })
+}
+
+test "an item goes to the first in line, once, and that ends the other responses" {
+  play(() => {
+    cast = new_cast()
+    id = list_item(cast.sam)
+    respond(cast.gus, id, 9_000)
+    respond(cast.eve, id, 100)
+    expect release(cast.sam, id, 0) fails e and e.message.starts_with("Another response is ahead")
+    expect release(cast.sam, id, 2) fails e and e.message == "There's no such response."
+    release(cast.sam, id, 1)
+    expect fates_of(cast.sam, id) == [:outranked, :accepted] and line_of(cast.sam, id).is_empty()
+
+    closed = "This item has already been released."
+    expect release(cast.sam, id, 0) fails e and e.message == closed
+    expect decline(cast.sam, id, 0, "Too late") fails e and e.message == closed
+    expect respond(cast.dee, id, 100) fails e and e.message == closed
+    expect take_back(cast.eve, id) fails e and e.message == closed
+    expect cast.gus.send(Server.board.browse("", none, 1)).cards.is_empty()
+  })
+}
+
+test "a bid that has been lowered can't be accepted at its old price" {
+  play(() => {
+    cast = new_cast()
+    id = list_item(cast.sam)
+    respond(cast.dee, id, 8_000)
+    respond(cast.dee, id, 80)
+    expect release(cast.sam, id, 0) fails e
+      and e.message == "That response has been changed or taken back."
+  })
+}
+
+test "only the field's own storekeepers decide, and not in their own favor" {
+  play(() => {
+    cast = new_cast()
+    id = list_item(cast.sam)
+    respond(cast.eve, id, 100)
+    for person in [
+      invited("kit", :storekeeper(cast.gannet)),
+      copy cast.eve,
+      copy cast.dee,
+      signed_in("admin"),
+    ] {
+      expect release(person, id, 0) fails e and e.kind is :forbidden
+      expect decline(person, id, 0, "No") fails e and e.kind is :forbidden
+    }
+
+    give_post("eve", :storekeeper(cast.mesa))
+    expect release(cast.eve, id, 0) fails e and e.message.starts_with("That response is your own")
+  })
+}
+
+test "an item that's released within its field never reaches anyone else" {
+  play(() => {
+    cast = new_cast()
+    id = list_item(cast.sam, days: (1, 1))
+    respond(cast.eve, id, 100)
+    release(cast.sam, id, 0)
+    move_clock(5 * 24h)
+    expect [cast.eve, cast.gus, cast.dee].map(it => can_see(it, id)) == [true, false, false]
+  })
+}
+
+test "if a request and a release to a dealer race, exactly one succeeds" {
+  play(() => {
+    cast = new_cast()
+    id = list_item(cast.sam)
+    respond(cast.dee, id, 100)
+    request = Server.responses.send(Seen.of(page_of(cast.gus, id).subject), 50, "A new one")
+    simulate(only: [], () => {
+      replies = tasks.map_index(2, i => {
+        if i == 0 {
+          cast.sam.post_call(Server.decisions.release(id, 0, ""))
+        } else {
+          cast.gus.post_call(request)
+        }
+      })
+
+      expect replies.count(it => it.status() < 300) == 1
+      fates = fates_of(cast.sam, id)
+      expect fates == [:accepted] or fates == [:waiting, :waiting]
+    })
+  })
+}
+
+test "a release is saved once, even if the server crashes or its disk fails" {
+  play(() => {
+    cast = new_cast()
+    id = list_item(cast.sam)
+    respond(cast.eve, id, 100)
+    same_call = cast.sam.with_header("idempotency-key", "release")
+    _ = simulate(() => same_call.post_call(Server.decisions.release(id, 0, "")))
+    release(same_call, id, 0)
+    expect fates_of(cast.sam, id) == [:accepted]
+  })
+}
