@@ -6,4 +6,5 @@ pub table Fate | title: Str {
   declined     | "Declined"
   accepted     | "Accepted"
   outranked    | "Went to another"
+  withdrawn    | "Item withdrawn"
 }

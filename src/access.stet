@@ -6,7 +6,7 @@ import server/private_rows { Private }
 import ../share/circles { Circle, Schedule, circle_of }
 import ../share/items { Item }
 import ../share/posts { FieldId, Post }
-import ./records { Listing }
+import ./records { Decision, Listing }
 import ./standings { Standing }
 import ./state { State, unsealed }
 
@@ -88,6 +88,18 @@ pub fn visible_standings(viewer: Viewer, stored: Private<Listing>) -> List<Stand
   })
 }
 
+// Why a listing was withdrawn, for those who oversee it. Anyone who was waiting has that in their
+// own standing.
+pub fn withdrawal(viewer: Viewer, stored: Private<Listing>) -> Decision? {
+  listing = unsealed(stored)
+  _ = try reached_circle(listing, viewer.post, viewer.now)
+  if oversees(viewer.post, listing.field_id) and listing.stage is :withdrawn(decision) {
+    decision
+  } else {
+    none
+  }
+}
+
 // ## Changing
 // These return a whole listing, with everyone's responses. Each takes a Tx, which no query has.
 
@@ -105,6 +117,7 @@ pub fn open_listing(db: State, tx: Tx, id: Str) -> Listing {
   match listing.stage {
     :open => listing
     :released(_) => fail calls.invalid("This item has already been released.")
+    :withdrawn(_) => fail calls.invalid("This listing has been withdrawn.")
   }
 }
 

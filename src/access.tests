@@ -56,6 +56,7 @@ fn set_up_users(name: Str) -> Customer {
   decline(keeper, gone, 0, "{name} reason")
   respond(engineer, gone, 200, note: "{name} need")
   release(keeper, gone, 1, note: "{name} gate")
+  _ = list_item(keeper, pump("{name} unasked"), days: (30, 30))
   Customer {
     people: [keeper, engineer],
     staff: [copy admin],

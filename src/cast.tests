@@ -68,6 +68,10 @@ pub fn decline(keeper: TestClient, id: Str, number: Size, reason: Reason) {
   keeper.send(Server.decisions.decline(id, number, reason))
 }
 
+pub fn withdraw(keeper: TestClient, id: Str, reason: Reason) {
+  keeper.send(Server.decisions.withdraw(Seen.of(page_of(keeper, id).tally), reason))
+}
+
 pub fn fates_of(person: TestClient, id: Str) -> List<Fate> {
   page_of(person, id).entries.map(it => it.fate)
 }

@@ -1,6 +1,6 @@
 // A storekeeper's decisions. What a response says never changes, so its number is enough to name
 // what the storekeeper saw. Who else is waiting is looked up here, whatever their screen showed.
-import calls
+import calls { Seen }
 import server/backend { Tx }
 import ../share/items { Note, Reason }
 import ./access
@@ -24,6 +24,22 @@ export mutation decline(edit db: State, edit tx: Tx, id: Text, number: Size, rea
   var listing = access.listing_to_keep(db, tx, id)
   check_waiting(listing.responses, number)
   listing.end_response(number, :declined(Decision { by: tx.user_id, at: tx.now, reason }))
+  db.save_listing(id, listing)
+}
+
+// How many responses a listing had when the storekeeper chose to withdraw it.
+pub data Tally { key id: Text, responses: Size }
+
+// This turns down everyone who is waiting, so it's refused if there's a response that the
+// storekeeper hasn't seen.
+export mutation withdraw(edit db: State, edit tx: Tx, seen: Seen<Tally>, reason: Reason) {
+  id = seen.value.id
+  var listing = access.listing_to_keep(db, tx, id)
+  seen.check_unchanged(
+    Tally { id, responses: listing.responses.size },
+    message: "A new response has come in. Look at it before you withdraw this listing.",
+  )
+  listing.stage = :withdrawn(Decision { by: tx.user_id, at: tx.now, reason })
   db.save_listing(id, listing)
 }
 

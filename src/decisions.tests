@@ -4,6 +4,7 @@ import server/scenarios { kill, move_clock, start }
 import ./account { signed_in }
 import ./cast {
   can_see, decline, fates_of, line_of, list_item, new_cast, page_of, release, respond, take_back,
+  withdraw,
 }
 import ./main { play }
 import ./people { give_post, invited }
@@ -92,6 +93,7 @@ test "only the field's own storekeepers decide, and not in their own favor" {
     ] {
       expect release(person, id, 0) fails e and e.kind is :forbidden
       expect decline(person, id, 0, "No") fails e and e.kind is :forbidden
+      expect withdraw(person, id, "No") fails e and e.kind is :forbidden
     }
 
     give_post("eve", :storekeeper(cast.mesa))
@@ -107,6 +109,22 @@ test "an item that's released within its field never reaches anyone else" {
     release(cast.sam, id, 0)
     move_clock(5 * 24h)
     expect [cast.eve, cast.gus, cast.dee].map(it => can_see(it, id)) == [true, false, false]
+  })
+}
+
+test "withdrawing a listing gives its reason to those who wait, once the storekeeper has seen them" {
+  play(() => {
+    cast = new_cast()
+    id = list_item(cast.sam)
+    from_old_screen = Server.decisions.withdraw(Seen.of(page_of(cast.sam, id).tally), "Scrapped")
+    respond(cast.gus, id, 100)
+    expect cast.sam.send(from_old_screen) fails e and e.message.starts_with("A new response")
+    withdraw(cast.sam, id, "Back in service")
+    entry = copy page_of(cast.gus, id).entries[0]
+    expect entry.fate is :withdrawn and entry.verdict?.words == "Back in service"
+    expect page_of(cast.sam, id).withdrawal?.by == "sam"
+      and page_of(cast.dee, id).withdrawal is none
+    expect respond(cast.eve, id, 100) fails e and e.message == "This listing has been withdrawn."
   })
 }
 

@@ -30,6 +30,10 @@ pub fn Entry.new(db: State, standing: Standing) -> Entry {
     made_at: response.made_at,
     fate,
     place,
-    verdict: verdict.map(it => Verdict { ..it, by: db.name_of(it.by) }),
+    verdict: verdict.map(it => named(db, it)),
   }
+}
+
+pub fn named(db: State, verdict: Verdict) -> Verdict {
+  Verdict { ..verdict, by: db.name_of(verdict.by) }
 }

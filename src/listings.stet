@@ -1,12 +1,14 @@
-// Listing an item, and looking at one listing.
-import calls
+// Looking at one listing, listing an item, and correcting its description.
+import calls { Edit }
 import server/backend { After, Now, Tx, User }
 import ../share/circles { Circle, Days, Schedule }
 import ../share/items { Item }
 import ./access { Part }
+import ./decisions { Tally }
 import ./entries { Entry }
 import ./records { Listing }
 import ./responses { Subject }
+import ./standings { Verdict }
 import ./state { State }
 
 pub data ListingPage {
@@ -22,6 +24,8 @@ pub data ListingPage {
   part: Part,
   subject: Subject,
   entries: List<Entry>,
+  tally: Tally,
+  withdrawal: Verdict?,
 }
 
 export query one(user: User, db: State, now: Now, id: Text) -> ListingPage {
@@ -29,8 +33,8 @@ export query one(user: User, db: State, now: Now, id: Text) -> ListingPage {
   stored = db.listings.get(id) else fail access.no_such_listing()
   posting = access.posting(viewer, stored) else fail access.no_such_listing()
   field = db.oil_field(posting.field_id)
-  standings = access.visible_standings(viewer, stored)
-  sent = standings.count(it => it.response.author_id == viewer.id)
+  visible = access.visible_standings(viewer, stored)
+  sent = visible.count(it => it.response.author_id == viewer.id)
   ListingPage {
     id,
     item: posting.item,
@@ -43,8 +47,24 @@ export query one(user: User, db: State, now: Now, id: Text) -> ListingPage {
     circle: posting.circle,
     part: access.part(viewer, posting.field_id),
     subject: Subject { id, item: posting.item, sent },
-    entries: standings.map(it => Entry(db, it)),
+    entries: visible.map(it => Entry(db, it)),
+    tally: Tally { id, responses: visible.size },
+    withdrawal: access.withdrawal(viewer, stored).map(it => entries.named(db, Verdict(it))),
   }
+}
+
+export mutation update(edit db: State, edit tx: Tx, id: Text, change: Edit<Item>) -> Item {
+  var listing = access.listing_to_keep(db, tx, id)
+  item = change.over(listing.item)
+  if listing.responses.any(it => it.status is :waiting) {
+    fail calls.invalid(
+      "Someone is waiting for this item as it's described, so it can't be edited now."
+    )
+  }
+
+  listing.item = item
+  db.save_listing(id, listing)
+  item
 }
 
 pub data Offer { item: Item, field_days: Days = 14, company_days: Days = 30 }

@@ -1,9 +1,11 @@
+import calls { Edit, Seen }
 import test_tabs { css }
 import server/scenarios { anonymous, kill, move_clock, start }
 import ./account { joined, signed_in }
-import ./cast { can_see, list_item, new_cast, pump }
+import ./cast { can_see, list_item, new_cast, page_of, pump, respond, take_back }
 import ./main { play }
 import ./people { give_post, invited }
+import ./responses
 
 with scenarios
 
@@ -60,6 +62,22 @@ test "an item is listed once, even if it's sent again after the server is killed
     start([])
     expect list_item(same_call) == id
     expect scenarios.stored_rows("listings").size == 1
+  })
+}
+
+test "an item is edited only by its storekeeper, and never under someone who is answering it" {
+  play(() => {
+    cast = new_cast()
+    id = list_item(cast.sam)
+    editing = Server.listings.update(id, Edit.of(pump(), pump("Half a pump")))
+    expect cast.eve.send(editing) fails e and e.kind is :forbidden
+    respond(cast.eve, id, 100)
+    expect cast.sam.send(editing) fails e and e.message.starts_with("Someone is waiting")
+
+    take_back(cast.eve, id)
+    bid_from_old_screen = Server.responses.send(Seen.of(page_of(cast.dee, id).subject), 900, "")
+    expect cast.sam.send(editing).title == "Half a pump"
+    expect cast.dee.send(bid_from_old_screen) fails e and e.code == "changed_elsewhere"
   })
 }
 

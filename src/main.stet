@@ -22,6 +22,7 @@ import ./state { database }
 claim never uses private_rows.read_as except [
   access.posting,
   access.visible_standings,
+  access.withdrawal,
   access.open_listing,
   state.State.rules,
 ]

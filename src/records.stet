@@ -26,7 +26,7 @@ pub data Response {
 pub data Release { number: Size, by: Text, at: Moment, note: Note }
 
 // Closing a listing leaves its responses as they were, as a record of who was waiting.
-pub type Stage = open | released(Release)
+pub type Stage = open | released(Release) | withdrawn(Decision)
 
 // Responses are only ever added, so each is known by its place in the list, which is its number.
 pub data Listing {
@@ -52,6 +52,7 @@ pub fn Listing.closed_at(self) -> Moment? {
   match @stage {
     :open => none
     :released(release) => release.at
+    :withdrawn(decision) => decision.at
   }
 }
 

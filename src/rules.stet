@@ -21,6 +21,10 @@ pub fn keeps_its_terms(was: Listing, now: Listing) -> Bool {
   now.field_id == was.field_id and now.listed_by == was.listed_by and now.schedule == was.schedule
 }
 
+pub fn is_edited_fairly(was: Listing, now: Listing, actor: Actor) -> Bool {
+  now.item == was.item or (actor.keeps(was) and was.responses.all(it => it.status is not :waiting))
+}
+
 // Each new response is the actor's own, and comes from a circle that the listing has reached.
 pub fn is_answered_in_turn(was: Listing, now: Listing, actor: Actor) -> Bool {
   every number in was.responses.size..now.responses.size {
@@ -73,6 +77,7 @@ pub fn is_closed_by_keeper(was: Listing, now: Listing, actor: Actor) -> Bool {
   (by, at) = match now.stage {
     :open => return true
     :released(release) => (release.by, release.at)
+    :withdrawn(decision) => (decision.by, decision.at)
   }
 
   actor.keeps(was) and by == actor.id and at == actor.now and now.responses == was.responses

@@ -28,9 +28,10 @@ fn outcome(listing: Listing, number: Size) -> (Fate, Verdict?) {
       (:accepted, Verdict { by: release.by, at: release.at, words: release.note })
     }
     (:waiting, :released(_)) => (:outranked, none)
+    (:waiting, :withdrawn(decision)) => (:withdrawn, Verdict(decision))
   }
 }
 
-fn Verdict.new(decision: Decision) -> Verdict {
+pub fn Verdict.new(decision: Decision) -> Verdict {
   Verdict { by: decision.by, at: decision.at, words: decision.reason }
 }

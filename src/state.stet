@@ -80,6 +80,11 @@ pub State is saved_state.Stored {
     kept_terms = tx.keeps_rule("a listing's field and days never change", keeps_its_terms)
     proved require kept_terms
 
+    fair_edit = all_edits(before, after, (was, now) => rules.is_edited_fairly(was, now, actor))
+    kept_fair_edit =
+      tx.keeps_rule("only its storekeeper edits an item, while nobody waits", fair_edit)
+    proved require kept_fair_edit
+
     in_turn = all_edits(before, after, (was, now) => rules.is_answered_in_turn(was, now, actor))
     kept_in_turn =
       tx.keeps_rule("people answer as themselves, once a listing has reached them", in_turn)

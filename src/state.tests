@@ -179,8 +179,22 @@ test "only its storekeeper closes a listing, which then never changes" {
       == "only its storekeeper closes a listing"
   }
 
+  withdrawal = Decision { by: "kit", at: day(25), reason: "Scrapped" }
+  expect rule_against("kit", 25, asked, it => it.stage = :withdrawn(withdrawal))
+    == "only its storekeeper closes a listing"
+
   (rule, closed) = ("a closed listing never changes", Listing { ..asked, stage: released_to(0) })
   expect rule_against("sam", 26, closed, it => it.stage = :open) == rule
   expect rule_against("dee", 26, closed, it => it.responses.push(response("dee", :dealers, 26)))
     == rule
+}
+
+test "only its storekeeper edits an item, while nobody waits" {
+  (rule, asked) = (
+    "only its storekeeper edits an item, while nobody waits",
+    listing_with([response("eve", :field, 1)]),
+  )
+  expect rule_against("sam", 2, new_listing(), it => it.item.quantity = 2) == ""
+  expect rule_against("kit", 2, new_listing(), it => it.item.quantity = 2) == rule
+  expect rule_against("sam", 2, asked, it => it.item.quantity = 2) == rule
 }
