@@ -18,6 +18,9 @@
 .short-form { max-width: 28rem }
 .side-by-side { display: grid; grid-template-columns: 1fr 1fr; gap: 1rem; align-items: start }
 .with-aside { display: grid; grid-template-columns: minmax(0, 1fr); gap: 1.25rem; align-items: start; max-width: none }
+.figure { font-size: 1.5rem; font-weight: 600; font-variant-numeric: tabular-nums }
+.quote { padding-inline-start: .75rem; border-inline-start: 3px solid var(--border) }
+.history > .stack { --gap: .4rem }
 .typed { white-space: pre-line; overflow-wrap: anywhere }
 h1 { overflow-wrap: anywhere }
 .card h2 { font-size: 1.05rem }

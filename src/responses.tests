@@ -1,7 +1,8 @@
 import calls { Seen }
-import server/scenarios { move_clock }
+import test_tabs { css }
+import server/scenarios { becomes_true, move_clock, wait }
 import ./account { joined, signed_in }
-import ./cast { line_of, list_item, new_cast, page_of, pump, respond, take_back }
+import ./cast { decline, line_of, list_item, new_cast, page_of, pump, release, respond, take_back }
 import ./main { play }
 import ./people { invited }
 
@@ -93,5 +94,68 @@ test "one person answers a listing at most 20 times, which doesn't limit anyone 
     expect respond(cast.dee, id, 200) fails e and e.message.contains("20 times")
     respond(cast.eve, id, 100)
     expect line_of(cast.sam, id) == ["eve", "dee"]
+  })
+}
+
+// ## Through the page
+
+test "an engineer requests an item, follows their place in line, and changes their mind"
+    with test_tabs {
+  play(() => {
+    cast = new_cast()
+    id = list_item(cast.sam)
+    tab = cast.gus.open_tab("/listings/{id}")
+    tab.type("Which purchase would it avoid?", "A new pump for well 12")
+    tab.type("What that would cost, in $", "0")
+    tab.click("Send request")
+    expect tab.is_visible("Enter an amount from $0.01 to $1,000,000,000.")
+    tab.type("What that would cost, in $", "42000.50")
+    tab.click("Send request")
+    expect tab.is_visible("$42,000.50") and tab.is_visible("First in line")
+
+    respond(cast.eve, id, 10)
+    expect becomes_true(5s, () => tab.is_visible("Number 2 in line"))
+    wait(1s)
+    tab.click("Change")
+    expect tab.value("Which purchase would it avoid?") == "A new pump for well 12"
+    tab.type("What that would cost, in $", "39000")
+    tab.click("Send request")
+    expect tab.texts(css(".respond .figure")) == ["$39,000"]
+    tab.click("Take back")
+    tab.click("Yes, take it back")
+    expect tab.texts(css(".history b")) == ["$39,000", "$42,000.50"]
+    expect line_of(cast.sam, id) == ["eve"]
+  })
+}
+
+test "a dealer is told why they were declined, bids again, and learns how to collect"
+    with test_tabs {
+  play(() => {
+    cast = new_cast()
+    id = list_item(cast.sam)
+    respond(cast.dee, id, 100)
+    decline(cast.sam, id, 0, "That's below scrap value")
+    tab = cast.dee.open_tab("/listings/{id}")
+    expect tab.is_visible("Declined") and tab.is_visible("That's below scrap value")
+    tab.type("Your bid for the whole lot, in $", "900")
+    tab.click("Send bid")
+    expect tab.is_visible("Waiting")
+
+    release(cast.sam, id, 1, note: "Gate 2, weekdays")
+    expect becomes_true(5s, () => tab.is_visible("Accepted") and tab.is_visible("Gate 2, weekdays"))
+    expect tab.is_visible("This listing closed on Mar 1, 2027.") and not tab.is_visible("Send bid")
+  })
+}
+
+test "a bid is made once, whatever the network does" with test_tabs {
+  play(() => {
+    cast = new_cast()
+    id = list_item(cast.sam)
+    tab = cast.dee.open_tab("/listings/{id}")
+    tab.type("Your bid for the whole lot, in $", "900")
+    tab.set_network(each(:lost_request(1), :lost_reply(1), :repeat(5s)))
+    tab.click("Send bid")
+    wait(45s)
+    expect page_of(cast.sam, id).entries.size == 1 and tab.is_visible("$900")
   })
 }

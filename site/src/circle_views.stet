@@ -18,7 +18,7 @@ pub view Rings(reach: Circle, ...svg) {
   </svg>
 }
 
-pub view Timeline(schedule: Schedule, reach: Circle, field: Str) {
+pub view Timeline(schedule: Schedule, reach: Circle, field: Str, is_closed: Bool = false) {
   <div class="timeline">
     <Rings reach={reach}/>
     <ol>
@@ -34,7 +34,13 @@ pub view Timeline(schedule: Schedule, reach: Circle, field: Str) {
             }
           </b>
           <small>
-            if is_reached { "Since {opens}" } else { "From {opens}" }
+            if is_reached {
+              "Since {opens}"
+            } else if is_closed {
+              "Never reached"
+            } else {
+              "From {opens}"
+            }
           </small>
         </li>
       }

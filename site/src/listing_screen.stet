@@ -1,7 +1,9 @@
 // One listing: what the item is, and how far it has reached.
+import locale
 import ../../src/listings { ListingPage }
 import ./circle_views { ReachBadge, Timeline }
 import ./drawings { Drawing }
+import ./respond_panel { OwnHistory, RespondPanel }
 import ./shell { Shell }
 
 view ListingScreen(id: Text) at "/listings/{id}" in Shell {
@@ -11,17 +13,30 @@ view ListingScreen(id: Text) at "/listings/{id}" in Shell {
   <header>
     <hgroup>
       <h1>{@page.item.title}</h1>
-      <p class="row">"{@page.field}, {@page.division}" <ReachBadge reach={@page.reach}/></p>
+      <p class="row">
+        "{@page.field}, {@page.division}"
+        if @page.closed_at is none { <ReachBadge reach={@page.reach}/> }
+      </p>
     </hgroup>
   </header>
+  if @page.closed_at is some(at) {
+    <p class="alert">"This listing closed on {locale.moment_date(at)}."</p>
+  }
   <div class="with-aside">
     <div class="stack">
       <ItemCard page={@page}/>
     </div>
     <div class="stack">
+      if @page.part is :responder and @page.closed_at is none { <RespondPanel page={@page}/> }
+      if @page.part is :responder | :onlooker { <OwnHistory entries={@page.entries}/> }
       <div class="card stack">
         <h2>"Who can see it"</h2>
-        <Timeline schedule={@page.schedule} reach={@page.reach} field={@page.field}/>
+        <Timeline
+          schedule={@page.schedule}
+          reach={@page.reach}
+          field={@page.field}
+          is_closed={@page.closed_at is not none}
+        />
       </div>
     </div>
   </div>

@@ -1,0 +1,135 @@
+// Where an engineer requests an item or a dealer bids, and sees what has come of that.
+import calls
+import locale
+import widgets/dialog
+import ../../share/items { Note }
+import ../../share/money { Amount }
+import ../../src/entries { Entry }
+import ../../src/listings { ListingPage }
+import ../../src/responses
+import ./entry_views { FateBadge, Quote, dollars, kind_of }
+import ./layout { Field }
+
+pub view RespondPanel(page: ListingPage) {
+  live decision = calls.deciding_on(page.subject)
+  live waiting = page.entries.first_where(it => it.fate is :waiting)
+  live is_dealer = page.circle is :dealers
+  var is_changing = false
+
+  fn send(amount: Amount, note: Note) {
+    await Server.responses.send(@decision.seen, amount, note)
+    @is_changing = false
+  }
+
+  fn take_back(entry: Entry) {
+    if await dialog.confirm(
+      "Take back your {kind_of(entry)}?",
+      accept: "Yes, take it back",
+      is_destructive: true,
+    ) {
+      await Server.responses.take_back(@decision.seen)
+    }
+  }
+
+  <div class="card stack respond">
+    if @waiting is some(entry) and not @is_changing {
+      <h2>"Your {kind_of(entry)}"</h2>
+      <Waiting entry={entry}/>
+      <div class="row">
+        <button on.click={@is_changing = true}>"Change"</button>
+        <button class="ghost" on.click={await take_back(entry)}>"Take back"</button>
+      </div>
+    } else {
+      <h2>
+        if @is_dealer { "Bid for this lot" } else { "Request this item" }
+      </h2>
+      <form on.submit={await send(form)}>
+        <ResponseInputs is_dealer={@is_dealer} earlier={@waiting}/>
+        <footer>
+          if @is_changing {
+            <button type="button" on.click={@is_changing = false}>"Cancel"</button>
+          }
+          <button class="primary">
+            if @is_dealer { "Send bid" } else { "Send request" }
+          </button>
+        </footer>
+      </form>
+    }
+  </div>
+}
+
+view ResponseInputs(is_dealer: Bool, earlier: Entry?) {
+  amount = if earlier is some(entry) { "{entry.amount}" } else { "" }
+
+  if is_dealer {
+    <Field
+      label="Your bid for the whole lot, in $"
+      name="amount"
+      value={amount}
+      type="number"
+      step="0.01"
+      required
+    />
+    <label>
+      "Terms, if any" <textarea name="note" rows="2" value={earlier?.note else ""}></textarea>
+    </label>
+    <p class="muted">"Company requests come before any bid. Other dealers never see yours."</p>
+  } else {
+    <label>
+      "Which purchase would it avoid?"
+      <textarea
+        name="note"
+        rows="3"
+        value={earlier?.note else ""}
+        placeholder="What you would buy, and for which job"
+        required
+      ></textarea>
+    </label>
+    <Field
+      label="What that would cost, in $"
+      name="amount"
+      value={amount}
+      type="number"
+      step="0.01"
+      required
+    />
+  }
+}
+
+view Waiting(entry: Entry) {
+  <div class="row">
+    <b class="figure">{dollars(entry.amount)}</b>
+    <span class="badge primary end">
+      match entry.place {
+        none => "Waiting"
+        some(1) => "First in line"
+        some(place) => "Number {place} in line"
+      }
+    </span>
+  </div>
+  if not entry.note.is_blank() { <p class="typed">{entry.note}</p> }
+  <small class="muted">"Sent {locale.date_time(entry.made_at)}"</small>
+}
+
+// The person's own responses that have ended, with the newest first.
+pub view OwnHistory(entries: List<Entry>) {
+  live ended = entries.filter(it => it.fate is not :waiting).reversed()
+
+  if @ended.is_empty() { return }
+  <div class="card stack history">
+    <h2>"What you've sent"</h2>
+    for entry in @ended {
+      <div class="stack">
+        <p class="row">
+          <b>{dollars(entry.amount)}</b>
+          <small class="muted">{locale.moment_date(entry.made_at)}</small>
+          <span class="end"><FateBadge fate={entry.fate}/></span>
+        </p>
+        if entry.verdict is some(verdict) { <Quote verdict={verdict}/> }
+        if entry.fate is :outranked {
+          <p class="muted">"The item went to a response that ranked higher."</p>
+        }
+      </div>
+    }
+  </div>
+}
