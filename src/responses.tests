@@ -143,7 +143,7 @@ test "a dealer is told why they were declined, bids again, and learns how to col
 
     release(cast.sam, id, 1, note: "Gate 2, weekdays")
     expect becomes_true(5s, () => tab.is_visible("Accepted") and tab.is_visible("Gate 2, weekdays"))
-    expect tab.is_visible("This listing closed on Mar 1, 2027.") and not tab.is_visible("Send bid")
+    expect tab.is_visible("Closed on Mar 1, 2027") and not tab.is_visible("Send bid")
   })
 }
 

@@ -4,8 +4,9 @@ import site
 import ./layout { Layout }
 import ./entrance { Welcome }
 import ./account_screen
-import ./fields_screen
 import ./board_screen
+import ./edit_listing_screen
+import ./fields_screen
 import ./listing_screen
 import ./new_listing_screen
 import ./people_screen

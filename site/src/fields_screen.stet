@@ -5,7 +5,7 @@ import extra/data_table
 import icons { Icon }
 import widgets/dialog
 import ../../src/oil_fields { FieldDetails, ListedField }
-import ./layout { DialogButtons, Field }
+import ./layout { FormButtons, Field }
 import ./shell { Shell }
 
 view FieldsScreen() at "/fields" in Shell {
@@ -93,5 +93,5 @@ view EditFieldDialog(row: ListedField, on.close) {
 view FieldInputs(edit field: Draft<FieldDetails>, on.cancel) {
   <Field label="Name" value={edit @field.name} required autofocus/>
   <Field label="Division" value={edit @field.division} required/>
-  <DialogButtons accept="Save" on.cancel={on.cancel()}/>
+  <FormButtons accept="Save" on.cancel={on.cancel()}/>
 }

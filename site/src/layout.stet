@@ -23,7 +23,7 @@ pub view Layout(children: view()) {
 // the div.
 pub view Field(label: Str, ...input) {<div><label>{label} <input .../></label></div>}
 
-pub view DialogButtons(accept: Str, is_destructive: Bool = false, on.cancel) {
+pub view FormButtons(accept: Str, is_destructive: Bool = false, on.cancel) {
   <footer>
     <button type="button" on.click={on.cancel()}>"Cancel"</button>
     <button class={if is_destructive { "danger" } else { "primary" }}>

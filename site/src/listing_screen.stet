@@ -2,12 +2,16 @@
 import locale
 import ../../src/listings { ListingPage }
 import ./circle_views { ReachBadge, Timeline }
+import ./decision_dialogs { WithdrawButton }
 import ./drawings { Drawing }
+import ./line_panel { LinePanel, Outcome }
 import ./respond_panel { OwnHistory, RespondPanel }
 import ./shell { Shell }
 
 view ListingScreen(id: Text) at "/listings/{id}" in Shell {
   live page = await Server.listings.one(id)
+  live is_open = @page.closed_at is none
+  live oversees = @page.part is :keeper | :overseer
 
   <title>{@page.item.title}</title>
   <header>
@@ -15,30 +19,43 @@ view ListingScreen(id: Text) at "/listings/{id}" in Shell {
       <h1>{@page.item.title}</h1>
       <p class="row">
         "{@page.field}, {@page.division}"
-        if @page.closed_at is none { <ReachBadge reach={@page.reach}/> }
+        if @page.closed_at is some(at) {
+          <span class="badge">"Closed on {locale.moment_date(at)}"</span>
+        } else {
+          <ReachBadge reach={@page.reach}/>
+        }
       </p>
     </hgroup>
+    if @page.part is :keeper and @is_open { <KeeperButtons page={@page}/> }
   </header>
-  if @page.closed_at is some(at) {
-    <p class="alert">"This listing closed on {locale.moment_date(at)}."</p>
-  }
   <div class="with-aside">
     <div class="stack">
+      if @oversees { <Outcome page={@page}/> }
       <ItemCard page={@page}/>
+      if @oversees { <LinePanel page={@page}/> }
     </div>
     <div class="stack">
-      if @page.part is :responder and @page.closed_at is none { <RespondPanel page={@page}/> }
-      if @page.part is :responder | :onlooker { <OwnHistory entries={@page.entries}/> }
+      if @page.part is :responder and @is_open { <RespondPanel page={@page}/> }
+      if not @oversees { <OwnHistory entries={@page.entries}/> }
       <div class="card stack">
         <h2>"Who can see it"</h2>
         <Timeline
           schedule={@page.schedule}
           reach={@page.reach}
           field={@page.field}
-          is_closed={@page.closed_at is not none}
+          is_closed={not @is_open}
         />
       </div>
     </div>
+  </div>
+}
+
+view KeeperButtons(page: ListingPage) {
+  live waiting = page.entries.count(it => it.fate is :waiting)
+
+  <div class="row">
+    if @waiting == 0 { <a class="button" href="/listings/{page.id}/edit">"Edit"</a> }
+    <WithdrawButton tally={page.tally} waiting={@waiting}/>
   </div>
 }
 

@@ -5,7 +5,7 @@ import widgets/toasts
 import ../../share/posts { FieldId, Post }
 import ../../src/oil_fields { ListedField }
 import ../../src/people { Account, Invitation }
-import ./layout { DialogButtons, Field }
+import ./layout { FormButtons, Field }
 
 pub view InviteDialog(known_fields: List<ListedField>, on.close) {
   var draft = Draft<Invitation>.blank()
@@ -30,7 +30,7 @@ pub view InviteDialog(known_fields: List<ListedField>, on.close) {
         autocomplete="off"
       />
       <PostInputs post={edit @draft.post} known_fields={known_fields}/>
-      <DialogButtons accept="Invite" on.cancel={on.close()}/>
+      <FormButtons accept="Invite" on.cancel={on.close()}/>
     </form>
   </dialog.Dialog>
 }
@@ -49,7 +49,7 @@ pub view PostDialog(person: Account, known_fields: List<ListedField>, on.close) 
     >
       <hgroup><h2>"{person.name}'s post"</h2><p>{person.email}</p></hgroup>
       <PostInputs post={edit @draft} known_fields={known_fields}/>
-      <DialogButtons accept="Save" on.cancel={on.close()}/>
+      <FormButtons accept="Save" on.cancel={on.close()}/>
     </form>
   </dialog.Dialog>
 }
