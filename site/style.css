@@ -13,6 +13,7 @@
 .logo circle { fill: var(--circle); stroke: var(--background); stroke-width: 1 }
 
 .two-lines { display: grid; line-height: 1.3; text-align: start }
+.two-lines > *, .quote > * { margin: 0 }
 .two-lines b { font-weight: 550 }
 .two-lines small { font-weight: 400; color: var(--muted-foreground) }
 .short-form { max-width: 28rem }

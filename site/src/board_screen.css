@@ -10,12 +10,13 @@
 .card:hover, .card:focus-within { border-color: var(--ring) }
 .card .picture { aspect-ratio: 16 / 9; border-radius: 0 }
 .words { display: grid; gap: .3rem; align-content: start; flex: 1; padding: .9rem 1rem }
-.card h2 { font-size: 1rem; line-height: 1.3; overflow-wrap: anywhere }
+.card h2 { font-size: 1rem; line-height: 1.3; text-wrap: wrap; overflow-wrap: anywhere }
 h2 a { color: inherit; text-decoration: none }
 h2 a::after { content: ""; position: absolute; inset: 0 }
 .place { display: flex; flex-wrap: wrap; align-items: center; gap: .35rem }
-footer { display: flex; align-items: center; gap: .55rem; padding: .6rem 1rem; border-top: 1px solid var(--border) }
-footer :global(svg.rings) { width: 1.5rem }
+.words > * { margin: 0 }
+footer { display: flex; justify-content: start; margin: 0; align-items: center; gap: .55rem; padding: .6rem 1rem; border-top: 1px solid var(--border) }
+footer :global(svg.rings) { width: 1.5rem; --edge: 4 }
 
 @media (max-width: 36rem) {
   .card { display: grid; grid-template-columns: 6rem 1fr }

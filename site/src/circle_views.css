@@ -1,5 +1,5 @@
-.rings { flex: none; width: 6.5rem }
-.rings circle { fill: var(--card); stroke: var(--circle); stroke-width: 1.2; stroke-dasharray: 3 3 }
+.rings { flex: none; overflow: visible; width: 6.5rem }
+.rings circle { fill: var(--card); stroke: var(--circle); stroke-width: var(--edge, 1.2); stroke-dasharray: calc(var(--edge, 1.2) * 2.5) }
 .rings circle.reached { fill: var(--circle); stroke: var(--card); stroke-dasharray: none }
 
 .timeline { display: flex; align-items: center; gap: 1.25rem }

@@ -50,7 +50,7 @@ pub view WithdrawButton(tally: Tally, waiting: Int) {
   live decision = calls.deciding_on(tally)
   var is_asking = false
 
-  <button class="ghost" on.click={@is_asking = true}>"Withdraw"</button>
+  <button on.click={@is_asking = true}>"Withdraw"</button>
   if @is_asking {
     <dialog.Dialog aria-label="Withdraw this listing" on.close={@is_asking = false}>
       <form

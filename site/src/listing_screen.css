@@ -1,5 +1,5 @@
 .item { display: grid; gap: 1.25rem; align-items: start }
-.facts { display: grid; grid-template-columns: auto 1fr; gap: .5rem 1.25rem; margin: 0 }
+.facts { display: grid; grid-template-columns: auto 1fr; align-items: baseline; gap: .5rem 1.25rem; margin: 0 }
 dt { color: var(--muted-foreground) }
 dd { margin: 0; font-weight: 500; overflow-wrap: anywhere }
 
