@@ -19,6 +19,11 @@
 .short-form { max-width: 28rem }
 .side-by-side { display: grid; grid-template-columns: 1fr 1fr; gap: 1rem; align-items: start }
 .with-aside { display: grid; grid-template-columns: minmax(0, 1fr); gap: 1.25rem; align-items: start; max-width: none }
+.count {
+  display: inline-block; min-width: 1.35rem; padding-inline: .35rem; border-radius: 1rem;
+  background: var(--primary); color: var(--primary-foreground);
+  font-size: .8rem; font-weight: 600; line-height: 1.35rem; text-align: center;
+}
 .figure { font-size: 1.5rem; font-weight: 600; font-variant-numeric: tabular-nums }
 .quote { padding-inline-start: .75rem; border-inline-start: 3px solid var(--border) }
 .history > .stack { --gap: .4rem }

@@ -88,6 +88,23 @@ pub fn visible_standings(viewer: Viewer, stored: Private<Listing>) -> List<Stand
   })
 }
 
+// The open or the closed listings of the fields that the viewer oversees. They're still sealed.
+pub fn overseen(db: State, viewer: Viewer, is_closed: Bool) -> List<(Text, Private<Listing>)> {
+  field_ids: List<FieldId> = match viewer.post {
+    :storekeeper(field_id) => [field_id]
+    :head_office => db.oil_fields.all().keys()
+    else => fail calls.forbidden("That's only for storekeepers and head office.")
+  }
+
+  field_ids.flat_map(id => {
+    if is_closed {
+      db.listings.all_with_key(it => it.closed_in, id).to_list()
+    } else {
+      db.listings.all_with_key(it => it.open_in, id).to_list()
+    }
+  })
+}
+
 // Why a listing was withdrawn, for those who oversee it. Anyone who was waiting has that in their
 // own standing.
 pub fn withdrawal(viewer: Viewer, stored: Private<Listing>) -> Decision? {

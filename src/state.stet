@@ -4,7 +4,7 @@ import server/members
 import server/private_rows { Private }
 import server/saved_state
 import server/store
-import ../share/posts { Name, Post }
+import ../share/posts { FieldId, Name, Post }
 import ./records { Listing }
 import ./roles { Role }
 import ./rules { Actor }
@@ -14,12 +14,21 @@ pub data Person { name: Name, post: Post }
 
 pub data OilField { name: Name, division: Name }
 
-pub data ListingIndexes { open: store.Index<Moment> }
+pub data ListingIndexes {
+  open: store.Index<Moment>,  // by when it was listed
+  open_in: store.Index<FieldId>,
+  closed_in: store.Index<FieldId>,
+}
 
 pub ListingIndexes is store.Indexes<Text, Private<Listing>> {
   fn add_keys(edit self, _id: Text, stored: Private<Listing>) {
     listing = stored.read_for_index(@open)
-    if listing.stage is :open { @open.add(listing.schedule.listed_at) }
+    if listing.stage is :open {
+      @open.add(listing.schedule.listed_at)
+      @open_in.add(listing.field_id)
+    } else {
+      @closed_in.add(listing.field_id)
+    }
   }
 }
 

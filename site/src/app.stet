@@ -12,6 +12,7 @@ import ./new_listing_screen
 import ./people_screen
 import ./reset_screens
 import ./sign_in { SignInForm }
+import ./yard_screen
 
 // The page's settings, which an ordinary app leaves as they are.
 const config = site.Config {}

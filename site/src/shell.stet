@@ -4,10 +4,12 @@ import icons { Icon }
 import router
 import widgets/menus
 import ../../src/account
+import ../../src/yard
 import ./layout { Layout, Logo }
 
 pub view Shell(children: view()) in Layout {
   live me = await Server.account.me()
+  live to_decide = await Server.yard.to_decide()
 
   task live { await Server.follow_changes() }
 
@@ -16,6 +18,14 @@ pub view Shell(children: view()) in Layout {
       <a class="brand" href="/"><Logo/>"Our Own Fields First"</a>
       <nav>
         <NavLink section="" icon={icons.layout_grid}>"Board"</NavLink>
+        if @me.post is :storekeeper(_) | :head_office {
+          <NavLink section="yard" icon={icons.warehouse}>
+            if @me.post is :head_office { "Yards" } else { "My yard" }
+            if @to_decide > 0 {
+              <span class="count" title="Listings that need a decision">{@to_decide}</span>
+            }
+          </NavLink>
+        }
         if @me.is_admin {
           <NavLink section="people" icon={icons.users}>"People"</NavLink>
           <NavLink section="fields" icon={icons.map_pin}>"Fields"</NavLink>

@@ -1,0 +1,82 @@
+// A storekeeper's own listings. Head office gets every field's, once they've reached the company.
+import icons { Icon }
+import locale
+import extra/data_table
+import widgets/tabs
+import ../../src/account
+import ../../src/yard { YardRow }
+import ./circle_views { ReachBadge }
+import ./entry_views { dollars }
+import ./shell { Shell }
+
+view YardScreen(edit closed: Bool = false) at "/yard" in Shell {
+  live me = await Server.account.me()
+  live found = await Server.yard.list(@closed)
+  live is_keeper = @me.post is :storekeeper(_)
+  live heading = if @is_keeper { "{@me.workplace} yard" } else { "All yards" }
+
+  <title>{@heading}</title>
+  <header>
+    <hgroup><h1>{@heading}</h1><p>"Listings that someone is waiting for come first."</p></hgroup>
+    if @is_keeper {
+      <a class="button primary" href="/new"><Icon name={icons.plus}/>"List an item"</a>
+    }
+  </header>
+  <tabs.Tabs
+    id="stage"
+    aria-label="Listings"
+    items={[false, true]}
+    selected={@closed}
+    on.select={@closed = value}
+  >
+    view label(is_closed) {
+      if is_closed { "Closed" } else { "Open" }
+    }
+  </tabs.Tabs>
+  <tabs.Panel id="stage">
+    <YardTable key={@found.is_closed} rows={@found.rows} is_closed={@found.is_closed} has_fields={not @is_keeper}/>
+  </tabs.Panel>
+}
+
+view YardTable(rows: List<YardRow>, is_closed: Bool, has_fields: Bool) {
+  live table = data_table.table(rows, it => it.id, [
+    data_table.column("title", "Item", cell_class: "wrap", also_shows: ["id"]),
+    data_table.column("field", "Field", filter: has_fields, hidden: not has_fields),
+    data_table.column("date", if is_closed { "Closed" } else { "Listed" }),
+    data_table.column("reach", "Reached"),
+    data_table.column("waiting", "Waiting", hidden: is_closed),
+    data_table.column("taker.name", if is_closed { "Went to" } else { "First in line" }),
+    data_table.column("taker.amount", "Value"),
+  ])
+
+  <data_table.DataTable
+    table={@table}
+    label="Listings"
+    empty={if is_closed { "Nothing has closed yet." } else { "Nothing is listed." }}
+  >
+    view cell(row, column) {
+      <YardCell row={row} column={column} is_closed={is_closed}/>
+    }
+  </data_table.DataTable>
+}
+
+view YardCell(row: YardRow, column: Str, is_closed: Bool) {
+  match column {
+    "title" => <div class="two-lines">
+      <a class="row-link" href="/listings/{row.id}">{row.title}</a>
+      <small>"{row.id} · {row.lot}"</small>
+    </div>
+    "field" => "{row.field}"
+    "date" => "{locale.moment_date(row.date)}"
+    "reach" => <ReachBadge reach={row.reach}/>
+    "waiting" => if row.waiting > 0 { <span class="count">{row.waiting}</span> }
+    "taker.name" => if row.taker is some(taker) {
+      <div class="two-lines"><span>{taker.name}</span><small>{taker.workplace}</small></div>
+    } else {
+      <span class="muted">
+        if is_closed { "Withdrawn" } else { "Nobody yet" }
+      </span>
+    }
+    else => if row.taker is some(taker) { "{dollars(taker.amount)}" }
+  }
+}
