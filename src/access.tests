@@ -5,7 +5,7 @@ import ./account { joined, signed_in }
 import ./cast { decline, list_item, pump, release, respond, take_back }
 import ./main { play }
 import ./oil_fields { add_field }
-import ./people { Invitation, account_of, invited }
+import ./people { Invitation, account_of, give_post, invited }
 
 // This fails if a user can see or change what's another's, or use what's only for staff. It finds
 // each export by itself. What the app is meant to share is listed here.
@@ -51,6 +51,12 @@ fn set_up_users(name: Str) -> Customer {
   respond(engineer, id, 400, note: "{name} mistake")
   take_back(engineer, id)
   respond(engineer, id, 500, note: "{name} purchase")
+
+  // The test reads as the first of `people`, so give them a request from before their promotion.
+  give_post(name, :engineer(field))
+  respond(keeper, id, 100, note: "{name} old request")
+  give_post(name, :storekeeper(field))
+
   gone = list_item(keeper, pump("{name} spare"), days: (30, 30))
   respond(engineer, gone, 300, note: "{name} wish")
   decline(keeper, gone, 0, "{name} reason")

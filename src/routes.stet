@@ -10,6 +10,7 @@ import ./oil_fields
 import ./people
 import ./reset
 import ./responses
+import ./sent
 import ./state { database }
 import ./yard
 
@@ -30,6 +31,7 @@ pub fn add(edit router: backend.Router) {
   people.add_routes(edit router)
   reset.add_routes(edit router)
   responses.add_routes(edit router)
+  sent.add_routes(edit router)
   yard.add_routes(edit router)
   backend.add_sign_out(edit router, database)
   router.background(() => account_mail.send_codes(database))

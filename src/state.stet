@@ -18,11 +18,13 @@ pub data ListingIndexes {
   open: store.Index<Moment>,  // by when it was listed
   open_in: store.Index<FieldId>,
   closed_in: store.Index<FieldId>,
+  answered_by: store.Index<Text>,
 }
 
 pub ListingIndexes is store.Indexes<Text, Private<Listing>> {
   fn add_keys(edit self, _id: Text, stored: Private<Listing>) {
     listing = stored.read_for_index(@open)
+    for response in listing.responses { @answered_by.add(response.author_id) }
     if listing.stage is :open {
       @open.add(listing.schedule.listed_at)
       @open_in.add(listing.field_id)

@@ -13,6 +13,7 @@
 .card h2 { font-size: 1rem; line-height: 1.3; text-wrap: wrap; overflow-wrap: anywhere }
 h2 a { color: inherit; text-decoration: none }
 h2 a::after { content: ""; position: absolute; inset: 0 }
+.own { position: absolute; inset: .6rem auto auto .6rem; background: var(--primary); color: var(--primary-foreground) }
 .place { display: flex; flex-wrap: wrap; align-items: center; gap: .35rem }
 .words > * { margin: 0 }
 footer { display: flex; justify-content: start; margin: 0; align-items: center; gap: .55rem; padding: .6rem 1rem; border-top: 1px solid var(--border) }

@@ -6,8 +6,10 @@ import ../../share/items { Category }
 import ../../share/posts { Post }
 import ../../src/account
 import ../../src/board { Card }
+import ../../src/sent { SentRow }
 import ./circle_views { Rings }
 import ./drawings { Drawing }
+import ./entry_views { FateBadge }
 import ./shell { Shell }
 
 view BoardScreen(
@@ -17,6 +19,7 @@ view BoardScreen(
 ) at "/" in Shell {
   live me = await Server.account.me()
   live found = await Server.board.browse(@search, @kind, @page)
+  live own = await Server.sent.list()
 
   fn choose(category: Category?) {
     @kind = category
@@ -61,7 +64,9 @@ view BoardScreen(
     </p>
   }
   <ul class="cards">
-    for card in @found.cards { <ListingCard card={card}/> }
+    for card in @found.cards {
+      <ListingCard card={card} own={@own.first_where(it => it.id == card.id)}/>
+    }
   </ul>
   if @found.page_count > 1 {
     <Pagination page={@found.page} page_count={@found.page_count} on.change={@page = value}/>
@@ -76,9 +81,13 @@ table introduction(post: Post) -> Str {
   :unplaced       => "You've joined. Listings will appear once an admin has given you a post."
 }
 
-view ListingCard(card: Card) {
+// `own` is this person's latest response to the listing.
+view ListingCard(card: Card, own: SentRow?) {
   <li class="card">
     <div class="picture"><Drawing category={card.category}/></div>
+    if own is some(row) and row.fate is :waiting {
+      <FateBadge class="own" fate={row.fate} place={row.place}/>
+    }
     <div class="words">
       <h2><a href="/listings/{card.id}">{card.title}</a></h2>
       <p class="muted">{card.summary}</p>

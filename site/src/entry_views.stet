@@ -14,14 +14,19 @@ pub fn kind_of(entry: Entry) -> Str {
   if entry.circle is :dealers { "bid" } else { "request" }
 }
 
-pub view FateBadge(fate: Fate) {
+pub view FateBadge(fate: Fate, place: Int? = none, ...span) {
   <span
     class="badge"
     class.primary={fate is :waiting}
     class.success={fate is :accepted}
     class.danger={fate is :declined}
+    ...
   >
-    {fate.title}
+    match place {
+      none => "{fate.title}"
+      some(1) => "First in line"
+      some(number) => "Number {number} in line"
+    }
   </span>
 }
 

@@ -99,13 +99,7 @@ view ResponseInputs(is_dealer: Bool, earlier: Entry?) {
 view Waiting(entry: Entry) {
   <div class="row">
     <b class="figure">{dollars(entry.amount)}</b>
-    <span class="badge primary end">
-      match entry.place {
-        none => "Waiting"
-        some(1) => "First in line"
-        some(place) => "Number {place} in line"
-      }
-    </span>
+    <FateBadge class="end" fate={entry.fate} place={entry.place}/>
   </div>
   if not entry.note.is_blank() { <p class="typed">{entry.note}</p> }
   <small class="muted">"Sent {locale.date_time(entry.made_at)}"</small>
@@ -123,7 +117,7 @@ pub view OwnHistory(entries: List<Entry>) {
         <p class="row">
           <b>{dollars(entry.amount)}</b>
           <small class="muted">{locale.moment_date(entry.made_at)}</small>
-          <span class="end"><FateBadge fate={entry.fate}/></span>
+          <FateBadge class="end" fate={entry.fate}/>
         </p>
         if entry.verdict is some(verdict) { <Quote verdict={verdict}/> }
         if entry.fate is :outranked {

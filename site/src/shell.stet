@@ -26,6 +26,11 @@ pub view Shell(children: view()) in Layout {
             }
           </NavLink>
         }
+        if @me.post is :engineer(_) | :dealer(_) {
+          <NavLink section="sent" icon={icons.send}>
+            if @me.post is :dealer(_) { "My bids" } else { "My requests" }
+          </NavLink>
+        }
         if @me.is_admin {
           <NavLink section="people" icon={icons.users}>"People"</NavLink>
           <NavLink section="fields" icon={icons.map_pin}>"Fields"</NavLink>

@@ -34,7 +34,12 @@ view YardScreen(edit closed: Bool = false) at "/yard" in Shell {
     }
   </tabs.Tabs>
   <tabs.Panel id="stage">
-    <YardTable key={@found.is_closed} rows={@found.rows} is_closed={@found.is_closed} has_fields={not @is_keeper}/>
+    <YardTable
+      key={@found.is_closed}
+      rows={@found.rows}
+      is_closed={@found.is_closed}
+      has_fields={not @is_keeper}
+    />
   </tabs.Panel>
 }
 

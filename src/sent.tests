@@ -1,0 +1,43 @@
+import test_tabs { css }
+import server/scenarios { move_clock }
+import ./cast { decline, list_item, new_cast, pump, release, respond }
+import ./main { play }
+import ./people { give_post }
+
+with scenarios
+
+test "an engineer sees their latest request for each item, and what came of it" with test_tabs {
+  play(() => {
+    cast = new_cast()
+    ids = ["Second", "Won", "Refused", "Not theirs"].map(title => list_item(cast.sam, pump(title)))
+    respond(cast.gus, ids[0], 100)
+    respond(cast.gus, ids[0], 150)
+    respond(cast.eve, ids[0], 1)
+    respond(cast.eve, ids[3], 1)
+    respond(cast.gus, ids[1], 200)
+    release(cast.sam, ids[1], 0, note: "Gate 2")
+    move_clock(24h)
+    respond(cast.gus, ids[2], 300)
+    decline(cast.sam, ids[2], 0, "Too small")
+
+    tab = cast.gus.open_tab("/sent")
+    expect tab.texts(css("tbody a")) == ["Second", "Refused", "Won"]
+    expect tab.texts(css("tbody td:nth-child(3)")) == ["$150", "$300", "$200"]
+    expect tab.texts(css("tbody td:nth-child(4)")) == ["Number 2 in line", "Declined", "Accepted"]
+    expect tab.texts(css("tbody td:nth-child(5)")) == ["", "Too small", "Gate 2"]
+
+    tab.visit("/")
+    expect tab.texts(css(".cards li:has(.own) h2")) == ["Second"]
+    expect tab.texts(css(".cards .own")) == ["Number 2 in line"]
+    expect cast.dee.open_tab("/sent").has_text(css("main"), "You haven't answered a listing yet.")
+  })
+}
+
+test "an old request doesn't show a listing that's no longer in the person's circle" {
+  play(() => {
+    cast = new_cast()
+    respond(cast.eve, list_item(cast.sam, days: (5, 5)), 100)
+    give_post("eve", :dealer("Eve's Iron"))
+    expect cast.eve.send(Server.sent.list()).is_empty()
+  })
+}
