@@ -5,6 +5,7 @@ import server/backend { Tx, User }
 import server/private_rows { Private }
 import ../share/circles { Circle, Schedule, circle_of }
 import ../share/items { Item }
+import ../share/payoffs { Payoff }
 import ../share/posts { FieldId, Post }
 import ./records { Decision, Listing }
 import ./standings { Standing }
@@ -115,6 +116,16 @@ pub fn withdrawal(viewer: Viewer, stored: Private<Listing>) -> Decision? {
   } else {
     none
   }
+}
+
+// What a release was worth. Head office gets this even if the listing never left its field, since
+// the company's totals need it, and it says nothing of what the item was.
+pub fn payoff(viewer: Viewer, stored: Private<Listing>) -> Payoff? {
+  listing = unsealed(stored)
+  if not oversees(viewer.post, listing.field_id) { return none }
+  :released(release) = listing.stage else return none
+  chosen = listing.responses[release.number]
+  Payoff { at: release.at, circle: chosen.circle, amount: chosen.amount }
 }
 
 // ## Changing

@@ -23,6 +23,7 @@ claim never uses private_rows.read_as except [
   access.posting,
   access.visible_standings,
   access.withdrawal,
+  access.payoff,
   access.open_listing,
   state.State.rules,
 ]

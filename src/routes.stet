@@ -1,6 +1,7 @@
 // The server's routes.
 import server/backend
 import server/http
+import server/verbs { Verbs }
 import ./account
 import ./account_mail
 import ./board
@@ -10,6 +11,7 @@ import ./oil_fields
 import ./people
 import ./reset
 import ./responses
+import ./savings
 import ./sent
 import ./state { database }
 import ./yard
@@ -31,8 +33,10 @@ pub fn add(edit router: backend.Router) {
   people.add_routes(edit router)
   reset.add_routes(edit router)
   responses.add_routes(edit router)
+  savings.add_routes(edit router)
   sent.add_routes(edit router)
   yard.add_routes(edit router)
+  router.read("GET /savings.csv", savings.download)
   backend.add_sign_out(edit router, database)
   router.background(() => account_mail.send_codes(database))
   router.background(() => account_mail.send_links(database))
