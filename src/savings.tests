@@ -1,8 +1,9 @@
+import test_tabs { BrowserTab, css }
 import server/scenarios { TestClient, anonymous, move_clock }
 import ../share/items { Title }
 import ../share/money { Amount }
 import ./account { signed_in }
-import ./cast { Cast, list_item, new_cast, pump, release, respond, withdraw }
+import ./cast { list_item, new_cast, pump, release, respond, withdraw }
 import ./main { play }
 import ./people { invited }
 
@@ -53,5 +54,73 @@ test "engineers and dealers don't see the savings" {
     }
 
     expect anonymous().get("/savings.csv").status() == 401
+  })
+}
+
+// ## Through the page
+
+// Red Mesa saves $1,000 in March 2027. A year later it saves $6,000.50 and recovers $1,999.50,
+// and Gannet recovers $2,000 in April.
+fn two_years_of_releases() {
+  cast = new_cast()
+  _ = invited("kit", :storekeeper(cast.gannet))
+  hand_over(cast.sam, "Last year's", cast.gus, 1_000)
+  move_clock(370 * 24h)
+  sam = signed_in("sam")
+  hand_over(sam, "Kept at home", signed_in("eve"), 6_000.50, field_days: 5)
+  hand_over(sam, "Sold", signed_in("dee"), 1_999.50)
+  respond(signed_in("gus"), list_item(sam, pump("Still open")), 50_000)
+  move_clock(31 * 24h)
+  hand_over(signed_in("kit"), "Gannet's", signed_in("dee"), 2_000)
+}
+
+fn style_of(tab: BrowserTab, selector: Str) -> Text {
+  tab.attribute(css(selector), "style") else ""
+}
+
+test "a storekeeper sees their own field's totals, for the last twelve months or a year"
+    with test_tabs {
+  play(() => {
+    two_years_of_releases()
+    tab = signed_in("sam").open_tab("/savings")
+    expect tab.is_visible("Red Mesa has saved or recovered $9,000 so far.")
+    expect tab.texts(css(".stats dd")) == [
+      "$6,000.50", "1 purchase avoided", "$1,999.50", "1 sale to dealers", "$8,000", "2 releases",
+    ]
+    expect tab.texts(css("tbody td")) == [
+      "Sold", "Dee Salvage dee", "Mar 5, 2028", "", "$1,999.50",
+      "Kept at home", "Red Mesa eve", "Mar 5, 2028", "$6,000.50", "",
+    ]
+
+    tab.type("Period", "2027")
+    expect tab.texts(css(".stats dt + dd")) == ["$1,000", "$0", "$1,000"]
+    expect tab.attribute(css(".months li:nth-child(3)"), "aria-label")
+      == "March 2027: $1,000 saved, $0 recovered"
+  })
+}
+
+test "head office sees every field's money, in bars that are to scale" with test_tabs {
+  play(() => {
+    two_years_of_releases()
+    tab = signed_in("admin").open_tab("/savings")
+    expect tab.texts(css(".stats dt + dd")) == ["$6,000.50", "$3,999.50", "$10,000"]
+    expect tab.texts(css("tbody td:first-child"))
+      == ["Gannet's", "Sold", "An item that stayed in its field"]
+    expect tab.texts(css(".fields b")) == ["$8,000", "$2,000"]
+    expect style_of(tab, ".fields li:last-child .dealers").contains("width: 25%")
+
+    expect tab.texts(css(".months li > small")).join(" ")
+      == "May Jun Jul Aug Sep Oct Nov Dec Jan Feb Mar Apr"
+    expect style_of(tab, ".months li:nth-child(11) .field").contains("height: 75.006")
+    expect style_of(tab, ".months li:nth-child(11) .dealers").contains("height: 24.99")
+    expect style_of(tab, ".months li:nth-child(12) .dealers").contains("height: 25%")
+  })
+}
+
+test "with no releases, the savings are zero" with test_tabs {
+  play(() => {
+    tab = signed_in("admin").open_tab("/savings")
+    expect tab.texts(css(".stats dt + dd")) == ["$0", "$0", "$0"]
+    expect tab.is_visible("Nothing was released in this period.")
   })
 }

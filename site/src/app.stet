@@ -11,6 +11,7 @@ import ./listing_screen
 import ./new_listing_screen
 import ./people_screen
 import ./reset_screens
+import ./savings_screen
 import ./sent_screen
 import ./sign_in { SignInForm }
 import ./yard_screen

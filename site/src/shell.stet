@@ -22,9 +22,10 @@ pub view Shell(children: view()) in Layout {
           <NavLink section="yard" icon={icons.warehouse}>
             if @me.post is :head_office { "Yards" } else { "My yard" }
             if @to_decide > 0 {
-              <span class="count" title="Listings that need a decision">{@to_decide}</span>
+              <span class="count" data-tip="Listings that need a decision">{@to_decide}</span>
             }
           </NavLink>
+          <NavLink section="savings" icon={icons.chart_column}>"Savings"</NavLink>
         }
         if @me.post is :engineer(_) | :dealer(_) {
           <NavLink section="sent" icon={icons.send}>
