@@ -38,4 +38,5 @@ Each person has one post, which says what they may see and do:
 - A release ends the responses that ranked lower, whose authors are told so. Withdrawing a listing takes a reason, which everyone who was waiting is shown.
 - A person has one waiting response to a listing. Changing it takes the old one back and adds a new one, which counts as later in a tie. Someone who was declined may answer again, up to 20 responses in all.
 - A response keeps the circle that its author was in when they made it. It keeps waiting if they move or their account is disabled.
+- A listing has up to six photos, which its storekeeper can add or remove for as long as it's open. The page sends a smaller copy, without the place where it was taken.
 - Being an admin is apart from having a post. The first admin starts at head office. An admin can give anyone any post, including themselves, so has to be trusted.

@@ -31,6 +31,8 @@ pub type Note = Text where it.char_count() <= 2_000, "Keep this to 2,000 charact
 pub type Reason = Text
   where not it.is_blank() and it.char_count() <= 2_000, "Give a reason, in up to 2,000 characters."
 
+pub const max_photos = 6
+
 // One lot, which goes whole to whoever gets it. Everyone who can see its listing sees all of this.
 pub data Item {
   title: Title,

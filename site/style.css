@@ -43,10 +43,11 @@ h1 { overflow-wrap: anywhere }
 /* Equipment is drawn as if on graph paper. */
 .picture {
   --line: color-mix(in oklab, var(--primary) 9%, transparent);
-  display: grid; aspect-ratio: 16 / 10; overflow: hidden; border-radius: var(--radius);
+  position: relative; display: grid; aspect-ratio: 16 / 10; overflow: hidden; border-radius: var(--radius);
   background: linear-gradient(var(--line) 1px, transparent 0) 0 0 / 16px 16px,
     linear-gradient(90deg, var(--line) 1px, transparent 0) 0 0 / 16px 16px, var(--muted);
 }
+.photo { position: absolute; inset: 0; width: 100%; height: 100%; object-fit: cover }
 .drawing {
   width: 72%; margin: auto;
   fill: var(--card); stroke: var(--primary-text); stroke-width: 1.3; stroke-linejoin: round;

@@ -2,6 +2,7 @@
 // one, so no query can show a listing to someone whom it hasn't reached.
 import calls
 import server/backend { Tx, User }
+import server/backend_uploads { SavedFile }
 import server/private_rows { Private }
 import ../share/circles { Circle, Schedule, circle_of }
 import ../share/items { Item }
@@ -63,6 +64,11 @@ pub fn posting(viewer: Viewer, stored: Private<Listing>) -> Posting? {
     reach: listing.reach(viewer.now),
     closed_at: listing.closed_at(),
   }
+}
+
+pub fn photo(db: State, viewer: Viewer, id: Str, photo_id: Str) -> SavedFile? {
+  _ = try posting(viewer, try db.listings.get(id))
+  unsealed(try db.photos.get((id, photo_id)))
 }
 
 // What the viewer is to a listing, which decides what its page offers.

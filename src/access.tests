@@ -2,7 +2,7 @@ import server/access_test { Customer }
 import server/scenarios { anonymous }
 import server/two_worlds
 import ./account { joined, signed_in }
-import ./cast { decline, list_item, pump, release, respond, take_back }
+import ./cast { add_photo, decline, list_item, pump, release, respond, take_back }
 import ./main { play }
 import ./oil_fields { add_field }
 import ./people { Invitation, account_of, give_post, invited }
@@ -48,6 +48,7 @@ fn set_up_users(name: Str) -> Customer {
   (leaver, signed_out) = (invited("left-{name}", :storekeeper(field)), joined("old-{name}"))
   expect signed_out.post("/_calls/sign_out", "").status() == 204
   id = list_item(keeper, pump("{name} pump"), days: (30, 30))
+  add_photo(keeper, id)
   respond(engineer, id, 400, note: "{name} mistake")
   take_back(engineer, id)
   respond(engineer, id, 500, note: "{name} purchase")

@@ -4,12 +4,14 @@ import server/backend { Now, User }
 import ../share/circles { Circle, Schedule }
 import ../share/items { Category }
 import ./access { Posting }
+import ./photos
 import ./state { State }
 
 pub data Card {
   key id: Text,
   title: Text,
   category: Category,
+  photo_id: Text?,
   summary: Text,
   field: Text,
   is_own_field: Bool,
@@ -54,6 +56,7 @@ fn Card.new(db: State, id: Str, posting: Posting) -> Card {
     id,
     title: item.title,
     category: item.category,
+    photo_id: photos.ids(db, id).first(),
     summary: "{item.lot()} · {item.condition.title}",
     field: db.oil_field(posting.field_id).name,
     is_own_field: posting.circle is :field,

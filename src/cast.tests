@@ -1,5 +1,6 @@
 // The people that scenes use, and the things that they often do.
-import calls { Seen }
+import calls { Seen, Upload }
+import codec
 import server/scenarios { TestClient }
 import ../share/circles { Days }
 import ../share/fates { Fate }
@@ -9,6 +10,7 @@ import ./decisions
 import ./listings { ListingPage, Offer }
 import ./oil_fields { add_field }
 import ./people { invited }
+import ./photos
 import ./responses
 
 pub data Cast {
@@ -39,6 +41,20 @@ pub fn pump(title: Title = "Triplex pump") -> Item {
 // With no days, the listing reaches everyone at once.
 pub fn list_item(keeper: TestClient, item: Item = pump(), days: (Days, Days) = (0, 0)) -> Text {
   keeper.send(Server.listings.add(Offer { item, field_days: days.0, company_days: days.1 }))
+}
+
+// A GIF of one pixel.
+pub fn tiny_picture() -> List<u8> {
+  codec.from_base64("R0lGODlhAQABAIAAAAAAAP///yH5BAEAAAAALAAAAAABAAEAAAIBRAA7")
+    else panic("that's base64")
+}
+
+pub fn add_photo(keeper: TestClient, id: Str, bytes: [u8] = tiny_picture()) {
+  keeper.send(Server.photos.add(id, Upload {
+    client_file_name: "a.gif",
+    client_content_type: "image/gif",
+    bytes,
+  }))
 }
 
 pub fn can_see(person: TestClient, id: Str) -> Bool {

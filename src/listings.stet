@@ -6,6 +6,7 @@ import ../share/items { Item }
 import ./access { Part }
 import ./decisions { Tally }
 import ./entries { Entry }
+import ./photos
 import ./records { Listing }
 import ./responses { Subject }
 import ./standings { Verdict }
@@ -14,6 +15,7 @@ import ./state { State }
 pub data ListingPage {
   id: Text,
   item: Item,
+  photo_ids: List<Text>,
   field: Text,
   division: Text,
   listed_by: Text,
@@ -38,6 +40,7 @@ export query one(user: User, db: State, now: Now, id: Text) -> ListingPage {
   ListingPage {
     id,
     item: posting.item,
+    photo_ids: photos.ids(db, id),
     field: field.name,
     division: field.division,
     listed_by: db.name_of(posting.listed_by),

@@ -17,10 +17,11 @@ import ./people
 import ./routes
 import ./state { database }
 
-// Only these can look inside a saved listing. Each function in access.stet says whom it does so
-// for.
+// Only these can look inside a saved listing or photo. Each function in access.stet says whom it
+// does so for.
 claim never uses private_rows.read_as except [
   access.posting,
+  access.photo,
   access.visible_standings,
   access.withdrawal,
   access.payoff,

@@ -9,6 +9,7 @@ import ./decisions
 import ./listings
 import ./oil_fields
 import ./people
+import ./photos
 import ./reset
 import ./responses
 import ./savings
@@ -31,12 +32,14 @@ pub fn add(edit router: backend.Router) {
   listings.add_routes(edit router)
   oil_fields.add_routes(edit router)
   people.add_routes(edit router)
+  photos.add_routes(edit router)
   reset.add_routes(edit router)
   responses.add_routes(edit router)
   savings.add_routes(edit router)
   sent.add_routes(edit router)
   yard.add_routes(edit router)
   router.read("GET /savings.csv", savings.download)
+  router.stream("GET /photos/:id/:photo_id", photos.send)
   backend.add_sign_out(edit router, database)
   router.background(() => account_mail.send_codes(database))
   router.background(() => account_mail.send_links(database))

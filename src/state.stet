@@ -1,5 +1,6 @@
 // What the server saves, and the rules that it follows. Rows are held in memory, and each change is
 // synced to a log on disk before the reply is sent.
+import server/backend_uploads { SavedFile }
 import server/members
 import server/private_rows { Private }
 import server/saved_state
@@ -39,6 +40,9 @@ pub type State {
   pub oil_fields: store.Table<Text, OilField> = store.Table(),  // by id
   // by id
   pub listings: store.Table<Text, Private<Listing>, store.InMemory, ListingIndexes> = store.Table(),
+
+  // By the listing's id, and then the photo's.
+  pub photos: store.Table<(Text, Text), Private<SavedFile>> = store.Table(),
 }
 
 pub State is store.Tables
@@ -58,12 +62,13 @@ pub const store_options: saved_state.Options = saved_state.Options {
 pub State is saved_state.Stored {
   keeps_members = true
   keeps_jobs = true
+  keeps_files = true
   staff_role = Role.admin.rank()  // The lowest rank for an export that takes `Staff`.
 
   // This runs after every change, whichever mutation, job or sign-up made it. If a rule is broken,
   // nothing is saved.
   fn rules(before: State, after: State, edit tx: saved_state.Tx) {
-    State { people, oil_fields, listings } = after
+    State { people, oil_fields, listings, photos } = after
     actor = Actor { id: tx.user_id, post: before.post_of(tx.user_id), now: tx.now }
     is_admin = tx.role >= Role.admin.rank()
 
@@ -75,7 +80,16 @@ pub State is saved_state.Stored {
 
     fields_in_order =
       oil_fields.all_changes(before.oil_fields, (_, _, field) => { is_admin and field is not none })
-    tx.guard_rule("only an admin edits the fields, and none is removed", fields_in_order)
+    kept_fields =
+      tx.keeps_rule("only an admin edits the fields, and none is removed", fields_in_order)
+    proved require kept_fields
+
+    own_photos = photos.all_changes(before.photos, ((id, _), _, _) => {
+      listings.get(id) is some(stored) and actor.post == :storekeeper(unsealed(stored).field_id)
+    })
+
+    kept_photos = tx.keeps_rule("only its storekeeper changes a listing's photos", own_photos)
+    proved require kept_photos
 
     starts_properly = listings.all_changes(before.listings, (_, was, now) => {
       now is some(stored) and (was is not none or rules.starts_properly(unsealed(stored), actor))
@@ -140,7 +154,7 @@ fn all_edits(before: State, after: State, rule: fn(Listing, Listing) -> Bool) ->
 }
 
 // This tests nothing, so main.stet has a claim that lists who may call it.
-pub fn unsealed(stored: Private<Listing>) -> read Listing {
+pub fn unsealed<T>(stored: Private<T>) -> read T {
   from stored
 
   stored.read(private_rows.read_as(stored.owner)) else panic("that's its owner")

@@ -8,8 +8,8 @@ import ../../src/account
 import ../../src/board { Card }
 import ../../src/sent { SentRow }
 import ./circle_views { Rings }
-import ./drawings { Drawing }
 import ./entry_views { FateBadge }
+import ./gallery { Picture }
 import ./shell { Shell }
 
 view BoardScreen(
@@ -84,7 +84,9 @@ table introduction(post: Post) -> Str {
 // `own` is this person's latest response to the listing.
 view ListingCard(card: Card, own: SentRow?) {
   <li class="card">
-    <div class="picture"><Drawing category={card.category}/></div>
+    <div class="picture">
+      <Picture id={card.id} photo_id={card.photo_id} category={card.category}/>
+    </div>
     if own is some(row) and row.fate is :waiting {
       <FateBadge class="own" fate={row.fate} place={row.place}/>
     }

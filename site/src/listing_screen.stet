@@ -3,7 +3,7 @@ import locale
 import ../../src/listings { ListingPage }
 import ./circle_views { ReachBadge, Timeline }
 import ./decision_dialogs { WithdrawButton }
-import ./drawings { Drawing }
+import ./gallery { Gallery }
 import ./line_panel { LinePanel, Outcome }
 import ./respond_panel { OwnHistory, RespondPanel }
 import ./shell { Shell }
@@ -64,7 +64,12 @@ view ItemCard(page: ListingPage) {
 
   <div class="card stack">
     <div class="item">
-      <div class="picture"><Drawing category={item.category}/></div>
+      <Gallery
+        id={page.id}
+        photo_ids={page.photo_ids}
+        category={item.category}
+        may_edit={page.part is :keeper and page.closed_at is none}
+      />
       <dl class="facts">
         <dt>"Kind"</dt><dd>{item.category.title}</dd>
         <dt>"Lot"</dt><dd>{item.lot()}</dd>

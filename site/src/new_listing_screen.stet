@@ -61,7 +61,7 @@ view OfferForm(field: Str) {
           and @draft.company_days.value() is some(company_days) {
         <Preview field_days={field_days} company_days={company_days} field={field}/>
       }
-      <p class="muted">"These days can't be changed later."</p>
+      <p class="muted">"These days can't be changed later. You can add photos once it's listed."</p>
       <button class="primary">"List it"</button>
     </div>
   </form>

@@ -43,6 +43,7 @@ pub view RespondPanel(page: ListingPage) {
       <h2>
         if @is_dealer { "Bid for this lot" } else { "Request this item" }
       </h2>
+      // allow(unchecked-edit): `send` passes what was seen, which a newer response would change.
       <form on.submit={await send(form)}>
         <ResponseInputs is_dealer={@is_dealer} earlier={@waiting}/>
         <footer>

@@ -1,0 +1,67 @@
+import test_tabs { css }
+import server/scenarios { becomes_true, kill, move_clock, start }
+import ./cast { add_photo, list_item, new_cast, page_of, tiny_picture }
+import ./main { play }
+
+with scenarios
+
+test "a photo reaches each circle with its listing, and outlasts a restart" {
+  play(() => {
+    cast = new_cast()
+    (id, other) = (list_item(cast.sam, days: (1, 1)), list_item(cast.sam))
+    add_photo(cast.sam, id)
+    photo_id = copy page_of(cast.eve, id).photo_ids[0]
+    kill()
+    start([])
+    people = [cast.eve, cast.gus, cast.dee]
+    expect people.map(it => it.get("/photos/{id}/{photo_id}").status()) == [200, 404, 404]
+    expect cast.dee.get("/photos/{other}/{photo_id}").status() == 404
+    move_clock(24h)
+    expect people.map(it => it.get("/photos/{id}/{photo_id}").status()) == [200, 200, 404]
+  })
+}
+
+test "only the storekeeper adds or removes photos, which are pictures, and at most six" {
+  play(() => {
+    cast = new_cast()
+    id = list_item(cast.sam)
+    expect add_photo(cast.eve, id) fails e and e.kind is :forbidden
+    expect add_photo(cast.sam, id, "<script>") fails e
+      and e.message.starts_with("That isn't a JPEG")
+    for _ in 0..6 { add_photo(cast.sam, id) }
+    expect add_photo(cast.sam, id) fails e and e.message == "A listing can have up to 6 photos."
+
+    removing = Server.photos.remove(id, page_of(cast.sam, id).photo_ids[0])
+    expect cast.dee.send(removing) fails e and e.kind is :forbidden
+    cast.sam.send(removing)
+    expect page_of(cast.dee, id).photo_ids.size == 5
+  })
+}
+
+test "a storekeeper adds a photo, which is then on the board, and removes it" with test_tabs {
+  play(() => {
+    cast = new_cast()
+    id = list_item(cast.sam)
+    tab = cast.sam.open_tab("/listings/{id}")
+    tab.add_file("notes.png", "image/png", "not a picture")
+    tab.type(css("input[type=file]"), "notes.png")
+    expect becomes_true(
+      10s,
+      () => tab.has_text(css("main"), "That isn't a picture that this browser can read."),
+    )
+
+    tab.add_file("pump.gif", "image/gif", tiny_picture())
+    tab.type(css("input[type=file]"), "pump.gif")
+    expect becomes_true(10s, () => tab.count(css(".gallery .photo")) == 1)
+    address = "/photos/{id}/{page_of(cast.sam, id).photo_ids[0]}"
+    expect cast.dee.get(address).header("content-type") == "image/jpeg"
+    expect cast.dee.open_tab("/").attribute(css(".cards .photo"), "src") == address
+
+    tab.click("Enlarge the photo")
+    expect tab.attribute(css("dialog img"), "src") == address
+    tab.click("Close")
+    tab.click("Remove photo")
+    tab.click("Remove it")
+    expect tab.count(css(".gallery .photo")) == 0 and cast.dee.get(address).status() == 404
+  })
+}
