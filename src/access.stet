@@ -21,6 +21,27 @@ pub fn viewer(db: State, user: User, now: Moment) -> Viewer {
   Viewer { id: user.id, post: db.post_of(user.id), now }
 }
 
+// Who may see a listing, in the spec's terms. Only claims use this.
+spec fn may_see(listing: Listing, post: Post, now: Moment) -> Bool {
+  Schedule { listed_at, field_days, company_days } = listing.schedule
+  until = match listing.stage {
+    :open => now
+    :released(release) => min(now, release.at)
+    :withdrawn(decision) => min(now, decision.at)
+  }
+
+  match post {
+    :unplaced => false
+    :storekeeper(id) | :engineer(id) if id == listing.field_id => true
+    :dealer(_) => until >= listed_at + 24h * (field_days + company_days)
+    else => until >= listed_at + 24h * field_days
+  }
+}
+
+spec fn may_oversee(listing: Listing, post: Post) -> Bool {
+  post == :storekeeper(listing.field_id) or post is :head_office
+}
+
 // Returns the post's circle if the listing has reached it.
 fn reached_circle(listing: Listing, post: Post, now: Moment) -> Circle? {
   circle = try circle_of(post, listing.field_id)
@@ -52,6 +73,8 @@ pub data Posting {
 }
 
 pub fn posting(viewer: Viewer, stored: Private<Listing>) -> Posting? {
+  claim (result is not none) == may_see(unsealed(stored), viewer.post, viewer.now)
+
   listing = unsealed(stored)
   circle = try reached_circle(listing, viewer.post, viewer.now)
   Listing { field_id, listed_by, schedule, item, .. } = listing
@@ -67,6 +90,10 @@ pub fn posting(viewer: Viewer, stored: Private<Listing>) -> Posting? {
 }
 
 pub fn photo(db: State, viewer: Viewer, id: Str, photo_id: Str) -> SavedFile? {
+  claim if result is not none {
+    db.listings.get(id) is some(stored) and may_see(unsealed(stored), viewer.post, viewer.now)
+  }
+
   _ = try posting(viewer, try db.listings.get(id))
   unsealed(try db.photos.get((id, photo_id)))
 }
@@ -82,6 +109,13 @@ pub fn part(viewer: Viewer, field_id: FieldId) -> Part {
 
 // The responses that the viewer may see, which are their own unless they oversee the listing.
 pub fn visible_standings(viewer: Viewer, stored: Private<Listing>) -> List<Standing> {
+  claim result.is_empty() or may_see(unsealed(stored), viewer.post, viewer.now)
+  claim may_oversee(unsealed(stored), viewer.post)
+    or every it in result { it.response.author_id == viewer.id }
+  claim if viewer.post is :dealer(_) {
+    every it in result { it.place is none }
+  }
+
   listing = unsealed(stored)
   circle = reached_circle(listing, viewer.post, viewer.now) else return []
   all = standings.of(listing)
@@ -115,6 +149,11 @@ pub fn overseen(db: State, viewer: Viewer, is_closed: Bool) -> List<(Text, Priva
 // Why a listing was withdrawn, for those who oversee it. Anyone who was waiting has that in their
 // own standing.
 pub fn withdrawal(viewer: Viewer, stored: Private<Listing>) -> Decision? {
+  claim if result is not none {
+    may_see(unsealed(stored), viewer.post, viewer.now)
+      and may_oversee(unsealed(stored), viewer.post)
+  }
+
   listing = unsealed(stored)
   _ = try reached_circle(listing, viewer.post, viewer.now)
   if oversees(viewer.post, listing.field_id) and listing.stage is :withdrawn(decision) {
@@ -127,6 +166,8 @@ pub fn withdrawal(viewer: Viewer, stored: Private<Listing>) -> Decision? {
 // What a release was worth. Head office gets this even if the listing never left its field, since
 // the company's totals need it, and it says nothing of what the item was.
 pub fn payoff(viewer: Viewer, stored: Private<Listing>) -> Payoff? {
+  claim if result is not none { may_oversee(unsealed(stored), viewer.post) }
+
   listing = unsealed(stored)
   if not oversees(viewer.post, listing.field_id) { return none }
   :released(release) = listing.stage else return none
@@ -145,6 +186,8 @@ pub fn own_field(db: State, tx: Tx) -> FieldId {
 }
 
 pub fn open_listing(db: State, tx: Tx, id: Str) -> Listing {
+  claim if succeeds { may_see(result, db.post_of(tx.user_id), tx.now) }
+
   stored = db.listings.get(id) else fail no_such_listing()
   listing = unsealed(stored)
   if reached_circle(listing, db.post_of(tx.user_id), tx.now) is none { fail no_such_listing() }

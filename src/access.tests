@@ -1,11 +1,13 @@
+import calls { Edit }
 import server/access_test { Customer }
-import server/scenarios { anonymous }
-import server/two_worlds
+import server/request_search
+import server/scenarios
 import ./account { joined, signed_in }
 import ./cast { add_photo, decline, list_item, pump, release, respond, take_back }
+import ./listings
 import ./main { play }
 import ./oil_fields { add_field }
-import ./people { Invitation, account_of, give_post, invited }
+import ./people { account_of, give_post, invited }
 
 // This fails if a user can see or change what's another's, or use what's only for staff. It finds
 // each export by itself. What the app is meant to share is listed here.
@@ -17,27 +19,11 @@ test "each route keeps users apart" with scenarios {
   ])
 }
 
-// The test above lets a `:shared` route send anything. This one plays a scene twice, changing only
-// a secret, and fails if any route then sends an outsider something different.
-test "only an admin can tell what a member's email address is" with scenarios {
-  set_time_limit(5m)
-  two_worlds.run(play, worlds => {
-    (admin, bo) = (signed_in("admin"), invited("bo"))
-    _ = worlds.secretly_either(
-      owner: admin,
-      outsiders: [bo, anonymous()],
-      () => admin.post_call(Server.people.invite(Invitation {
-        name: "Ann",
-        email: "ann@example.com",
-        post: :unplaced,
-      })),
-      () => admin.post_call(Server.people.invite(Invitation {
-        name: "Ann",
-        email: "amy@example.com",
-        post: :unplaced,
-      })),
-    )
-  })
+// Sends generated requests as each of those people, while it moves the clock and restarts the
+// server.
+test "no request breaks a rule or crashes" (seed: request_search.Seed) with scenarios {
+  set_time_limit(10m)
+  request_search.run(play, seed, set_up_users)
 }
 
 // This is called for each of two fields, whose listings have yet to reach the other. If the test
@@ -46,6 +32,7 @@ fn set_up_users(name: Str) -> Customer {
   (field, admin) = (add_field("{name} field", "{name} division"), signed_in("admin"))
   (keeper, engineer) = (invited(name, :storekeeper(field)), invited("eng-{name}", :engineer(field)))
   (leaver, signed_out) = (invited("left-{name}", :storekeeper(field)), joined("old-{name}"))
+  give_post("old-{name}", :head_office)
   expect signed_out.post("/_calls/sign_out", "").status() == 204
   id = list_item(keeper, pump("{name} pump"), days: (30, 30))
   add_photo(keeper, id)
@@ -63,7 +50,10 @@ fn set_up_users(name: Str) -> Customer {
   decline(keeper, gone, 0, "{name} reason")
   respond(engineer, gone, 200, note: "{name} need")
   release(keeper, gone, 1, note: "{name} gate")
-  _ = list_item(keeper, pump("{name} unasked"), days: (30, 30))
+  unasked = list_item(keeper, pump("{name} draft"), days: (30, 30))
+  _ = keeper.send(
+    Server.listings.update(unasked, Edit.of(pump("{name} draft"), pump("{name} unasked")))
+  )
   Customer {
     people: [keeper, engineer],
     staff: [copy admin],

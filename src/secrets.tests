@@ -1,0 +1,103 @@
+// Each test plays a scene twice, changing only a secret. The outsiders then try every query and
+// mutation, and it fails if they're sent anything different, even a count or a refusal.
+import calls { Seen, Upload }
+import server/scenarios { TestClient, anonymous }
+import server/two_worlds
+import ./account { signed_in }
+import ./cast { list_item, new_cast, page_of, pump, respond, take_back, tiny_picture }
+import ./listings { Offer }
+import ./main { play }
+import ./people { Invitation, invited }
+import ./photos
+import ./responses
+
+with scenarios
+
+// two_worlds can't make up a file, so the scenes send this call themselves.
+fn try_photo(outsiders: [TestClient], id: Str) {
+  photo = Upload<5_000_000> {
+    client_file_name: "a.gif",
+    client_content_type: "image/gif",
+    bytes: tiny_picture(),
+  }
+
+  for outsider in outsiders {
+    expect outsider.post_call(Server.photos.add(id, photo)).status() >= 400
+  }
+}
+
+test "nobody can tell that a listing exists before it reaches their circle" {
+  set_time_limit(10m)
+  two_worlds.run(play, worlds => {
+    cast = new_cast()
+    outsiders = [
+      invited("kit", :storekeeper(cast.gannet)),
+      copy cast.gus,
+      copy cast.dee,
+      signed_in("admin"),
+    ]
+    _ = list_item(cast.sam, pump("Open pump"))
+    reply = worlds.secretly(owner: cast.sam, outsiders: outsiders, () => {
+      cast.sam.post_call(Server.listings.add(Offer { item: pump("Secret pump") }))
+    })
+
+    try_photo(outsiders, reply.text_at(""))
+  })
+}
+
+test "a dealer can't tell that anyone else has bid or asked" {
+  set_time_limit(10m)
+  two_worlds.run(play, worlds => {
+    cast = new_cast()
+    (id, rival) = (list_item(cast.sam), invited("rex", :dealer("Rex Iron")))
+    _ = worlds.secretly(owner: cast.sam, outsiders: [cast.dee], () => {
+      respond(cast.eve, id, 700)
+      rival.post_call(Server.responses.send(Seen.of(page_of(rival, id).subject), 9_000, "Cash"))
+    })
+
+    respond(cast.dee, id, 400)
+    take_back(cast.dee, id)
+    respond(cast.dee, id, 500)
+    try_photo([cast.dee], id)
+  })
+}
+
+test "an engineer can't tell what a dealer has bid" {
+  set_time_limit(10m)
+  two_worlds.run(play, worlds => {
+    cast = new_cast()
+    id = list_item(cast.sam)
+    _ = worlds.secretly(owner: cast.sam, outsiders: [cast.eve], () => {
+      cast.dee.post_call(
+        Server.responses.send(Seen.of(page_of(cast.dee, id).subject), 9_000, "Cash")
+      )
+    })
+
+    respond(cast.eve, id, 400)
+    take_back(cast.eve, id)
+    respond(cast.eve, id, 500)
+    try_photo([cast.eve], id)
+  })
+}
+
+test "only an admin can tell what a member's email address is" {
+  set_time_limit(10m)
+  two_worlds.run(play, worlds => {
+    (admin, outsiders) = (signed_in("admin"), [invited("bo"), anonymous()])
+    _ = worlds.secretly_either(
+      owner: admin,
+      outsiders: outsiders,
+      () => admin.post_call(Server.people.invite(Invitation {
+        name: "Ann",
+        email: "ann@example.com",
+        post: :unplaced,
+      })),
+      () => admin.post_call(Server.people.invite(Invitation {
+        name: "Ann",
+        email: "amy@example.com",
+        post: :unplaced,
+      })),
+    )
+    try_photo(outsiders, "NONE-SUCH")
+  })
+}
