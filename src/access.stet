@@ -48,6 +48,10 @@ fn reached_circle(listing: Listing, post: Post, now: Moment) -> Circle? {
   if Int(circle) <= Int(listing.reach(now)) { circle } else { none }
 }
 
+pub fn has_reached(listing: Listing, post: Post, now: Moment) -> Bool {
+  reached_circle(listing, post, now) is not none
+}
+
 fn keeps(post: Post, field_id: FieldId) -> Bool { post == :storekeeper(field_id) }
 
 fn oversees(post: Post, field_id: FieldId) -> Bool { keeps(post, field_id) or post is :head_office }
@@ -155,7 +159,7 @@ pub fn withdrawal(viewer: Viewer, stored: Private<Listing>) -> Decision? {
   }
 
   listing = unsealed(stored)
-  _ = try reached_circle(listing, viewer.post, viewer.now)
+  if not has_reached(listing, viewer.post, viewer.now) { return none }
   if oversees(viewer.post, listing.field_id) and listing.stage is :withdrawn(decision) {
     decision
   } else {
@@ -190,7 +194,7 @@ pub fn open_listing(db: State, tx: Tx, id: Str) -> Listing {
 
   stored = db.listings.get(id) else fail no_such_listing()
   listing = unsealed(stored)
-  if reached_circle(listing, db.post_of(tx.user_id), tx.now) is none { fail no_such_listing() }
+  if not has_reached(listing, db.post_of(tx.user_id), tx.now) { fail no_such_listing() }
   match listing.stage {
     :open => listing
     :released(_) => fail calls.invalid("This item has already been released.")

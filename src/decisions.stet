@@ -4,13 +4,15 @@ import calls { Seen }
 import server/backend { Tx }
 import ../share/items { Note, Reason }
 import ./access
+import ./notices
 import ./ranking
 import ./records { Decision, Listing, Release, Response }
 import ./state { State }
 
 // `note` tells whoever gets the item how to collect it.
 export mutation release(edit db: State, edit tx: Tx, id: Text, number: Size, note: Note) {
-  var listing = access.listing_to_keep(db, tx, id)
+  was = access.listing_to_keep(db, tx, id)
+  var listing = copy was
   check_turn(listing.responses, number)
   if listing.responses[number].author_id == tx.user_id {
     fail calls.forbidden("That response is your own, so another storekeeper has to release it.")
@@ -18,13 +20,16 @@ export mutation release(edit db: State, edit tx: Tx, id: Text, number: Size, not
 
   listing.stage = :released(Release { number, by: tx.user_id, at: tx.now, note })
   db.save_listing(id, listing)
+  notices.tell_authors(db, edit tx, id, was, listing)
 }
 
 export mutation decline(edit db: State, edit tx: Tx, id: Text, number: Size, reason: Reason) {
-  var listing = access.listing_to_keep(db, tx, id)
+  was = access.listing_to_keep(db, tx, id)
+  var listing = copy was
   check_waiting(listing.responses, number)
   listing.end_response(number, :declined(Decision { by: tx.user_id, at: tx.now, reason }))
   db.save_listing(id, listing)
+  notices.tell_authors(db, edit tx, id, was, listing)
 }
 
 // How many responses a listing had when the storekeeper chose to withdraw it.
@@ -34,13 +39,15 @@ pub data Tally { key id: Text, responses: Size }
 // storekeeper hasn't seen.
 export mutation withdraw(edit db: State, edit tx: Tx, seen: Seen<Tally>, reason: Reason) {
   id = seen.value.id
-  var listing = access.listing_to_keep(db, tx, id)
+  was = access.listing_to_keep(db, tx, id)
+  var listing = copy was
   seen.check_unchanged(
     Tally { id, responses: listing.responses.size },
     message: "A new response has come in. Look at it before you withdraw this listing.",
   )
   listing.stage = :withdrawn(Decision { by: tx.user_id, at: tx.now, reason })
   db.save_listing(id, listing)
+  notices.tell_authors(db, edit tx, id, was, listing)
 }
 
 // The rules would all hold if every release were refused, so this claims exactly when one passes.

@@ -4,6 +4,7 @@ import server/backend { Tx }
 import ../share/items { Item, Note }
 import ../share/money { Amount }
 import ./access
+import ./notices
 import ./records { Listing, Response }
 import ./state { State }
 
@@ -32,6 +33,9 @@ export mutation send(edit db: State, edit tx: Tx, seen: Seen<Subject>, amount: A
 
   if waiting_response(listing, tx.user_id) is some(number) {
     listing.end_response(number, :taken_back(tx.now))
+  } else {
+    news = if circle is :dealers { "A dealer has bid" } else { "An engineer has sent a request" }
+    notices.tell_keepers(db, edit tx, id, listing, news)
   }
 
   post = db.post_of(tx.user_id)

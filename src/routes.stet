@@ -7,6 +7,7 @@ import ./account_mail
 import ./board
 import ./decisions
 import ./listings
+import ./notices
 import ./oil_fields
 import ./people
 import ./photos
@@ -43,6 +44,7 @@ pub fn add(edit router: backend.Router) {
   backend.add_sign_out(edit router, database)
   router.background(() => account_mail.send_codes(database))
   router.background(() => account_mail.send_links(database))
+  router.background(() => notices.send_all())
 }
 
 // Says who sent each request.

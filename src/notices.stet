@@ -1,0 +1,82 @@
+// The mail that tells a storekeeper of a new response, and its author what has come of it. A mail
+// only names the item and links to it, so amounts and reasons stay behind the sign-in.
+import error
+import json { Json }
+import smtp
+import server/backend { Tx }
+import server/jobs
+import server/mail
+import ./access
+import ./mail_settings
+import ./records { Listing }
+import ./standings
+import ./state { State, database }
+
+data Notice { user_id: Text, listing_id: Text, title: Text, news: Text }
+Notice is Json { is_saved = true }
+
+data Notices {}
+
+Notices is jobs.Queue {
+  name = "notices"
+  Value = Notice
+}
+
+pub fn tell_keepers(db: State, edit tx: Tx, id: Str, listing: Listing, news: Str) {
+  for row in db.people.all() {
+    if row.value().post == :storekeeper(listing.field_id) {
+      tell(db, edit tx, row.key(), id, listing, news)
+    }
+  }
+}
+
+// Tells each person whose response has just been ended by the storekeeper.
+pub fn tell_authors(db: State, edit tx: Tx, id: Str, was: Listing, now: Listing) {
+  for standing in standings.of(now) {
+    if was.responses[standing.number].status is not :waiting { continue }
+    kind = if standing.response.circle is :dealers { "bid" } else { "request" }
+    news = match standing.fate {
+      :waiting | :taken_back => continue
+      :accepted => "Your {kind} was accepted"
+      :declined => "Your {kind} was declined"
+      :outranked => "The item went to someone else"
+      :withdrawn => "The item was withdrawn"
+    }
+
+    tell(db, edit tx, standing.response.author_id, id, now, news)
+  }
+}
+
+fn tell(db: State, edit tx: Tx, user_id: Str, id: Str, listing: Listing, news: Str) {
+  if not access.has_reached(listing, db.post_of(user_id), tx.now) { return }
+  Notices {}.add(edit tx, user_id, Notice {
+    user_id,
+    listing_id: id,
+    title: listing.item.title,
+    news,
+  })
+}
+
+// Sends the notices until the server stops.
+pub fn send_all() {
+  Notices {}.run_calls(database, :one_peer, job => send(job.value, job.idempotency_key))
+}
+
+fn send(notice: Notice, key: Str) {
+  // The board works without mail, and account_mail has logged what's wrong with the settings.
+  (mailer, site_url) = (mail_settings.mailer(), mail_settings.site_url()) catch _ { return }
+  member = database.members().get(notice.user_id) else return
+  if member.disabled { return }
+
+  address =
+    smtp.Address.parse_international(member.name) else fail jobs.give_up(error.other("bad address"))
+  link: Href = "{site_url}/listings/{notice.listing_id}"
+  message = smtp.Mail {
+    sender: smtp.Mailbox { name: "Our Own Fields First", address: mailer.sender },
+    to: [smtp.Mailbox { name: "", address }],
+    subject: "{notice.news} ({notice.listing_id})",
+    text: "{notice.news}: {notice.title}\n\n{link}\n",
+  }
+
+  with mail.Transport = mailer.relay { jobs.require_sent(mail.try_send(key, message)) }
+}

@@ -1,0 +1,61 @@
+import server/scenarios { Checkpoint, checkpoint, wait }
+import ./account { signed_in }
+import ./cast { decline, list_item, new_cast, release, respond, withdraw }
+import ./main { play }
+import ./people { account_of, give_post, invited }
+
+with scenarios
+
+// The first line of each mail to them.
+fn mail_to(name: Str, since: Checkpoint) -> List<Text> {
+  wait(10s)
+  since.outgoing_calls("MAIL {name}@example.com").map(it => it.body.lines()[0])
+}
+
+test "the field's storekeepers are told of a new response, but not of each change to it" {
+  play(() => {
+    cast = new_cast()
+    _ = invited("kit", :storekeeper(cast.gannet))
+    (id, since) = (list_item(cast.sam), checkpoint())
+    respond(cast.dee, id, 100)
+    respond(cast.dee, id, 200)
+    expect mail_to("sam", since) == ["A dealer has bid: Triplex pump"]
+    expect since.outgoing_calls("MAIL sam@")[0].contains("https://app.example/listings/{id}")
+    expect mail_to("kit", since).is_empty() and mail_to("eve", since).is_empty()
+  })
+}
+
+test "each person is told once what has come of their response" {
+  play(() => {
+    cast = new_cast()
+    id = list_item(cast.sam)
+    for person in [cast.eve, cast.gus, cast.dee] { respond(person, id, 100) }
+    since = checkpoint()
+    decline(cast.sam, id, 0, "Too small")
+    release(cast.sam, id, 1)
+    expect mail_to("eve", since) == ["Your request was declined: Triplex pump"]
+    expect mail_to("gus", since) == ["Your request was accepted: Triplex pump"]
+    expect mail_to("dee", since) == ["The item went to someone else: Triplex pump"]
+  })
+}
+
+test "no mail goes to someone who has left, or whom the listing no longer reaches" {
+  play(() => {
+    cast = new_cast()
+    id = list_item(cast.sam, days: (5, 5))
+    for person in [
+      cast.eve,
+      invited("eli", :engineer(cast.mesa)),
+      invited("ed", :engineer(cast.mesa)),
+    ] {
+      respond(person, id, 100)
+    }
+
+    give_post("eli", :dealer("Eli's Iron"))
+    signed_in("admin").send(Server.people.set_disabled(account_of("ed").id, true))
+    since = checkpoint()
+    withdraw(cast.sam, id, "Back in service")
+    expect mail_to("eve", since) == ["The item was withdrawn: Triplex pump"]
+    expect mail_to("eli", since).is_empty() and mail_to("ed", since).is_empty()
+  })
+}
