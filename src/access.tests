@@ -32,7 +32,7 @@ fn set_up_users(name: Str) -> Customer {
   (field, admin) = (add_field("{name} field", "{name} division"), signed_in("admin"))
   (keeper, engineer) = (invited(name, :storekeeper(field)), invited("eng-{name}", :engineer(field)))
   (leaver, signed_out) = (invited("left-{name}", :storekeeper(field)), joined("old-{name}"))
-  give_post("old-{name}", :head_office)
+  give_post(admin, "old-{name}", :head_office)
   expect signed_out.post("/_calls/sign_out", "").status() == 204
   id = list_item(keeper, pump("{name} pump"), days: (30, 30))
   add_photo(keeper, id)
@@ -41,9 +41,9 @@ fn set_up_users(name: Str) -> Customer {
   respond(engineer, id, 500, note: "{name} purchase")
 
   // The test reads as the first of `people`, so give them a request from before their promotion.
-  give_post(name, :engineer(field))
+  give_post(admin, name, :engineer(field))
   respond(keeper, id, 100, note: "{name} old request")
-  give_post(name, :storekeeper(field))
+  give_post(admin, name, :storekeeper(field))
 
   gone = list_item(keeper, pump("{name} spare"), days: (30, 30))
   respond(engineer, gone, 300, note: "{name} wish")
@@ -60,7 +60,10 @@ fn set_up_users(name: Str) -> Customer {
     staff_only: ["/_calls/people/*", "/_calls/oil_fields/*"],
     refused: [(signed_out, "/_calls/account/me")],
     leavers: [
-      (leaver, admin.new_call(Server.people.set_disabled(account_of("left-{name}").id, true))),
+      (
+        leaver,
+        admin.new_call(Server.people.set_disabled(account_of(admin, "left-{name}").id, true)),
+      ),
     ],
   }
 }

@@ -96,7 +96,7 @@ test "only the field's own storekeepers decide, and not in their own favor" {
       expect withdraw(person, id, "No") fails e and e.kind is :forbidden
     }
 
-    give_post("eve", :storekeeper(cast.mesa))
+    give_post(signed_in("admin"), "eve", :storekeeper(cast.mesa))
     expect release(cast.eve, id, 0) fails e and e.message.starts_with("That response is your own")
   })
 }

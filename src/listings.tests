@@ -40,7 +40,7 @@ test "someone who moves to another field loses sight of their old field's new li
   play(() => {
     cast = new_cast()
     id = list_item(cast.sam, days: (2, 3))
-    give_post("eve", :engineer(cast.gannet))
+    give_post(signed_in("admin"), "eve", :engineer(cast.gannet))
     expect not can_see(cast.eve, id)
   })
 }

@@ -51,8 +51,9 @@ test "no mail goes to someone who has left, or whom the listing no longer reache
       respond(person, id, 100)
     }
 
-    give_post("eli", :dealer("Eli's Iron"))
-    signed_in("admin").send(Server.people.set_disabled(account_of("ed").id, true))
+    give_post(signed_in("admin"), "eli", :dealer("Eli's Iron"))
+    signed_in("admin")
+      .send(Server.people.set_disabled(account_of(signed_in("admin"), "ed").id, true))
     since = checkpoint()
     withdraw(cast.sam, id, "Back in service")
     expect mail_to("eve", since) == ["The item was withdrawn: Triplex pump"]

@@ -15,14 +15,14 @@ pub fn invited(name: Str, post: Post = :unplaced) -> TestClient {
   signed_in(name)
 }
 
-pub fn account_of(name: Str) -> Account {
-  everyone = signed_in("admin").send(Server.people.list())
+pub fn account_of(admin: TestClient, name: Str) -> Account {
+  everyone = admin.send(Server.people.list())
   copy (everyone.first_where(it => it.email == "{name}@example.com") else panic("not listed"))
 }
 
-pub fn give_post(name: Str, post: Post) {
-  person = account_of(name)
-  _ = signed_in("admin").send(Server.people.set_post(person.id, Edit.of(person.post, post)))
+pub fn give_post(admin: TestClient, name: Str, post: Post) {
+  person = account_of(admin, name)
+  _ = admin.send(Server.people.set_post(person.id, Edit.of(person.post, post)))
 }
 
 with scenarios
@@ -73,10 +73,10 @@ test "someone who joins waits until an admin gives them a post" with test_tabs {
 
 test "only an admin gives a post, and only at a field that exists" {
   play(() => {
-    (dee, id) = (joined("dee"), account_of("dee").id)
+    (dee, id) = (joined("dee"), account_of(signed_in("admin"), "dee").id)
     expect dee.send(Server.people.set_post(id, Edit.of(Post.unplaced, :head_office))) fails e
       and e.kind is :forbidden
-    expect give_post("dee", :engineer("nowhere")) fails e
+    expect give_post(signed_in("admin"), "dee", :engineer("nowhere")) fails e
       and e.message == "Choose one of the fields."
   })
 }
@@ -84,7 +84,7 @@ test "only an admin gives a post, and only at a field that exists" {
 test "an admin can disable another, even the first, but not themselves" {
   play(() => {
     (ann, first) = (invited("ann"), signed_in("admin"))
-    (ann_id, first_id) = (account_of("ann").id, account_of("admin").id)
+    (ann_id, first_id) = (account_of(first, "ann").id, account_of(first, "admin").id)
     first.send(Server.people.set_role(ann_id, :admin))
     ann.send(Server.people.set_disabled(first_id, true))
     expect first.send(Server.people.list()) fails e and e.kind is :signed_out

@@ -1,5 +1,6 @@
 import test_tabs { css }
 import server/scenarios { move_clock }
+import ./account { signed_in }
 import ./cast { decline, list_item, new_cast, pump, release, respond }
 import ./main { play }
 import ./people { give_post }
@@ -37,7 +38,7 @@ test "an old request doesn't show a listing that's no longer in the person's cir
   play(() => {
     cast = new_cast()
     respond(cast.eve, list_item(cast.sam, days: (5, 5)), 100)
-    give_post("eve", :dealer("Eve's Iron"))
+    give_post(signed_in("admin"), "eve", :dealer("Eve's Iron"))
     expect cast.eve.send(Server.sent.list()).is_empty()
   })
 }
