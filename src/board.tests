@@ -1,7 +1,7 @@
 import test_tabs { css }
-import server/scenarios { becomes_true, move_clock }
+import server/scenarios { TestClient, becomes_true, move_clock }
 import ../share/items { Item }
-import ./account { joined }
+import ./account { joined, signed_in }
 import ./cast { list_item, new_cast, pump }
 import ./main { play }
 import ./people { invited }
@@ -84,5 +84,27 @@ test "the second page starts where the first one ends, and there's none after it
     first = sam.send(Server.board.browse("", none, -5))
     expect first.cards.size == 24 and first.cards[23].title == "3" and first.page_count == 2
     expect sam.send(Server.board.browse("", none, 99)).cards.map(it => it.title) == ["2", "1"]
+  })
+}
+
+test "each post is offered its own screens, and every link opens one" with test_tabs {
+  play(() => {
+    cast = new_cast()
+    expect headings_by_nav(cast.sam) == ["Red Mesa yard", "Savings", "Surplus board"]
+    expect headings_by_nav(cast.eve) == ["My requests", "Surplus board"]
+    expect headings_by_nav(cast.dee) == ["My bids", "Surplus board"]
+    expect headings_by_nav(signed_in("admin"))
+      == ["All yards", "Savings", "People", "Fields", "Surplus board"]
+  })
+}
+
+// Follows each link in the nav, and ends with the first.
+fn headings_by_nav(person: TestClient) -> List<Text> {
+  tab = person.open_tab("/")
+  links = tab.texts(css("header nav a"))
+  (links[1..] + links[..1]).map(link => {
+    tab.click(css("header nav a", text: link))
+    expect tab.texts(css("header nav [aria-current]")) == [link]
+    tab.texts(css("h1")).join("")
   })
 }

@@ -11,7 +11,8 @@ with scenarios
 
 test "an admin adds fields and renames one, but can't use a name twice" with test_tabs {
   play(() => {
-    tab = signed_in("admin").open_tab("/fields")
+    tab = signed_in("admin").open_tab("/")
+    tab.click("add the company's fields")
     for (name, division) in [
       ("Red Mesa", "Permian"), ("Gannet", "Offshore"), ("red mesa ", "Gulf"),
     ] {
@@ -28,6 +29,8 @@ test "an admin adds fields and renames one, but can't use a name twice" with tes
     tab.click("Save")
     expect tab.texts(css("tbody td:nth-child(-n+2)"))
       == ["Gannet Deep", "Offshore", "Red Mesa", "Permian"]
+    tab.click("Board")
+    expect not tab.has_text(css("main"), "To begin")
   })
 }
 

@@ -22,5 +22,7 @@ footer :global(svg.rings) { width: 1.5rem; --edge: 4 }
 @media (max-width: 36rem) {
   .card { display: grid; grid-template-columns: 6rem 1fr }
   .card .picture { aspect-ratio: auto }
+  .card .picture :global(.drawing) { width: 100%; stroke-width: 2 }
+  .own { inset: .3rem auto auto .3rem; font-size: .65rem }
   footer { grid-column: 1 / -1 }
 }

@@ -6,6 +6,7 @@ import ../../share/items { Category }
 import ../../share/posts { Post }
 import ../../src/account
 import ../../src/board { Card }
+import ../../src/oil_fields
 import ../../src/sent { SentRow }
 import ./circle_views { Rings }
 import ./entry_views { FateBadge }
@@ -32,6 +33,7 @@ view BoardScreen(
       <a class="button primary" href="/new"><Icon name={icons.plus}/>"List an item"</a>
     }
   </header>
+  if @me.is_admin { <FirstSteps/> }
   if @me.post is :unplaced { return }
 
   <div class="row filters">
@@ -70,6 +72,20 @@ view BoardScreen(
   </ul>
   if @found.page_count > 1 {
     <Pagination page={@found.page} page_count={@found.page_count} on.change={@page = value}/>
+  }
+}
+
+// A new server has no fields, so nobody can list anything yet.
+view FirstSteps() {
+  live known_fields = Server.oil_fields.list()
+
+  if @known_fields?.is_empty() == true {
+    <p class="alert primary">
+      <span>
+        "To begin, " <a href="/fields">"add the company's fields"</a> ", and then "
+        <a href="/people">"give people their posts"</a> "."
+      </span>
+    </p>
   }
 }
 

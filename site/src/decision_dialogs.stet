@@ -16,7 +16,7 @@ pub view ReleaseDialog(id: Text, title: Str, entry: Entry, on.close) {
     >
       <h2>"Release to {entry.author}?"</h2>
       <p>
-        "{title} goes to {entry.workplace}, which "
+        "{title} goes to {entry.workplace}. The company "
         if entry.circle is :dealers { "recovers " } else { "saves " }
         <b>{dollars(entry.amount)}</b>
         ". This closes the listing, and can't be undone."
