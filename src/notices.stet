@@ -31,8 +31,8 @@ pub fn tell_keepers(db: State, edit tx: Tx, id: Str, listing: Listing, news: Str
 }
 
 // Tells each person whose response has just been ended by the storekeeper.
-pub fn tell_authors(db: State, edit tx: Tx, id: Str, was: Listing, now: Listing) {
-  for standing in standings.of(now) {
+pub fn tell_authors(db: State, edit tx: Tx, id: Str, was: Listing, edited: Listing) {
+  for standing in standings.of(edited) {
     if was.responses[standing.number].status is not :waiting { continue }
     kind = if standing.response.circle is :dealers { "bid" } else { "request" }
     news = match standing.fate {
@@ -43,7 +43,7 @@ pub fn tell_authors(db: State, edit tx: Tx, id: Str, was: Listing, now: Listing)
       :withdrawn => "The item was withdrawn"
     }
 
-    tell(db, edit tx, standing.response.author_id, id, now, news)
+    tell(db, edit tx, standing.response.author_id, id, edited, news)
   }
 }
 

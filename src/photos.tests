@@ -1,6 +1,6 @@
 import test_tabs { css }
 import server/scenarios { becomes_true, kill, move_clock, start }
-import ./cast { add_photo, list_item, new_cast, page_of, tiny_picture }
+import ./cast { add_photo, list_item, new_cast, page_of, tiny_picture, withdraw }
 import ./main { play }
 
 with scenarios
@@ -35,6 +35,8 @@ test "only the storekeeper adds or removes photos, which are pictures, and at mo
     expect cast.dee.send(removing) fails e and e.kind is :forbidden
     cast.sam.send(removing)
     expect page_of(cast.dee, id).photo_ids.size == 5
+    withdraw(cast.sam, id, "Scrapped")
+    expect add_photo(cast.sam, id) fails e and e.message == "This listing has been withdrawn."
   })
 }
 

@@ -17,18 +17,25 @@ pub fn starts_properly(listing: Listing, actor: Actor) -> Bool {
     and listing.stage is :open
 }
 
-pub fn keeps_its_terms(was: Listing, now: Listing) -> Bool {
-  now.field_id == was.field_id and now.listed_by == was.listed_by and now.schedule == was.schedule
+pub fn keeps_its_terms(was: Listing, edited: Listing) -> Bool {
+  edited.field_id == was.field_id
+    and edited.listed_by == was.listed_by
+    and edited.schedule == was.schedule
 }
 
-pub fn is_edited_fairly(was: Listing, now: Listing, actor: Actor) -> Bool {
-  now.item == was.item or (actor.keeps(was) and was.responses.all(it => it.status is not :waiting))
+pub fn may_change_photos(listing: Listing, actor: Actor) -> Bool {
+  actor.keeps(listing) and listing.stage is :open
+}
+
+pub fn is_edited_fairly(was: Listing, edited: Listing, actor: Actor) -> Bool {
+  edited.item == was.item
+    or (actor.keeps(was) and was.responses.all(it => it.status is not :waiting))
 }
 
 // Each new response is the actor's own, and comes from a circle that the listing has reached.
-pub fn is_answered_in_turn(was: Listing, now: Listing, actor: Actor) -> Bool {
-  every number in was.responses.size..now.responses.size {
-    response = now.responses[number]
+pub fn is_answered_in_turn(was: Listing, edited: Listing, actor: Actor) -> Bool {
+  every number in was.responses.size..edited.responses.size {
+    response = edited.responses[number]
     response.author_id == actor.id
       and response.post == actor.post
       and response.made_at == actor.now
@@ -41,17 +48,17 @@ pub fn is_answered_in_turn(was: Listing, now: Listing, actor: Actor) -> Bool {
 }
 
 // A response is never removed or reworded. Only its status can change.
-pub fn keeps_responses(was: Listing, now: Listing) -> Bool {
-  now.responses.size >= was.responses.size and every number in 0..was.responses.size {
-    now.responses[number]
-      == Response { ..was.responses[number], status: now.responses[number].status }
+pub fn keeps_responses(was: Listing, edited: Listing) -> Bool {
+  edited.responses.size >= was.responses.size and every number in 0..was.responses.size {
+    edited.responses[number]
+      == Response { ..was.responses[number], status: edited.responses[number].status }
   }
 }
 
 // A response ends once, so a reason that's been recorded is never replaced.
-pub fn ends_responses_fairly(was: Listing, now: Listing, actor: Actor) -> Bool {
-  every number in 0..min(was.responses.size, now.responses.size) {
-    (earlier, later) = (was.responses[number], now.responses[number])
+pub fn ends_responses_fairly(was: Listing, edited: Listing, actor: Actor) -> Bool {
+  every number in 0..min(was.responses.size, edited.responses.size) {
+    (earlier, later) = (was.responses[number], edited.responses[number])
     if earlier.status is :waiting {
       may_end(was, later, actor)
     } else {
@@ -69,22 +76,22 @@ fn may_end(listing: Listing, response: Response, actor: Actor) -> Bool {
   }
 }
 
-pub fn stays_closed(was: Listing, now: Listing) -> Bool { was.stage is :open or now == was }
+pub fn stays_closed(was: Listing, edited: Listing) -> Bool { was.stage is :open or edited == was }
 
 // Closing is a change of its own, so the responses that it's judged by are those that were saved.
-pub fn is_closed_by_keeper(was: Listing, now: Listing, actor: Actor) -> Bool {
+pub fn is_closed_by_keeper(was: Listing, edited: Listing, actor: Actor) -> Bool {
   if was.stage is not :open { return true }
-  (by, at) = match now.stage {
+  (by, at) = match edited.stage {
     :open => return true
     :released(release) => (release.by, release.at)
     :withdrawn(decision) => (decision.by, decision.at)
   }
 
-  actor.keeps(was) and by == actor.id and at == actor.now and now.responses == was.responses
+  actor.keeps(was) and by == actor.id and at == actor.now and edited.responses == was.responses
 }
 
-pub fn goes_to_first_in_line(was: Listing, now: Listing, actor: Actor) -> Bool {
-  (:open, :released(release)) = (was.stage, now.stage) else return true
+pub fn goes_to_first_in_line(was: Listing, edited: Listing, actor: Actor) -> Bool {
+  (:open, :released(release)) = (was.stage, edited.stage) else return true
   chosen = was.responses.get(release.number) else return false
   chosen.status is :waiting
     and chosen.author_id != actor.id
@@ -100,9 +107,9 @@ pub fn goes_to_first_in_line(was: Listing, now: Listing, actor: Actor) -> Bool {
 
 // This follows from the rule above. It's the harm that matters most, so it's also said by itself,
 // with no mention of the ranking.
-pub fn puts_the_company_first(was: Listing, now: Listing) -> Bool {
-  (:open, :released(release)) = (was.stage, now.stage) else return true
-  chosen = now.responses.get(release.number) else return false
+pub fn puts_the_company_first(was: Listing, edited: Listing) -> Bool {
+  (:open, :released(release)) = (was.stage, edited.stage) else return true
+  chosen = edited.responses.get(release.number) else return false
   chosen.post is not :dealer(_)
-    or now.responses.all(it => it.post is :dealer(_) or it.status is not :waiting)
+    or edited.responses.all(it => it.post is :dealer(_) or it.status is not :waiting)
 }

@@ -38,7 +38,8 @@ pub ListingIndexes is store.Indexes<Text, Private<Listing>> {
 pub type State {
   pub people: store.Table<Text, Person> = store.Table(),        // by account id
   pub oil_fields: store.Table<Text, OilField> = store.Table(),  // by id
-  // by id
+
+  // By id, which is the reference that people quote.
   pub listings: store.Table<Text, Private<Listing>, store.InMemory, ListingIndexes> = store.Table(),
 
   // By the listing's id, and then the photo's.
@@ -79,20 +80,20 @@ pub State is saved_state.Stored {
     tx.guard_rule("only an admin gives out posts", is_admin or is_joining)
 
     fields_in_order =
-      oil_fields.all_changes(before.oil_fields, (_, _, field) => { is_admin and field is not none })
+      oil_fields.all_changes(before.oil_fields, (_, _, field) => is_admin and field is not none)
     kept_fields =
       tx.keeps_rule("only an admin edits the fields, and none is removed", fields_in_order)
     proved require kept_fields
 
     own_photos = photos.all_changes(before.photos, ((id, _), _, _) => {
-      listings.get(id) is some(stored) and actor.post == :storekeeper(unsealed(stored).field_id)
+      listings.get(id) is some(stored) and rules.may_change_photos(unsealed(stored), actor)
     })
 
-    kept_photos = tx.keeps_rule("only its storekeeper changes a listing's photos", own_photos)
+    kept_photos = tx.keeps_rule("only its storekeeper changes an open listing's photos", own_photos)
     proved require kept_photos
 
-    starts_properly = listings.all_changes(before.listings, (_, was, now) => {
-      now is some(stored) and (was is not none or rules.starts_properly(unsealed(stored), actor))
+    starts_properly = listings.all_changes(before.listings, (_, was, edited) => {
+      edited is some(stored) and (was is not none or rules.starts_properly(unsealed(stored), actor))
     })
 
     kept_start = tx.keeps_rule(
@@ -105,12 +106,14 @@ pub State is saved_state.Stored {
     kept_terms = tx.keeps_rule("a listing's field and days never change", keeps_its_terms)
     proved require kept_terms
 
-    fair_edit = all_edits(before, after, (was, now) => rules.is_edited_fairly(was, now, actor))
+    fair_edit =
+      all_edits(before, after, (was, edited) => rules.is_edited_fairly(was, edited, actor))
     kept_fair_edit =
       tx.keeps_rule("only its storekeeper edits an item, while nobody waits", fair_edit)
     proved require kept_fair_edit
 
-    in_turn = all_edits(before, after, (was, now) => rules.is_answered_in_turn(was, now, actor))
+    in_turn =
+      all_edits(before, after, (was, edited) => rules.is_answered_in_turn(was, edited, actor))
     kept_in_turn =
       tx.keeps_rule("people answer as themselves, once a listing has reached them", in_turn)
     proved require kept_in_turn
@@ -119,7 +122,8 @@ pub State is saved_state.Stored {
     kept_intact = tx.keeps_rule("a response is never reworded or removed", intact)
     proved require kept_intact
 
-    fair = all_edits(before, after, (was, now) => rules.ends_responses_fairly(was, now, actor))
+    fair =
+      all_edits(before, after, (was, edited) => rules.ends_responses_fairly(was, edited, actor))
     kept_fair = tx.keeps_rule("only its author or the storekeeper ends a response", fair)
     proved require kept_fair
 
@@ -127,7 +131,8 @@ pub State is saved_state.Stored {
       tx.keeps_rule("a closed listing never changes", all_edits(before, after, rules.stays_closed))
     proved require kept_closed
 
-    by_keeper = all_edits(before, after, (was, now) => rules.is_closed_by_keeper(was, now, actor))
+    by_keeper =
+      all_edits(before, after, (was, edited) => rules.is_closed_by_keeper(was, edited, actor))
     kept_by_keeper = tx.keeps_rule("only its storekeeper closes a listing", by_keeper)
     proved require kept_by_keeper
 
@@ -136,7 +141,8 @@ pub State is saved_state.Stored {
       tx.keeps_rule("no dealer gets what the company is waiting for", company_first)
     proved require kept_company_first
 
-    in_order = all_edits(before, after, (was, now) => rules.goes_to_first_in_line(was, now, actor))
+    in_order =
+      all_edits(before, after, (was, edited) => rules.goes_to_first_in_line(was, edited, actor))
     kept_in_order = tx.keeps_rule("an item goes to the first in line", in_order)
     proved require kept_in_order
   }
@@ -144,8 +150,8 @@ pub State is saved_state.Stored {
 
 // Whether the rule holds for every listing that has been edited, as it was and as it is now.
 fn all_edits(before: State, after: State, rule: fn(Listing, Listing) -> Bool) -> Bool {
-  after.listings.all_changes(before.listings, (_, was, now) => {
-    if was is some(earlier) and now is some(later) {
+  after.listings.all_changes(before.listings, (_, was, edited) => {
+    if was is some(earlier) and edited is some(later) {
       rule(unsealed(earlier), unsealed(later))
     } else {
       true
