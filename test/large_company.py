@@ -1,0 +1,109 @@
+#!/usr/bin/env python3
+"""Runs the built server at the size of a large company, and checks its totals and its speed."""
+import http.cookiejar
+import json
+import os
+import re
+import subprocess
+import time
+import urllib.request
+
+URL = os.environ["URL"]
+PASSWORD = "a-long-password"
+LISTINGS = 1_000
+LONGEST_NOTE = "𝄞" * 2_000
+
+
+class Person:
+    def __init__(self):
+        cookies = urllib.request.HTTPCookieProcessor(http.cookiejar.CookieJar())
+        self.opener = urllib.request.build_opener(urllib.request.ProxyHandler({}), cookies)
+
+    def call(self, export, **arguments):
+        request = urllib.request.Request(
+            f"{URL}/_calls/{export}",
+            json.dumps(arguments).encode(),
+            {"content-type": "application/json", "origin": URL},
+        )
+        with self.opener.open(request, timeout=60) as reply:
+            return json.loads(reply.read() or "null")
+
+    def respond(self, listing_id, amount, note):
+        seen = self.call("listings/one", id=listing_id)["subject"]
+        self.call("responses/send", seen=seen, amount=amount, note=note)
+
+
+def eventually(attempt):
+    deadline = time.monotonic() + 60
+    while True:
+        try:
+            return attempt()
+        except (OSError, IndexError):
+            if time.monotonic() > deadline:
+                raise
+            time.sleep(0.1)
+
+
+def signed_in(name):
+    person = Person()
+    person.call("account/sign_in", email=f"{name}@example.com", password=PASSWORD)
+    return person
+
+
+def mailed_codes():
+    with open("server.log") as log:
+        return re.findall(r"/reset#([\w-]+)", log.read())
+
+
+def invited(admin, name, post):
+    earlier = len(mailed_codes())
+    admin.call("people/invite", invitation={"name": name, "email": f"{name}@example.com", "post": post})
+    code = eventually(lambda: mailed_codes()[earlier])
+    Person().call("reset/set_password", code=code, password=PASSWORD)
+    return signed_in(name)
+
+
+def timed(person, export, **arguments):
+    start = time.monotonic()
+    result = person.call(export, **arguments)
+    seconds = time.monotonic() - start
+    print(f"{export}: {seconds * 1000:.0f} ms")
+    assert seconds < 5, "that's too slow for a screen"
+    return result
+
+
+def run():
+    admin = eventually(lambda: signed_in("admin"))
+    field = admin.call("oil_fields/add", field={"name": "Red Mesa", "division": "Permian"})
+    keeper = invited(admin, "sam", {"storekeeper": field})
+    engineer = invited(admin, "eve", {"engineer": field})
+    dealer = invited(admin, "dee", {"dealer": "Dee Salvage"})
+
+    # Every other listing is released, for the largest amount that's allowed.
+    for number in range(LISTINGS):
+        item = {"title": f"Pump {number}", "category": "pump", "condition": "used", "description": LONGEST_NOTE}
+        listing_id = keeper.call("listings/add", offer={"item": item, "field_days": 0, "company_days": 0})
+        engineer.respond(listing_id, 1_000_000_000, "A new pump")
+        if number % 2 == 0:
+            keeper.call("decisions/release", id=listing_id, number=0, note="")
+
+    for _ in range(20):
+        dealer.respond(listing_id, 100, LONGEST_NOTE)
+
+    assert len(timed(keeper, "listings/one", id=listing_id)["entries"]) == 21
+    assert sum(timed(dealer, "board/browse", search="", category=None, page=1)["counts"]) == LISTINGS / 2
+    assert len(timed(dealer, "board/browse", search="pump 901", category=None, page=1)["cards"]) == 1
+    assert timed(keeper, "yard/to_decide") == LISTINGS / 2
+    assert len(timed(keeper, "yard/list", is_closed=False)["rows"]) == LISTINGS / 2
+    assert len(timed(engineer, "sent/list")) == LISTINGS
+    assert sum(line["payoff"]["amount"] for line in timed(admin, "savings/ledger")) == LISTINGS / 2 * 1e9
+
+
+settings = {"ADMIN_EMAIL": "admin@example.com", "ADMIN_PASSWORD": PASSWORD, "SMTP": "log"}
+with open("server.log", "w") as output:
+    server = subprocess.Popen([os.environ["PROGRAM"]], env=os.environ | settings, stdout=output, stderr=output)
+try:
+    run()
+finally:
+    server.terminate()
+    server.wait()
