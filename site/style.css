@@ -29,6 +29,7 @@
 .history > .stack { --gap: .4rem }
 .typed { white-space: pre-line; overflow-wrap: anywhere }
 h1 { overflow-wrap: anywhere }
+.empty h1 { font-size: 1.25rem }
 .card h2 { font-size: 1.05rem }
 
 @media (min-width: 60rem) {

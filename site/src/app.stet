@@ -1,12 +1,12 @@
 // The page. Each screen is a view with an address, in one of the files that are imported here.
 import calls { CallError }
 import site
-import ./layout { Layout }
-import ./entrance { Welcome }
 import ./account_screen
 import ./board_screen
 import ./edit_listing_screen
+import ./entrance { Welcome }
 import ./fields_screen
+import ./layout { Layout }
 import ./listing_screen
 import ./new_listing_screen
 import ./people_screen
@@ -16,7 +16,6 @@ import ./sent_screen
 import ./sign_in { SignInForm }
 import ./yard_screen
 
-// The page's settings, which an ordinary app leaves as they are.
 const config = site.Config {}
 
 // This takes a screen's place if there's no such address, or if a query that the screen awaits is
@@ -26,9 +25,9 @@ view ErrorPage(error: CallError) at else in Layout {
   if error.kind is :signed_out and not Server.session_ended {
     <Welcome><SignInForm/></Welcome>
   } else {
-    <main class="flow narrow">
+    <div class="empty">
       <h1>{error.message}</h1>
       <a href="/">"Go to the board"</a>
-    </main>
+    </div>
   }
 }
