@@ -80,3 +80,15 @@ test "nobody joins without the code that was mailed to their address" with scena
     expect anonymous().send(Server.account.sign_in("bo@example.com", "a-password")) fails _
   })
 }
+
+test "someone joins through the page, and a sign-out clears every tab" with scenarios, test_tabs {
+  play(() => {
+    tab = open_tab("/")
+    join_by_form(tab, "ann")
+    expect tab.is_visible("Surplus board")
+    other = open_tab("/")
+    other.click("Account menu")
+    other.click("Sign out")
+    expect tab.is_visible("Sign in") and not tab.is_visible("Surplus board")
+  })
+}

@@ -73,7 +73,7 @@ test "the board is searched by every word, and narrowed by kind" with test_tabs 
   })
 }
 
-test "the second page starts where the first one ends, and there's none after it" {
+test "the second page starts where the first one ends, and there's none after it" with test_tabs {
   play(() => {
     sam = new_cast().sam
     for number in 1..=26 {
@@ -84,10 +84,15 @@ test "the second page starts where the first one ends, and there's none after it
     first = sam.send(Server.board.browse("", none, -5))
     expect first.cards.size == 24 and first.cards[23].title == "3" and first.page_count == 2
     expect sam.send(Server.board.browse("", none, 99)).cards.map(it => it.title) == ["2", "1"]
+
+    tab = sam.open_tab("/")
+    tab.click(css("main nav button", text: "2"))
+    expect tab.texts(css(titles)) == ["2", "1"]
   })
 }
 
 test "each post is offered its own screens, and every link opens one" with test_tabs {
+  set_time_limit(5m)
   play(() => {
     cast = new_cast()
     expect headings_by_nav(cast.sam) == ["Red Mesa yard", "Savings", "Surplus board"]

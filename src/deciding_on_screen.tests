@@ -49,7 +49,9 @@ test "a request is declined only with a reason, and the item can then go to a de
     expect tab.texts(css(".record .quote p")) == ["Not rated for offshore"]
     expect tab.texts(css(".record .quote small")) == ["sam, Mar 1, 2027, 9:00 AM"]
 
+    expect tab.count(css(".held")) == 0
     tab.click("Release to dee")
+    expect tab.has_text(css("dialog"), "goes to Dee Salvage. The company recovers $3,000.")
     tab.click("Release item")
     expect tab.is_visible("$3,000 recovered")
   })
@@ -97,7 +99,7 @@ test "of two storekeepers who both release an item, the second is told that it's
 test "a storekeeper corrects an item, and later withdraws it" {
   play(() => {
     cast = new_cast()
-    id = list_item(cast.sam)
+    id = list_item(cast.sam, days: (0, 5))
     tab = cast.sam.open_tab("/listings/{id}")
     tab.click("Edit")
     tab.type("Quantity", "3")
@@ -112,6 +114,7 @@ test "a storekeeper corrects an item, and later withdraws it" {
     tab.type("Reason", "Back in service")
     tab.click("Withdraw listing")
     expect tab.is_visible("Withdrawn") and tab.is_visible("Back in service")
+    expect tab.texts(css(".timeline .dealers small")) == ["Never reached"]
     expect cast.eve.open_tab("/listings/{id}").is_visible("Back in service")
   })
 }

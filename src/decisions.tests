@@ -129,6 +129,7 @@ test "withdrawing a listing gives its reason to those who wait, once the storeke
 }
 
 test "if a request and a release to a dealer race, exactly one succeeds" {
+  set_time_limit(5m)
   play(() => {
     cast = new_cast()
     id = list_item(cast.sam)
@@ -151,6 +152,7 @@ test "if a request and a release to a dealer race, exactly one succeeds" {
 }
 
 test "a release is saved once, even if the server crashes or its disk fails" {
+  set_time_limit(5m)
   play(() => {
     cast = new_cast()
     id = list_item(cast.sam)

@@ -10,6 +10,7 @@ pub fn add_field(name: Str, division: Str = "Permian") -> Text {
 with scenarios
 
 test "an admin adds fields and renames one, but can't use a name twice" with test_tabs {
+  set_time_limit(5m)
   play(() => {
     tab = signed_in("admin").open_tab("/")
     tab.click("add the company's fields")

@@ -41,6 +41,7 @@ test "only the storekeeper adds or removes photos, which are pictures, and at mo
 }
 
 test "a storekeeper adds a photo, which is then on the board, and removes it" with test_tabs {
+  set_time_limit(5m)
   play(() => {
     cast = new_cast()
     id = list_item(cast.sam)

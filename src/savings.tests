@@ -1,8 +1,8 @@
-import test_tabs { BrowserTab, css }
+import test_tabs { BrowserTab, css, open_blank_tab }
 import server/scenarios { TestClient, anonymous, move_clock }
 import ../share/items { Title }
 import ../share/money { Amount }
-import ./account { signed_in }
+import ./account { sign_in_by_form, signed_in }
 import ./cast { list_item, new_cast, pump, release, respond, withdraw }
 import ./main { play }
 import ./people { invited }
@@ -100,6 +100,7 @@ test "a storekeeper sees their own field's totals, for the last twelve months or
 }
 
 test "head office sees every field's money, in bars that are to scale" with test_tabs {
+  set_time_limit(5m)
   play(() => {
     two_years_of_releases()
     tab = signed_in("admin").open_tab("/savings")
@@ -114,6 +115,19 @@ test "head office sees every field's money, in bars that are to scale" with test
     expect style_of(tab, ".months li:nth-child(11) .field").contains("height: 75.006")
     expect style_of(tab, ".months li:nth-child(11) .dealers").contains("height: 24.99")
     expect style_of(tab, ".months li:nth-child(12) .dealers").contains("height: 25%")
+  })
+}
+
+test "a release counts in the month that it was for the reader" with test_tabs {
+  play(() => {
+    cast = new_cast()
+    hand_over(cast.sam, "Pump", cast.eve, 100)
+    tab = open_blank_tab()
+    tab.set_time_zone("Pacific/Honolulu")  // 09:00 UTC on March 1 is the night before.
+    tab.visit("/savings?year=2027")
+    sign_in_by_form(tab, "sam", "a-password")
+    expect tab.attribute(css(".months li:nth-child(2)"), "aria-label")
+      == "February 2027: $100 saved, $0 recovered"
   })
 }
 

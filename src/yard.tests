@@ -1,7 +1,7 @@
 import test_tabs { css }
 import server/scenarios { move_clock }
 import ./account { signed_in }
-import ./cast { decline, list_item, new_cast, pump, release, respond, withdraw }
+import ./cast { decline, list_item, new_cast, pump, release, respond, take_back, withdraw }
 import ./main { play }
 import ./people { invited }
 
@@ -24,7 +24,9 @@ test "a yard has its field's listings, with those that need a decision first" wi
     release(cast.sam, sold, 0)
     move_clock(24h)
     withdraw(cast.sam, scrapped, "Cracked")
-    _ = list_item(cast.sam, pump("Quiet"), days: (5, 5))
+    quiet = list_item(cast.sam, pump("Quiet"), days: (5, 5))
+    respond(cast.eve, quiet, 10)
+    take_back(cast.eve, quiet)
 
     tab = cast.sam.open_tab("/yard")
     expect tab.texts(css("tbody a")) == ["Wanted", "Quiet"]
