@@ -17,8 +17,8 @@
 7. Nobody is declined without a reason. The reason, who gave it and when are kept for good.
 8. Only a field's own storekeepers list, edit, withdraw, decline and release for it.
 9. Nobody responds in another's name, or takes back another's response. What a response says never changes.
-10. An item's description doesn't change while someone is waiting for it, and a closed listing never changes.
-11. A dealer learns nothing about anyone else's bid or request. An engineer never sees another's amount.
+10. An item's written description doesn't change while someone is waiting for it, and a closed listing never changes.
+11. A dealer never sees anyone else's bid or request, and can't tell whether an open listing has any. An engineer sees only their own, and its place in line.
 12. Only an admin gives out posts and edits the fields.
 
 Each person has one post, which says what they may see and do:
