@@ -11,6 +11,23 @@ pub data Standing { number: Size, response: Response, fate: Fate, place: Int?, v
 
 // In the order that the responses were made.
 pub fn of(listing: Listing) -> List<Standing> {
+  claim result.size == listing.responses.size
+  claim every number, it in result {
+    it.number == number
+      and is_true_of(listing, number, it)
+      and it.place == place_of(listing, number)
+  }
+
+  // No bid is shown ahead of a request, and no two responses share a place.
+  claim every one in result {
+    every other in result {
+      if one.place is some(earlier) and other.place is some(later) and earlier <= later {
+        (one.response.post is not :dealer(_) or other.response.post is :dealer(_))
+          and (earlier < later or one.number == other.number)
+      }
+    }
+  }
+
   line = if listing.stage is :open { ranking.line(listing.responses) } else { [] }
   List.filled_by(listing.responses.size, number => {
     (fate, verdict) = outcome(listing, number)
@@ -34,4 +51,40 @@ fn outcome(listing: Listing, number: Size) -> (Fate, Verdict?) {
 
 pub fn Verdict.new(decision: Decision) -> Verdict {
   Verdict { by: decision.by, at: decision.at, words: decision.reason }
+}
+
+// ## What a standing has to say
+// Only claims use these.
+
+pub spec fn place_of(listing: Listing, number: Size) -> Int? {
+  if listing.stage is :open and listing.responses[number].status is :waiting {
+    1 + ranking.count_ahead(listing.responses, number)
+  } else {
+    none
+  }
+}
+
+// Whether the standing has that response, what became of it, and what the storekeeper said.
+pub spec fn is_true_of(listing: Listing, number: Size, standing: Standing) -> Bool {
+  Standing { response, fate, verdict, .. } = standing
+  is_unanswered = response.status is :waiting
+  response == listing.responses[number] and match fate {
+    :waiting => is_unanswered and listing.stage is :open and verdict is none
+    :taken_back => response.status is :taken_back(_) and verdict is none
+    :declined => response.status is :declined(decision) and quotes(verdict, decision)
+    :withdrawn =>
+      is_unanswered and listing.stage is :withdrawn(decision) and quotes(verdict, decision)
+    :outranked => is_unanswered
+      and listing.stage is :released(release)
+      and release.number != number
+      and verdict is none
+    :accepted => is_unanswered
+      and listing.stage is :released(release)
+      and release.number == number
+      and verdict == Verdict { by: release.by, at: release.at, words: release.note }
+  }
+}
+
+pub spec fn quotes(verdict: Verdict?, decision: Decision) -> Bool {
+  verdict == Verdict { by: decision.by, at: decision.at, words: decision.reason }
 }

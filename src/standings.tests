@@ -1,0 +1,51 @@
+import ../share/circles { Circle, Schedule }
+import ../share/money { Amount }
+import ./cast { pump }
+import ./records { Release, Stage, Status }
+import ../share/posts { Post }
+import ../share/items { Reason }
+
+const made_at = Moment.epoch()
+
+fn response(circle: Circle, amount: Amount, status: Status = :waiting) -> Response {
+  post = if circle is :dealers { Post.dealer("Dee Salvage") } else { :engineer("mesa") }
+  Response { author_id: "", post, circle, amount, note: "A new one", made_at, status }
+}
+
+fn decision(reason: Reason) -> Decision { Decision { by: "sam", at: made_at, reason } }
+
+// The two that have ended would otherwise be first, and the two company requests tie.
+fn standings_at(stage: Stage) -> List<Standing> {
+  of(Listing {
+    field_id: "mesa",
+    listed_by: "sam",
+    schedule: Schedule { listed_at: made_at, field_days: 0, company_days: 0 },
+    item: pump(),
+    responses: [
+      response(:dealers, 900),
+      response(:field, 500, :declined(decision("Too small"))),
+      response(:company, 100),
+      response(:field, 400, :taken_back(made_at)),
+      response(:company, 100),
+      response(:field, 1),
+    ],
+    stage,
+  })
+}
+
+test "places count from 1, and leave no gap for a response that has ended" {
+  expect standings_at(:open).map(it => it.place else 0) == [4, 0, 2, 0, 3, 1]
+}
+
+test "a release accepts one response, and outranks only those that were still waiting" {
+  released = standings_at(:released(Release { number: 5, by: "sam", at: made_at, note: "Gate 2" }))
+  expect released.map(it => it.fate)
+    == [:outranked, :declined, :outranked, :taken_back, :outranked, :accepted]
+  expect released.map(it => it.verdict?.words else "") == ["", "Too small", "", "", "", "Gate 2"]
+  expect released.all(it => it.place is none)
+}
+
+test "a withdrawal's reason goes to those who were waiting, and doesn't replace a decline's" {
+  expect standings_at(:withdrawn(decision("Cracked"))).map(it => it.verdict?.words else "")
+    == ["Cracked", "Too small", "Cracked", "", "Cracked", "Cracked"]
+}
