@@ -111,6 +111,23 @@ pub fn part(viewer: Viewer, field_id: FieldId) -> Part {
   if answers(viewer.post) { :responder } else { :onlooker }
 }
 
+// The numbers of the responses that the viewer may see, in order.
+pub spec fn visible_numbers(listing: Listing, viewer: Viewer) -> [Int] {
+  if not may_see(listing, viewer.post, viewer.now) { return [] }
+  all = range_list(0, listing.responses.size)
+  if may_oversee(listing, viewer.post) { return all }
+  all.filter(number => listing.responses[number].author_id == viewer.id)
+}
+
+pub spec fn visible_place(listing: Listing, post: Post, number: Size) -> Int? {
+  is_sealed = post is :dealer(_) or listing.responses[number].post is :dealer(_)
+  if is_sealed and not may_oversee(listing, post) {
+    none
+  } else {
+    standings.place_of(listing, number)
+  }
+}
+
 // The responses that the viewer may see, which are their own unless they oversee the listing.
 pub fn visible_standings(viewer: Viewer, stored: Private<Listing>) -> List<Standing> {
   claim result.is_empty() or may_see(unsealed(stored), viewer.post, viewer.now)
@@ -120,6 +137,20 @@ pub fn visible_standings(viewer: Viewer, stored: Private<Listing>) -> List<Stand
     every it in result { it.place is none }
   }
 
+  // Bids stay sealed from their author, whatever post they've been given since.
+  claim may_oversee(unsealed(stored), viewer.post) or every it in result {
+    if it.response.post is :dealer(_) { it.place is none }
+  }
+
+  // Nothing that they may see is left out, and what they're shown is true.
+  spec shown = visible_numbers(unsealed(stored), viewer)
+  claim result.size == shown.size
+  claim every at, it in result {
+    it.number == at
+      and standings.is_true_of(unsealed(stored), shown[at], it)
+      and it.place == visible_place(unsealed(stored), viewer.post, shown[at])
+  }
+
   listing = unsealed(stored)
   circle = reached_circle(listing, viewer.post, viewer.now) else return []
   all = standings.of(listing)
@@ -127,10 +158,28 @@ pub fn visible_standings(viewer: Viewer, stored: Private<Listing>) -> List<Stand
 
   // A response's number would tell how many others there are, and so would a bid's place.
   own = all.filter(it => it.response.author_id == viewer.id)
+  proof filters_alike(listing, viewer.id, all)
+  prove own.size == shown.size
+  prove every at, it in own { identical(it, all[shown[at]]) }
   List.filled_by(own.size, number => {
     is_sealed = circle is :dealers or own[number].response.circle is :dealers
     Standing { ..own[number], number, place: if is_sealed { none } else { own[number].place } }
   })
+}
+
+// Picking a person's standings picks the same ones as picking their responses' numbers.
+proof fn filters_alike(listing: Listing, author_id: Str, all: [Standing]) {
+  require all.size <= listing.responses.size
+  require every number, it in all { it.response.author_id == listing.responses[number].author_id }
+
+  claim identical(
+    all.filter(it => it.response.author_id == author_id),
+    range_list(0, all.size)
+      .filter(number => listing.responses[number].author_id == author_id)
+      .map(number => all[number]),
+  )
+
+  if all.size > 0 { filters_alike(listing, author_id, all[..all.size - 1]) }
 }
 
 // The open or the closed listings of the fields that the viewer oversees. They're still sealed.

@@ -4,7 +4,8 @@ import server/scenarios { becomes_true, move_clock, wait }
 import ./account { joined, signed_in }
 import ./cast { decline, line_of, list_item, new_cast, page_of, pump, release, respond, take_back }
 import ./main { play }
-import ./people { invited }
+import ./people { give_post, invited }
+import ./sent
 
 with scenarios
 
@@ -83,6 +84,23 @@ test "only the owning field's storekeepers and head office see other people's re
     expect page_of(invited("kit", :storekeeper(cast.gannet)), id).entries.is_empty()
     expect page_of(cast.gus, id).entries.map(it => (it.number, it.place)) == [(0, 2)]
     expect page_of(cast.dee, id).entries.map(it => (it.number, it.place)) == [(0, none)]
+  })
+}
+
+test "a bid has no place for its author, and nor has a dealer's old request, after a change of post" {
+  play(() => {
+    cast = new_cast()
+    id = list_item(cast.sam)
+    respond(invited("rex", :dealer("Rex Iron")), id, 900)
+    respond(cast.dee, id, 400)
+    respond(cast.gus, id, 100)
+    give_post(signed_in("admin"), "dee", :engineer(cast.mesa))
+    give_post(signed_in("admin"), "gus", :dealer("Gus Iron"))
+    expect line_of(cast.sam, id) == ["gus", "rex", "dee"]
+    for person in [cast.dee, cast.gus] {
+      expect page_of(person, id).entries.map(it => (it.fate, it.place)) == [(:waiting, none)]
+      expect person.send(Server.sent.list()).map(it => it.place) == [none]
+    }
   })
 }
 

@@ -7,7 +7,7 @@ import ./account { signed_in }
 import ./cast { list_item, new_cast, page_of, pump, respond, take_back, tiny_picture }
 import ./listings { Offer }
 import ./main { play }
-import ./people { Invitation, invited }
+import ./people { Invitation, give_post, invited }
 import ./photos
 import ./responses
 
@@ -77,6 +77,24 @@ test "an engineer can't tell what a dealer has bid" {
     take_back(cast.eve, id)
     respond(cast.eve, id, 500)
     try_photo([cast.eve], id)
+  })
+}
+
+test "a dealer who has become an engineer can't tell that their old bid has been beaten" {
+  set_time_limit(10m)
+  two_worlds.run(play, worlds => {
+    cast = new_cast()
+    (kept, dropped) = (list_item(cast.sam), list_item(cast.sam))
+    rival = invited("rex", :dealer("Rex Iron"))
+    for id in [copy kept, copy dropped] { respond(cast.dee, id, 400) }
+    give_post(signed_in("admin"), "dee", :engineer(cast.mesa))
+    _ = worlds.secretly(owner: cast.sam, outsiders: [cast.dee], () => {
+      respond(rival, dropped, 9_000)
+      rival.post_call(Server.responses.send(Seen.of(page_of(rival, kept).subject), 9_000, "Cash"))
+    })
+
+    take_back(cast.dee, dropped)
+    try_photo([cast.dee], kept)
   })
 }
 

@@ -1,9 +1,9 @@
 import ../share/circles { Circle, Schedule }
+import ../share/items { Reason }
 import ../share/money { Amount }
+import ../share/posts { Post }
 import ./cast { pump }
 import ./records { Release, Stage, Status }
-import ../share/posts { Post }
-import ../share/items { Reason }
 
 const made_at = Moment.epoch()
 
