@@ -22,7 +22,7 @@ pub fn viewer(db: State, user: User, now: Moment) -> Viewer {
 }
 
 // Who may see a listing, in the spec's terms. Only claims use this.
-spec fn may_see(listing: Listing, post: Post, now: Moment) -> Bool {
+pub spec fn may_see(listing: Listing, post: Post, now: Moment) -> Bool {
   Schedule { listed_at, field_days, company_days } = listing.schedule
   until = match listing.stage {
     :open => now
@@ -38,8 +38,14 @@ spec fn may_see(listing: Listing, post: Post, now: Moment) -> Bool {
   }
 }
 
-spec fn may_oversee(listing: Listing, post: Post) -> Bool {
+pub spec fn may_oversee(listing: Listing, post: Post) -> Bool {
   post == :storekeeper(listing.field_id) or post is :head_office
+}
+
+// The widest circle in which anyone may see the listing.
+pub spec fn widest_circle(listing: Listing, now: Moment) -> Circle {
+  if may_see(listing, :dealer("Any firm"), now) { return :dealers }
+  if may_see(listing, :head_office, now) { :company } else { :field }
 }
 
 // Returns the post's circle if the listing has reached it.
@@ -77,7 +83,21 @@ pub data Posting {
 }
 
 pub fn posting(viewer: Viewer, stored: Private<Listing>) -> Posting? {
-  claim (result is not none) == may_see(unsealed(stored), viewer.post, viewer.now)
+  spec saved = unsealed(stored)
+  claim (result is not none) == may_see(saved, viewer.post, viewer.now)
+  claim if result is some(it) {
+    it.field_id == saved.field_id
+      and it.listed_by == saved.listed_by
+      and it.schedule == saved.schedule
+      and it.item == saved.item
+      and it.circle == circle_of(viewer.post, saved.field_id)
+      and it.reach == widest_circle(saved, viewer.now)
+      and match saved.stage {
+        :open => it.closed_at is none
+        :released(release) => it.closed_at == release.at
+        :withdrawn(decision) => it.closed_at == decision.at
+      }
+  }
 
   listing = unsealed(stored)
   circle = try reached_circle(listing, viewer.post, viewer.now)
@@ -94,9 +114,8 @@ pub fn posting(viewer: Viewer, stored: Private<Listing>) -> Posting? {
 }
 
 pub fn photo(db: State, viewer: Viewer, id: Str, photo_id: Str) -> SavedFile? {
-  claim if result is not none {
-    db.listings.get(id) is some(stored) and may_see(unsealed(stored), viewer.post, viewer.now)
-  }
+  claim (result is not none) == (db.photos.has((id, photo_id)) and
+    db.listings.get(id) is some(stored) and may_see(unsealed(stored), viewer.post, viewer.now))
 
   _ = try posting(viewer, try db.listings.get(id))
   unsealed(try db.photos.get((id, photo_id)))
@@ -205,6 +224,12 @@ pub fn withdrawal(viewer: Viewer, stored: Private<Listing>) -> Decision? {
   claim if result is not none {
     may_see(unsealed(stored), viewer.post, viewer.now)
       and may_oversee(unsealed(stored), viewer.post)
+      and unsealed(stored).stage is :withdrawn(_)
+  }
+
+  claim if may_see(unsealed(stored), viewer.post, viewer.now)
+      and may_oversee(unsealed(stored), viewer.post) and unsealed(stored).stage is :withdrawn(decision) {
+    result == decision
   }
 
   listing = unsealed(stored)

@@ -3,13 +3,14 @@ import tasks
 import server/scenarios { kill, move_clock, start }
 import ./account { signed_in }
 import ./cast {
-  can_see, decline, fates_of, line_of, list_item, new_cast, page_of, release, respond, take_back,
-  withdraw,
+  can_see, decline, fates_of, line_of, list_item, new_cast, page_of, pump, release, respond,
+  take_back, withdraw,
 }
 import ./main { play }
 import ./people { give_post, invited }
 import ./board
 import ./responses
+import ./yard
 
 with scenarios
 
@@ -109,6 +110,22 @@ test "an item that's released within its field never reaches anyone else" {
     release(cast.sam, id, 0)
     move_clock(5 * 24h)
     expect [cast.eve, cast.gus, cast.dee].map(it => can_see(it, id)) == [true, false, false]
+  })
+}
+
+test "a closed listing is shown as having reached only the circles that it was open to" {
+  play(() => {
+    cast = new_cast()
+    ids = ["Reused", "Scrapped", "Open"].map(
+      title => list_item(cast.sam, pump(title), days: (1, 1))
+    )
+    respond(cast.eve, ids[0], 100)
+    release(cast.sam, ids[0], 0)
+    move_clock(24h)
+    withdraw(cast.sam, ids[1], "Cracked")
+    move_clock(5 * 24h)
+    expect ids.map(id => page_of(cast.sam, id).reach) == [:field, :company, :dealers]
+    expect cast.sam.send(Server.yard.list(true)).rows.map(it => it.reach) == [:company, :field]
   })
 }
 

@@ -2,7 +2,7 @@ import calls { Edit, Seen }
 import test_tabs { css }
 import server/scenarios { anonymous, kill, move_clock, start }
 import ./account { joined, signed_in }
-import ./cast { can_see, list_item, new_cast, page_of, pump, respond, take_back }
+import ./cast { can_see, list_item, new_cast, page_of, pump, release, respond, take_back }
 import ./main { play }
 import ./people { give_post, invited }
 import ./responses
@@ -121,5 +121,18 @@ test "a link to a listing shows nothing until it has reached the person's circle
     expect tab.texts(css("h1")) == ["Triplex pump"] and tab.is_visible("Company-wide")
     expect tab.texts(css(".timeline .reached b")) == ["Red Mesa", "The whole company"]
     expect tab.count(css(".rings .reached")) == 2
+  })
+}
+
+test "an item that stayed in its field shows the other circles as never reached" with test_tabs {
+  play(() => {
+    cast = new_cast()
+    id = list_item(cast.sam, days: (1, 1))
+    respond(cast.eve, id, 100)
+    release(cast.sam, id, 0)
+    move_clock(5 * 24h)
+    tab = cast.sam.open_tab("/listings/{id}")
+    expect tab.texts(css(".timeline small"))
+      == ["Since Mar 1, 2027, 9:00 AM", "Never reached", "Never reached"]
   })
 }
