@@ -1,5 +1,7 @@
 // Who may see and do what. Listings are private rows, and only the functions here can look inside
 // one, so no query can show a listing to someone whom it hasn't reached.
+part access_proofs
+
 import calls
 import server/backend { Tx, User }
 import server/backend_uploads { SavedFile }
@@ -114,8 +116,10 @@ pub fn posting(viewer: Viewer, stored: Private<Listing>) -> Posting? {
 }
 
 pub fn photo(db: State, viewer: Viewer, id: Str, photo_id: Str) -> SavedFile? {
-  claim (result is not none) == (db.photos.has((id, photo_id)) and
-    db.listings.get(id) is some(stored) and may_see(unsealed(stored), viewer.post, viewer.now))
+  claim (result is not none)
+    == (db.photos.has((id, photo_id))
+      and db.listings.get(id) is some(stored)
+      and may_see(unsealed(stored), viewer.post, viewer.now))
 
   _ = try posting(viewer, try db.listings.get(id))
   unsealed(try db.photos.get((id, photo_id)))
@@ -186,36 +190,48 @@ pub fn visible_standings(viewer: Viewer, stored: Private<Listing>) -> List<Stand
   })
 }
 
-// Picking a person's standings picks the same ones as picking their responses' numbers.
-proof fn filters_alike(listing: Listing, author_id: Str, all: [Standing]) {
-  require all.size <= listing.responses.size
-  require every number, it in all { it.response.author_id == listing.responses[number].author_id }
+// The open or the closed listings that someone in that post oversees.
+pub spec fn yard_of(db: State, post: Post, is_closed: Bool) -> [(Text, Private<Listing>)] {
+  db.listings.entries().filter(row => is_in_yard(db, post, unsealed(row.1), is_closed))
+}
 
-  claim identical(
-    all.filter(it => it.response.author_id == author_id),
-    range_list(0, all.size)
-      .filter(number => listing.responses[number].author_id == author_id)
-      .map(number => all[number]),
-  )
-
-  if all.size > 0 { filters_alike(listing, author_id, all[..all.size - 1]) }
+spec fn is_in_yard(db: State, post: Post, listing: Listing, is_closed: Bool) -> Bool {
+  may_oversee(listing, post)
+    and (listing.stage is not :open) == is_closed
+    and (post is not :head_office or db.oil_fields.has(listing.field_id))
 }
 
 // The open or the closed listings of the fields that the viewer oversees. They're still sealed.
 pub fn overseen(db: State, viewer: Viewer, is_closed: Bool) -> List<(Text, Private<Listing>)> {
+  claim succeeds == (viewer.post is :storekeeper(_) | :head_office)
+  claim if succeeds { is_permutation(result, yard_of(db, viewer.post, is_closed)) }
+
   field_ids: List<FieldId> = match viewer.post {
     :storekeeper(field_id) => [field_id]
     :head_office => db.oil_fields.all().keys()
     else => fail calls.forbidden("That's only for storekeepers and head office.")
   }
 
-  field_ids.flat_map(id => {
-    if is_closed {
-      db.listings.all_with_key(it => it.closed_in, id).to_list()
-    } else {
-      db.listings.all_with_key(it => it.open_in, id).to_list()
-    }
-  })
+  var rows = List<(Text, Private<Listing>)>()
+  for done, field_id in field_ids {
+    invariant are_just(rows, db, field_ids[..done], is_closed)
+
+    rows.append(listings_of(db, field_id, is_closed))
+  }
+
+  prove every (_, stored) in rows { is_in_yard(db, viewer.post, unsealed(stored), is_closed) }
+  proof same_rows(rows, yard_of(db, viewer.post, is_closed))
+  rows
+}
+
+fn listings_of(db: State, field_id: FieldId, is_closed: Bool) -> List<(Text, Private<Listing>)> {
+  claim are_just(result, db, [field_id], is_closed)
+
+  if is_closed {
+    db.listings.all_with_key(it => it.closed_in, field_id).to_list()
+  } else {
+    db.listings.all_with_key(it => it.open_in, field_id).to_list()
+  }
 }
 
 // Why a listing was withdrawn, for those who oversee it. Anyone who was waiting has that in their
@@ -228,7 +244,8 @@ pub fn withdrawal(viewer: Viewer, stored: Private<Listing>) -> Decision? {
   }
 
   claim if may_see(unsealed(stored), viewer.post, viewer.now)
-      and may_oversee(unsealed(stored), viewer.post) and unsealed(stored).stage is :withdrawn(decision) {
+      and may_oversee(unsealed(stored), viewer.post)
+      and unsealed(stored).stage is :withdrawn(decision) {
     result == decision
   }
 
@@ -241,10 +258,24 @@ pub fn withdrawal(viewer: Viewer, stored: Private<Listing>) -> Decision? {
   }
 }
 
+// A release is worth what the chosen response said, and counts from when it was released.
+pub spec fn worth_of(listing: Listing) -> Payoff? {
+  :released(release) = listing.stage else return none
+  chosen = try listing.responses.get(release.number)
+  Payoff { at: release.at, circle: chosen.circle, amount: chosen.amount }
+}
+
 // What a release was worth. Head office gets this even if the listing never left its field, since
 // the company's totals need it, and it says nothing of what the item was.
 pub fn payoff(viewer: Viewer, stored: Private<Listing>) -> Payoff? {
-  claim if result is not none { may_oversee(unsealed(stored), viewer.post) }
+  spec saved = unsealed(stored)
+  claim result == if may_oversee(saved, viewer.post) { worth_of(saved) } else { none }
+
+  // A dealer's money never counts as saved, and nobody else's as recovered.
+  claim if result is some(it) {
+    saved.stage is :released(release)
+      and (it.circle is :dealers) == (saved.responses[release.number].post is :dealer(_))
+  }
 
   listing = unsealed(stored)
   if not oversees(viewer.post, listing.field_id) { return none }

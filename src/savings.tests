@@ -3,7 +3,7 @@ import server/scenarios { TestClient, anonymous, move_clock }
 import ../share/items { Title }
 import ../share/money { Amount }
 import ./account { sign_in_by_form, signed_in }
-import ./cast { list_item, new_cast, pump, release, respond, withdraw }
+import ./cast { decline, list_item, new_cast, pump, release, respond, withdraw }
 import ./main { play }
 import ./people { invited }
 
@@ -42,6 +42,29 @@ test "the spreadsheet has each release that the person oversees, and hides what 
     expect everything.size == 3
     expect everything[1].ends_with(",'=Sold,dee,Dee Salvage,0.00,300.00")
     expect everything[2] == "2027-03-01,Red Mesa,,,,,1200.50,0.00"
+  })
+}
+
+// A request from March is declined, and a bid from March is accepted in April.
+fn late_sale_after_a_request() {
+  cast = new_cast()
+  id = list_item(cast.sam)
+  respond(cast.eve, id, 18_000)
+  respond(cast.dee, id, 54_000)
+  respond(invited("rex", :dealer("Rex Iron")), id, 9_000)
+  decline(cast.sam, id, 0, "Wrong pressure class")
+  move_clock(32 * 24h)
+  release(signed_in("sam"), id, 1)
+}
+
+test "the spreadsheet has the response that got the item, and the day that it was released" {
+  play(() => {
+    late_sale_after_a_request()
+    for name in ["sam", "admin"] {
+      [_, row] = sheet_of(signed_in(name)) else panic("there's one release")
+      expect row.starts_with("2027-04-02,Red Mesa,")
+      expect row.ends_with(",Triplex pump,dee,Dee Salvage,0.00,54000.00")
+    }
   })
 }
 
@@ -115,6 +138,20 @@ test "head office sees every field's money, in bars that are to scale" with test
     expect style_of(tab, ".months li:nth-child(11) .field").contains("height: 75.006")
     expect style_of(tab, ".months li:nth-child(11) .dealers").contains("height: 24.99")
     expect style_of(tab, ".months li:nth-child(12) .dealers").contains("height: 25%")
+  })
+}
+
+test "a sale that follows a declined request is recovered, in the month of its release"
+    with test_tabs {
+  play(() => {
+    late_sale_after_a_request()
+    tab = signed_in("sam").open_tab("/savings?year=2027")
+    expect tab.texts(css(".stats dt + dd")) == ["$0", "$54,000", "$54,000"]
+    expect tab.texts(css("tbody td"))
+      == ["Triplex pump", "Dee Salvage dee", "Apr 2, 2027", "", "$54,000"]
+    expect [3, 4].map(
+      month => tab.attribute(css(".months li:nth-child({month})"), "aria-label") else ""
+    ) == ["March 2027: $0 saved, $0 recovered", "April 2027: $0 saved, $54,000 recovered"]
   })
 }
 

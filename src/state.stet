@@ -24,6 +24,18 @@ pub data ListingIndexes {
 
 pub ListingIndexes is store.Indexes<Text, Private<Listing>> {
   fn add_keys(edit self, _id: Text, stored: Private<Listing>) {
+    spec saved = unsealed(stored)
+    claim every field_id: Text {
+      @open_in.has(field_id)
+        == ((old @open_in).has(field_id) or (saved.stage is :open and saved.field_id == field_id))
+    }
+
+    claim every field_id: Text {
+      @closed_in.has(field_id)
+        == ((old @closed_in).has(field_id)
+          or (saved.stage is not :open and saved.field_id == field_id))
+    }
+
     listing = stored.read_for_index(@open)
     for response in listing.responses { @answered_by.add(response.author_id) }
     if listing.stage is :open {
