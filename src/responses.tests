@@ -1,4 +1,5 @@
 import calls { Seen }
+import tasks
 import test_tabs { css }
 import server/scenarios { becomes_true, move_clock, wait }
 import ./account { joined, signed_in }
@@ -54,6 +55,26 @@ test "a changed response replaces the old one, and counts as later in a tie" {
     expect line_of(cast.sam, id) == ["eli", "eve"]
     expect page_of(cast.eve, id).entries.map(it => (it.fate, it.place))
       == [(:taken_back, none), (:waiting, 2)]
+  })
+}
+
+test "if a person answers from three screens at once, one response waits" {
+  set_time_limit(5m)
+  play(() => {
+    cast = new_cast()
+    id = list_item(cast.sam)
+    seen = Seen.of(page_of(cast.eve, id).subject)
+    amounts: [Amount] = [100, 200, 300]
+    simulate(only: [], () => {
+      replies = tasks.map(
+        amounts,
+        amount => cast.eve.post_call(Server.responses.send(seen, amount, "A new one")),
+      )
+      saved = replies.find_where(it => it.status() < 300) else panic("all were refused")
+      expect replies.count(it => it.status() < 300) == 1
+      expect page_of(cast.sam, id).entries.map(it => (it.fate, it.amount))
+        == [(:waiting, amounts[saved])]
+    })
   })
 }
 

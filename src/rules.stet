@@ -47,6 +47,17 @@ pub fn is_answered_in_turn(was: Listing, edited: Listing, actor: Actor) -> Bool 
   }
 }
 
+// Otherwise, declining or taking back a person's response could leave an older one of theirs in line.
+pub fn has_one_waiting_each(listing: Listing) -> Bool {
+  every later in 0..listing.responses.size {
+    response = listing.responses[later]
+    response.status is not :waiting or every earlier in 0..later {
+      other = listing.responses[earlier]
+      other.status is not :waiting or other.author_id != response.author_id
+    }
+  }
+}
+
 // A response is never removed or reworded. Only its status can change.
 pub fn keeps_responses(was: Listing, edited: Listing) -> Bool {
   edited.responses.size >= was.responses.size and every number in 0..was.responses.size {

@@ -130,6 +130,14 @@ pub State is saved_state.Stored {
       tx.keeps_rule("people answer as themselves, once a listing has reached them", in_turn)
     proved require kept_in_turn
 
+    // A listing starts with no responses, so it's enough that no edit is the first to break this.
+    one_each = all_edits(before, after, (was, edited) => {
+      rules.has_one_waiting_each(edited) or not rules.has_one_waiting_each(was)
+    })
+
+    kept_one_each = tx.keeps_rule("a person has one waiting response to a listing", one_each)
+    proved require kept_one_each
+
     intact = all_edits(before, after, rules.keeps_responses)
     kept_intact = tx.keeps_rule("a response is never reworded or removed", intact)
     proved require kept_intact

@@ -120,6 +120,18 @@ fn declined_by(user_id: Str) -> Status {
   :declined(Decision { by: user_id, at: day(25), reason: "No" })
 }
 
+test "a person has one waiting response to a listing" {
+  (asked, again) = (listing_with([response("eve", :field, 1)]), response("eve", :field, 12, 200))
+  expect rule_against("eve", 12, asked, it => it.responses.push(again))
+    == "a person has one waiting response to a listing"
+  expect rule_against("gus", 12, asked, it => it.responses.push(response("gus", :company, 12)))
+    == ""
+  expect rule_against("eve", 12, asked, it => {
+    it.responses[0].status = :taken_back(day(12))
+    it.responses.push(again)
+  }) == ""
+}
+
 test "a response is never reworded or removed" {
   (rule, asked) =
     ("a response is never reworded or removed", listing_with([response("eve", :field, 1)]))
