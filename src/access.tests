@@ -1,7 +1,8 @@
 import calls { Edit }
 import server/access_test { Customer }
 import server/request_search
-import server/scenarios
+import server/scenarios { TestClient }
+import ../share/items { Category, Condition, Item }
 import ./account { joined, signed_in }
 import ./cast { add_photo, decline, list_item, pump, release, respond, take_back }
 import ./listings
@@ -31,8 +32,8 @@ test "no request breaks a rule or crashes" (seed: request_search.Seed) with scen
 fn set_up_users(name: Str) -> Customer {
   (field, admin) = (add_field("{name} field", "{name} division"), signed_in("admin"))
   (keeper, engineer) = (invited(name, :storekeeper(field)), invited("eng-{name}", :engineer(field)))
-  (leaver, signed_out) = (invited("left-{name}", :storekeeper(field)), joined("old-{name}"))
-  give_post(admin, "old-{name}", :head_office)
+  (leaver, signed_out) =
+    (invited("left-{name}", :storekeeper(field)), invited("old-{name}", :head_office))
   expect signed_out.post("/_calls/sign_out", "").status() == 204
   id = list_item(keeper, pump("{name} pump"), days: (30, 30))
   add_photo(keeper, id)
@@ -50,10 +51,13 @@ fn set_up_users(name: Str) -> Customer {
   decline(keeper, gone, 0, "{name} reason")
   respond(engineer, gone, 200, note: "{name} need")
   release(keeper, gone, 1, note: "{name} gate")
-  unasked = list_item(keeper, pump("{name} draft"), days: (30, 30))
-  _ = keeper.send(
-    Server.listings.update(unasked, Edit.of(pump("{name} draft"), pump("{name} unasked")))
-  )
+  edit_to_each_kind(keeper, name)
+
+  // The test only has non-admins try `set_post` if it can repeat the request. These let it give
+  // someone the post that they already have.
+  _ = joined("new-{name}")
+  give_post(admin, "old-{name}", :head_office)
+
   Customer {
     people: [keeper, engineer],
     staff: [copy admin],
@@ -65,5 +69,14 @@ fn set_up_users(name: Str) -> Customer {
         admin.new_call(Server.people.set_disabled(account_of(admin, "left-{name}").id, true)),
       ),
     ],
+  }
+}
+
+fn edit_to_each_kind(keeper: TestClient, name: Str) {
+  var item = pump("{name} draft")
+  id = list_item(keeper, item, days: (30, 30))
+  for i, category in Category.all {
+    edited = Item { title: "{name} unasked", category, condition: Condition.all[i] }
+    item = keeper.send(Server.listings.update(id, Edit.of(item, edited)))
   }
 }

@@ -10,6 +10,7 @@ import server/compression
 import server/config
 import server/earlier_pages
 import server/http
+import server/members
 import server/private_rows
 import server/saved_state
 import ./access
@@ -28,6 +29,13 @@ claim never uses private_rows.read_as except [
   access.open_listing,
   state.State.rules,
 ]
+
+// The indexes get to look inside a listing too, but nothing may pose as one.
+claim never uses private_rows.Private.read_for_index except [state.ListingIndexes.add_keys]
+
+// Posts rest on who is an admin. Only an admin makes another, or else the server's settings do.
+claim never uses members.set_role except [people.set_role]
+claim never uses members.add_admin_from_env_with except [people.add_first_admin]
 
 fn main() {
   system.private_file_modes()  // so that this machine's other users can't read what it saves

@@ -23,6 +23,8 @@ pub fn add_first_admin() {
     database,
     Role.admin.rank(),
     (draft, admin) => {
+      // The library promises this, but a proof can't see it.
+      if draft.tx.role < Role.admin.rank() { panic("this change is the new admin's own") }
       draft.state.people.insert(admin.id, Person { name: "Admin", post: :head_office })
     },
   )

@@ -1,6 +1,6 @@
 import calls { Edit }
 import test_tabs { css, in_row }
-import server/scenarios { TestClient, anonymous, checkpoint }
+import server/scenarios { TestClient, anonymous, checkpoint, kill, start }
 import ./account { joined, mailed_code, signed_in }
 import ./main { play }
 import ./oil_fields { add_field }
@@ -78,6 +78,47 @@ test "only an admin gives a post, and only at a field that exists" {
       and e.kind is :forbidden
     expect give_post(signed_in("admin"), "dee", :engineer("nowhere")) fails e
       and e.message == "Choose one of the fields."
+  })
+}
+
+test "whatever their post, someone who isn't an admin gives no post or role, even to themselves" {
+  play(() => {
+    (field, admin) = (add_field("Red Mesa"), signed_in("admin"))
+    posts: [Post] = [
+      :unplaced,
+      :storekeeper(field),
+      :engineer(field),
+      :head_office,
+      :dealer("Dee Salvage"),
+    ]
+    people = List.filled_by(posts.size, i => invited("p{i}", posts[i]))
+    before = admin.send(Server.people.list())
+    for person in people {
+      for post in posts {
+        invitation = Invitation { name: "Mole", email: "mole@example.com", post }
+        expect person.send(Server.people.invite(invitation)) fails e and e.kind is :forbidden
+        for account in before {
+          giving = Server.people.set_post(account.id, Edit.of(account.post, post))
+          expect person.send(giving) fails e and e.kind is :forbidden
+        }
+      }
+
+      for account in before {
+        expect person.send(Server.people.set_role(account.id, :admin)) fails e
+          and e.kind is :forbidden
+      }
+    }
+
+    expect admin.send(Server.people.list()) == before
+  })
+}
+
+test "a new ADMIN_EMAIL adds another admin, at head office" {
+  play(() => {
+    kill()
+    start(["ADMIN_EMAIL=second@example.com"])
+    me = signed_in("second").send(Server.account.me())
+    expect me.is_admin and me.post is :head_office
   })
 }
 

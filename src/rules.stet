@@ -47,7 +47,8 @@ pub fn is_answered_in_turn(was: Listing, edited: Listing, actor: Actor) -> Bool 
   }
 }
 
-// Otherwise, declining or taking back a person's response could leave an older one of theirs in line.
+// Otherwise, declining or taking back a person's response could leave an older one of theirs in
+// line.
 pub fn has_one_waiting_each(listing: Listing) -> Bool {
   every later in 0..listing.responses.size {
     response = listing.responses[later]

@@ -89,7 +89,8 @@ pub State is saved_state.Stored {
       id == tx.user_id and was is none and person?.post == :unplaced
     })
 
-    tx.guard_rule("only an admin gives out posts", is_admin or is_joining)
+    kept_posts = tx.keeps_rule("only an admin gives out posts", is_admin or is_joining)
+    proved require kept_posts
 
     fields_in_order =
       oil_fields.all_changes(before.oil_fields, (_, _, field) => is_admin and field is not none)

@@ -65,6 +65,8 @@ test "only an admin gives out posts" {
   expect not is_allowed("cy", current => current.people.put("bo", newcomer))
   expect not is_allowed("bo", current => current.people.put("bo", engineer))
   expect is_allowed("cy", admin, current => current.people.put("bo", engineer))
+  expect not is_allowed("dee", current => current.people.put("dee", each(engineer, newcomer)))
+  expect not is_allowed("sam", current => current.people.remove(each("sam", "eve")))
 }
 
 test "only an admin edits the fields, and none is removed" {
