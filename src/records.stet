@@ -8,6 +8,10 @@ import ../share/posts { FieldId, Post }
 // A storekeeper's refusal, which can't be made without a reason.
 pub data Decision { by: Text, at: Moment, reason: Reason }
 
+// `Reason` is also what the page's forms ask for, so this keeps a change made for them from
+// letting a blank one be saved.
+pub proof fn has_a_reason(decision: Decision) { claim not decision.reason.is_blank() }
+
 pub type Status = waiting | taken_back(Moment) | declined(Decision)
 
 // An engineer's request or a dealer's bid. `post` and `circle` are its author's when they made it.

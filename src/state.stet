@@ -115,6 +115,14 @@ pub State is saved_state.Stored {
     )
     proved require kept_start
 
+    // The savings go by a row's owner, since head office can't always look inside it.
+    filed_properly = listings.all_changes(before.listings, (_, _, edited) => {
+      if edited is some(stored) { stored.owner == unsealed(stored).field_id } else { true }
+    })
+
+    kept_filing = tx.keeps_rule("a listing is filed under its own field", filed_properly)
+    proved require kept_filing
+
     keeps_its_terms = all_edits(before, after, rules.keeps_its_terms)
     kept_terms = tx.keeps_rule("a listing's field and days never change", keeps_its_terms)
     proved require kept_terms

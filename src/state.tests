@@ -1,6 +1,7 @@
 // These tests break each rule in `State.rules` on purpose. The mutations never do, so nothing else
 // would notice if a rule were weakened or removed.
 
+import server/attachments
 import ../share/circles { Circle, Schedule }
 import ../share/money { Amount }
 import ./cast { pump }
@@ -88,10 +89,49 @@ test "a listing is started today by its storekeeper, and never removed" {
     listed_by: "eve",
   }))
 
+  expect not is_allowed(
+    "sam",
+    current => current.save_listing("1", each(listing_with([response("eve", :field, 0)]), Listing {
+      ..new_listing(),
+      stage: :withdrawn(Decision { by: "sam", at: day(0), reason: "No" }),
+    })),
+  )
+
   var with_listing = sample_state()
   with_listing.save_listing("1", new_listing())
   expect broken_rule(sample_state(), with_listing, "sam", day(1)).contains("started today")
   expect broken_rule(with_listing, sample_state(), "sam", day(1)).contains("never removed")
+}
+
+test "a listing is filed under its own field" {
+  var after = sample_state()
+  after.listings.put("1", Private("gannet", new_listing()))
+  expect broken_rule(sample_state(), after, "sam", day(0))
+    == "a listing is filed under its own field"
+}
+
+// The rules that adding a photo to that listing, and removing it, would break.
+fn rules_against_photo(user_id: Str, listing: Listing?) -> List<Text> {
+  var bare = sample_state()
+  if listing is some(saved) { bare.save_listing("1", saved) }
+  var pictured = copy bare
+  photo = SavedFile { file: attachments.fake_file(), name: "a.gif", media_type: "image/gif" }
+  pictured.photos.put(("1", "a"), Private("mesa", photo))
+  [broken_rule(bare, pictured, user_id, day(26)), broken_rule(pictured, bare, user_id, day(26))]
+}
+
+test "only its storekeeper changes an open listing's photos" {
+  rule = "only its storekeeper changes an open listing's photos"
+  closed = Listing { ..listing_with([response("eve", :field, 1)]), stage: released_to(0) }
+  expect rules_against_photo("sam", new_listing()) == ["", ""]
+  for (user_id, listing) in [
+    ("kit", some(new_listing())),
+    ("eve", some(new_listing())),
+    ("sam", some(closed)),
+    ("sam", none),
+  ] {
+    expect rules_against_photo(user_id, listing) == [rule, rule]
+  }
 }
 
 test "a listing's field and days never change" {
@@ -99,6 +139,8 @@ test "a listing's field and days never change" {
   expect rule_against("sam", 1, new_listing(), it => it.schedule.field_days = 0) == rule
   expect rule_against("sam", 1, new_listing(), it => it.schedule.company_days = 11) == rule
   expect rule_against("sam", 1, new_listing(), it => it.field_id = "gannet") == rule
+  expect rule_against("sam", 1, new_listing(), it => it.schedule.listed_at = day(-30)) == rule
+  expect rule_against("sam", 1, new_listing(), it => it.listed_by = "kit") == rule
 }
 
 fn rule_against_adding(user_id: Str, on_day: Int, added: Response) -> Text {
@@ -116,6 +158,18 @@ test "people answer as themselves, once a listing has reached them" {
   expect rule_against_adding("sam", 10, response("sam", :field, 10)) == rule
   expect rule_against_adding("eve", 10, Response { ..response("eve", :field, 10), note: "" })
     == rule
+
+  // Each of these is wrong in just one way.
+  request = response("eve", :field, 25)
+  expect rule_against_adding("eve", 25, request) == ""
+  for forged in [
+    Response { ..request, author_id: "gus" },
+    Response { ..request, post: :engineer("gannet") },
+    Response { ..request, made_at: day(1) },
+    Response { ..request, status: declined_by("sam") },
+  ] {
+    expect rule_against_adding("eve", 25, forged) == rule
+  }
 }
 
 fn declined_by(user_id: Str) -> Status {
@@ -151,6 +205,10 @@ test "only its author or the storekeeper ends a response" {
   expect rule_against("sam", 25, asked, it => it.responses[0].status = declined_by("sam")) == ""
   expect rule_against("kit", 25, asked, it => it.responses[0].status = declined_by("kit")) == rule
   expect rule_against("sam", 25, asked, it => it.responses[0].status = declined_by("kit")) == rule
+
+  // Neither can be dated to another day.
+  expect rule_against("eve", 3, asked, it => it.responses[0].status = :taken_back(day(2))) == rule
+  expect rule_against("sam", 26, asked, it => it.responses[0].status = declined_by("sam")) == rule
 
   refused = listing_with([Response { ..response("eve", :field, 1), status: declined_by("kit") }])
   expect rule_against(
@@ -196,6 +254,15 @@ test "only its storekeeper closes a listing, which then never changes" {
   withdrawal = Decision { by: "kit", at: day(25), reason: "Scrapped" }
   expect rule_against("kit", 25, asked, it => it.stage = :withdrawn(withdrawal))
     == "only its storekeeper closes a listing"
+
+  // A release can't be dated to another day, or decline someone as it goes.
+  expect rule_against("sam", 26, asked, it => it.stage = released_to(0))
+    == "only its storekeeper closes a listing"
+  both = listing_with([response("eve", :field, 1), response("gus", :company, 10)])
+  expect rule_against("sam", 25, both, it => {
+    it.responses[1].status = declined_by("sam")
+    it.stage = released_to(0)
+  }) == "only its storekeeper closes a listing"
 
   (rule, closed) = ("a closed listing never changes", Listing { ..asked, stage: released_to(0) })
   expect rule_against("sam", 26, closed, it => it.stage = :open) == rule
