@@ -3,14 +3,31 @@
 import calls { Seen }
 import server/backend { Tx }
 import ../share/items { Note, Reason }
+import ../share/posts { Post }
 import ./access
 import ./notices
 import ./ranking
 import ./records { Decision, Listing, Release, Response }
 import ./state { State }
 
+// The rules would all hold if every decision were refused, so each of these claims exactly when it
+// succeeds, and what it then saves.
+
 // `note` tells whoever gets the item how to collect it.
 export mutation release(edit db: State, edit tx: Tx, id: Text, number: Size, note: Note) {
+  spec found = old db.listing(id)
+  claim succeeds
+    == (found is some(it)
+      and is_theirs_to_decide(it, old db.post_of(tx.user_id))
+      and is_first(it.responses, number)
+      and it.responses[number].author_id != old tx.user_id)
+  claim if succeeds and found is some(it) {
+    db.listing(id) == Listing {
+      ..it,
+      stage: :released(Release { number, by: old tx.user_id, at: old tx.now, note }),
+    }
+  }
+
   was = access.listing_to_keep(db, tx, id)
   var listing = copy was
   check_turn(listing.responses, number)
@@ -24,6 +41,17 @@ export mutation release(edit db: State, edit tx: Tx, id: Text, number: Size, not
 }
 
 export mutation decline(edit db: State, edit tx: Tx, id: Text, number: Size, reason: Reason) {
+  spec found = old db.listing(id)
+  claim succeeds
+    == (found is some(it)
+      and is_theirs_to_decide(it, old db.post_of(tx.user_id))
+      and it.responses.get(number)?.status == :waiting)
+  claim if succeeds {
+    db.listing(id) is some(it)
+      and it.responses[number].status
+        == :declined(Decision { by: old tx.user_id, at: old tx.now, reason })
+  }
+
   was = access.listing_to_keep(db, tx, id)
   var listing = copy was
   check_waiting(listing.responses, number)
@@ -38,6 +66,18 @@ pub data Tally { key id: Text, responses: Size }
 // This turns down everyone who is waiting, so it's refused if there's a response that the
 // storekeeper hasn't seen.
 export mutation withdraw(edit db: State, edit tx: Tx, seen: Seen<Tally>, reason: Reason) {
+  spec found = old db.listing(seen.value.id)
+  claim succeeds
+    == (found is some(it)
+      and is_theirs_to_decide(it, old db.post_of(tx.user_id))
+      and it.responses.size == seen.value.responses)
+  claim if succeeds and found is some(it) {
+    db.listing(seen.value.id) == Listing {
+      ..it,
+      stage: :withdrawn(Decision { by: old tx.user_id, at: old tx.now, reason }),
+    }
+  }
+
   id = seen.value.id
   was = access.listing_to_keep(db, tx, id)
   var listing = copy was
@@ -50,16 +90,22 @@ export mutation withdraw(edit db: State, edit tx: Tx, seen: Seen<Tally>, reason:
   notices.tell_authors(db, edit tx, id, was, listing)
 }
 
-// The rules would all hold if every release were refused, so this claims exactly when one passes.
+spec fn is_theirs_to_decide(listing: Listing, post: Post) -> Bool {
+  listing.stage is :open and post == :storekeeper(listing.field_id)
+}
+
+spec fn is_first(responses: [Response], number: Size) -> Bool {
+  number < responses.size
+    and responses[number].status is :waiting
+    and every other in 0..responses.size {
+      if other != number and responses[other].status is :waiting {
+        ranking.is_ahead(responses, number, other)
+      }
+    }
+}
+
 fn check_turn(responses: [Response], number: Size) {
-  claim succeeds
-    == (number < responses.size
-      and responses[number].status is :waiting
-      and every other in 0..responses.size {
-        if other != number and responses[other].status is :waiting {
-          ranking.is_ahead(responses, number, other)
-        }
-      })
+  claim succeeds == is_first(responses, number)
 
   check_waiting(responses, number)
   first = ranking.line(responses)[0]

@@ -57,6 +57,10 @@ export query one(user: User, db: State, now: Now, id: Text) -> ListingPage {
 }
 
 export mutation update(edit db: State, edit tx: Tx, id: Text, change: Edit<Item>) -> Item {
+  claim if succeeds and old db.listing(id) is some(was) {
+    result == change.over(was.item) and db.listing(id)?.item == result
+  }
+
   var listing = access.listing_to_keep(db, tx, id)
   item = change.over(listing.item)
   if listing.responses.any(it => it.status is :waiting) {
@@ -81,6 +85,15 @@ data NewListing { id: Text, offer: Offer }
 
 NewListing is backend.Change {
   fn save(self, _user: User, edit db: State, edit tx: Tx) -> Text {
+    claim succeeds
+      == (old db.post_of(tx.user_id) is :storekeeper(_) and old db.listing(@id) is none)
+    claim if succeeds {
+      db.listing(result) is some(it)
+        and it.item == @offer.item
+        and it.schedule.field_days == @offer.field_days
+        and it.schedule.company_days == @offer.company_days
+    }
+
     field_id = access.own_field(db, tx)
     if db.listings.has(@id) { fail calls.invalid("That wasn't saved. Please try again.") }
 

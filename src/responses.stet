@@ -6,6 +6,7 @@ import ../share/money { Amount }
 import ./access
 import ./notices
 import ./records { Listing, Response }
+import ./rules
 import ./state { State }
 
 // What a person was looking at when they answered. `sent` counts their own responses to it, so an
@@ -17,6 +18,23 @@ const max_responses_each = 20
 
 // If the caller already has a response waiting, this takes its place.
 export mutation send(edit db: State, edit tx: Tx, seen: Seen<Subject>, amount: Amount, note: Note) {
+  spec found = old db.listing(seen.value.id)
+  spec caller_post = old db.post_of(tx.user_id)
+  claim succeeds
+    == (found is some(it)
+      and it.stage is :open
+      and access.may_see(it, caller_post, old tx.now)
+      and (caller_post is :dealer(_) or (caller_post is :engineer(_) and not note.is_blank()))
+      and is_up_to_date(seen.value, it, old tx.user_id)
+      and seen.value.sent < 20)
+  claim if succeeds and found is some(was) {
+    db.listing(seen.value.id) is some(it)
+      and it.responses.size == was.responses.size + 1
+      and it.responses.last() is some(added)
+      and added.amount == amount
+      and added.note == note
+  }
+
   id = seen.value.id
   (found, circle) = access.listing_to_answer(db, tx, id)
   var listing = found
@@ -52,6 +70,17 @@ export mutation send(edit db: State, edit tx: Tx, seen: Seen<Subject>, amount: A
 }
 
 export mutation take_back(edit db: State, edit tx: Tx, seen: Seen<Subject>) {
+  spec found = old db.listing(seen.value.id)
+  claim succeeds
+    == (found is some(it)
+      and it.stage is :open
+      and access.may_see(it, old db.post_of(tx.user_id), old tx.now)
+      and is_up_to_date(seen.value, it, old tx.user_id)
+      and has_waiting(it, old tx.user_id))
+  claim if succeeds and found is some(was) and rules.has_one_waiting_each(was) {
+    db.listing(seen.value.id) is some(it) and not has_waiting(it, old tx.user_id)
+  }
+
   id = seen.value.id
   var listing = access.open_listing(db, tx, id)
   check_unchanged(seen, listing, tx.user_id)
@@ -68,4 +97,14 @@ fn waiting_response(listing: Listing, author_id: Str) -> Size? {
 fn check_unchanged(seen: Seen<Subject>, listing: Listing, author_id: Str) {
   sent = listing.responses.count(it => it.author_id == author_id)
   seen.check_unchanged(Subject { id: seen.value.id, item: listing.item, sent })
+}
+
+// Only claims use these.
+spec fn is_up_to_date(subject: Subject, listing: Listing, author_id: Str) -> Bool {
+  subject.item == listing.item
+    and subject.sent == listing.responses.count(it => it.author_id == author_id)
+}
+
+spec fn has_waiting(listing: Listing, author_id: Str) -> Bool {
+  listing.responses.any(it => it.author_id == author_id and it.status is :waiting)
 }

@@ -199,6 +199,9 @@ pub fn State.save_listing(edit self, id: Str, listing: Listing) {
   @listings.put(id, Private(listing.field_id, listing))
 }
 
+// The listing that has that id, for claims.
+pub spec fn State.listing(self, id: Str) -> Listing? { unsealed(try @listings.row(id)) }
+
 pub fn State.post_of(self, user_id: Str) -> Post {
   // The rules and the mutations both call this, so only this claim would notice a mistake in it.
   claim if @people.get(user_id) is some(person) {
