@@ -134,12 +134,12 @@ pub fn part(viewer: Viewer, field_id: FieldId) -> Part {
   if answers(viewer.post) { :responder } else { :onlooker }
 }
 
-// The numbers of the responses that the viewer may see, in order.
-pub spec fn visible_numbers(listing: Listing, viewer: Viewer) -> [Int] {
-  if not may_see(listing, viewer.post, viewer.now) { return [] }
+// The numbers of the responses that the person may see, in order.
+pub spec fn visible_numbers(listing: Listing, user_id: Str, post: Post, now: Moment) -> [Int] {
+  if not may_see(listing, post, now) { return [] }
   all = range_list(0, listing.responses.size)
-  if may_oversee(listing, viewer.post) { return all }
-  all.filter(number => listing.responses[number].author_id == viewer.id)
+  if may_oversee(listing, post) { return all }
+  all.filter(number => listing.responses[number].author_id == user_id)
 }
 
 pub spec fn visible_place(listing: Listing, post: Post, number: Size) -> Int? {
@@ -166,7 +166,7 @@ pub fn visible_standings(viewer: Viewer, stored: Private<Listing>) -> List<Stand
   }
 
   // Nothing that they may see is left out, and what they're shown is true.
-  spec shown = visible_numbers(unsealed(stored), viewer)
+  spec shown = visible_numbers(unsealed(stored), viewer.id, viewer.post, viewer.now)
   claim result.size == shown.size
   claim every at, it in result {
     it.number == at

@@ -33,9 +33,13 @@ export query browse(
   category: Category?,
   page: Int,
 ) -> Board {
+  claim succeeds and every card in result.cards { is_visible(db, user.id, now, card) }
+
   viewer = access.viewer(db, user, now)
   var found = List<Card>()
   for row in db.listings.all_by(it => it.open).reversed() {
+    invariant every card in found { is_visible(db, user.id, now, card) }
+
     posting = access.posting(viewer, row.value()) else continue
     card = Card(db, row.key(), posting)
     if is_match(card, posting, search) { found.push(card) }
@@ -76,4 +80,11 @@ fn is_match(card: Card, posting: Posting, search: Str) -> Bool {
   }
 
   true
+}
+
+spec fn is_visible(db: State, user_id: Str, now: Moment, card: Card) -> Bool {
+  listing = db.listing(card.id) else return false
+  access.may_see(listing, db.post_of(user_id), now)
+    and card.title == listing.item.title
+    and card.reach == access.widest_circle(listing, now)
 }

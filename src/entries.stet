@@ -2,6 +2,7 @@
 import ../share/circles { Circle }
 import ../share/fates { Fate }
 import ../share/money { Amount }
+import ./records { Listing }
 import ./standings { Standing, Verdict }
 import ./state { State }
 
@@ -36,4 +37,17 @@ pub fn Entry.new(db: State, standing: Standing) -> Entry {
 
 pub fn named(db: State, verdict: Verdict) -> Verdict {
   Verdict { ..verdict, by: db.name_of(verdict.by) }
+}
+
+// Whether the entry says what that response did, and what became of it. Only claims use this.
+pub spec fn is_true_of(db: State, listing: Listing, number: Size, entry: Entry) -> Bool {
+  response = listing.responses[number]
+  entry.author == db.name_of(response.author_id)
+    and entry.circle == response.circle
+    and entry.amount == response.amount
+    and entry.note == response.note
+    and entry.made_at == response.made_at
+    and standings.has_fate(listing, number, entry.fate)
+    and entry.verdict
+      == standings.verdict_on(listing, number).map(it => Verdict { ..it, by: db.name_of(it.by) })
 }

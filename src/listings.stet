@@ -31,6 +31,23 @@ pub data ListingPage {
 }
 
 export query one(user: User, db: State, now: Now, id: Text) -> ListingPage {
+  spec post = db.post_of(user.id)
+  claim succeeds == (db.listing(id) is some(saved) and access.may_see(saved, post, now))
+  claim if succeeds and db.listing(id) is some(saved) {
+    result.item == saved.item
+      and result.schedule == saved.schedule
+      and result.reach == access.widest_circle(saved, now)
+  }
+
+  claim if succeeds and db.listing(id) is some(saved) {
+    shown = access.visible_numbers(saved, user.id, post, now)
+    result.entries.size == shown.size and every at, entry in result.entries {
+      entry.number == at
+        and entries.is_true_of(db, saved, shown[at], entry)
+        and entry.place == access.visible_place(saved, post, shown[at])
+    }
+  }
+
   viewer = access.viewer(db, user, now)
   stored = db.listings.get(id) else fail access.no_such_listing()
   posting = access.posting(viewer, stored) else fail access.no_such_listing()

@@ -66,25 +66,35 @@ pub spec fn place_of(listing: Listing, number: Size) -> Int? {
 
 // Whether the standing has that response, what became of it, and what the storekeeper said.
 pub spec fn is_true_of(listing: Listing, number: Size, standing: Standing) -> Bool {
-  Standing { response, fate, verdict, .. } = standing
-  is_unanswered = response.status is :waiting
-  response == listing.responses[number] and match fate {
-    :waiting => is_unanswered and listing.stage is :open and verdict is none
-    :taken_back => response.status is :taken_back(_) and verdict is none
-    :declined => response.status is :declined(decision) and quotes(verdict, decision)
-    :withdrawn =>
-      is_unanswered and listing.stage is :withdrawn(decision) and quotes(verdict, decision)
-    :outranked => is_unanswered
-      and listing.stage is :released(release)
-      and release.number != number
-      and verdict is none
-    :accepted => is_unanswered
-      and listing.stage is :released(release)
-      and release.number == number
-      and verdict == Verdict { by: release.by, at: release.at, words: release.note }
+  standing.response == listing.responses[number]
+    and has_fate(listing, number, standing.fate)
+    and standing.verdict == verdict_on(listing, number)
+}
+
+pub spec fn has_fate(listing: Listing, number: Size, fate: Fate) -> Bool {
+  (status, stage) = (listing.responses[number].status, listing.stage)
+  match fate {
+    :taken_back => status is :taken_back(_)
+    :declined => status is :declined(_)
+    :waiting => status is :waiting and stage is :open
+    :withdrawn => status is :waiting and stage is :withdrawn(_)
+    :accepted => status is :waiting and stage is :released(release) and release.number == number
+    :outranked => status is :waiting and stage is :released(release) and release.number != number
   }
 }
 
-pub spec fn quotes(verdict: Verdict?, decision: Decision) -> Bool {
-  verdict == Verdict { by: decision.by, at: decision.at, words: decision.reason }
+pub spec fn verdict_on(listing: Listing, number: Size) -> Verdict? {
+  match (listing.responses[number].status, listing.stage) {
+    (:declined(decision), _) | (:waiting, :withdrawn(decision)) => Verdict {
+      by: decision.by,
+      at: decision.at,
+      words: decision.reason,
+    }
+    (:waiting, :released(release)) if release.number == number => Verdict {
+      by: release.by,
+      at: release.at,
+      words: release.note,
+    }
+    else => none
+  }
 }

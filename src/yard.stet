@@ -6,7 +6,8 @@ import ../share/circles { Circle }
 import ../share/money { Amount }
 import ./access { Viewer }
 import ./records { Listing }
-import ./state { State }
+import ./standings
+import ./state { State, unsealed }
 
 // Whoever is first in line, or else whoever got the item.
 pub data Taker { name: Text, workplace: Text, amount: Amount }
@@ -44,16 +45,34 @@ export query to_decide(user: User, db: State, now: Now) -> Int {
 }
 
 fn row_for(db: State, viewer: Viewer, id: Str, stored: Private<Listing>) -> YardRow? {
+  spec saved = unsealed(stored)
+  claim (result is not none) == access.may_see(saved, viewer.post, viewer.now)
+  claim if result is some(row) {
+    row.id == id and row.reach == access.widest_circle(saved, viewer.now)
+  }
+
+  claim if result is some(row) and access.may_oversee(saved, viewer.post) {
+    if row.taker is some(taker) {
+      any number in 0..saved.responses.size {
+        leads(saved, number)
+          and taker.amount == saved.responses[number].amount
+          and taker.name == db.name_of(saved.responses[number].author_id)
+      }
+    } else {
+      every number in 0..saved.responses.size { not leads(saved, number) }
+    }
+  }
+
   posting = try access.posting(viewer, stored)
-  standings = access.visible_standings(viewer, stored)
-  leader = standings.first_where(it => it.place == 1 or it.fate is :accepted)
+  visible = access.visible_standings(viewer, stored)
+  leader = visible.first_where(it => it.place == 1 or it.fate is :accepted)
   YardRow {
     id,
     title: posting.item.title,
     lot: posting.item.lot(),
     field: db.oil_field(posting.field_id).name,
     reach: posting.reach,
-    waiting: standings.count(it => it.fate is :waiting),
+    waiting: visible.count(it => it.fate is :waiting),
     taker: leader.map(it => Taker {
       name: db.name_of(it.response.author_id),
       workplace: db.workplace(it.response.post),
@@ -61,4 +80,8 @@ fn row_for(db: State, viewer: Viewer, id: Str, stored: Private<Listing>) -> Yard
     }),
     date: posting.closed_at else posting.schedule.listed_at,
   }
+}
+
+spec fn leads(listing: Listing, number: Size) -> Bool {
+  standings.place_of(listing, number) == 1 or standings.has_fate(listing, number, :accepted)
 }
