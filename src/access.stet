@@ -165,6 +165,12 @@ pub fn visible_standings(viewer: Viewer, stored: Private<Listing>) -> List<Stand
     if it.response.post is :dealer(_) { it.place is none }
   }
 
+  // What a dealer gets depends on their own responses alone, as privacy.stet needs.
+  claim if viewer.post is :dealer(_) and may_see(unsealed(stored), viewer.post, viewer.now) {
+    result.map(it => it.response)
+      == unsealed(stored).responses.filter(it => it.author_id == viewer.id)
+  }
+
   // Nothing that they may see is left out, and what they're shown is true.
   spec shown = visible_numbers(unsealed(stored), viewer.id, viewer.post, viewer.now)
   claim result.size == shown.size
