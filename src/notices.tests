@@ -39,6 +39,27 @@ test "each person is told once what has come of their response" {
   })
 }
 
+test "a mail has the item's name and a link, and no amount, note or reason" {
+  play(() => {
+    cast = new_cast()
+    (id, since) = (list_item(cast.sam), checkpoint())
+    respond(cast.eve, id, 12_345, note: "A pump for well 12")
+    respond(cast.dee, id, 6_789, note: "Cash")
+    decline(cast.sam, id, 0, "Too small")
+    release(cast.sam, id, 1, note: "Gate 2")
+    wait(10s)
+    for (name, news) in [
+      ("sam", "An engineer has sent a request"),
+      ("eve", "Your request was declined"),
+      ("dee", "Your bid was accepted"),
+    ] {
+      mail = copy since.outgoing_calls("MAIL {name}@example.com")[0]
+      expect mail.body == "{news}: Triplex pump\n\nhttps://app.example/listings/{id}\n"
+      expect mail.header("subject") == "{news} ({id})"
+    }
+  })
+}
+
 test "no mail goes to someone who has left, or whom the listing no longer reaches" {
   play(() => {
     cast = new_cast()

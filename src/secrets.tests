@@ -1,10 +1,10 @@
 // Each test plays a scene twice, changing only a secret. The outsiders then try every query and
 // mutation, and it fails if they're sent anything different, even a count or a refusal.
-import calls { Seen, Upload }
-import server/scenarios { TestClient, anonymous }
+import calls { Edit, Seen, Upload }
+import server/scenarios { TestClient, anonymous, move_clock }
 import server/two_worlds
 import ./account { signed_in }
-import ./cast { list_item, new_cast, page_of, pump, respond, take_back, tiny_picture }
+import ./cast { list_item, new_cast, page_of, pump, release, respond, take_back, tiny_picture }
 import ./listings { Offer }
 import ./main { play }
 import ./people { Invitation, give_post, invited }
@@ -95,6 +95,47 @@ test "a dealer who has become an engineer can't tell that their old bid has been
 
     take_back(cast.dee, dropped)
     try_photo([cast.dee], kept)
+  })
+}
+
+test "an engineer can't tell what a request that's ahead of theirs says" {
+  set_time_limit(10m)
+  two_worlds.run(play, worlds => {
+    cast = new_cast()
+    id = list_item(cast.sam)
+    seen = Seen.of(page_of(cast.eve, id).subject)
+    _ = worlds.secretly_either(
+      owner: cast.sam,
+      outsiders: [cast.gus],
+      () => cast.eve.post_call(Server.responses.send(seen, 10, "A seal")),
+      () => cast.eve.post_call(Server.responses.send(seen, 90_000, "A whole new pump")),
+    )
+
+    respond(cast.gus, id, 400)
+    take_back(cast.gus, id)
+    respond(cast.gus, id, 500)
+    try_photo([cast.gus], id)
+  })
+}
+
+test "nobody outside a field can tell what was released within it, however long they wait" {
+  set_time_limit(10m)
+  two_worlds.run(play, worlds => {
+    cast = new_cast()
+    outsiders = [invited("hal", :head_office), copy cast.gus, copy cast.dee]
+    _ = list_item(cast.sam, pump("Open pump"))
+    id = list_item(cast.sam, days: (1, 1))
+    _ = worlds.secretly_either(
+      owner: cast.sam,
+      outsiders: outsiders,
+      () => cast.sam.post_call(Server.listings.update(id, Edit.of(pump(), pump("Mud pump")))),
+      () => cast.sam.post_call(Server.listings.update(id, Edit.of(pump(), pump("Fire pump")))),
+    )
+
+    respond(cast.eve, id, 700)
+    release(cast.sam, id, 0)
+    move_clock(3 * 24h)
+    try_photo(outsiders, id)
   })
 }
 
