@@ -33,11 +33,13 @@ export mutation send(edit db: State, edit tx: Tx, seen: Seen<Subject>, amount: A
       and it.responses.last() is some(added)
       and added.amount == amount
       and added.note == note
+      and (rules.has_one_waiting_each(it) or not rules.has_one_waiting_each(was))
   }
 
   id = seen.value.id
-  (found, circle) = access.listing_to_answer(db, tx, id)
-  var listing = found
+  (reached, circle) = access.listing_to_answer(db, tx, id)
+  spec had_one_each = rules.has_one_waiting_each(reached)
+  var listing = reached
   check_unchanged(seen, listing, tx.user_id)
   if seen.value.sent >= max_responses_each {
     fail calls.invalid(
@@ -56,6 +58,11 @@ export mutation send(edit db: State, edit tx: Tx, seen: Seen<Subject>, amount: A
     notices.tell_keepers(db, edit tx, id, listing, news)
   }
 
+  // Nothing of theirs is waiting now, so the new response will be the only one.
+  prove if had_one_each {
+    rules.has_one_waiting_each(listing) and not has_waiting(listing, tx.user_id)
+  }
+
   post = db.post_of(tx.user_id)
   listing.responses.push(Response {
     author_id: tx.user_id,
@@ -66,6 +73,7 @@ export mutation send(edit db: State, edit tx: Tx, seen: Seen<Subject>, amount: A
     made_at: tx.now,
   })
 
+  prove if had_one_each { rules.has_one_waiting_each(listing) }
   db.save_listing(id, listing)
 }
 
@@ -78,7 +86,9 @@ export mutation take_back(edit db: State, edit tx: Tx, seen: Seen<Subject>) {
       and is_up_to_date(seen.value, it, old tx.user_id)
       and has_waiting(it, old tx.user_id))
   claim if succeeds and found is some(was) and rules.has_one_waiting_each(was) {
-    db.listing(seen.value.id) is some(it) and not has_waiting(it, old tx.user_id)
+    db.listing(seen.value.id) is some(it)
+      and not has_waiting(it, old tx.user_id)
+      and rules.has_one_waiting_each(it)
   }
 
   id = seen.value.id
@@ -91,6 +101,13 @@ export mutation take_back(edit db: State, edit tx: Tx, seen: Seen<Subject>) {
 }
 
 fn waiting_response(listing: Listing, author_id: Str) -> Size? {
+  claim (result is not none) == has_waiting(listing, author_id)
+  claim if rules.has_one_waiting_each(listing) {
+    every number, it in listing.responses {
+      (result == number) == (it.author_id == author_id and it.status is :waiting)
+    }
+  }
+
   listing.responses.find_where(it => it.author_id == author_id and it.status is :waiting)
 }
 
