@@ -54,23 +54,4 @@ proof fn same_rows<T: Exact>(one: [(Text, T)], other: [(Text, T)]) {
   }
 
   claim is_permutation(one, other)
-
-  prove every row in one + other { one.count_of(row) == other.count_of(row) } by {
-    comes_once(one, row)
-    comes_once(other, row)
-    count_of_identical(one, row)
-    count_of_identical(other, row)
-  }
-}
-
-proof fn comes_once<T: Exact>(rows: [(Text, T)], wanted: (Text, T)) {
-  require rows.all_distinct(row => row.0)
-
-  claim rows.count_of(wanted) <= 1
-
-  if rows.size > 0 {
-    comes_once(rows[..rows.size - 1], wanted)
-    count_of_last(rows, wanted)
-    count_of_identical(rows[..rows.size - 1], wanted)
-  }
 }

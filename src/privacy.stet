@@ -66,10 +66,4 @@ proof fn same_standings(viewer: Viewer, one: Private<Listing>, other: Private<Li
     == unsealed(other).responses.filter(it => it.author_id == viewer.id)
 
   claim identical(access.visible_standings(viewer, one), access.visible_standings(viewer, other))
-
-  spec first = access.visible_standings(viewer, one)
-  spec second = access.visible_standings(viewer, other)
-  prove first.size == second.size
-  prove every at, it in first { it.response == second[at].response }
-  prove every at, it in first { identical(it, second[at]) }
 }

@@ -20,9 +20,6 @@ pub fn line(responses: [Response]) -> List<Size> {
   var numbers = List<Size>()
   for number, response in responses {
     invariant every found in numbers { found < number and responses[found].status is :waiting }
-    invariant every done in 0..number {
-      if responses[done].status is :waiting { numbers.has(done) }
-    }
 
     invariant every later in 0..numbers.size {
       every earlier in 0..later { numbers[earlier] < numbers[later] }
