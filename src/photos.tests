@@ -16,8 +16,14 @@ test "a photo reaches each circle with its listing, and outlasts a restart" {
     people = [cast.eve, cast.gus, cast.dee]
     expect people.map(it => it.get("/photos/{id}/{photo_id}").status()) == [200, 404, 404]
     expect cast.dee.get("/photos/{other}/{photo_id}").status() == 404
-    move_clock(24h)
+    move_clock(24h - 1m)
+    expect people.map(it => it.get("/photos/{id}/{photo_id}").status()) == [200, 404, 404]
+    move_clock(1m)
     expect people.map(it => it.get("/photos/{id}/{photo_id}").status()) == [200, 200, 404]
+    move_clock(24h - 1m)
+    expect people.map(it => it.get("/photos/{id}/{photo_id}").status()) == [200, 200, 404]
+    move_clock(1m)
+    expect people.map(it => it.get("/photos/{id}/{photo_id}").status()) == [200, 200, 200]
   })
 }
 

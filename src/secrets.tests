@@ -98,7 +98,7 @@ test "a dealer who has become an engineer can't tell that their old bid has been
   })
 }
 
-test "an engineer can't tell what a request that's ahead of theirs says" {
+test "an engineer can't tell what a request from a closer circle says" {
   set_time_limit(10m)
   two_worlds.run(play, worlds => {
     cast = new_cast()

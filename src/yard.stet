@@ -29,6 +29,14 @@ pub data Yard { is_closed: Bool, rows: List<YardRow> }
 
 // Those with someone waiting come first, and then the newest.
 export query list(user: User, db: State, now: Now, is_closed: Bool) -> Yard {
+  claim if succeeds {
+    every row in result.rows {
+      db.listing(row.id) is some(saved)
+        and access.may_see(saved, db.post_of(user.id), now)
+        and access.may_oversee(saved, db.post_of(user.id))
+    }
+  }
+
   viewer = access.viewer(db, user, now)
   overseen = access.overseen(db, viewer, is_closed)
   rows = overseen.filter_map(((id, stored)) => row_for(db, viewer, id, stored))
