@@ -5,6 +5,7 @@
 - **Does the ranking bind the storekeeper?** The spec only says so for dealers. Here it does for everyone: an item goes to the first in line, and to choose someone else, the storekeeper declines those ahead and says why.
 - **Can a lot be split?** Here it goes whole, to one response. To split 120 joints of pipe, list them as several lots.
 - **Is a division a circle of its own?** The spec gives two periods, so there are three circles: the field, the company and dealers. A division is only shown beside its fields' names.
+- **How secret does the line have to be?** Two things get past rule 11. An engineer sees their place, so by changing their amount a few times they can work out roughly what a rival in the same circle has put. And by rule 10, a dealer who sees a description change knows that nobody was waiting just then. Both are allowed here.
 - **Which currency?** Every amount is in US dollars.
 
 ## Rules that must always hold
@@ -20,6 +21,8 @@
 10. An item's written description doesn't change while someone is waiting for it, and a closed listing never changes.
 11. A dealer never sees anyone else's bid or request, and can't tell whether an open listing has any. An engineer sees only their own, and its place in line.
 12. Only an admin gives out posts and edits the fields.
+13. A person has at most one waiting response to a listing.
+14. The savings count each release once, on the day of the release, for the amount of the response that got the item.
 
 Each person has one post, which says what they may see and do:
 
@@ -36,8 +39,8 @@ Each person has one post, which says what they may see and do:
 - A listing stops widening when it closes. One that's released within its field is never shown outside it, and head office sees only the field, the date and the money.
 - Money saved is the purchase that the chosen request avoids. Money recovered is the chosen bid.
 - A release ends the responses that ranked lower, whose authors are told so. Withdrawing a listing takes a reason, which everyone who was waiting is shown.
-- A person has one waiting response to a listing. Changing it takes the old one back and adds a new one, which counts as later in a tie. Someone who was declined may answer again, up to 20 responses in all.
-- A response keeps the circle that its author was in when they made it. It keeps waiting if they move or their account is disabled.
+- Changing a response takes the old one back and adds a new one, which counts as later in a tie. Someone who was declined may answer again, up to 20 responses in all.
+- A response keeps the circle that its author was in when they made it. It keeps waiting if they move or their account is disabled. A dealer who becomes an engineer still isn't shown their old bid's place.
 - A listing has up to six photos, which its storekeeper can add or remove for as long as it's open. The page sends a smaller copy, without the place where it was taken.
 - A field's storekeepers are mailed about each new response, and its author about what comes of it. A mail has the item's name and a link, and no amount or reason. Nobody is mailed when a listing reaches them.
 - Being an admin is apart from having a post. The first admin starts at head office. An admin can give anyone any post, including themselves, so has to be trusted.

@@ -12,24 +12,37 @@ Open http://127.0.0.1:8081 and sign in with those. Add a field under Fields, and
 
 ## What's proved
 
-These are proved of every change that the server can make, and are checked again as each is saved (src/rules.stet):
+These are proved of every change that the server can make, and are checked again as each is saved (`State.rules`, and src/rules.stet). No change may skip its proof.
+- Only an admin gives out posts or edits the fields. Someone who joins gets no post.
 - An item never goes to a dealer while a company request is waiting.
 - An item goes only to the first in line, by circle, then value, then order of arrival, and never to the person who releases it.
-- People answer only as themselves, and only once the listing has reached their circle. A request names a purchase.
+- People answer only as themselves, and only once the listing has reached their circle. A request names a purchase. Nobody gets a second waiting response to a listing.
 - A response is never reworded or removed. Only its author takes it back, only the field's storekeeper declines it, and a recorded reason is never replaced.
 - Only a field's storekeeper lists, edits, releases or withdraws its items, or changes their photos. An item isn't edited while someone waits for it.
-- A listing's days never change, a closed listing never changes, and none is removed.
+- A listing's days never change, a closed listing never changes, and none is removed or filed under another field.
 
-These are proved of the functions that decide them:
-- A listing is handed to a query exactly when it has reached the viewer's circle, and a photo no sooner. Someone who doesn't oversee it gets only their own responses, and a dealer gets no place in line (src/access.stet). No other code can look inside a saved listing, apart from the rules and its indexes. Head office does get the date, field and amount of a release that never reached it.
-- The line has every waiting response, in the right order, and the check of whose turn it is always passes the first of them.
-- Adding up releases counts each once, and counts just the dealers' as recovered.
+These are proved of the calls that the page makes, and the functions behind them:
+- **What's accepted.** Listing, responding, taking back, declining, releasing and withdrawing succeed exactly when they should, and save the item, days, amount and words that they were sent. An edit that succeeds saves what was typed. A reason is never blank.
+- **A listing's page** is given out exactly when the listing has reached the viewer's circle. It has the saved item and days, and the widest circle that the listing really reached. It has every response for those who oversee the listing, and just their own for anyone else, each with its true amount, fate and reason. A place in line is one more than the number waiting ahead. A dealer is shown no place, and nor is a bid's author, unless they now oversee the listing.
+- **Secrets** (src/privacy.stet). Asking for the page of a hidden listing gets the same reply as if there were none. A dealer's page of an open listing is the same whoever else has answered it.
+- **The board, the yard and a person's own responses** show only listings that have reached them. A yard's row names whoever is first in line or got the item. That these lists leave nothing out is only tested.
+- **The savings** have each release that the viewer oversees exactly once, with the amount and circle of the response that got the item, and the time of the release. A line that names an item and a taker names the right ones, and only if the listing has reached the viewer. Adding up counts each release once, and just the dealers' as recovered.
 
-These are checked on every call, and not proved: a reason isn't blank, and only an admin gives out posts.
+The compiler checks that only a few functions in src/access.stet, the rules and the indexes can look inside a saved listing or photo (src/main.stet).
+
+### Where the proofs stop
+- They cover calls that return or are refused, and don't rule out a panic, which saves nothing. They trust Stet's store, and its sign-in to say who is calling and whether they're an admin.
+- One change is checked each time that it's made, since the prover can't see what the library promises: that the admin who is added from ADMIN_EMAIL is an admin as they get their first post.
+- The rules are about changes. Nothing checks rows that come from a backup or from another build.
+- Anything from a browser is checked against its type on every call. That's what keeps out a blank reason, or an amount that's out of range.
 
 ## What's only tested
 
-Everything on the page, including each total, list and bar. That a mutation saves the amount and the words that it was sent. That queries pass on the right viewer, time and rows, and that no count, refusal or search gives away a hidden listing or bid, though how long a reply takes isn't compared. Old screens, races, lost replies, crashes, mail and the spreadsheet. Accounts are the starter's.
+- Everything on the page, including each total, list and bar, and the month that a release is put in. The spreadsheet's cells, and mail.
+- That the board, the yard and a person's own responses are complete, with the right counts, and that a savings line has the right field. src/model.tests compares those with a plain model, as people list, answer, decide and change posts. Orders, the search and people's names have example tests.
+- That a photo's address passes on the right viewer and time. Given those, it's proved to send one exactly when its listing has reached them.
+- That no other reply gives away a hidden listing or response, by a count, a refusal or a search (src/secrets.tests). How long a reply takes isn't compared.
+- What happens on an old screen, and in races, lost replies and crashes. Accounts are the starter's.
 
 ## Finding your way
 
