@@ -36,6 +36,20 @@ test "an item goes to a dealer only once every company request has been declined
   })
 }
 
+test "a request doesn't get the item once its author has become a dealer" {
+  play(() => {
+    cast = new_cast()
+    id = list_item(cast.sam, days: (0, 30))
+    respond(cast.eve, id, 500)
+    respond(cast.gus, id, 900)
+    give_post(signed_in("admin"), "eve", :dealer("Eve Scrap"))
+    expect release(cast.sam, id, 0) fails e and e.message.starts_with("eve is now a dealer")
+    decline(cast.sam, id, 0, "No longer with us")
+    release(cast.sam, id, 1)
+    expect fates_of(cast.sam, id) == [:declined, :accepted]
+  })
+}
+
 test "nobody is declined without a reason, even by a call that skips the page" {
   play(() => {
     cast = new_cast()
