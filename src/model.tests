@@ -184,6 +184,7 @@ fn World.keeper_of(self, lot: Int) -> Player {
 
 fn World.decide(edit self, lot: Int, pick: Pick, is_release: Bool) {
   keeper = @keeper_of(lot)
+  dealers = @players.filter(player => player.post is :dealer(_)).map(player => player.name)
   edit it = @lots[lot]
   number = pick % max(1, it.answers.size)
   place = if it.answers.is_empty() { none } else { it.place(number) }
@@ -192,7 +193,9 @@ fn World.decide(edit self, lot: Int, pick: Pick, is_release: Bool) {
       it.answers[number].fate = :declined
     }
   } else if attempt(
-    place == 1 and it.answers[number].name != keeper.name,
+    place == 1
+      and it.answers[number].name != keeper.name
+      and (it.answers[number].ring == 2 or not dealers.has(it.answers[number].name)),
     () => release(keeper.client, it.id, number),
   ) {
     it.end_waiting(:outranked)

@@ -125,3 +125,11 @@ pub fn puts_the_company_first(was: Listing, edited: Listing) -> Bool {
   chosen.post is not :dealer(_)
     or edited.responses.all(it => it.post is :dealer(_) or it.status is not :waiting)
 }
+
+// The rules above go by the post that a response was made from. This goes by the one that its
+// author has now, so a dealer can't get an item through a request from their time in the company.
+pub fn only_sells_to_dealers(was: Listing, edited: Listing, post_of: fn(Str) -> Post) -> Bool {
+  (:open, :released(release)) = (was.stage, edited.stage) else return true
+  chosen = edited.responses.get(release.number) else return false
+  chosen.post is :dealer(_) or post_of(chosen.author_id) is not :dealer(_)
+}

@@ -174,6 +174,13 @@ pub State is saved_state.Stored {
       all_edits(before, after, (was, edited) => rules.goes_to_first_in_line(was, edited, actor))
     kept_in_order = tx.keeps_rule("an item goes to the first in line", in_order)
     proved require kept_in_order
+
+    only_sold = all_edits(before, after, (was, edited) => {
+      rules.only_sells_to_dealers(was, edited, id => before.post_of(id))
+    })
+
+    kept_only_sold = tx.keeps_rule("a dealer only gets an item by a bid", only_sold)
+    proved require kept_only_sold
   }
 }
 

@@ -233,6 +233,15 @@ test "no dealer gets what the company is waiting for" {
   expect rule_against_release([bid, Response { ..request, status: declined_by("sam") }], 0) == ""
 }
 
+test "a dealer only gets an item by a bid" {
+  old_request = Response { ..response("eve", :field, 1), author_id: "dee" }
+  expect rule_against_release([old_request], 0) == "a dealer only gets an item by a bid"
+
+  // A bid is still good once its author has joined the company.
+  old_bid = Response { ..response("dee", :dealers, 20), author_id: "eve" }
+  expect rule_against_release([old_bid], 0) == ""
+}
+
 test "an item goes to the first in line" {
   rule = "an item goes to the first in line"
   (near, far) = (response("eve", :field, 20, 1), response("gus", :company, 20, 500))
