@@ -13,7 +13,7 @@
 2. Nobody answers a listing before it reaches their circle, or after it has closed.
 3. A listing's days never change, so each circle gets all the time that it was promised.
 4. Responses are ranked by closest circle, then by highest value, and then by which came first.
-5. An item never goes to a dealer while a company request is waiting, even from an old screen.
+5. An item never goes to a dealer while a company request is waiting, even from an old screen. A dealer only gets one by a bid, so a request whose author has become a dealer can't be granted.
 6. An item only goes to the first in line, and only once. Nobody releases an item to themselves.
 7. Nobody is declined without a reason. The reason, who gave it and when are kept for good.
 8. Only a field's own storekeepers list, edit, withdraw, decline and release for it.

@@ -14,7 +14,7 @@ Open http://127.0.0.1:8081 and sign in with those. Add a field under Fields, and
 
 These are proved of every change that the server can make, and are checked again as each is saved (`State.rules`, and src/rules.stet). No change may skip its proof.
 - Only an admin gives out posts or edits the fields. Someone who joins gets no post.
-- An item never goes to a dealer while a company request is waiting.
+- An item never goes to a dealer while a company request is waiting. Nor does it go to a request whose author has since become a dealer.
 - An item goes only to the first in line, by circle, then value, then order of arrival, and never to the person who releases it.
 - People answer only as themselves, and only once the listing has reached their circle. A request names a purchase. Nobody gets a second waiting response to a listing.
 - A response is never reworded or removed. Only its author takes it back, only the field's storekeeper declines it, and a recorded reason is never replaced.

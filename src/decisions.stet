@@ -20,7 +20,9 @@ export mutation release(edit db: State, edit tx: Tx, id: Text, number: Size, not
     == (found is some(it)
       and is_theirs_to_decide(it, old db.post_of(tx.user_id))
       and is_first(it.responses, number)
-      and it.responses[number].author_id != old tx.user_id)
+      and it.responses[number].author_id != old tx.user_id
+      and (it.responses[number].post is :dealer(_)
+        or (old db).post_of(it.responses[number].author_id) is not :dealer(_)))
   claim if succeeds and found is some(it) {
     db.listing(id) == Listing {
       ..it,
@@ -31,8 +33,15 @@ export mutation release(edit db: State, edit tx: Tx, id: Text, number: Size, not
   was = access.listing_to_keep(db, tx, id)
   var listing = copy was
   check_turn(listing.responses, number)
-  if listing.responses[number].author_id == tx.user_id {
+  chosen = was.responses[number]
+  if chosen.author_id == tx.user_id {
     fail calls.forbidden("That response is your own, so another storekeeper has to release it.")
+  }
+
+  if chosen.circle is not :dealers and db.post_of(chosen.author_id) is :dealer(_) {
+    fail calls.invalid(
+      "{db.name_of(chosen.author_id)} is now a dealer, so can't have this as a company request. Decline the request with a reason."
+    )
   }
 
   listing.stage = :released(Release { number, by: tx.user_id, at: tx.now, note })
