@@ -6,6 +6,7 @@ import ../share/circles { Days }
 import ../share/fates { Fate }
 import ../share/items { Item, Note, Reason, Title }
 import ../share/money { Amount }
+import ../share/posts { Post }
 import ./decisions
 import ./listings { ListingPage, Offer }
 import ./oil_fields { add_field }
@@ -32,6 +33,20 @@ pub fn new_cast() -> Cast {
     mesa,
     gannet,
   }
+}
+
+// Each kind of post, at each field and at two firms.
+pub fn every_post(cast: Cast) -> List<Post> {
+  [
+    :unplaced,
+    :storekeeper(cast.mesa),
+    :storekeeper(cast.gannet),
+    :engineer(cast.mesa),
+    :engineer(cast.gannet),
+    :head_office,
+    :dealer("Dee Salvage"),
+    :dealer("Rex Iron"),
+  ]
 }
 
 pub fn pump(title: Title = "Triplex pump") -> Item {

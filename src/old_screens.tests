@@ -1,24 +1,49 @@
-// A form may arrive after an admin has given its sender another post.
-import test_tabs
-import server/scenarios { wait }
+// A form may arrive after an admin has given its sender another post. It's saved only under the
+// post that it was filled in for.
+import test_tabs { BrowserTab, css }
+import server/scenarios { stored_rows, wait }
+import ../share/posts { Post }
 import ./account { signed_in }
-import ./cast { list_item, new_cast, page_of }
+import ./cast { every_post, list_item, new_cast, page_of }
 import ./main { play }
-import ./people { give_post }
+import ./people { give_post, invited }
 
 with scenarios, test_tabs
 
-test "a request that's on its way doesn't become a bid when its author is made a dealer" {
+fn send_while_given(tab: BrowserTab, name: Str, post: Post) {
+  admin = signed_in("admin")
+  tab.set_network(:late_request(2s))
+  tab.click(css("form .primary"))
+  give_post(admin, name, post)
+  wait(20s)
+}
+
+test "a request or a bid is saved only under the post that it was written from" {
+  set_time_limit(5m)
   play(() => {
     cast = new_cast()
-    id = list_item(cast.sam)
-    tab = cast.eve.open_tab("/listings/{id}")
-    tab.type("Which purchase would it avoid?", "A new pump for well 12")
-    tab.type("What that would cost, in $", "42000")
-    tab.set_network(:late_request(2s))
-    tab.click("Send request")
-    give_post(signed_in("admin"), "eve", :dealer("Eve Scrap"))
-    wait(20s)
-    expect page_of(cast.sam, id).entries.is_empty()
+    (id, posts) = (list_item(cast.sam), every_post(cast))
+    was: Post = each(:engineer(cast.mesa), :dealer("Rex Iron"))
+    now = posts[each(0..posts.size)]
+    tab = invited("pat", was).open_tab("/listings/{id}")
+    tab.type(css("[name=note]"), "A new pump for well 12")
+    tab.type(css("[name=amount]"), "42000")
+    send_while_given(tab, "pat", now)
+    expect page_of(cast.sam, id).entries.size == if now == was { 1 } else { 0 }
+  })
+}
+
+test "an item is listed only in the field that its form showed" {
+  set_time_limit(5m)
+  play(() => {
+    cast = new_cast()
+    posts = every_post(cast)
+    now = posts[each(0..posts.size)]
+    tab = cast.sam.open_tab("/new")
+    tab.type("What is it?", "Drill pipe")
+    tab.type("Kind", "Pipe")
+    tab.type("Condition", "Unused")
+    send_while_given(tab, "sam", now)
+    expect stored_rows("listings").size == if now == :storekeeper(cast.mesa) { 1 } else { 0 }
   })
 }
