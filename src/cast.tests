@@ -7,6 +7,7 @@ import ../share/fates { Fate }
 import ../share/items { Item, Note, Reason, Title }
 import ../share/money { Amount }
 import ../share/posts { Post }
+import ./account
 import ./decisions
 import ./listings { ListingPage, Offer }
 import ./oil_fields { add_field }
@@ -55,7 +56,12 @@ pub fn pump(title: Title = "Triplex pump") -> Item {
 
 // With no days, the listing reaches everyone at once.
 pub fn list_item(keeper: TestClient, item: Item = pump(), days: (Days, Days) = (0, 0)) -> Text {
-  keeper.send(Server.listings.add(Offer { item, field_days: days.0, company_days: days.1 }))
+  field_id = keeper.send(Server.account.me()).post.field_id() else ""
+  keeper.send(Server.listings.add(field_id, Offer {
+    item,
+    field_days: days.0,
+    company_days: days.1,
+  }))
 }
 
 // A GIF of one pixel.

@@ -3,6 +3,7 @@ import calls { Edit }
 import server/backend { After, Now, Tx, User }
 import ../share/circles { Circle, Days, Schedule }
 import ../share/items { Item }
+import ../share/posts { FieldId }
 import ./access { Part }
 import ./decisions { Tally }
 import ./entries { Entry }
@@ -66,7 +67,7 @@ export query one(user: User, db: State, now: Now, id: Text) -> ListingPage {
     closed_at: posting.closed_at,
     circle: posting.circle,
     part: access.part(viewer, posting.field_id),
-    subject: Subject { id, item: posting.item, sent },
+    subject: Subject { id, item: posting.item, post: viewer.post, sent },
     entries: visible.map(it => Entry(db, it)),
     tally: Tally { id, responses: visible.size },
     withdrawal: access.withdrawal(viewer, stored).map(it => entries.named(db, Verdict(it))),
@@ -93,25 +94,30 @@ export mutation update(edit db: State, edit tx: Tx, id: Text, change: Edit<Item>
 
 pub data Offer { item: Item, field_days: Days = 14, company_days: Days = 30 }
 
-// Returns the new listing's id.
-export mutation add(_user: User, offer: Offer) -> After<NewListing, Text> {
-  After(NewListing { id: new_reference(), offer })
+// Returns the new listing's id. `field_id` is the field that the form showed.
+export mutation add(_user: User, field_id: FieldId, offer: Offer) -> After<NewListing, Text> {
+  After(NewListing { id: new_reference(), field_id, offer })
 }
 
-data NewListing { id: Text, offer: Offer }
+data NewListing { id: Text, field_id: FieldId, offer: Offer }
 
 NewListing is backend.Change {
   fn save(self, _user: User, edit db: State, edit tx: Tx) -> Text {
     claim succeeds
-      == (old db.post_of(tx.user_id) is :storekeeper(_) and old db.listing(@id) is none)
+      == (old db.post_of(tx.user_id) == :storekeeper(@field_id) and old db.listing(@id) is none)
     claim if succeeds {
       db.listing(result) is some(it)
+        and it.field_id == @field_id
         and it.item == @offer.item
         and it.schedule.field_days == @offer.field_days
         and it.schedule.company_days == @offer.company_days
     }
 
     field_id = access.own_field(db, tx)
+    if field_id != @field_id {
+      fail calls.invalid("That wasn't listed, because you've been moved to another field.")
+    }
+
     if db.listings.has(@id) { fail calls.invalid("That wasn't saved. Please try again.") }
 
     Offer { item, field_days, company_days } = @offer

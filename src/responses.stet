@@ -3,15 +3,17 @@ import calls { Seen }
 import server/backend { Tx }
 import ../share/items { Item, Note }
 import ../share/money { Amount }
+import ../share/posts { Post }
 import ./access
 import ./notices
 import ./records { Listing, Response }
 import ./rules
 import ./state { State }
 
-// What a person was looking at when they answered. `sent` counts their own responses to it, so an
-// old screen can't replace or take back one that it hasn't shown.
-pub data Subject { key id: Text, item: Item, sent: Int }
+// What a person was looking at when they answered. `post` is their own, which decides whether the
+// form was for a request or a bid. `sent` counts their own responses to it, so an old screen can't
+// replace or take back one that it hasn't shown.
+pub data Subject { key id: Text, item: Item, post: Post, sent: Int }
 
 // This keeps one person from making a listing's row grow without end.
 const max_responses_each = 20
@@ -25,7 +27,7 @@ export mutation send(edit db: State, edit tx: Tx, seen: Seen<Subject>, amount: A
       and it.stage is :open
       and access.may_see(it, caller_post, old tx.now)
       and (caller_post is :dealer(_) or (caller_post is :engineer(_) and not note.is_blank()))
-      and is_up_to_date(seen.value, it, old tx.user_id)
+      and is_up_to_date(seen.value, it, old tx.user_id, caller_post)
       and seen.value.sent < 20)
   claim if succeeds and found is some(was) {
     db.listing(seen.value.id) is some(it)
@@ -33,14 +35,16 @@ export mutation send(edit db: State, edit tx: Tx, seen: Seen<Subject>, amount: A
       and it.responses.last() is some(added)
       and added.amount == amount
       and added.note == note
+      and added.post == seen.value.post
       and (rules.has_one_waiting_each(it) or not rules.has_one_waiting_each(was))
   }
 
-  id = seen.value.id
+  (id, post) = (seen.value.id, db.post_of(tx.user_id))
   (reached, circle) = access.listing_to_answer(db, tx, id)
+  spec as_saved = reached
   spec had_one_each = rules.has_one_waiting_each(reached)
   var listing = reached
-  check_unchanged(seen, listing, tx.user_id)
+  check_unchanged(seen, listing, tx.user_id, post)
   if seen.value.sent >= max_responses_each {
     fail calls.invalid(
       "You've answered this listing {max_responses_each} times, which is the most that anyone can."
@@ -63,7 +67,6 @@ export mutation send(edit db: State, edit tx: Tx, seen: Seen<Subject>, amount: A
     rules.has_one_waiting_each(listing) and not has_waiting(listing, tx.user_id)
   }
 
-  post = db.post_of(tx.user_id)
   listing.responses.push(Response {
     author_id: tx.user_id,
     post,
@@ -74,16 +77,18 @@ export mutation send(edit db: State, edit tx: Tx, seen: Seen<Subject>, amount: A
   })
 
   prove if had_one_each { rules.has_one_waiting_each(listing) }
+  prove rules.keeps_responses(as_saved, listing)
   db.save_listing(id, listing)
 }
 
 export mutation take_back(edit db: State, edit tx: Tx, seen: Seen<Subject>) {
   spec found = old db.listing(seen.value.id)
+  spec caller_post = old db.post_of(tx.user_id)
   claim succeeds
     == (found is some(it)
       and it.stage is :open
-      and access.may_see(it, old db.post_of(tx.user_id), old tx.now)
-      and is_up_to_date(seen.value, it, old tx.user_id)
+      and access.may_see(it, caller_post, old tx.now)
+      and is_up_to_date(seen.value, it, old tx.user_id, caller_post)
       and has_waiting(it, old tx.user_id))
   claim if succeeds and found is some(was) and rules.has_one_waiting_each(was) {
     db.listing(seen.value.id) is some(it)
@@ -93,7 +98,7 @@ export mutation take_back(edit db: State, edit tx: Tx, seen: Seen<Subject>) {
 
   id = seen.value.id
   var listing = access.open_listing(db, tx, id)
-  check_unchanged(seen, listing, tx.user_id)
+  check_unchanged(seen, listing, tx.user_id, db.post_of(tx.user_id))
   number = waiting_response(listing, tx.user_id)
     else fail calls.invalid("You have nothing waiting on this listing.")
   listing.end_response(number, :taken_back(tx.now))
@@ -111,14 +116,15 @@ fn waiting_response(listing: Listing, author_id: Str) -> Size? {
   listing.responses.find_where(it => it.author_id == author_id and it.status is :waiting)
 }
 
-fn check_unchanged(seen: Seen<Subject>, listing: Listing, author_id: Str) {
+fn check_unchanged(seen: Seen<Subject>, listing: Listing, author_id: Str, post: Post) {
   sent = listing.responses.count(it => it.author_id == author_id)
-  seen.check_unchanged(Subject { id: seen.value.id, item: listing.item, sent })
+  seen.check_unchanged(Subject { id: seen.value.id, item: listing.item, post, sent })
 }
 
 // Only claims use these.
-spec fn is_up_to_date(subject: Subject, listing: Listing, author_id: Str) -> Bool {
+spec fn is_up_to_date(subject: Subject, listing: Listing, author_id: Str, post: Post) -> Bool {
   subject.item == listing.item
+    and subject.post == post
     and subject.sent == listing.responses.count(it => it.author_id == author_id)
 }
 

@@ -1,7 +1,7 @@
 import calls { Seen }
 import tasks
 import test_tabs { css }
-import server/scenarios { becomes_true, move_clock, wait }
+import server/scenarios { TestClient, becomes_true, move_clock, wait }
 import ./account { joined, signed_in }
 import ./cast { decline, line_of, list_item, new_cast, page_of, pump, release, respond, take_back }
 import ./main { play }
@@ -10,22 +10,26 @@ import ./sent
 
 with scenarios
 
+// Sends a valid response, without asking for the listing's page.
+fn respond_unseen(person: TestClient, id: Str) {
+  subject = Subject { id, item: pump(), post: person.send(Server.account.me()).post, sent: 0 }
+  person.send(Server.responses.send(Seen.of(subject), 500, "A new pump"))
+}
+
 test "nobody answers a listing before it reaches their circle" {
   play(() => {
     cast = new_cast()
     id = list_item(cast.sam, days: (1, 1))
-    sending =
-      Server.responses.send(Seen.of(Subject { id, item: pump(), sent: 0 }), 500, "A new pump")
-    cast.eve.send(sending)
+    respond_unseen(cast.eve, id)
     for outsider in [copy cast.gus, copy cast.dee, joined("new")] {
-      expect outsider.send(sending) fails e and e.kind is :not_found
+      expect respond_unseen(outsider, id) fails e and e.kind is :not_found
     }
 
     move_clock(24h)
-    cast.gus.send(sending)
-    expect cast.dee.send(sending) fails e and e.kind is :not_found
+    respond_unseen(cast.gus, id)
+    expect respond_unseen(cast.dee, id) fails e and e.kind is :not_found
     move_clock(24h)
-    cast.dee.send(sending)
+    respond_unseen(cast.dee, id)
     expect line_of(cast.sam, id) == ["eve", "gus", "dee"]
   })
 }

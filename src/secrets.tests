@@ -38,7 +38,7 @@ test "nobody can tell that a listing exists before it reaches their circle" {
     ]
     _ = list_item(cast.sam, pump("Open pump"))
     reply = worlds.secretly(owner: cast.sam, outsiders: outsiders, () => {
-      cast.sam.post_call(Server.listings.add(Offer { item: pump("Secret pump") }))
+      cast.sam.post_call(Server.listings.add(cast.mesa, Offer { item: pump("Secret pump") }))
     })
 
     try_photo(outsiders, reply.text_at(""))

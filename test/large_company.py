@@ -82,7 +82,8 @@ def run():
     # Every other listing is released, for the largest amount that's allowed.
     for number in range(LISTINGS):
         item = {"title": f"Pump {number}", "category": "pump", "condition": "used", "description": LONGEST_NOTE}
-        listing_id = keeper.call("listings/add", offer={"item": item, "field_days": 0, "company_days": 0})
+        offer = {"item": item, "field_days": 0, "company_days": 0}
+        listing_id = keeper.call("listings/add", field_id=field, offer=offer)
         engineer.respond(listing_id, 1_000_000_000, "A new pump")
         if number % 2 == 0:
             keeper.call("decisions/release", id=listing_id, number=0, note="")

@@ -2,6 +2,7 @@
 import editing { Draft }
 import router
 import ../../share/circles { Days, Schedule }
+import ../../share/posts { FieldId }
 import ../../src/account
 import ../../src/listings { Offer }
 import ./circle_views { Timeline }
@@ -19,14 +20,14 @@ view NewListingScreen() at "/new" in Shell {
       <p>"The lot goes whole to one taker, so list it in parts if it could be shared."</p>
     </hgroup>
   </header>
-  if @me.post is :storekeeper(_) {
-    <OfferForm field={@me.workplace}/>
+  if @me.post is :storekeeper(field_id) {
+    <OfferForm field_id={field_id} field={@me.workplace}/>
   } else {
     <p class="empty">"Only a storekeeper can list an item."</p>
   }
 }
 
-view OfferForm(field: Str) {
+view OfferForm(field_id: FieldId, field: Str) {
   var draft = Draft<Offer>.blank()
 
   <form
@@ -34,7 +35,7 @@ view OfferForm(field: Str) {
     edits={edit @draft}
     key={1}
     on.submit={
-      id = await Server.listings.add(form)
+      id = await Server.listings.add(field_id, form)
       form.reset()
       router.push("/listings/{id}")
     }
