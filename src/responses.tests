@@ -171,6 +171,20 @@ test "an engineer requests an item, follows their place in line, and changes the
   })
 }
 
+test "an engineer who has become a storekeeper can still take back their request" with test_tabs {
+  play(() => {
+    cast = new_cast()
+    id = list_item(cast.sam)
+    respond(cast.gus, id, 900)
+    give_post(signed_in("admin"), "gus", :storekeeper(cast.gannet))
+    tab = cast.gus.open_tab("/listings/{id}")
+    expect tab.texts(css(".respond .figure")) == ["$900"]
+    tab.click("Take back")
+    tab.click("Yes, take it back")
+    expect line_of(cast.sam, id).is_empty()
+  })
+}
+
 test "a dealer is told why they were declined, bids again, and learns how to collect"
     with test_tabs {
   play(() => {
