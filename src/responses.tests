@@ -3,7 +3,9 @@ import tasks
 import test_tabs { css }
 import server/scenarios { TestClient, becomes_true, move_clock, wait }
 import ./account { joined, signed_in }
-import ./cast { decline, line_of, list_item, new_cast, page_of, pump, release, respond, take_back }
+import ./cast {
+  decline, every_post, line_of, list_item, new_cast, page_of, pump, release, respond, take_back,
+}
 import ./main { play }
 import ./people { give_post, invited }
 import ./sent
@@ -171,17 +173,28 @@ test "an engineer requests an item, follows their place in line, and changes the
   })
 }
 
-test "an engineer who has become a storekeeper can still take back their request" with test_tabs {
+test "whatever post someone is given, they see their own waiting response and can take it back"
+    with test_tabs {
+  set_time_limit(5m)
   play(() => {
     cast = new_cast()
     id = list_item(cast.sam)
-    respond(cast.gus, id, 900)
-    give_post(signed_in("admin"), "gus", :storekeeper(cast.gannet))
-    tab = cast.gus.open_tab("/listings/{id}")
+    respond(cast.eve, id, 100)
+    (name, person) = each(("gus", cast.gus), ("dee", cast.dee))
+    respond(person, id, 900)
+
+    // Someone with no post can't see the listing at all.
+    posts = every_post(cast).filter(it => it is not :unplaced)
+    post = posts[each(0..posts.size)]
+    give_post(signed_in("admin"), name, post)
+    tab = person.open_tab("/listings/{id}")
     expect tab.texts(css(".respond .figure")) == ["$900"]
+    may_answer = post is :engineer(_) | :dealer(_)
+    expect tab.is_visible("Change") == may_answer
     tab.click("Take back")
     tab.click("Yes, take it back")
-    expect line_of(cast.sam, id).is_empty()
+    expect line_of(cast.sam, id) == ["eve"]
+    expect tab.is_visible(css(".respond")) == may_answer
   })
 }
 
