@@ -41,7 +41,7 @@ Each person has one post, which says what they may see and do:
 - A release ends the responses that ranked lower, whose authors are told so. Withdrawing a listing takes a reason, which everyone who was waiting is shown.
 - Changing a response takes the old one back and adds a new one, which counts as later in a tie. Someone who was declined may answer again, up to 20 responses in all.
 - A response or a new listing is refused if its sender's post changed while it was on its way.
-- A response keeps the circle that its author was in when they made it. It keeps waiting if they move or their account is disabled. A dealer who becomes an engineer still isn't shown their old bid's place.
+- A response keeps the circle that its author was in when they made it. It keeps waiting if they move or their account is disabled, and they can take it back under any post that the listing has reached. A dealer who becomes an engineer still isn't shown their old bid's place.
 - A listing has up to six photos, which its storekeeper can add or remove for as long as it's open. The page sends a smaller copy, without the place where it was taken.
 - A field's storekeepers are mailed about each new response, and its author about what comes of it. A mail has the item's name and a link, and no amount or reason. Nobody is mailed when a listing reaches them.
 - Being an admin is apart from having a post. The first admin starts at head office. An admin can give anyone any post, including themselves, so has to be trusted.

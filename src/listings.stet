@@ -27,6 +27,7 @@ pub data ListingPage {
   part: Part,
   subject: Subject,
   entries: List<Entry>,
+  own_waiting: Entry?,  // The viewer may have sent this from an earlier post.
   tally: Tally,
   withdrawal: Verdict?,
 }
@@ -49,12 +50,16 @@ export query one(user: User, db: State, now: Now, id: Text) -> ListingPage {
     }
   }
 
+  claim if succeeds and result.own_waiting is some(own) {
+    own.fate is :waiting and result.entries.has(own)
+  }
+
   viewer = access.viewer(db, user, now)
   stored = db.listings.get(id) else fail access.no_such_listing()
   posting = access.posting(viewer, stored) else fail access.no_such_listing()
   field = db.oil_field(posting.field_id)
   visible = access.visible_standings(viewer, stored)
-  sent = visible.count(it => it.response.author_id == viewer.id)
+  own = visible.filter(it => it.response.author_id == viewer.id)
   ListingPage {
     id,
     item: posting.item,
@@ -67,8 +72,9 @@ export query one(user: User, db: State, now: Now, id: Text) -> ListingPage {
     closed_at: posting.closed_at,
     circle: posting.circle,
     part: access.part(viewer, posting.field_id),
-    subject: Subject { id, item: posting.item, post: viewer.post, sent },
+    subject: Subject { id, item: posting.item, post: viewer.post, sent: own.size },
     entries: visible.map(it => Entry(db, it)),
+    own_waiting: own.first_where(it => it.fate is :waiting).map(it => Entry(db, it)),
     tally: Tally { id, responses: visible.size },
     withdrawal: access.withdrawal(viewer, stored).map(it => entries.named(db, Verdict(it))),
   }

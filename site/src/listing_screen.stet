@@ -35,7 +35,7 @@ view ListingScreen(id: Text) at "/listings/{id}" in Shell {
       if @oversees { <LinePanel page={@page}/> }
     </div>
     <div class="stack">
-      if @page.part is :responder and @is_open { <RespondPanel page={@page}/> }
+      if @is_open { <RespondPanel page={@page}/> }
       if not @oversees { <OwnHistory entries={@page.entries}/> }
       <div class="card stack">
         <h2>"Who can see it"</h2>

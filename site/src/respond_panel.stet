@@ -1,4 +1,5 @@
-// Where an engineer requests an item or a dealer bids, and sees what has come of that.
+// Where an engineer requests an item or a dealer bids, and sees what has come of that. Someone who
+// now has another post can still take back what they sent.
 import calls
 import locale
 import widgets/dialog
@@ -12,7 +13,7 @@ import ./layout { Field }
 
 pub view RespondPanel(page: ListingPage) {
   live decision = calls.deciding_on(page.subject)
-  live waiting = page.entries.first_where(it => it.fate is :waiting)
+  live may_answer = page.part is :responder
   live is_dealer = page.circle is :dealers
   var is_changing = false
 
@@ -31,12 +32,13 @@ pub view RespondPanel(page: ListingPage) {
     }
   }
 
+  if not @may_answer and page.own_waiting is none { return }
   <div class="card stack respond">
-    if @waiting is some(entry) and not @is_changing {
+    if page.own_waiting is some(entry) and not (@is_changing and @may_answer) {
       <h2>"Your {kind_of(entry)}"</h2>
       <Waiting entry={entry}/>
       <div class="row">
-        <button on.click={@is_changing = true}>"Change"</button>
+        if @may_answer { <button on.click={@is_changing = true}>"Change"</button> }
         <button class="ghost" on.click={await take_back(entry)}>"Take back"</button>
       </div>
     } else {
@@ -45,7 +47,7 @@ pub view RespondPanel(page: ListingPage) {
       </h2>
       // allow(unchecked-edit): `send` passes what was seen, which a newer response would change.
       <form on.submit={await send(form)}>
-        <ResponseInputs is_dealer={@is_dealer} earlier={@waiting}/>
+        <ResponseInputs is_dealer={@is_dealer} earlier={page.own_waiting}/>
         <footer>
           if @is_changing {
             <button type="button" on.click={@is_changing = false}>"Cancel"</button>
