@@ -57,6 +57,20 @@ test "a request is declined only with a reason, and the item can then go to a de
   })
 }
 
+test "a reason that can't be seen is no reason" {
+  play(() => {
+    cast = new_cast()
+    id = list_item(cast.sam)
+    respond(cast.gus, id, 7_000)
+    tab = cast.sam.open_tab("/listings/{id}")
+    tab.click("Decline gus")
+    tab.type("Reason", "\u{200e}")
+    tab.click("Decline request")
+    expect fates_of(cast.sam, id) == [:waiting]
+    expect tab.has_text(css("dialog"), "Give a reason.")
+  })
+}
+
 test "an old screen can't release to a dealer once a company request has come in" {
   play(() => {
     cast = new_cast()
