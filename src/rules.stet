@@ -3,6 +3,7 @@
 import ../share/circles { circle_of }
 import ../share/posts { Post }
 import ./records { Listing, Response }
+import ./words { has_words }
 
 // Who is making a change, and when.
 pub data Actor { id: Text, post: Post, now: Moment }
@@ -43,7 +44,7 @@ pub fn is_answered_in_turn(was: Listing, edited: Listing, actor: Actor) -> Bool 
       and actor.post is :engineer(_) | :dealer(_)
       and circle_of(actor.post, was.field_id) == response.circle
       and was.schedule.has_reached(response.circle, actor.now)
-      and (response.circle is :dealers or not response.note.is_blank())
+      and (response.circle is :dealers or has_words(response.note))
   }
 }
 
@@ -85,6 +86,20 @@ fn may_end(listing: Listing, response: Response, actor: Actor) -> Bool {
     :taken_back(at) => response.author_id == actor.id and at == actor.now
     :declined(decision) =>
       actor.keeps(listing) and decision.by == actor.id and decision.at == actor.now
+  }
+}
+
+// Whoever is turned down gets a reason that they can read.
+pub fn gives_reasons(was: Listing, edited: Listing) -> Bool {
+  if (was.stage, edited.stage) is (:open, :withdrawn(decision)) and not has_words(decision.reason) {
+    return false
+  }
+
+  every number in 0..min(was.responses.size, edited.responses.size) {
+    match (was.responses[number].status, edited.responses[number].status) {
+      (:waiting, :declined(decision)) => has_words(decision.reason)
+      else => true
+    }
   }
 }
 

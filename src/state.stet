@@ -156,6 +156,10 @@ pub State is saved_state.Stored {
     kept_fair = tx.keeps_rule("only its author or the storekeeper ends a response", fair)
     proved require kept_fair
 
+    kept_reasons =
+      tx.keeps_rule("a reason has something to read", all_edits(before, after, rules.gives_reasons))
+    proved require kept_reasons
+
     kept_closed =
       tx.keeps_rule("a closed listing never changes", all_edits(before, after, rules.stays_closed))
     proved require kept_closed

@@ -166,6 +166,7 @@ test "people answer as themselves, once a listing has reached them" {
     Response { ..request, author_id: "gus" },
     Response { ..request, post: :engineer("gannet") },
     Response { ..request, made_at: day(1) },
+    Response { ..request, note: "\u{200e}" },
     Response { ..request, status: declined_by("sam") },
   ] {
     expect rule_against_adding("eve", 25, forged) == rule
@@ -217,6 +218,17 @@ test "only its author or the storekeeper ends a response" {
     refused,
     it => it.responses[0].status = each(Status.waiting, declined_by("sam")),
   ) == rule
+}
+
+test "a reason has something to read" {
+  (rule, asked) = ("a reason has something to read", listing_with([response("eve", :field, 1)]))
+  unread = Decision { by: "sam", at: day(25), reason: "\u{200e}" }
+  expect rule_against("sam", 25, asked, it => it.responses[0].status = :declined(unread)) == rule
+  expect rule_against("sam", 25, asked, it => it.stage = :withdrawn(unread)) == rule
+
+  // One that's already saved doesn't stop the listing from changing.
+  refused = listing_with([Response { ..response("eve", :field, 1), status: :declined(unread) }])
+  expect rule_against("sam", 26, refused, it => it.item.quantity = 2) == ""
 }
 
 fn released_to(number: Size, by: Str = "sam") -> Stage {
