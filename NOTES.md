@@ -35,6 +35,7 @@ Each person has one post, which says what they may see and do:
 | None yet | Never | Wait for an admin to give them a post |
 
 ## Other rules that a user would notice
+- A reason, a request's purchase, an item's title and every name need at least one visible letter or digit, in any script.
 - A day is 24 hours, counted from the moment of listing, so it's the same in every time zone. A circle may have up to 365.
 - A listing stops widening when it closes. One that's released within its field is never shown outside it, and head office sees only the field, the date and the money.
 - Money saved is the purchase that the chosen request avoids. Money recovered is the chosen bid.

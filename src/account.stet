@@ -6,6 +6,7 @@ import ../share/posts { Name, Post }
 import ./account_mail
 import ./roles { Role }
 import ./state { database, Person, State }
+import ./words
 
 pub data Me { name: Text, post: Post, workplace: Text, is_admin: Bool }
 
@@ -29,6 +30,7 @@ export mutation join(
   safe to repeat
 
   if not anyone_may_join { fail calls.forbidden("You need an invitation to join.") }
+  words.check_given(name, "Enter a name.", field: "name")
   account_mail.check_can_send()
   backend.sign_up_with_code(edit session, email, password, code, database, (draft, user) => {
     draft.state.people.insert(user.id, Person { name, post: :unplaced })

@@ -9,6 +9,7 @@ import ./notices
 import ./ranking
 import ./records { Decision, Listing, Release, Response }
 import ./state { State }
+import ./words { has_words }
 
 // The rules would all hold if every decision were refused, so each of these claims exactly when it
 // succeeds, and what it then saves.
@@ -54,7 +55,8 @@ export mutation decline(edit db: State, edit tx: Tx, id: Text, number: Size, rea
   claim succeeds
     == (found is some(it)
       and is_theirs_to_decide(it, old db.post_of(tx.user_id))
-      and it.responses.get(number)?.status == :waiting)
+      and it.responses.get(number)?.status == :waiting
+      and has_words(reason))
   claim if succeeds {
     db.listing(id) is some(it)
       and it.responses[number].status
@@ -64,6 +66,7 @@ export mutation decline(edit db: State, edit tx: Tx, id: Text, number: Size, rea
   was = access.listing_to_keep(db, tx, id)
   var listing = copy was
   check_waiting(listing.responses, number)
+  words.check_given(reason, "Give a reason.", field: "reason")
   listing.end_response(number, :declined(Decision { by: tx.user_id, at: tx.now, reason }))
   db.save_listing(id, listing)
   notices.tell_authors(db, edit tx, id, was, listing)
@@ -79,7 +82,8 @@ export mutation withdraw(edit db: State, edit tx: Tx, seen: Seen<Tally>, reason:
   claim succeeds
     == (found is some(it)
       and is_theirs_to_decide(it, old db.post_of(tx.user_id))
-      and it.responses.size == seen.value.responses)
+      and it.responses.size == seen.value.responses
+      and has_words(reason))
   claim if succeeds and found is some(it) {
     db.listing(seen.value.id) == Listing {
       ..it,
@@ -94,6 +98,7 @@ export mutation withdraw(edit db: State, edit tx: Tx, seen: Seen<Tally>, reason:
     Tally { id, responses: listing.responses.size },
     message: "A new response has come in. Look at it before you withdraw this listing.",
   )
+  words.check_given(reason, "Give a reason.", field: "reason")
   listing.stage = :withdrawn(Decision { by: tx.user_id, at: tx.now, reason })
   db.save_listing(id, listing)
   notices.tell_authors(db, edit tx, id, was, listing)

@@ -12,6 +12,7 @@ import ./records { Listing }
 import ./responses { Subject }
 import ./standings { Verdict }
 import ./state { State }
+import ./words { has_words }
 
 pub data ListingPage {
   id: Text,
@@ -93,6 +94,7 @@ export mutation update(edit db: State, edit tx: Tx, id: Text, change: Edit<Item>
     )
   }
 
+  check_title(item)
   listing.item = item
   db.save_listing(id, listing)
   item
@@ -110,7 +112,9 @@ data NewListing { id: Text, field_id: FieldId, offer: Offer }
 NewListing is backend.Change {
   fn save(self, _user: User, edit db: State, edit tx: Tx) -> Text {
     claim succeeds
-      == (old db.post_of(tx.user_id) == :storekeeper(@field_id) and old db.listing(@id) is none)
+      == (old db.post_of(tx.user_id) == :storekeeper(@field_id)
+        and old db.listing(@id) is none
+        and has_words(@offer.item.title))
     claim if succeeds {
       db.listing(result) is some(it)
         and it.field_id == @field_id
@@ -127,11 +131,14 @@ NewListing is backend.Change {
     if db.listings.has(@id) { fail calls.invalid("That wasn't saved. Please try again.") }
 
     Offer { item, field_days, company_days } = @offer
+    check_title(item)
     schedule = Schedule { listed_at: tx.now, field_days, company_days }
     db.save_listing(@id, Listing { field_id, listed_by: tx.user_id, schedule, item })
     @id
   }
 }
+
+fn check_title(item: Item) { words.check_given(item.title, "Say what it is.") }
 
 // These are hard to misread on a tag, and have no vowels to spell words with.
 const reference_letters = "23456789BCDFGHJKMNPQRSTVWXZ"

@@ -6,6 +6,7 @@ import unicode
 import server/backend { Staff, Tx }
 import ../share/posts { Name }
 import ./state { OilField, State }
+import ./words
 
 pub data FieldDetails { name: Name, division: Name }
 pub data ListedField { key id: Text, field: FieldDetails }
@@ -40,6 +41,8 @@ export mutation update(
 }
 
 fn save(edit db: State, id: Str, field: FieldDetails) {
+  words.check_given(field.name, "Enter a name.")
+  words.check_given(field.division, "Enter the division's name.")
   for row in db.oil_fields.all() {
     if row.key() != id and unicode.name_key(row.value().name) == unicode.name_key(field.name) {
       fail calls.invalid("There's already a field with that name.", field: "name")

@@ -13,6 +13,7 @@ import ../share/posts { Name, Post }
 import ./account_mail
 import ./roles { Role }
 import ./state { database, Person, State }
+import ./words
 
 // If the role went to whoever joined first, a stranger could take over a new server. If no admin
 // can sign in, a new ADMIN_EMAIL adds another, who can then disable the old ones.
@@ -79,6 +80,7 @@ fn save_person(edit db: State, id: Str, person: Person) {
     fail calls.invalid("Choose one of the fields.")
   }
 
+  if person.post is :dealer(firm) { words.check_given(firm, "Enter the firm's name.") }
   db.people.put(id, person)
 }
 
@@ -86,6 +88,7 @@ fn save_person(edit db: State, id: Str, person: Person) {
 // Checking the mail settings needs a port, which a transaction can't use. So this returns `After`,
 // and Invitation's `save` is the transaction.
 export mutation invite(_: Staff, invitation: Invitation) -> After<Invitation, ()> {
+  words.check_given(invitation.name, "Enter a name.")
   account_mail.check_can_send()
   After(invitation)
 }

@@ -7,8 +7,9 @@ import ../share/posts { Post }
 import ./access
 import ./notices
 import ./records { Listing, Response }
-import ./rules
+import ./rules { Actor }
 import ./state { State }
+import ./words { has_words }
 
 // What a person was looking at when they answered. `post` is their own, which decides whether the
 // form was for a request or a bid. `sent` counts their own responses to it, so an old screen can't
@@ -26,7 +27,7 @@ export mutation send(edit db: State, edit tx: Tx, seen: Seen<Subject>, amount: A
     == (found is some(it)
       and it.stage is :open
       and access.may_see(it, caller_post, old tx.now)
-      and (caller_post is :dealer(_) or (caller_post is :engineer(_) and not note.is_blank()))
+      and (caller_post is :dealer(_) or (caller_post is :engineer(_) and has_words(note)))
       and is_up_to_date(seen.value, it, old tx.user_id, caller_post)
       and seen.value.sent < 20)
   claim if succeeds and found is some(was) {
@@ -42,6 +43,7 @@ export mutation send(edit db: State, edit tx: Tx, seen: Seen<Subject>, amount: A
   (id, post) = (seen.value.id, db.post_of(tx.user_id))
   (reached, circle) = access.listing_to_answer(db, tx, id)
   spec as_saved = reached
+  spec actor = Actor { id: tx.user_id, post, now: tx.now }
   spec had_one_each = rules.has_one_waiting_each(reached)
   var listing = reached
   check_unchanged(seen, listing, tx.user_id, post)
@@ -51,8 +53,8 @@ export mutation send(edit db: State, edit tx: Tx, seen: Seen<Subject>, amount: A
     )
   }
 
-  if circle is not :dealers and note.is_blank() {
-    fail calls.invalid("Say which purchase this would avoid.", field: "note")
+  if circle is not :dealers {
+    words.check_given(note, "Say which purchase this would avoid.", field: "note")
   }
 
   if waiting_response(listing, tx.user_id) is some(number) {
@@ -78,6 +80,7 @@ export mutation send(edit db: State, edit tx: Tx, seen: Seen<Subject>, amount: A
 
   prove if had_one_each { rules.has_one_waiting_each(listing) }
   prove rules.keeps_responses(as_saved, listing)
+  prove rules.ends_responses_fairly(as_saved, listing, actor)
   db.save_listing(id, listing)
 }
 
