@@ -5,7 +5,10 @@
 - **Does the ranking bind the storekeeper?** The spec only says so for dealers. Here it does for everyone: an item goes to the first in line, and to choose someone else, the storekeeper declines those ahead and says why.
 - **Can a lot be split?** Here it goes whole, to one response. To split 120 joints of pipe, list them as several lots.
 - **Is a division a circle of its own?** The spec gives two periods, so there are three circles: the field, the company and dealers. A division is only shown beside its fields' names.
-- **How secret does the line have to be?** Two things get past rule 11. An engineer sees their place, so by changing their amount a few times they can work out roughly what a rival in the same circle has put. And by rule 10, a dealer who sees a description change knows that nobody was waiting just then. Both are allowed here.
+- **How secret does the line have to be?** Three things get past rule 11, and all are allowed here. An engineer sees their place, so within their 20 responses they can find a same-circle rival's amount to about 20 cents in $100,000, and then top it. Hiding the place would stop that. By rule 10, a dealer who sees a description change knows that nobody was waiting just then. And a listing with hundreds of long responses takes measurably longer to load, even for a dealer.
+- **Should a request outlast its author's job?** Here it does, unless they've become a dealer. So an item can be released to someone who is disabled, has no post, or has moved where the listing hasn't reached. The storekeeper isn't warned, and the taker gets no mail and can't read how to collect it. Such a release could be refused instead.
+- **May photos change while someone is waiting?** Here they may, though the description can't. So a dealer can win a lot whose photos were all replaced after they bid.
+- **Should the same item be listed twice?** Nothing tells two listings apart. A storekeeper can leave a request waiting on one, list the item again with 0 and 0 days, and sell that to a dealer with no reason given. A least number of days would stop the quick sale.
 - **Which currency?** Every amount is in US dollars.
 
 ## Rules that must always hold
@@ -44,5 +47,5 @@ Each person has one post, which says what they may see and do:
 - A response or a new listing is refused if its sender's post changed while it was on its way.
 - A response keeps the circle that its author was in when they made it. It keeps waiting if they move or their account is disabled, and they can take it back under any post that the listing has reached. A dealer who becomes an engineer still isn't shown their old bid's place.
 - A listing has up to six photos, which its storekeeper can add or remove for as long as it's open. The page sends a smaller copy, without the place where it was taken.
-- A field's storekeepers are mailed about each new response, and its author about what comes of it. A mail has the item's name and a link, and no amount or reason. Nobody is mailed when a listing reaches them.
+- A field's storekeepers are mailed about each new response, but not about a change to a waiting one. Its author is mailed about what comes of it. A mail has the item's name and a link, and no amount or reason. Nobody is mailed when a listing reaches them.
 - Being an admin is apart from having a post. The first admin starts at head office. An admin can give anyone any post, including themselves, so has to be trusted.
