@@ -7,7 +7,7 @@ import ./cast {
   take_back, withdraw,
 }
 import ./main { play }
-import ./people { give_post, invited }
+import ./people { give_post, invited, shut_out }
 import ./board
 import ./responses
 import ./yard
@@ -47,6 +47,18 @@ test "a request doesn't get the item once its author has become a dealer" {
     decline(cast.sam, id, 0, "No longer with us")
     release(cast.sam, id, 1)
     expect fates_of(cast.sam, id) == [:declined, :accepted]
+  })
+}
+
+test "an item isn't released to someone who has been disabled" {
+  play(() => {
+    cast = new_cast()
+    id = list_item(cast.sam)
+    respond(cast.eve, id, 42_000)
+    respond(cast.gus, id, 38_000)
+    shut_out(signed_in("admin"), "eve")
+    expect release(cast.sam, id, 0) fails e and e.message.starts_with("eve's account is disabled")
+    expect fates_of(cast.sam, id) == [:waiting, :waiting]
   })
 }
 

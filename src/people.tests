@@ -25,6 +25,10 @@ pub fn give_post(admin: TestClient, name: Str, post: Post) {
   _ = admin.send(Server.people.set_post(person.id, Edit.of(person.post, post)))
 }
 
+pub fn shut_out(admin: TestClient, name: Str, is_disabled: Bool = true) {
+  admin.send(Server.people.set_disabled(account_of(admin, name).id, is_disabled))
+}
+
 with scenarios
 
 test "an admin invites an engineer, makes them an admin, demotes them and disables them"
