@@ -13,7 +13,7 @@ import ./cast {
   can_see, decline, list_item, new_cast, page_of, pump, release, respond, take_back, withdraw,
 }
 import ./main { play }
-import ./people { give_post, invited }
+import ./people { give_post, invited, shut_out }
 import ./savings
 import ./sent
 import ./yard
@@ -30,6 +30,7 @@ type Step =
   | release(lot: Pick, number: Pick)
   | withdraw(lot: Pick)
   | swap_posts(who: Pick, other: Pick)
+  | leave_or_return(who: Pick)
   | next_day
   | crash
 
@@ -46,7 +47,7 @@ data Lot {
   closed_on: Int? = none,
 }
 
-data Player { name: Text, post: Post, client: TestClient }
+data Player { name: Text, post: Post, client: TestClient, has_left: Bool = false }
 
 data World { players: List<Player>, mesa: Text, lots: List<Lot> = [], today: Int = 0 }
 
@@ -113,7 +114,19 @@ fn attempt(is_allowed: Bool, call: fn() fails CallError) -> Bool {
   is_allowed
 }
 
+// Someone who has left is signed out, so takes no steps.
+fn World.is_possible(self, step: Step) -> Bool {
+  match step {
+    :list(who, _, _) | :answer(who, _, _) | :take_back(who, _) => not @players[who].has_left
+    :decline(lot, _) | :release(lot, _) | :withdraw(lot) =>
+      not @keeper_of(lot % @lots.size).has_left
+    :leave_or_return(who) => who != 0  // The admin can't disable themselves.
+    :swap_posts(_, _) | :next_day | :crash => true
+  }
+}
+
 fn World.take_step(edit self, step: Step) {
+  if not @is_possible(step) { return }
   match step {
     :list(who, field_days, company_days) => {
       player = copy @players[who]
@@ -166,6 +179,13 @@ fn World.take_step(edit self, step: Step) {
         @players[at].post = post
       }
     }
+    :leave_or_return(who) => {
+      admin = copy @players[0].client
+      edit player = @players[who]
+      player.has_left = not player.has_left
+      shut_out(admin, player.name, is_disabled: player.has_left)
+      if not player.has_left { player.client = signed_in(player.name) }
+    }
     :next_day => {
       move_clock(24h)
       @today += 1
@@ -182,9 +202,18 @@ fn World.keeper_of(self, lot: Int) -> Player {
     else panic("posts are only swapped")
 }
 
+// Why the answer's author can't be given the item, or "" if they can.
+fn World.objection(self, lot: Lot, answer: Answer) -> Text {
+  author = @players.first_where(it => it.name == answer.name) else panic("players only leave")
+  if author.has_left { return "disabled" }
+  if author.post is :unplaced { return "no_post" }
+  if author.post is :dealer(_) and answer.ring != 2 { return "now_a_dealer" }
+  if lot.is_seen_by(author.post, @today) { "" } else { "out_of_reach" }
+}
+
 fn World.decide(edit self, lot: Int, pick: Pick, is_release: Bool) {
   keeper = @keeper_of(lot)
-  dealers = @players.filter(player => player.post is :dealer(_)).map(player => player.name)
+  objections = @lots[lot].answers.map(answer => @objection(@lots[lot], answer))
   edit it = @lots[lot]
   number = pick % max(1, it.answers.size)
   place = if it.answers.is_empty() { none } else { it.place(number) }
@@ -193,9 +222,7 @@ fn World.decide(edit self, lot: Int, pick: Pick, is_release: Bool) {
       it.answers[number].fate = :declined
     }
   } else if attempt(
-    place == 1
-      and it.answers[number].name != keeper.name
-      and (it.answers[number].ring == 2 or not dealers.has(it.answers[number].name)),
+    place == 1 and it.answers[number].name != keeper.name and objections[number].is_empty(),
     () => release(keeper.client, it.id, number),
   ) {
     it.end_waiting(:outranked)
@@ -205,6 +232,7 @@ fn World.decide(edit self, lot: Int, pick: Pick, is_release: Bool) {
 }
 
 fn World.compare(self, player: Player) {
+  if player.has_left { return }
   client = player.client
   seen = @lots.filter(it => it.is_seen_by(player.post, @today))
   expect @lots.filter(it => can_see(client, it.id)) == seen

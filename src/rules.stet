@@ -1,5 +1,6 @@
 // How a listing may change. `State.rules` holds every change to these. They're written apart from
 // the mutations' own checks, so that one slip can't be in both.
+import server/members { Members }
 import ../share/circles { circle_of }
 import ../share/posts { Post }
 import ./records { Listing, Response }
@@ -147,4 +148,18 @@ pub fn only_sells_to_dealers(was: Listing, edited: Listing, post_of: fn(Str) -> 
   (:open, :released(release)) = (was.stage, edited.stage) else return true
   chosen = edited.responses.get(release.number) else return false
   chosen.post is :dealer(_) or post_of(chosen.author_id) is not :dealer(_)
+}
+
+// Whoever gets an item has to be able to read how to collect it.
+pub fn goes_to_someone_present(
+  was: Listing,
+  edited: Listing,
+  accounts: Members,
+  post_of: fn(Str) -> Post,
+) -> Bool {
+  (:open, :released(release)) = (was.stage, edited.stage) else return true
+  chosen = edited.responses.get(release.number) else return false
+  account = accounts.get(chosen.author_id) else return false
+  circle = circle_of(post_of(chosen.author_id), was.field_id) else return false
+  not account.disabled and was.schedule.has_reached(circle, release.at)
 }

@@ -185,6 +185,13 @@ pub State is saved_state.Stored {
 
     kept_only_sold = tx.keeps_rule("a dealer only gets an item by a bid", only_sold)
     proved require kept_only_sold
+
+    is_present = all_edits(before, after, (was, edited) => {
+      rules.goes_to_someone_present(was, edited, tx.members, id => after.post_of(id))
+    })
+
+    kept_present = tx.keeps_rule("an item goes to someone who can sign in and see it", is_present)
+    proved require kept_present
   }
 }
 

@@ -39,6 +39,10 @@ fn listing_with(responses: [Response]) -> Listing { Listing { ..new_listing(), r
 fn broken_rule(before: State, after: State, user_id: Str, now: Moment, role: Int = 0) -> Text {
   var tx = saved_state.fake_tx(user_id, now, role)
   saved_state.run_rules(before, after, edit tx)
+  broken_in(tx)
+}
+
+fn broken_in(tx: saved_state.Tx) -> Text {
   if tx.broken_rule is some(broken) { "{broken.text()}" } else { "" }
 }
 
@@ -235,8 +239,31 @@ fn released_to(number: Size, by: Str = "sam") -> Stage {
   :released(Release { number, by, at: day(25), note: "" })
 }
 
-fn rule_against_release(responses: [Response], number: Size) -> Text {
-  rule_against("sam", 25, listing_with(responses), it => it.stage = released_to(number))
+// Only the library can make an account, and it picks the id. So the chosen response is moved to a
+// new one, which has `post`, or else the post of its author.
+fn rule_against_release(
+  responses: [Response],
+  number: Size,
+  post: Post? = none,
+  is_disabled: Bool = false,
+  on_day: Int = 25,
+) -> Text {
+  var tx = saved_state.fake_tx("sam", day(on_day))
+  taker = members.add_account(edit tx, "taker@example.com", members.no_password(), database)
+  if is_disabled {
+    members.disable(edit tx, taker.id, members.allowed_by_app(), database)
+  }
+
+  var before = sample_state(), listing = listing_with(responses)
+  person = Person { name: "Taker", post: post else before.post_of(responses[number].author_id) }
+  before.people.insert(taker.id, person)
+  listing.responses[number].author_id = taker.id
+  before.save_listing("1", listing)
+  var after = copy before
+  listing.stage = :released(Release { number, by: "sam", at: day(on_day), note: "" })
+  after.save_listing("1", listing)
+  saved_state.run_rules(before, after, edit tx)
+  broken_in(tx)
 }
 
 test "no dealer gets what the company is waiting for" {
@@ -262,7 +289,21 @@ test "an item goes to the first in line" {
   expect rule_against_release([far, response("gus", :company, 20, 501)], 0) == rule
   expect rule_against_release([far, far], 1) == rule
   expect rule_against_release([Response { ..near, status: declined_by("sam") }], 0) == rule
-  expect rule_against_release([Response { ..near, author_id: "sam" }], 0) == rule
+  own = listing_with([Response { ..near, author_id: "sam" }])
+  expect rule_against("sam", 25, own, it => it.stage = released_to(0)) == rule
+}
+
+test "an item goes to someone who can sign in and see it" {
+  (rule, asked) =
+    ("an item goes to someone who can sign in and see it", [response("eve", :field, 1)])
+  expect rule_against_release(asked, 0, on_day: 9) == ""
+  expect rule_against_release(asked, 0, is_disabled: true) == rule
+  expect rule_against_release(asked, 0, post: :unplaced) == rule
+  expect rule_against_release(asked, 0, post: :engineer("gannet"), on_day: 9) == rule
+  expect rule_against_release(asked, 0, post: :engineer("gannet"), on_day: 10) == ""
+
+  // This leaves the response with an author who has no account.
+  expect rule_against("sam", 25, listing_with(asked), it => it.stage = released_to(0)) == rule
 }
 
 test "only its storekeeper closes a listing, which then never changes" {
