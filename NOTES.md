@@ -6,7 +6,6 @@
 - **Can a lot be split?** Here it goes whole, to one response. To split 120 joints of pipe, list them as several lots.
 - **Is a division a circle of its own?** The spec gives two periods, so there are three circles: the field, the company and dealers. A division is only shown beside its fields' names.
 - **How secret does the line have to be?** Three things get past rule 11, and all are allowed here. An engineer sees their place, so within their 20 responses they can find a same-circle rival's amount to about 20 cents in $100,000, and then top it. Hiding the place would stop that. By rule 10, a dealer who sees a description change knows that nobody was waiting just then. And a listing with hundreds of long responses takes measurably longer to load, even for a dealer.
-- **Should a request outlast its author's job?** Here it does, unless they've become a dealer. So an item can be released to someone who is disabled, has no post, or has moved where the listing hasn't reached. The storekeeper isn't warned, and the taker gets no mail and can't read how to collect it. Such a release could be refused instead.
 - **May photos change while someone is waiting?** Here they may, though the description can't. So a dealer can win a lot whose photos were all replaced after they bid.
 - **May the same item be listed twice?** Nothing notices if it is. So a storekeeper can leave a request waiting on one, list the item again with 0 and 0 days, and sell that to a dealer with no reason given. A least number of days would stop the quick sale.
 - **Which currency?** Every amount is in US dollars.
@@ -26,6 +25,7 @@
 12. Only an admin gives out posts and edits the fields.
 13. A person has at most one waiting response to a listing.
 14. The savings count each release once, on the day of the release, for the amount of the response that got the item.
+15. An item is only released to someone who can sign in and see its listing at that moment, even from an old screen.
 
 Each person has one post, which says what they may see and do:
 

@@ -5,12 +5,14 @@ part access_proofs
 import calls
 import server/backend { Tx, User }
 import server/backend_uploads { SavedFile }
+import server/members { Members }
 import server/private_rows { Private }
 import ../share/circles { Circle, Schedule, circle_of }
 import ../share/items { Item }
+import ../share/obstacles { Obstacle }
 import ../share/payoffs { Payoff }
 import ../share/posts { FieldId, Post }
-import ./records { Decision, Listing }
+import ./records { Decision, Listing, Response }
 import ./standings { Standing }
 import ./state { State, unsealed }
 
@@ -288,6 +290,38 @@ pub fn payoff(viewer: Viewer, stored: Private<Listing>) -> Payoff? {
   :released(release) = listing.stage else return none
   chosen = listing.responses[release.number]
   Payoff { at: release.at, circle: chosen.circle, amount: chosen.amount }
+}
+
+// ## Taking
+
+// Whether a response's author may be given the item, leaving aside their place in line.
+pub spec fn may_take(
+  db: State,
+  accounts: Members,
+  listing: Listing,
+  response: Response,
+  now: Moment,
+) -> Bool {
+  post = db.post_of(response.author_id)
+  accounts.get(response.author_id) is some(account)
+    and not account.disabled
+    and may_see(listing, post, now)
+    and (response.post is :dealer(_) or post is not :dealer(_))
+}
+
+// What keeps a response's author from an item that `field_id` has, and that has got as far as
+// `reach`. Nothing saves this, so it ends when its cause does.
+pub fn obstacle(
+  db: State,
+  accounts: Members,
+  field_id: FieldId,
+  reach: Circle,
+  response: Response,
+) -> Obstacle? {
+  if accounts.get(response.author_id)?.disabled != false { return :disabled }
+  circle = circle_of(db.post_of(response.author_id), field_id) else return :no_post
+  if circle is :dealers and response.circle is not :dealers { return :now_a_dealer }
+  if Int(circle) > Int(reach) { :out_of_reach } else { none }
 }
 
 // ## Changing

@@ -22,8 +22,7 @@ export mutation release(edit db: State, edit tx: Tx, id: Text, number: Size, not
       and is_theirs_to_decide(it, old db.post_of(tx.user_id))
       and is_first(it.responses, number)
       and it.responses[number].author_id != old tx.user_id
-      and (it.responses[number].post is :dealer(_)
-        or (old db).post_of(it.responses[number].author_id) is not :dealer(_)))
+      and access.may_take(old db, old tx.members, it, it.responses[number], old tx.now))
   claim if succeeds and found is some(it) {
     db.listing(id) == Listing {
       ..it,
@@ -39,9 +38,9 @@ export mutation release(edit db: State, edit tx: Tx, id: Text, number: Size, not
     fail calls.forbidden("That response is your own, so another storekeeper has to release it.")
   }
 
-  if chosen.circle is not :dealers and db.post_of(chosen.author_id) is :dealer(_) {
+  if access.obstacle(db, tx.members, was.field_id, was.reach(tx.now), chosen) is some(obstacle) {
     fail calls.invalid(
-      "{db.name_of(chosen.author_id)} is now a dealer, so can't have this as a company request. Decline the request with a reason."
+      "{obstacle.about(db.name_of(chosen.author_id))}, so the item can't go to them. To pass them over, decline them with a reason."
     )
   }
 

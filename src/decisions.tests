@@ -3,12 +3,13 @@ import tasks
 import server/scenarios { kill, move_clock, start }
 import ./account { signed_in }
 import ./cast {
-  can_see, decline, fates_of, line_of, list_item, new_cast, page_of, pump, release, respond,
-  take_back, withdraw,
+  can_see, decline, every_post, fates_of, line_of, list_item, new_cast, page_of, pump, release,
+  respond, take_back, withdraw,
 }
 import ./main { play }
-import ./people { give_post, invited, shut_out }
+import ./people { account_of, give_post, invited, shut_out }
 import ./board
+import ./listings
 import ./responses
 import ./yard
 
@@ -59,6 +60,49 @@ test "an item isn't released to someone who has been disabled" {
     shut_out(signed_in("admin"), "eve")
     expect release(cast.sam, id, 0) fails e and e.message.starts_with("eve's account is disabled")
     expect fates_of(cast.sam, id) == [:waiting, :waiting]
+  })
+}
+
+test "an item is released only to someone who can then open its listing" {
+  set_time_limit(5m)
+  play(() => {
+    (cast, admin) = (new_cast(), signed_in("admin"))
+    id = list_item(cast.sam, days: each((0, 0), (0, 5), (5, 5)))
+    respond(cast.eve, id, 100)
+    posts = every_post(cast)
+    post = posts[each(0..posts.size)]
+    give_post(admin, "eve", post)
+    if each(false, true) { shut_out(admin, "eve") }
+
+    can_open = cast.eve.post_call(Server.listings.one(id)).status() == 200
+    reply = cast.sam.post_call(Server.decisions.release(id, 0, ""))
+    expect reply.status() == if can_open and post is not :dealer(_) { 200 } else { 400 }
+  })
+}
+
+test "if a release and the disabling of its taker race, the release succeeds or says why not" {
+  set_time_limit(5m)
+  play(() => {
+    (cast, admin) = (new_cast(), signed_in("admin"))
+    id = list_item(cast.sam)
+    respond(cast.eve, id, 100)
+    disabling = Server.people.set_disabled(account_of(admin, "eve").id, true)
+    simulate(only: [], () => {
+      replies = tasks.map_index(2, i => {
+        if i == 0 {
+          cast.sam.post_call(Server.decisions.release(id, 0, ""))
+        } else {
+          admin.post_call(disabling)
+        }
+      })
+
+      expect replies[1].status() == 200
+      if replies[0].status() == 200 {
+        expect fates_of(cast.sam, id) == [:accepted]
+      } else {
+        expect replies[0].contains("is disabled") and fates_of(cast.sam, id) == [:waiting]
+      }
+    })
   })
 }
 
