@@ -46,6 +46,7 @@ Each person has one post, which says what they may see and do:
 - Changing a response takes the old one back and adds a new one, which counts as later in a tie. Someone who was declined may answer again, up to 20 responses in all.
 - A response or a new listing is refused if its sender's post changed while it was on its way.
 - A response keeps the circle that its author was in when they made it. It keeps waiting if they move or their account is disabled, and they can take it back under any post that the listing has reached. A dealer who becomes an engineer still isn't shown their old bid's place.
+- In the line, storekeepers and head office see a mark on each response whose author is disabled, has no post, has become a dealer since their request, or has moved where the listing hasn't reached. It names the first of those that applies, and goes when its cause does. A marked response has no Release button, and holds back those behind it until it's declined.
 - A listing has up to six photos, which its storekeeper can add or remove for as long as it's open. The page sends a smaller copy, without the place where it was taken.
 - A field's storekeepers are mailed about each new response, but not about a change to a waiting one. Its author is mailed about what comes of it. A mail has the item's name and a link, and no amount or reason. Nobody is mailed when a listing reaches them.
 - Being an admin is apart from having a post. The first admin starts at head office. An admin can give anyone any post, including themselves, so has to be trusted.

@@ -9,7 +9,6 @@ import server/members { Members }
 import server/private_rows { Private }
 import ../share/circles { Circle, Schedule, circle_of }
 import ../share/items { Item }
-import ../share/obstacles { Obstacle }
 import ../share/payoffs { Payoff }
 import ../share/posts { FieldId, Post }
 import ./records { Decision, Listing, Response }
@@ -307,6 +306,17 @@ pub spec fn may_take(
     and not account.disabled
     and may_see(listing, post, now)
     and (response.post is :dealer(_) or post is not :dealer(_))
+}
+
+pub type Obstacle = disabled | no_post | now_a_dealer | out_of_reach
+
+pub fn Obstacle.about(self, name: Str) -> Text {
+  match self {
+    :disabled => "{name}'s account is disabled"
+    :no_post => "{name} has no post"
+    :now_a_dealer => "{name} is now a dealer"
+    :out_of_reach => "{name} has moved where this listing hasn't reached"
+  }
 }
 
 // What keeps a response's author from an item that `field_id` has, and that has got as far as

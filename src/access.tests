@@ -8,7 +8,7 @@ import ./cast { add_photo, decline, list_item, pump, release, respond, take_back
 import ./listings
 import ./main { play }
 import ./oil_fields { add_field }
-import ./people { account_of, give_post, invited }
+import ./people { account_of, give_post, invited, shut_out }
 
 // This fails if a user can see or change what's another's, or use what's only for staff. It finds
 // each export by itself. What the app is meant to share is listed here.
@@ -45,6 +45,10 @@ fn set_up_users(name: Str) -> Customer {
   give_post(admin, name, :engineer(field))
   respond(keeper, id, 100, note: "{name} old request")
   give_post(admin, name, :storekeeper(field))
+
+  // This request is marked, since its author is disabled.
+  respond(invited("gone-{name}", :engineer(field)), id, 50, note: "{name} last wish")
+  shut_out(admin, "gone-{name}")
 
   gone = list_item(keeper, pump("{name} spare"), days: (30, 30))
   respond(engineer, gone, 300, note: "{name} wish")

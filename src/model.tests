@@ -13,6 +13,7 @@ import ./cast {
   can_see, decline, list_item, new_cast, page_of, pump, release, respond, take_back, withdraw,
 }
 import ./main { play }
+import ./marks
 import ./people { give_post, invited, shut_out }
 import ./savings
 import ./sent
@@ -205,10 +206,22 @@ fn World.keeper_of(self, lot: Int) -> Player {
 // Why the answer's author can't be given the item, or "" if they can.
 fn World.objection(self, lot: Lot, answer: Answer) -> Text {
   author = @players.first_where(it => it.name == answer.name) else panic("players only leave")
-  if author.has_left { return "disabled" }
-  if author.post is :unplaced { return "no_post" }
-  if author.post is :dealer(_) and answer.ring != 2 { return "now_a_dealer" }
-  if lot.is_seen_by(author.post, @today) { "" } else { "out_of_reach" }
+  if author.has_left { return "{author.name}'s account is disabled" }
+  if author.post is :unplaced { return "{author.name} has no post" }
+  if author.post is :dealer(_) and answer.ring != 2 { return "{author.name} is now a dealer" }
+  if lot.is_seen_by(author.post, @today) { return "" }
+  "{author.name} has moved where this listing hasn't reached"
+}
+
+fn World.marks_shown(self, lot: Lot, player: Player) -> List<(Size, Text)> {
+  if not lot.is_overseen_by(player.post) or not lot.is_seen_by(player.post, @today) { return [] }
+  var shown = List<(Size, Text)>()
+  for number, answer in lot.answers {
+    objection = @objection(lot, answer)
+    if answer.fate is :waiting and not objection.is_empty() { shown.push((number, objection)) }
+  }
+
+  shown
 }
 
 fn World.decide(edit self, lot: Int, pick: Pick, is_release: Bool) {
@@ -245,6 +258,11 @@ fn World.compare(self, player: Player) {
       fate: it.fate,
       place: it.place,
     }) == lot.shown_to(player)
+  }
+
+  for lot in @lots {
+    expect client.send(Server.marks.list(lot.id)).map(it => (it.number, it.cause))
+      == @marks_shown(lot, player)
   }
 
   board = client.send(Server.board.browse("", none, 1))

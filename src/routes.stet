@@ -7,6 +7,7 @@ import ./account_mail
 import ./board
 import ./decisions
 import ./listings
+import ./marks
 import ./notices
 import ./oil_fields
 import ./people
@@ -31,6 +32,7 @@ pub fn add(edit router: backend.Router) {
   board.add_routes(edit router)
   decisions.add_routes(edit router)
   listings.add_routes(edit router)
+  marks.add_routes(edit router)
   oil_fields.add_routes(edit router)
   people.add_routes(edit router)
   photos.add_routes(edit router)

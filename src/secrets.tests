@@ -7,7 +7,7 @@ import ./account { signed_in }
 import ./cast { list_item, new_cast, page_of, pump, release, respond, take_back, tiny_picture }
 import ./listings { Offer }
 import ./main { play }
-import ./people { Invitation, give_post, invited }
+import ./people { Invitation, account_of, give_post, invited }
 import ./photos
 import ./responses
 
@@ -115,6 +115,23 @@ test "an engineer can't tell what a request from a closer circle says" {
     take_back(cast.gus, id)
     respond(cast.gus, id, 500)
     try_photo([cast.gus], id)
+  })
+}
+
+test "only those who oversee a listing can tell that a response is marked" {
+  set_time_limit(10m)
+  two_worlds.run(play, worlds => {
+    (cast, admin) = (new_cast(), signed_in("admin"))
+    outsiders = [invited("kit", :storekeeper(cast.gannet)), copy cast.gus]
+    id = list_item(cast.sam)
+    respond(cast.dee, id, 9_000)
+    dealer = account_of(admin, "dee")
+    unplacing = Server.people.set_post(dealer.id, Edit.of(dealer.post, :unplaced))
+    _ = worlds.secretly(owner: cast.sam, outsiders: outsiders, () => admin.post_call(unplacing))
+    respond(cast.gus, id, 400)
+    take_back(cast.gus, id)
+    respond(cast.gus, id, 500)
+    try_photo(outsiders, id)
   })
 }
 

@@ -13,7 +13,9 @@ li:last-child { padding-bottom: 0 }
 .author { overflow-wrap: anywhere }
 .value { text-align: end; font-variant-numeric: tabular-nums }
 .value b { font-size: 1.1rem; font-weight: 650 }
-.held { display: flex; align-items: center; gap: .35rem; color: var(--warning) }
+.held, .mark { display: flex; align-items: center; gap: .35rem }
+.held { color: var(--warning) }
+.mark { overflow-wrap: anywhere }
 
 .outcome { display: flex; gap: 1rem; border-color: transparent; background: var(--success-soft) }
 .outcome > :global(svg) { flex: none; width: 2rem; height: 2rem; color: var(--success) }

@@ -3,6 +3,7 @@ import icons { Icon }
 import locale
 import ../../src/entries { Entry }
 import ../../src/listings { ListingPage }
+import ../../src/marks
 import ./decision_dialogs { DeclineDialog, ReleaseDialog }
 import ./entry_views { FateBadge, Quote, dollars, kind_of }
 
@@ -12,6 +13,7 @@ pub view LinePanel(page: ListingPage) {
   live line = page.entries.filter(it => it.place is not none).sorted_by(it => it.place else 0)
   live ended = page.entries.filter(it => it.place is none and it.fate is not :accepted).reversed()
   live has_request = @line.any(it => it.circle is not :dealers)
+  live marked = Server.marks.list(page.id)
 
   // A dialog keeps the response that it was opened for, even if the line moves behind it.
   var asking: Asking? = none
@@ -25,7 +27,13 @@ pub view LinePanel(page: ListingPage) {
       if @line.is_empty() { <p class="empty">"Nobody is waiting for this item."</p> }
       <ol class="line">
         for entry in @line {
+          mark = @marked?.first_where(it => it.number == entry.number)
           <EntryRow entry={entry}>
+            if mark is some(found) {
+              <span class="mark danger">
+                <Icon name={icons.user_x}/>{found.cause}
+              </span>
+            }
             if entry.circle is :dealers and @has_request {
               <small class="held">
                 <Icon name={icons.lock}/>"Held while a company request is waiting"
@@ -40,7 +48,7 @@ pub view LinePanel(page: ListingPage) {
                 >
                   "Decline"
                 </button>
-                if entry.place == 1 {
+                if entry.place == 1 and @marked is not none and mark is none {
                   <button
                     class="small primary"
                     aria-label="Release to {entry.author}"

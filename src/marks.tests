@@ -1,0 +1,139 @@
+import test_tabs { BrowserTab, css }
+import server/scenarios { TestClient, becomes_true, checkpoint, move_clock, wait }
+import ../share/payoffs { Totals }
+import ./account { signed_in }
+import ./cast { list_item, new_cast, page_of, release, respond }
+import ./main { play }
+import ./people { give_post, shut_out }
+import ./savings
+
+with scenarios, test_tabs
+
+fn totals_of(keeper: TestClient) -> Totals {
+  payoffs.add_up(keeper.send(Server.savings.ledger()).map(it => it.payoff))
+}
+
+// The open screen comes to mark the first in line and nobody else, and to offer no release.
+fn expect_marked(tab: BrowserTab, cause: Str) {
+  expect becomes_true(5s, () => tab.texts(css(".line .mark")) == [Text(cause)])
+  expect tab.count(css(".line li:first-child .mark")) == 1 and tab.count(css(".line .primary")) == 0
+}
+
+fn expect_refused(keeper: TestClient, id: Str, cause: Str) {
+  expect release(keeper, id, 0) fails e and e.message.starts_with(cause)
+}
+
+fn release_once_unmarked(tab: BrowserTab, name: Str) {
+  expect becomes_true(5s, () => tab.count(css(".line .mark")) == 0)
+  tab.click("Release to {name}")
+  tab.type("How to collect it (optional)", "Gate 2")
+  tab.click("Release item")
+}
+
+test "a disabled engineer's request is marked, and holds back the line until it's declined" {
+  play(() => {
+    (cast, admin) = (new_cast(), signed_in("admin"))
+    id = list_item(cast.sam)
+    respond(cast.eve, id, 42_000)
+    respond(cast.gus, id, 38_000)
+    respond(cast.dee, id, 50_000)
+    tab = cast.sam.open_tab("/listings/{id}")
+    tab.click("Release to eve")
+    shut_out(admin, "eve")
+    tab.click("Release item")
+    expect tab.has_text(css("dialog"), "eve's account is disabled, so the item can't go to them.")
+    tab.click("Cancel")
+
+    for screen in [copy tab, admin.open_tab("/listings/{id}")] {
+      expect_marked(screen, "eve's account is disabled")
+      expect screen.texts(css(".line .author")) == ["eve", "gus", "dee"]
+    }
+
+    expect release(cast.sam, id, 1) fails e and e.message.starts_with("Another response is ahead")
+    expect release(cast.sam, id, 2) fails e
+      and e.message.starts_with("A company request is waiting")
+    expect totals_of(cast.sam) == Totals {}
+
+    tab.click("Decline eve")
+    tab.type("Reason", "Left the company")
+    tab.click("Decline request")
+    release_once_unmarked(tab, "gus")
+    expect tab.is_visible("$38,000 saved") and totals_of(cast.sam) == Totals { saved: 38_000 }
+  })
+}
+
+test "an engineer who has been moved is marked until the listing reaches their new field" {
+  play(() => {
+    cast = new_cast()
+    id = list_item(cast.sam, days: (14, 30))
+    opens_at = page_of(cast.sam, id).schedule.opens_to(:company)
+    respond(cast.eve, id, 42_000)
+    give_post(signed_in("admin"), "eve", :engineer(cast.gannet))
+    move_clock(opens_at - 1m - Clock.now())
+    sam = signed_in("sam")
+    tab = sam.open_tab("/listings/{id}")
+    expect_marked(tab, "eve has moved where this listing hasn't reached")
+    expect_refused(sam, id, "eve has moved where this listing hasn't reached")
+
+    wait(opens_at - Clock.now())
+    since = checkpoint()
+    release_once_unmarked(tab, "eve")
+    expect tab.is_visible("$42,000 saved") and totals_of(sam) == Totals { saved: 42_000 }
+    wait(10s)
+    expect since.outgoing_calls("MAIL eve@example.com").map(it => it.body.lines()[0])
+      == ["Your request was accepted: Triplex pump"]
+    expect signed_in("eve").open_tab("/listings/{id}").is_visible("Gate 2")
+  })
+}
+
+test "a bid is marked while its dealer is disabled, and then while they have no post" {
+  play(() => {
+    (cast, admin) = (new_cast(), signed_in("admin"))
+    id = list_item(cast.sam)
+    respond(cast.dee, id, 9_000)
+    tab = cast.sam.open_tab("/listings/{id}")
+    shut_out(admin, "dee")
+    expect_marked(tab, "dee's account is disabled")
+    expect_refused(cast.sam, id, "dee's account is disabled")
+
+    give_post(admin, "dee", :unplaced)
+    shut_out(admin, "dee", is_disabled: false)
+    expect_marked(tab, "dee has no post")
+    expect_refused(cast.sam, id, "dee has no post")
+
+    give_post(admin, "dee", :dealer("Dee Salvage"))
+    release_once_unmarked(tab, "dee")
+    expect tab.is_visible("$9,000 recovered") and totals_of(cast.sam) == Totals { recovered: 9_000 }
+  })
+}
+
+test "a request is marked while its author is a dealer, and not once they're at head office" {
+  play(() => {
+    (cast, admin) = (new_cast(), signed_in("admin"))
+    id = list_item(cast.sam)
+    respond(cast.gus, id, 38_000)
+    give_post(admin, "gus", :dealer("Gus Iron"))
+    tab = cast.sam.open_tab("/listings/{id}")
+    expect_marked(tab, "gus is now a dealer")
+
+    give_post(admin, "gus", :head_office)
+    release_once_unmarked(tab, "gus")
+    expect tab.is_visible("$38,000 saved") and totals_of(cast.sam) == Totals { saved: 38_000 }
+  })
+}
+
+test "a mark behind the first in line doesn't stop a release" {
+  play(() => {
+    cast = new_cast()
+    id = list_item(cast.sam)
+    respond(cast.dee, id, 9_000)
+    respond(cast.eve, id, 100)
+    shut_out(signed_in("admin"), "dee")
+    tab = cast.sam.open_tab("/listings/{id}")
+    expect tab.texts(css(".line li:last-child .mark")) == ["dee's account is disabled"]
+    expect tab.count(css(".line .mark")) == 1
+    tab.click("Release to eve")
+    tab.click("Release item")
+    expect tab.is_visible("$100 saved")
+  })
+}
