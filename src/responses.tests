@@ -173,6 +173,26 @@ test "an engineer requests an item, follows their place in line, and changes the
   })
 }
 
+test "an engineer sees only that they're waiting, whether or not they've topped a rival"
+    with test_tabs {
+  play(() => {
+    cast = new_cast()
+    id = list_item(cast.sam)
+    respond(invited("gil", :engineer(cast.gannet)), id, 41_873.55)
+    tries: [(Amount, Int)] = [(41_500, 2), (42_000, 1)]
+    for (amount, place) in tries {
+      respond(cast.gus, id, amount)
+      tab = cast.gus.open_tab("/listings/{id}")
+      expect tab.texts(css(".respond .badge")) == ["Waiting"]
+      tab.visit("/")
+      expect tab.texts(css(".cards .own")) == ["Waiting"]
+      tab.visit("/sent")
+      expect tab.texts(css("tbody .badge")) == ["Waiting"]
+      expect line_of(cast.sam, id).find("gus") == place - 1
+    }
+  })
+}
+
 test "whatever post someone is given, they see their own waiting response and can take it back"
     with test_tabs {
   set_time_limit(5m)
