@@ -144,30 +144,18 @@ pub spec fn visible_numbers(listing: Listing, user_id: Str, post: Post, now: Mom
 }
 
 pub spec fn visible_place(listing: Listing, post: Post, number: Size) -> Int? {
-  is_sealed = post is :dealer(_) or listing.responses[number].post is :dealer(_)
-  if is_sealed and not may_oversee(listing, post) {
-    none
-  } else {
-    standings.place_of(listing, number)
-  }
+  if may_oversee(listing, post) { standings.place_of(listing, number) } else { none }
 }
 
 // The responses that the viewer may see, which are their own unless they oversee the listing.
 pub fn visible_standings(viewer: Viewer, stored: Private<Listing>) -> List<Standing> {
   claim result.is_empty() or may_see(unsealed(stored), viewer.post, viewer.now)
   claim may_oversee(unsealed(stored), viewer.post)
-    or every it in result { it.response.author_id == viewer.id }
-  claim if viewer.post is :dealer(_) {
-    every it in result { it.place is none }
-  }
+    or every it in result { it.response.author_id == viewer.id and it.place is none }
 
-  // Bids stay sealed from their author, whatever post they've been given since.
-  claim may_oversee(unsealed(stored), viewer.post) or every it in result {
-    if it.response.post is :dealer(_) { it.place is none }
-  }
-
-  // What a dealer gets depends on their own responses alone, as privacy.stet needs.
-  claim if viewer.post is :dealer(_) and may_see(unsealed(stored), viewer.post, viewer.now) {
+  // What anyone else gets depends on their own responses alone, as privacy.stet needs.
+  claim if may_see(unsealed(stored), viewer.post, viewer.now)
+      and not may_oversee(unsealed(stored), viewer.post) {
     result.map(it => it.response)
       == unsealed(stored).responses.filter(it => it.author_id == viewer.id)
   }

@@ -89,10 +89,9 @@ fn Lot.shown_to(self, player: Player) -> List<Sight> {
   oversees = @is_overseen_by(player.post)
   var shown = List<Sight>()
   for number, answer in @answers {
-    Answer { name, ring, amount, fate } = answer
+    Answer { name, amount, fate, .. } = answer
     if not oversees and name != player.name { continue }
-    is_sealed = not oversees and (ring == 2 or player.post is :dealer(_))
-    shown.push(Sight { name, amount, fate, place: if is_sealed { none } else { @place(number) } })
+    shown.push(Sight { name, amount, fate, place: if oversees { @place(number) } else { none } })
   }
 
   shown

@@ -29,9 +29,9 @@ pub fn hidden_listing_seems_absent(
   proof_only(not is_hidden or identical(before, after))
 }
 
-// A dealer's page of an open listing is the same whoever else has answered it, and whatever has
-// come of that.
-pub fn dealer_learns_nothing_of_others(
+// Unless someone oversees an open listing, their page of it is the same whoever else has answered
+// it, and whatever has come of that.
+pub fn outsider_learns_nothing_of_others(
   edit db: State,
   user: User,
   now: Now,
@@ -42,7 +42,9 @@ pub fn dealer_learns_nothing_of_others(
 
   stored = db.listings.get(id) else return proof_only(true)
   listing = copy unsealed(stored)
-  if db.post_of(user.id) is not :dealer(_) or listing.stage is not :open { return proof_only(true) }
+  post = db.post_of(user.id)
+  if post is :head_office or post == :storekeeper(listing.field_id) { return proof_only(true) }
+  if listing.stage is not :open { return proof_only(true) }
   if responses.filter(it => it.author_id == user.id)
       != listing.responses.filter(it => it.author_id == user.id) {
     return proof_only(true)
@@ -60,7 +62,7 @@ pub fn dealer_learns_nothing_of_others(
 }
 
 proof fn same_standings(viewer: Viewer, one: Private<Listing>, other: Private<Listing>) {
-  require viewer.post is :dealer(_) and unsealed(one).stage is :open
+  require not access.may_oversee(unsealed(one), viewer.post) and unsealed(one).stage is :open
   require unsealed(other) == Listing { ..unsealed(one), responses: unsealed(other).responses }
   require unsealed(one).responses.filter(it => it.author_id == viewer.id)
     == unsealed(other).responses.filter(it => it.author_id == viewer.id)

@@ -118,6 +118,33 @@ test "an engineer can't tell what a request from a closer circle says" {
   })
 }
 
+test "an engineer can't tell that a rival has asked, or for how much" {
+  set_time_limit(10m)
+  against_a_lower_request = each(false, true)
+  two_worlds.run(play, worlds => {
+    cast = new_cast()
+    (id, rival) = (list_item(cast.sam), invited("gil", :engineer(cast.gannet)))
+    seen = Seen.of(page_of(rival, id).subject)
+    higher = Server.responses.send(seen, 41_873.55, "A new one")
+    if against_a_lower_request {
+      _ = worlds.secretly_either(
+        owner: cast.sam,
+        outsiders: [cast.gus],
+        () => rival.post_call(higher),
+        () => rival.post_call(Server.responses.send(seen, 10_000, "A new one")),
+      )
+    } else {
+      _ = worlds.secretly(owner: cast.sam, outsiders: [cast.gus], () => rival.post_call(higher))
+    }
+
+    respond(cast.gus, id, 41_500)
+    respond(cast.gus, id, 42_000)
+    take_back(cast.gus, id)
+    respond(cast.gus, id, 41_500)
+    try_photo([cast.gus], id)
+  })
+}
+
 test "only those who oversee a listing can tell that a response is marked" {
   set_time_limit(10m)
   two_worlds.run(play, worlds => {
