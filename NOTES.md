@@ -5,7 +5,6 @@
 - **Does the ranking bind the storekeeper?** The spec only says so for dealers. Here it does for everyone: an item goes to the first in line, and to choose someone else, the storekeeper declines those ahead and says why.
 - **Can a lot be split?** Here it goes whole, to one response. To split 120 joints of pipe, list them as several lots.
 - **Is a division a circle of its own?** The spec gives two periods, so there are three circles: the field, the company and dealers. A division is only shown beside its fields' names.
-- **How secret does the line have to be?** Three things get past rule 11, and all are allowed here. An engineer sees their place, so within their 20 responses they can find a same-circle rival's amount to about 20 cents in $100,000, and then top it. Hiding the place would stop that. By rule 10, a dealer who sees a description change knows that nobody was waiting just then. And a listing with hundreds of long responses takes measurably longer to load, even for a dealer.
 - **May photos change while someone is waiting?** Here they may, though the description can't. So a dealer can win a lot whose photos were all replaced after they bid.
 - **May the same item be listed twice?** Nothing notices if it is. So a storekeeper can leave a request waiting on one, list the item again with 0 and 0 days, and sell that to a dealer with no reason given. A least number of days would stop the quick sale.
 - **Which currency?** Every amount is in US dollars.
@@ -21,7 +20,7 @@
 8. Only a field's own storekeepers list, edit, withdraw, decline and release for it.
 9. Nobody responds in another's name, or takes back another's response. What a response says never changes.
 10. An item's written description doesn't change while someone is waiting for it, and a closed listing never changes.
-11. A dealer never sees anyone else's bid or request, and can't tell whether an open listing has any. An engineer sees only their own, and its place in line.
+11. Nobody but a listing's storekeepers and head office is shown another person's response, or any place in line. While a listing is open, what anyone else is sent doesn't depend on other people's responses, except that an edited description, a removed photo or a page's load time may hint at whether anyone is waiting.
 12. Only an admin gives out posts and edits the fields.
 13. A person has at most one waiting response to a listing.
 14. The savings count each release once, on the day of the release, for the amount of the response that got the item.
@@ -32,7 +31,7 @@ Each person has one post, which says what they may see and do:
 | Post | Sees a listing | May |
 |-|-|-|
 | Storekeeper of a field | Their field's at once, and others' when they reach the company | List, edit, withdraw, decline and release for their field, and see its responses and savings |
-| Engineer at a field | The same | Request an item, change or take back the request, and see their place in line |
+| Engineer at a field | The same | Request an item, and change or take back the request |
 | Head office | When it reaches the company | Read its responses and reasons, and see every field's savings |
 | Dealer | When it reaches dealers | Bid, and change or take back the bid |
 | None yet | Never | Wait for an admin to give them a post |
@@ -45,7 +44,7 @@ Each person has one post, which says what they may see and do:
 - A release ends the responses that ranked lower, whose authors are told so. Withdrawing a listing takes a reason, which everyone who was waiting is shown.
 - Changing a response takes the old one back and adds a new one, which counts as later in a tie. Someone who was declined may answer again, up to 20 responses in all.
 - A response or a new listing is refused if its sender's post changed while it was on its way.
-- A response keeps the circle that its author was in when they made it. It keeps waiting if they move or their account is disabled, and they can take it back under any post that the listing has reached. A dealer who becomes an engineer still isn't shown their old bid's place.
+- A response keeps the circle that its author was in when they made it. It keeps waiting if they move or their account is disabled, and they can take it back under any post that the listing has reached.
 - In the line, storekeepers and head office see a mark on each response whose author is disabled, has no post, has become a dealer since their request, or has moved where the listing hasn't reached. It names the first of those that applies, and goes when its cause does. A marked response has no Release button, and holds back those behind it until it's declined.
 - A listing has up to six photos, which its storekeeper can add or remove for as long as it's open. The page sends a smaller copy, without the place where it was taken.
 - A field's storekeepers are mailed about each new response, but not about a change to a waiting one. Its author is mailed about what comes of it. A mail has the item's name and a link, and no amount or reason. Nobody is mailed when a listing reaches them.

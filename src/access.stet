@@ -170,19 +170,16 @@ pub fn visible_standings(viewer: Viewer, stored: Private<Listing>) -> List<Stand
   }
 
   listing = unsealed(stored)
-  circle = reached_circle(listing, viewer.post, viewer.now) else return []
+  if not has_reached(listing, viewer.post, viewer.now) { return [] }
   all = standings.of(listing)
   if oversees(viewer.post, listing.field_id) { return all }
 
-  // A response's number would tell how many others there are, and so would a bid's place.
+  // A response's number would tell how many others there are, and its place what they offer.
   own = all.filter(it => it.response.author_id == viewer.id)
   proof filters_alike(listing, viewer.id, all)
   prove own.size == shown.size
   prove every at, it in own { identical(it, all[shown[at]]) }
-  List.filled_by(own.size, number => {
-    is_sealed = circle is :dealers or own[number].response.circle is :dealers
-    Standing { ..own[number], number, place: if is_sealed { none } else { own[number].place } }
-  })
+  List.filled_by(own.size, number => Standing { ..own[number], number, place: none })
 }
 
 // The open or the closed listings that someone in that post oversees.

@@ -60,7 +60,7 @@ test "a changed response replaces the old one, and counts as later in a tie" {
     respond(cast.eve, id, 500)
     expect line_of(cast.sam, id) == ["eli", "eve"]
     expect page_of(cast.eve, id).entries.map(it => (it.fate, it.place))
-      == [(:taken_back, none), (:waiting, 2)]
+      == [(:taken_back, none), (:waiting, none)]
   })
 }
 
@@ -109,7 +109,7 @@ test "only the owning field's storekeepers and head office see other people's re
     respond(cast.dee, id, 600)
     expect line_of(signed_in("admin"), id) == ["eve", "gus", "dee"]
     expect page_of(invited("kit", :storekeeper(cast.gannet)), id).entries.is_empty()
-    expect page_of(cast.gus, id).entries.map(it => (it.number, it.place)) == [(0, 2)]
+    expect page_of(cast.gus, id).entries.map(it => (it.number, it.place)) == [(0, none)]
     expect page_of(cast.dee, id).entries.map(it => (it.number, it.place)) == [(0, none)]
   })
 }
@@ -144,8 +144,7 @@ test "one person answers a listing at most 20 times, which doesn't limit anyone 
 
 // ## Through the page
 
-test "an engineer requests an item, follows their place in line, and changes their mind"
-    with test_tabs {
+test "an engineer requests an item, waits, and changes their mind" with test_tabs {
   play(() => {
     cast = new_cast()
     id = list_item(cast.sam)
@@ -156,11 +155,11 @@ test "an engineer requests an item, follows their place in line, and changes the
     expect tab.is_visible("Enter an amount from $0.01 to $1,000,000,000.")
     tab.type("What that would cost, in $", "42000.50")
     tab.click("Send request")
-    expect tab.is_visible("$42,000.50") and tab.is_visible("First in line")
+    expect tab.is_visible("$42,000.50") and tab.is_visible("Waiting")
 
     respond(cast.eve, id, 10)
-    expect becomes_true(5s, () => tab.is_visible("Number 2 in line"))
-    wait(1s)
+    wait(5s)
+    expect tab.texts(css(".respond .badge")) == ["Waiting"]
     tab.click("Change")
     expect tab.value("Which purchase would it avoid?") == "A new pump for well 12"
     tab.type("What that would cost, in $", "39000")

@@ -24,13 +24,18 @@ test "an engineer sees their latest request for each item, and what came of it" 
     tab = cast.gus.open_tab("/sent")
     expect tab.texts(css("tbody a")) == ["Second", "Refused", "Won"]
     expect tab.texts(css("tbody td:nth-child(3)")) == ["$150", "$300", "$200"]
-    expect tab.texts(css("tbody td:nth-child(4)")) == ["Number 2 in line", "Declined", "Accepted"]
+    expect tab.texts(css("tbody td:nth-child(4)")) == ["Waiting", "Declined", "Accepted"]
     expect tab.texts(css("tbody td:nth-child(5)")) == ["", "Too small", "Gate 2"]
 
     tab.visit("/")
     expect tab.texts(css(".cards li:has(.own) h2")) == ["Second"]
-    expect tab.texts(css(".cards .own")) == ["Number 2 in line"]
+    expect tab.texts(css(".cards .own")) == ["Waiting"]
     expect cast.dee.open_tab("/sent").has_text(css("main"), "You haven't answered a listing yet.")
+
+    // Someone who has come to oversee the listing sees their place, as they see everyone's.
+    give_post(signed_in("admin"), "gus", :head_office)
+    tab.reload()
+    expect tab.texts(css(".cards .own")) == ["Number 2 in line"]
   })
 }
 
