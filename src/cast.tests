@@ -78,6 +78,10 @@ pub fn add_photo(keeper: TestClient, id: Str, bytes: [u8] = tiny_picture()) {
   }))
 }
 
+pub fn remove_photo(keeper: TestClient, id: Str, photo_id: Str) {
+  keeper.send(Server.photos.remove(id, photo_id))
+}
+
 pub fn can_see(person: TestClient, id: Str) -> Bool {
   _ = person.send(Server.listings.one(id)) catch e {
     expect e.message == "There's no such listing, or it hasn't reached you yet."

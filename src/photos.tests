@@ -1,9 +1,43 @@
 import test_tabs { css }
-import server/scenarios { becomes_true, kill, move_clock, start }
-import ./cast { add_photo, list_item, new_cast, page_of, tiny_picture, withdraw }
+import server/scenarios { TestClient, becomes_true, kill, move_clock, start }
+import ./cast {
+  add_photo, list_item, new_cast, page_of, remove_photo, respond, take_back, tiny_picture, withdraw,
+}
 import ./main { play }
 
 with scenarios
+
+// Adds a photo, and returns its id.
+fn new_photo(keeper: TestClient, id: Str) -> Text {
+  earlier = page_of(keeper, id).photo_ids
+  add_photo(keeper, id)
+  page_of(keeper, id).photo_ids.first_where(it => not earlier.has(it)) else panic("it was added")
+}
+
+fn expect_kept(keeper: TestClient, id: Str, photo_id: Str) {
+  expect remove_photo(keeper, id, photo_id) fails e and e.message.starts_with("Someone is waiting")
+  expect keeper.get("/photos/{id}/{photo_id}").status() == 200
+}
+
+test "a photo stays while someone waits who responded when it was there" {
+  play(() => {
+    cast = new_cast()
+    id = list_item(cast.sam)
+    a = new_photo(cast.sam, id)
+    respond(cast.dee, id, 9_000)
+    (b, c) = (new_photo(cast.sam, id), new_photo(cast.sam, id))
+    expect_kept(cast.sam, id, a)
+    remove_photo(cast.sam, id, c)
+
+    respond(cast.dee, id, 9_500)
+    expect_kept(cast.sam, id, b)
+    expect page_of(cast.dee, id).photo_ids == [copy a, copy b]
+
+    take_back(cast.dee, id)
+    for photo_id in [a, b] { remove_photo(cast.sam, id, photo_id) }
+    expect page_of(cast.dee, id).photo_ids.is_empty()
+  })
+}
 
 test "a photo reaches each circle with its listing, and outlasts a restart" {
   play(() => {
