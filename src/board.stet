@@ -4,7 +4,6 @@ import server/backend { Now, User }
 import ../share/circles { Circle, Schedule }
 import ../share/items { Category }
 import ./access { Posting }
-import ./photos
 import ./state { State }
 
 pub data Card {
@@ -60,7 +59,7 @@ fn Card.new(db: State, id: Str, posting: Posting) -> Card {
     id,
     title: item.title,
     category: item.category,
-    photo_id: photos.ids(db, id).first(),
+    photo_id: db.photo_ids(id).first(),
     summary: "{item.lot()} · {item.condition.title}",
     field: db.oil_field(posting.field_id).name,
     is_own_field: posting.circle is :field,

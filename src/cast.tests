@@ -78,6 +78,13 @@ pub fn add_photo(keeper: TestClient, id: Str, bytes: [u8] = tiny_picture()) {
   }))
 }
 
+// Adds a photo, and returns its id.
+pub fn new_photo(keeper: TestClient, id: Str) -> Text {
+  earlier = page_of(keeper, id).photo_ids
+  add_photo(keeper, id)
+  page_of(keeper, id).photo_ids.first_where(it => not earlier.has(it)) else panic("it was added")
+}
+
 pub fn remove_photo(keeper: TestClient, id: Str, photo_id: Str) {
   keeper.send(Server.photos.remove(id, photo_id))
 }

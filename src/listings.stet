@@ -7,7 +7,6 @@ import ../share/posts { FieldId }
 import ./access { Part }
 import ./decisions { Tally }
 import ./entries { Entry }
-import ./photos
 import ./records { Listing }
 import ./responses { Subject }
 import ./standings { Verdict }
@@ -64,7 +63,7 @@ export query one(user: User, db: State, now: Now, id: Text) -> ListingPage {
   ListingPage {
     id,
     item: posting.item,
-    photo_ids: photos.ids(db, id),
+    photo_ids: db.photo_ids(id),
     field: field.name,
     division: field.division,
     listed_by: db.name_of(posting.listed_by),

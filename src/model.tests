@@ -10,7 +10,8 @@ import ../share/posts { Post }
 import ./account { signed_in }
 import ./board
 import ./cast {
-  can_see, decline, list_item, new_cast, page_of, pump, release, respond, take_back, withdraw,
+  add_photo, can_see, decline, list_item, new_cast, new_photo, page_of, pump, release, remove_photo,
+  respond, take_back, withdraw,
 }
 import ./main { play }
 import ./marks
@@ -30,6 +31,8 @@ type Step =
   | decline(lot: Pick, number: Pick)
   | release(lot: Pick, number: Pick)
   | withdraw(lot: Pick)
+  | add_photo(lot: Pick)
+  | remove_photo(lot: Pick, photo: Pick)
   | swap_posts(who: Pick, other: Pick)
   | leave_or_return(who: Pick)
   | next_day
@@ -38,12 +41,13 @@ type Step =
 type Steps = List<Step> where it.size <= 24
 
 // `ring` is 0 for the field, 1 for the company and 2 for dealers.
-data Answer { name: Text, ring: Int, amount: Amount, fate: Fate = :waiting }
+data Answer { name: Text, ring: Int, amount: Amount, photos: List<Text>, fate: Fate = :waiting }
 
 data Lot {
   id: Text,
   field_id: Text,
   opens_on: List<Int>,  // by ring
+  photos: List<Text> = [],
   answers: List<Answer> = [],
   closed_on: Int? = none,
 }
@@ -118,8 +122,11 @@ fn attempt(is_allowed: Bool, call: fn() fails CallError) -> Bool {
 fn World.is_possible(self, step: Step) -> Bool {
   match step {
     :list(who, _, _) | :answer(who, _, _) | :take_back(who, _) => not @players[who].has_left
-    :decline(lot, _) | :release(lot, _) | :withdraw(lot) =>
-      not @keeper_of(lot % @lots.size).has_left
+    :decline(lot, _)
+      | :release(lot, _)
+      | :withdraw(lot)
+      | :add_photo(lot)
+      | :remove_photo(lot, _) => not @keeper_of(lot % @lots.size).has_left
     :leave_or_return(who) => who != 0  // The admin can't disable themselves.
     :swap_posts(_, _) | :next_day | :crash => true
   }
@@ -151,7 +158,7 @@ fn World.take_step(edit self, step: Step) {
       if attempt(may, () => respond(player.client, it.id, amount))
           and it.ring_of(player.post) is some(ring) {
         it.end_waiting(:taken_back, name: player.name)
-        it.answers.push(Answer { name: player.name, ring, amount })
+        it.answers.push(Answer { name: player.name, ring, amount, photos: it.photos })
       }
     }
     :take_back(who, lot) => {
@@ -171,6 +178,26 @@ fn World.take_step(edit self, step: Step) {
       if attempt(it.closed_on is none, () => withdraw(keeper.client, it.id, "Scrapped")) {
         it.end_waiting(:withdrawn)
         it.closed_on = @today
+      }
+    }
+    :add_photo(lot) => {
+      keeper = @keeper_of(lot % @lots.size)
+      edit it = @lots[lot % @lots.size]
+      if it.closed_on is none and it.photos.size < 6 {
+        it.photos.push(new_photo(keeper.client, it.id))
+      } else {
+        expect add_photo(keeper.client, it.id) fails e and e.kind is :invalid
+      }
+    }
+    :remove_photo(lot, pick) => {
+      keeper = @keeper_of(lot % @lots.size)
+      edit it = @lots[lot % @lots.size]
+      if it.photos.is_empty() { return }
+      photo = copy it.photos[pick % it.photos.size]
+      may = it.closed_on is none
+        and not it.answers.any(answer => answer.fate is :waiting and answer.photos.has(photo))
+      if attempt(may, () => remove_photo(keeper.client, it.id, photo)) {
+        it.photos.retain(other => other != photo)
       }
     }
     :swap_posts(who, other) => {
@@ -251,6 +278,7 @@ fn World.compare(self, player: Player) {
   for lot in seen {
     page = page_of(client, lot.id)
     expect Int(page.reach) == lot.reach(@today) and page.field == @field_name(lot)
+    expect page.photo_ids.sorted() == lot.photos.sorted()
     expect page.entries.map(it => Sight {
       name: it.author,
       amount: it.amount,
@@ -350,10 +378,11 @@ fn new_world() -> World {
     world.players.push(Player { name, post, client: invited(name, post) })
   }
 
-  // One listing has a line from every circle, and another has yet to leave its field.
+  // One listing has a line from every circle, and another has yet to leave its field. That has a
+  // photo from before its request, and one from after.
   opening: [Step] = [
     :list(1, 0, 0), :answer(4, 0, 1), :answer(3, 0, 1), :answer(6, 0, 2), :answer(2, 0, 0),
-    :list(5, 1, 1), :answer(3, 1, 0),
+    :list(5, 1, 1), :add_photo(1), :answer(3, 1, 0), :add_photo(1),
   ]
 
   for step in opening { world.take_step(step) }

@@ -7,6 +7,7 @@ import server/http
 import server/private_rows { Private }
 import ../share/items { max_photos }
 import ./access
+import ./records
 import ./state { State, database }
 
 export mutation add(_user: User, id: Text, photo: Upload<5_000_000>) -> After<NewPhoto, ()> {
@@ -29,8 +30,8 @@ NewPhoto is backend_uploads.Change {
     }
 
     // The time keeps a listing's photos in the order that they were added.
-    photo_id = "{tx.now.ms().zero_pad(15)}-{@suffix}"
-    db.photos.put((@id, photo_id), Private(listing.field_id, file))
+    photo_id = "{records.photo_stamp(tx.now)}-{@suffix}"
+    db.photos.insert((@id, photo_id), Private(listing.field_id, file))
   }
 }
 
@@ -38,8 +39,6 @@ export mutation remove(edit db: State, edit tx: Tx, id: Text, photo_id: Text) {
   _ = access.listing_to_keep(db, tx, id)
   db.photos.remove((id, photo_id))
 }
-
-pub fn ids(db: State, id: Str) -> List<Text> { db.photos.all().under(id).keys().map(key => key.1) }
 
 pub fn send(
   caller: http.SignedIn<Text>,

@@ -1,18 +1,12 @@
 import test_tabs { css }
 import server/scenarios { TestClient, becomes_true, kill, move_clock, start }
 import ./cast {
-  add_photo, list_item, new_cast, page_of, remove_photo, respond, take_back, tiny_picture, withdraw,
+  add_photo, list_item, new_cast, new_photo, page_of, remove_photo, respond, take_back,
+  tiny_picture, withdraw,
 }
 import ./main { play }
 
 with scenarios
-
-// Adds a photo, and returns its id.
-fn new_photo(keeper: TestClient, id: Str) -> Text {
-  earlier = page_of(keeper, id).photo_ids
-  add_photo(keeper, id)
-  page_of(keeper, id).photo_ids.first_where(it => not earlier.has(it)) else panic("it was added")
-}
 
 fn expect_kept(keeper: TestClient, id: Str, photo_id: Str) {
   expect remove_photo(keeper, id, photo_id) fails e and e.message.starts_with("Someone is waiting")

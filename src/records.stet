@@ -15,7 +15,8 @@ pub proof fn has_a_reason(decision: Decision) { claim not decision.reason.is_bla
 pub type Status = waiting | taken_back(Moment) | declined(Decision)
 
 // An engineer's request or a dealer's bid. `post` and `circle` are its author's when they made it.
-// A request's note says which purchase it would avoid.
+// A request's note says which purchase it would avoid. `photo_ids` has the listing's photos at that
+// time, and is none in a response that was saved before those were recorded.
 pub data Response {
   author_id: Text,
   post: Post,
@@ -24,7 +25,20 @@ pub data Response {
   note: Note,
   made_at: Moment,
   status: Status = :waiting,
+  photo_ids: List<Text>? = none,
 } where (circle is :dealers) == (post is :dealer(_))
+
+// A photo's id begins with this, for the time that it was added, and then a dash.
+pub fn photo_stamp(at: Moment) -> Text { at.ms().zero_pad(15) }
+
+// Whether one of the listing's photos was already there when this was sent. The times only decide
+// if nothing was recorded, since two can tie, and a clock can be set back.
+pub fn Response.was_sent_with(self, photo_id: Str) -> Bool {
+  claim if @photo_ids is some(recorded) { result == recorded.has(photo_id) }
+
+  if @photo_ids is some(recorded) { return recorded.has(photo_id) }
+  photo_id.cut('-').0 <= photo_stamp(@made_at)
+}
 
 // `number` is that of the response which got the item.
 pub data Release { number: Size, by: Text, at: Moment, note: Note }

@@ -76,6 +76,7 @@ export mutation send(edit db: State, edit tx: Tx, seen: Seen<Subject>, amount: A
     amount,
     note,
     made_at: tx.now,
+    photo_ids: db.photo_ids(id),
   })
 
   prove if had_one_each { rules.has_one_waiting_each(listing) }

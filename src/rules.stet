@@ -29,6 +29,18 @@ pub fn may_change_photos(listing: Listing, actor: Actor) -> Bool {
   actor.keeps(listing) and listing.stage is :open
 }
 
+// This goes for replacing a photo as well as removing it.
+pub fn may_lose_photo(listing: Listing, photo_id: Str) -> Bool {
+  listing.responses.all(it => it.status is not :waiting or not it.was_sent_with(photo_id))
+}
+
+// The rule above rests on this one.
+pub fn records_photos(was: Listing, edited: Listing, photo_ids: List<Text>) -> Bool {
+  every number in was.responses.size..edited.responses.size {
+    edited.responses[number].photo_ids == photo_ids
+  }
+}
+
 pub fn is_edited_fairly(was: Listing, edited: Listing, actor: Actor) -> Bool {
   edited.item == was.item
     or (actor.keeps(was) and was.responses.all(it => it.status is not :waiting))

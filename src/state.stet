@@ -192,6 +192,25 @@ pub State is saved_state.Stored {
 
     kept_present = tx.keeps_rule("an item goes to someone who can sign in and see it", is_present)
     proved require kept_present
+
+    has_record = listings.all_changes(before.listings, (id, was, edited) => {
+      if was is some(earlier) and edited is some(later) {
+        rules.records_photos(unsealed(earlier), unsealed(later), after.photo_ids(id))
+      } else {
+        true
+      }
+    })
+
+    kept_record = tx.keeps_rule("a response records the photos that were there", has_record)
+    proved require kept_record
+
+    photos_stay = photos.all_changes(before.photos, ((id, photo_id), was, _) => {
+      was is none
+        or (listings.get(id) is some(stored) and rules.may_lose_photo(unsealed(stored), photo_id))
+    })
+
+    kept_staying = tx.keeps_rule("a photo stays while those who had it wait", photos_stay)
+    proved require kept_staying
   }
 }
 
@@ -229,6 +248,14 @@ pub fn State.post_of(self, user_id: Str) -> Post {
   }
 
   @people.get(user_id)?.post else :unplaced
+}
+
+// In the order that they were added.
+pub fn State.photo_ids(self, id: Str) -> List<Text> {
+  // The rules and the mutations both call this too.
+  claim every photo_id: Text { result.has(photo_id) == @photos.has((id, photo_id)) }
+
+  @photos.all().under(id).keys().map(key => key.1)
 }
 
 pub fn State.name_of(self, user_id: Str) -> Text { @people.get(user_id)?.name else "" }

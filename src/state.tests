@@ -30,7 +30,15 @@ fn sample_state() -> State {
 
 fn response(author_id: Str, circle: Circle, on_day: Int, amount: Amount = 100) -> Response {
   post = sample_state().post_of(author_id)
-  Response { author_id, post, circle, amount, note: "A new one", made_at: day(on_day) }
+  Response {
+    author_id,
+    post,
+    circle,
+    amount,
+    note: "A new one",
+    made_at: day(on_day),
+    photo_ids: some([]),
+  }
 }
 
 fn listing_with(responses: [Response]) -> Listing { Listing { ..new_listing(), responses } }
@@ -114,13 +122,16 @@ test "a listing is filed under its own field" {
     == "a listing is filed under its own field"
 }
 
+fn fake_photo(name: Str) -> Private<SavedFile> {
+  Private("mesa", SavedFile { file: attachments.fake_file(), name, media_type: "image/gif" })
+}
+
 // The rules that adding a photo to that listing, and removing it, would break.
 fn rules_against_photo(user_id: Str, listing: Listing?) -> List<Text> {
   var bare = sample_state()
   if listing is some(saved) { bare.save_listing("1", saved) }
   var pictured = copy bare
-  photo = SavedFile { file: attachments.fake_file(), name: "a.gif", media_type: "image/gif" }
-  pictured.photos.put(("1", "a"), Private("mesa", photo))
+  pictured.photos.put(("1", "a"), fake_photo("a.gif"))
   [broken_rule(bare, pictured, user_id, day(26)), broken_rule(pictured, bare, user_id, day(26))]
 }
 
@@ -135,6 +146,37 @@ test "only its storekeeper changes an open listing's photos" {
     ("sam", none),
   ] {
     expect rules_against_photo(user_id, listing) == [rule, rule]
+  }
+}
+
+test "a photo stays while those who had it wait" {
+  rule = "a photo stays while those who had it wait"
+  without = response("eve", :field, 1)
+  with_it = Response { ..response("gus", :company, 10), photo_ids: some(["a"]) }
+  expect rules_against_photo("sam", listing_with([without])) == ["", ""]
+  expect rules_against_photo("sam", listing_with([without, with_it])) == ["", rule]
+  declined = Response { ..with_it, status: declined_by("sam") }
+  expect rules_against_photo("sam", listing_with([declined])) == ["", ""]
+
+  // Nor can another file take its place.
+  var before = sample_state()
+  before.save_listing("1", listing_with([with_it]))
+  before.photos.put(("1", "a"), fake_photo("a.gif"))
+  var after = copy before
+  after.photos.put(("1", "a"), fake_photo("b.gif"))
+  expect broken_rule(before, after, "sam", day(26)) == rule
+}
+
+test "a response records the photos that were there" {
+  rule = "a response records the photos that were there"
+  var before = sample_state()
+  before.save_listing("1", new_listing())
+  before.photos.put(("1", "a"), fake_photo("a.gif"))
+  records: [(List<Text>?, Str)] = [(some(["a"]), ""), (some([]), rule), (none, rule)]
+  for (photo_ids, broken) in records {
+    var after = copy before
+    after.save_listing("1", listing_with([Response { ..response("eve", :field, 1), photo_ids }]))
+    expect broken_rule(before, after, "eve", day(1)) == broken
   }
 }
 
