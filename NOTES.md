@@ -5,7 +5,6 @@
 - **Does the ranking bind the storekeeper?** The spec only says so for dealers. Here it does for everyone: an item goes to the first in line, and to choose someone else, the storekeeper declines those ahead and says why.
 - **Can a lot be split?** Here it goes whole, to one response. To split 120 joints of pipe, list them as several lots.
 - **Is a division a circle of its own?** The spec gives two periods, so there are three circles: the field, the company and dealers. A division is only shown beside its fields' names.
-- **May photos change while someone is waiting?** Here they may, though the description can't. So a dealer can win a lot whose photos were all replaced after they bid.
 - **May the same item be listed twice?** Nothing notices if it is. So a storekeeper can leave a request waiting on one, list the item again with 0 and 0 days, and sell that to a dealer with no reason given. A least number of days would stop the quick sale.
 - **Which currency?** Every amount is in US dollars.
 
@@ -25,6 +24,7 @@
 13. A person has at most one waiting response to a listing.
 14. The savings count each release once, on the day of the release, for the amount of the response that got the item.
 15. An item is only released to someone who can sign in and see its listing at that moment, even from an old screen.
+16. A photo that was there when someone responded stays for as long as they wait. A changed response counts as newly sent.
 
 Each person has one post, which says what they may see and do:
 
@@ -46,6 +46,6 @@ Each person has one post, which says what they may see and do:
 - A response or a new listing is refused if its sender's post changed while it was on its way.
 - A response keeps the circle that its author was in when they made it. It keeps waiting if they move or their account is disabled, and they can take it back under any post that the listing has reached.
 - In the line, storekeepers and head office see a mark on each response whose author is disabled, has no post, has become a dealer since their request, or has moved where the listing hasn't reached. It names the first of those that applies, and goes when its cause does. A marked response has no Release button, and holds back those behind it until it's declined.
-- A listing has up to six photos, which its storekeeper can add or remove for as long as it's open. The page sends a smaller copy, without the place where it was taken.
+- A listing has up to six photos, which its storekeeper can add for as long as it's open, and remove unless rule 16 keeps them. A photo that's added while a response is on its way counts as having been there. The page sends a smaller copy, without the place where it was taken.
 - A field's storekeepers are mailed about each new response, but not about a change to a waiting one. Its author is mailed about what comes of it. A mail has the item's name and a link, and no amount or reason. Nobody is mailed when a listing reaches them.
 - Being an admin is apart from having a post. The first admin starts at head office. An admin can give anyone any post, including themselves, so has to be trusted.

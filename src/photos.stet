@@ -8,6 +8,7 @@ import server/private_rows { Private }
 import ../share/items { max_photos }
 import ./access
 import ./records
+import ./rules
 import ./state { State, database }
 
 export mutation add(_user: User, id: Text, photo: Upload<5_000_000>) -> After<NewPhoto, ()> {
@@ -36,7 +37,22 @@ NewPhoto is backend_uploads.Change {
 }
 
 export mutation remove(edit db: State, edit tx: Tx, id: Text, photo_id: Text) {
-  _ = access.listing_to_keep(db, tx, id)
+  spec found = old db.listing(id)
+  claim succeeds
+    == (found is some(it)
+      and it.stage is :open
+      and old db.post_of(tx.user_id) == :storekeeper(it.field_id)
+      and (rules.may_lose_photo(it, photo_id) or not (old db).photos.has((id, photo_id))))
+  claim if succeeds { not db.photos.has((id, photo_id)) }
+
+  listing = access.listing_to_keep(db, tx, id)
+  if not db.photos.has((id, photo_id)) { return }
+  if listing.responses.any(it => it.status is :waiting and it.was_sent_with(photo_id)) {
+    fail calls.invalid(
+      "Someone is waiting who responded while this photo was here, so it can't be removed now."
+    )
+  }
+
   db.photos.remove((id, photo_id))
 }
 

@@ -1,10 +1,11 @@
 import test_tabs { css }
 import server/scenarios { TestClient, becomes_true, kill, move_clock, start }
 import ./cast {
-  add_photo, list_item, new_cast, new_photo, page_of, remove_photo, respond, take_back,
+  add_photo, decline, list_item, new_cast, new_photo, page_of, remove_photo, respond, take_back,
   tiny_picture, withdraw,
 }
 import ./main { play }
+import ./people { invited }
 
 with scenarios
 
@@ -30,6 +31,38 @@ test "a photo stays while someone waits who responded when it was there" {
     take_back(cast.dee, id)
     for photo_id in [a, b] { remove_photo(cast.sam, id, photo_id) }
     expect page_of(cast.dee, id).photo_ids.is_empty()
+  })
+}
+
+test "a photo stays until the last who had it stops waiting, even if the clock was set back" {
+  play(() => {
+    cast = new_cast()
+    id = list_item(cast.sam, days: (5, 5))
+    move_clock(1h)
+    a = new_photo(cast.sam, id)
+    move_clock(-30m)
+    eli = invited("eli", :engineer(cast.mesa))
+    for person in [copy cast.eve, copy eli] { respond(person, id, 100) }
+    kill()
+    start([])
+    take_back(eli, id)
+    expect_kept(cast.sam, id, a)
+    decline(cast.sam, id, 0, "Too small")
+    remove_photo(cast.sam, id, a)
+  })
+}
+
+test "a storekeeper is told why a photo has to stay" with test_tabs {
+  play(() => {
+    cast = new_cast()
+    id = list_item(cast.sam)
+    add_photo(cast.sam, id)
+    respond(cast.dee, id, 9_000)
+    tab = cast.sam.open_tab("/listings/{id}")
+    tab.click("Remove photo")
+    tab.click("Remove it")
+    expect tab.has_text(css("body"), "Someone is waiting who responded while this photo was here")
+    expect tab.count(css(".gallery .photo")) == 1
   })
 }
 
