@@ -1,10 +1,12 @@
-// A form may arrive after an admin has given its sender another post. It's saved only under the
-// post that it was filled in for.
+// A form may arrive after an admin has given its sender another post, or a photo that its screen
+// showed has been removed. It's saved only on the terms that it was filled in for.
 import test_tabs { BrowserTab, css }
-import server/scenarios { stored_rows, wait }
+import server/scenarios { TestClient, stored_rows, wait }
 import ../share/posts { Post }
 import ./account { signed_in }
-import ./cast { every_post, list_item, new_cast, page_of }
+import ./cast {
+  add_photo, every_post, line_of, list_item, new_cast, new_photo, page_of, remove_photo,
+}
 import ./main { play }
 import ./people { give_post, invited }
 
@@ -45,5 +47,36 @@ test "an item is listed only in the field that its form showed" {
     tab.type("Condition", "Unused")
     send_while_given(tab, "sam", now)
     expect stored_rows("listings").size == if now == :storekeeper(cast.mesa) { 1 } else { 0 }
+  })
+}
+
+fn bid_form(dealer: TestClient, id: Str) -> BrowserTab {
+  tab = dealer.open_tab("/listings/{id}")
+  tab.type(css("[name=amount]"), "9000")
+  tab
+}
+
+test "a bid on its way is refused if a photo is removed, and not if one is added" {
+  play(() => {
+    cast = new_cast()
+    id = list_item(cast.sam)
+    a = new_photo(cast.sam, id)
+    tab = bid_form(cast.dee, id)
+    tab.set_network(:late_request(2s))
+    tab.click("Send bid")
+    remove_photo(cast.sam, id, a)
+    wait(20s)
+    expect page_of(cast.sam, id).entries.is_empty()
+    expect tab.has_text(css("body"), "A photo has been removed")
+    tab.close()
+
+    bid_form(cast.dee, id).click("Send bid")
+    second = bid_form(invited("rex", :dealer("Rex Iron")), id)
+    second.set_network(:late_request(2s))
+    second.click("Send bid")
+    add_photo(cast.sam, id)
+    expect line_of(cast.sam, id) == ["dee"]
+    wait(20s)
+    expect line_of(cast.sam, id) == ["dee", "rex"]
   })
 }
