@@ -5,7 +5,7 @@ import server/scenarios { TestClient, stored_rows, wait }
 import ../share/posts { Post }
 import ./account { signed_in }
 import ./cast {
-  add_photo, every_post, line_of, list_item, new_cast, new_photo, page_of, remove_photo,
+  add_photo, every_post, line_of, list_item, new_cast, new_photo, page_of, remove_photo, respond,
 }
 import ./main { play }
 import ./people { give_post, invited }
@@ -78,5 +78,61 @@ test "a bid on its way is refused if a photo is removed, and not if one is added
     expect line_of(cast.sam, id) == ["dee"]
     wait(20s)
     expect line_of(cast.sam, id) == ["dee", "rex"]
+  })
+}
+
+type PhotoChange = add | remove_first | swap | add_and_remove
+
+// A pause lets an open screen catch up after each part.
+fn change_photos(keeper: TestClient, id: Str, change: PhotoChange, pause: Duration) {
+  if change is :remove_first | :swap { remove_photo(keeper, id, page_of(keeper, id).photo_ids[0]) }
+  if change is not :remove_first {
+    added = new_photo(keeper, id)
+    wait(pause)
+    if change is :add_and_remove { remove_photo(keeper, id, added) }
+  }
+
+  wait(pause)
+}
+
+test "a response is refused just when its screen has shown a photo that's gone, and only once" {
+  set_time_limit(5m)
+  play(() => {
+    cast = new_cast()
+    id = list_item(cast.sam)
+    for _ in 0..2 { add_photo(cast.sam, id) }
+    tab = each(copy cast.gus, copy cast.dee).open_tab("/listings/{id}")
+    tab.type(css("[name=note]"), "A new pump for well 12")
+    tab.type(css("[name=amount]"), "9000")
+
+    // The screen follows the change before the press, or else the change overtakes the response.
+    (change, is_followed) = (PhotoChange.all[each(0..PhotoChange.all.size)], each(true, false))
+    if is_followed { change_photos(cast.sam, id, change, 3s) }
+    tab.set_network(:late_request(2s))
+    tab.click(css("form .primary"))
+    if not is_followed { change_photos(cast.sam, id, change, 0s) }
+    wait(20s)
+
+    if change is :remove_first | :swap or (change is :add_and_remove and is_followed) {
+      expect page_of(cast.sam, id).entries.is_empty()
+      expect tab.has_text(css("body"), "A photo has been removed")
+      tab.set_network(:ok)
+      tab.click(css("form .primary"))
+    }
+
+    expect page_of(cast.sam, id).entries.map(it => it.amount) == [9_000]
+  })
+}
+
+test "a change of photos doesn't stop anyone from taking back their response" {
+  play(() => {
+    cast = new_cast()
+    id = list_item(cast.sam)
+    respond(cast.dee, id, 9_000)
+    tab = cast.dee.open_tab("/listings/{id}")
+    change_photos(cast.sam, id, :add_and_remove, 3s)
+    tab.click("Take back")
+    tab.click("Yes, take it back")
+    expect line_of(cast.sam, id).is_empty()
   })
 }
