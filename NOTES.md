@@ -44,6 +44,7 @@ Each person has one post, which says what they may see and do:
 - A release ends the responses that ranked lower, whose authors are told so. Withdrawing a listing takes a reason, which everyone who was waiting is shown.
 - Changing a response takes the old one back and adds a new one, which counts as later in a tie. Someone who was declined may answer again, up to 20 responses in all.
 - A response or a new listing is refused if its sender's post changed while it was on its way.
+- A response is refused if its screen has shown a description that has since changed, or a photo that has since been removed. The person is told, and can send it again. An added photo doesn't stop it, and no change of photos stops taking one back.
 - A response keeps the circle that its author was in when they made it. It keeps waiting if they move or their account is disabled, and they can take it back under any post that the listing has reached.
 - In the line, storekeepers and head office see a mark on each response whose author is disabled, has no post, has become a dealer since their request, or has moved where the listing hasn't reached. It names the first of those that applies, and goes when its cause does. A marked response has no Release button, and holds back those behind it until it's declined.
 - A listing has up to six photos, which its storekeeper can add for as long as it's open, and remove unless rule 16 keeps them. A photo that's added while a response is on its way counts as having been there. The page sends a smaller copy, without the place where it was taken.

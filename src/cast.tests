@@ -101,7 +101,8 @@ pub fn can_see(person: TestClient, id: Str) -> Bool {
 pub fn page_of(person: TestClient, id: Str) -> ListingPage { person.send(Server.listings.one(id)) }
 
 pub fn respond(person: TestClient, id: Str, amount: Amount, note: Note = "A new one") {
-  person.send(Server.responses.send(Seen.of(page_of(person, id).subject), amount, note))
+  page = page_of(person, id)
+  person.send(Server.responses.send(Seen.of(page.subject), page.photo_ids, amount, note))
 }
 
 pub fn take_back(person: TestClient, id: Str) {

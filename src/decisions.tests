@@ -221,7 +221,7 @@ test "if a request and a release to a dealer race, exactly one succeeds" {
     cast = new_cast()
     id = list_item(cast.sam)
     respond(cast.dee, id, 100)
-    request = Server.responses.send(Seen.of(page_of(cast.gus, id).subject), 50, "A new one")
+    request = Server.responses.send(Seen.of(page_of(cast.gus, id).subject), [], 50, "A new one")
     simulate(only: [], () => {
       replies = tasks.map_index(2, i => {
         if i == 0 {

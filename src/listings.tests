@@ -75,7 +75,7 @@ test "an item is edited only by its storekeeper, and never under someone who is 
     expect cast.sam.send(editing) fails e and e.message.starts_with("Someone is waiting")
 
     take_back(cast.eve, id)
-    bid_from_old_screen = Server.responses.send(Seen.of(page_of(cast.dee, id).subject), 900, "")
+    bid_from_old_screen = Server.responses.send(Seen.of(page_of(cast.dee, id).subject), [], 900, "")
     expect cast.sam.send(editing).title == "Half a pump"
     expect cast.dee.send(bid_from_old_screen) fails e and e.code == "changed_elsewhere"
   })

@@ -1,3 +1,5 @@
+import calls { Seen }
+import tasks
 import test_tabs { css }
 import server/scenarios { TestClient, becomes_true, kill, move_clock, start }
 import ./cast {
@@ -6,6 +8,8 @@ import ./cast {
 }
 import ./main { play }
 import ./people { invited }
+import ./photos
+import ./responses
 
 with scenarios
 
@@ -49,6 +53,30 @@ test "a photo stays until the last who had it stops waiting, even if the clock w
     expect_kept(cast.sam, id, a)
     decline(cast.sam, id, 0, "Too small")
     remove_photo(cast.sam, id, a)
+  })
+}
+
+test "if a bid and the removal of its photo race, exactly one succeeds" {
+  set_time_limit(5m)
+  play(() => {
+    cast = new_cast()
+    id = list_item(cast.sam)
+    a = new_photo(cast.sam, id)
+    bid = Server.responses.send(Seen.of(page_of(cast.dee, id).subject), [copy a], 9_000, "")
+    simulate(only: [], () => {
+      replies = tasks.map_index(2, i => {
+        if i == 0 {
+          cast.sam.post_call(Server.photos.remove(id, a))
+        } else {
+          cast.dee.post_call(bid)
+        }
+      })
+
+      expect replies.count(it => it.status() < 300) == 1
+      page = page_of(cast.sam, id)
+      expect (page.photo_ids.size, page.entries.size)
+        == if replies[0].status() < 300 { (0, 0) } else { (1, 1) }
+    })
   })
 }
 

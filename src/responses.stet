@@ -19,8 +19,16 @@ pub data Subject { key id: Text, item: Item, post: Post, sent: Int }
 // This keeps one person from making a listing's row grow without end.
 const max_responses_each = 20
 
-// If the caller already has a response waiting, this takes its place.
-export mutation send(edit db: State, edit tx: Tx, seen: Seen<Subject>, amount: Amount, note: Note) {
+// If the caller already has a response waiting, this takes its place. `shown_photos` has the ids of
+// those that their screen showed. They aren't in the Subject, since an added one stops nothing.
+export mutation send(
+  edit db: State,
+  edit tx: Tx,
+  seen: Seen<Subject>,
+  shown_photos: List<Text>,
+  amount: Amount,
+  note: Note,
+) {
   spec found = old db.listing(seen.value.id)
   spec caller_post = old db.post_of(tx.user_id)
   claim succeeds
@@ -29,6 +37,7 @@ export mutation send(edit db: State, edit tx: Tx, seen: Seen<Subject>, amount: A
       and access.may_see(it, caller_post, old tx.now)
       and (caller_post is :dealer(_) or (caller_post is :engineer(_) and has_words(note)))
       and is_up_to_date(seen.value, it, old tx.user_id, caller_post)
+      and shown_photos.all(photo_id => (old db).photos.has((seen.value.id, photo_id)))
       and seen.value.sent < 20)
   claim if succeeds and found is some(was) {
     db.listing(seen.value.id) is some(it)
@@ -37,6 +46,7 @@ export mutation send(edit db: State, edit tx: Tx, seen: Seen<Subject>, amount: A
       and added.amount == amount
       and added.note == note
       and added.post == seen.value.post
+      and shown_photos.all(photo_id => added.was_sent_with(photo_id))
       and (rules.has_one_waiting_each(it) or not rules.has_one_waiting_each(was))
   }
 
@@ -47,6 +57,7 @@ export mutation send(edit db: State, edit tx: Tx, seen: Seen<Subject>, amount: A
   spec had_one_each = rules.has_one_waiting_each(reached)
   var listing = reached
   check_unchanged(seen, listing, tx.user_id, post)
+  check_photos(db, id, shown_photos)
   if seen.value.sent >= max_responses_each {
     fail calls.invalid(
       "You've answered this listing {max_responses_each} times, which is the most that anyone can."
@@ -123,6 +134,13 @@ fn waiting_response(listing: Listing, author_id: Str) -> Size? {
 fn check_unchanged(seen: Seen<Subject>, listing: Listing, author_id: Str, post: Post) {
   sent = listing.responses.count(it => it.author_id == author_id)
   seen.check_unchanged(Subject { id: seen.value.id, item: listing.item, post, sent })
+}
+
+fn check_photos(db: State, id: Str, shown_photos: [Text]) {
+  if shown_photos.all(photo_id => db.photos.has((id, photo_id))) { return }
+  fail calls.invalid(
+    "A photo has been removed since you opened this listing. Look at it again before you send this."
+  ).with_code("photo_removed")
 }
 
 // Only claims use these.

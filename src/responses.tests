@@ -15,7 +15,7 @@ with scenarios
 // Sends a valid response, without asking for the listing's page.
 fn respond_unseen(person: TestClient, id: Str) {
   subject = Subject { id, item: pump(), post: person.send(Server.account.me()).post, sent: 0 }
-  person.send(Server.responses.send(Seen.of(subject), 500, "A new pump"))
+  person.send(Server.responses.send(Seen.of(subject), [], 500, "A new pump"))
 }
 
 test "nobody answers a listing before it reaches their circle" {
@@ -74,7 +74,7 @@ test "if a person answers from three screens at once, one response waits" {
     simulate(only: [], () => {
       replies = tasks.map(
         amounts,
-        amount => cast.eve.post_call(Server.responses.send(seen, amount, "A new one")),
+        amount => cast.eve.post_call(Server.responses.send(seen, [], amount, "A new one")),
       )
       saved = replies.find_where(it => it.status() < 300) else panic("all were refused")
       expect replies.count(it => it.status() < 300) == 1

@@ -29,8 +29,8 @@ class Person:
             return json.loads(reply.read() or "null")
 
     def respond(self, listing_id, amount, note):
-        seen = self.call("listings/one", id=listing_id)["subject"]
-        self.call("responses/send", seen=seen, amount=amount, note=note)
+        page = self.call("listings/one", id=listing_id)
+        self.call("responses/send", seen=page["subject"], shown_photos=page["photo_ids"], amount=amount, note=note)
 
 
 def eventually(attempt):

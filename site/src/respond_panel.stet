@@ -17,8 +17,32 @@ pub view RespondPanel(page: ListingPage) {
   live is_dealer = page.circle is :dealers
   var is_changing = false
 
+  // A photo that goes from the screen stays in this until they've been told, since they may not
+  // have noticed.
+  var shown_photos = List<Text>()
+
+  fn note_photos() {
+    @shown_photos += page.photo_ids.filter(it => not @shown_photos.has(it))
+  }
+
+  task follow_photos {
+    restart on page.photo_ids
+
+    note_photos()
+  }
+
   fn send(amount: Amount, note: Note) {
-    await Server.responses.send(@decision.seen, amount, note)
+    note_photos()
+    await Server.responses.send(@decision.seen, @shown_photos, amount, note) catch refusal {
+      // The refusal can come before the screen has caught up, so this asks which photos are left.
+      if refusal.code == "photo_removed" {
+        left = await Server.listings.one(page.id)
+        @shown_photos.retain(it => left.photo_ids.has(it))
+      }
+
+      fail refusal
+    }
+
     @is_changing = false
   }
 
