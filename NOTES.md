@@ -1,12 +1,7 @@
 # Notes
 
 ## Open questions about the spec
-- **May a storekeeper skip a circle?** The spec sets no least number of days, so 0 is allowed, for either circle. An item with 0 and 0 reaches dealers at once, though a company request still comes first.
-- **Does the ranking bind the storekeeper?** The spec only says so for dealers. Here it does for everyone: an item goes to the first in line, and to choose someone else, the storekeeper declines those ahead and says why.
-- **Can a lot be split?** Here it goes whole, to one response. To split 120 joints of pipe, list them as several lots.
-- **Is a division a circle of its own?** The spec gives two periods, so there are three circles: the field, the company and dealers. A division is only shown beside its fields' names.
-- **May the same item be listed twice?** Nothing notices if it is. So a storekeeper can leave a request waiting on one, list the item again with 0 and 0 days, and sell that to a dealer with no reason given. A least number of days would stop the quick sale.
-- **Which currency?** Every amount is in US dollars.
+None.
 
 ## Rules that must always hold
 1. Nobody sees a listing before it reaches their circle, not even an admin.
@@ -14,7 +9,7 @@
 3. A listing's days never change, so each circle gets all the time that it was promised.
 4. Responses are ranked by closest circle, then by highest value, and then by which came first.
 5. An item never goes to a dealer while a company request is waiting, even from an old screen. A dealer only gets one by a bid, so a request whose author has become a dealer can't be granted.
-6. An item only goes to the first in line, and only once. Nobody releases an item to themselves.
+6. An item only goes to the first in line, and only once. That binds everyone, so to choose someone else, the storekeeper declines those ahead. Nobody releases an item to themselves.
 7. Nobody is declined without a reason. The reason, who gave it and when are kept for good.
 8. Only a field's own storekeepers list, edit, withdraw, decline and release for it.
 9. Nobody responds in another's name, or takes back another's response. What a response says never changes.
@@ -38,13 +33,18 @@ Each person has one post, which says what they may see and do:
 
 ## Other rules that a user would notice
 - A reason, a request's purchase, an item's title and every name need at least one visible letter or digit, in any script.
-- A day is 24 hours, counted from the moment of listing, so it's the same in every time zone. A circle may have up to 365.
+- There are three circles: the field, the company and dealers. A division is only a label, which is shown beside its fields' names.
+- A day is 24 hours, counted from the moment of listing, so it's the same in every time zone. A circle may have from 0 to 365. An item with 0 and 0 reaches dealers at once, though a company request still comes first.
+- Every amount is in US dollars.
+- For now, a lot goes whole, to one response. To split 120 joints of pipe, list them as several lots.
+- Each listing stands alone, since the board can't know that two are of one item.
 - A listing stops widening when it closes. One that's released within its field is never shown outside it, and head office sees only the field, the date and the money.
 - Money saved is the purchase that the chosen request avoids. Money recovered is the chosen bid.
 - A release ends the responses that ranked lower, whose authors are told so. Withdrawing a listing takes a reason, which everyone who was waiting is shown.
 - Changing a response takes the old one back and adds a new one, which counts as later in a tie. Someone who was declined may answer again, up to 20 responses in all.
 - A response or a new listing is refused if its sender's post changed while it was on its way.
 - A response is refused if its screen has shown a description that has since changed, or a photo that has since been removed. The person is told, and can send it again. An added photo doesn't stop it, and no change of photos stops taking one back.
+- Anyone who doesn't oversee a listing sees their own response to it as "Waiting", on the listing, the board and their own list.
 - A response keeps the circle that its author was in when they made it. It keeps waiting if they move or their account is disabled, and they can take it back under any post that the listing has reached.
 - In the line, storekeepers and head office see a mark on each response whose author is disabled, has no post, has become a dealer since their request, or has moved where the listing hasn't reached. It names the first of those that applies, and goes when its cause does. A marked response has no Release button, and holds back those behind it until it's declined.
 - A listing has up to six photos, which its storekeeper can add for as long as it's open, and remove unless rule 16 keeps them. A photo that's added while a response is on its way counts as having been there. The page sends a smaller copy, without the place where it was taken.

@@ -1,6 +1,10 @@
 # Our Own Fields First
 
-An oil company's board for surplus pumps, valves and pipe. A storekeeper lists an item, and it opens to their own field, then to the whole company, and then to outside dealers. Engineers request it and name the purchase that it would avoid, and dealers bid. The storekeeper releases it to the first in line, and sees the money saved or recovered. NOTES.md has the rules, and the questions that the spec left open.
+An oil company's board for surplus pumps, valves and pipe. A storekeeper lists an item, and it opens to their own field, then to the whole company, and then to outside dealers. Engineers request it and name the purchase that it would avoid, and dealers bid. The storekeeper releases it to the first in line, and sees the money saved or recovered. NOTES.md has the rules.
+
+It has two limits:
+- **It can't know that two listings are of one item.** So a storekeeper could leave a request waiting on one, list the item again with 0 and 0 days, and sell that to a dealer with no reason given.
+- **It doesn't wholly hide whether anyone is waiting.** An edited description, a removed photo or a page's load time can hint at that.
 
 ## Starting it
 
@@ -16,23 +20,26 @@ These are proved of every change that the server can make, and are checked again
 - Only an admin gives out posts or edits the fields. Someone who joins gets no post.
 - An item never goes to a dealer while a company request is waiting. Nor does it go to a request whose author has since become a dealer.
 - An item goes only to the first in line, by circle, then value, then order of arrival, and never to the person who releases it.
+- An item goes only to someone who has an account that isn't disabled, and a post that the listing has reached, at the moment of the release.
 - People answer only as themselves, and only once the listing has reached their circle. A request's purchase isn't left empty. Nobody gets a second waiting response to a listing.
 - A response is never reworded or removed. Only its author takes it back, only the field's storekeeper declines it, and a recorded reason is never replaced.
 - Declining a response or withdrawing a listing takes a reason that has something to read.
-- Only a field's storekeeper lists, edits, releases or withdraws its items, or changes their photos. An item's description isn't edited while someone waits for it, though its photos may be.
+- Only a field's storekeeper lists, edits, releases or withdraws its items, or changes their photos. An item's description isn't edited while someone waits for it.
+- A response records the photos that its listing has, and none of those is removed or replaced while it waits.
 - A listing's days never change, a closed listing never changes, and none is removed or filed under another field.
 
 These are proved of the calls that the page makes, and the functions behind them:
-- **What's accepted.** Listing, responding, taking back, declining, releasing and withdrawing succeed exactly when they should, and save the item, days, amount and words that they were sent. A response or a listing is saved only under the post that it was written for. An edit that succeeds saves what was typed.
-- **A listing's page** is given out exactly when the listing has reached the viewer's circle. It has the saved item and days, and the widest circle that the listing really reached. It has every response for those who oversee the listing, and just their own for anyone else, each with its true amount, fate and reason. A place in line is one more than the number waiting ahead. A dealer is shown no place, and nor is a bid's author, unless they now oversee the listing.
-- **Secrets** (src/privacy.stet). Asking for the page of a hidden listing gets the same reply as if there were none. A dealer's page of an open listing is the same whoever else has answered it.
-- **The board, the yard and a person's own responses** show only listings that have reached them. A yard's row names whoever is first in line or got the item. That these lists leave nothing out is only tested.
+- **What's accepted.** Listing, responding, taking back, declining, releasing and withdrawing succeed exactly when they should, and save the item, days, amount and words that they were sent. A response or a listing is saved only under the post that it was written for, and a response only if the photos that it says were shown are all still there. Removing a photo succeeds exactly when it should. An edit that succeeds saves what was typed.
+- **A listing's page** is given out exactly when the listing has reached the viewer's circle. It has the saved item and days, and the widest circle that the listing really reached. It has every response for those who oversee the listing, and just their own for anyone else, each with its true amount, fate and reason. A place in line is one more than the number waiting ahead, and only those who oversee the listing are shown one.
+- **The marks** in a line are on exactly the waiting responses whose authors can't be given the item, and only those who oversee the listing get any.
+- **Secrets** (src/privacy.stet). Asking for the page of a hidden listing gets the same reply as if there were none. Unless someone oversees an open listing, their page of it is the same whoever else has answered it.
+- **The board, the yard and a person's own responses** show only listings that have reached them. A person's own list has a place only for a listing that they oversee. A yard's row names whoever is first in line or got the item. That these lists leave nothing out is only tested.
 - **The savings** have each release that the viewer oversees exactly once, with the amount and circle of the response that got the item, and the time of the release. A line that names an item and a taker names the right ones, and only if the listing has reached the viewer. Adding up counts each release once, and just the dealers' as recovered.
 
 The compiler checks that only a few functions in src/access.stet, the rules and the indexes can look inside a saved listing or photo (src/main.stet).
 
 ### Where the proofs stop
-- They cover calls that return or are refused, and don't rule out a panic, which saves nothing. They trust Stet's store, and its sign-in to say who is calling and whether they're an admin.
+- They cover calls that return or are refused, and don't rule out a panic, which saves nothing. They trust Stet's store, and its sign-in to say who is calling, whether they're an admin, and who is disabled.
 - One change is checked each time that it's made, since the prover can't see what the library promises: that the admin who is added from ADMIN_EMAIL is an admin as they get their first post.
 - Each rule is about one listing. Nothing knows whether two listings are of the same item, or whether a stated purchase is real.
 - The rules are about changes. Nothing checks rows that come from a backup or from another build.
@@ -41,8 +48,11 @@ The compiler checks that only a few functions in src/access.stet, the rules and 
 ## What's only tested
 
 - Everything on the page, including each total, list and bar, and the month that a release is put in. The spreadsheet's cells, and mail.
-- That the board, the yard and a person's own responses are complete, with the right counts, and that a savings line has the right field. src/model.tests compares those with a plain model, as people list, answer, decide and change posts. Orders, the search and people's names have example tests.
+- That the board, the yard and a person's own responses are complete, with the right counts, and that a savings line has the right field. src/model.tests compares those with a plain model, as people list, answer, decide, change photos, change posts and leave. Orders, the search and people's names have example tests.
 - Which text counts as something to read (src/words.stet), and that names and edited titles have to.
+- Which cause a mark or a refused release names, and that the marks' query passes on the right viewer and accounts. An open screen asks for its marks every 2 seconds, so they can be that far behind.
+- That the page says which photos it has shown.
+- Which photos a response holds if it was saved before responses recorded them. That goes by when each was added.
 - That a photo's address passes on the right viewer and time. Given those, it's proved to send one exactly when its listing has reached them.
 - That no other reply gives away a hidden listing or response, by a count, a refusal or a search (src/secrets.tests). How long a reply takes isn't compared.
 - What happens on an old screen, and in races, lost replies and crashes. Accounts are the starter's.

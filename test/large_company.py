@@ -92,6 +92,7 @@ def run():
         dealer.respond(listing_id, 100, LONGEST_NOTE)
 
     assert len(timed(keeper, "listings/one", id=listing_id)["entries"]) == 21
+    assert timed(keeper, "marks/list", id=listing_id) == []
     assert sum(timed(dealer, "board/browse", search="", category=None, page=1)["counts"]) == LISTINGS / 2
     assert len(timed(dealer, "board/browse", search="pump 901", category=None, page=1)["cards"]) == 1
     assert timed(keeper, "yard/to_decide") == LISTINGS / 2
