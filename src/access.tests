@@ -36,7 +36,7 @@ fn set_up_users(name: Str) -> Customer {
     (invited("left-{name}", :storekeeper(field)), invited("old-{name}", :head_office))
   expect signed_out.post("/_calls/sign_out", "").status() == 204
   id = list_item(keeper, pump("{name} pump"), days: (30, 30))
-  add_photo(keeper, id)
+  for _ in 0..2 { add_photo(keeper, id) }
   respond(engineer, id, 400, note: "{name} mistake")
   take_back(engineer, id)
   respond(engineer, id, 500, note: "{name} purchase")
