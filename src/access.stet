@@ -29,7 +29,7 @@ pub spec fn may_see(listing: Listing, post: Post, now: Moment) -> Bool {
   Schedule { listed_at, field_days, company_days } = listing.schedule
   until = match listing.stage {
     :open => now
-    :released(release) => min(now, release.at)
+    :released(at) => min(now, at)
     :withdrawn(decision) => min(now, decision.at)
   }
 
@@ -97,7 +97,7 @@ pub fn posting(viewer: Viewer, stored: Private<Listing>) -> Posting? {
       and it.reach == widest_circle(saved, viewer.now)
       and match saved.stage {
         :open => it.closed_at is none
-        :released(release) => it.closed_at == release.at
+        :released(at) => it.closed_at == at
         :withdrawn(decision) => it.closed_at == decision.at
       }
   }
@@ -250,30 +250,36 @@ pub fn withdrawal(viewer: Viewer, stored: Private<Listing>) -> Decision? {
   }
 }
 
-// A release is worth what the chosen response said, and counts from when it was released.
-pub spec fn worth_of(listing: Listing) -> Payoff? {
-  :released(release) = listing.stage else return none
-  chosen = try listing.responses.get(release.number)
-  Payoff { at: release.at, circle: chosen.circle, amount: chosen.amount }
+// A release is worth the money for its portion, and counts from when it was made.
+pub spec fn worth_of(response: Response) -> Payoff? {
+  :accepted(release) = response.status else return none
+  Payoff { at: release.at, circle: response.circle, amount: release.portion.amount }
 }
 
-// What a release was worth. Head office gets this even if the listing never left its field, since
-// the company's totals need it, and it says nothing of what the item was.
-pub fn payoff(viewer: Viewer, stored: Private<Listing>) -> Payoff? {
+// What each response's release was worth, by its number. Head office gets this even if the listing
+// hasn't left its field, since the company's totals need it, and it says nothing of what the item
+// was, or how many went.
+pub fn payoffs(viewer: Viewer, stored: Private<Listing>) -> List<Payoff?> {
   spec saved = unsealed(stored)
-  claim result == if may_oversee(saved, viewer.post) { worth_of(saved) } else { none }
+  claim if may_oversee(saved, viewer.post) {
+    identical(result, saved.responses.map(worth_of))
+  } else {
+    result.is_empty()
+  }
 
   // A dealer's money never counts as saved, and nobody else's as recovered.
-  claim if result is some(it) {
-    saved.stage is :released(release)
-      and (it.circle is :dealers) == (saved.responses[release.number].post is :dealer(_))
+  claim every number, payoff in result {
+    if payoff is some(it) {
+      (it.circle is :dealers) == (saved.responses[number].post is :dealer(_))
+    }
   }
 
   listing = unsealed(stored)
-  if not oversees(viewer.post, listing.field_id) { return none }
-  :released(release) = listing.stage else return none
-  chosen = listing.responses[release.number]
-  Payoff { at: release.at, circle: chosen.circle, amount: chosen.amount }
+  if not oversees(viewer.post, listing.field_id) { return [] }
+  listing.responses.map(it => {
+    :accepted(release) = it.status else return none
+    some(Payoff { at: release.at, circle: it.circle, amount: release.portion.amount })
+  })
 }
 
 // ## Taking

@@ -4,8 +4,9 @@ import codec
 import server/scenarios { TestClient }
 import ../share/circles { Days }
 import ../share/fates { Fate }
-import ../share/items { Item, Note, Reason, Title }
+import ../share/items { Item, Note, Quantity, Reason, Title }
 import ../share/money { Amount }
+import ../share/portions { Want }
 import ../share/posts { Post }
 import ./account
 import ./decisions
@@ -53,6 +54,8 @@ pub fn every_post(cast: Cast) -> List<Post> {
 pub fn pump(title: Title = "Triplex pump") -> Item {
   Item { title, category: :pump, condition: :used }
 }
+
+pub fn exactly(quantity: Quantity) -> Want { Want { quantity, takes_fewer: false } }
 
 // With no days, the listing reaches everyone at once.
 pub fn list_item(keeper: TestClient, item: Item = pump(), days: (Days, Days) = (0, 0)) -> Text {

@@ -3,6 +3,7 @@
 import calls { Seen }
 import server/backend { Tx }
 import ../share/items { Note, Reason }
+import ../share/portions { Portion }
 import ../share/posts { Post }
 import ./access
 import ./notices
@@ -23,11 +24,13 @@ export mutation release(edit db: State, edit tx: Tx, id: Text, number: Size, not
       and is_first(it.responses, number)
       and it.responses[number].author_id != old tx.user_id
       and access.may_take(old db, old tx.members, it, it.responses[number], old tx.now))
-  claim if succeeds and found is some(it) {
-    db.listing(id) == Listing {
-      ..it,
-      stage: :released(Release { number, by: old tx.user_id, at: old tx.now, note }),
-    }
+  claim if succeeds {
+    db.listing(id) is some(saved)
+      and saved.stage == :released(old tx.now)
+      and saved.responses[number].status is :accepted(given)
+      and given.by == old tx.user_id
+      and given.at == old tx.now
+      and given.note == note
   }
 
   was = access.listing_to_keep(db, tx, id)
@@ -44,7 +47,9 @@ export mutation release(edit db: State, edit tx: Tx, id: Text, number: Size, not
     )
   }
 
-  listing.stage = :released(Release { number, by: tx.user_id, at: tx.now, note })
+  portion = Portion { quantity: chosen.want.quantity, amount: chosen.amount }
+  listing.end_response(number, :accepted(Release { by: tx.user_id, at: tx.now, note, portion }))
+  listing.stage = :released(tx.now)
   db.save_listing(id, listing)
   notices.tell_authors(db, edit tx, id, was, listing)
 }
@@ -140,5 +145,6 @@ fn check_waiting(responses: [Response], number: Size) {
     :waiting => {}
     :taken_back(_) => fail calls.invalid("That response has been changed or taken back.")
     :declined(_) => fail calls.invalid("That response has already been declined.")
+    :accepted(_) => fail calls.invalid("That response has already been accepted.")
   }
 }

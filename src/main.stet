@@ -26,7 +26,7 @@ claim never uses private_rows.read_as except [
   access.photo,
   access.visible_standings,
   access.withdrawal,
-  access.payoff,
+  access.payoffs,
   access.open_listing,
   state.State.rules,
 ]

@@ -1,11 +1,13 @@
 import ../share/circles { Circle }
 import ../share/money { Amount }
+import ./cast { exactly }
 
 fn response(circle: Circle, amount: Amount) -> Response {
   Response {
     author_id: "",
     post: if circle is :dealers { :dealer("Dee Salvage") } else { :engineer("mesa") },
     circle,
+    want: exactly(1),
     amount,
     note: "A new one",
     made_at: Moment.epoch(),

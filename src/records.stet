@@ -1,9 +1,12 @@
 // A listing, as it's saved. Its responses are in the same row, so whatever decides on one has all
 // the others in hand.
+import server/store
 import ../share/circles { Circle, Schedule }
 import ../share/items { Item, Note, Reason }
 import ../share/money { Amount }
+import ../share/portions { Portion, Want }
 import ../share/posts { FieldId, Post }
+import ./whole_lots { ListingV1 }
 
 // A storekeeper's refusal, which can't be made without a reason.
 pub data Decision { by: Text, at: Moment, reason: Reason }
@@ -12,7 +15,10 @@ pub data Decision { by: Text, at: Moment, reason: Reason }
 // letting a blank one be saved.
 pub proof fn has_a_reason(decision: Decision) { claim not decision.reason.is_blank() }
 
-pub type Status = waiting | taken_back(Moment) | declined(Decision)
+// `note` tells the taker how to collect their portion.
+pub data Release { by: Text, at: Moment, note: Note, portion: Portion }
+
+pub type Status = waiting | taken_back(Moment) | declined(Decision) | accepted(Release)
 
 // An engineer's request or a dealer's bid. `post` and `circle` are its author's when they made it.
 // A request's note says which purchase it would avoid. `photo_ids` has the listing's photos at that
@@ -21,6 +27,7 @@ pub data Response {
   author_id: Text,
   post: Post,
   circle: Circle,
+  want: Want,
   amount: Amount,
   note: Note,
   made_at: Moment,
@@ -40,11 +47,9 @@ pub fn Response.was_sent_with(self, photo_id: Str) -> Bool {
   photo_id.cut('-').0 <= photo_stamp(@made_at)
 }
 
-// `number` is that of the response which got the item.
-pub data Release { number: Size, by: Text, at: Moment, note: Note }
-
-// Closing a listing leaves its responses as they were, as a record of who was waiting.
-pub type Stage = open | released(Release) | withdrawn(Decision)
+// A listing is `released` when the last of it goes. Closing one leaves its other responses as they
+// were, as a record of who was waiting.
+pub type Stage = open | released(Moment) | withdrawn(Decision)
 
 // Responses are only ever added, so each is known by its place in the list, which is its number.
 pub data Listing {
@@ -54,6 +59,11 @@ pub data Listing {
   item: Item,
   responses: List<Response> = [],
   stage: Stage = :open,
+}
+
+pub Listing is store.Row {
+  version = 2
+  fn upgrade(take old: ListingV1) -> Listing { old.upgraded() }
 }
 
 pub fn Listing.end_response(edit self, number: Size, status: Status) {
@@ -69,7 +79,7 @@ pub fn Listing.end_response(edit self, number: Size, status: Status) {
 pub fn Listing.closed_at(self) -> Moment? {
   match @stage {
     :open => none
-    :released(release) => release.at
+    :released(at) => at
     :withdrawn(decision) => decision.at
   }
 }

@@ -3,6 +3,7 @@ fn bid(made_at: Moment, photo_ids: List<Text>?) -> Response {
     author_id: "dee",
     post: :dealer("Dee Salvage"),
     circle: :dealers,
+    want: Want { quantity: 1, takes_fewer: false },
     amount: 9_000,
     note: "",
     made_at,

@@ -3,6 +3,7 @@ import calls { Seen }
 import server/backend { Tx }
 import ../share/items { Item, Note }
 import ../share/money { Amount }
+import ../share/portions { Want }
 import ../share/posts { Post }
 import ./access
 import ./notices
@@ -84,6 +85,7 @@ export mutation send(
     author_id: tx.user_id,
     post,
     circle,
+    want: Want { quantity: listing.item.quantity, takes_fewer: false },
     amount,
     note,
     made_at: tx.now,

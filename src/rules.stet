@@ -3,7 +3,7 @@
 import server/members { Members }
 import ../share/circles { circle_of }
 import ../share/posts { Post }
-import ./records { Listing, Response }
+import ./records { Listing, Release, Response }
 import ./words { has_words }
 
 // Who is making a change, and when.
@@ -81,7 +81,7 @@ pub fn keeps_responses(was: Listing, edited: Listing) -> Bool {
   }
 }
 
-// A response ends once, so a reason that's been recorded is never replaced.
+// A response ends once, so a reason or a release that's been recorded is never replaced.
 pub fn ends_responses_fairly(was: Listing, edited: Listing, actor: Actor) -> Bool {
   every number in 0..min(was.responses.size, edited.responses.size) {
     (earlier, later) = (was.responses[number], edited.responses[number])
@@ -99,6 +99,8 @@ fn may_end(listing: Listing, response: Response, actor: Actor) -> Bool {
     :taken_back(at) => response.author_id == actor.id and at == actor.now
     :declined(decision) =>
       actor.keeps(listing) and decision.by == actor.id and decision.at == actor.now
+    :accepted(release) =>
+      actor.keeps(listing) and release.by == actor.id and release.at == actor.now
   }
 }
 
@@ -118,48 +120,69 @@ pub fn gives_reasons(was: Listing, edited: Listing) -> Bool {
 
 pub fn stays_closed(was: Listing, edited: Listing) -> Bool { was.stage is :open or edited == was }
 
-// Closing is a change of its own, so the responses that it's judged by are those that were saved.
+// Withdrawing is a change of its own, so it turns down just those who were waiting.
 pub fn is_closed_by_keeper(was: Listing, edited: Listing, actor: Actor) -> Bool {
   if was.stage is not :open { return true }
-  (by, at) = match edited.stage {
-    :open => return true
-    :released(release) => (release.by, release.at)
-    :withdrawn(decision) => (decision.by, decision.at)
+  match edited.stage {
+    :open => true
+    :released(at) => actor.keeps(was) and at == actor.now
+    :withdrawn(decision) => actor.keeps(was)
+      and decision.by == actor.id
+      and decision.at == actor.now
+      and edited.responses == was.responses
   }
+}
 
-  actor.keeps(was) and by == actor.id and at == actor.now and edited.responses == was.responses
+// ## Releases
+
+// Whether the rule holds for each response that the change accepts, given its number.
+fn all_releases(was: Listing, edited: Listing, rule: fn(Size, Release) -> Bool) -> Bool {
+  every number in 0..min(was.responses.size, edited.responses.size) {
+    match (was.responses[number].status, edited.responses[number].status) {
+      (:waiting, :accepted(release)) => rule(number, release)
+      else => true
+    }
+  }
+}
+
+// A release is a change of its own, so the responses that it's judged by are those that were saved.
+pub fn releases_alone(was: Listing, edited: Listing) -> Bool {
+  all_releases(was, edited, (chosen, _) => {
+    edited.responses.size == was.responses.size and every number in 0..was.responses.size {
+      number == chosen or edited.responses[number] == was.responses[number]
+    }
+  })
 }
 
 pub fn goes_to_first_in_line(was: Listing, edited: Listing, actor: Actor) -> Bool {
-  (:open, :released(release)) = (was.stage, edited.stage) else return true
-  chosen = was.responses.get(release.number) else return false
-  chosen.status is :waiting
-    and chosen.author_id != actor.id
-    and every number in 0..was.responses.size {
+  all_releases(was, edited, (first, _) => {
+    chosen = was.responses[first]
+    chosen.author_id != actor.id and every number in 0..was.responses.size {
       other = was.responses[number]
       other.status is not :waiting
         or Int(other.circle) > Int(chosen.circle)
         or (other.circle == chosen.circle
-          and (other.amount < chosen.amount
-            or (other.amount == chosen.amount and number >= release.number)))
+          and (other.amount < chosen.amount or (other.amount == chosen.amount and number >= first)))
     }
+  })
 }
 
 // This follows from the rule above. It's the harm that matters most, so it's also said by itself,
 // with no mention of the ranking.
 pub fn puts_the_company_first(was: Listing, edited: Listing) -> Bool {
-  (:open, :released(release)) = (was.stage, edited.stage) else return true
-  chosen = edited.responses.get(release.number) else return false
-  chosen.post is not :dealer(_)
-    or edited.responses.all(it => it.post is :dealer(_) or it.status is not :waiting)
+  all_releases(was, edited, (number, _) => {
+    edited.responses[number].post is not :dealer(_)
+      or edited.responses.all(it => it.post is :dealer(_) or it.status is not :waiting)
+  })
 }
 
 // The rules above go by the post that a response was made from. This goes by the one that its
 // author has now, so a dealer can't get an item through a request from their time in the company.
 pub fn only_sells_to_dealers(was: Listing, edited: Listing, post_of: fn(Str) -> Post) -> Bool {
-  (:open, :released(release)) = (was.stage, edited.stage) else return true
-  chosen = edited.responses.get(release.number) else return false
-  chosen.post is :dealer(_) or post_of(chosen.author_id) is not :dealer(_)
+  all_releases(was, edited, (number, _) => {
+    chosen = edited.responses[number]
+    chosen.post is :dealer(_) or post_of(chosen.author_id) is not :dealer(_)
+  })
 }
 
 // Whoever gets an item has to be able to read how to collect it.
@@ -169,9 +192,10 @@ pub fn goes_to_someone_present(
   accounts: Members,
   post_of: fn(Str) -> Post,
 ) -> Bool {
-  (:open, :released(release)) = (was.stage, edited.stage) else return true
-  chosen = edited.responses.get(release.number) else return false
-  account = accounts.get(chosen.author_id) else return false
-  circle = circle_of(post_of(chosen.author_id), was.field_id) else return false
-  not account.disabled and was.schedule.has_reached(circle, release.at)
+  all_releases(was, edited, (number, release) => {
+    chosen = edited.responses[number]
+    account = accounts.get(chosen.author_id) else return false
+    circle = circle_of(post_of(chosen.author_id), was.field_id) else return false
+    not account.disabled and was.schedule.has_reached(circle, release.at)
+  })
 }

@@ -6,10 +6,11 @@ import server/backend { Now, Request, User }
 import server/http
 import server/private_rows { Private }
 import server/sheets
+import ../share/items { Item }
 import ../share/payoffs { Payoff }
 import ../share/posts { Post }
 import ./access { Viewer }
-import ./records { Listing }
+import ./records { Listing, Response }
 import ./state { State, database, unsealed }
 
 // What head office isn't told about an item that never left its field.
@@ -37,9 +38,7 @@ fn lines_for(db: State, viewer: Viewer) -> List<Line> {
 
     prove identical(db.listings.row(id), some(stored))
       and access.may_oversee(unsealed(stored), viewer.post)
-    payoff = access.payoff(viewer, stored) else continue
-    field = db.oil_field(stored.owner).name
-    lines.push(Line { field, payoff, particulars: particulars(db, viewer, id, stored) })
+    lines.append(lines_of(db, viewer, id, stored))
   }
 
   prove identical(lines.map(it => some(it.payoff)), payoffs_in(rows))
@@ -47,25 +46,35 @@ fn lines_for(db: State, viewer: Viewer) -> List<Line> {
   lines.sorted_by(it => -it.payoff.at.ms())
 }
 
-fn particulars(db: State, viewer: Viewer, id: Str, stored: Private<Listing>) -> Particulars? {
+// One listing's releases.
+fn lines_of(db: State, viewer: Viewer, id: Str, stored: Private<Listing>) -> List<Line> {
   spec saved = unsealed(stored)
-  claim if result is some(it) {
-    access.may_see(saved, viewer.post, viewer.now) and describes(db, saved, it) and it.id == id
+  proved require access.may_oversee(saved, viewer.post)
+  claim identical(result.map(it => some(it.payoff)), payoffs_of(saved.responses))
+  claim every line in result {
+    (line.particulars is not none) == access.may_see(saved, viewer.post, viewer.now)
+      and if line.particulars is some(it) { it.id == id and describes(db, saved, line.payoff, it) }
   }
 
-  claim if access.may_see(saved, viewer.post, viewer.now)
-      and access.may_oversee(saved, viewer.post)
-      and saved.stage is :released(release)
-      and saved.responses.get(release.number)?.status == :waiting {
-    result is not none
+  worths = access.payoffs(viewer, stored)
+  if worths.all(it => it is none) { return [] }
+
+  field = db.oil_field(stored.owner).name
+  (posting, standings) = (access.posting(viewer, stored), access.visible_standings(viewer, stored))
+  var lines = List<Line>()
+  for number, worth in worths {
+    payoff = worth else continue
+    particulars = posting.map(it => Particulars(db, id, it.item, standings[number].response))
+    lines.push(Line { field, payoff, particulars })
   }
 
-  posting = try access.posting(viewer, stored)
-  standings = access.visible_standings(viewer, stored)
-  taker = (try standings.first_where(it => it.fate is :accepted)).response
+  lines
+}
+
+fn Particulars.new(db: State, id: Str, item: Item, taker: Response) -> Particulars {
   Particulars {
     id,
-    title: posting.item.title,
+    title: item.title,
     taker: db.name_of(taker.author_id),
     workplace: db.workplace(taker.post),
   }
@@ -115,7 +124,11 @@ spec fn is_true_ledger(db: State, post: Post, now: Moment, lines: [Line]) -> Boo
 }
 
 spec fn payoffs_in(rows: [(Text, Private<Listing>)]) -> [Payoff?] {
-  rows.map(row => access.worth_of(unsealed(row.1))).filter(it => it is not none)
+  rows.flat_map(row => payoffs_of(unsealed(row.1).responses))
+}
+
+spec fn payoffs_of(responses: [Response]) -> [Payoff?] {
+  responses.map(access.worth_of).filter(it => it is not none)
 }
 
 // A line names only an item that has reached the post, and only the one that it's about.
@@ -123,14 +136,13 @@ spec fn is_named_truly(db: State, post: Post, now: Moment, line: Line) -> Bool {
   about = line.particulars else return true
   db.listings.row(about.id) is some(stored)
     and access.may_see(unsealed(stored), post, now)
-    and access.worth_of(unsealed(stored)) == line.payoff
-    and describes(db, unsealed(stored), about)
+    and describes(db, unsealed(stored), line.payoff, about)
 }
 
-spec fn describes(db: State, listing: Listing, about: Particulars) -> Bool {
-  :released(release) = listing.stage else return false
-  listing.responses.get(release.number) is some(chosen)
-    and about.title == listing.item.title
-    and about.taker == db.name_of(chosen.author_id)
-    and about.workplace == db.workplace(chosen.post)
+spec fn describes(db: State, listing: Listing, payoff: Payoff, about: Particulars) -> Bool {
+  about.title == listing.item.title and any taker in listing.responses {
+    access.worth_of(taker) == payoff
+      and about.taker == db.name_of(taker.author_id)
+      and about.workplace == db.workplace(taker.post)
+  }
 }

@@ -40,10 +40,10 @@ fn outcome(listing: Listing, number: Size) -> (Fate, Verdict?) {
   match (listing.responses[number].status, listing.stage) {
     (:taken_back(_), _) => (:taken_back, none)
     (:declined(decision), _) => (:declined, Verdict(decision))
-    (:waiting, :open) => (:waiting, none)
-    (:waiting, :released(release)) if release.number == number => {
+    (:accepted(release), _) => {
       (:accepted, Verdict { by: release.by, at: release.at, words: release.note })
     }
+    (:waiting, :open) => (:waiting, none)
     (:waiting, :released(_)) => (:outranked, none)
     (:waiting, :withdrawn(decision)) => (:withdrawn, Verdict(decision))
   }
@@ -78,8 +78,8 @@ pub spec fn has_fate(listing: Listing, number: Size, fate: Fate) -> Bool {
     :declined => status is :declined(_)
     :waiting => status is :waiting and stage is :open
     :withdrawn => status is :waiting and stage is :withdrawn(_)
-    :accepted => status is :waiting and stage is :released(release) and release.number == number
-    :outranked => status is :waiting and stage is :released(release) and release.number != number
+    :accepted => status is :accepted(_)
+    :outranked => status is :waiting and stage is :released(_)
   }
 }
 
@@ -90,11 +90,7 @@ pub spec fn verdict_on(listing: Listing, number: Size) -> Verdict? {
       at: decision.at,
       words: decision.reason,
     }
-    (:waiting, :released(release)) if release.number == number => Verdict {
-      by: release.by,
-      at: release.at,
-      words: release.note,
-    }
+    (:accepted(release), _) => Verdict { by: release.by, at: release.at, words: release.note }
     else => none
   }
 }

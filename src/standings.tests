@@ -1,21 +1,31 @@
 import ../share/circles { Circle, Schedule }
 import ../share/items { Reason }
 import ../share/money { Amount }
+import ../share/portions { Portion }
 import ../share/posts { Post }
-import ./cast { pump }
+import ./cast { exactly, pump }
 import ./records { Release, Stage, Status }
 
 const made_at = Moment.epoch()
 
 fn response(circle: Circle, amount: Amount, status: Status = :waiting) -> Response {
   post = if circle is :dealers { Post.dealer("Dee Salvage") } else { :engineer("mesa") }
-  Response { author_id: "", post, circle, amount, note: "A new one", made_at, status }
+  Response {
+    author_id: "",
+    post,
+    circle,
+    want: exactly(1),
+    amount,
+    note: "A new one",
+    made_at,
+    status,
+  }
 }
 
 fn decision(reason: Reason) -> Decision { Decision { by: "sam", at: made_at, reason } }
 
 // The two that have ended would otherwise be first, and the two company requests tie.
-fn standings_at(stage: Stage) -> List<Standing> {
+fn standings_at(stage: Stage, first: Status = :waiting) -> List<Standing> {
   of(Listing {
     field_id: "mesa",
     listed_by: "sam",
@@ -27,7 +37,7 @@ fn standings_at(stage: Stage) -> List<Standing> {
       response(:company, 100),
       response(:field, 400, :taken_back(made_at)),
       response(:company, 100),
-      response(:field, 1),
+      response(:field, 1, first),
     ],
     stage,
   })
@@ -38,7 +48,9 @@ test "places count from 1, and leave no gap for a response that has ended" {
 }
 
 test "a release accepts one response, and outranks only those that were still waiting" {
-  released = standings_at(:released(Release { number: 5, by: "sam", at: made_at, note: "Gate 2" }))
+  portion = Portion { quantity: 1, amount: 1 }
+  release = Release { by: "sam", at: made_at, note: "Gate 2", portion }
+  released = standings_at(:released(made_at), first: :accepted(release))
   expect released.map(it => it.fate)
     == [:outranked, :declined, :outranked, :taken_back, :outranked, :accepted]
   expect released.map(it => it.verdict?.words else "") == ["", "Too small", "", "", "", "Gate 2"]

@@ -169,6 +169,12 @@ pub State is saved_state.Stored {
     kept_by_keeper = tx.keeps_rule("only its storekeeper closes a listing", by_keeper)
     proved require kept_by_keeper
 
+    kept_alone = tx.keeps_rule(
+      "a release changes no other response",
+      all_edits(before, after, rules.releases_alone),
+    )
+    proved require kept_alone
+
     company_first = all_edits(before, after, rules.puts_the_company_first)
     kept_company_first =
       tx.keeps_rule("no dealer gets what the company is waiting for", company_first)

@@ -4,7 +4,8 @@
 import server/attachments
 import ../share/circles { Circle, Schedule }
 import ../share/money { Amount }
-import ./cast { pump }
+import ../share/portions { Portion }
+import ./cast { exactly, pump }
 import ./records { Decision, Release, Response, Stage, Status }
 
 const mesa = OilField { name: "Red Mesa", division: "Permian" }
@@ -34,6 +35,7 @@ fn response(author_id: Str, circle: Circle, on_day: Int, amount: Amount = 100) -
     author_id,
     post,
     circle,
+    want: exactly(1),
     amount,
     note: "A new one",
     made_at: day(on_day),
@@ -137,7 +139,7 @@ fn rules_against_photo(user_id: Str, listing: Listing?) -> List<Text> {
 
 test "only its storekeeper changes an open listing's photos" {
   rule = "only its storekeeper changes an open listing's photos"
-  closed = Listing { ..listing_with([response("eve", :field, 1)]), stage: released_to(0) }
+  closed = released_to(listing_with([response("eve", :field, 1)]), 0)
   expect rules_against_photo("sam", new_listing()) == ["", ""]
   for (user_id, listing) in [
     ("kit", some(new_listing())),
@@ -277,8 +279,14 @@ test "a reason has something to read" {
   expect rule_against("sam", 26, refused, it => it.item.quantity = 2) == ""
 }
 
-fn released_to(number: Size, by: Str = "sam") -> Stage {
-  :released(Release { number, by, at: day(25), note: "" })
+// The listing once that response has been given what it asked for.
+fn released_to(listing: Listing, number: Size, by: Str = "sam", on_day: Int = 25) -> Listing {
+  var edited = copy listing
+  chosen = listing.responses[number]
+  portion = Portion { quantity: chosen.want.quantity, amount: chosen.amount }
+  edited.responses[number].status = :accepted(Release { by, at: day(on_day), note: "", portion })
+  edited.stage = :released(day(on_day))
+  edited
 }
 
 // Only the library can make an account, and it picks the id. So the chosen response is moved to a
@@ -302,8 +310,7 @@ fn rule_against_release(
   listing.responses[number].author_id = taker.id
   before.save_listing("1", listing)
   var after = copy before
-  listing.stage = :released(Release { number, by: "sam", at: day(on_day), note: "" })
-  after.save_listing("1", listing)
+  after.save_listing("1", released_to(listing, number, on_day: on_day))
   saved_state.run_rules(before, after, edit tx)
   broken_in(tx)
 }
@@ -330,9 +337,10 @@ test "an item goes to the first in line" {
   expect rule_against_release([far, near], 0) == rule
   expect rule_against_release([far, response("gus", :company, 20, 501)], 0) == rule
   expect rule_against_release([far, far], 1) == rule
-  expect rule_against_release([Response { ..near, status: declined_by("sam") }], 0) == rule
+  expect rule_against_release([Response { ..near, status: declined_by("sam") }], 0)
+    == "only its author or the storekeeper ends a response"
   own = listing_with([Response { ..near, author_id: "sam" }])
-  expect rule_against("sam", 25, own, it => it.stage = released_to(0)) == rule
+  expect rule_against("sam", 25, own, it => it = released_to(it, 0)) == rule
 }
 
 test "an item goes to someone who can sign in and see it" {
@@ -345,30 +353,41 @@ test "an item goes to someone who can sign in and see it" {
   expect rule_against_release(asked, 0, post: :engineer("gannet"), on_day: 10) == ""
 
   // This leaves the response with an author who has no account.
-  expect rule_against("sam", 25, listing_with(asked), it => it.stage = released_to(0)) == rule
+  expect rule_against("sam", 25, listing_with(asked), it => it = released_to(it, 0)) == rule
+}
+
+test "only its storekeeper makes a release, which is a change of its own" {
+  (rule, asked) = (
+    "only its author or the storekeeper ends a response",
+    listing_with([response("eve", :field, 1)]),
+  )
+  for (actor, by) in [("kit", "kit"), ("sam", "kit")] {
+    expect rule_against(actor, 25, asked, it => it = released_to(it, 0, by: by)) == rule
+  }
+
+  // A release can't be dated to another day, or decline someone as it goes.
+  expect rule_against("sam", 26, asked, it => it = released_to(it, 0)) == rule
+  both = listing_with([response("eve", :field, 1), response("gus", :company, 10)])
+  expect rule_against("sam", 25, both, it => {
+    it.responses[1].status = declined_by("sam")
+    it = released_to(it, 0)
+  }) == "a release changes no other response"
 }
 
 test "only its storekeeper closes a listing, which then never changes" {
   asked = listing_with([response("eve", :field, 1)])
-  for (actor, by) in [("kit", "kit"), ("sam", "kit")] {
-    expect rule_against(actor, 25, asked, it => it.stage = released_to(0, by))
+  withdrawal = Decision { by: "kit", at: day(25), reason: "Scrapped" }
+  for (actor, stage) in [
+    ("kit", Stage.withdrawn(withdrawal)),
+    ("sam", Stage.withdrawn(withdrawal)),
+    ("kit", Stage.released(day(25))),
+    ("sam", Stage.released(day(24))),
+  ] {
+    expect rule_against(actor, 25, asked, it => it.stage = stage)
       == "only its storekeeper closes a listing"
   }
 
-  withdrawal = Decision { by: "kit", at: day(25), reason: "Scrapped" }
-  expect rule_against("kit", 25, asked, it => it.stage = :withdrawn(withdrawal))
-    == "only its storekeeper closes a listing"
-
-  // A release can't be dated to another day, or decline someone as it goes.
-  expect rule_against("sam", 26, asked, it => it.stage = released_to(0))
-    == "only its storekeeper closes a listing"
-  both = listing_with([response("eve", :field, 1), response("gus", :company, 10)])
-  expect rule_against("sam", 25, both, it => {
-    it.responses[1].status = declined_by("sam")
-    it.stage = released_to(0)
-  }) == "only its storekeeper closes a listing"
-
-  (rule, closed) = ("a closed listing never changes", Listing { ..asked, stage: released_to(0) })
+  (rule, closed) = ("a closed listing never changes", released_to(asked, 0))
   expect rule_against("sam", 26, closed, it => it.stage = :open) == rule
   expect rule_against("dee", 26, closed, it => it.responses.push(response("dee", :dealers, 26)))
     == rule

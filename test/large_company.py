@@ -1,53 +1,12 @@
 #!/usr/bin/env python3
 """Runs the built server at the size of a large company, and checks its totals and its speed."""
-import http.cookiejar
-import json
-import os
 import re
-import subprocess
 import time
-import urllib.request
 
-URL = os.environ["URL"]
-PASSWORD = "a-long-password"
+from built_server import PASSWORD, Person, eventually, running, signed_in
+
 LISTINGS = 1_000
 LONGEST_NOTE = "𝄞" * 2_000
-
-
-class Person:
-    def __init__(self):
-        cookies = urllib.request.HTTPCookieProcessor(http.cookiejar.CookieJar())
-        self.opener = urllib.request.build_opener(urllib.request.ProxyHandler({}), cookies)
-
-    def call(self, export, **arguments):
-        request = urllib.request.Request(
-            f"{URL}/_calls/{export}",
-            json.dumps(arguments).encode(),
-            {"content-type": "application/json", "origin": URL},
-        )
-        with self.opener.open(request, timeout=60) as reply:
-            return json.loads(reply.read() or "null")
-
-    def respond(self, listing_id, amount, note):
-        page = self.call("listings/one", id=listing_id)
-        self.call("responses/send", seen=page["subject"], shown_photos=page["photo_ids"], amount=amount, note=note)
-
-
-def eventually(attempt):
-    deadline = time.monotonic() + 60
-    while True:
-        try:
-            return attempt()
-        except (OSError, IndexError):
-            if time.monotonic() > deadline:
-                raise
-            time.sleep(0.1)
-
-
-def signed_in(name):
-    person = Person()
-    person.call("account/sign_in", email=f"{name}@example.com", password=PASSWORD)
-    return person
 
 
 def mailed_codes():
@@ -101,11 +60,5 @@ def run():
     assert sum(line["payoff"]["amount"] for line in timed(admin, "savings/ledger")) == LISTINGS / 2 * 1e9
 
 
-settings = {"ADMIN_EMAIL": "admin@example.com", "ADMIN_PASSWORD": PASSWORD, "SMTP": "log"}
-with open("server.log", "w") as output:
-    server = subprocess.Popen([os.environ["PROGRAM"]], env=os.environ | settings, stdout=output, stderr=output)
-try:
+with running():
     run()
-finally:
-    server.terminate()
-    server.wait()

@@ -1,0 +1,46 @@
+#!/usr/bin/env python3
+"""Opens data that was saved by the last build in which every lot went whole.
+
+Red Mesa has an open lot of 120 joints, with a Gannet request for $162,000 and a bid of $170,000.
+Its lot of 6 valves was sold for $4,000, after a request was declined and the bid was changed.
+"""
+import pathlib
+import tarfile
+
+from built_server import eventually, running, signed_in
+
+CASING, VALVES = "FSTS-ZDNQ", "TXPP-5HTS"
+SOLD_AT = "2027-01-09T10:33:27.125Z"
+
+
+def entries(page, *fields):
+    return [tuple(entry.get(field) for field in fields) for entry in page["entries"]]
+
+
+def savings(keeper):
+    return [(line["payoff"]["circle"], line["payoff"]["amount"]) for line in keeper.call("savings/ledger")]
+
+
+with tarfile.open(pathlib.Path(__file__).with_name("whole_lots.tar.gz")) as archive:
+    archive.extractall()
+
+with running():
+    sam = eventually(lambda: signed_in("sam"))
+    valves = sam.call("listings/one", id=VALVES)
+    assert entries(valves, "fate", "amount") == [("declined", 9_000), ("taken_back", 3_000), ("accepted", 4_000)]
+    assert valves["entries"][0]["verdict"]["words"] == "Wrong class"
+    assert valves["entries"][2]["verdict"] == {"by": "sam", "at": SOLD_AT, "words": "Gate 2"}
+    assert valves["closed_at"] == SOLD_AT
+    assert sam.call("savings/ledger")[0]["payoff"]["at"] == SOLD_AT
+    assert savings(sam) == [("dealers", 4_000)]
+
+    casing = sam.call("listings/one", id=CASING)
+    assert entries(casing, "author", "place", "amount") == [("gus", 1, 162_000), ("dee", 2, 170_000)]
+    sam.call("decisions/release", id=CASING, number=0, note="")
+
+# The log now has rows of both kinds.
+with running():
+    sam = eventually(lambda: signed_in("sam"))
+    casing = sam.call("listings/one", id=CASING)
+    assert entries(casing, "fate") == [("accepted",), ("outranked",)] and "closed_at" in casing
+    assert sorted(savings(sam)) == [("company", 162_000), ("dealers", 4_000)]
