@@ -30,9 +30,7 @@ pub fn line(responses: [Response]) -> List<Size> {
     if response.status is :waiting { numbers.push(number) }
   }
 
-  numbers.sort_by(
-    number => (Int(responses[number].circle), -responses[number].amount.units, number)
-  )
+  numbers.sort_with((one, other) => goes_before(responses, one, other))
   prove every at, number in numbers { count_ahead(responses, number) == at } by {
     counts_those_before(responses, numbers, at)
   }
@@ -40,11 +38,23 @@ pub fn line(responses: [Response]) -> List<Size> {
   numbers
 }
 
-// The closer circle wins, then the higher value, and then whichever came first.
+// Each amount is multiplied by the other's quantity, since dividing by its own would round.
+fn goes_before(responses: [Response], one: Size, other: Size) -> Bool {
+  (first, second) = (responses[one], responses[other])
+  (Int(first.circle), second.amount.units * first.want.quantity, one)
+    < (Int(second.circle), first.amount.units * second.want.quantity, other)
+}
+
+// The closer circle wins, then the higher amount per unit, and then whichever came first.
 pub spec fn is_ahead(responses: [Response], one: Size, other: Size) -> Bool {
   (first, second) = (responses[one], responses[other])
   if first.circle != second.circle { return first.circle is :field or second.circle is :dealers }
-  if first.amount != second.amount { first.amount > second.amount } else { one < other }
+  is_worth_more(first, second) or (not is_worth_more(second, first) and one < other)
+}
+
+// Whether one's amount per unit is higher, as an exact fraction.
+spec fn is_worth_more(one: Response, other: Response) -> Bool {
+  one.amount.units * other.want.quantity > other.amount.units * one.want.quantity
 }
 
 // How many of the responses that are waiting rank above this one.

@@ -159,10 +159,14 @@ pub fn goes_to_first_in_line(was: Listing, edited: Listing, actor: Actor) -> Boo
     chosen = was.responses[first]
     chosen.author_id != actor.id and every number in 0..was.responses.size {
       other = was.responses[number]
+
+      // These compare as the amounts per unit do.
+      chosen_value = chosen.amount.units * other.want.quantity
+      other_value = other.amount.units * chosen.want.quantity
       other.status is not :waiting
         or Int(other.circle) > Int(chosen.circle)
         or (other.circle == chosen.circle
-          and (other.amount < chosen.amount or (other.amount == chosen.amount and number >= first)))
+          and (other_value < chosen_value or (other_value == chosen_value and number >= first)))
     }
   })
 }

@@ -337,6 +337,8 @@ test "an item goes to the first in line" {
   expect rule_against_release([far, near], 0) == rule
   expect rule_against_release([far, response("gus", :company, 20, 501)], 0) == rule
   expect rule_against_release([far, far], 1) == rule
+  bulk = Response { ..far, want: exactly(3), amount: 1_499.99 }
+  expect rule_against_release([bulk, far], 0) == rule and rule_against_release([bulk, far], 1) == ""
   expect rule_against_release([Response { ..near, status: declined_by("sam") }], 0)
     == "only its author or the storekeeper ends a response"
   own = listing_with([Response { ..near, author_id: "sam" }])
