@@ -33,7 +33,7 @@ pub type Reason = Text
 
 pub const max_photos = 6
 
-// One lot, which goes whole to whoever gets it. Everyone who can see its listing sees all of this.
+// One lot, which several takers may share. Everyone who can see its listing sees all of this.
 pub data Item {
   title: Title,
   category: Category,
@@ -45,4 +45,6 @@ pub data Item {
 }
 
 // As in "120 joints".
-pub fn Item.lot(self) -> Text { @quantity.with_noun(@unit.one, @unit.several) }
+pub fn Unit.count(self, quantity: Int) -> Text { quantity.with_noun(@one, @several) }
+
+pub fn Item.lot(self) -> Text { @unit.count(@quantity) }

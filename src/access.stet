@@ -80,6 +80,7 @@ pub data Posting {
   listed_by: Text,
   schedule: Schedule,
   item: Item,
+  left: Int,
   circle: Circle,
   reach: Circle,
   closed_at: Moment?,
@@ -93,6 +94,7 @@ pub fn posting(viewer: Viewer, stored: Private<Listing>) -> Posting? {
       and it.listed_by == saved.listed_by
       and it.schedule == saved.schedule
       and it.item == saved.item
+      and it.left == saved.left()
       and it.circle == circle_of(viewer.post, saved.field_id)
       and it.reach == widest_circle(saved, viewer.now)
       and match saved.stage {
@@ -110,6 +112,7 @@ pub fn posting(viewer: Viewer, stored: Private<Listing>) -> Posting? {
     listed_by,
     schedule,
     item,
+    left: listing.left(),
     circle,
     reach: listing.reach(viewer.now),
     closed_at: listing.closed_at(),

@@ -1,11 +1,12 @@
 // The people that scenes use, and the things that they often do.
 import calls { Seen, Upload }
 import codec
-import server/scenarios { TestClient }
+import server/scenarios { Checkpoint, TestClient, wait }
 import ../share/circles { Days }
 import ../share/fates { Fate }
 import ../share/items { Item, Note, Quantity, Reason, Title }
 import ../share/money { Amount }
+import ../share/payoffs { Totals }
 import ../share/portions { Want }
 import ../share/posts { Post }
 import ./account
@@ -15,6 +16,7 @@ import ./oil_fields { add_field }
 import ./people { invited }
 import ./photos
 import ./responses
+import ./savings
 
 pub data Cast {
   mesa: Text,  // The id of Red Mesa, which is the field that lists things.
@@ -54,6 +56,12 @@ pub fn every_post(cast: Cast) -> List<Post> {
 pub fn pump(title: Title = "Triplex pump") -> Item {
   Item { title, category: :pump, condition: :used }
 }
+
+pub fn casing() -> Item {
+  Item { title: "Casing", category: :pipe, condition: :unused, quantity: 120, unit: :joints }
+}
+
+pub fn up_to(quantity: Quantity) -> Want { Want { quantity, takes_fewer: true } }
 
 pub fn exactly(quantity: Quantity) -> Want { Want { quantity, takes_fewer: false } }
 
@@ -103,17 +111,22 @@ pub fn can_see(person: TestClient, id: Str) -> Bool {
 
 pub fn page_of(person: TestClient, id: Str) -> ListingPage { person.send(Server.listings.one(id)) }
 
-pub fn respond(person: TestClient, id: Str, amount: Amount, note: Note = "A new one") {
+pub fn ask(person: TestClient, id: Str, want: Want, amount: Amount, note: Note = "A new one") {
   page = page_of(person, id)
-  person.send(Server.responses.send(Seen.of(page.subject), page.photo_ids, amount, note))
+  person.send(Server.responses.send(Seen.of(page.subject), page.photo_ids, want, amount, note))
+}
+
+// Asks for a lot of one.
+pub fn respond(person: TestClient, id: Str, amount: Amount, note: Note = "A new one") {
+  ask(person, id, exactly(1), amount, note: note)
 }
 
 pub fn take_back(person: TestClient, id: Str) {
   person.send(Server.responses.take_back(Seen.of(page_of(person, id).subject)))
 }
 
-pub fn release(keeper: TestClient, id: Str, number: Size, note: Note = "") {
-  keeper.send(Server.decisions.release(id, number, note))
+pub fn release(keeper: TestClient, id: Str, number: Size, quantity: Quantity = 1, note: Note = "") {
+  keeper.send(Server.decisions.release(id, number, quantity, note))
 }
 
 pub fn decline(keeper: TestClient, id: Str, number: Size, reason: Reason) {
@@ -126,6 +139,16 @@ pub fn withdraw(keeper: TestClient, id: Str, reason: Reason) {
 
 pub fn fates_of(person: TestClient, id: Str) -> List<Fate> {
   page_of(person, id).entries.map(it => it.fate)
+}
+
+pub fn totals_of(keeper: TestClient) -> Totals {
+  payoffs.add_up(keeper.send(Server.savings.ledger()).map(it => it.payoff))
+}
+
+// The first line of each mail to them.
+pub fn mail_to(name: Str, since: Checkpoint) -> List<Text> {
+  wait(10s)
+  since.outgoing_calls("MAIL {name}@example.com").map(it => it.body.lines()[0])
 }
 
 // The names of those who are in line, in order.

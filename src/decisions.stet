@@ -2,35 +2,46 @@
 // what the storekeeper saw. Who else is waiting is looked up here, whatever their screen showed.
 import calls { Seen }
 import server/backend { Tx }
-import ../share/items { Note, Reason }
-import ../share/portions { Portion }
+import ../share/items { Note, Quantity, Reason }
 import ../share/posts { Post }
 import ./access
 import ./notices
 import ./ranking
-import ./records { Decision, Listing, Release, Response }
+import ./records { Decision, Listing, Release, Response, Stage }
 import ./state { State }
 import ./words { has_words }
 
 // The rules would all hold if every decision were refused, so each of these claims exactly when it
 // succeeds, and what it then saves.
 
-// `note` tells whoever gets the item how to collect it.
-export mutation release(edit db: State, edit tx: Tx, id: Text, number: Size, note: Note) {
+// `quantity` is how many the storekeeper was shown that this would give. `note` tells the taker how
+// to collect them.
+export mutation release(
+  edit db: State,
+  edit tx: Tx,
+  id: Text,
+  number: Size,
+  quantity: Quantity,
+  note: Note,
+) {
   spec found = old db.listing(id)
   claim succeeds
     == (found is some(it)
       and is_theirs_to_decide(it, old db.post_of(tx.user_id))
       and is_first(it.responses, number)
       and it.responses[number].author_id != old tx.user_id
-      and access.may_take(old db, old tx.members, it, it.responses[number], old tx.now))
-  claim if succeeds {
+      and access.may_take(old db, old tx.members, it, it.responses[number], old tx.now)
+      and quantity == min(it.responses[number].want.quantity, it.left())
+      and (quantity == it.responses[number].want.quantity or it.responses[number].want.takes_fewer))
+  claim if succeeds and found is some(it) {
     db.listing(id) is some(saved)
-      and saved.stage == :released(old tx.now)
+      and saved.left() == it.left() - quantity
+      and saved.stage == (if saved.left() == 0 { Stage.released(old tx.now) } else { :open })
       and saved.responses[number].status is :accepted(given)
       and given.by == old tx.user_id
       and given.at == old tx.now
       and given.note == note
+      and given.portion.quantity == quantity
   }
 
   was = access.listing_to_keep(db, tx, id)
@@ -47,9 +58,18 @@ export mutation release(edit db: State, edit tx: Tx, id: Text, number: Size, not
     )
   }
 
-  portion = Portion { quantity: chosen.want.quantity, amount: chosen.amount }
+  left = was.left()
+  portion = chosen.want.portion(chosen.amount, left) else fail calls.invalid(
+    "{db.name_of(chosen.author_id)} wants more than is left, and won't take fewer. To pass them over, decline them with a reason."
+  )
+  if portion.quantity != quantity {
+    fail calls.invalid(
+      "This would now give {was.item.unit.count(portion.quantity)}, and not {quantity.with_commas()}, so nothing was released. Look at the line again."
+    )
+  }
+
   listing.end_response(number, :accepted(Release { by: tx.user_id, at: tx.now, note, portion }))
-  listing.stage = :released(tx.now)
+  if quantity == left { listing.stage = :released(tx.now) }
   db.save_listing(id, listing)
   notices.tell_authors(db, edit tx, id, was, listing)
 }

@@ -3,8 +3,8 @@ import tasks
 import server/scenarios { kill, move_clock, start }
 import ./account { signed_in }
 import ./cast {
-  can_see, decline, every_post, fates_of, line_of, list_item, new_cast, page_of, pump, release,
-  respond, take_back, withdraw,
+  can_see, decline, every_post, exactly, fates_of, line_of, list_item, new_cast, page_of, pump,
+  release, respond, take_back, withdraw,
 }
 import ./main { play }
 import ./people { account_of, give_post, invited, shut_out }
@@ -75,7 +75,7 @@ test "an item is released only to someone who can then open its listing" {
     if each(false, true) { shut_out(admin, "eve") }
 
     can_open = cast.eve.post_call(Server.listings.one(id)).status() == 200
-    reply = cast.sam.post_call(Server.decisions.release(id, 0, ""))
+    reply = cast.sam.post_call(Server.decisions.release(id, 0, 1, ""))
     expect reply.status() == if can_open and post is not :dealer(_) { 200 } else { 400 }
   })
 }
@@ -90,7 +90,7 @@ test "if a release and the disabling of its taker race, the release succeeds or 
     simulate(only: [], () => {
       replies = tasks.map_index(2, i => {
         if i == 0 {
-          cast.sam.post_call(Server.decisions.release(id, 0, ""))
+          cast.sam.post_call(Server.decisions.release(id, 0, 1, ""))
         } else {
           admin.post_call(disabling)
         }
@@ -221,11 +221,12 @@ test "if a request and a release to a dealer race, exactly one succeeds" {
     cast = new_cast()
     id = list_item(cast.sam)
     respond(cast.dee, id, 100)
-    request = Server.responses.send(Seen.of(page_of(cast.gus, id).subject), [], 50, "A new one")
+    request =
+      Server.responses.send(Seen.of(page_of(cast.gus, id).subject), [], exactly(1), 50, "A new one")
     simulate(only: [], () => {
       replies = tasks.map_index(2, i => {
         if i == 0 {
-          cast.sam.post_call(Server.decisions.release(id, 0, ""))
+          cast.sam.post_call(Server.decisions.release(id, 0, 1, ""))
         } else {
           cast.gus.post_call(request)
         }
@@ -245,7 +246,7 @@ test "a release is saved once, even if the server crashes or its disk fails" {
     id = list_item(cast.sam)
     respond(cast.eve, id, 100)
     same_call = cast.sam.with_header("idempotency-key", "release")
-    _ = simulate(() => same_call.post_call(Server.decisions.release(id, 0, "")))
+    _ = simulate(() => same_call.post_call(Server.decisions.release(id, 0, 1, "")))
     release(same_call, id, 0)
     expect fates_of(cast.sam, id) == [:accepted]
   })

@@ -2,6 +2,7 @@
 import ../share/circles { Circle }
 import ../share/fates { Fate }
 import ../share/money { Amount }
+import ../share/portions { Portion, Want }
 import ./records { Listing }
 import ./standings { Standing, Verdict }
 import ./state { State }
@@ -11,10 +12,12 @@ pub data Entry {
   author: Text,
   workplace: Text,
   circle: Circle,
+  want: Want,
   amount: Amount,
   note: Text,
   made_at: Moment,
   fate: Fate,
+  got: Portion?,
   place: Int?,
   verdict: Verdict?,  // Its `by` is a name.
 }
@@ -26,10 +29,12 @@ pub fn Entry.new(db: State, standing: Standing) -> Entry {
     author: db.name_of(response.author_id),
     workplace: db.workplace(response.post),
     circle: response.circle,
+    want: response.want,
     amount: response.amount,
     note: response.note,
     made_at: response.made_at,
     fate,
+    got: response.portion(),
     place,
     verdict: verdict.map(it => named(db, it)),
   }
@@ -44,10 +49,12 @@ pub spec fn is_true_of(db: State, listing: Listing, number: Size, entry: Entry) 
   response = listing.responses[number]
   entry.author == db.name_of(response.author_id)
     and entry.circle == response.circle
+    and entry.want == response.want
     and entry.amount == response.amount
     and entry.note == response.note
     and entry.made_at == response.made_at
     and standings.has_fate(listing, number, entry.fate)
+    and entry.got == standings.portion_of(response)
     and entry.verdict
       == standings.verdict_on(listing, number).map(it => Verdict { ..it, by: db.name_of(it.by) })
 }

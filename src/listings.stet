@@ -16,6 +16,7 @@ import ./words { has_words }
 pub data ListingPage {
   id: Text,
   item: Item,
+  left: Int,
   photo_ids: List<Text>,
   field: Text,
   division: Text,
@@ -37,6 +38,7 @@ export query one(user: User, db: State, now: Now, id: Text) -> ListingPage {
   claim succeeds == (db.listing(id) is some(saved) and access.may_see(saved, post, now))
   claim if succeeds and db.listing(id) is some(saved) {
     result.item == saved.item
+      and result.left == saved.left()
       and result.schedule == saved.schedule
       and result.reach == access.widest_circle(saved, now)
   }
@@ -63,6 +65,7 @@ export query one(user: User, db: State, now: Now, id: Text) -> ListingPage {
   ListingPage {
     id,
     item: posting.item,
+    left: posting.left,
     photo_ids: db.photo_ids(id),
     field: field.name,
     division: field.division,

@@ -2,7 +2,7 @@ import calls { Edit, Seen }
 import test_tabs { css }
 import server/scenarios { anonymous, kill, move_clock, start }
 import ./account { joined, signed_in }
-import ./cast { can_see, list_item, new_cast, page_of, pump, release, respond, take_back }
+import ./cast { can_see, exactly, list_item, new_cast, page_of, pump, release, respond, take_back }
 import ./main { play }
 import ./people { give_post, invited }
 import ./responses
@@ -75,7 +75,8 @@ test "an item is edited only by its storekeeper, and never under someone who is 
     expect cast.sam.send(editing) fails e and e.message.starts_with("Someone is waiting")
 
     take_back(cast.eve, id)
-    bid_from_old_screen = Server.responses.send(Seen.of(page_of(cast.dee, id).subject), [], 900, "")
+    bid_from_old_screen =
+      Server.responses.send(Seen.of(page_of(cast.dee, id).subject), [], exactly(1), 900, "")
     expect cast.sam.send(editing).title == "Half a pump"
     expect cast.dee.send(bid_from_old_screen) fails e and e.code == "changed_elsewhere"
   })

@@ -2,16 +2,11 @@ import test_tabs { BrowserTab, css }
 import server/scenarios { TestClient, becomes_true, checkpoint, move_clock, wait }
 import ../share/payoffs { Totals }
 import ./account { signed_in }
-import ./cast { list_item, new_cast, page_of, release, respond }
+import ./cast { list_item, new_cast, page_of, release, respond, totals_of }
 import ./main { play }
 import ./people { give_post, shut_out }
-import ./savings
 
 with scenarios, test_tabs
-
-fn totals_of(keeper: TestClient) -> Totals {
-  payoffs.add_up(keeper.send(Server.savings.ledger()).map(it => it.payoff))
-}
 
 // The open screen comes to mark the first in line and nobody else, and to offer no release.
 fn expect_marked(tab: BrowserTab, cause: Str) {

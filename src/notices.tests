@@ -1,16 +1,10 @@
-import server/scenarios { Checkpoint, checkpoint, wait }
+import server/scenarios { checkpoint, wait }
 import ./account { signed_in }
-import ./cast { decline, list_item, new_cast, release, respond, withdraw }
+import ./cast { decline, list_item, mail_to, new_cast, release, respond, withdraw }
 import ./main { play }
 import ./people { account_of, give_post, invited }
 
 with scenarios
-
-// The first line of each mail to them.
-fn mail_to(name: Str, since: Checkpoint) -> List<Text> {
-  wait(10s)
-  since.outgoing_calls("MAIL {name}@example.com").map(it => it.body.lines()[0])
-}
 
 test "the field's storekeepers are told of a new response, but not of each change to it" {
   play(() => {

@@ -3,8 +3,8 @@ import tasks
 import test_tabs { css }
 import server/scenarios { TestClient, becomes_true, kill, move_clock, start }
 import ./cast {
-  add_photo, decline, list_item, new_cast, new_photo, page_of, remove_photo, respond, take_back,
-  tiny_picture, withdraw,
+  add_photo, decline, exactly, list_item, new_cast, new_photo, page_of, remove_photo, respond,
+  take_back, tiny_picture, withdraw,
 }
 import ./main { play }
 import ./people { invited }
@@ -62,7 +62,13 @@ test "if a bid and the removal of its photo race, exactly one succeeds" {
     cast = new_cast()
     id = list_item(cast.sam)
     a = new_photo(cast.sam, id)
-    bid = Server.responses.send(Seen.of(page_of(cast.dee, id).subject), [copy a], 9_000, "")
+    bid = Server.responses.send(
+      Seen.of(page_of(cast.dee, id).subject),
+      [copy a],
+      exactly(1),
+      9_000,
+      "",
+    )
     simulate(only: [], () => {
       replies = tasks.map_index(2, i => {
         if i == 0 {

@@ -30,7 +30,7 @@ pub fn hidden_listing_seems_absent(
 }
 
 // Unless someone oversees an open listing, their page of it is the same whoever else has answered
-// it, and whatever has come of that.
+// it, and whatever has come of that, so long as it leaves as many.
 pub fn outsider_learns_nothing_of_others(
   edit db: State,
   user: User,
@@ -49,6 +49,8 @@ pub fn outsider_learns_nothing_of_others(
       != listing.responses.filter(it => it.author_id == user.id) {
     return proof_only(true)
   }
+
+  if Listing { ..listing, responses }.left() != listing.left() { return proof_only(true) }
 
   viewer = access.viewer(db, user, now)
   before = outcome(() => listings.one(user, db, now, id))

@@ -35,6 +35,12 @@ pub data Response {
   photo_ids: List<Text>? = none,
 } where (circle is :dealers) == (post is :dealer(_))
 
+// What its author was given, if it's been accepted.
+pub fn Response.portion(self) -> Portion? {
+  :accepted(release) = @status else return none
+  release.portion
+}
+
 // A photo's id begins with this, for the time that it was added, and then a dash.
 pub fn photo_stamp(at: Moment) -> Text { at.ms().zero_pad(15) }
 
@@ -64,6 +70,17 @@ pub data Listing {
 pub Listing is store.Row {
   version = 2
   fn upgrade(take old: ListingV1) -> Listing { old.upgraded() }
+}
+
+// How many haven't been released.
+pub fn Listing.left(self) -> Int {
+  // The rules and the mutations both call this, so only this claim would notice a mistake in it.
+  claim result + @responses.sum(it => match it.status {
+    :accepted(release) => release.portion.quantity
+    else => 0
+  }) == @item.quantity
+
+  @item.quantity - @responses.sum(it => it.portion()?.quantity else 0)
 }
 
 pub fn Listing.end_response(edit self, number: Size, status: Status) {

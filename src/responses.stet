@@ -22,11 +22,13 @@ const max_responses_each = 20
 
 // If the caller already has a response waiting, this takes its place. `shown_photos` has the ids of
 // those that their screen showed. They aren't in the Subject, since an added one stops nothing.
+// Nor is what's left, since a response that still fits is accepted.
 export mutation send(
   edit db: State,
   edit tx: Tx,
   seen: Seen<Subject>,
   shown_photos: List<Text>,
+  want: Want,
   amount: Amount,
   note: Note,
 ) {
@@ -39,11 +41,13 @@ export mutation send(
       and (caller_post is :dealer(_) or (caller_post is :engineer(_) and has_words(note)))
       and is_up_to_date(seen.value, it, old tx.user_id, caller_post)
       and shown_photos.all(photo_id => (old db).photos.has((seen.value.id, photo_id)))
+      and want.quantity <= it.left()
       and seen.value.sent < 20)
   claim if succeeds and found is some(was) {
     db.listing(seen.value.id) is some(it)
       and it.responses.size == was.responses.size + 1
       and it.responses.last() is some(added)
+      and added.want == want
       and added.amount == amount
       and added.note == note
       and added.post == seen.value.post
@@ -65,6 +69,7 @@ export mutation send(
     )
   }
 
+  check_fits(listing, want)
   if circle is not :dealers {
     words.check_given(note, "Say which purchase this would avoid.", field: "note")
   }
@@ -85,7 +90,7 @@ export mutation send(
     author_id: tx.user_id,
     post,
     circle,
-    want: Want { quantity: listing.item.quantity, takes_fewer: false },
+    want,
     amount,
     note,
     made_at: tx.now,
@@ -136,6 +141,13 @@ fn waiting_response(listing: Listing, author_id: Str) -> Size? {
 fn check_unchanged(seen: Seen<Subject>, listing: Listing, author_id: Str, post: Post) {
   sent = listing.responses.count(it => it.author_id == author_id)
   seen.check_unchanged(Subject { id: seen.value.id, item: listing.item, post, sent })
+}
+
+fn check_fits(listing: Listing, want: Want) {
+  left = listing.left()
+  if want.quantity <= left { return }
+  verb = if left == 1 { "is" } else { "are" }
+  fail calls.invalid("Only {listing.item.unit.count(left)} {verb} left.", field: "quantity")
 }
 
 fn check_photos(db: State, id: Str, shown_photos: [Text]) {

@@ -4,7 +4,8 @@ import test_tabs { css }
 import server/scenarios { TestClient, becomes_true, move_clock, wait }
 import ./account { joined, signed_in }
 import ./cast {
-  decline, every_post, line_of, list_item, new_cast, page_of, pump, release, respond, take_back,
+  decline, every_post, exactly, line_of, list_item, new_cast, page_of, pump, release, respond,
+  take_back,
 }
 import ./main { play }
 import ./people { give_post, invited }
@@ -15,7 +16,7 @@ with scenarios
 // Sends a valid response, without asking for the listing's page.
 fn respond_unseen(person: TestClient, id: Str) {
   subject = Subject { id, item: pump(), post: person.send(Server.account.me()).post, sent: 0 }
-  person.send(Server.responses.send(Seen.of(subject), [], 500, "A new pump"))
+  person.send(Server.responses.send(Seen.of(subject), [], exactly(1), 500, "A new pump"))
 }
 
 test "nobody answers a listing before it reaches their circle" {
@@ -74,7 +75,9 @@ test "if a person answers from three screens at once, one response waits" {
     simulate(only: [], () => {
       replies = tasks.map(
         amounts,
-        amount => cast.eve.post_call(Server.responses.send(seen, [], amount, "A new one")),
+        amount => cast.eve.post_call(
+          Server.responses.send(seen, [], exactly(1), amount, "A new one")
+        ),
       )
       saved = replies.find_where(it => it.status() < 300) else panic("all were refused")
       expect replies.count(it => it.status() < 300) == 1

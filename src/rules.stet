@@ -2,6 +2,7 @@
 // the mutations' own checks, so that one slip can't be in both.
 import server/members { Members }
 import ../share/circles { circle_of }
+import ../share/portions { Portion }
 import ../share/posts { Post }
 import ./records { Listing, Release, Response }
 import ./words { has_words }
@@ -58,6 +59,12 @@ pub fn is_answered_in_turn(was: Listing, edited: Listing, actor: Actor) -> Bool 
       and circle_of(actor.post, was.field_id) == response.circle
       and was.schedule.has_reached(response.circle, actor.now)
       and (response.circle is :dealers or has_words(response.note))
+  }
+}
+
+pub fn asks_for_what_is_left(was: Listing, edited: Listing) -> Bool {
+  every number in was.responses.size..edited.responses.size {
+    edited.responses[number].want.quantity <= was.left()
   }
 }
 
@@ -151,6 +158,34 @@ pub fn releases_alone(was: Listing, edited: Listing) -> Bool {
     edited.responses.size == was.responses.size and every number in 0..was.responses.size {
       number == chosen or edited.responses[number] == was.responses[number]
     }
+  })
+}
+
+// A release leaves a listing open unless it takes the last, and nothing else marks one as released.
+pub fn closes_with_the_last(was: Listing, edited: Listing) -> Bool {
+  has_release = not all_releases(was, edited, (_, _) => false)
+  was.stage is not :open or (edited.stage is :released(_)) == (has_release and edited.left() == 0)
+}
+
+// A release gives what was asked, or else all that's left, for that share of the amount rounded up.
+pub fn gives_its_share(was: Listing, edited: Listing) -> Bool {
+  all_releases(was, edited, (number, release) => {
+    (chosen, Portion { quantity, amount }) = (was.responses[number], release.portion)
+    (asked, due) = (chosen.want.quantity, chosen.amount.units * quantity)
+    quantity == min(asked, was.left()) and (amount.units - 1) * asked < due <= amount.units * asked
+  })
+}
+
+// The next two are the harms that sharing a lot could do, said with no mention of how it's shared.
+// A listing starts with nothing released, so it's enough that no edit is the first to overdraw it.
+pub fn stays_within_the_lot(was: Listing, edited: Listing) -> Bool {
+  edited.left() >= 0 or was.left() < 0
+}
+
+pub fn gives_only_what_was_agreed(was: Listing, edited: Listing) -> Bool {
+  all_releases(was, edited, (number, release) => {
+    (want, given) = (was.responses[number].want, release.portion.quantity)
+    given == want.quantity or (given < want.quantity and want.takes_fewer)
   })
 }
 

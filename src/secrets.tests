@@ -4,7 +4,9 @@ import calls { Edit, Seen, Upload }
 import server/scenarios { TestClient, anonymous, move_clock }
 import server/two_worlds
 import ./account { signed_in }
-import ./cast { list_item, new_cast, page_of, pump, release, respond, take_back, tiny_picture }
+import ./cast {
+  exactly, list_item, new_cast, page_of, pump, release, respond, take_back, tiny_picture,
+}
 import ./listings { Offer }
 import ./main { play }
 import ./people { Invitation, account_of, give_post, invited }
@@ -52,7 +54,9 @@ test "a dealer can't tell that anyone else has bid or asked" {
     (id, rival) = (list_item(cast.sam), invited("rex", :dealer("Rex Iron")))
     _ = worlds.secretly(owner: cast.sam, outsiders: [cast.dee], () => {
       respond(cast.eve, id, 700)
-      rival.post_call(Server.responses.send(Seen.of(page_of(rival, id).subject), [], 9_000, "Cash"))
+      rival.post_call(
+        Server.responses.send(Seen.of(page_of(rival, id).subject), [], exactly(1), 9_000, "Cash")
+      )
     })
 
     respond(cast.dee, id, 400)
@@ -69,7 +73,7 @@ test "an engineer can't tell what a dealer has bid" {
     id = list_item(cast.sam)
     _ = worlds.secretly(owner: cast.sam, outsiders: [cast.eve], () => {
       cast.dee.post_call(
-        Server.responses.send(Seen.of(page_of(cast.dee, id).subject), [], 9_000, "Cash")
+        Server.responses.send(Seen.of(page_of(cast.dee, id).subject), [], exactly(1), 9_000, "Cash")
       )
     })
 
@@ -91,7 +95,7 @@ test "a dealer who has become an engineer can't tell that their old bid has been
     _ = worlds.secretly(owner: cast.sam, outsiders: [cast.dee], () => {
       respond(rival, dropped, 9_000)
       rival.post_call(
-        Server.responses.send(Seen.of(page_of(rival, kept).subject), [], 9_000, "Cash")
+        Server.responses.send(Seen.of(page_of(rival, kept).subject), [], exactly(1), 9_000, "Cash")
       )
     })
 
@@ -109,8 +113,10 @@ test "an engineer can't tell what a request from a closer circle says" {
     _ = worlds.secretly_either(
       owner: cast.sam,
       outsiders: [cast.gus],
-      () => cast.eve.post_call(Server.responses.send(seen, [], 10, "A seal")),
-      () => cast.eve.post_call(Server.responses.send(seen, [], 90_000, "A whole new pump")),
+      () => cast.eve.post_call(Server.responses.send(seen, [], exactly(1), 10, "A seal")),
+      () => cast.eve.post_call(
+        Server.responses.send(seen, [], exactly(1), 90_000, "A whole new pump")
+      ),
     )
 
     respond(cast.gus, id, 400)
@@ -127,13 +133,13 @@ test "an engineer can't tell that a rival has asked, or for how much" {
     cast = new_cast()
     (id, rival) = (list_item(cast.sam), invited("gil", :engineer(cast.gannet)))
     seen = Seen.of(page_of(rival, id).subject)
-    higher = Server.responses.send(seen, [], 41_873.55, "A new one")
+    higher = Server.responses.send(seen, [], exactly(1), 41_873.55, "A new one")
     if against_a_lower_request {
       _ = worlds.secretly_either(
         owner: cast.sam,
         outsiders: [cast.gus],
         () => rival.post_call(higher),
-        () => rival.post_call(Server.responses.send(seen, [], 10_000, "A new one")),
+        () => rival.post_call(Server.responses.send(seen, [], exactly(1), 10_000, "A new one")),
       )
     } else {
       _ = worlds.secretly(owner: cast.sam, outsiders: [cast.gus], () => rival.post_call(higher))

@@ -1,5 +1,6 @@
 // Where each of a listing's responses stands.
 import ../share/fates { Fate }
+import ../share/portions { Portion }
 import ./ranking
 import ./records { Decision, Listing, Response }
 
@@ -81,6 +82,10 @@ pub spec fn has_fate(listing: Listing, number: Size, fate: Fate) -> Bool {
     :accepted => status is :accepted(_)
     :outranked => status is :waiting and stage is :released(_)
   }
+}
+
+pub spec fn portion_of(response: Response) -> Portion? {
+  if response.status is :accepted(release) { release.portion } else { none }
 }
 
 pub spec fn verdict_on(listing: Listing, number: Size) -> Verdict? {

@@ -169,11 +169,41 @@ pub State is saved_state.Stored {
     kept_by_keeper = tx.keeps_rule("only its storekeeper closes a listing", by_keeper)
     proved require kept_by_keeper
 
+    kept_asking = tx.keeps_rule(
+      "nobody asks for more than is left",
+      all_edits(before, after, rules.asks_for_what_is_left),
+    )
+    proved require kept_asking
+
     kept_alone = tx.keeps_rule(
       "a release changes no other response",
       all_edits(before, after, rules.releases_alone),
     )
     proved require kept_alone
+
+    kept_within = tx.keeps_rule(
+      "no more is released than was listed",
+      all_edits(before, after, rules.stays_within_the_lot),
+    )
+    proved require kept_within
+
+    kept_agreed = tx.keeps_rule(
+      "nobody gets more than they asked for, or fewer unless they agreed",
+      all_edits(before, after, rules.gives_only_what_was_agreed),
+    )
+    proved require kept_agreed
+
+    kept_share = tx.keeps_rule(
+      "a release gives all that it can, for that share of the amount",
+      all_edits(before, after, rules.gives_its_share),
+    )
+    proved require kept_share
+
+    kept_open = tx.keeps_rule(
+      "a listing is released just when the last of it goes",
+      all_edits(before, after, rules.closes_with_the_last),
+    )
+    proved require kept_open
 
     company_first = all_edits(before, after, rules.puts_the_company_first)
     kept_company_first =

@@ -3,9 +3,10 @@
 
 import server/attachments
 import ../share/circles { Circle, Schedule }
+import ../share/items { Quantity }
 import ../share/money { Amount }
-import ../share/portions { Portion }
-import ./cast { exactly, pump }
+import ../share/portions { Portion, Want }
+import ./cast { exactly, pump, up_to }
 import ./records { Decision, Release, Response, Stage, Status }
 
 const mesa = OilField { name: "Red Mesa", division: "Permian" }
@@ -279,13 +280,19 @@ test "a reason has something to read" {
   expect rule_against("sam", 26, refused, it => it.item.quantity = 2) == ""
 }
 
-// The listing once that response has been given what it asked for.
-fn released_to(listing: Listing, number: Size, by: Str = "sam", on_day: Int = 25) -> Listing {
+// The listing once that response has been given that portion, or else what it asked for.
+fn released_to(
+  listing: Listing,
+  number: Size,
+  by: Str = "sam",
+  on_day: Int = 25,
+  given: Portion? = none,
+) -> Listing {
   var edited = copy listing
   chosen = listing.responses[number]
-  portion = Portion { quantity: chosen.want.quantity, amount: chosen.amount }
+  portion = given else Portion { quantity: chosen.want.quantity, amount: chosen.amount }
   edited.responses[number].status = :accepted(Release { by, at: day(on_day), note: "", portion })
-  edited.stage = :released(day(on_day))
+  if edited.left() == 0 { edited.stage = :released(day(on_day)) }
   edited
 }
 
@@ -297,6 +304,8 @@ fn rule_against_release(
   post: Post? = none,
   is_disabled: Bool = false,
   on_day: Int = 25,
+  lot: Quantity = 1,
+  given: Portion? = none,
 ) -> Text {
   var tx = saved_state.fake_tx("sam", day(on_day))
   taker = members.add_account(edit tx, "taker@example.com", members.no_password(), database)
@@ -308,9 +317,10 @@ fn rule_against_release(
   person = Person { name: "Taker", post: post else before.post_of(responses[number].author_id) }
   before.people.insert(taker.id, person)
   listing.responses[number].author_id = taker.id
+  listing.item.quantity = lot
   before.save_listing("1", listing)
   var after = copy before
-  after.save_listing("1", released_to(listing, number, on_day: on_day))
+  after.save_listing("1", released_to(listing, number, on_day: on_day, given: given))
   saved_state.run_rules(before, after, edit tx)
   broken_in(tx)
 }
@@ -318,6 +328,8 @@ fn rule_against_release(
 test "no dealer gets what the company is waiting for" {
   (bid, request) = (response("dee", :dealers, 20, 9_000), response("gus", :company, 21, 1))
   expect rule_against_release([bid, request], 0) == "no dealer gets what the company is waiting for"
+  expect rule_against_release([bid, request], 0, lot: 120)
+    == "no dealer gets what the company is waiting for"
   expect rule_against_release([bid, Response { ..request, status: declined_by("sam") }], 0) == ""
 }
 
@@ -338,7 +350,8 @@ test "an item goes to the first in line" {
   expect rule_against_release([far, response("gus", :company, 20, 501)], 0) == rule
   expect rule_against_release([far, far], 1) == rule
   bulk = Response { ..far, want: exactly(3), amount: 1_499.99 }
-  expect rule_against_release([bulk, far], 0) == rule and rule_against_release([bulk, far], 1) == ""
+  expect rule_against_release([bulk, far], 0, lot: 3) == rule
+  expect rule_against_release([bulk, far], 1, lot: 3) == ""
   expect rule_against_release([Response { ..near, status: declined_by("sam") }], 0)
     == "only its author or the storekeeper ends a response"
   own = listing_with([Response { ..near, author_id: "sam" }])
@@ -403,4 +416,69 @@ test "only its storekeeper edits an item, while nobody waits" {
   expect rule_against("sam", 2, new_listing(), it => it.item.quantity = 2) == ""
   expect rule_against("kit", 2, new_listing(), it => it.item.quantity = 2) == rule
   expect rule_against("sam", 2, asked, it => it.item.quantity = 2) == rule
+}
+
+// ## Sharing a lot
+
+// Of 10 units, 4 have gone, and then a Gannet engineer has asked for $100.
+fn shared_lot(want: Want) -> Listing {
+  var listing = listing_with([
+    Response { ..response("eve", :field, 1), want: exactly(4) },
+    Response { ..response("gus", :company, 10), want },
+  ])
+
+  listing.item.quantity = 10
+  released_to(listing, 0, on_day: 11)
+}
+
+fn rule_against_giving(want: Want, quantity: Quantity, amount: Amount) -> Text {
+  rule_against_release(shared_lot(want).responses, 1, lot: 10, given: Portion { quantity, amount })
+}
+
+test "nobody asks for more than is left" {
+  asks: [(Want, Str)] = [(exactly(6), ""), (up_to(7), "nobody asks for more than is left")]
+  for (want, broken) in asks {
+    bid = Response { ..response("dee", :dealers, 20), want }
+    expect rule_against("dee", 20, shared_lot(exactly(1)), it => it.responses.push(bid)) == broken
+  }
+}
+
+test "no more is released than was listed" {
+  expect rule_against_giving(exactly(6), 6, 100) == ""
+  expect rule_against_giving(exactly(7), 7, 100) == "no more is released than was listed"
+}
+
+test "nobody gets more than they asked for, or fewer unless they agreed" {
+  rule = "nobody gets more than they asked for, or fewer unless they agreed"
+  expect rule_against_giving(each(exactly(5), up_to(5)), 6, 120) == rule
+  expect rule_against_giving(exactly(8), 6, 75) == rule
+  expect rule_against_giving(up_to(8), 6, 75) == ""
+}
+
+test "a release gives all that it can, for that share of the amount" {
+  rule = "a release gives all that it can, for that share of the amount"
+  expect rule_against_giving(up_to(7), 6, 85.72) == ""
+  expect rule_against_giving(up_to(7), 6, each(85.71, 85.73, 100)) == rule
+  expect rule_against_giving(up_to(5), 4, 80) == rule
+  expect rule_against_giving(exactly(5), 5, each(99.99, 100.01)) == rule
+}
+
+test "a listing is released just when the last of it goes" {
+  rule = "a listing is released just when the last of it goes"
+  for (want, stage) in [(exactly(6), Stage.open), (exactly(5), Stage.released(day(25)))] {
+    expect rule_against("sam", 25, shared_lot(want), it => {
+      it = Listing { ..released_to(it, 1), stage }
+    }) == rule
+  }
+
+  expect rule_against("sam", 25, new_listing(), it => it.stage = :released(day(25))) == rule
+}
+
+test "an accepted response is final" {
+  rule = "only its author or the storekeeper ends a response"
+  lot = shared_lot(exactly(1))
+  expect rule_against("eve", 25, lot, it => it.responses[0].status = :taken_back(day(25))) == rule
+  for status in [Status.waiting, declined_by("sam"), copy released_to(lot, 0).responses[0].status] {
+    expect rule_against("sam", 25, lot, it => it.responses[0].status = status) == rule
+  }
 }

@@ -25,9 +25,11 @@ class Person:
         with self.opener.open(request, timeout=60) as reply:
             return json.loads(reply.read() or "null")
 
-    def respond(self, listing_id, amount, note):
+    def respond(self, listing_id, amount, note, quantity=1):
         page = self.call("listings/one", id=listing_id)
-        self.call("responses/send", seen=page["subject"], shown_photos=page["photo_ids"], amount=amount, note=note)
+        shown = {"seen": page["subject"], "shown_photos": page["photo_ids"]}
+        want = {"quantity": quantity, "takes_fewer": False}
+        self.call("responses/send", **shown, want=want, amount=amount, note=note)
 
 
 def eventually(attempt):

@@ -45,7 +45,7 @@ def run():
         listing_id = keeper.call("listings/add", field_id=field, offer=offer)
         engineer.respond(listing_id, 1_000_000_000, "A new pump")
         if number % 2 == 0:
-            keeper.call("decisions/release", id=listing_id, number=0, note="")
+            keeper.call("decisions/release", id=listing_id, number=0, quantity=1, note="")
 
     for _ in range(20):
         dealer.respond(listing_id, 100, LONGEST_NOTE)

@@ -36,11 +36,14 @@ with running():
 
     casing = sam.call("listings/one", id=CASING)
     assert entries(casing, "author", "place", "amount") == [("gus", 1, 162_000), ("dee", 2, 170_000)]
-    sam.call("decisions/release", id=CASING, number=0, note="")
+    assert entries(casing, "want") == [({"quantity": 120, "takes_fewer": False},)] * 2
+    assert (casing["left"], valves["left"]) == (120, 0)
+    sam.call("decisions/release", id=CASING, number=0, quantity=120, note="")
 
 # The log now has rows of both kinds.
 with running():
     sam = eventually(lambda: signed_in("sam"))
     casing = sam.call("listings/one", id=CASING)
     assert entries(casing, "fate") == [("accepted",), ("outranked",)] and "closed_at" in casing
+    assert casing["entries"][0]["got"] == {"quantity": 120, "amount": 162_000}
     assert sorted(savings(sam)) == [("company", 162_000), ("dealers", 4_000)]

@@ -10,7 +10,7 @@ pub view ReleaseDialog(id: Text, title: Str, entry: Entry, on.close) {
   <dialog.Dialog aria-label="Release this item" on.close={on.close()}>
     <form
       on.submit={
-        await Server.decisions.release(id, entry.number, form)
+        await Server.decisions.release(id, entry.number, entry.want.quantity, form)
         on.close()
       }
     >

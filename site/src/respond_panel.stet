@@ -5,6 +5,7 @@ import locale
 import widgets/dialog
 import ../../share/items { Note }
 import ../../share/money { Amount }
+import ../../share/portions { Want }
 import ../../src/entries { Entry }
 import ../../src/listings { ListingPage }
 import ../../src/responses
@@ -33,7 +34,8 @@ pub view RespondPanel(page: ListingPage) {
 
   fn send(amount: Amount, note: Note) {
     note_photos()
-    await Server.responses.send(@decision.seen, @shown_photos, amount, note) catch refusal {
+    want = Want { quantity: page.left, takes_fewer: false }
+    await Server.responses.send(@decision.seen, @shown_photos, want, amount, note) catch refusal {
       // The refusal can come before the screen has caught up, so this asks which photos are left.
       if refusal.code == "photo_removed" {
         left = await Server.listings.one(page.id)
