@@ -1,25 +1,45 @@
 // The dialogs in which a storekeeper releases an item, declines a response or withdraws a listing.
 import calls
 import widgets/dialog
+import ../../share/portions { Portion }
 import ../../src/decisions { Tally }
 import ../../src/entries { Entry }
+import ../../src/listings { ListingPage }
 import ./entry_views { dollars, kind_of }
 import ./layout { FormButtons }
 
-pub view ReleaseDialog(id: Text, title: Str, entry: Entry, on.close) {
+// `portion` is what the release would have given when the dialog opened, and the server gives no
+// other. What would remain follows the listing.
+pub view ReleaseDialog(page: ListingPage, entry: Entry, portion: Portion, on.close) {
+  live unit = page.item.unit
+
   <dialog.Dialog aria-label="Release this item" on.close={on.close()}>
     <form
       on.submit={
-        await Server.decisions.release(id, entry.number, entry.want.quantity, form)
+        await Server.decisions.release(page.id, entry.number, portion.quantity, form)
         on.close()
       }
     >
       <h2>"Release to {entry.author}?"</h2>
       <p>
-        "{title} goes to {entry.workplace}. The company "
+        "{page.item.title}: " <b>{@unit.count(portion.quantity)}</b>
+        if portion.quantity < entry.want.quantity {
+          " of the {entry.want.quantity.with_commas()} asked for"
+        }
+        if portion.quantity == 1 { " goes" } else { " go" }
+        " to {entry.workplace}. The company "
         if entry.circle is :dealers { "recovers " } else { "saves " }
-        <b>{dollars(entry.amount)}</b>
-        ". This closes the listing, and can't be undone."
+        <b>{dollars(portion.amount)}</b>
+        "."
+      </p>
+      <p>
+        if page.left > portion.quantity {
+          "{@unit.count(page.left - portion.quantity)} will remain. This can't be undone."
+        } else if page.left == portion.quantity {
+          "None will remain. This closes the listing, and can't be undone."
+        } else {
+          <span class="danger">"That many are no longer left."</span>
+        }
       </p>
       <label>
         "How to collect it (optional)"

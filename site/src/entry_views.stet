@@ -1,6 +1,7 @@
 // The parts of a request or a bid that several screens show.
 import locale
 import ../../share/fates { Fate }
+import ../../share/items { Item, Unit }
 import ../../share/money { Money, currency }
 import ../../src/entries { Entry }
 import ../../src/standings { Verdict }
@@ -12,6 +13,23 @@ pub fn dollars(amount: Money) -> Text {
 
 pub fn kind_of(entry: Entry) -> Str {
   if entry.circle is :dealers { "bid" } else { "request" }
+}
+
+// As in "$1,800 each". The ranking uses the exact value, which may not be whole cents.
+pub fn per_unit(entry: Entry) -> Text {
+  (cents, quantity) = (entry.amount.units, entry.want.quantity)
+  if cents < quantity { return "under $0.01 each" }
+  nearest = dollars(Money.units(cents).div(quantity, :half_up))
+  if cents % quantity == 0 { "{nearest} each" } else { "about {nearest} each" }
+}
+
+// Whether it's worth saying how many a response is for. A lot of one doesn't ask.
+pub fn is_counted(entry: Entry, item: Item) -> Bool { item.quantity > 1 or entry.want.quantity > 1 }
+
+// As in "90 joints, and will take fewer".
+pub fn wanted(entry: Entry, unit: Unit) -> Text {
+  choice = if entry.want.takes_fewer { "will" } else { "won't" }
+  "{unit.count(entry.want.quantity)}, and {choice} take fewer"
 }
 
 pub view FateBadge(fate: Fate, place: Int? = none, ...span) {

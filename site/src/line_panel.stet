@@ -1,13 +1,15 @@
 // A listing's responses, as its storekeepers and head office see them.
 import icons { Icon }
 import locale
+import ../../share/items { Item }
+import ../../share/portions { Portion }
 import ../../src/entries { Entry }
 import ../../src/listings { ListingPage }
 import ../../src/marks
 import ./decision_dialogs { DeclineDialog, ReleaseDialog }
-import ./entry_views { FateBadge, Quote, dollars, kind_of }
+import ./entry_views { FateBadge, Quote, dollars, is_counted, kind_of, per_unit, wanted }
 
-type Asking = release(Entry) | decline(Entry)
+type Asking = release(Entry, Portion) | decline(Entry)
 
 pub view LinePanel(page: ListingPage) {
   live line = page.entries.filter(it => it.place is not none).sorted_by(it => it.place else 0)
@@ -15,20 +17,20 @@ pub view LinePanel(page: ListingPage) {
   live has_request = @line.any(it => it.circle is not :dealers)
   live marked = Server.marks.list(page.id)
 
-  // A dialog keeps the response that it was opened for, even if the line moves behind it.
+  // A dialog keeps the response and the portion that it was opened for, even if the line moves behind it.
   var asking: Asking? = none
 
   if page.closed_at is none {
     <div class="card stack">
       <hgroup>
         <h2>"In line"</h2>
-        <p>"Closest circle first, then highest value. To pass someone over, decline them."</p>
+        <p>"Closest circle first, then highest value per unit. To pass someone over, decline them."</p>
       </hgroup>
       if @line.is_empty() { <p class="empty">"Nobody is waiting for this item."</p> }
       <ol class="line">
         for entry in @line {
           mark = @marked?.first_where(it => it.number == entry.number)
-          <EntryRow entry={entry}>
+          <EntryRow entry={entry} item={page.item}>
             if mark is some(found) {
               <span class="mark danger">
                 <Icon name={icons.user_x}/>{found.cause}
@@ -48,11 +50,11 @@ pub view LinePanel(page: ListingPage) {
                 >
                   "Decline"
                 </button>
-                if entry.place == 1 and @marked is not none and mark is none {
+                if entry.place == 1 and @marked is not none and mark is none and entry.want.portion(entry.amount, page.left) is some(portion) {
                   <button
                     class="small primary"
                     aria-label="Release to {entry.author}"
-                    on.click={@asking = :release(entry)}
+                    on.click={@asking = :release(entry, portion)}
                   >
                     "Release"
                   </button>
@@ -69,7 +71,7 @@ pub view LinePanel(page: ListingPage) {
       <h2>"On record"</h2>
       <ol class="record">
         for entry in @ended {
-          <EntryRow entry={entry}>
+          <EntryRow entry={entry} item={page.item}>
             <FateBadge fate={entry.fate}/>
             if entry.fate is :declined and entry.verdict is some(verdict) {
               <Quote verdict={verdict}/>
@@ -80,10 +82,10 @@ pub view LinePanel(page: ListingPage) {
     </div>
   }
   match @asking {
-    some(:release(entry)) => <ReleaseDialog
-      id={page.id}
-      title={page.item.title}
+    some(:release(entry, portion)) => <ReleaseDialog
+      page={page}
       entry={entry}
+      portion={portion}
       on.close={@asking = none}
     />
     some(:decline(entry)) => <DeclineDialog id={page.id} entry={entry} on.close={@asking = none}/>
@@ -91,7 +93,7 @@ pub view LinePanel(page: ListingPage) {
   }
 }
 
-view EntryRow(entry: Entry, children: view()) {
+view EntryRow(entry: Entry, item: Item, children: view()) {
   <li class="{entry.circle.name}">
     if entry.place is some(place) { <span class="place">{place}</span> }
     <div class="response">
@@ -107,22 +109,39 @@ view EntryRow(entry: Entry, children: view()) {
           if entry.circle is :dealers { "bid" } else { "purchase avoided" }
         </small>
       </div>
+      if is_counted(entry, item) {
+        <p class="row">
+          <span class="want">{wanted(entry, item.unit)}</span>
+          <span class="each end">{per_unit(entry)}</span>
+        </p>
+      }
       if not entry.note.is_blank() { <p class="typed">{entry.note}</p> }
       <div class="row after">children()</div>
     </div>
   </li>
 }
 
-// How a closed listing ended, and what that was worth.
+// Each release and what it was worth, with the newest first, and why the rest was withdrawn.
 pub view Outcome(page: ListingPage) {
-  if page.entries.first_where(it => it.fate is :accepted) is some(entry) {
+  live takers = page.entries.filter(it => it.fate is :accepted)
+    .sorted_by(it => it.verdict?.at.ms() else 0)
+    .reversed()
+
+  for entry in @takers {
+    got = entry.got else continue
     <div class="card outcome">
       <Icon name={icons.circle_check}/>
       <div class="stack">
         <p class="figure">
-          "{dollars(entry.amount)} " if entry.circle is :dealers { "recovered" } else { "saved" }
+          "{dollars(got.amount)} " if entry.circle is :dealers { "recovered" } else { "saved" }
         </p>
-        <p>"Released to {entry.author}, {entry.workplace}."</p>
+        <p>
+          if is_counted(entry, page.item) {
+            "Released {page.item.unit.count(got.quantity)} to {entry.author}, {entry.workplace}."
+          } else {
+            "Released to {entry.author}, {entry.workplace}."
+          }
+        </p>
         if not entry.note.is_blank() {
           <p class="typed muted">"Their {kind_of(entry)}: {entry.note}"</p>
         }

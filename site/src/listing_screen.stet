@@ -36,7 +36,7 @@ view ListingScreen(id: Text) at "/listings/{id}" in Shell {
     </div>
     <div class="stack">
       if @is_open { <RespondPanel page={@page}/> }
-      if not @oversees { <OwnHistory entries={@page.entries}/> }
+      if not @oversees { <OwnHistory entries={@page.entries} item={@page.item}/> }
       <div class="card stack">
         <h2>"Who can see it"</h2>
         <Timeline

@@ -17,7 +17,7 @@ view NewListingScreen() at "/new" in Shell {
   <header>
     <hgroup>
       <h1>"List an item"</h1>
-      <p>"The lot goes whole to one taker, so list it in parts if it could be shared."</p>
+      <p>"List the whole lot. Several takers can share it."</p>
     </hgroup>
   </header>
   if @me.post is :storekeeper(field_id) {

@@ -3,13 +3,13 @@
 import calls
 import locale
 import widgets/dialog
-import ../../share/items { Note }
+import ../../share/items { Item, Note }
 import ../../share/money { Amount }
 import ../../share/portions { Want }
 import ../../src/entries { Entry }
 import ../../src/listings { ListingPage }
 import ../../src/responses
-import ./entry_views { FateBadge, Quote, dollars, kind_of }
+import ./entry_views { FateBadge, Quote, dollars, is_counted, kind_of, wanted }
 import ./layout { Field }
 
 pub view RespondPanel(page: ListingPage) {
@@ -32,9 +32,8 @@ pub view RespondPanel(page: ListingPage) {
     note_photos()
   }
 
-  fn send(amount: Amount, note: Note) {
+  fn send(want: Want, amount: Amount, note: Note) {
     note_photos()
-    want = Want { quantity: page.left, takes_fewer: false }
     await Server.responses.send(@decision.seen, @shown_photos, want, amount, note) catch refusal {
       // The refusal can come before the screen has caught up, so this asks which photos are left.
       if refusal.code == "photo_removed" {
@@ -62,7 +61,7 @@ pub view RespondPanel(page: ListingPage) {
   <div class="card stack respond">
     if page.own_waiting is some(entry) and not (@is_changing and @may_answer) {
       <h2>"Your {kind_of(entry)}"</h2>
-      <Waiting entry={entry}/>
+      <Waiting entry={entry} page={page}/>
       <div class="row">
         if @may_answer { <button on.click={@is_changing = true}>"Change"</button> }
         <button class="ghost" on.click={await take_back(entry)}>"Take back"</button>
@@ -73,7 +72,12 @@ pub view RespondPanel(page: ListingPage) {
       </h2>
       // allow(unchecked-edit): `send` passes what was seen, which a newer response would change.
       <form on.submit={await send(form)}>
-        <ResponseInputs is_dealer={@is_dealer} earlier={page.own_waiting}/>
+        <WantInputs key={page.item.quantity} page={page}/>
+        <ResponseInputs
+          is_dealer={@is_dealer}
+          is_single={page.item.quantity == 1}
+          earlier={page.own_waiting}
+        />
         <footer>
           if @is_changing {
             <button type="button" on.click={@is_changing = false}>"Cancel"</button>
@@ -87,12 +91,34 @@ pub view RespondPanel(page: ListingPage) {
   </div>
 }
 
-view ResponseInputs(is_dealer: Bool, earlier: Entry?) {
+view WantInputs(page: ListingPage) {
+  // This doesn't follow what's left, or an amount could be sent for fewer than it was typed for.
+  var first = page.own_waiting?.want else Want { quantity: page.left, takes_fewer: false }
+
+  if page.item.quantity == 1 {
+    <input type="hidden" name="quantity" value="1"/>
+    <input type="hidden" name="takes_fewer" value="false"/>
+  } else {
+    <Field
+      label="How many {page.item.unit.several}?"
+      name="quantity"
+      value="{@first.quantity}"
+      inputmode="numeric"
+      required
+    />
+    <label>
+      <input type="checkbox" name="takes_fewer" checked={@first.takes_fewer}/>
+      "I'll take fewer if that's all that's left"
+    </label>
+  }
+}
+
+view ResponseInputs(is_dealer: Bool, is_single: Bool, earlier: Entry?) {
   amount = if earlier is some(entry) { "{entry.amount}" } else { "" }
 
   if is_dealer {
     <Field
-      label="Your bid for the whole lot, in $"
+      label={if is_single { "Your bid for the whole lot, in $" } else { "Your total bid for that many, in $" }}
       name="amount"
       value={amount}
       type="number"
@@ -115,7 +141,7 @@ view ResponseInputs(is_dealer: Bool, earlier: Entry?) {
       ></textarea>
     </label>
     <Field
-      label="What that would cost, in $"
+      label={if is_single { "What that would cost, in $" } else { "What that many would cost in all, in $" }}
       name="amount"
       value={amount}
       type="number"
@@ -125,17 +151,18 @@ view ResponseInputs(is_dealer: Bool, earlier: Entry?) {
   }
 }
 
-view Waiting(entry: Entry) {
+view Waiting(entry: Entry, page: ListingPage) {
   <div class="row">
     <b class="figure">{dollars(entry.amount)}</b>
     <FateBadge class="end" fate={entry.fate} place={entry.place}/>
   </div>
+  if is_counted(entry, page.item) { <p class="want">"For {wanted(entry, page.item.unit)}"</p> }
   if not entry.note.is_blank() { <p class="typed">{entry.note}</p> }
   <small class="muted">"Sent {locale.date_time(entry.made_at)}"</small>
 }
 
 // The person's own responses that have ended, with the newest first.
-pub view OwnHistory(entries: List<Entry>) {
+pub view OwnHistory(entries: List<Entry>, item: Item) {
   live ended = entries.filter(it => it.fate is not :waiting).reversed()
 
   if @ended.is_empty() { return }
@@ -144,10 +171,11 @@ pub view OwnHistory(entries: List<Entry>) {
     for entry in @ended {
       <div class="stack">
         <p class="row">
-          <b>{dollars(entry.amount)}</b>
+          <b>{dollars(entry.got?.amount else entry.amount)}</b>
           <small class="muted">{locale.moment_date(entry.made_at)}</small>
           <FateBadge class="end" fate={entry.fate}/>
         </p>
+        if is_counted(entry, item) { <p class="want">{recap(entry, item)}</p> }
         if entry.verdict is some(verdict) { <Quote verdict={verdict}/> }
         if entry.fate is :outranked {
           <p class="muted">"The item went to a response that ranked higher."</p>
@@ -155,4 +183,11 @@ pub view OwnHistory(entries: List<Entry>) {
       </div>
     }
   </div>
+}
+
+fn recap(entry: Entry, item: Item) -> Text {
+  asked = item.unit.count(entry.want.quantity)
+  got = entry.got else return "For {asked}"
+  if got.quantity == entry.want.quantity { return "You got {asked}" }
+  "You got {got.quantity.with_commas()} of the {asked} that you asked for"
 }
