@@ -75,7 +75,13 @@ export query one(user: User, db: State, now: Now, id: Text) -> ListingPage {
     closed_at: posting.closed_at,
     circle: posting.circle,
     part: access.part(viewer, posting.field_id),
-    subject: Subject { id, item: posting.item, post: viewer.post, sent: own.size },
+    subject: Subject {
+      id,
+      item: posting.item,
+      post: viewer.post,
+      sent: own.size,
+      accepted: own.count(it => it.fate is :accepted),
+    },
     entries: visible.map(it => Entry(db, it)),
     own_waiting: own.first_where(it => it.fate is :waiting).map(it => Entry(db, it)),
     tally: Tally { id, responses: visible.size },
@@ -90,6 +96,12 @@ export mutation update(edit db: State, edit tx: Tx, id: Text, change: Edit<Item>
 
   var listing = access.listing_to_keep(db, tx, id)
   item = change.over(listing.item)
+  if listing.responses.any(it => it.status is :accepted(_)) {
+    fail calls.invalid(
+      "Some of this lot has been released as it's described, so it can't be edited."
+    )
+  }
+
   if listing.responses.any(it => it.status is :waiting) {
     fail calls.invalid(
       "Someone is waiting for this item as it's described, so it can't be edited now."

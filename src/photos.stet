@@ -47,6 +47,12 @@ export mutation remove(edit db: State, edit tx: Tx, id: Text, photo_id: Text) {
 
   listing = access.listing_to_keep(db, tx, id)
   if not db.photos.has((id, photo_id)) { return }
+  if listing.responses.any(it => it.status is :accepted(_) and it.was_sent_with(photo_id)) {
+    fail calls.invalid(
+      "Some of this lot has gone to someone who responded while this photo was here, so it can't be removed."
+    )
+  }
+
   if listing.responses.any(it => it.status is :waiting and it.was_sent_with(photo_id)) {
     fail calls.invalid(
       "Someone is waiting who responded while this photo was here, so it can't be removed now."

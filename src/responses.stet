@@ -14,8 +14,9 @@ import ./words { has_words }
 
 // What a person was looking at when they answered. `post` is their own, which decides whether the
 // form was for a request or a bid. `sent` counts their own responses to it, so an old screen can't
-// replace or take back one that it hasn't shown.
-pub data Subject { key id: Text, item: Item, post: Post, sent: Int }
+// replace or take back one that it hasn't shown. `accepted` counts those that were, so a change
+// that comes too late isn't taken as asking for more.
+pub data Subject { key id: Text, item: Item, post: Post, sent: Int, accepted: Int }
 
 // This keeps one person from making a listing's row grow without end.
 const max_responses_each = 20
@@ -140,7 +141,15 @@ fn waiting_response(listing: Listing, author_id: Str) -> Size? {
 
 fn check_unchanged(seen: Seen<Subject>, listing: Listing, author_id: Str, post: Post) {
   sent = listing.responses.count(it => it.author_id == author_id)
-  seen.check_unchanged(Subject { id: seen.value.id, item: listing.item, post, sent })
+  accepted = listing.responses.count(it => it.author_id == author_id and it.status is :accepted(_))
+  seen.check_unchanged(
+    Subject { id: seen.value.id, item: listing.item, post, sent, accepted },
+    message: if accepted > seen.value.accepted {
+      "Your response has just been accepted, so it can't be changed or taken back."
+    } else {
+      none
+    },
+  )
 }
 
 fn check_fits(listing: Listing, want: Want) {
@@ -162,6 +171,8 @@ spec fn is_up_to_date(subject: Subject, listing: Listing, author_id: Str, post: 
   subject.item == listing.item
     and subject.post == post
     and subject.sent == listing.responses.count(it => it.author_id == author_id)
+    and subject.accepted
+      == listing.responses.count(it => it.author_id == author_id and it.status is :accepted(_))
 }
 
 spec fn has_waiting(listing: Listing, author_id: Str) -> Bool {

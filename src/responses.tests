@@ -15,7 +15,14 @@ with scenarios
 
 // Sends a valid response, without asking for the listing's page.
 fn respond_unseen(person: TestClient, id: Str) {
-  subject = Subject { id, item: pump(), post: person.send(Server.account.me()).post, sent: 0 }
+  subject = Subject {
+    id,
+    item: pump(),
+    post: person.send(Server.account.me()).post,
+    sent: 0,
+    accepted: 0,
+  }
+
   person.send(Server.responses.send(Seen.of(subject), [], exactly(1), 500, "A new pump"))
 }
 

@@ -30,9 +30,12 @@ pub fn may_change_photos(listing: Listing, actor: Actor) -> Bool {
   actor.keeps(listing) and listing.stage is :open
 }
 
+// Whether its author is waiting for the item as it was shown, or has been given some.
+fn holds_to_the_listing(response: Response) -> Bool { response.status is :waiting | :accepted(_) }
+
 // This goes for replacing a photo as well as removing it.
 pub fn may_lose_photo(listing: Listing, photo_id: Str) -> Bool {
-  listing.responses.all(it => it.status is not :waiting or not it.was_sent_with(photo_id))
+  listing.responses.all(it => not holds_to_the_listing(it) or not it.was_sent_with(photo_id))
 }
 
 // The rule above rests on this one.
@@ -43,8 +46,7 @@ pub fn records_photos(was: Listing, edited: Listing, photo_ids: List<Text>) -> B
 }
 
 pub fn is_edited_fairly(was: Listing, edited: Listing, actor: Actor) -> Bool {
-  edited.item == was.item
-    or (actor.keeps(was) and was.responses.all(it => it.status is not :waiting))
+  edited.item == was.item or (actor.keeps(was) and not was.responses.any(holds_to_the_listing))
 }
 
 // Each new response is the actor's own, and comes from a circle that the listing has reached.

@@ -2,16 +2,23 @@
 import fields
 import server/backend { Now, User }
 import ../share/fates { Fate }
+import ../share/items { Quantity, Unit }
 import ../share/money { Amount }
-import ./access
-import ./standings
+import ../share/portions { Portion }
+import ./access { Posting }
+import ./records { Response }
+import ./standings { Standing }
 import ./state { State }
 
+// `quantity` and `amount` are what they got if it's been accepted, and otherwise what they asked.
 pub data SentRow {
-  key id: Text,  // The listing's.
+  id: Text,      // The listing's.
+  number: Size,  // Among the responses to it that they can see.
   title: Text,
   field: Text,
   made_at: Moment,
+  quantity: Quantity,
+  unit: Unit,
   amount: Amount,
   fate: Fate,
   place: Int?,
@@ -20,8 +27,8 @@ pub data SentRow {
 
 pub SentRow is fields.Fields
 
-// Has their latest response to each listing. Those that are waiting come first, and then the
-// newest.
+// Has their latest response to each listing, and every one that's been accepted. Those that are
+// waiting come first, and then the newest.
 export query list(user: User, db: State, now: Now) -> List<SentRow> {
   claim succeeds and every row in result { is_their_own(db, user.id, now, row) }
 
@@ -32,22 +39,34 @@ export query list(user: User, db: State, now: Now) -> List<SentRow> {
 
     stored = row.value()
     posting = access.posting(viewer, stored) else continue
-    visible = access.visible_standings(viewer, stored)
-    latest = visible.last_where(it => it.response.author_id == viewer.id)
-      else panic("the index says that they've answered")
-    rows.push(SentRow {
-      id: row.key(),
-      title: posting.item.title,
-      field: db.oil_field(posting.field_id).name,
-      made_at: latest.response.made_at,
-      amount: latest.response.amount,
-      fate: latest.fate,
-      place: latest.place,
-      reply: latest.verdict?.words else "",
-    })
+    own = access.visible_standings(viewer, stored).filter(it => it.response.author_id == viewer.id)
+    for at, standing in own {
+      invariant every found in rows { is_their_own(db, user.id, now, found) }
+
+      if at == own.size - 1 or standing.fate is :accepted {
+        rows.push(SentRow(db, row.key(), posting, standing))
+      }
+    }
   }
 
   rows.sorted_by(it => (it.fate is not :waiting, -it.made_at.ms()))
+}
+
+fn SentRow.new(db: State, id: Str, posting: Posting, standing: Standing) -> SentRow {
+  Standing { number, response, fate, place, verdict } = standing
+  SentRow {
+    id,
+    number,
+    title: posting.item.title,
+    field: db.oil_field(posting.field_id).name,
+    made_at: response.made_at,
+    quantity: response.portion()?.quantity else response.want.quantity,
+    unit: posting.item.unit,
+    amount: response.portion()?.amount else response.amount,
+    fate,
+    place,
+    reply: verdict?.words else "",
+  }
 }
 
 // Whether the row is true of one of the person's own responses, to a listing that they may see.
@@ -55,8 +74,13 @@ spec fn is_their_own(db: State, user_id: Str, now: Moment, row: SentRow) -> Bool
   listing = db.listing(row.id) else return false
   access.may_see(listing, db.post_of(user_id), now) and any number in 0..listing.responses.size {
     listing.responses[number].author_id == user_id
-      and row.amount == listing.responses[number].amount
+      and Portion { quantity: row.quantity, amount: row.amount } == stake(listing.responses[number])
       and standings.has_fate(listing, number, row.fate)
       and row.place == access.visible_place(listing, db.post_of(user_id), number)
   }
+}
+
+spec fn stake(response: Response) -> Portion {
+  if response.status is :accepted(release) { return release.portion }
+  Portion { quantity: response.want.quantity, amount: response.amount }
 }

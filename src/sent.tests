@@ -1,9 +1,11 @@
 import test_tabs { css }
 import server/scenarios { move_clock }
 import ./account { signed_in }
-import ./cast { decline, list_item, new_cast, pump, release, respond }
+import ./cast {
+  ask, casing, decline, exactly, list_item, new_cast, pump, release, respond, take_back, up_to,
+}
 import ./main { play }
-import ./people { give_post }
+import ./people { give_post, invited }
 
 with scenarios
 
@@ -23,9 +25,9 @@ test "an engineer sees their latest request for each item, and what came of it" 
 
     tab = cast.gus.open_tab("/sent")
     expect tab.texts(css("tbody a")) == ["Second", "Refused", "Won"]
-    expect tab.texts(css("tbody td:nth-child(3)")) == ["$150", "$300", "$200"]
-    expect tab.texts(css("tbody td:nth-child(4)")) == ["Waiting", "Declined", "Accepted"]
-    expect tab.texts(css("tbody td:nth-child(5)")) == ["", "Too small", "Gate 2"]
+    expect tab.texts(css("tbody td:nth-child(4)")) == ["$150", "$300", "$200"]
+    expect tab.texts(css("tbody td:nth-child(5)")) == ["Waiting", "Declined", "Accepted"]
+    expect tab.texts(css("tbody td:nth-child(6)")) == ["", "Too small", "Gate 2"]
 
     tab.visit("/")
     expect tab.texts(css(".cards li:has(.own) h2")) == ["Second"]
@@ -36,6 +38,31 @@ test "an engineer sees their latest request for each item, and what came of it" 
     give_post(signed_in("admin"), "gus", :head_office)
     tab.reload()
     expect tab.texts(css(".cards .own")) == ["Number 2 in line"]
+  })
+}
+
+test "the list keeps every accepted response, with what it got, as well as the latest"
+    with test_tabs {
+  play(() => {
+    cast = new_cast()
+    id = list_item(cast.sam, casing())
+    ask(cast.eve, id, exactly(10), 18_000)
+    release(cast.sam, id, 0, quantity: 10, note: "Gate 2")
+    ask(cast.eve, id, exactly(5), 9_000)
+    tab = cast.eve.open_tab("/sent")
+    expect tab.texts(css("tbody td:nth-child(n+3)"))
+      == ["5 joints", "$9,000", "Waiting", "", "10 joints", "$18,000", "Accepted", "Gate 2"]
+    expect cast.eve.open_tab("/").texts(css(".cards .own")) == ["Waiting"]
+
+    take_back(cast.eve, id)
+    move_clock(1m)
+    ask(cast.eve, id, up_to(110), 110_000)
+    ask(invited("eli", :engineer(cast.mesa)), id, exactly(30), 60_000)
+    release(cast.sam, id, 3, quantity: 30)
+    release(cast.sam, id, 2, quantity: 80)
+    tab.reload()
+    expect tab.texts(css("tbody td:nth-child(n+3)"))
+      == ["80 joints", "$80,000", "Accepted", "", "10 joints", "$18,000", "Accepted", "Gate 2"]
   })
 }
 

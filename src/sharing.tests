@@ -1,16 +1,19 @@
 // A lot that several takers share. Unless a test says otherwise, it's 120 joints of casing.
+import calls { Edit, Seen }
 import tasks
 import server/scenarios { TestClient, checkpoint }
 import ../share/items { Item }
 import ../share/payoffs { Totals }
 import ../share/portions { Portion }
 import ./cast {
-  ask, casing, exactly, fates_of, line_of, list_item, mail_to, new_cast, page_of, release,
-  totals_of, up_to,
+  ask, casing, decline, exactly, fates_of, line_of, list_item, mail_to, new_cast, new_photo,
+  page_of, release, remove_photo, take_back, totals_of, up_to,
 }
 import ./decisions
+import ./listings
 import ./main { play }
 import ./people { invited }
+import ./responses
 
 with scenarios
 
@@ -101,5 +104,90 @@ test "if two storekeepers release to the same response at once, it counts once" 
         == [Portion { quantity: 50, amount: 90_000 }, Portion { quantity: 70, amount: 126_000 }]
       expect totals_of(cast.sam) == Totals { saved: 216_000 }
     })
+  })
+}
+
+test "an accepted response is final, and its author may ask again within their 20" {
+  play(() => {
+    cast = new_cast()
+    id = list_item(cast.sam, casing())
+    ask(cast.eve, id, exactly(10), 18_000)
+    release(cast.sam, id, 0, quantity: 10, note: "Gate 2")
+    ask(cast.eve, id, exactly(5), 9_000)
+    take_back(cast.eve, id)
+    expect take_back(cast.eve, id) fails e
+      and e.message == "You have nothing waiting on this listing."
+    final = "That response has already been accepted."
+    expect decline(cast.sam, id, 0, "Too late") fails e and e.message == final
+    expect release(cast.sam, id, 0, quantity: 10) fails e and e.message == final
+    expect fates_of(cast.eve, id) == [:accepted, :taken_back] and page_of(cast.eve, id).left == 110
+
+    for _ in 2..20 { ask(cast.eve, id, exactly(1), 100) }
+    expect ask(cast.eve, id, exactly(1), 100) fails e and e.message.contains("20 times")
+  })
+}
+
+test "a quantity is from 1 to what's left, even in a call that skips the page" {
+  play(() => {
+    cast = new_cast()
+    id = list_item(cast.sam, casing())
+    seen = Seen.of(page_of(cast.dee, id).subject)
+    ask(cast.eve, id, exactly(10), 18_000)
+    release(cast.sam, id, 0, quantity: 10)
+    for want in [exactly(120), up_to(111)] {
+      expect cast.dee.send(Server.responses.send(seen, [], want, 900, "")) fails e
+        and e.message == "Only 110 joints are left."
+    }
+
+    fitting = cast.dee.new_call(Server.responses.send(seen, [], exactly(110), 900, ""))
+    for (quantity, status) in [("0", 400), ("2.5", 400), ("-1", 400), ("110", 200)] {
+      body = fitting.body.replace(`"quantity":110`, `"quantity":` + quantity)
+      expect cast.dee.post("/_calls/responses/send", body).status() == status
+    }
+  })
+}
+
+test "if a response is changed as it's released, its author doesn't end up with both" {
+  set_time_limit(5m)
+  play(() => {
+    cast = new_cast()
+    id = list_item(cast.sam, casing())
+    ask(cast.eve, id, exactly(10), 18_000)
+    seen = Seen.of(page_of(cast.eve, id).subject)
+    simulate(only: [], () => {
+      replies = tasks.map_index(2, i => {
+        if i == 0 {
+          cast.sam.post_call(Server.decisions.release(id, 0, 10, ""))
+        } else {
+          cast.eve.post_call(Server.responses.send(seen, [], exactly(15), 27_000, "A few more"))
+        }
+      })
+
+      if replies[0].status() == 200 {
+        expect replies[1].contains("just been accepted") and fates_of(cast.sam, id) == [:accepted]
+      } else {
+        expect fates_of(cast.sam, id) == [:taken_back, :waiting]
+      }
+    })
+  })
+}
+
+test "after a release, the item can't be edited, and the photos that its taker had stay" {
+  play(() => {
+    cast = new_cast()
+    id = list_item(cast.sam, casing(), days: (14, 30))
+    earlier = new_photo(cast.sam, id)
+    ask(cast.eve, id, exactly(10), 18_000)
+    later = new_photo(cast.sam, id)
+    release(cast.sam, id, 0, quantity: 10)
+    for edited in [Item { ..casing(), quantity: 200 }, Item { ..casing(), description: "Bent" }] {
+      expect cast.sam.send(Server.listings.update(id, Edit.of(casing(), edited))) fails e
+        and e.message.starts_with("Some of this lot has been released")
+    }
+
+    expect remove_photo(cast.sam, id, earlier) fails e
+      and e.message.starts_with("Some of this lot has gone")
+    remove_photo(cast.sam, id, later)
+    expect page_of(cast.eve, id).photo_ids == [earlier]
   })
 }

@@ -148,3 +148,43 @@ test "a release is refused if it would no longer give the quantity that its dial
     expect page_of(sue, id).left == 70 and page_of(cast.gus, id).own_waiting is not none
   })
 }
+
+test "being accepted ends a change in progress, and the next request goes at the first press" {
+  play(() => {
+    cast = new_cast()
+    id = list_item(cast.sam, casing())
+    tab = cast.eve.open_tab("/listings/{id}")
+    request(tab, 10, 18_000)
+    if each(false, true) {
+      tab.click("Change")
+      tab.type(how_many, "15")
+    }
+
+    release(cast.sam, id, 0, quantity: 10, note: "Gate 2")
+    expect becomes_true(5s, () => tab.is_visible("You got 10 joints") and tab.is_visible("Gate 2"))
+    expect tab.is_visible("Request more") and tab.value(how_many) == "110"
+
+    // For a moment, a page drops keys that were meant for a form that has been replaced.
+    wait(3s)
+    request(tab, 5, 9_000)
+    expect page_of(cast.eve, id).entries.map(it => (it.fate, it.want.quantity))
+      == [(:accepted, 10), (:waiting, 5)]
+  })
+}
+
+test "once some has gone, a storekeeper can't edit the item, and withdraws only the rest" {
+  play(() => {
+    cast = new_cast()
+    id = list_item(cast.sam, casing())
+    ask(cast.eve, id, exactly(10), 18_000)
+    release(cast.sam, id, 0, quantity: 10)
+    tab = cast.sam.open_tab("/listings/{id}")
+    expect not tab.is_visible("Edit") and tab.is_visible("$18,000 saved")
+    tab.click("Withdraw")
+    expect tab.has_text(css("dialog"), "Only what's left is withdrawn")
+    tab.type("Reason", "Back in service")
+    tab.click("Withdraw listing")
+    expect tab.is_visible("Withdrawn") and tab.is_visible("$18,000 saved")
+    expect cast.eve.open_tab("/listings/{id}").texts(css(".history .badge")) == ["Accepted"]
+  })
+}

@@ -129,8 +129,10 @@ pub State is saved_state.Stored {
 
     fair_edit =
       all_edits(before, after, (was, edited) => rules.is_edited_fairly(was, edited, actor))
-    kept_fair_edit =
-      tx.keeps_rule("only its storekeeper edits an item, while nobody waits", fair_edit)
+    kept_fair_edit = tx.keeps_rule(
+      "only its storekeeper edits an item, while nobody waits or has had any",
+      fair_edit,
+    )
     proved require kept_fair_edit
 
     in_turn =
@@ -245,7 +247,8 @@ pub State is saved_state.Stored {
         or (listings.get(id) is some(stored) and rules.may_lose_photo(unsealed(stored), photo_id))
     })
 
-    kept_staying = tx.keeps_rule("a photo stays while those who had it wait", photos_stay)
+    kept_staying =
+      tx.keeps_rule("a photo stays if those who had it wait or were accepted", photos_stay)
     proved require kept_staying
   }
 }

@@ -6,7 +6,7 @@ import ../share/circles { Circle, Schedule }
 import ../share/items { Quantity }
 import ../share/money { Amount }
 import ../share/portions { Portion, Want }
-import ./cast { exactly, pump, up_to }
+import ./cast { casing, exactly, pump, up_to }
 import ./records { Decision, Release, Response, Stage, Status }
 
 const mesa = OilField { name: "Red Mesa", division: "Permian" }
@@ -152,14 +152,18 @@ test "only its storekeeper changes an open listing's photos" {
   }
 }
 
-test "a photo stays while those who had it wait" {
-  rule = "a photo stays while those who had it wait"
+test "a photo stays if those who had it wait or were accepted" {
+  rule = "a photo stays if those who had it wait or were accepted"
   without = response("eve", :field, 1)
   with_it = Response { ..response("gus", :company, 10), photo_ids: some(["a"]) }
   expect rules_against_photo("sam", listing_with([without])) == ["", ""]
   expect rules_against_photo("sam", listing_with([without, with_it])) == ["", rule]
   declined = Response { ..with_it, status: declined_by("sam") }
   expect rules_against_photo("sam", listing_with([declined])) == ["", ""]
+  for (taker, broken) in [(copy without, ""), (copy with_it, copy rule)] {
+    taken = released_to(Listing { ..listing_with([taker]), item: casing() }, 0)
+    expect rules_against_photo("sam", taken) == ["", broken]
+  }
 
   // Nor can another file take its place.
   var before = sample_state()
@@ -408,14 +412,16 @@ test "only its storekeeper closes a listing, which then never changes" {
     == rule
 }
 
-test "only its storekeeper edits an item, while nobody waits" {
+test "only its storekeeper edits an item, while nobody waits or has had any" {
   (rule, asked) = (
-    "only its storekeeper edits an item, while nobody waits",
+    "only its storekeeper edits an item, while nobody waits or has had any",
     listing_with([response("eve", :field, 1)]),
   )
   expect rule_against("sam", 2, new_listing(), it => it.item.quantity = 2) == ""
   expect rule_against("kit", 2, new_listing(), it => it.item.quantity = 2) == rule
   expect rule_against("sam", 2, asked, it => it.item.quantity = 2) == rule
+  taken = Listing { ..released_to(asked, 0), item: casing(), stage: :open }
+  expect rule_against("sam", 26, taken, it => it.item.description = "Bent") == rule
 }
 
 // ## Sharing a lot

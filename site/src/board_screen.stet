@@ -97,7 +97,7 @@ table introduction(post: Post) -> Str {
   :unplaced       => "You've joined. Listings will appear once an admin has given you a post."
 }
 
-// `own` is this person's latest response to the listing.
+// `own` is the first of this person's rows for the listing, where one that's waiting comes first.
 view ListingCard(card: Card, own: SentRow?) {
   <li class="card">
     <div class="picture">

@@ -66,7 +66,7 @@ pub view DeclineDialog(id: Text, entry: Entry, on.close) {
   </dialog.Dialog>
 }
 
-pub view WithdrawButton(tally: Tally, waiting: Int) {
+pub view WithdrawButton(tally: Tally, waiting: Int, has_released: Bool) {
   live decision = calls.deciding_on(tally)
   var is_asking = false
 
@@ -82,6 +82,9 @@ pub view WithdrawButton(tally: Tally, waiting: Int) {
         <h2>"Withdraw this listing?"</h2>
         <p>
           "It leaves the board for good."
+          if has_released {
+            " Only what's left is withdrawn, and earlier releases stand."
+          }
           if waiting > 0 {
             " {waiting.with_noun("person is", "people are")} waiting, and will see your reason."
           }

@@ -17,14 +17,17 @@ pub view LinePanel(page: ListingPage) {
   live has_request = @line.any(it => it.circle is not :dealers)
   live marked = Server.marks.list(page.id)
 
-  // A dialog keeps the response and the portion that it was opened for, even if the line moves behind it.
+  // A dialog keeps the response and the portion that it was opened for, even if the line moves
+  // behind it.
   var asking: Asking? = none
 
   if page.closed_at is none {
     <div class="card stack">
       <hgroup>
         <h2>"In line"</h2>
-        <p>"Closest circle first, then highest value per unit. To pass someone over, decline them."</p>
+        <p>
+          "Closest circle first, then highest value per unit. To pass someone over, decline them."
+        </p>
       </hgroup>
       if @line.is_empty() { <p class="empty">"Nobody is waiting for this item."</p> }
       <ol class="line">
@@ -50,7 +53,10 @@ pub view LinePanel(page: ListingPage) {
                 >
                   "Decline"
                 </button>
-                if entry.place == 1 and @marked is not none and mark is none and entry.want.portion(entry.amount, page.left) is some(portion) {
+                if entry.place == 1
+                    and @marked is not none
+                    and mark is none
+                    and entry.want.portion(entry.amount, page.left) is some(portion) {
                   <button
                     class="small primary"
                     aria-label="Release to {entry.author}"
@@ -123,7 +129,8 @@ view EntryRow(entry: Entry, item: Item, children: view()) {
 
 // Each release and what it was worth, with the newest first, and why the rest was withdrawn.
 pub view Outcome(page: ListingPage) {
-  live takers = page.entries.filter(it => it.fate is :accepted)
+  live takers = page.entries
+    .filter(it => it.fate is :accepted)
     .sorted_by(it => it.verdict?.at.ms() else 0)
     .reversed()
 

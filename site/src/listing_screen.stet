@@ -52,10 +52,13 @@ view ListingScreen(id: Text) at "/listings/{id}" in Shell {
 
 view KeeperButtons(page: ListingPage) {
   live waiting = page.entries.count(it => it.fate is :waiting)
+  live has_released = page.left < page.item.quantity
 
   <div class="row">
-    if @waiting == 0 { <a class="button" href="/listings/{page.id}/edit">"Edit"</a> }
-    <WithdrawButton tally={page.tally} waiting={@waiting}/>
+    if @waiting == 0 and not @has_released {
+      <a class="button" href="/listings/{page.id}/edit">"Edit"</a>
+    }
+    <WithdrawButton tally={page.tally} waiting={@waiting} has_released={@has_released}/>
   </div>
 }
 

@@ -13,14 +13,19 @@ import ./entry_views { FateBadge, Quote, dollars, is_counted, kind_of, wanted }
 import ./layout { Field }
 
 pub view RespondPanel(page: ListingPage) {
+  // A photo that goes from the screen stays in this until they've been told, since they may not
+  // have noticed.
+  var shown_photos = List<Text>()
+
+  // Being accepted ends a change that they've begun, and they get a fresh form to ask for more.
+  <RespondCard key={page.subject.accepted} page={page} shown_photos={edit @shown_photos}/>
+}
+
+view RespondCard(page: ListingPage, edit shown_photos: List<Text>) {
   live decision = calls.deciding_on(page.subject)
   live may_answer = page.part is :responder
   live is_dealer = page.circle is :dealers
   var is_changing = false
-
-  // A photo that goes from the screen stays in this until they've been told, since they may not
-  // have noticed.
-  var shown_photos = List<Text>()
 
   fn note_photos() {
     @shown_photos += page.photo_ids.filter(it => not @shown_photos.has(it))
@@ -68,7 +73,11 @@ pub view RespondPanel(page: ListingPage) {
       </div>
     } else {
       <h2>
-        if @is_dealer { "Bid for this lot" } else { "Request this item" }
+        if page.subject.accepted > 0 {
+          if @is_dealer { "Bid for more" } else { "Request more" }
+        } else {
+          if @is_dealer { "Bid for this lot" } else { "Request this item" }
+        }
       </h2>
       // allow(unchecked-edit): `send` passes what was seen, which a newer response would change.
       <form on.submit={await send(form)}>
@@ -118,7 +127,13 @@ view ResponseInputs(is_dealer: Bool, is_single: Bool, earlier: Entry?) {
 
   if is_dealer {
     <Field
-      label={if is_single { "Your bid for the whole lot, in $" } else { "Your total bid for that many, in $" }}
+      label={
+        if is_single {
+          "Your bid for the whole lot, in $"
+        } else {
+          "Your total bid for that many, in $"
+        }
+      }
       name="amount"
       value={amount}
       type="number"
@@ -141,7 +156,13 @@ view ResponseInputs(is_dealer: Bool, is_single: Bool, earlier: Entry?) {
       ></textarea>
     </label>
     <Field
-      label={if is_single { "What that would cost, in $" } else { "What that many would cost in all, in $" }}
+      label={
+        if is_single {
+          "What that would cost, in $"
+        } else {
+          "What that many would cost in all, in $"
+        }
+      }
       name="amount"
       value={amount}
       type="number"

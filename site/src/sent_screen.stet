@@ -14,9 +14,10 @@ view SentScreen() at "/sent" in Shell {
   live heading = if @is_dealer { "My bids" } else { "My requests" }
   live fate_options =
     Fate.all.map(it => data_table.FilterOption { value: it.name, label: it.title })
-  live table = data_table.table(@rows, it => it.id, [
+  live table = data_table.table(@rows, it => "{it.id} {it.number}", [
     data_table.column("title", "Item", cell_class: "wrap", also_shows: ["id", "field"]),
     data_table.column("made_at", "Sent"),
+    data_table.column("quantity", "Quantity"),
     data_table.column("amount", if @is_dealer { "Bid" } else { "Purchase avoided" }),
     data_table.column("fate", "Status", options: @fate_options),
     data_table.column("reply", "From the storekeeper", sortable: false, cell_class: "wrap"),
@@ -24,7 +25,10 @@ view SentScreen() at "/sent" in Shell {
 
   <title>{@heading}</title>
   <header>
-    <hgroup><h1>{@heading}</h1><p>"Your latest response to each listing."</p></hgroup>
+    <hgroup>
+      <h1>{@heading}</h1>
+      <p>"Your latest response to each listing, and every one that was accepted."</p>
+    </hgroup>
   </header>
   <data_table.DataTable
     table={@table}
@@ -38,6 +42,7 @@ view SentScreen() at "/sent" in Shell {
           <small>"{row.id} · {row.field}"</small>
         </div>
         "made_at" => "{locale.moment_date(row.made_at)}"
+        "quantity" => "{row.unit.count(row.quantity)}"
         "amount" => "{dollars(row.amount)}"
         "fate" => <FateBadge fate={row.fate} place={row.place}/>
         else => "{row.reply}"
