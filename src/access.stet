@@ -300,9 +300,10 @@ pub spec fn may_take(
     and not account.disabled
     and may_see(listing, post, now)
     and (response.post is :dealer(_) or post is not :dealer(_))
+    and listing.left() >= if response.want.takes_fewer { 1 } else { response.want.quantity }
 }
 
-pub type Obstacle = disabled | no_post | now_a_dealer | out_of_reach
+pub type Obstacle = disabled | no_post | now_a_dealer | out_of_reach | too_many
 
 pub fn Obstacle.about(self, name: Str) -> Text {
   match self {
@@ -310,22 +311,25 @@ pub fn Obstacle.about(self, name: Str) -> Text {
     :no_post => "{name} has no post"
     :now_a_dealer => "{name} is now a dealer"
     :out_of_reach => "{name} has moved where this listing hasn't reached"
+    :too_many => "{name} wants more than is left, and won't take fewer"
   }
 }
 
-// What keeps a response's author from an item that `field_id` has, and that has got as far as
-// `reach`. Nothing saves this, so it ends when its cause does.
+// What keeps a response's author from an item that `field_id` has, that has got as far as `reach`,
+// and of which that many are `left`. Nothing saves this, so it ends when its cause does.
 pub fn obstacle(
   db: State,
   accounts: Members,
   field_id: FieldId,
   reach: Circle,
+  left: Int,
   response: Response,
 ) -> Obstacle? {
   if accounts.get(response.author_id)?.disabled != false { return :disabled }
   circle = circle_of(db.post_of(response.author_id), field_id) else return :no_post
   if circle is :dealers and response.circle is not :dealers { return :now_a_dealer }
-  if Int(circle) > Int(reach) { :out_of_reach } else { none }
+  if Int(circle) > Int(reach) { return :out_of_reach }
+  if response.want.fits(left) { none } else { :too_many }
 }
 
 // ## Changing

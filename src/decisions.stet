@@ -31,8 +31,7 @@ export mutation release(
       and is_first(it.responses, number)
       and it.responses[number].author_id != old tx.user_id
       and access.may_take(old db, old tx.members, it, it.responses[number], old tx.now)
-      and quantity == min(it.responses[number].want.quantity, it.left())
-      and (quantity == it.responses[number].want.quantity or it.responses[number].want.takes_fewer))
+      and quantity == min(it.responses[number].want.quantity, it.left()))
   claim if succeeds and found is some(it) {
     db.listing(id) is some(saved)
       and saved.left() == it.left() - quantity
@@ -52,16 +51,14 @@ export mutation release(
     fail calls.forbidden("That response is your own, so another storekeeper has to release it.")
   }
 
-  if access.obstacle(db, tx.members, was.field_id, was.reach(tx.now), chosen) is some(obstacle) {
+  (reach, left) = (was.reach(tx.now), was.left())
+  if access.obstacle(db, tx.members, was.field_id, reach, left, chosen) is some(obstacle) {
     fail calls.invalid(
       "{obstacle.about(db.name_of(chosen.author_id))}, so the item can't go to them. To pass them over, decline them with a reason."
     )
   }
 
-  left = was.left()
-  portion = chosen.want.portion(chosen.amount, left) else fail calls.invalid(
-    "{db.name_of(chosen.author_id)} wants more than is left, and won't take fewer. To pass them over, decline them with a reason."
-  )
+  portion = chosen.want.portion(chosen.amount, left) else panic("it has no obstacle")
   if portion.quantity != quantity {
     fail calls.invalid(
       "This would now give {was.item.unit.count(portion.quantity)}, and not {quantity.with_commas()}, so nothing was released. Look at the line again."

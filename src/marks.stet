@@ -33,7 +33,8 @@ fn marks_for(db: State, accounts: Members, viewer: Viewer, id: Str) -> List<Mark
   if access.part(viewer, posting.field_id) is not :keeper | :overseer { return [] }
   access.visible_standings(viewer, stored).filter_map(it => {
     if it.fate is not :waiting { return none }
-    obstacle = try access.obstacle(db, accounts, posting.field_id, posting.reach, it.response)
+    obstacle =
+      try access.obstacle(db, accounts, posting.field_id, posting.reach, posting.left, it.response)
     Mark { number: it.number, cause: obstacle.about(db.name_of(it.response.author_id)) }
   })
 }

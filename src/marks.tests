@@ -2,9 +2,11 @@ import test_tabs { BrowserTab, css }
 import server/scenarios { TestClient, becomes_true, checkpoint, move_clock, wait }
 import ../share/payoffs { Totals }
 import ./account { signed_in }
-import ./cast { list_item, new_cast, page_of, release, respond, totals_of }
+import ./cast {
+  ask, casing, exactly, list_item, mail_to, new_cast, page_of, release, respond, totals_of, up_to,
+}
 import ./main { play }
-import ./people { give_post, shut_out }
+import ./people { give_post, invited, shut_out }
 
 with scenarios, test_tabs
 
@@ -130,5 +132,75 @@ test "a mark behind the first in line doesn't stop a release" {
     tab.click("Release to eve")
     tab.click("Release item")
     expect tab.is_visible("$100 saved")
+  })
+}
+
+const too_many = "gus wants more than is left, and won't take fewer"
+
+test "a request for more than is left is marked, and holds back the line until it's changed" {
+  play(() => {
+    cast = new_cast()
+    id = list_item(cast.sam, casing())
+    ask(cast.eve, id, exactly(40), 72_000)
+    ask(cast.gus, id, exactly(90), 162_000)
+    ask(cast.dee, id, exactly(10), 5_000)
+    (tab, since) = (cast.sam.open_tab("/listings/{id}"), checkpoint())
+    release(cast.sam, id, 0, quantity: 40)
+    expect_marked(tab, too_many)
+    expect mail_to("gus", since) == ["Your request is for more than is left: Casing"]
+    expect mail_to("dee", since).is_empty()
+    for quantity in [80, 90] {
+      expect release(cast.sam, id, 1, quantity: quantity) fails e
+        and e.message.starts_with(too_many)
+    }
+
+    expect release(cast.sam, id, 2, quantity: 10) fails e
+      and e.message.starts_with("A company request is waiting")
+
+    own = cast.gus.open_tab("/sent")
+    expect own.is_visible("For more than is left")
+    own.click("Casing")
+    expect own.has_text(css(".respond .alert"), "With only 80 joints left, this can't be released.")
+    own.click("Change")
+    own.type("How many joints?", "81")
+    own.click("Send request")
+    expect own.is_visible("Only 80 joints are left.")
+    expect page_of(cast.gus, id).entries.map(it => (it.fate, it.want)) == [(:waiting, exactly(90))]
+    own.type("How many joints?", "80")
+    own.type("What that many would cost in all, in $", "144000")
+    own.click("Send request")
+    expect own.count(css(".respond .alert")) == 0
+
+    release_once_unmarked(tab, "gus")
+    expect page_of(cast.sam, id).closed_at is not none
+    expect totals_of(cast.sam) == Totals { saved: 216_000 }
+  })
+}
+
+test "a response that stops fitting is mailed once, and its mark names any other cause first" {
+  play(() => {
+    (cast, admin) = (new_cast(), signed_in("admin"))
+    id = list_item(cast.sam, casing())
+    ask(cast.gus, id, exactly(90), 162_000)
+    ask(cast.dee, id, up_to(120), 60_000)
+    ask(invited("rex", :dealer("Rex Iron")), id, exactly(70), 7_000)
+    since = checkpoint()
+    for number, quantity in [30, 10, 10] {
+      ask(cast.eve, id, exactly(quantity), 100)
+      release(cast.sam, id, 3 + number, quantity: quantity)
+      expect mail_to("gus", since).size == min(number, 1)
+    }
+
+    tab = cast.sam.open_tab("/listings/{id}")
+    expect_marked(tab, too_many)
+    shut_out(admin, "gus")
+    expect_marked(tab, "gus's account is disabled")
+
+    // The last release closes the listing, and that's all that anyone is told of it.
+    ask(cast.eve, id, exactly(70), 100)
+    release(cast.sam, id, 6, quantity: 70)
+    for name in ["dee", "rex"] {
+      expect mail_to(name, since) == ["The item went to someone else: Casing"]
+    }
   })
 }

@@ -30,12 +30,17 @@ pub fn tell_keepers(db: State, edit tx: Tx, id: Str, listing: Listing, news: Str
   }
 }
 
-// Tells each person whose response has just been ended by the storekeeper.
+// Tells each person whose response has just been ended by the storekeeper, or has just stopped
+// fitting. What's left never grows, so that happens to a response once.
 pub fn tell_authors(db: State, edit tx: Tx, id: Str, was: Listing, edited: Listing) {
+  (was_left, left) = (was.left(), edited.left())
   for standing in standings.of(edited) {
     if was.responses[standing.number].status is not :waiting { continue }
     kind = if standing.response.circle is :dealers { "bid" } else { "request" }
+    want = standing.response.want
     news = match standing.fate {
+      :waiting if want.fits(was_left) and not want.fits(left) =>
+        "Your {kind} is for more than is left"
       :waiting | :taken_back => continue
       :accepted => "Your {kind} was accepted"
       :declined => "Your {kind} was declined"

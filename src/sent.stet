@@ -22,7 +22,8 @@ pub data SentRow {
   amount: Amount,
   fate: Fate,
   place: Int?,
-  reply: Text,  // The storekeeper's reason, or how to collect the item.
+  is_too_many: Bool,  // It's waiting for more than is left, and won't take fewer.
+  reply: Text,        // The storekeeper's reason, or how to collect the item.
 }
 
 pub SentRow is fields.Fields
@@ -65,6 +66,7 @@ fn SentRow.new(db: State, id: Str, posting: Posting, standing: Standing) -> Sent
     amount: response.portion()?.amount else response.amount,
     fate,
     place,
+    is_too_many: fate is :waiting and not response.want.fits(posting.left),
     reply: verdict?.words else "",
   }
 }

@@ -178,6 +178,11 @@ view Waiting(entry: Entry, page: ListingPage) {
     <FateBadge class="end" fate={entry.fate} place={entry.place}/>
   </div>
   if is_counted(entry, page.item) { <p class="want">"For {wanted(entry, page.item.unit)}"</p> }
+  if not entry.want.fits(page.left) {
+    <p class="alert warning">
+      "With only {page.item.unit.count(page.left)} left, this can't be released. Change it to ask for fewer, or to say that you'll take fewer."
+    </p>
+  }
   if not entry.note.is_blank() { <p class="typed">{entry.note}</p> }
   <small class="muted">"Sent {locale.date_time(entry.made_at)}"</small>
 }

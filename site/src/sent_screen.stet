@@ -44,7 +44,10 @@ view SentScreen() at "/sent" in Shell {
         "made_at" => "{locale.moment_date(row.made_at)}"
         "quantity" => "{row.unit.count(row.quantity)}"
         "amount" => "{dollars(row.amount)}"
-        "fate" => <FateBadge fate={row.fate} place={row.place}/>
+        "fate" => <div class="two-lines">
+          <span><FateBadge fate={row.fate} place={row.place}/></span>
+          if row.is_too_many { <small>"For more than is left"</small> }
+        </div>
         else => "{row.reply}"
       }
     }
