@@ -48,3 +48,9 @@ pub data Item {
 pub fn Unit.count(self, quantity: Int) -> Text { quantity.with_noun(@one, @several) }
 
 pub fn Item.lot(self) -> Text { @unit.count(@quantity) }
+
+// As in "20 of 120 joints left", once some of several have gone.
+pub fn Item.stock(self, left: Int) -> Text {
+  if left == @quantity or @quantity == 1 { return @lot() }
+  "{left.with_commas()} of {@lot()} left"
+}

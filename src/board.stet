@@ -60,7 +60,7 @@ fn Card.new(db: State, id: Str, posting: Posting) -> Card {
     title: item.title,
     category: item.category,
     photo_id: db.photo_ids(id).first(),
-    summary: "{item.lot()} · {item.condition.title}",
+    summary: "{item.stock(posting.left)} · {item.condition.title}",
     field: db.oil_field(posting.field_id).name,
     is_own_field: posting.circle is :field,
     schedule: posting.schedule,
@@ -71,8 +71,9 @@ fn Card.new(db: State, id: Str, posting: Posting) -> Card {
 // Every word has to be somewhere in the listing.
 fn is_match(card: Card, posting: Posting, search: Str) -> Bool {
   if search.is_blank() { return true }
+  item = posting.item
   text = text_search.fold(
-    "{card.id} {card.title} {card.field} {card.summary} {posting.item.description}"
+    "{card.id} {card.title} {card.field} {item.lot()} · {item.condition.title} {item.description}"
   )
   for word in text_search.fold(search.first_bytes(200)).words() {
     if not text.contains(word) { return false }

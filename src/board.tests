@@ -2,7 +2,7 @@ import test_tabs { css }
 import server/scenarios { TestClient, becomes_true, move_clock }
 import ../share/items { Item }
 import ./account { joined, signed_in }
-import ./cast { list_item, new_cast, pump }
+import ./cast { ask, casing, exactly, list_item, new_cast, pump, release }
 import ./main { play }
 import ./people { invited }
 
@@ -49,6 +49,21 @@ test "a listing appears on an open board when its day comes" with test_tabs {
     expect tab.is_visible("Nothing is on offer to you yet. Listings appear here as they reach you.")
     move_clock(24h)
     expect becomes_true(10s, () => tab.is_visible("Triplex pump"))
+  })
+}
+
+test "the board and the listing say what's left, and nothing else of a release" with test_tabs {
+  play(() => {
+    cast = new_cast()
+    id = list_item(cast.sam, casing())
+    tab = cast.dee.open_tab("/")
+    expect tab.is_visible("120 joints · Unused")
+    ask(cast.eve, id, exactly(100), 18_000)
+    release(cast.sam, id, 0, quantity: 100)
+    expect becomes_true(5s, () => tab.is_visible("20 of 120 joints left · Unused"))
+    tab.click("Casing")
+    expect tab.is_visible("20 of 120 joints left") and not tab.has_text(css("main"), "18,000")
+    expect cast.dee.send(Server.board.browse("left", none, 1)).cards.is_empty()
   })
 }
 

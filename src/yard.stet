@@ -3,15 +3,16 @@ import fields
 import server/backend { Now, User }
 import server/private_rows { Private }
 import ../share/circles { Circle }
-import ../share/money { Amount }
+import ../share/money { Money }
 import ./access { Viewer }
-import ./records { Listing }
+import ./records { Listing, Response }
 import ./standings
 import ./state { State, unsealed }
 
-// Whoever is first in line, or else whoever got the item.
-pub data Taker { name: Text, workplace: Text, amount: Amount }
+pub data Taker { name: Text, workplace: Text }
 
+// While a listing is open, `taker` is whoever is first in line, and `value` is their amount. Once
+// it has closed, `taker` is its only one, and `value` is the total of its releases.
 pub data YardRow {
   key id: Text,
   title: Text,
@@ -19,7 +20,9 @@ pub data YardRow {
   field: Text,
   reach: Circle,
   waiting: Int,
+  releases: Int,
   taker: Taker?,
+  value: Money?,
   date: Moment,  // When it closed, or else when it was listed.
 }
 
@@ -60,36 +63,62 @@ fn row_for(db: State, viewer: Viewer, id: Str, stored: Private<Listing>) -> Yard
   }
 
   claim if result is some(row) and access.may_oversee(saved, viewer.post) {
-    if row.taker is some(taker) {
-      any number in 0..saved.responses.size {
-        leads(saved, number)
-          and taker.amount == saved.responses[number].amount
-          and taker.name == db.name_of(saved.responses[number].author_id)
-      }
-    } else {
-      every number in 0..saved.responses.size { not leads(saved, number) }
-    }
+    if saved.stage is :open { names_the_first(db, saved, row) } else { sums_up(db, saved, row) }
   }
 
   posting = try access.posting(viewer, stored)
   visible = access.visible_standings(viewer, stored)
-  leader = visible.first_where(it => it.place == 1 or it.fate is :accepted)
+  releases = visible.count(it => it.fate is :accepted)
+  is_open = posting.closed_at is none
+  leader = visible.first_where(it => if is_open {
+    it.place == 1
+  } else {
+    releases == 1 and it.fate is :accepted
+  })
+
+  total = Money.units(visible.sum(it => it.response.portion()?.amount.units else 0))
   YardRow {
     id,
     title: posting.item.title,
-    lot: posting.item.lot(),
+    lot: posting.item.stock(posting.left),
     field: db.oil_field(posting.field_id).name,
     reach: posting.reach,
     waiting: visible.count(it => it.fate is :waiting),
+    releases,
     taker: leader.map(it => Taker {
       name: db.name_of(it.response.author_id),
       workplace: db.workplace(it.response.post),
-      amount: it.response.amount,
     }),
+    value: if is_open { leader?.response.amount } else if releases > 0 { total } else { none },
     date: posting.closed_at else posting.schedule.listed_at,
   }
 }
 
-spec fn leads(listing: Listing, number: Size) -> Bool {
-  standings.place_of(listing, number) == 1 or standings.has_fate(listing, number, :accepted)
+// Only claims use these.
+spec fn names_the_first(db: State, listing: Listing, row: YardRow) -> Bool {
+  if row.taker is some(taker) {
+    any number in 0..listing.responses.size {
+      standings.place_of(listing, number) == 1
+        and row.value?.units == listing.responses[number].amount.units
+        and taker.name == db.name_of(listing.responses[number].author_id)
+    }
+  } else {
+    every number in 0..listing.responses.size { standings.place_of(listing, number) != 1 }
+  }
+}
+
+spec fn sums_up(db: State, listing: Listing, row: YardRow) -> Bool {
+  row.releases == listing.responses.count(it => it.status is :accepted(_))
+    and (row.value is not none) == (row.releases > 0)
+    and (row.taker is not none) == (row.releases == 1)
+    and if row.value is some(total) { total.units == listing.responses.sum(cents_of) }
+    and if row.taker is some(taker) {
+      any it in listing.responses {
+        it.status is :accepted(_) and taker.name == db.name_of(it.author_id)
+      }
+    }
+}
+
+spec fn cents_of(response: Response) -> Int {
+  if response.status is :accepted(release) { release.portion.amount.units } else { 0 }
 }

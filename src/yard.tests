@@ -1,7 +1,10 @@
 import test_tabs { css }
 import server/scenarios { move_clock }
 import ./account { signed_in }
-import ./cast { decline, list_item, new_cast, pump, release, respond, take_back, withdraw }
+import ./cast {
+  ask, casing, decline, exactly, list_item, new_cast, pump, release, respond, take_back, up_to,
+  withdraw,
+}
 import ./main { play }
 import ./people { invited }
 
@@ -42,5 +45,45 @@ test "a yard has its field's listings, with those that need a decision first" wi
     for other in [cast.eve, cast.dee] {
       expect other.send(Server.yard.list(false)) fails e and e.kind is :forbidden
     }
+  })
+}
+
+test "a shared lot shows what's left and who is next, and then its releases and their total"
+    with test_tabs {
+  play(() => {
+    cast = new_cast()
+    id = list_item(cast.sam, casing())
+    ask(cast.eve, id, exactly(10), 18_000)
+    ask(cast.gus, id, exactly(90), 162_000)
+    ask(cast.dee, id, up_to(120), 60_000)
+    release(cast.sam, id, 0, quantity: 10)
+    release(cast.sam, id, 1, quantity: 90)
+    tab = cast.sam.open_tab("/yard")
+    expect tab.texts(css("tbody td:first-child small")) == ["{id} · 20 of 120 joints left"]
+    expect tab.texts(css("tbody td:nth-child(n+4)")) == ["1", "dee Dee Salvage", "$60,000"]
+
+    release(cast.sam, id, 2, quantity: 20)
+    tab.click("Closed")
+    expect tab.texts(css("tbody td:nth-child(n+4)")) == ["3 releases", "$190,000"]
+  })
+}
+
+test "a lot whose rest was withdrawn shows its one taker, and a total can pass the largest amount"
+    with test_tabs {
+  play(() => {
+    cast = new_cast()
+    for takers in 1..=2 {
+      id = list_item(cast.sam, casing())
+      for number in 0..takers {
+        ask(cast.eve, id, exactly(10), 1_000_000_000)
+        release(cast.sam, id, number, quantity: 10)
+      }
+
+      withdraw(cast.sam, id, "Back in service")
+      move_clock(1m)
+    }
+
+    expect cast.sam.open_tab("/yard?closed=true").texts(css("tbody td:nth-child(n+4)"))
+      == ["2 releases", "$2,000,000,000", "eve Red Mesa", "$1,000,000,000"]
   })
 }

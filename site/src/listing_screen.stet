@@ -75,7 +75,7 @@ view ItemCard(page: ListingPage) {
       />
       <dl class="facts">
         <dt>"Kind"</dt><dd>{item.category.title}</dd>
-        <dt>"Lot"</dt><dd>{item.lot()}</dd>
+        <dt>"Lot"</dt><dd>{item.stock(page.left)}</dd>
         <dt>"Condition"</dt><dd>{item.condition.title}</dd>
         if not item.location.is_blank() { <dt>"Kept at"</dt><dd>{item.location}</dd> }
         <dt>"Listed by"</dt><dd>{page.listed_by}</dd>

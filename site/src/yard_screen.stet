@@ -51,7 +51,7 @@ view YardTable(rows: List<YardRow>, is_closed: Bool, has_fields: Bool) {
     data_table.column("reach", "Reached"),
     data_table.column("waiting", "Waiting", hidden: is_closed),
     data_table.column("taker.name", if is_closed { "Went to" } else { "First in line" }),
-    data_table.column("taker.amount", "Value"),
+    data_table.column("value", "Value"),
   ])
 
   <data_table.DataTable
@@ -77,11 +77,13 @@ view YardCell(row: YardRow, column: Str, is_closed: Bool) {
     "waiting" => if row.waiting > 0 { <span class="count">{row.waiting}</span> }
     "taker.name" => if row.taker is some(taker) {
       <div class="two-lines"><span>{taker.name}</span><small>{taker.workplace}</small></div>
+    } else if is_closed and row.releases > 1 {
+      "{row.releases.with_commas()} releases"
     } else {
       <span class="muted">
         if is_closed { "Withdrawn" } else { "Nobody yet" }
       </span>
     }
-    else => if row.taker is some(taker) { "{dollars(taker.amount)}" }
+    else => if row.value is some(amount) { "{dollars(amount)}" }
   }
 }
