@@ -6,15 +6,23 @@ import server/backend { Now, Request, User }
 import server/http
 import server/private_rows { Private }
 import server/sheets
-import ../share/items { Item }
+import ../share/items { Item, Quantity, Unit }
 import ../share/payoffs { Payoff }
 import ../share/posts { Post }
 import ./access { Viewer }
 import ./records { Listing, Response }
+import ./standings
 import ./state { State, database, unsealed }
 
-// What head office isn't told about an item that never left its field.
-pub data Particulars { id: Text, title: Text, taker: Text, workplace: Text }
+// What head office isn't told about an item that hasn't left its field.
+pub data Particulars {
+  id: Text,
+  title: Text,
+  quantity: Quantity,
+  unit: Unit,
+  taker: Text,
+  workplace: Text,
+}
 
 pub data Line { field: Text, payoff: Payoff, particulars: Particulars? }
 
@@ -30,7 +38,7 @@ fn lines_for(db: State, viewer: Viewer) -> List<Line> {
   claim succeeds == (viewer.post is :storekeeper(_) | :head_office)
   claim if succeeds { is_true_ledger(db, viewer.post, viewer.now, result) }
 
-  rows = access.overseen(db, viewer, true)
+  rows = access.overseen(db, viewer, true) + access.overseen(db, viewer, false)
   var lines = List<Line>()
   for done, (id, stored) in rows {
     invariant identical(lines.map(it => some(it.payoff)), payoffs_in(rows[..done]))
@@ -42,7 +50,7 @@ fn lines_for(db: State, viewer: Viewer) -> List<Line> {
   }
 
   prove identical(lines.map(it => some(it.payoff)), payoffs_in(rows))
-  prove is_permutation(payoffs_in(rows), payoffs_in(access.yard_of(db, viewer.post, true)))
+  prove is_permutation(payoffs_in(rows), payoffs_for(db, viewer.post))
   lines.sorted_by(it => -it.payoff.at.ms())
 }
 
@@ -60,11 +68,11 @@ fn lines_of(db: State, viewer: Viewer, id: Str, stored: Private<Listing>) -> Lis
   if worths.all(it => it is none) { return [] }
 
   field = db.oil_field(stored.owner).name
-  (posting, standings) = (access.posting(viewer, stored), access.visible_standings(viewer, stored))
+  (posting, visible) = (access.posting(viewer, stored), access.visible_standings(viewer, stored))
   var lines = List<Line>()
   for number, worth in worths {
     payoff = worth else continue
-    particulars = posting.map(it => Particulars(db, id, it.item, standings[number].response))
+    particulars = posting.map(it => Particulars(db, id, it.item, visible[number].response))
     lines.push(Line { field, payoff, particulars })
   }
 
@@ -75,6 +83,8 @@ fn Particulars.new(db: State, id: Str, item: Item, taker: Response) -> Particula
   Particulars {
     id,
     title: item.title,
+    quantity: taker.portion()?.quantity else panic("it has been accepted"),
+    unit: item.unit,
     taker: db.name_of(taker.author_id),
     workplace: db.workplace(taker.post),
   }
@@ -93,6 +103,8 @@ pub fn download(user: User, request: Request, now: Now) -> http.Response {
       "Taker's field or firm",
       "Saved (USD)",
       "Recovered (USD)",
+      "Quantity",
+      "Unit",
     ])
     for line in lines { sheet.write_row(cells(line)) }
     sheets.download("savings.csv", sheet)
@@ -100,17 +112,19 @@ pub fn download(user: User, request: Request, now: Now) -> http.Response {
 }
 
 fn cells(line: Line) -> List<Text> {
-  about = line.particulars else Particulars { id: "", title: "", taker: "", workplace: "" }
+  about = line.particulars
   totals = payoffs.add_up([line.payoff])
   [
     "{time.date(line.payoff.at)}",
     line.field,
-    about.id,
-    about.title,
-    about.taker,
-    about.workplace,
+    about?.id else "",
+    about?.title else "",
+    about?.taker else "",
+    about?.workplace else "",
     "{totals.saved}",
     "{totals.recovered}",
+    about.map(it => "{it.quantity}") else "",
+    about?.unit.several else "",
   ]
 }
 
@@ -119,8 +133,12 @@ fn cells(line: Line) -> List<Text> {
 
 // Each release that the post oversees is there once, and nothing else is.
 spec fn is_true_ledger(db: State, post: Post, now: Moment, lines: [Line]) -> Bool {
-  is_permutation(lines.map(it => some(it.payoff)), payoffs_in(access.yard_of(db, post, true)))
+  is_permutation(lines.map(it => some(it.payoff)), payoffs_for(db, post))
     and every line in lines { is_named_truly(db, post, now, line) }
+}
+
+spec fn payoffs_for(db: State, post: Post) -> [Payoff?] {
+  payoffs_in(access.yard_of(db, post, true) + access.yard_of(db, post, false))
 }
 
 spec fn payoffs_in(rows: [(Text, Private<Listing>)]) -> [Payoff?] {
@@ -140,9 +158,12 @@ spec fn is_named_truly(db: State, post: Post, now: Moment, line: Line) -> Bool {
 }
 
 spec fn describes(db: State, listing: Listing, payoff: Payoff, about: Particulars) -> Bool {
-  about.title == listing.item.title and any taker in listing.responses {
-    access.worth_of(taker) == payoff
-      and about.taker == db.name_of(taker.author_id)
-      and about.workplace == db.workplace(taker.post)
-  }
+  about.title == listing.item.title
+    and about.unit == listing.item.unit
+    and any taker in listing.responses {
+      access.worth_of(taker) == payoff
+        and standings.portion_of(taker)?.quantity == about.quantity
+        and about.taker == db.name_of(taker.author_id)
+        and about.workplace == db.workplace(taker.post)
+    }
 }

@@ -3,7 +3,10 @@ import server/scenarios { TestClient, anonymous, move_clock }
 import ../share/items { Title }
 import ../share/money { Amount }
 import ./account { sign_in_by_form, signed_in }
-import ./cast { decline, list_item, new_cast, pump, release, respond, withdraw }
+import ./cast {
+  ask, can_see, casing, decline, exactly, fates_of, list_item, new_cast, pump, release, respond,
+  up_to, withdraw,
+}
 import ./main { play }
 import ./people { invited }
 
@@ -36,12 +39,12 @@ test "the spreadsheet has each release that the person oversees, and hides what 
 
     own = sheet_of(cast.sam)
     expect own.size == 2 and own[1].starts_with("2027-03-01,Red Mesa,")
-    expect own[1].ends_with(",Kept at home,eve,Red Mesa,1200.50,0.00")
+    expect own[1].ends_with(",Kept at home,eve,Red Mesa,1200.50,0.00,1,units")
 
     everything = sheet_of(signed_in("admin"))
     expect everything.size == 3
-    expect everything[1].ends_with(",'=Sold,dee,Dee Salvage,0.00,300.00")
-    expect everything[2] == "2027-03-01,Red Mesa,,,,,1200.50,0.00"
+    expect everything[1].ends_with(",'=Sold,dee,Dee Salvage,0.00,300.00,1,units")
+    expect everything[2] == "2027-03-01,Red Mesa,,,,,1200.50,0.00,,"
   })
 }
 
@@ -63,7 +66,7 @@ test "the spreadsheet has the response that got the item, and the day that it wa
     for name in ["sam", "admin"] {
       [_, row] = sheet_of(signed_in(name)) else panic("there's one release")
       expect row.starts_with("2027-04-02,Red Mesa,")
-      expect row.ends_with(",Triplex pump,dee,Dee Salvage,0.00,54000.00")
+      expect row.ends_with(",Triplex pump,dee,Dee Salvage,0.00,54000.00,1,units")
     }
   })
 }
@@ -111,8 +114,8 @@ test "a storekeeper sees their own field's totals, for the last twelve months or
       "$6,000.50", "1 purchase avoided", "$1,999.50", "1 sale to dealers", "$8,000", "2 releases",
     ]
     expect tab.texts(css("tbody td")) == [
-      "Sold", "Dee Salvage dee", "Mar 5, 2028", "", "$1,999.50",
-      "Kept at home", "Red Mesa eve", "Mar 5, 2028", "$6,000.50", "",
+      "Sold", "1 unit", "Dee Salvage dee", "Mar 5, 2028", "", "$1,999.50",
+      "Kept at home", "1 unit", "Red Mesa eve", "Mar 5, 2028", "$6,000.50", "",
     ]
 
     tab.type("Period", "2027")
@@ -148,7 +151,7 @@ test "a sale that follows a declined request is recovered, in the month of its r
     tab = signed_in("sam").open_tab("/savings?year=2027")
     expect tab.texts(css(".stats dt + dd")) == ["$0", "$54,000", "$54,000"]
     expect tab.texts(css("tbody td"))
-      == ["Triplex pump", "Dee Salvage dee", "Apr 2, 2027", "", "$54,000"]
+      == ["Triplex pump", "1 unit", "Dee Salvage dee", "Apr 2, 2027", "", "$54,000"]
     expect [3, 4].map(
       month => tab.attribute(css(".months li:nth-child({month})"), "aria-label") else ""
     ) == ["March 2027: $0 saved, $0 recovered", "April 2027: $0 saved, $54,000 recovered"]
@@ -173,5 +176,70 @@ test "with no releases, the savings are zero" with test_tabs {
     tab = signed_in("admin").open_tab("/savings")
     expect tab.texts(css(".stats dt + dd")) == ["$0", "$0", "$0"]
     expect tab.is_visible("Nothing was released in this period.")
+  })
+}
+
+test "each release of a lot has its own line, quantity and date, even while the listing is open"
+    with test_tabs {
+  play(() => {
+    cast = new_cast()
+    id = list_item(cast.sam, casing())
+    ask(cast.eve, id, exactly(10), 18_000)
+    ask(cast.gus, id, exactly(90), 162_000)
+    ask(cast.dee, id, up_to(120), 60_000)
+    release(cast.sam, id, 0, quantity: 10)
+    expect sheet_of(cast.sam)[1..]
+      == ["2027-03-01,Red Mesa,{id},Casing,eve,Red Mesa,18000.00,0.00,10,joints"]
+
+    move_clock(24h)
+    release(cast.sam, id, 1, quantity: 90)
+    move_clock(24h)
+    release(cast.sam, id, 2, quantity: 20)
+    tab = cast.sam.open_tab("/savings")
+    expect tab.texts(css(".stats dt + dd")) == ["$180,000", "$10,000", "$190,000"]
+    expect tab.texts(css("tbody td")) == [
+      "Casing", "20 joints", "Dee Salvage dee", "Mar 3, 2027", "", "$10,000",
+      "Casing", "90 joints", "Gannet gus", "Mar 2, 2027", "$162,000", "",
+      "Casing", "10 joints", "Red Mesa eve", "Mar 1, 2027", "$18,000", "",
+    ]
+    expect sheet_of(cast.sam)[0].ends_with(",Recovered (USD),Quantity,Unit")
+  })
+}
+
+test "head office gets only the money until a listing reaches it, and a withdrawal leaves that"
+    with test_tabs {
+  set_time_limit(5m)
+  play(() => {
+    cast = new_cast()
+    id = list_item(cast.sam, casing(), days: (14, 30))
+    move_clock(24h)
+    ask(cast.eve, id, exactly(10), 18_000)
+    release(cast.sam, id, 0, quantity: 10)
+    expect not can_see(cast.gus, id)
+    expect sheet_of(signed_in("admin"))[1..] == ["2027-03-02,Red Mesa,,,,,18000.00,0.00,,"]
+    tab = signed_in("admin").open_tab("/savings")
+    expect tab.texts(css("tbody td")) == [
+      "An item that stayed in its field",
+      "",
+      "Red Mesa",
+      "Red Mesa",
+      "Mar 2, 2027",
+      "$18,000",
+      "",
+    ]
+    tab.close()
+
+    move_clock(13 * 24h)
+    named = "2027-03-02,Red Mesa,{id},Casing,eve,Red Mesa,18000.00,0.00,10,joints"
+    expect sheet_of(signed_in("admin"))[1..] == [copy named]
+    expect signed_in("admin").open_tab("/savings").texts(css("tbody td"))[..4]
+      == ["Casing", "10 joints", "Red Mesa", "Red Mesa eve"]
+    expect signed_in("gus").open_tab("/listings/{id}").is_visible("110 of 120 joints left")
+
+    move_clock(6 * 24h)
+    withdraw(signed_in("sam"), id, "Back in service")
+    move_clock(60 * 24h)
+    expect sheet_of(signed_in("admin"))[1..] == [named]
+    expect fates_of(signed_in("eve"), id) == [:accepted] and not can_see(signed_in("dee"), id)
   })
 }

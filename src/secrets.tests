@@ -5,13 +5,15 @@ import server/scenarios { TestClient, anonymous, move_clock }
 import server/two_worlds
 import ./account { signed_in }
 import ./cast {
-  exactly, list_item, new_cast, page_of, pump, release, respond, take_back, tiny_picture,
+  ask, casing, exactly, list_item, new_cast, page_of, pump, release, respond, take_back,
+  tiny_picture, up_to,
 }
 import ./listings { Offer }
 import ./main { play }
 import ./people { Invitation, account_of, give_post, invited }
 import ./photos
 import ./responses
+import ./decisions
 
 with scenarios
 
@@ -187,6 +189,53 @@ test "nobody outside a field can tell what was released within it, however long 
     respond(cast.eve, id, 700)
     release(cast.sam, id, 0)
     move_clock(3 * 24h)
+    try_photo(outsiders, id)
+  })
+}
+
+test "engineers and dealers can't tell who took some of a lot, or for how much" {
+  set_time_limit(10m)
+  two_worlds.run(play, worlds => {
+    cast = new_cast()
+    outsiders = [copy cast.gus, copy cast.dee]
+    (id, eli) = (list_item(cast.sam, casing()), invited("eli", :engineer(cast.mesa)))
+    (by_eve, by_eli) = (Seen.of(page_of(cast.eve, id).subject), Seen.of(page_of(eli, id).subject))
+    _ = worlds.secretly_either(
+      owner: cast.sam,
+      outsiders: outsiders,
+      () => cast.eve.post_call(Server.responses.send(by_eve, [], exactly(10), 18_000, "Well 12")),
+      () => eli.post_call(Server.responses.send(by_eli, [], up_to(10), 5_000, "Well 7")),
+    )
+
+    release(cast.sam, id, 0, quantity: 10)
+    ask(cast.gus, id, exactly(90), 162_000)
+    take_back(cast.gus, id)
+    ask(cast.gus, id, up_to(110), 162_000)
+    try_photo(outsiders, id)
+  })
+}
+
+test "head office can't tell how many were released, or to whom, before a listing reaches it" {
+  set_time_limit(10m)
+  two_worlds.run(play, worlds => {
+    cast = new_cast()
+    outsiders = [invited("hal", :head_office)]
+    _ = list_item(cast.sam, pump("Open pump"))
+    (id, eli) =
+      (list_item(cast.sam, casing(), days: (14, 30)), invited("eli", :engineer(cast.mesa)))
+    _ = worlds.secretly_either(
+      owner: cast.sam,
+      outsiders: outsiders,
+      () => {
+        ask(cast.eve, id, exactly(10), 18_000)
+        cast.sam.post_call(Server.decisions.release(id, 0, 10, ""))
+      },
+      () => {
+        ask(eli, id, exactly(70), 18_000)
+        cast.sam.post_call(Server.decisions.release(id, 0, 70, ""))
+      },
+    )
+
     try_photo(outsiders, id)
   })
 }

@@ -31,7 +31,9 @@ with running():
     assert valves["entries"][0]["verdict"]["words"] == "Wrong class"
     assert valves["entries"][2]["verdict"] == {"by": "sam", "at": SOLD_AT, "words": "Gate 2"}
     assert valves["closed_at"] == SOLD_AT
-    assert sam.call("savings/ledger")[0]["payoff"]["at"] == SOLD_AT
+    [sale] = sam.call("savings/ledger")
+    assert sale["payoff"]["at"] == SOLD_AT
+    assert (sale["particulars"]["quantity"], sale["particulars"]["unit"]) == (6, "units")
     assert savings(sam) == [("dealers", 4_000)]
 
     casing = sam.call("listings/one", id=CASING)

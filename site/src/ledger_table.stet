@@ -2,6 +2,7 @@
 import fields
 import locale
 import extra/data_table
+import ../../share/items { Quantity, Unit }
 import ../../share/money { Amount }
 import ../../src/savings { Line }
 import ./entry_views { dollars }
@@ -10,6 +11,8 @@ data Row {
   position: Int,
   id: Text?,
   title: Text,
+  quantity: Quantity?,
+  unit: Unit?,
   field: Text,
   at: Moment,
   taker: Text,
@@ -26,6 +29,8 @@ fn Row.new(position: Int, line: Line) -> Row {
     position,
     id: line.particulars?.id,
     title: line.particulars?.title else "An item that stayed in its field",
+    quantity: line.particulars?.quantity,
+    unit: line.particulars?.unit,
     field: line.field,
     at: line.payoff.at,
     taker: line.particulars?.taker else "",
@@ -39,6 +44,7 @@ pub view LedgerTable(lines: List<Line>, has_fields: Bool) {
   live rows = List.filled_by(lines.size, i => Row(i, lines[i]))
   live table = data_table.table(@rows, it => "{it.position}", [
     data_table.column("title", "Item", cell_class: "wrap"),
+    data_table.column("quantity", "Quantity"),
     data_table.column("field", "From", filter: has_fields, hidden: not has_fields),
     data_table.column("workplace", "To", also_shows: ["taker"]),
     data_table.column("at", "Released"),
@@ -57,6 +63,9 @@ pub view LedgerTable(lines: List<Line>, has_fields: Bool) {
           <a class="row-link" href="/listings/{id}">{row.title}</a>
         } else {
           <span class="muted">{row.title}</span>
+        }
+        "quantity" => if row.quantity is some(quantity) and row.unit is some(unit) {
+          "{unit.count(quantity)}"
         }
         "field" => "{row.field}"
         "workplace" => <div class="two-lines">
