@@ -4,7 +4,9 @@ import server/request_search
 import server/scenarios { TestClient }
 import ../share/items { Category, Condition, Item }
 import ./account { joined, signed_in }
-import ./cast { add_photo, decline, list_item, pump, release, respond, take_back }
+import ./cast {
+  add_photo, ask, casing, decline, exactly, list_item, pump, release, respond, take_back, up_to,
+}
 import ./listings
 import ./main { play }
 import ./oil_fields { add_field }
@@ -55,6 +57,12 @@ fn set_up_users(name: Str) -> Customer {
   decline(keeper, gone, 0, "{name} reason")
   respond(engineer, gone, 200, note: "{name} need")
   release(keeper, gone, 1, note: "{name} gate")
+
+  // Some of this lot has gone, and someone is waiting for the rest.
+  shared = list_item(keeper, Item { ..casing(), title: "{name} casing" }, days: (30, 30))
+  ask(engineer, shared, exactly(10), 600, note: "{name} first well")
+  release(keeper, shared, 0, quantity: 10, note: "{name} rack")
+  ask(engineer, shared, up_to(110), 700, note: "{name} second well")
   edit_to_each_kind(keeper, name)
 
   // The test only has non-admins try `set_post` if it can repeat the request. These let it give

@@ -1,18 +1,21 @@
 // Plays generated steps on both the server and a plain model of NOTES.md, and compares what people
 // are shown. This covers what the claims leave out, such as a row that's missing from a list.
 // The model calls none of the server's code, so keep it that way.
-import calls { CallError }
+import calls { CallError, Edit }
 import server/scenarios { TestClient, kill, move_clock, start }
 import ../share/fates { Fate }
+import ../share/items { Item }
 import ../share/money { Amount }
 import ../share/payoffs { Payoff }
+import ../share/portions { Want }
 import ../share/posts { Post }
 import ./account { signed_in }
 import ./board
 import ./cast {
-  add_photo, can_see, decline, list_item, new_cast, new_photo, page_of, pump, release, remove_photo,
-  respond, take_back, withdraw,
+  add_photo, ask, can_see, decline, list_item, new_cast, new_photo, page_of, pump, release,
+  remove_photo, take_back, withdraw,
 }
+import ./listings
 import ./main { play }
 import ./marks
 import ./people { give_post, invited, shut_out }
@@ -25,11 +28,13 @@ type Pick = Int where 0 <= it <= 7
 type Few = Int where 0 <= it <= 2
 
 type Step =
-  | list(who: Pick, field_days: Few, company_days: Few)
-  | answer(who: Pick, lot: Pick, hundreds: Few)
+  | list(who: Pick, field_days: Few, company_days: Few, size: Few)
+  | answer(who: Pick, lot: Pick, hundreds: Few, count: Pick, takes_fewer: Bool)
   | take_back(who: Pick, lot: Pick)
   | decline(lot: Pick, number: Pick)
-  | release(lot: Pick, number: Pick)
+  | release(lot: Pick, number: Pick, shown: Pick)
+  | release_to_first(lot: Pick)
+  | describe(lot: Pick)
   | withdraw(lot: Pick)
   | add_photo(lot: Pick)
   | remove_photo(lot: Pick, photo: Pick)
@@ -41,12 +46,26 @@ type Step =
 type Steps = List<Step> where it.size <= 24
 
 // `ring` is 0 for the field, 1 for the company and 2 for dealers.
-data Answer { name: Text, ring: Int, amount: Amount, photos: List<Text>, fate: Fate = :waiting }
+data Answer {
+  name: Text,
+  ring: Int,
+  count: Int,
+  takes_fewer: Bool,
+  amount: Amount,
+  photos: List<Text>,
+  fate: Fate = :waiting,
+  got: Int = 0,
+  got_on: Int = 0,
+}
+
+// What they got is worth that share of their amount, and a part of a cent counts as one.
+fn Answer.cents(self) -> Int { (@amount.units * @got + @count - 1) / @count }
 
 data Lot {
   id: Text,
   field_id: Text,
   opens_on: List<Int>,  // by ring
+  left: Int,
   photos: List<Text> = [],
   answers: List<Answer> = [],
   closed_on: Int? = none,
@@ -80,22 +99,26 @@ fn Lot.place(self, number: Int) -> Int? {
   if own.fate is not :waiting { return none }
   var place = 1
   for at, other in @answers {
-    is_ahead = (other.ring, own.amount, at) < (own.ring, other.amount, number)
+    // Every count from 1 to 8 divides 840, so these values per unit are exact.
+    (own_value, value) =
+      (own.amount.units * 840 / own.count, other.amount.units * 840 / other.count)
+    is_ahead = (other.ring, own_value, at) < (own.ring, value, number)
     if other.fate is :waiting and is_ahead { place += 1 }
   }
 
   place
 }
 
-data Sight { name: Text, amount: Amount, fate: Fate, place: Int? }
+data Sight { name: Text, count: Int, amount: Amount, got: Int, cents: Int, fate: Fate, place: Int? }
 
 fn Lot.shown_to(self, player: Player) -> List<Sight> {
   oversees = @is_overseen_by(player.post)
   var shown = List<Sight>()
   for number, answer in @answers {
-    Answer { name, amount, fate, .. } = answer
+    Answer { name, count, amount, got, fate, .. } = answer
     if not oversees and name != player.name { continue }
-    shown.push(Sight { name, amount, fate, place: if oversees { @place(number) } else { none } })
+    place = if oversees { @place(number) } else { none }
+    shown.push(Sight { name, count, amount, got, cents: answer.cents(), fate, place })
   }
 
   shown
@@ -121,9 +144,12 @@ fn attempt(is_allowed: Bool, call: fn() fails CallError) -> Bool {
 // Someone who has left is signed out, so takes no steps.
 fn World.is_possible(self, step: Step) -> Bool {
   match step {
-    :list(who, _, _) | :answer(who, _, _) | :take_back(who, _) => not @players[who].has_left
+    :list(who, _, _, _) | :answer(who, _, _, _, _) | :take_back(who, _) =>
+      not @players[who].has_left
     :decline(lot, _)
-      | :release(lot, _)
+      | :release(lot, _, _)
+      | :release_to_first(lot)
+      | :describe(lot)
       | :withdraw(lot)
       | :add_photo(lot)
       | :remove_photo(lot, _) => not @keeper_of(lot % @lots.size).has_left
@@ -135,30 +161,44 @@ fn World.is_possible(self, step: Step) -> Bool {
 fn World.take_step(edit self, step: Step) {
   if not @is_possible(step) { return }
   match step {
-    :list(who, field_days, company_days) => {
+    :list(who, field_days, company_days, size) => {
       player = copy @players[who]
       :storekeeper(field_id) = player.post else {
         expect list_item(player.client) fails e and e.kind is :forbidden
         return
       }
 
-      id = list_item(player.client, pump("{@lots.size}"), days: (field_days, company_days))
+      left = [1, 6, 14][size]
+      item = Item { ..pump("{@lots.size}"), quantity: left }
+      id = list_item(player.client, item, days: (field_days, company_days))
       @lots.push(Lot {
         id,
         field_id,
         opens_on: [@today, @today + field_days, @today + field_days + company_days],
+        left,
       })
     }
-    :answer(who, lot, hundreds) => {
+    :answer(who, lot, hundreds, pick, takes_fewer) => {
       (player, amount) = (copy @players[who], Amount.units(10_000 * (hundreds + 1)))
       edit it = @lots[lot % @lots.size]
+      count = 1 + pick % (it.left + 1)
       may = it.closed_on is none
+        and count <= it.left
         and it.is_seen_by(player.post, @today)
         and player.post is :engineer(_) | :dealer(_)
-      if attempt(may, () => respond(player.client, it.id, amount))
-          and it.ring_of(player.post) is some(ring) {
+      if attempt(
+        may,
+        () => ask(player.client, it.id, Want { quantity: count, takes_fewer }, amount),
+      ) and it.ring_of(player.post) is some(ring) {
         it.end_waiting(:taken_back, name: player.name)
-        it.answers.push(Answer { name: player.name, ring, amount, photos: it.photos })
+        it.answers.push(Answer {
+          name: player.name,
+          ring,
+          count,
+          takes_fewer,
+          amount,
+          photos: it.photos,
+        })
       }
     }
     :take_back(who, lot) => {
@@ -170,8 +210,35 @@ fn World.take_step(edit self, step: Step) {
         it.end_waiting(:taken_back, name: player.name)
       }
     }
-    :decline(lot, number) | :release(lot, number) =>
-      @decide(lot % @lots.size, number, step is :release(_, _))
+    :decline(lot, pick) => {
+      keeper = @keeper_of(lot % @lots.size)
+      edit it = @lots[lot % @lots.size]
+      number = pick % max(1, it.answers.size)
+      may = it.answers.get(number)?.fate == :waiting
+      if attempt(may, () => decline(keeper.client, it.id, number, "No")) {
+        it.answers[number].fate = :declined
+      }
+    }
+    :release(lot, pick, shown) => {
+      at = lot % @lots.size
+      @give(at, pick % max(1, @lots[at].answers.size), shown + 1)
+    }
+    :release_to_first(lot) => {
+      it = copy @lots[lot % @lots.size]
+      for number, answer in it.answers {
+        if it.place(number) == 1 { @give(lot % @lots.size, number, min(answer.count, it.left)) }
+      }
+    }
+    :describe(lot) => {
+      (keeper, it) = (@keeper_of(lot % @lots.size), @lots[lot % @lots.size])
+      item = page_of(keeper.client, it.id).item
+      change = Edit.of(item, Item { ..item, description: "{item.description}." })
+      may = it.closed_on is none
+        and not it.answers.any(answer => answer.fate is :waiting | :accepted)
+      _ = attempt(may, () => {
+        _ = keeper.client.send(Server.listings.update(it.id, change))
+      })
+    }
     :withdraw(lot) => {
       keeper = @keeper_of(lot % @lots.size)
       edit it = @lots[lot % @lots.size]
@@ -195,7 +262,9 @@ fn World.take_step(edit self, step: Step) {
       if it.photos.is_empty() { return }
       photo = copy it.photos[pick % it.photos.size]
       may = it.closed_on is none
-        and not it.answers.any(answer => answer.fate is :waiting and answer.photos.has(photo))
+        and not it.answers.any(
+          answer => answer.fate is :waiting | :accepted and answer.photos.has(photo)
+        )
       if attempt(may, () => remove_photo(keeper.client, it.id, photo)) {
         it.photos.retain(other => other != photo)
       }
@@ -235,8 +304,12 @@ fn World.objection(self, lot: Lot, answer: Answer) -> Text {
   if author.has_left { return "{author.name}'s account is disabled" }
   if author.post is :unplaced { return "{author.name} has no post" }
   if author.post is :dealer(_) and answer.ring != 2 { return "{author.name} is now a dealer" }
-  if lot.is_seen_by(author.post, @today) { return "" }
-  "{author.name} has moved where this listing hasn't reached"
+  if not lot.is_seen_by(author.post, @today) {
+    return "{author.name} has moved where this listing hasn't reached"
+  }
+
+  if answer.count <= lot.left or answer.takes_fewer { return "" }
+  "{author.name} wants more than is left, and won't take fewer"
 }
 
 fn World.marks_shown(self, lot: Lot, player: Player) -> List<(Size, Text)> {
@@ -250,22 +323,22 @@ fn World.marks_shown(self, lot: Lot, player: Player) -> List<(Size, Text)> {
   shown
 }
 
-fn World.decide(edit self, lot: Int, pick: Pick, is_release: Bool) {
+// `shown` is the quantity that the storekeeper's screen showed.
+fn World.give(edit self, lot: Int, number: Int, shown: Int) {
   keeper = @keeper_of(lot)
   objections = @lots[lot].answers.map(answer => @objection(@lots[lot], answer))
   edit it = @lots[lot]
-  number = pick % max(1, it.answers.size)
-  place = if it.answers.is_empty() { none } else { it.place(number) }
-  if not is_release {
-    if attempt(place is not none, () => decline(keeper.client, it.id, number, "No")) {
-      it.answers[number].fate = :declined
-    }
-  } else if attempt(
-    place == 1 and it.answers[number].name != keeper.name and objections[number].is_empty(),
-    () => release(keeper.client, it.id, number),
-  ) {
+  may = it.answers.get(number) is some(answer)
+    and it.place(number) == 1
+    and answer.name != keeper.name
+    and objections[number].is_empty()
+    and shown == min(answer.count, it.left)
+  if not attempt(may, () => release(keeper.client, it.id, number, quantity: shown)) { return }
+
+  it.answers[number] = Answer { ..it.answers[number], fate: :accepted, got: shown, got_on: @today }
+  it.left -= shown
+  if it.left == 0 {
     it.end_waiting(:outranked)
-    it.answers[number].fate = :accepted
     it.closed_on = @today
   }
 }
@@ -278,10 +351,13 @@ fn World.compare(self, player: Player) {
   for lot in seen {
     page = page_of(client, lot.id)
     expect Int(page.reach) == lot.reach(@today) and page.field == @field_name(lot)
-    expect page.photo_ids.sorted() == lot.photos.sorted()
+    expect page.left == lot.left and page.photo_ids.sorted() == lot.photos.sorted()
     expect page.entries.map(it => Sight {
       name: it.author,
+      count: it.want.quantity,
       amount: it.amount,
+      got: it.got?.quantity else 0,
+      cents: it.got?.amount.units else 0,
       fate: it.fate,
       place: it.place,
     }) == lot.shown_to(player)
@@ -298,15 +374,7 @@ fn World.compare(self, player: Player) {
     == open.map(it => (it.id, it.ring_of(player.post) == 0)).sorted()
   expect board.counts.sum() == open.size
 
-  latest = seen.sorted_by(it => it.id[..]).filter_map(lot => {
-    Sight { amount, fate, place, .. } =
-      try lot.shown_to(player).last_where(it => it.name == player.name)
-    (lot.id, amount, fate, place)
-  })
-
-  rows = client.send(Server.sent.list()).sorted_by(it => it.id[..])
-  expect rows.map(it => (it.id, it.amount, it.fate, it.place)) == latest
-
+  @compare_own_list(player, seen)
   to_decide = @lots.count(
     it => player.post == :storekeeper(it.field_id)
       and it.answers.any(answer => answer.fate is :waiting)
@@ -318,35 +386,60 @@ fn World.compare(self, player: Player) {
   }
 }
 
+fn World.compare_own_list(self, player: Player, seen: [Lot]) {
+  var expected = List<(Text, Int, Int, Fate, Int?)>()
+  for lot in seen.sorted_by(it => it.id[..]) {
+    own = lot.shown_to(player).filter(it => it.name == player.name)
+    for at, it in own {
+      if it.fate is :accepted {
+        expected.push((lot.id, it.got, it.cents, it.fate, it.place))
+      } else if at == own.size - 1 {
+        expected.push((lot.id, it.count, it.amount.units, it.fate, it.place))
+      }
+    }
+  }
+
+  rows = player.client.send(Server.sent.list()).sorted_by(it => (it.id[..], it.number))
+  expect rows.map(it => (it.id, Int(it.quantity), it.amount.units, it.fate, it.place)) == expected
+}
+
 fn World.compare_yard(self, player: Player, is_closed: Bool) {
-  var expected = List<(Text, Int, Text)>()
+  var expected = List<(Text, Int, Int, Text, Int)>()
   for lot in @lots {
     if not lot.is_overseen_by(player.post) or not lot.is_seen_by(player.post, @today) { continue }
     if (lot.closed_on is not none) != is_closed { continue }
     shown = lot.shown_to(player)
-    leader = shown.first_where(it => it.place == 1 or it.fate is :accepted)
-    expected.push((lot.id, shown.count(it => it.fate is :waiting), leader?.name else ""))
+    takers = shown.filter(it => it.fate is :accepted)
+    named = if is_closed { copy takers } else { shown.filter(it => it.place == 1) }
+    name: Text = if named.size == 1 { named[0].name } else { "" }
+    cents = named.sum(it => if is_closed { it.cents } else { it.amount.units })
+    expected.push((lot.id, shown.count(it => it.fate is :waiting), takers.size, name, cents))
   }
 
-  rows = player.client.send(Server.yard.list(is_closed)).rows
-  expect rows.map(it => (it.id, it.waiting, Text(it.taker?.name else ""))).sorted()
-    == expected.sorted()
+  rows = player.client.send(Server.yard.list(is_closed)).rows.map(it => {
+    (it.id, it.waiting, it.releases, Text(it.taker?.name else ""), it.value?.units else 0)
+  })
+
+  expect rows.sorted() == expected.sorted()
 }
 
 fn World.compare_savings(self, player: Player) {
-  var expected = List<(Text, Int, Int, Amount, Text)>()
+  var expected = List<(Text, Int, Int, Int, Text, Int)>()
   for lot in @lots {
     if not lot.is_overseen_by(player.post) { continue }
-    taker = lot.answers.first_where(it => it.fate is :accepted) else continue
-    day = lot.closed_on else panic("it was released")
-    name: Text = if lot.is_seen_by(player.post, @today) { taker.name } else { "" }
-    expected.push((@field_name(lot), day, taker.ring, taker.amount, name))
+    for taker in lot.answers {
+      if taker.fate is not :accepted { continue }
+      is_seen = lot.is_seen_by(player.post, @today)
+      (name, got) = if is_seen { (copy taker.name, taker.got) } else { (Text(""), 0) }
+      expected.push((@field_name(lot), taker.got_on, taker.ring, taker.cents(), name, got))
+    }
   }
 
   ledger = player.client.send(Server.savings.ledger()).map(line => {
     Payoff { at, circle, amount } = line.payoff
-    days_ago = (Clock.now() - at).ms() / 24h.ms()
-    (line.field, @today - days_ago, Int(circle), amount, Text(line.particulars?.taker else ""))
+    day = @today - (Clock.now() - at).ms() / 24h.ms()
+    (name, got) = (Text(line.particulars?.taker else ""), Int(line.particulars?.quantity else 0))
+    (line.field, day, Int(circle), amount.units, name, got)
   })
 
   expect ledger.sorted() == expected.sorted()
@@ -378,11 +471,12 @@ fn new_world() -> World {
     world.players.push(Player { name, post, client: invited(name, post) })
   }
 
-  // One listing has a line from every circle, and another has yet to leave its field. That has a
-  // photo from before its request, and one from after.
+  // One listing has a line from every circle, which wants more than there is. Another has yet to
+  // leave its field, and has a photo from before its request, and one from after.
   opening: [Step] = [
-    :list(1, 0, 0), :answer(4, 0, 1), :answer(3, 0, 1), :answer(6, 0, 2), :answer(2, 0, 0),
-    :list(5, 1, 1), :add_photo(1), :answer(3, 1, 0), :add_photo(1),
+    :list(1, 0, 0, 2), :answer(4, 0, 1, 6, true), :answer(3, 0, 1, 5, false),
+    :answer(6, 0, 2, 5, false), :answer(2, 0, 0, 2, false),
+    :list(5, 1, 1, 1), :add_photo(1), :answer(3, 1, 0, 1, false), :add_photo(1),
   ]
 
   for step in opening { world.take_step(step) }
@@ -399,5 +493,26 @@ test "everyone is shown what a plain model says" (steps: Steps) with scenarios {
     }
 
     for player in world.players { world.compare(player) }
+  })
+}
+
+// Generated steps seldom take a lot all the way, so these do.
+test "the model agrees as a lot is shared out to the last" with scenarios {
+  set_time_limit(5m)
+  steps: [Step] = [
+    :release_to_first(1), :describe(1), :remove_photo(1, 0), :release_to_first(0), :next_day,
+    :release_to_first(0), :release_to_first(0), :answer(2, 0, 1, 1, false), :release_to_first(0),
+    :decline(0, 2), :release(0, 0, 6), :release_to_first(0), :withdraw(1),
+  ]
+
+  play(() => {
+    var world = new_world()
+    for step in steps {
+      world.take_step(step)
+      for player in world.players[..3] { world.compare(player) }
+    }
+
+    for player in world.players { world.compare(player) }
+    expect world.lots.map(it => it.left) == [0, 4]
   })
 }

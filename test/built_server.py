@@ -25,10 +25,10 @@ class Person:
         with self.opener.open(request, timeout=60) as reply:
             return json.loads(reply.read() or "null")
 
-    def respond(self, listing_id, amount, note, quantity=1):
+    def respond(self, listing_id, amount, note, quantity=1, takes_fewer=False):
         page = self.call("listings/one", id=listing_id)
         shown = {"seen": page["subject"], "shown_photos": page["photo_ids"]}
-        want = {"quantity": quantity, "takes_fewer": False}
+        want = {"quantity": quantity, "takes_fewer": takes_fewer}
         self.call("responses/send", **shown, want=want, amount=amount, note=note)
 
 

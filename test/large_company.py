@@ -59,6 +59,20 @@ def run():
     assert len(timed(engineer, "sent/list")) == LISTINGS
     assert sum(line["payoff"]["amount"] for line in timed(admin, "savings/ledger")) == LISTINGS / 2 * 1e9
 
+    # The largest lot is shared as finely as one person may, and the rest goes for a share of the largest bid.
+    offer["item"] |= {"quantity": 1_000_000, "unit": "feet"}
+    listing_id = keeper.call("listings/add", field_id=field, offer=offer)
+    dealer.respond(listing_id, 1_000_000_000, LONGEST_NOTE, quantity=1_000_000, takes_fewer=True)
+    for number in range(1, 21):
+        engineer.respond(listing_id, 1_000_000_000, "A" + LONGEST_NOTE[1:])  # It needs a letter.
+        keeper.call("decisions/release", id=listing_id, number=number, quantity=1, note=LONGEST_NOTE)
+
+    timed(keeper, "decisions/release", id=listing_id, number=0, quantity=999_980, note=LONGEST_NOTE)
+    [row] = [row for row in timed(keeper, "yard/list", is_closed=True)["rows"] if row["id"] == listing_id]
+    assert (row["releases"], row["value"]) == (21, 20_999_980_000)
+    assert len(timed(engineer, "sent/list")) == LISTINGS + 20
+    assert len(timed(admin, "savings/ledger")) == LISTINGS / 2 + 21
+
 
 with running():
     run()
