@@ -94,7 +94,7 @@ pub fn posting(viewer: Viewer, stored: Private<Listing>) -> Posting? {
       and it.listed_by == saved.listed_by
       and it.schedule == saved.schedule
       and it.item == saved.item
-      and it.left == saved.left()
+      and it.left == saved.unreleased()
       and it.circle == circle_of(viewer.post, saved.field_id)
       and it.reach == widest_circle(saved, viewer.now)
       and match saved.stage {
@@ -300,7 +300,7 @@ pub spec fn may_take(
     and not account.disabled
     and may_see(listing, post, now)
     and (response.post is :dealer(_) or post is not :dealer(_))
-    and listing.left() >= if response.want.takes_fewer { 1 } else { response.want.quantity }
+    and listing.unreleased() >= if response.want.takes_fewer { 1 } else { response.want.quantity }
 }
 
 pub type Obstacle = disabled | no_post | now_a_dealer | out_of_reach | too_many

@@ -8,6 +8,7 @@ import ./access
 import ./notices
 import ./ranking
 import ./records { Decision, Listing, Release, Response, Stage }
+import ./rules { Actor }
 import ./state { State }
 import ./words { has_words }
 
@@ -31,16 +32,35 @@ export mutation release(
       and is_first(it.responses, number)
       and it.responses[number].author_id != old tx.user_id
       and access.may_take(old db, old tx.members, it, it.responses[number], old tx.now)
-      and quantity == min(it.responses[number].want.quantity, it.left()))
+      and quantity == min(it.responses[number].want.quantity, it.unreleased()))
   claim if succeeds and found is some(it) {
     db.listing(id) is some(saved)
-      and saved.left() == it.left() - quantity
-      and saved.stage == (if saved.left() == 0 { Stage.released(old tx.now) } else { :open })
+      and saved == Listing { ..it, responses: saved.responses, stage: saved.stage }
+      and saved.responses.size == it.responses.size
+      and saved.unreleased() == it.unreleased() - quantity
+      and saved.stage == (if saved.unreleased() == 0 { Stage.released(old tx.now) } else { :open })
       and saved.responses[number].status is :accepted(given)
       and given.by == old tx.user_id
       and given.at == old tx.now
       and given.note == note
       and given.portion.quantity == quantity
+  }
+
+  // The proofs of `State.rules` go by what's claimed here.
+  spec actor = Actor { id: old tx.user_id, post: old db.post_of(tx.user_id), now: old tx.now }
+  claim if succeeds and found is some(it) and db.listing(id) is some(saved) {
+    rules.release_in(it, saved) is some((at, given))
+      and at == number
+      and given.at == actor.now
+      and saved.responses[at].post == it.responses[at].post
+      and saved.responses[at].author_id == it.responses[at].author_id
+      and rules.leaves_the_record(it, saved, actor)
+      and (rules.has_one_waiting_each(saved) or not rules.has_one_waiting_each(it))
+      and rules.releases_alone(it, saved)
+      and rules.gives_its_share(it, saved)
+      and rules.gives_only_what_was_agreed(it, saved)
+      and rules.puts_the_company_first(it, saved)
+      and rules.goes_to_first_in_line(it, saved, actor)
   }
 
   was = access.listing_to_keep(db, tx, id)
@@ -67,6 +87,20 @@ export mutation release(
 
   listing.end_response(number, :accepted(Release { by: tx.user_id, at: tx.now, note, portion }))
   if quantity == left { listing.stage = :released(tx.now) }
+
+  prove rules.release_in(was, listing) is some((at, given))
+    and at == number
+    and given.portion == portion
+    and given.at == tx.now
+  prove listing.unreleased() == left - quantity
+  prove rules.has_one_waiting_each(listing) or not rules.has_one_waiting_each(was)
+  prove rules.keeps_responses(was, listing)
+  prove rules.ends_responses_fairly(was, listing, actor)
+  prove rules.gives_reasons(was, listing)
+  prove rules.releases_alone(was, listing)
+  prove rules.gives_its_share(was, listing)
+  prove rules.puts_the_company_first(was, listing)
+  prove rules.goes_to_first_in_line(was, listing, actor)
   db.save_listing(id, listing)
   notices.tell_authors(db, edit tx, id, was, listing)
 }
@@ -89,6 +123,7 @@ export mutation decline(edit db: State, edit tx: Tx, id: Text, number: Size, rea
   check_waiting(listing.responses, number)
   words.check_given(reason, "Give a reason.", field: "reason")
   listing.end_response(number, :declined(Decision { by: tx.user_id, at: tx.now, reason }))
+  prove rules.release_in(was, listing) is none and listing.unreleased() == was.unreleased()
   db.save_listing(id, listing)
   notices.tell_authors(db, edit tx, id, was, listing)
 }

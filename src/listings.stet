@@ -38,7 +38,7 @@ export query one(user: User, db: State, now: Now, id: Text) -> ListingPage {
   claim succeeds == (db.listing(id) is some(saved) and access.may_see(saved, post, now))
   claim if succeeds and db.listing(id) is some(saved) {
     result.item == saved.item
-      and result.left == saved.left()
+      and result.left == saved.unreleased()
       and result.schedule == saved.schedule
       and result.reach == access.widest_circle(saved, now)
   }

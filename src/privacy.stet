@@ -69,5 +69,8 @@ proof fn same_standings(viewer: Viewer, one: Private<Listing>, other: Private<Li
   require unsealed(one).responses.filter(it => it.author_id == viewer.id)
     == unsealed(other).responses.filter(it => it.author_id == viewer.id)
 
-  claim identical(access.visible_standings(viewer, one), access.visible_standings(viewer, other))
+  claim if access.visible_standings(viewer, one) returns before
+      and access.visible_standings(viewer, other) returns after {
+    identical(before, after)
+  }
 }

@@ -72,15 +72,18 @@ pub Listing is store.Row {
   fn upgrade(take old: ListingV1) -> Listing { old.upgraded() }
 }
 
-// How many haven't been released.
 pub fn Listing.left(self) -> Int {
   // The rules and the mutations both call this, so only this claim would notice a mistake in it.
-  claim result + @responses.sum(it => match it.status {
-    :accepted(release) => release.portion.quantity
-    else => 0
-  }) == @item.quantity
+  claim result == @unreleased()
 
   @item.quantity - @responses.sum(it => it.portion()?.quantity else 0)
+}
+
+// What was listed, less all that's been released. Only claims use this.
+pub spec fn Listing.unreleased(self) -> Int { @item.quantity - @responses.sum(quantity_given) }
+
+spec fn quantity_given(response: Response) -> Int {
+  if response.status is :accepted(release) { release.portion.quantity } else { 0 }
 }
 
 pub fn Listing.end_response(edit self, number: Size, status: Status) {

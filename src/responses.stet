@@ -42,7 +42,7 @@ export mutation send(
       and (caller_post is :dealer(_) or (caller_post is :engineer(_) and has_words(note)))
       and is_up_to_date(seen.value, it, old tx.user_id, caller_post)
       and shown_photos.all(photo_id => (old db).photos.has((seen.value.id, photo_id)))
-      and want.quantity <= it.left()
+      and want.quantity <= it.unreleased()
       and seen.value.sent < 20)
   claim if succeeds and found is some(was) {
     db.listing(seen.value.id) is some(it)
@@ -56,10 +56,19 @@ export mutation send(
       and (rules.has_one_waiting_each(it) or not rules.has_one_waiting_each(was))
   }
 
+  // The proofs of `State.rules` go by what's claimed here.
+  spec actor = Actor { id: old tx.user_id, post: caller_post, now: old tx.now }
+  claim if succeeds and found is some(was) and db.listing(seen.value.id) is some(it) {
+    it == Listing { ..was, responses: it.responses }
+      and it.unreleased() == was.unreleased()
+      and rules.release_in(was, it) is none
+      and rules.leaves_the_record(was, it, actor)
+      and rules.records_photos(was, it, db.photo_ids(seen.value.id))
+  }
+
   (id, post) = (seen.value.id, db.post_of(tx.user_id))
   (reached, circle) = access.listing_to_answer(db, tx, id)
   spec as_saved = reached
-  spec actor = Actor { id: tx.user_id, post, now: tx.now }
   spec had_one_each = rules.has_one_waiting_each(reached)
   var listing = reached
   check_unchanged(seen, listing, tx.user_id, post)
@@ -101,6 +110,9 @@ export mutation send(
   prove if had_one_each { rules.has_one_waiting_each(listing) }
   prove rules.keeps_responses(as_saved, listing)
   prove rules.ends_responses_fairly(as_saved, listing, actor)
+  prove rules.gives_reasons(as_saved, listing)
+  prove rules.release_in(as_saved, listing) is none
+    and listing.unreleased() == as_saved.unreleased()
   db.save_listing(id, listing)
 }
 
@@ -121,10 +133,13 @@ export mutation take_back(edit db: State, edit tx: Tx, seen: Seen<Subject>) {
 
   id = seen.value.id
   var listing = access.open_listing(db, tx, id)
+  spec as_saved = listing
   check_unchanged(seen, listing, tx.user_id, db.post_of(tx.user_id))
   number = waiting_response(listing, tx.user_id)
     else fail calls.invalid("You have nothing waiting on this listing.")
   listing.end_response(number, :taken_back(tx.now))
+  prove rules.release_in(as_saved, listing) is none
+    and listing.unreleased() == as_saved.unreleased()
   db.save_listing(id, listing)
 }
 

@@ -127,6 +127,13 @@ pub fn gives_reasons(was: Listing, edited: Listing) -> Bool {
   }
 }
 
+// The last three together, for the mutations' claims.
+pub spec fn leaves_the_record(was: Listing, edited: Listing, actor: Actor) -> Bool {
+  keeps_responses(was, edited)
+    and ends_responses_fairly(was, edited, actor)
+    and gives_reasons(was, edited)
+}
+
 pub fn stays_closed(was: Listing, edited: Listing) -> Bool { was.stage is :open or edited == was }
 
 // Withdrawing is a change of its own, so it turns down just those who were waiting.
@@ -144,38 +151,51 @@ pub fn is_closed_by_keeper(was: Listing, edited: Listing, actor: Actor) -> Bool 
 
 // ## Releases
 
-// Whether the rule holds for each response that the change accepts, given its number.
-fn all_releases(was: Listing, edited: Listing, rule: fn(Size, Release) -> Bool) -> Bool {
-  every number in 0..min(was.responses.size, edited.responses.size) {
-    match (was.responses[number].status, edited.responses[number].status) {
-      (:waiting, :accepted(release)) => rule(number, release)
-      else => true
-    }
+// The first release that a change makes, and its response's number. The next rule allows no second.
+pub fn release_in(was: Listing, edited: Listing) -> (Size, Release)? {
+  spec size = min(was.responses.size, edited.responses.size)
+  claim if result is some((number, release)) {
+    number < size
+      and was.responses[number].status is :waiting
+      and identical(edited.responses[number].status, :accepted(release))
+  } else {
+    every number in 0..size { not accepts(was, edited, number) }
   }
+
+  for number in 0..min(was.responses.size, edited.responses.size) {
+    invariant every earlier in 0..number { not accepts(was, edited, earlier) }
+
+    statuses = (was.responses[number].status, edited.responses[number].status)
+    if statuses is (:waiting, :accepted(release)) { return (number, release) }
+  }
+
+  none
+}
+
+spec fn accepts(was: Listing, edited: Listing, number: Size) -> Bool {
+  was.responses[number].status is :waiting and edited.responses[number].status is :accepted(_)
 }
 
 // A release is a change of its own, so the responses that it's judged by are those that were saved.
 pub fn releases_alone(was: Listing, edited: Listing) -> Bool {
-  all_releases(was, edited, (chosen, _) => {
-    edited.responses.size == was.responses.size and every number in 0..was.responses.size {
-      number == chosen or edited.responses[number] == was.responses[number]
-    }
-  })
+  (chosen, _) = release_in(was, edited) else return true
+  edited.responses.size == was.responses.size and every number in 0..was.responses.size {
+    number == chosen or edited.responses[number] == was.responses[number]
+  }
 }
 
 // A release leaves a listing open unless it takes the last, and nothing else marks one as released.
 pub fn closes_with_the_last(was: Listing, edited: Listing) -> Bool {
-  has_release = not all_releases(was, edited, (_, _) => false)
-  was.stage is not :open or (edited.stage is :released(_)) == (has_release and edited.left() == 0)
+  takes_the_last = release_in(was, edited) is not none and edited.left() == 0
+  was.stage is not :open or (edited.stage is :released(_)) == takes_the_last
 }
 
 // A release gives what was asked, or else all that's left, for that share of the amount rounded up.
 pub fn gives_its_share(was: Listing, edited: Listing) -> Bool {
-  all_releases(was, edited, (number, release) => {
-    (chosen, Portion { quantity, amount }) = (was.responses[number], release.portion)
-    (asked, due) = (chosen.want.quantity, chosen.amount.units * quantity)
-    quantity == min(asked, was.left()) and (amount.units - 1) * asked < due <= amount.units * asked
-  })
+  (number, release) = release_in(was, edited) else return true
+  (chosen, Portion { quantity, amount }) = (was.responses[number], release.portion)
+  (asked, due) = (chosen.want.quantity, chosen.amount.units * quantity)
+  quantity == min(asked, was.left()) and (amount.units - 1) * asked < due <= amount.units * asked
 }
 
 // The next two are the harms that sharing a lot could do, said with no mention of how it's shared.
@@ -185,45 +205,41 @@ pub fn stays_within_the_lot(was: Listing, edited: Listing) -> Bool {
 }
 
 pub fn gives_only_what_was_agreed(was: Listing, edited: Listing) -> Bool {
-  all_releases(was, edited, (number, release) => {
-    (want, given) = (was.responses[number].want, release.portion.quantity)
-    given == want.quantity or (given < want.quantity and want.takes_fewer)
-  })
+  (number, release) = release_in(was, edited) else return true
+  (want, given) = (was.responses[number].want, release.portion.quantity)
+  given == want.quantity or (given < want.quantity and want.takes_fewer)
 }
 
 pub fn goes_to_first_in_line(was: Listing, edited: Listing, actor: Actor) -> Bool {
-  all_releases(was, edited, (first, _) => {
-    chosen = was.responses[first]
-    chosen.author_id != actor.id and every number in 0..was.responses.size {
-      other = was.responses[number]
+  (first, _) = release_in(was, edited) else return true
+  chosen = was.responses[first]
+  chosen.author_id != actor.id and every number in 0..was.responses.size {
+    other = was.responses[number]
 
-      // These compare as the amounts per unit do.
-      chosen_value = chosen.amount.units * other.want.quantity
-      other_value = other.amount.units * chosen.want.quantity
-      other.status is not :waiting
-        or Int(other.circle) > Int(chosen.circle)
-        or (other.circle == chosen.circle
-          and (other_value < chosen_value or (other_value == chosen_value and number >= first)))
-    }
-  })
+    // These compare as the amounts per unit do.
+    chosen_value = chosen.amount.units * other.want.quantity
+    other_value = other.amount.units * chosen.want.quantity
+    other.status is not :waiting
+      or Int(other.circle) > Int(chosen.circle)
+      or (other.circle == chosen.circle
+        and (other_value < chosen_value or (other_value == chosen_value and number >= first)))
+  }
 }
 
 // This follows from the rule above. It's the harm that matters most, so it's also said by itself,
 // with no mention of the ranking.
 pub fn puts_the_company_first(was: Listing, edited: Listing) -> Bool {
-  all_releases(was, edited, (number, _) => {
-    edited.responses[number].post is not :dealer(_)
-      or edited.responses.all(it => it.post is :dealer(_) or it.status is not :waiting)
-  })
+  (number, _) = release_in(was, edited) else return true
+  edited.responses[number].post is not :dealer(_)
+    or edited.responses.all(it => it.post is :dealer(_) or it.status is not :waiting)
 }
 
 // The rules above go by the post that a response was made from. This goes by the one that its
 // author has now, so a dealer can't get an item through a request from their time in the company.
 pub fn only_sells_to_dealers(was: Listing, edited: Listing, post_of: fn(Str) -> Post) -> Bool {
-  all_releases(was, edited, (number, _) => {
-    chosen = edited.responses[number]
-    chosen.post is :dealer(_) or post_of(chosen.author_id) is not :dealer(_)
-  })
+  (number, _) = release_in(was, edited) else return true
+  chosen = edited.responses[number]
+  chosen.post is :dealer(_) or post_of(chosen.author_id) is not :dealer(_)
 }
 
 // Whoever gets an item has to be able to read how to collect it.
@@ -233,10 +249,9 @@ pub fn goes_to_someone_present(
   accounts: Members,
   post_of: fn(Str) -> Post,
 ) -> Bool {
-  all_releases(was, edited, (number, release) => {
-    chosen = edited.responses[number]
-    account = accounts.get(chosen.author_id) else return false
-    circle = circle_of(post_of(chosen.author_id), was.field_id) else return false
-    not account.disabled and was.schedule.has_reached(circle, release.at)
-  })
+  (number, release) = release_in(was, edited) else return true
+  chosen = edited.responses[number]
+  account = accounts.get(chosen.author_id) else return false
+  circle = circle_of(post_of(chosen.author_id), was.field_id) else return false
+  not account.disabled and was.schedule.has_reached(circle, release.at)
 }

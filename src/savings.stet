@@ -50,7 +50,10 @@ fn lines_for(db: State, viewer: Viewer) -> List<Line> {
   }
 
   prove identical(lines.map(it => some(it.payoff)), payoffs_in(rows))
-  prove is_permutation(payoffs_in(rows), payoffs_for(db, viewer.post))
+  proof same_payoffs(
+    rows,
+    access.yard_of(db, viewer.post, true) + access.yard_of(db, viewer.post, false),
+  )
   lines.sorted_by(it => -it.payoff.at.ms())
 }
 
@@ -166,4 +169,29 @@ spec fn describes(db: State, listing: Listing, payoff: Payoff, about: Particular
         and about.taker == db.name_of(taker.author_id)
         and about.workplace == db.workplace(taker.post)
     }
+}
+
+// The order of the listings only changes the order of their releases.
+proof fn same_payoffs(one: [(Text, Private<Listing>)], other: [(Text, Private<Listing>)]) {
+  require is_permutation(one, other)
+  claim is_permutation(payoffs_in(one), payoffs_in(other))
+
+  prove every payoff in payoffs_in(one) + payoffs_in(other) {
+    payoffs_in(one).count_of(payoff) == payoffs_in(other).count_of(payoff)
+  } by {
+    counts_by_listing(one, payoff)
+    counts_by_listing(other, payoff)
+    permutation_sum(one, other, row => payoffs_of(unsealed(row.1).responses).count_of(payoff))
+  }
+}
+
+proof fn counts_by_listing(rows: [(Text, Private<Listing>)], payoff: Payoff?) {
+  claim payoffs_in(rows).count_of(payoff)
+    == rows.sum(row => payoffs_of(unsealed(row.1).responses).count_of(payoff))
+
+  if rows.last() is some(last) {
+    earlier = rows[..rows.size - 1]
+    counts_by_listing(earlier, payoff)
+    count_of_concat(payoffs_in(earlier), payoffs_of(unsealed(last.1).responses), payoff)
+  }
 }

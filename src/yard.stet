@@ -111,7 +111,7 @@ spec fn sums_up(db: State, listing: Listing, row: YardRow) -> Bool {
   row.releases == listing.responses.count(it => it.status is :accepted(_))
     and (row.value is not none) == (row.releases > 0)
     and (row.taker is not none) == (row.releases == 1)
-    and if row.value is some(total) { total.units == listing.responses.sum(cents_of) }
+    and (if row.value is some(total) { total.units == listing.responses.sum(cents_of) })
     and if row.taker is some(taker) {
       any it in listing.responses {
         it.status is :accepted(_) and taker.name == db.name_of(it.author_id)
