@@ -13,7 +13,7 @@ li:last-child { padding-bottom: 0 }
 .author { overflow-wrap: anywhere }
 .value { text-align: end; font-variant-numeric: tabular-nums }
 .value b { font-size: 1.1rem; font-weight: 650 }
-.each { font-weight: 550; font-variant-numeric: tabular-nums }
+.each { text-align: end; font-weight: 550; font-variant-numeric: tabular-nums }
 .held, .mark { display: flex; align-items: center; gap: .35rem }
 .held { color: var(--warning) }
 .mark { overflow-wrap: anywhere }

@@ -116,10 +116,8 @@ view EntryRow(entry: Entry, item: Item, children: view()) {
         </small>
       </div>
       if is_counted(entry, item) {
-        <p class="row">
-          <span class="want">{wanted(entry, item.unit)}</span>
-          <span class="each end">{per_unit(entry)}</span>
-        </p>
+        <span class="want">{wanted(entry, item.unit)}</span>
+        <span class="each">{per_unit(entry)}</span>
       }
       if not entry.note.is_blank() { <p class="typed">{entry.note}</p> }
       <div class="row after">children()</div>

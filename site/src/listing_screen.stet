@@ -30,12 +30,14 @@ view ListingScreen(id: Text) at "/listings/{id}" in Shell {
   </header>
   <div class="with-aside">
     <div class="stack">
-      if @oversees { <Outcome page={@page}/> }
+      if @oversees and not @is_open { <Outcome page={@page}/> }
       <ItemCard page={@page}/>
       if @oversees { <LinePanel page={@page}/> }
     </div>
     <div class="stack">
       if @is_open { <RespondPanel page={@page}/> }
+      // Releases go to the side while it's open, so that they don't push the line down.
+      if @oversees and @is_open { <Outcome page={@page}/> }
       if not @oversees { <OwnHistory entries={@page.entries} item={@page.item}/> }
       <div class="card stack">
         <h2>"Who can see it"</h2>
