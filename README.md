@@ -1,6 +1,6 @@
 # Our Own Fields First
 
-An oil company's board for surplus pumps, valves and pipe. A storekeeper lists an item, and it opens to their own field, then to the whole company, and then to outside dealers. Engineers request it and name the purchase that it would avoid, and dealers bid. The storekeeper releases it to the first in line, and sees the money saved or recovered. NOTES.md has the rules.
+An oil company's board for surplus pumps, valves and pipe. A storekeeper lists an item, and it opens to their own field, then to the whole company, and then to outside dealers. Engineers request it and name the purchase that it would avoid, and dealers bid. Each says how many they want, so several can share a lot. The storekeeper releases to the first in line until none is left, and sees the money saved or recovered. NOTES.md has the rules.
 
 It has two limits:
 - **It can't know that two listings are of one item.** So a storekeeper could leave a request waiting on one, list the item again with 0 and 0 days, and sell that to a dealer with no reason given.
@@ -18,23 +18,26 @@ Open http://127.0.0.1:8081 and sign in with those. Add a field under Fields, and
 
 These are proved of every change that the server can make, and are checked again as each is saved (`State.rules`, and src/rules.stet). No change may skip its proof.
 - Only an admin gives out posts or edits the fields. Someone who joins gets no post.
-- An item never goes to a dealer while a company request is waiting. Nor does it go to a request whose author has since become a dealer.
-- An item goes only to the first in line, by circle, then value, then order of arrival, and never to the person who releases it.
+- What's been released of a lot never comes to more than was listed, and nobody asks for more than is left.
+- Nobody gets more than they asked for, or fewer unless they agreed to and that's all that's left. The money is that share of their amount, rounded up to the cent.
+- No part of a lot goes to a dealer while a company request is waiting. Nor does any go to a request whose author has since become a dealer.
+- Each release goes to the first in line, by circle, then exact amount per unit, then order of arrival, and never to the person who releases it. It changes no other response, and closes the listing just when it takes the last.
 - An item goes only to someone who has an account that isn't disabled, and a post that the listing has reached, at the moment of the release.
 - People answer only as themselves, and only once the listing has reached their circle. A request's purchase isn't left empty. Nobody gets a second waiting response to a listing.
-- A response is never reworded or removed. Only its author takes it back, only the field's storekeeper declines it, and a recorded reason is never replaced.
+- A response is never reworded or removed. Only its author takes it back, only the field's storekeeper declines it, and a recorded reason or release is never replaced or undone.
 - Declining a response or withdrawing a listing takes a reason that has something to read.
-- Only a field's storekeeper lists, edits, releases or withdraws its items, or changes their photos. An item's description isn't edited while someone waits for it.
-- A response records the photos that its listing has, and none of those is removed or replaced while it waits.
+- Only a field's storekeeper lists, edits, releases or withdraws its items, or changes their photos. An item's description and quantity aren't edited while someone waits for it, or after a release.
+- A response records the photos that its listing has, and none of those is removed or replaced while it waits, or once it's been accepted.
 - A listing's days never change, a closed listing never changes, and none is removed or filed under another field.
 
 These are proved of the calls that the page makes, and the functions behind them:
-- **What's accepted.** Listing, responding, taking back, declining, releasing and withdrawing succeed exactly when they should, and save the item, days, amount and words that they were sent. A response or a listing is saved only under the post that it was written for, and a response only if the photos that it says were shown are all still there. Removing a photo succeeds exactly when it should. An edit that succeeds saves what was typed.
-- **A listing's page** is given out exactly when the listing has reached the viewer's circle. It has the saved item and days, and the widest circle that the listing really reached. It has every response for those who oversee the listing, and just their own for anyone else, each with its true amount, fate and reason. A place in line is one more than the number waiting ahead, and only those who oversee the listing are shown one.
-- **The marks** in a line are on exactly the waiting responses whose authors can't be given the item, and only those who oversee the listing get any.
-- **Secrets** (src/privacy.stet). Asking for the page of a hidden listing gets the same reply as if there were none. Unless someone oversees an open listing, their page of it is the same whoever else has answered it.
-- **The board, the yard and a person's own responses** show only listings that have reached them. A person's own list has a place only for a listing that they oversee. A yard's row names whoever is first in line or got the item. That these lists leave nothing out is only tested.
-- **The savings** have each release that the viewer oversees exactly once, with the amount and circle of the response that got the item, and the time of the release. A line that names an item and a taker names the right ones, and only if the listing has reached the viewer. Adding up counts each release once, and just the dealers' as recovered.
+- **What's accepted.** Listing, responding, taking back, declining, releasing and withdrawing succeed exactly when they should, and save the item, days, quantity, amount and words that they were sent. A release gives just the quantity that it says was shown. A response or a listing is saved only under the post that it was written for, and a response only if the photos that it says were shown are all still there. Removing a photo succeeds exactly when it should. An edit that succeeds saves what was typed.
+- **A listing's page** is given out exactly when the listing has reached the viewer's circle. It has the saved item and days, how many are left, and the widest circle that the listing really reached. It has every response for those who oversee the listing, and just their own for anyone else, each with its true quantity, amount, fate and reason, and what it got. A place in line is one more than the number waiting ahead, and only those who oversee the listing are shown one.
+- **The marks** in a line are on exactly the waiting responses whose authors can't be given the item, or that want more than is left and won't take fewer, and only those who oversee the listing get any.
+- **Secrets** (src/privacy.stet). Asking for the page of a hidden listing gets the same reply as if there were none. Unless someone oversees an open listing, their page of it is the same whoever else has answered it or been given some, and for whatever money, so long as the same number are left.
+- **The board, the yard and a person's own responses** show only listings that have reached them. A person's own list has a place only for a listing that they oversee. Each of its rows has the quantity and money that one of their responses asked or got. A yard's row names whoever is first in line. For a closed listing it has the number of releases and their total, and the taker if there was just one. That these lists leave nothing out is only tested.
+- **The savings** have each release that the viewer oversees exactly once, whether its listing is open or closed, with its money and time, and its taker's circle. A line that has an item, a quantity and a taker has those of a release with that money and time, and only if the listing has reached the viewer. Adding up counts each release once, and just the dealers' as recovered.
+- **Listings from before lots were shared** keep their responses' order and amounts. Each response is for the whole lot and won't take fewer, and a past release keeps its money and time.
 
 The compiler checks that only a few functions in src/access.stet, the rules and the indexes can look inside a saved listing or photo (src/main.stet).
 
@@ -47,11 +50,12 @@ The compiler checks that only a few functions in src/access.stet, the rules and 
 
 ## What's only tested
 
-- Everything on the page, including each total, list and bar, and the month that a release is put in. The spreadsheet's cells, and mail.
-- That the board, the yard and a person's own responses are complete, with the right counts, and that a savings line has the right field. src/model.tests compares those with a plain model, as people list, answer, decide, change photos, change posts and leave. Orders, the search and people's names have example tests.
+- Everything on the page, including each total, list, bar and value per unit, and the month that a release is put in. The spreadsheet's cells, and mail, including the one for a response that has stopped fitting.
+- That the board, the yard and a person's own responses are complete, with the right counts, that the first two say how many are left, and that a savings line has the right field. src/model.tests compares those with a plain model, as people list, answer, decide, change photos, change posts and leave. Orders, the search and people's names have example tests.
 - Which text counts as something to read (src/words.stet), and that names and edited titles have to.
 - Which cause a mark or a refused release names, and that the marks' query passes on the right viewer and accounts. An open screen asks for its marks every 2 seconds, so they can be that far behind.
-- That the page says which photos it has shown.
+- That the page says which photos it has shown, and which quantity a release's dialog showed.
+- That the files of the last build before lots were shared still open (test/old_data.py).
 - Which photos a response holds if it was saved before responses recorded them. That goes by when each was added.
 - That a photo's address passes on the right viewer and time. Given those, it's proved to send one exactly when its listing has reached them.
 - That no other reply gives away a hidden listing or response, by a count, a refusal or a search (src/secrets.tests). How long a reply takes isn't compared.
@@ -60,7 +64,7 @@ The compiler checks that only a few functions in src/access.stet, the rules and 
 ## Finding your way
 
 - share/ has what both sides know: posts, circles, items and money.
-- src/ is the server. Start with records.stet, rules.stet and access.stet. The files in routes.stet export what the page calls. src/cast.tests has the people that scenes use.
+- src/ is the server. Start with records.stet, rules.stet and access.stet. The files in routes.stet export what the page calls. whole_lots.stet reads listings that were saved before lots were shared. src/cast.tests has the people that scenes use.
 - site/ is the page, which starts in site/src/app.stet.
 
 The page uses Stet's look, data tables, dialogs, menus, tabs, toasts, tooltips, uploads and zoomable. The board is cards and not extra/data_table, since people pick equipment by its picture. A post's field is a plain select and not a combobox, since a company has few enough to scroll through. The charts are drawn by hand, since Stet has no part for them.
@@ -71,6 +75,6 @@ Stet's pages are experimental, and `stet doc KNOWN.pages` lists their known bugs
 For a hosting service, run `stet release --verify --target x86_64-linux-gnu` and then `stet deploy docker`, which adds a Dockerfile and out/backup. Ship everything in out/, and give it these settings. `stet doc DEPLOY BACKUPS` has the rest.
 - HOST=0.0.0.0 serves other machines, and PORT is 8080 by default. HOSTS lists the names that people call it by, separated by commas, such as notes.example.com or a router's nas.lan or nas.fritz.box. The server refuses any other, apart from an address or a local name such as localhost.
 - STET_BEHIND_PROXY=https says that a proxy in front of it handles TLS. With no proxy, as on a local network, set it to `none`. Passwords and cookies then travel unencrypted.
-- DATA is the folder that it saves in, which has to be on a disk that lasts. After the first start, set DATA_THERE=1, so that it won't start empty if that disk is missing. Back it up with `out/backup --from FOLDER --to NEW_FOLDER`, and never with cp.
+- DATA is the folder that it saves in, which has to be on a disk that lasts. After the first start, set DATA_THERE=1, so that it won't start empty if that disk is missing. Back it up with `out/backup --from FOLDER --to NEW_FOLDER`, and never with cp. Do that before you first deploy a build that shares lots, since an earlier one won't start on its data.
 - ADMIN_EMAIL and ADMIN_PASSWORD add an admin. Use an address that's yours, since its mail can reset the password. If no admin can sign in, a new address adds another.
 - SMTP is the mail relay's HOST:PORT, and SMTP_LOGIN is user:password@HOST if it needs a login. MAIL_FROM is the sender's address, and SITE_URL is where a mail's links lead.
