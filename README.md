@@ -51,7 +51,7 @@ The compiler checks that only a few functions in src/access.stet, the rules and 
 ## What's only tested
 
 - Everything on the page, including each total, list, bar and value per unit, and the month that a release is put in. The spreadsheet's cells, and mail, including the one for a response that has stopped fitting.
-- That the board, the yard and a person's own responses are complete, with the right counts, that the first two say how many are left, and that a savings line has the right field. src/model.tests compares those with a plain model, as people list, answer, decide, change photos, change posts and leave. Orders, the search and people's names have example tests.
+- That the board, the yard and a person's own responses are complete, with the right counts, and that a savings line has the right field. src/model.tests compares those with a plain model, as people list, answer, decide, change photos, change posts and leave. Orders, the search, people's names and what the board and the yard say is left have example tests.
 - Which text counts as something to read (src/words.stet), and that names and edited titles have to.
 - Which cause a mark or a refused release names, and that the marks' query passes on the right viewer and accounts. An open screen asks for its marks every 2 seconds, so they can be that far behind.
 - That the page says which photos it has shown, and which quantity a release's dialog showed.
