@@ -53,7 +53,6 @@ export mutation send(
       and added.note == note
       and added.post == seen.value.post
       and shown_photos.all(photo_id => added.was_sent_with(photo_id))
-      and (rules.has_one_waiting_each(it) or not rules.has_one_waiting_each(was))
   }
 
   // The proofs of `State.rules` go by what's claimed here.
@@ -63,6 +62,7 @@ export mutation send(
       and it.unreleased() == was.unreleased()
       and rules.release_in(was, it) is none
       and rules.leaves_the_record(was, it, actor)
+      and (rules.has_one_waiting_each(it) or not rules.has_one_waiting_each(was))
       and rules.records_photos(was, it, db.photo_ids(seen.value.id))
   }
 
