@@ -1,7 +1,7 @@
 # Notes
 
 ## Open questions about the spec
-None.
+- **May head office learn the kind of an item whose listing hasn't reached the company?** The savings by kind have to cover every release, but rule 1 hides such a listing, and its kind is part of it. Rule 1 is kept, so head office gets those releases in a fifth row, "Not shown". A listing that closes within its field stays in that row for good, so the company's split by kind leaves out much of what fields reuse themselves.
 
 ## Rules that must always hold
 1. Nobody sees a listing before it reaches their circle, not even an admin.
@@ -22,6 +22,7 @@ None.
 16. A photo that was there when someone responded stays for as long as they wait, and for good if they're accepted. A changed response counts as newly sent.
 17. What's been released of a lot never adds up to more than was listed, even from old screens or two storekeepers at once.
 18. Nobody gets more than they asked for, or fewer unless they agreed to.
+19. The rows of the savings by kind add up to the figures at the top of the page, to the cent, with each release in just one row.
 
 Each person has one post, which says what they may see and do:
 
@@ -46,8 +47,10 @@ Each person has one post, which says what they may see and do:
 - The line shows a value per unit to the nearest cent, and says "about" if that isn't exact.
 - A response that was saved before lots were shared is for the whole lot, as it was last described, and won't take fewer.
 - Each listing stands alone, since the board can't know that two are of one item.
-- A listing stops widening when it closes. One that closes within its field is never shown outside it. Until a listing reaches the company, head office sees only the field, the date and the money of each release, and no quantity.
-- A release to a request counts as money saved, and one to a bid as money recovered. Each has its own line in the savings, with its quantity.
+- A listing stops widening when it closes. One that closes within its field is never shown outside it. Until a listing reaches the company, head office sees only the field, the date and the money of each release, and no quantity or kind.
+- A release to a request counts as money saved, and one to a bid as money recovered. Each has its own line in the savings, with its quantity and its listing's kind, which is also the spreadsheet's last column. Filtering the list by kind narrows nothing else.
+- "By kind" splits the chosen period's releases into Pumps, Valves, Pipe and Other, each with its number of releases, its money and its share of the period's total. A share is a whole percentage, and a half rounds up. The most money comes first, and a tie goes by the board's order. A kind with no releases has no row, and a period with none has no table.
+- A release whose kind is hidden from head office counts in a row of its own, "Not shown", which comes last in a tie. Its kind is blank in the list and the spreadsheet, and no kind's filter finds it. It moves to its kind's row if its listing reaches the company.
 - In the yard, a closed listing shows its taker, or the number of releases if there were several, and their total. That goes for one whose rest was withdrawn too.
 - The release that takes the last of a lot ends the responses that were still waiting, whose authors are told so. Withdrawing a listing takes a reason, which everyone who was waiting is shown.
 - Changing a response takes the old one back and adds a new one, which counts as later in a tie. Someone who was declined or accepted may answer again, up to 20 responses in all. A change that arrives after the response was accepted is refused, and isn't taken as a second one.
