@@ -4,7 +4,7 @@
 import calls { CallError, Edit }
 import server/scenarios { TestClient, kill, move_clock, start }
 import ../share/fates { Fate }
-import ../share/items { Item }
+import ../share/items { Category, Item }
 import ../share/money { Amount }
 import ../share/payoffs { Payoff }
 import ../share/portions { Want }
@@ -28,7 +28,7 @@ type Pick = Int where 0 <= it <= 7
 type Few = Int where 0 <= it <= 2
 
 type Step =
-  | list(who: Pick, field_days: Few, company_days: Few, size: Few)
+  | list(who: Pick, field_days: Few, company_days: Few, size: Few, kind: Category)
   | answer(who: Pick, lot: Pick, hundreds: Few, count: Pick, takes_fewer: Bool)
   | take_back(who: Pick, lot: Pick)
   | decline(lot: Pick, number: Pick)
@@ -64,6 +64,7 @@ fn Answer.cents(self) -> Int { (@amount.units * @got + @count - 1) / @count }
 data Lot {
   id: Text,
   field_id: Text,
+  kind: Category,
   opens_on: List<Int>,  // by ring
   left: Int,
   photos: List<Text> = [],
@@ -144,7 +145,7 @@ fn attempt(is_allowed: Bool, call: fn() fails CallError) -> Bool {
 // Someone who has left is signed out, so takes no steps.
 fn World.is_possible(self, step: Step) -> Bool {
   match step {
-    :list(who, _, _, _) | :answer(who, _, _, _, _) | :take_back(who, _) =>
+    :list(who, _, _, _, _) | :answer(who, _, _, _, _) | :take_back(who, _) =>
       not @players[who].has_left
     :decline(lot, _)
       | :release(lot, _, _)
@@ -161,7 +162,7 @@ fn World.is_possible(self, step: Step) -> Bool {
 fn World.take_step(edit self, step: Step) {
   if not @is_possible(step) { return }
   match step {
-    :list(who, field_days, company_days, size) => {
+    :list(who, field_days, company_days, size, kind) => {
       player = copy @players[who]
       :storekeeper(field_id) = player.post else {
         expect list_item(player.client) fails e and e.kind is :forbidden
@@ -169,11 +170,12 @@ fn World.take_step(edit self, step: Step) {
       }
 
       left = [1, 6, 14][size]
-      item = Item { ..pump("{@lots.size}"), quantity: left }
+      item = Item { ..pump("{@lots.size}"), category: kind, quantity: left }
       id = list_item(player.client, item, days: (field_days, company_days))
       @lots.push(Lot {
         id,
         field_id,
+        kind,
         opens_on: [@today, @today + field_days, @today + field_days + company_days],
         left,
       })
@@ -424,14 +426,15 @@ fn World.compare_yard(self, player: Player, is_closed: Bool) {
 }
 
 fn World.compare_savings(self, player: Player) {
-  var expected = List<(Text, Int, Int, Int, Text, Int)>()
+  var expected = List<(Text, Int, Int, Int, Text, Int, Text)>()
   for lot in @lots {
     if not lot.is_overseen_by(player.post) { continue }
     for taker in lot.answers {
       if taker.fate is not :accepted { continue }
       is_seen = lot.is_seen_by(player.post, @today)
       (name, got) = if is_seen { (copy taker.name, taker.got) } else { (Text(""), 0) }
-      expected.push((@field_name(lot), taker.got_on, taker.ring, taker.cents(), name, got))
+      kind: Text = if is_seen { lot.kind.name } else { "" }
+      expected.push((@field_name(lot), taker.got_on, taker.ring, taker.cents(), name, got, kind))
     }
   }
 
@@ -439,7 +442,8 @@ fn World.compare_savings(self, player: Player) {
     Payoff { at, circle, amount } = line.payoff
     day = @today - (Clock.now() - at).ms() / 24h.ms()
     (name, got) = (Text(line.particulars?.taker else ""), Int(line.particulars?.quantity else 0))
-    (line.field, day, Int(circle), amount.units, name, got)
+    kind = Text(line.particulars?.category.name else "")
+    (line.field, day, Int(circle), amount.units, name, got, kind)
   })
 
   expect ledger.sorted() == expected.sorted()
@@ -474,9 +478,9 @@ fn new_world() -> World {
   // One listing has a line from every circle, which wants more than there is. Another has yet to
   // leave its field, and has a photo from before its request, and one from after.
   opening: [Step] = [
-    :list(1, 0, 0, 2), :answer(4, 0, 1, 6, true), :answer(3, 0, 1, 5, false),
+    :list(1, 0, 0, 2, :pipe), :answer(4, 0, 1, 6, true), :answer(3, 0, 1, 5, false),
     :answer(6, 0, 2, 5, false), :answer(2, 0, 0, 2, false),
-    :list(5, 1, 1, 1), :add_photo(1), :answer(3, 1, 0, 1, false), :add_photo(1),
+    :list(5, 1, 1, 1, :valve), :add_photo(1), :answer(3, 1, 0, 1, false), :add_photo(1),
   ]
 
   for step in opening { world.take_step(step) }

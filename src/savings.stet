@@ -6,7 +6,7 @@ import server/backend { Now, Request, User }
 import server/http
 import server/private_rows { Private }
 import server/sheets
-import ../share/items { Item, Quantity, Unit }
+import ../share/items { Category, Item, Quantity, Unit }
 import ../share/payoffs { Payoff }
 import ../share/posts { Post }
 import ./access { Viewer }
@@ -18,6 +18,7 @@ import ./state { State, database, unsealed }
 pub data Particulars {
   id: Text,
   title: Text,
+  category: Category,
   quantity: Quantity,
   unit: Unit,
   taker: Text,
@@ -86,6 +87,7 @@ fn Particulars.new(db: State, id: Str, item: Item, taker: Response) -> Particula
   Particulars {
     id,
     title: item.title,
+    category: item.category,
     quantity: taker.portion()?.quantity else panic("it has been accepted"),
     unit: item.unit,
     taker: db.name_of(taker.author_id),
@@ -108,6 +110,7 @@ pub fn download(user: User, request: Request, now: Now) -> http.Response {
       "Recovered (USD)",
       "Quantity",
       "Unit",
+      "Kind",
     ])
     for line in lines { sheet.write_row(cells(line)) }
     sheets.download("savings.csv", sheet)
@@ -128,6 +131,7 @@ fn cells(line: Line) -> List<Text> {
     "{totals.recovered}",
     about.map(it => "{it.quantity}") else "",
     about?.unit.several else "",
+    about?.category.title else "",
   ]
 }
 
@@ -162,6 +166,7 @@ spec fn is_named_truly(db: State, post: Post, now: Moment, line: Line) -> Bool {
 
 spec fn describes(db: State, listing: Listing, payoff: Payoff, about: Particulars) -> Bool {
   about.title == listing.item.title
+    and about.category == listing.item.category
     and about.unit == listing.item.unit
     and any taker in listing.responses {
       access.worth_of(taker) == payoff

@@ -39,12 +39,12 @@ test "the spreadsheet has each release that the person oversees, and hides what 
 
     own = sheet_of(cast.sam)
     expect own.size == 2 and own[1].starts_with("2027-03-01,Red Mesa,")
-    expect own[1].ends_with(",Kept at home,eve,Red Mesa,1200.50,0.00,1,units")
+    expect own[1].ends_with(",Kept at home,eve,Red Mesa,1200.50,0.00,1,units,Pump")
 
     everything = sheet_of(signed_in("admin"))
     expect everything.size == 3
-    expect everything[1].ends_with(",'=Sold,dee,Dee Salvage,0.00,300.00,1,units")
-    expect everything[2] == "2027-03-01,Red Mesa,,,,,1200.50,0.00,,"
+    expect everything[1].ends_with(",'=Sold,dee,Dee Salvage,0.00,300.00,1,units,Pump")
+    expect everything[2] == "2027-03-01,Red Mesa,,,,,1200.50,0.00,,,"
   })
 }
 
@@ -66,7 +66,7 @@ test "the spreadsheet has the response that got the item, and the day that it wa
     for name in ["sam", "admin"] {
       [_, row] = sheet_of(signed_in(name)) else panic("there's one release")
       expect row.starts_with("2027-04-02,Red Mesa,")
-      expect row.ends_with(",Triplex pump,dee,Dee Salvage,0.00,54000.00,1,units")
+      expect row.ends_with(",Triplex pump,dee,Dee Salvage,0.00,54000.00,1,units,Pump")
     }
   })
 }
@@ -189,7 +189,7 @@ test "each release of a lot has its own line, quantity and date, even while the 
     ask(cast.dee, id, up_to(120), 60_000)
     release(cast.sam, id, 0, quantity: 10)
     expect sheet_of(cast.sam)[1..]
-      == ["2027-03-01,Red Mesa,{id},Casing,eve,Red Mesa,18000.00,0.00,10,joints"]
+      == ["2027-03-01,Red Mesa,{id},Casing,eve,Red Mesa,18000.00,0.00,10,joints,Pipe"]
 
     move_clock(24h)
     release(cast.sam, id, 1, quantity: 90)
@@ -202,7 +202,7 @@ test "each release of a lot has its own line, quantity and date, even while the 
       "Casing", "90 joints", "Gannet gus", "Mar 2, 2027", "$162,000", "",
       "Casing", "10 joints", "Red Mesa eve", "Mar 1, 2027", "$18,000", "",
     ]
-    expect sheet_of(cast.sam)[0].ends_with(",Recovered (USD),Quantity,Unit")
+    expect sheet_of(cast.sam)[0].ends_with(",Recovered (USD),Quantity,Unit,Kind")
   })
 }
 
@@ -216,7 +216,7 @@ test "head office gets only the money until a listing reaches it, and a withdraw
     ask(cast.eve, id, exactly(10), 18_000)
     release(cast.sam, id, 0, quantity: 10)
     expect not can_see(cast.gus, id)
-    expect sheet_of(signed_in("admin"))[1..] == ["2027-03-02,Red Mesa,,,,,18000.00,0.00,,"]
+    expect sheet_of(signed_in("admin"))[1..] == ["2027-03-02,Red Mesa,,,,,18000.00,0.00,,,"]
     tab = signed_in("admin").open_tab("/savings")
     expect tab.texts(css("tbody td")) == [
       "An item that stayed in its field",
@@ -230,7 +230,7 @@ test "head office gets only the money until a listing reaches it, and a withdraw
     tab.close()
 
     move_clock(13 * 24h)
-    named = "2027-03-02,Red Mesa,{id},Casing,eve,Red Mesa,18000.00,0.00,10,joints"
+    named = "2027-03-02,Red Mesa,{id},Casing,eve,Red Mesa,18000.00,0.00,10,joints,Pipe"
     expect sheet_of(signed_in("admin"))[1..] == [copy named]
     expect signed_in("admin").open_tab("/savings").texts(css("tbody td"))[..4]
       == ["Casing", "10 joints", "Red Mesa", "Red Mesa eve"]

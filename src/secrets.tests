@@ -3,6 +3,7 @@
 import calls { Edit, Seen, Upload }
 import server/scenarios { TestClient, anonymous, move_clock }
 import server/two_worlds
+import ../share/items { Item }
 import ./account { signed_in }
 import ./cast {
   ask, casing, exactly, list_item, new_cast, page_of, pump, release, respond, take_back,
@@ -236,6 +237,27 @@ test "head office can't tell how many were released, or to whom, before a listin
       },
     )
 
+    try_photo(outsiders, id)
+  })
+}
+
+test "head office can't tell what kind of item was released before its listing reaches it" {
+  set_time_limit(10m)
+  two_worlds.run(play, worlds => {
+    cast = new_cast()
+    outsiders = [invited("hal", :head_office)]
+    _ = list_item(cast.sam, pump("Open pump"))
+    id = list_item(cast.sam, casing(), days: (14, 30))
+    (valves, other) = (Item { ..casing(), category: :valve }, Item { ..casing(), category: :other })
+    _ = worlds.secretly_either(
+      owner: cast.sam,
+      outsiders: outsiders,
+      () => cast.sam.post_call(Server.listings.update(id, Edit.of(casing(), valves))),
+      () => cast.sam.post_call(Server.listings.update(id, Edit.of(casing(), other))),
+    )
+
+    ask(cast.eve, id, exactly(10), 18_000)
+    release(cast.sam, id, 0, quantity: 10)
     try_photo(outsiders, id)
   })
 }

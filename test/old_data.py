@@ -34,6 +34,7 @@ with running():
     [sale] = sam.call("savings/ledger")
     assert sale["payoff"]["at"] == SOLD_AT
     assert (sale["particulars"]["quantity"], sale["particulars"]["unit"]) == (6, "units")
+    assert sale["particulars"]["category"] == "valve"
     assert savings(sam) == [("dealers", 4_000)]
 
     casing = sam.call("listings/one", id=CASING)
