@@ -145,6 +145,11 @@ pub fn totals_of(keeper: TestClient) -> Totals {
   payoffs.add_up(keeper.send(Server.savings.ledger()).map(it => it.payoff))
 }
 
+// The spreadsheet's rows, without the quotes that CSV allows around any cell.
+pub fn sheet_of(person: TestClient) -> List<Text> {
+  person.get("/savings.csv").body.lines().map(row => row.replace(`"`, ""))
+}
+
 // The first line of each mail to them.
 pub fn mail_to(name: Str, since: Checkpoint) -> List<Text> {
   wait(10s)

@@ -5,7 +5,7 @@ import ../share/money { Amount }
 import ./account { sign_in_by_form, signed_in }
 import ./cast {
   ask, can_see, casing, decline, exactly, fates_of, list_item, new_cast, pump, release, respond,
-  up_to, withdraw,
+  sheet_of, up_to, withdraw,
 }
 import ./main { play }
 import ./people { invited }
@@ -21,11 +21,6 @@ fn hand_over(
   respond(taker, id, amount)
   release(keeper, id, 0)
   move_clock(1m)
-}
-
-// The rows, without the quotes that CSV allows around any cell.
-fn sheet_of(person: TestClient) -> List<Text> {
-  person.get("/savings.csv").body.lines().map(row => row.replace(`"`, ""))
 }
 
 with scenarios
@@ -114,8 +109,8 @@ test "a storekeeper sees their own field's totals, for the last twelve months or
       "$6,000.50", "1 purchase avoided", "$1,999.50", "1 sale to dealers", "$8,000", "2 releases",
     ]
     expect tab.texts(css("tbody td")) == [
-      "Sold", "1 unit", "Dee Salvage dee", "Mar 5, 2028", "", "$1,999.50",
-      "Kept at home", "1 unit", "Red Mesa eve", "Mar 5, 2028", "$6,000.50", "",
+      "Sold", "Pump", "1 unit", "Dee Salvage dee", "Mar 5, 2028", "", "$1,999.50",
+      "Kept at home", "Pump", "1 unit", "Red Mesa eve", "Mar 5, 2028", "$6,000.50", "",
     ]
 
     tab.type("Period", "2027")
@@ -151,7 +146,7 @@ test "a sale that follows a declined request is recovered, in the month of its r
     tab = signed_in("sam").open_tab("/savings?year=2027")
     expect tab.texts(css(".stats dt + dd")) == ["$0", "$54,000", "$54,000"]
     expect tab.texts(css("tbody td"))
-      == ["Triplex pump", "1 unit", "Dee Salvage dee", "Apr 2, 2027", "", "$54,000"]
+      == ["Triplex pump", "Pump", "1 unit", "Dee Salvage dee", "Apr 2, 2027", "", "$54,000"]
     expect [3, 4].map(
       month => tab.attribute(css(".months li:nth-child({month})"), "aria-label") else ""
     ) == ["March 2027: $0 saved, $0 recovered", "April 2027: $0 saved, $54,000 recovered"]
@@ -198,9 +193,9 @@ test "each release of a lot has its own line, quantity and date, even while the 
     tab = cast.sam.open_tab("/savings")
     expect tab.texts(css(".stats dt + dd")) == ["$180,000", "$10,000", "$190,000"]
     expect tab.texts(css("tbody td")) == [
-      "Casing", "20 joints", "Dee Salvage dee", "Mar 3, 2027", "", "$10,000",
-      "Casing", "90 joints", "Gannet gus", "Mar 2, 2027", "$162,000", "",
-      "Casing", "10 joints", "Red Mesa eve", "Mar 1, 2027", "$18,000", "",
+      "Casing", "Pipe", "20 joints", "Dee Salvage dee", "Mar 3, 2027", "", "$10,000",
+      "Casing", "Pipe", "90 joints", "Gannet gus", "Mar 2, 2027", "$162,000", "",
+      "Casing", "Pipe", "10 joints", "Red Mesa eve", "Mar 1, 2027", "$18,000", "",
     ]
     expect sheet_of(cast.sam)[0].ends_with(",Recovered (USD),Quantity,Unit,Kind")
   })
@@ -221,6 +216,7 @@ test "head office gets only the money until a listing reaches it, and a withdraw
     expect tab.texts(css("tbody td")) == [
       "An item that stayed in its field",
       "",
+      "",
       "Red Mesa",
       "Red Mesa",
       "Mar 2, 2027",
@@ -232,8 +228,8 @@ test "head office gets only the money until a listing reaches it, and a withdraw
     move_clock(13 * 24h)
     named = "2027-03-02,Red Mesa,{id},Casing,eve,Red Mesa,18000.00,0.00,10,joints,Pipe"
     expect sheet_of(signed_in("admin"))[1..] == [copy named]
-    expect signed_in("admin").open_tab("/savings").texts(css("tbody td"))[..4]
-      == ["Casing", "10 joints", "Red Mesa", "Red Mesa eve"]
+    expect signed_in("admin").open_tab("/savings").texts(css("tbody td"))[..5]
+      == ["Casing", "Pipe", "10 joints", "Red Mesa", "Red Mesa eve"]
     expect signed_in("gus").open_tab("/listings/{id}").is_visible("110 of 120 joints left")
 
     move_clock(6 * 24h)

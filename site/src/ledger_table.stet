@@ -1,8 +1,8 @@
 // Each release, and what it saved or recovered.
 import fields
 import locale
-import extra/data_table
-import ../../share/items { Quantity, Unit }
+import extra/data_table { FilterOption }
+import ../../share/items { Category, Quantity, Unit }
 import ../../share/money { Amount }
 import ../../src/savings { Line }
 import ./entry_views { dollars }
@@ -11,6 +11,7 @@ data Row {
   position: Int,
   id: Text?,
   title: Text,
+  kind: Category?,
   quantity: Quantity?,
   unit: Unit?,
   field: Text,
@@ -29,6 +30,7 @@ fn Row.new(position: Int, line: Line) -> Row {
     position,
     id: line.particulars?.id,
     title: line.particulars?.title else "An item that stayed in its field",
+    kind: line.particulars?.category,
     quantity: line.particulars?.quantity,
     unit: line.particulars?.unit,
     field: line.field,
@@ -42,8 +44,10 @@ fn Row.new(position: Int, line: Line) -> Row {
 
 pub view LedgerTable(lines: List<Line>, has_fields: Bool) {
   live rows = List.filled_by(lines.size, i => Row(i, lines[i]))
+  live kinds = Category.all.map(it => FilterOption { value: it.name, label: it.title })
   live table = data_table.table(@rows, it => "{it.position}", [
     data_table.column("title", "Item", cell_class: "wrap"),
+    data_table.column("kind", "Kind", options: @kinds),
     data_table.column("quantity", "Quantity"),
     data_table.column("field", "From", filter: has_fields, hidden: not has_fields),
     data_table.column("workplace", "To", also_shows: ["taker"]),
@@ -64,6 +68,7 @@ pub view LedgerTable(lines: List<Line>, has_fields: Bool) {
         } else {
           <span class="muted">{row.title}</span>
         }
+        "kind" => if row.kind is some(kind) { "{kind.title}" }
         "quantity" => if row.quantity is some(quantity) and row.unit is some(unit) {
           "{unit.count(quantity)}"
         }
