@@ -80,6 +80,8 @@ test "engineers and dealers don't see the savings" {
 
 // ## Through the page
 
+const releases = "table[aria-label=Releases]"
+
 // Red Mesa saves $1,000 in March 2027. A year later it saves $6,000.50 and recovers $1,999.50,
 // and Gannet recovers $2,000 in April.
 fn two_years_of_releases() {
@@ -108,7 +110,7 @@ test "a storekeeper sees their own field's totals, for the last twelve months or
     expect tab.texts(css(".stats dd")) == [
       "$6,000.50", "1 purchase avoided", "$1,999.50", "1 sale to dealers", "$8,000", "2 releases",
     ]
-    expect tab.texts(css("tbody td")) == [
+    expect tab.texts(css("{releases} td")) == [
       "Sold", "Pump", "1 unit", "Dee Salvage dee", "Mar 5, 2028", "", "$1,999.50",
       "Kept at home", "Pump", "1 unit", "Red Mesa eve", "Mar 5, 2028", "$6,000.50", "",
     ]
@@ -126,7 +128,7 @@ test "head office sees every field's money, in bars that are to scale" with test
     two_years_of_releases()
     tab = signed_in("admin").open_tab("/savings")
     expect tab.texts(css(".stats dt + dd")) == ["$6,000.50", "$3,999.50", "$10,000"]
-    expect tab.texts(css("tbody td:first-child"))
+    expect tab.texts(css("{releases} td:first-child"))
       == ["Gannet's", "Sold", "An item that stayed in its field"]
     expect tab.texts(css(".fields b")) == ["$8,000", "$2,000"]
     expect style_of(tab, ".fields li:last-child .dealers").contains("width: 25%")
@@ -145,7 +147,7 @@ test "a sale that follows a declined request is recovered, in the month of its r
     late_sale_after_a_request()
     tab = signed_in("sam").open_tab("/savings?year=2027")
     expect tab.texts(css(".stats dt + dd")) == ["$0", "$54,000", "$54,000"]
-    expect tab.texts(css("tbody td"))
+    expect tab.texts(css("{releases} td"))
       == ["Triplex pump", "Pump", "1 unit", "Dee Salvage dee", "Apr 2, 2027", "", "$54,000"]
     expect [3, 4].map(
       month => tab.attribute(css(".months li:nth-child({month})"), "aria-label") else ""
@@ -192,7 +194,7 @@ test "each release of a lot has its own line, quantity and date, even while the 
     release(cast.sam, id, 2, quantity: 20)
     tab = cast.sam.open_tab("/savings")
     expect tab.texts(css(".stats dt + dd")) == ["$180,000", "$10,000", "$190,000"]
-    expect tab.texts(css("tbody td")) == [
+    expect tab.texts(css("{releases} td")) == [
       "Casing", "Pipe", "20 joints", "Dee Salvage dee", "Mar 3, 2027", "", "$10,000",
       "Casing", "Pipe", "90 joints", "Gannet gus", "Mar 2, 2027", "$162,000", "",
       "Casing", "Pipe", "10 joints", "Red Mesa eve", "Mar 1, 2027", "$18,000", "",
@@ -213,7 +215,7 @@ test "head office gets only the money until a listing reaches it, and a withdraw
     expect not can_see(cast.gus, id)
     expect sheet_of(signed_in("admin"))[1..] == ["2027-03-02,Red Mesa,,,,,18000.00,0.00,,,"]
     tab = signed_in("admin").open_tab("/savings")
-    expect tab.texts(css("tbody td")) == [
+    expect tab.texts(css("{releases} td")) == [
       "An item that stayed in its field",
       "",
       "",
@@ -228,7 +230,7 @@ test "head office gets only the money until a listing reaches it, and a withdraw
     move_clock(13 * 24h)
     named = "2027-03-02,Red Mesa,{id},Casing,eve,Red Mesa,18000.00,0.00,10,joints,Pipe"
     expect sheet_of(signed_in("admin"))[1..] == [copy named]
-    expect signed_in("admin").open_tab("/savings").texts(css("tbody td"))[..5]
+    expect signed_in("admin").open_tab("/savings").texts(css("{releases} td"))[..5]
       == ["Casing", "Pipe", "10 joints", "Red Mesa", "Red Mesa eve"]
     expect signed_in("gus").open_tab("/listings/{id}").is_visible("110 of 120 joints left")
 

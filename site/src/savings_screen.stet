@@ -5,6 +5,7 @@ import ../../share/payoffs
 import ../../src/account
 import ../../src/savings { Line }
 import ./entry_views { dollars }
+import ./kind_table { KindTable }
 import ./ledger_table { LedgerTable }
 import ./savings_charts { FieldChart, MonthChart, month_of }
 import ./shell { Shell }
@@ -53,6 +54,9 @@ view SavingsScreen(edit year: time.Year? = none) at "/savings" in Shell {
       <section><h2>"By field"</h2><FieldChart lines={@lines}/></section>
     }
   </div>
+  if not @lines.is_empty() {
+    <section><h2>"By kind"</h2><KindTable lines={@lines}/></section>
+  }
   <section><h2>"Releases"</h2><LedgerTable lines={@lines} has_fields={@is_head_office}/></section>
 }
 
