@@ -1,9 +1,11 @@
 #!/usr/bin/env python3
 """Runs the built server at the size of a large company, and checks its totals and its speed."""
+import collections
+import csv
 import re
 import time
 
-from built_server import PASSWORD, Person, eventually, running, signed_in
+from built_server import PASSWORD, URL, Person, eventually, running, signed_in
 
 LISTINGS = 1_000
 LONGEST_NOTE = "𝄞" * 2_000
@@ -60,7 +62,7 @@ def run():
     assert sum(line["payoff"]["amount"] for line in timed(admin, "savings/ledger")) == LISTINGS / 2 * 1e9
 
     # The largest lot is shared as finely as one person may, and the rest goes for a share of the largest bid.
-    offer["item"] |= {"quantity": 1_000_000, "unit": "feet"}
+    offer["item"] |= {"quantity": 1_000_000, "unit": "feet", "category": "pipe"}
     listing_id = keeper.call("listings/add", field_id=field, offer=offer)
     dealer.respond(listing_id, 1_000_000_000, LONGEST_NOTE, quantity=1_000_000, takes_fewer=True)
     for number in range(1, 21):
@@ -72,6 +74,9 @@ def run():
     assert (row["releases"], row["value"]) == (21, 20_999_980_000)
     assert len(timed(engineer, "sent/list")) == LISTINGS + 20
     assert len(timed(admin, "savings/ledger")) == LISTINGS / 2 + 21
+    with admin.opener.open(f"{URL}/savings.csv", timeout=5) as reply:
+        sheet = csv.DictReader(reply.read().decode("utf-8-sig").splitlines())
+    assert collections.Counter(row["Kind"] for row in sheet) == {"Pump": LISTINGS / 2, "Pipe": 21}
 
 
 with running():
