@@ -1,7 +1,7 @@
 // The savings by kind, as storekeepers and head office are shown them.
 import calls { Edit }
 import test_tabs { BrowserTab, css }
-import server/scenarios { TestClient, move_clock }
+import server/scenarios { TestClient, move_clock, wait }
 import ../share/circles { Days }
 import ../share/items { Category, Item }
 import ../share/money { Amount }
@@ -202,6 +202,15 @@ test "filtering by kind narrows only the list" {
     sheet = sheet_of(cast.sam)
     expect sheet.size == 5 and sheet[0].ends_with(",Quantity,Unit,Kind")
     expect sheet[2].ends_with(",Gate valves,eve,Red Mesa,9000.00,0.00,2,units,Valve")
+  })
+}
+
+test "the list's search finds a release by its kind too" {
+  play(() => {
+    tab = four_releases().sam.open_tab("/savings")
+    tab.type("Search", "pipe")
+    wait(1s)
+    expect listed(tab, 1) == ["Casing", "Casing"]
   })
 }
 
