@@ -1,6 +1,6 @@
 # Our Own Fields First
 
-An oil company's board for surplus pumps, valves and pipe. A storekeeper lists an item, and it opens to their own field, then to the whole company, and then to outside dealers. Engineers request it and name the purchase that it would avoid, and dealers bid. Each says how many they want, so several can share a lot. The storekeeper releases to the first in line until none is left, and sees the money saved or recovered. NOTES.md has the rules.
+An oil company's board for surplus pumps, valves and pipe. A storekeeper lists an item, and it opens to their own field, then to the whole company, and then to outside dealers. Engineers request it and name the purchase that it would avoid, and dealers bid. Each says how many they want, so several can share a lot. The storekeeper releases to the first in line until none is left, and sees the money saved or recovered, by month and by kind. NOTES.md has the rules.
 
 It has two limits:
 - **It can't know that two listings are of one item.** So a storekeeper could leave a request waiting on one, list the item again with 0 and 0 days, and sell that to a dealer with no reason given.
@@ -36,7 +36,8 @@ These are proved of the calls that the page makes, and the functions behind them
 - **The marks** in a line are on exactly the waiting responses whose authors can't be given the item, or that want more than is left and won't take fewer, and only those who oversee the listing get any.
 - **Secrets** (src/privacy.stet). Asking for the page of a hidden listing gets the same reply as if there were none. Unless someone oversees an open listing, their page of it is the same whoever else has answered it or been given some, and for whatever money, so long as the same number are left.
 - **The board, the yard and a person's own responses** show only listings that have reached them. A person's own list has a place only for a listing that they oversee. Each of its rows has the quantity and money that one of their responses asked or got. A yard's row names whoever is first in line. For a closed listing it has the number of releases and their total, and the taker if there was just one. That these lists leave nothing out is only tested.
-- **The savings** have each release that the viewer oversees exactly once, whether its listing is open or closed, with its money and time, and its taker's circle. A line that has an item, a quantity and a taker has those of a release with that money and time, and only if the listing has reached the viewer. Adding up counts each release once, and just the dealers' as recovered.
+- **The savings** have each release that the viewer oversees exactly once, whether its listing is open or closed, with its money and time, and its taker's circle. A line that has an item, a kind, a quantity and a taker has those of a release with that money and time, and only if the listing has reached the viewer. Adding up counts each release once, and just the dealers' as recovered.
+- **The savings by kind** (site/src/kinds.stet). Each release of the period is in just one row, which is its kind's, or the one for kinds that the viewer isn't shown. No row is empty. The rows add up to the period's releases, money saved and money recovered, to the cent. Each share is the nearest whole percentage, with a half rounded up. The most money comes first, and a tie goes by the board's order. Picking the period's releases and drawing the rows are only tested.
 - **Listings from before lots were shared** keep their responses' order and amounts. Each response is for the whole lot and won't take fewer, and a past release keeps its money and time.
 
 The compiler checks that only a few functions in src/access.stet, the rules and the indexes can look inside a saved listing or photo (src/main.stet).
@@ -50,8 +51,8 @@ The compiler checks that only a few functions in src/access.stet, the rules and 
 
 ## What's only tested
 
-- Everything on the page, including each total, list, bar and value per unit, and the month that a release is put in. The spreadsheet's cells, and mail, including the one for a response that has stopped fitting.
-- That the board, the yard and a person's own responses are complete, with the right counts, and that a savings line has the right field. src/model.tests compares those with a plain model, as people list, answer, decide, change photos, change posts and leave. Orders, the search, people's names and what the board and the yard say is left have example tests.
+- Everything else on the page, including each total, list, filter, bar and value per unit, and the month that a release is put in. The spreadsheet's cells, and mail, including the one for a response that has stopped fitting.
+- That the board, the yard and a person's own responses are complete, with the right counts, and that a savings line has the right field, and has its item and kind whenever the listing has reached the viewer. src/model.tests compares those with a plain model, as people list, answer, decide, change photos, change posts and leave. Orders, the search, people's names and what the board and the yard say is left have example tests.
 - Which text counts as something to read (src/words.stet), and that names and edited titles have to.
 - Which cause a mark or a refused release names, and that the marks' query passes on the right viewer and accounts. An open screen asks for its marks every 2 seconds, so they can be that far behind.
 - That the page says which photos it has shown, and which quantity a release's dialog showed.
