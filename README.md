@@ -21,29 +21,33 @@ These are proved of every change that the server can make, and are checked again
 - What's been released of a lot never comes to more than was listed, and nobody asks for more than is left.
 - Nobody gets more than they asked for, or fewer unless they agreed to and that's all that's left. The money is that share of their amount, rounded up to the cent.
 - No part of a lot goes to a dealer while a company request is waiting. Nor does any go to a request whose author has since become a dealer.
-- Each release goes to the first in line, by circle, then exact amount per unit, then order of arrival, and never to the person who releases it. It changes no other response, and closes the listing just when it takes the last.
+- Each release goes to the first in line, and never to the person who releases it. The line goes by the circle that each author was in when they responded, then exact amount per unit, then order of arrival.
+- A release changes no other response, and closes the listing exactly when it takes the last of the lot.
 - An item goes only to someone who has an account that isn't disabled, and a post that the listing has reached, at the moment of the release.
 - People answer only as themselves, and only once the listing has reached their circle. A request's purchase isn't left empty. Nobody gets a second waiting response to a listing.
-- A response is never reworded or removed. Only its author takes it back, only the field's storekeeper declines it, and a recorded reason or release is never replaced or undone.
+- A response is never removed, and its words, amount and number wanted never change. Only its author takes it back, only the field's storekeeper declines it, and a recorded reason or release is never replaced or undone.
 - Declining a response or withdrawing a listing takes a reason that has something to read.
 - Only a field's storekeeper lists, edits, releases or withdraws its items, or changes their photos. An item's description and quantity aren't edited while someone waits for it, or after a release.
 - A response records the photos that its listing has, and none of those is removed or replaced while it waits, or once it's been accepted.
 - A listing's days never change, a closed listing never changes, and none is removed or filed under another field.
 
-These are proved of the calls that the page makes, and the functions behind them:
-- **What's accepted.** Listing, responding, taking back, declining, releasing and withdrawing succeed exactly when they should, and save the item, days, quantity, amount and words that they were sent. A release gives just the quantity that it says was shown. A response or a listing is saved only under the post that it was written for, and a response only if the photos that it says were shown are all still there. Removing a photo succeeds exactly when it should. An edit that succeeds saves what was typed.
+These are proved of the calls that the page makes, and the functions behind them. Those who *oversee* a listing are its field's storekeepers and head office.
+- **What's accepted.** Listing, responding, taking back, declining, releasing, withdrawing and removing a photo succeed whenever the rules allow, and only then. They save the item, days, quantity, amount and words that the server was sent, and so does an edit that succeeds.
+- **Old screens.** A release is refused if it would give another quantity than the page says it showed. A response or a new listing is refused if its sender's post has changed, and a response if a photo that the page says it showed has gone.
 - **A listing's page** is given out exactly when the listing has reached the viewer's circle. It has the saved item and days, how many are left, and the widest circle that the listing really reached. It has every response for those who oversee the listing, and just their own for anyone else, each with its true quantity, amount, fate and reason, and what it got. A place in line is one more than the number waiting ahead, and only those who oversee the listing are shown one.
-- **The marks** in a line are on exactly the waiting responses whose authors can't be given the item, or that want more than is left and won't take fewer, and only those who oversee the listing get any.
-- **Secrets** (src/privacy.stet). Asking for the page of a hidden listing gets the same reply as if there were none. Unless someone oversees an open listing, their page of it is the same whoever else has answered it or been given some, and for whatever money, so long as the same number are left.
-- **The board, the yard and a person's own responses** show only listings that have reached them. A person's own list has a place only for a listing that they oversee. Each of its rows has the quantity and money that one of their responses asked or got. A yard's row names whoever is first in line. For a closed listing it has the number of releases and their total, and the taker if there was just one. That these lists leave nothing out is only tested.
-- **The savings** have each release that the viewer oversees exactly once, whether its listing is open or closed, with its money and time, and its taker's circle. A line that has an item, a kind, a quantity and a taker has those of a release with that money and time, and only if the listing has reached the viewer. Adding up counts each release once, and just the dealers' as recovered.
-- **The savings by kind** (site/src/kinds.stet). Each release of the period is in just one row, which is its kind's, or the one for kinds that the viewer isn't shown. No row is empty. The rows add up to the period's releases, money saved and money recovered, to the cent. Each share is the nearest whole percentage, with a half rounded up. The most money comes first, and a tie goes by the board's order. Picking the period's releases and drawing the rows are only tested.
-- **Listings from before lots were shared** keep their responses' order and amounts. Each response is for the whole lot and won't take fewer, and a past release keeps its money and time.
+- **The marks.** A waiting response is marked exactly when its author can't be given the item, or it wants more than is left and won't take fewer. Only those who oversee the listing are shown marks.
+- **Secrets** (src/privacy.stet). Asking for the page of a hidden listing gets the same reply as if there were none. While a listing is open, other people's responses and releases change nothing on its page but how many are left, except for those who oversee it. The hints that are named at the top of this file aren't covered.
+- **The board, the yard and a person's own responses** show only listings that have reached the viewer. Each row of a person's own list has the quantity and money that one of their responses asked or got, and no place in line unless they oversee the listing. In the yard, an open listing names whoever is first in line. A closed one has the number of releases and their total, and the taker if there was just one. That these lists leave nothing out is only tested.
+- **The savings** have each release that the viewer oversees exactly once, whether its listing is open or closed, with its money and time, and its taker's circle. A line names its item, kind, quantity and taker only if the listing has reached the viewer, and they're then those of a release with that money and time. Adding up counts each release once, and just the dealers' as recovered.
+- **The savings by kind** (site/src/kinds.stet). Each release of the period is in just one row: its kind's, or "Not shown" if its line has no kind. No row is empty. The rows add up to the period's releases, money saved and money recovered, to the cent. Each share is the nearest whole percentage, with a half rounded up. The most money comes first, and a tie goes by the board's order. Picking the period's releases and drawing the rows are only tested.
+- **Listings from before lots were shared** keep their responses' order and amounts. Each response is for the whole lot and won't take fewer, and a past release keeps its money and time. That they keep their authors and reasons is only tested.
 
 The compiler checks that only a few functions in src/access.stet, the rules and the indexes can look inside a saved listing or photo (src/main.stet).
 
 ### Where the proofs stop
-- They cover calls that return or are refused, and don't rule out a panic, which saves nothing. They trust Stet's store, and its sign-in to say who is calling, whether they're an admin, and who is disabled.
+- They start from what the server is sent. Nothing proves that a form sends what the person meant, and the form for a request or a bid can send an amount with another quantity than it was typed for (REVIEWS.md, bugs 1 and 2).
+- A response doesn't record the item or its unit. While nobody is waiting and none has been released, a storekeeper can edit a listing into anything, and it keeps its dates. A response that was declined or taken back is then shown with the new item, so 100 joints can read as 100 feet (REVIEWS.md, bug 3).
+- They cover calls that return or are refused, and don't rule out a panic, which saves nothing. They trust the server's clock, Stet's store, and its sign-in to say who is calling, whether they're an admin, and who is disabled.
 - One change is checked each time that it's made, since the prover can't see what the library promises: that the admin who is added from ADMIN_EMAIL is an admin as they get their first post.
 - Each rule is about one listing. Nothing knows whether two listings are of the same item, or whether a stated purchase is real.
 - The rules are about changes. Nothing checks rows that come from a backup or from another build.
