@@ -42,3 +42,52 @@ I tried each of these. All but the first are as README.md or NOTES.md says.
 - **Stored data:** a kill and a restart, a data folder reached by a link, a second server on the same folder (it waits), and a log cut short (it refuses to start).
 
 I didn't try a real mail relay, restoring a backup, or what a page's load time gives away.
+
+## 2027-01-09, a second review, of commit b526ec0
+This one looked where the first didn't, and its numbers go on from there. The code hasn't changed, so bugs 1 to 4 are still open. I saw each bug below on the built server, with Chromium.
+
+### Bugs, worst first
+Items are listed with 0 and 0 days, unless the input says otherwise.
+
+**5. A bid that's being changed loses its terms if it's declined meanwhile.**
+- **Input:** A dealer has bid $5,000 for 10 of 120 joints, with the terms "Only if you deliver to Odessa". They press "Change" and type 6000. The storekeeper declines the first bid. The dealer presses "Send bid".
+- **Right answer:** A bid of $6,000 with those terms, or else a refusal that says why. NOTES.md says that "changing a response starts from what it said", and the dealer didn't touch the terms.
+- **What it did:** The terms were emptied, while the quantity and the amount stayed. The decline appeared below the form, but nothing mentioned the terms. The first press saved a bid with none, and the storekeeper released it for good. The dealer can't copy them back either, since "What you've sent" doesn't show them. An engineer loses their purchase in the same way, but is then told that it's required.
+
+**6. After Back, an amount that was typed for one description is sent for another, with no warning.**
+- **Input:** A dealer opens a pump that's "Unused", types 9000, and goes to the board. The storekeeper edits it to "Needs repair". The dealer goes Back, and presses "Send bid".
+- **Right answer:** They're told, or the form is empty. NOTES.md says that a response "is refused if its screen has shown a description that has since changed, or a photo that has since been removed".
+- **What it did:** The 9000 came back with no notice, and the first press saved it as a bid for the pump that needs repair. The same happened when a photo was removed in place of the edit. A reload brings the amount back too. This is close to bug 1, but the lot is of one, and no quantity changes.
+
+**7. A delayed mail names a hidden listing to someone who has become a dealer.**
+- **Input:** The mail relay answers 421 for now. "Secret pump" is listed with 14 and 30 days, and an engineer requests it. An admin makes one of the field's storekeepers a dealer. The relay comes back.
+- **Right answer:** That person gets no mail, by rule 1. They get none if they're moved before the request, and a storekeeper who was disabled in the same outage got none.
+- **What it did:** The dealer was sent "An engineer has sent a request: Secret pump", with its reference, while its page told them that there's no such listing. That also tells a dealer of another person's response, against rule 11. A restart in between makes no difference. They could see both before the move, so the harm is small.
+
+**8. After a change of post, a person's own list calls a request a bid, and a bid a purchase avoided.**
+- **Input:** An engineer is given a pump for a request of $42,000, and is then made a dealer. A dealer buys another for $500, and is then made an engineer. Each opens their own list.
+- **Right answer:** The first is still a request, and the second a bid.
+- **What it did:** "My bids" shows an accepted "Bid" of $42,000, which reads as money that they owe. "My requests" shows the $500 under "Purchase avoided".
+
+**9. The yard's search doesn't find a firm or a field that it shows as the taker.**
+- **Input:** Release a pump to a dealer at Dee Salvage. On the yard's Closed tab, search for "Dee Salvage".
+- **Right answer:** That row, which has those words under "Went to". The search in the savings finds it.
+- **What it did:** No rows, as if the firm had been sold nothing. "Gannet" finds nothing either, on the Open or the Closed tab, when the row's engineer is from there.
+
+### For the owner to decide
+- **An invitation that was never accepted still gets the field's mail.** A storekeeper was invited at a mistyped address. In a scene ten days later, when the link had expired, that address was sent the name of a listing that was still within its field. Nothing ends this until an admin notices.
+- **Mails can arrive in the wrong order.** The relay put off a dealer's "declined" once. They bid again and were accepted, and "Your bid was declined" came five minutes after "Your bid was accepted". Neither says which bid it's about.
+- **The board's search is poor at sizes and kinds,** though it offers to search by size. "6 in" found the 4 in and 16 in valves and a pump. "4800" didn't find a lot of 4,800 feet, and "pipe" didn't find casing of the kind Pipe.
+- **The storekeeper can't choose the board's photo.** Of four that were added together, the large one that was picked first ended up last, and they can't be reordered.
+- **Load time does hint at responses,** as README.md says, but only just. Over 400 calls on one machine, a dealer's page took about 0.6 ms with none, 0.05 ms more with three, and about 2 ms with 1,000. A hidden listing took up to 0.1 ms longer than a missing one.
+
+### What else I tried, and found right
+- **Mail, through a small SMTP relay of my own:** non-Latin titles, a title with SMTP commands in it, a refused mailbox and a full one among good ones, and an outage with a restart.
+- **Accounts:** inviting an address twice or in another case, an invitation that's disabled or withdrawn, two admins setting one post, and ADMIN_EMAIL set to a member's address, which doesn't make them an admin.
+- **A shared browser:** Back and a photo's address after signing out, a dealer signing in over a disabled engineer's open screen, and ten tabs at once.
+- **Dialogs and forms:** Cancel and reopen, a reload in the middle of a reason, a take-back or a withdrawal that's overtaken, two storekeepers editing at once, a change of post with the form open, and amounts such as "18.000" and "1500,50", which are refused.
+- **Layout:** the board, a listing, the yard, a person's own list, the people, the fields and the new listing's form, on a phone, with long names and links.
+- **Size:** 1,000 responses to one listing, and 1,355 people.
+- **Stored data:** a copy of a stopped server's folder gave the same spreadsheet and photo.
+
+I didn't try a relay with TLS or a login, a wrong clock, or a browser in another language. Nor could I try out/backup: `stet release` passed, but this copy of Stet lacks the extra tools that `--verify` and `stet deploy docker` need.
