@@ -1,5 +1,5 @@
 // The people that scenes use, and the things that they often do.
-import calls { Seen, Upload }
+import calls { Edit, Seen, Upload }
 import codec
 import server/scenarios { Checkpoint, TestClient, wait }
 import ../share/circles { Days }
@@ -73,6 +73,10 @@ pub fn list_item(keeper: TestClient, item: Item = pump(), days: (Days, Days) = (
     field_days: days.0,
     company_days: days.1,
   }))
+}
+
+pub fn edit_item(keeper: TestClient, id: Str, item: Item) {
+  _ = keeper.send(Server.listings.update(id, Edit.of(page_of(keeper, id).item, item)))
 }
 
 // A GIF of one pixel.
