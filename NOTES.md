@@ -41,6 +41,7 @@ Each person has one post, which says what they may see and do:
 - Every amount is in US dollars.
 - A response says how many it wants, from 1 to what's left when it arrives, and whether its author will take fewer. Its amount is for that many. One for more is refused, and told how many are left.
 - The form starts at all that's left, and not fewer, and keeps that number if some go while it's open. Changing a response starts from what it said. A lot that was listed as one asks for neither, and its line shows only amounts.
+- After a reload, Back or any other return to a listing, its form starts afresh, and what was typed is only quoted in a notice.
 - A release gives the quantity asked. If fewer are left and the author will take fewer, it gives all that's left, for that share of the amount, rounded up to the cent. It's refused if that isn't the quantity that its dialog showed.
 - A listing stays open, and widens on its original days, until the last of it goes or the rest is withdrawn. Withdrawing leaves earlier releases as they are.
 - The board, the listing and the yard say "20 of 120 joints left" once some have gone, and "120 joints" until then. A lot of one is always "1 unit".

@@ -1,16 +1,12 @@
 // The form for a request or a bid sends what its author left in it, whatever happens meanwhile.
 import test_tabs { BrowserTab, css }
-import server/scenarios { TestClient, wait }
+import server/scenarios { wait }
 import ../share/items { Item }
-import ../share/money { Amount }
-import ../share/portions { Want }
-import ./account
 import ./cast {
-  ask, casing, decline, edit_item, exactly, list_item, new_cast, new_photo, page_of, pump, release,
+  ask, casing, edit_item, exactly, list_item, new_cast, new_photo, page_of, pump, release,
   remove_photo,
 }
 import ./main { play }
-import ./people { invited }
 
 with scenarios, test_tabs
 
@@ -99,34 +95,25 @@ fn contents(tab: BrowserTab) -> (Text, Bool, Text, Text) {
   )
 }
 
-fn waiting_terms(person: TestClient, id: Str) -> (Want, Amount, Text)? {
-  page_of(person, id).own_waiting.map(it => (it.want, it.amount, it.note))
-}
-
 type Upset = nothing | release | recount | new_unit | new_condition | lost_photo
 
-// Two people type the same, and one of them stays on the page.
-test "a form that's come back to is fresh, or is just like one that stayed open" {
+test "however someone comes back to a form, and whatever has changed, it's fresh" {
   set_time_limit(5m)
   play(() => {
     cast = new_cast()
     id = list_item(cast.sam, casing())
+    (person, asks_for_part) = each((cast.dee, false), (cast.gus, true))
     photo_id = new_photo(cast.sam, id)
-    (leaver, asks_for_part) = (each(copy cast.dee, copy cast.gus), each(false, true))
-    (upset, detour) = (Upset.all[each(0..Upset.all.size)], Detour.all[each(0..Detour.all.size)])
-    stayer = invited("pat", leaver.send(Server.account.me()).post)
-    (left, stayed) = (leaver.open_tab("/listings/{id}"), stayer.open_tab("/listings/{id}"))
-    for tab in [left, stayed] {
-      if asks_for_part {
-        tab.type(quantity_field, "10")
-        tab.click(fewer_box)
-      }
-
-      tab.type(note_field, "By Friday")
-      tab.type(amount_field, "60000")
+    tab = person.open_tab("/listings/{id}")
+    if asks_for_part {
+      tab.type(quantity_field, "10")
+      tab.click(fewer_box)
     }
 
-    take_detour(left, id, detour, () => match upset {
+    tab.type(note_field, "By Friday")
+    tab.type(amount_field, "60000")
+    (upset, detour) = (Upset.all[each(0..Upset.all.size)], Detour.all[each(0..Detour.all.size)])
+    take_detour(tab, id, detour, () => match upset {
       :nothing => {}
       :release => {
         ask(cast.eve, id, exactly(100), 180_000)
@@ -138,14 +125,6 @@ test "a form that's come back to is fresh, or is just like one that stayed open"
       :lost_photo => remove_photo(cast.sam, id, photo_id)
     })
 
-    if contents(left) == ("{page_of(leaver, id).left}", false, "", "") { return }
-    expect contents(left) == contents(stayed)
-    for _ in 0..2 {
-      for tab in [left, stayed] {
-        if tab.is_visible(amount_field) { press_send(tab) }
-      }
-
-      expect waiting_terms(leaver, id) == waiting_terms(stayer, id)
-    }
+    expect contents(tab) == ("{page_of(person, id).left}", false, "", "")
   })
 }

@@ -27,6 +27,10 @@ view RespondCard(page: ListingPage, edit shown_photos: List<Text>) {
   live is_dealer = page.circle is :dealers
   var is_changing = false
 
+  // After a reload or Back, Stet puts typing back in a form that has the same key. What it was
+  // typed for would be forgotten, so no two forms share a key, and the typing is only quoted.
+  var form_key = Random.below(1 << 50)
+
   fn note_photos() {
     @shown_photos += page.photo_ids.filter(it => not @shown_photos.has(it))
   }
@@ -80,7 +84,7 @@ view RespondCard(page: ListingPage, edit shown_photos: List<Text>) {
         }
       </h2>
       // allow(unchecked-edit): `send` passes what was seen, which a newer response would change.
-      <form on.submit={await send(form)}>
+      <form key={@form_key} on.submit={await send(form)}>
         <WantInputs key={page.item.quantity} page={page}/>
         <ResponseInputs
           is_dealer={@is_dealer}
