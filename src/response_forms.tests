@@ -1,10 +1,12 @@
 // The form for a request or a bid sends what its author left in it, whatever happens meanwhile.
 import test_tabs { BrowserTab, css }
-import server/scenarios { wait }
+import server/scenarios { TestClient, wait }
 import ../share/items { Item }
+import ../share/money { Amount }
+import ../share/portions { Want }
 import ./cast {
-  ask, casing, edit_item, exactly, list_item, new_cast, new_photo, page_of, pump, release,
-  remove_photo,
+  ask, casing, decline, edit_item, exactly, list_item, new_cast, new_photo, page_of, pump, release,
+  remove_photo, up_to,
 }
 import ./main { play }
 
@@ -20,6 +22,19 @@ fn press_send(tab: BrowserTab) {
   wait(3s)
   tab.click(css("form .primary"))
   wait(3s)
+}
+
+fn contents(tab: BrowserTab) -> (Text, Bool, Text, Text) {
+  (
+    tab.value(quantity_field),
+    tab.is_checked(fewer_box),
+    tab.value(amount_field),
+    tab.value(note_field),
+  )
+}
+
+fn waiting_terms(person: TestClient, id: Str) -> (Want, Amount, Text)? {
+  page_of(person, id).own_waiting.map(it => (it.want, it.amount, it.note))
 }
 
 // ## After a reload or Back
@@ -86,15 +101,6 @@ test "after Back, a bid isn't sent for a pump that has been described anew, or h
   })
 }
 
-fn contents(tab: BrowserTab) -> (Text, Bool, Text, Text) {
-  (
-    tab.value(quantity_field),
-    tab.is_checked(fewer_box),
-    tab.value(amount_field),
-    tab.value(note_field),
-  )
-}
-
 type Upset = nothing | release | recount | new_unit | new_condition | lost_photo
 
 test "however someone comes back to a form, and whatever has changed, it's fresh" {
@@ -126,5 +132,78 @@ test "however someone comes back to a form, and whatever has changed, it's fresh
     })
 
     expect contents(tab) == ("{page_of(person, id).left}", false, "", "")
+  })
+}
+
+// ## While it's open
+
+fn says_afresh(tab: BrowserTab) -> Bool { tab.has_text(css("main"), "started afresh") }
+
+fn fill_in_for_ten(tab: BrowserTab) {
+  tab.type(quantity_field, "10")
+  tab.click(fewer_box)
+  tab.type(amount_field, "5000")
+}
+
+test "a bid for 10 joints or fewer stays that when the lot is corrected, and is refused once" {
+  play(() => {
+    cast = new_cast()
+    id = list_item(cast.sam, casing())
+    tab = cast.dee.open_tab("/listings/{id}")
+    fill_in_for_ten(tab)
+    edit_item(cast.sam, id, Item { ..casing(), quantity: 118 })
+    press_send(tab)
+    expect contents(tab) == ("10", true, "5000", "") and not says_afresh(tab)
+    expect waiting_terms(cast.dee, id) is none and tab.has_text(css("form"), "changed")
+    press_send(tab)
+    expect waiting_terms(cast.dee, id) == some((up_to(10), 5_000, ""))
+  })
+}
+
+test "a form starts afresh when joints become feet, and says so" {
+  play(() => {
+    cast = new_cast()
+    id = list_item(cast.sam, casing())
+    tab = cast.dee.open_tab("/listings/{id}")
+    fill_in_for_ten(tab)
+    edit_item(cast.sam, id, Item { ..casing(), quantity: 4_800, unit: :feet })
+    wait(3s)
+    expect contents(tab) == ("4800", false, "", "") and says_afresh(tab)
+
+    tab.type(amount_field, "7000")
+    press_send(tab)
+    expect waiting_terms(cast.dee, id) is none
+    press_send(tab)
+    expect waiting_terms(cast.dee, id) == some((exactly(4_800), 7_000, "")) and not says_afresh(tab)
+  })
+}
+
+test "a bid that's being changed keeps its terms if it's declined meanwhile" {
+  play(() => {
+    cast = new_cast()
+    (id, terms) = (list_item(cast.sam, casing()), "Only if you deliver to Odessa")
+    ask(cast.dee, id, exactly(10), 5_000, note: terms)
+    tab = cast.dee.open_tab("/listings/{id}")
+    tab.click("Change")
+    tab.type(amount_field, "6000")
+    decline(cast.sam, id, 0, "Too low")
+    wait(3s)
+    expect contents(tab) == ("10", false, "6000", terms)
+    press_send(tab)
+    expect waiting_terms(cast.dee, id) == some((exactly(10), 6_000, terms))
+  })
+}
+
+test "a bid that's being changed keeps its figures if it's changed in another tab" {
+  play(() => {
+    cast = new_cast()
+    id = list_item(cast.sam, casing())
+    ask(cast.dee, id, exactly(50), 25_000, note: "")
+    (first, second) = (cast.dee.open_tab("/listings/{id}"), cast.dee.open_tab("/listings/{id}"))
+    for tab in [first, second] { tab.click("Change") }
+    fill_in_for_ten(second)
+    press_send(second)
+    expect waiting_terms(cast.dee, id) == some((up_to(10), 5_000, ""))
+    expect contents(first) == ("50", false, "25000.00", "")
   })
 }
