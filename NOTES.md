@@ -23,6 +23,7 @@
 17. What's been released of a lot never adds up to more than was listed, even from old screens or two storekeepers at once.
 18. Nobody gets more than they asked for, or fewer unless they agreed to.
 19. The rows of the savings by kind add up to the figures at the top of the page, to the cent, with each release in just one row.
+20. An amount is never saved with another quantity, unit or terms than its author left beside it, or for a changed description without their being told.
 
 Each person has one post, which says what they may see and do:
 
@@ -41,6 +42,8 @@ Each person has one post, which says what they may see and do:
 - Every amount is in US dollars.
 - A response says how many it wants, from 1 to what's left when it arrives, and whether its author will take fewer. Its amount is for that many. One for more is refused, and told how many are left.
 - The form starts at all that's left, and not fewer, and keeps that number if some go while it's open. Changing a response starts from what it said. A lot that was listed as one asks for neither, and its line shows only amounts.
+- Once someone has entered anything in the form or pressed Change, its quantity, tick, amount and words stay as they left them. If they've sent a response from another tab meanwhile, the form says that it would replace that. Being accepted ends it.
+- A form that's been begun starts afresh, and says so, if the unit changes, the lot becomes or stops being a lot of one, or a new post turns a request into a bid or the other way round.
 - After a reload, Back or any other return to a listing, its form starts afresh, and what was typed is only quoted in a notice.
 - A release gives the quantity asked. If fewer are left and the author will take fewer, it gives all that's left, for that share of the amount, rounded up to the cent. It's refused if that isn't the quantity that its dialog showed.
 - A listing stays open, and widens on its original days, until the last of it goes or the rest is withdrawn. Withdrawing leaves earlier releases as they are.

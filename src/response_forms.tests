@@ -177,6 +177,8 @@ test "a form starts afresh when joints become feet, and says so" {
     wait(3s)
     expect contents(tab) == ("4800", false, "", "") and says_afresh(tab)
 
+    // Until a click or a pause, a page drops keys that were meant for a form that has gone.
+    tab.click(amount_field)
     tab.type(amount_field, "7000")
     press_send(tab)
     expect waiting_terms(cast.dee, id) is none
@@ -215,6 +217,34 @@ test "a bid that's being changed keeps its figures if it's changed in another ta
   })
 }
 
+test "a form that's open beside a bid from another tab says that it would replace that" {
+  play(() => {
+    cast = new_cast()
+    id = list_item(cast.sam, casing())
+    tab = cast.dee.open_tab("/listings/{id}")
+    fill_in_for_ten(tab)
+    ask(cast.dee, id, exactly(50), 25_000)
+    wait(3s)
+    expect tab.texts(css("form .alert"))
+      == ["Since you began, you've sent a bid of $25,000. This would replace it."]
+    tab.click("Cancel")
+    tab.click("Change")
+    expect contents(tab) == ("50", false, "25000.00", "A new one")
+    expect not tab.is_visible(css("form .alert"))
+  })
+}
+
+test "a form that nobody has begun follows a correction, and has nothing to say about it" {
+  play(() => {
+    cast = new_cast()
+    id = list_item(cast.sam, casing())
+    tab = cast.dee.open_tab("/listings/{id}")
+    edit_item(cast.sam, id, Item { ..casing(), quantity: 118, unit: each(:joints, :feet) })
+    wait(3s)
+    expect contents(tab) == ("118", false, "", "") and not says_afresh(tab)
+  })
+}
+
 // ## Whatever happens while it's open
 
 type Start = ticking | typing_amount | typing_all | changing | changing_amount
@@ -224,6 +254,7 @@ fn begin(cast: Cast, id: Str, tab: BrowserTab, start: Start) {
   if start is :changing | :changing_amount { send_elsewhere(cast, id) }
   wait(3s)
   if tab.is_visible("Change") { tab.click("Change") }
+  tab.click(note_field)
   is_counted = tab.is_visible(fewer_box)
   if is_counted and start is :ticking | :typing_all { tab.click(fewer_box) }
   if is_counted and start is :typing_all { tab.type(quantity_field, "10") }

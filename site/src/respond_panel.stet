@@ -3,7 +3,7 @@
 import calls
 import locale
 import widgets/dialog
-import ../../share/items { Item, Note }
+import ../../share/items { Item, Note, Unit }
 import ../../share/money { Amount }
 import ../../share/portions { Want }
 import ../../src/entries { Entry }
@@ -21,15 +21,39 @@ pub view RespondPanel(page: ListingPage) {
   <RespondCard key={page.subject.accepted} page={page} shown_photos={edit @shown_photos}/>
 }
 
+// What gives the form's numbers and words their meaning. None of them is kept if this changes.
+data Basis { unit: Unit, is_single: Bool, is_dealer: Bool, may_answer: Bool }
+
 view RespondCard(page: ListingPage, edit shown_photos: List<Text>) {
   live decision = calls.deciding_on(page.subject)
   live may_answer = page.part is :responder
   live is_dealer = page.circle is :dealers
-  var is_changing = false
+  live basis = Basis {
+    unit: page.item.unit,
+    is_single: page.item.quantity == 1,
+    is_dealer: @is_dealer,
+    may_answer: @may_answer,
+  }
+
+  var has_begun = false    // They've entered something, or pressed Change.
+  var was_emptied = false  // What they had begun was for another basis.
+  var form_key = 0
 
   // After a reload or Back, Stet puts typing back in a form that has the same key. What it was
   // typed for would be forgotten, so no two forms share a key, and the typing is only quoted.
-  var form_key = Random.below(1 << 50)
+  fn reset_form() {
+    (@has_begun, @was_emptied) = (false, false)
+    @form_key = Random.below(1 << 50)
+  }
+
+  // The server can't draw a screen that has a random number in a var's first value.
+  task pick_first_key { reset_form() }
+
+  task follow_basis {
+    restart on @basis
+
+    if @has_begun { (@has_begun, @was_emptied) = (false, true) }
+  }
 
   fn note_photos() {
     @shown_photos += page.photo_ids.filter(it => not @shown_photos.has(it))
@@ -53,7 +77,7 @@ view RespondCard(page: ListingPage, edit shown_photos: List<Text>) {
       fail refusal
     }
 
-    @is_changing = false
+    reset_form()
   }
 
   fn take_back(entry: Entry) {
@@ -68,11 +92,16 @@ view RespondCard(page: ListingPage, edit shown_photos: List<Text>) {
 
   if not @may_answer and page.own_waiting is none { return }
   <div class="card stack respond">
-    if page.own_waiting is some(entry) and not (@is_changing and @may_answer) {
+    if @was_emptied and @may_answer {
+      <p class="alert warning" role="status">
+        "The listing or your post has changed, so this form has started afresh."
+      </p>
+    }
+    if page.own_waiting is some(entry) and not (@has_begun and @may_answer) {
       <h2>"Your {kind_of(entry)}"</h2>
       <Waiting entry={entry} page={page}/>
       <div class="row">
-        if @may_answer { <button on.click={@is_changing = true}>"Change"</button> }
+        if @may_answer { <button on.click={@has_begun = true}>"Change"</button> }
         <button class="ghost" on.click={await take_back(entry)}>"Take back"</button>
       </div>
     } else {
@@ -84,43 +113,57 @@ view RespondCard(page: ListingPage, edit shown_photos: List<Text>) {
         }
       </h2>
       // allow(unchecked-edit): `send` passes what was seen, which a newer response would change.
-      <form key={@form_key} on.submit={await send(form)}>
-        <WantInputs key={page.item.quantity} page={page}/>
-        <ResponseInputs
-          is_dealer={@is_dealer}
-          is_single={page.item.quantity == 1}
-          earlier={page.own_waiting}
-        />
-        <footer>
-          if @is_changing {
-            <button type="button" on.click={@is_changing = false}>"Cancel"</button>
-          }
-          <button class="primary">
-            if @is_dealer { "Send bid" } else { "Send request" }
-          </button>
-        </footer>
+      <form key={(@basis, @form_key)} on.input={@has_begun = true} on.submit={await send(form)}>
+        <FormContents page={page} has_begun={@has_begun} on.cancel={reset_form()}/>
       </form>
     }
   </div>
 }
 
-view WantInputs(page: ListingPage) {
-  // This doesn't follow what's left, or an amount could be sent for fewer than it was typed for.
+// A field follows its default until something is entered in it. So the defaults are vars, which
+// are set as the form appears, and never once the person has begun.
+view FormContents(page: ListingPage, has_begun: Bool, on.cancel) {
+  live is_dealer = page.circle is :dealers
+  var earlier = page.own_waiting
   var first = page.own_waiting?.want else Want { quantity: page.left, takes_fewer: false }
 
-  if page.item.quantity == 1 {
+  task follow_the_lot {
+    restart on page.item.quantity
+
+    if not has_begun { @first.quantity = page.left }
+  }
+
+  <WantInputs item={page.item} first={@first}/>
+  <ResponseInputs is_dealer={@is_dealer} is_single={page.item.quantity == 1} earlier={@earlier}/>
+  if page.own_waiting is some(entry) and entry.number != @earlier?.number {
+    <p class="alert warning">
+      "Since you began, you've sent a {kind_of(entry)} of {dollars(entry.amount)}. This would replace it."
+    </p>
+  }
+  <footer>
+    if @earlier is not none or page.own_waiting is not none {
+      <button type="button" on.click={on.cancel()}>"Cancel"</button>
+    }
+    <button class="primary">
+      if @is_dealer { "Send bid" } else { "Send request" }
+    </button>
+  </footer>
+}
+
+view WantInputs(item: Item, first: Want) {
+  if item.quantity == 1 {
     <input type="hidden" name="quantity" value="1"/>
     <input type="hidden" name="takes_fewer" value="false"/>
   } else {
     <Field
-      label="How many {page.item.unit.several}?"
+      label="How many {item.unit.several}?"
       name="quantity"
-      value="{@first.quantity}"
+      value="{first.quantity}"
       inputmode="numeric"
       required
     />
     <label>
-      <input type="checkbox" name="takes_fewer" checked={@first.takes_fewer}/>
+      <input type="checkbox" name="takes_fewer" checked={first.takes_fewer}/>
       "I'll take fewer if that's all that's left"
     </label>
   }
