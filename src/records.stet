@@ -22,7 +22,8 @@ pub type Status = waiting | taken_back(Moment) | declined(Decision) | accepted(R
 
 // An engineer's request or a dealer's bid. `post` and `circle` are its author's when they made it.
 // A request's note says which purchase it would avoid. `photo_ids` has the listing's photos at that
-// time, and is none in a response that was saved before those were recorded.
+// time, and is none in a response that was saved before those were recorded. `earlier_item` is
+// the item as it was described then, and is none until the listing is next edited.
 pub data Response {
   author_id: Text,
   post: Post,
@@ -33,12 +34,21 @@ pub data Response {
   made_at: Moment,
   status: Status = :waiting,
   photo_ids: List<Text>? = none,
+  earlier_item: Item? = none,
 } where (circle is :dealers) == (post is :dealer(_))
 
 // What its author was given, if it's been accepted.
 pub fn Response.portion(self) -> Portion? {
   :accepted(release) = @status else return none
   release.portion
+}
+
+// The item as it was described when this was sent. `current` is its listing's.
+pub fn Response.answered(self, current: Item) -> read Item {
+  // The rules and the pages both call this, so only this claim would notice a mistake in it.
+  claim result == if @earlier_item is some(earlier) { earlier } else { current }
+
+  if @earlier_item is some(earlier) { earlier } else { current }
 }
 
 // A photo's id begins with this, for the time that it was added, and then a dash.

@@ -82,11 +82,24 @@ pub fn has_one_waiting_each(listing: Listing) -> Bool {
   }
 }
 
-// A response is never removed or reworded. Only its status can change.
+// A response is never removed or reworded. Only its status can change, and where its item is kept,
+// which the next rule covers.
 pub fn keeps_responses(was: Listing, edited: Listing) -> Bool {
   edited.responses.size >= was.responses.size and every number in 0..was.responses.size {
-    edited.responses[number]
-      == Response { ..was.responses[number], status: edited.responses[number].status }
+    later = edited.responses[number]
+    later
+      == Response { ..was.responses[number], status: later.status, earlier_item: later.earlier_item }
+  }
+}
+
+// A response is for the item as it was described when it was sent, for good.
+pub fn keeps_what_was_answered(was: Listing, edited: Listing) -> Bool {
+  every number in 0..edited.responses.size {
+    if number < was.responses.size {
+      edited.responses[number].answered(edited.item) == was.responses[number].answered(was.item)
+    } else {
+      edited.responses[number].answered(edited.item) == was.item
+    }
   }
 }
 
@@ -127,9 +140,10 @@ pub fn gives_reasons(was: Listing, edited: Listing) -> Bool {
   }
 }
 
-// The last three together, for the mutations' claims.
+// The last four together, for the mutations' claims.
 pub spec fn leaves_the_record(was: Listing, edited: Listing, actor: Actor) -> Bool {
   keeps_responses(was, edited)
+    and keeps_what_was_answered(was, edited)
     and ends_responses_fairly(was, edited, actor)
     and gives_reasons(was, edited)
 }

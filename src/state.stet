@@ -153,6 +153,12 @@ pub State is saved_state.Stored {
     kept_intact = tx.keeps_rule("a response is never reworded or removed", intact)
     proved require kept_intact
 
+    kept_answered = tx.keeps_rule(
+      "a response keeps the item that it answered",
+      all_edits(before, after, rules.keeps_what_was_answered),
+    )
+    proved require kept_answered
+
     fair =
       all_edits(before, after, (was, edited) => rules.ends_responses_fairly(was, edited, actor))
     kept_fair = tx.keeps_rule("only its author or the storekeeper ends a response", fair)

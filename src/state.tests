@@ -249,6 +249,24 @@ test "a response is never reworded or removed" {
   expect rule_against("sam", 2, asked, it => it.responses.clear()) == rule
 }
 
+test "a response keeps the item that it answered" {
+  (rule, request) = ("a response keeps the item that it answered", response("eve", :field, 1))
+  refused = listing_with([Response { ..request, status: declined_by("sam") }])
+  edited = Listing {
+    ..listing_with([Response { ..refused.responses[0], earlier_item: pump() }]),
+    item: casing(),
+  }
+
+  expect rule_against("sam", 26, refused, it => it = copy edited) == ""
+  expect rule_against("sam", 26, refused, it => it.item = casing()) == rule
+  expect rule_against("sam", 26, edited, it => it.item.unit = :feet) == ""
+  for forged in [none, some(casing())] {
+    expect rule_against("sam", 26, edited, it => it.responses[0].earlier_item = forged) == rule
+  }
+
+  expect rule_against_adding("eve", 1, Response { ..request, earlier_item: casing() }) == rule
+}
+
 test "only its author or the storekeeper ends a response" {
   (rule, asked) = (
     "only its author or the storekeeper ends a response",
@@ -281,7 +299,10 @@ test "a reason has something to read" {
 
   // One that's already saved doesn't stop the listing from changing.
   refused = listing_with([Response { ..response("eve", :field, 1), status: :declined(unread) }])
-  expect rule_against("sam", 26, refused, it => it.item.quantity = 2) == ""
+  expect rule_against("sam", 26, refused, it => {
+    it.responses[0].earlier_item = pump()
+    it.item.quantity = 2
+  }) == ""
 }
 
 // The listing once that response has been given that portion, or else what it asked for.
