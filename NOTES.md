@@ -12,7 +12,7 @@
 6. Each release goes to the first in line, and a response that's been accepted is final. That binds everyone, so to choose someone else, the storekeeper declines those ahead. Nobody releases an item to themselves.
 7. Nobody is declined without a reason. The reason, who gave it and when are kept for good.
 8. Only a field's own storekeepers list, edit, withdraw, decline and release for it.
-9. Nobody responds in another's name, or takes back another's response. What a response says never changes.
+9. Nobody responds in another's name, or takes back another's response. What a response says never changes, and nor does what it's shown to have asked for.
 10. An item's written description and quantity don't change while someone is waiting for it, or after its first release, and a closed listing never changes.
 11. Nobody but a listing's storekeepers and head office is shown another person's response or release, or any place in line. While a listing is open, what anyone else is sent doesn't depend on other people's responses, except for how many are left, and that an edited description, a removed photo or a page's load time may hint at whether anyone is waiting.
 12. Only an admin gives out posts and edits the fields.
@@ -49,7 +49,9 @@ Each person has one post, which says what they may see and do:
 - A listing stays open, and widens on its original days, until the last of it goes or the rest is withdrawn. Withdrawing leaves earlier releases as they are.
 - The board, the listing and the yard say "20 of 120 joints left" once some have gone, and "120 joints" until then. A lot of one is always "1 unit".
 - The line shows a value per unit to the nearest cent, and says "about" if that isn't exact.
-- A response that was saved before lots were shared is for the whole lot, as it was last described, and won't take fewer.
+- A response is shown in the unit that it was sent with, and with no quantity if it was for a lot of one, except in a person's own list. It says "Sent before the listing was edited" while the written description or the quantity differs from what it answered. A change of photos doesn't count.
+- A response that was saved before its item was recorded counts as an answer to the listing as this build first found it.
+- A response that was saved before lots were shared is for the whole lot, as it was described when sharing began, and won't take fewer.
 - Each listing stands alone, since the board can't know that two are of one item.
 - A listing stops widening when it closes. One that closes within its field is never shown outside it. Until a listing reaches the company, head office sees only the field, the date and the money of each release, and no quantity or kind.
 - A release to a request counts as money saved, and one to a bid as money recovered. Each has its own line in the savings, with its quantity and its listing's kind, which is also the spreadsheet's last column. The list's search finds a kind too, and filtering the list by kind narrows nothing else.

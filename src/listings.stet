@@ -82,8 +82,8 @@ export query one(user: User, db: State, now: Now, id: Text) -> ListingPage {
       sent: own.size,
       accepted: own.count(it => it.fate is :accepted),
     },
-    entries: visible.map(it => Entry(db, it)),
-    own_waiting: own.first_where(it => it.fate is :waiting).map(it => Entry(db, it)),
+    entries: visible.map(it => Entry(db, posting.item, it)),
+    own_waiting: own.first_where(it => it.fate is :waiting).map(it => Entry(db, posting.item, it)),
     tally: Tally { id, responses: visible.size },
     withdrawal: access.withdrawal(viewer, stored).map(it => entries.named(db, Verdict(it))),
   }
@@ -109,7 +109,7 @@ export mutation update(edit db: State, edit tx: Tx, id: Text, change: Edit<Item>
   }
 
   check_title(item)
-  listing.item = item
+  listing.redescribe(item)
   db.save_listing(id, listing)
   item
 }

@@ -1,10 +1,10 @@
 // Plays generated steps on both the server and a plain model of NOTES.md, and compares what people
 // are shown. This covers what the claims leave out, such as a row that's missing from a list.
 // The model calls none of the server's code, so keep it that way.
-import calls { CallError, Edit }
+import calls { CallError }
 import server/scenarios { TestClient, kill, move_clock, start }
 import ../share/fates { Fate }
-import ../share/items { Category, Item }
+import ../share/items { Category, Item, Unit }
 import ../share/money { Amount }
 import ../share/payoffs { Payoff }
 import ../share/portions { Want }
@@ -12,10 +12,9 @@ import ../share/posts { Post }
 import ./account { signed_in }
 import ./board
 import ./cast {
-  add_photo, ask, can_see, decline, list_item, new_cast, new_photo, page_of, pump, release,
-  remove_photo, take_back, withdraw,
+  add_photo, ask, can_see, decline, edit_item, list_item, new_cast, new_photo, page_of, pump,
+  release, remove_photo, take_back, withdraw,
 }
-import ./listings
 import ./main { play }
 import ./marks
 import ./people { give_post, invited, shut_out }
@@ -34,7 +33,7 @@ type Step =
   | decline(lot: Pick, number: Pick)
   | release(lot: Pick, number: Pick, shown: Pick)
   | release_to_first(lot: Pick)
-  | describe(lot: Pick)
+  | describe(lot: Pick, dots: Few, unit: Unit)
   | withdraw(lot: Pick)
   | add_photo(lot: Pick)
   | remove_photo(lot: Pick, photo: Pick)
@@ -45,6 +44,9 @@ type Step =
 
 type Steps = List<Step> where it.size <= 24
 
+// What an edit can change. The details are that many dots.
+data Wording { dots: Int = 0, unit: Unit = :units }
+
 // `ring` is 0 for the field, 1 for the company and 2 for dealers.
 data Answer {
   name: Text,
@@ -53,6 +55,7 @@ data Answer {
   takes_fewer: Bool,
   amount: Amount,
   photos: List<Text>,
+  wording: Wording,
   fate: Fate = :waiting,
   got: Int = 0,
   got_on: Int = 0,
@@ -67,6 +70,7 @@ data Lot {
   kind: Category,
   opens_on: List<Int>,  // by ring
   left: Int,
+  wording: Wording = Wording {},
   photos: List<Text> = [],
   answers: List<Answer> = [],
   closed_on: Int? = none,
@@ -110,16 +114,36 @@ fn Lot.place(self, number: Int) -> Int? {
   place
 }
 
-data Sight { name: Text, count: Int, amount: Amount, got: Int, cents: Int, fate: Fate, place: Int? }
+data Sight {
+  name: Text,
+  count: Int,
+  unit: Unit,
+  is_old: Bool,
+  amount: Amount,
+  got: Int,
+  cents: Int,
+  fate: Fate,
+  place: Int?,
+}
 
 fn Lot.shown_to(self, player: Player) -> List<Sight> {
   oversees = @is_overseen_by(player.post)
   var shown = List<Sight>()
   for number, answer in @answers {
-    Answer { name, count, amount, got, fate, .. } = answer
+    Answer { name, count, amount, got, fate, wording, .. } = answer
     if not oversees and name != player.name { continue }
     place = if oversees { @place(number) } else { none }
-    shown.push(Sight { name, count, amount, got, cents: answer.cents(), fate, place })
+    shown.push(Sight {
+      name,
+      count,
+      unit: wording.unit,
+      is_old: wording != @wording,
+      amount,
+      got,
+      cents: answer.cents(),
+      fate,
+      place,
+    })
   }
 
   shown
@@ -150,7 +174,7 @@ fn World.is_possible(self, step: Step) -> Bool {
     :decline(lot, _)
       | :release(lot, _, _)
       | :release_to_first(lot)
-      | :describe(lot)
+      | :describe(lot, _, _)
       | :withdraw(lot)
       | :add_photo(lot)
       | :remove_photo(lot, _) => not @keeper_of(lot % @lots.size).has_left
@@ -200,6 +224,7 @@ fn World.take_step(edit self, step: Step) {
           takes_fewer,
           amount,
           photos: it.photos,
+          wording: it.wording,
         })
       }
     }
@@ -231,15 +256,16 @@ fn World.take_step(edit self, step: Step) {
         if it.place(number) == 1 { @give(lot % @lots.size, number, min(answer.count, it.left)) }
       }
     }
-    :describe(lot) => {
-      (keeper, it) = (@keeper_of(lot % @lots.size), @lots[lot % @lots.size])
+    :describe(lot, dots, unit) => {
+      keeper = @keeper_of(lot % @lots.size)
+      edit it = @lots[lot % @lots.size]
       item = page_of(keeper.client, it.id).item
-      change = Edit.of(item, Item { ..item, description: "{item.description}." })
+      edited = Item { ..item, description: ".".repeat(dots), unit }
       may = it.closed_on is none
         and not it.answers.any(answer => answer.fate is :waiting | :accepted)
-      _ = attempt(may, () => {
-        _ = keeper.client.send(Server.listings.update(it.id, change))
-      })
+      if attempt(may, () => edit_item(keeper.client, it.id, edited)) {
+        it.wording = Wording { dots, unit }
+      }
     }
     :withdraw(lot) => {
       keeper = @keeper_of(lot % @lots.size)
@@ -357,6 +383,8 @@ fn World.compare(self, player: Player) {
     expect page.entries.map(it => Sight {
       name: it.author,
       count: it.want.quantity,
+      unit: it.unit,
+      is_old: it.is_from_before_edit,
       amount: it.amount,
       got: it.got?.quantity else 0,
       cents: it.got?.amount.units else 0,
@@ -389,20 +417,24 @@ fn World.compare(self, player: Player) {
 }
 
 fn World.compare_own_list(self, player: Player, seen: [Lot]) {
-  var expected = List<(Text, Int, Int, Fate, Int?)>()
+  var expected = List<(Text, Int, Unit, Bool, Int, Fate, Int?)>()
   for lot in seen.sorted_by(it => it.id[..]) {
     own = lot.shown_to(player).filter(it => it.name == player.name)
     for at, it in own {
       if it.fate is :accepted {
-        expected.push((lot.id, it.got, it.cents, it.fate, it.place))
+        expected.push((lot.id, it.got, it.unit, it.is_old, it.cents, it.fate, it.place))
       } else if at == own.size - 1 {
-        expected.push((lot.id, it.count, it.amount.units, it.fate, it.place))
+        expected.push((lot.id, it.count, it.unit, it.is_old, it.amount.units, it.fate, it.place))
       }
     }
   }
 
   rows = player.client.send(Server.sent.list()).sorted_by(it => (it.id[..], it.number))
-  expect rows.map(it => (it.id, Int(it.quantity), it.amount.units, it.fate, it.place)) == expected
+  shown = rows.map(it => {
+    (it.id, Int(it.quantity), it.unit, it.is_from_before_edit, it.amount.units, it.fate, it.place)
+  })
+
+  expect shown == expected
 }
 
 fn World.compare_yard(self, player: Player, is_closed: Bool) {
@@ -504,9 +536,9 @@ test "everyone is shown what a plain model says" (steps: Steps) with scenarios {
 test "the model agrees as a lot is shared out to the last" with scenarios {
   set_time_limit(5m)
   steps: [Step] = [
-    :release_to_first(1), :describe(1), :remove_photo(1, 0), :release_to_first(0), :next_day,
-    :release_to_first(0), :release_to_first(0), :answer(2, 0, 1, 1, false), :release_to_first(0),
-    :decline(0, 2), :release(0, 0, 6), :release_to_first(0), :withdraw(1),
+    :release_to_first(1), :describe(1, 1, :units), :remove_photo(1, 0), :release_to_first(0),
+    :next_day, :release_to_first(0), :release_to_first(0), :answer(2, 0, 1, 1, false),
+    :release_to_first(0), :decline(0, 2), :release(0, 0, 6), :release_to_first(0), :withdraw(1),
   ]
 
   play(() => {
@@ -518,5 +550,25 @@ test "the model agrees as a lot is shared out to the last" with scenarios {
 
     for player in world.players { world.compare(player) }
     expect world.lots.map(it => it.left) == [0, 4]
+  })
+}
+
+// Nor do they often edit a listing that has been answered.
+test "the model agrees as a lot is edited between its responses, and back again" with scenarios {
+  set_time_limit(5m)
+  steps: [Step] = [
+    :decline(1, 0), :describe(1, 0, :feet), :answer(3, 1, 1, 3, false), :take_back(3, 1),
+    :describe(1, 2, :feet), :crash, :describe(1, 0, :units), :answer(3, 1, 2, 0, true), :next_day,
+    :release_to_first(1),
+  ]
+
+  play(() => {
+    var world = new_world()
+    for step in steps {
+      world.take_step(step)
+      for who in [0, 3, 5] { world.compare(world.players[who]) }
+    }
+
+    expect world.lots[1].answers.map(it => it.wording.unit) == [:units, :feet, :units]
   })
 }

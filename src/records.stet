@@ -45,9 +45,6 @@ pub fn Response.portion(self) -> Portion? {
 
 // The item as it was described when this was sent. `current` is its listing's.
 pub fn Response.answered(self, current: Item) -> read Item {
-  // The rules and the pages both call this, so only this claim would notice a mistake in it.
-  claim result == if @earlier_item is some(earlier) { earlier } else { current }
-
   if @earlier_item is some(earlier) { earlier } else { current }
 }
 
@@ -104,6 +101,12 @@ pub fn Listing.end_response(edit self, number: Size, status: Status) {
   }
 
   @responses[number].status = status
+}
+
+// Describes the item anew. The responses so far keep the description that they answered.
+pub fn Listing.redescribe(edit self, item: Item) {
+  @responses = @responses.map(it => Response { ..it, earlier_item: it.answered(@item) })
+  @item = item
 }
 
 pub fn Listing.closed_at(self) -> Moment? {

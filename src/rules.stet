@@ -87,8 +87,11 @@ pub fn has_one_waiting_each(listing: Listing) -> Bool {
 pub fn keeps_responses(was: Listing, edited: Listing) -> Bool {
   edited.responses.size >= was.responses.size and every number in 0..was.responses.size {
     later = edited.responses[number]
-    later
-      == Response { ..was.responses[number], status: later.status, earlier_item: later.earlier_item }
+    later == Response {
+      ..was.responses[number],
+      status: later.status,
+      earlier_item: later.earlier_item,
+    }
   }
 }
 

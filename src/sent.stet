@@ -18,7 +18,8 @@ pub data SentRow {
   field: Text,
   made_at: Moment,
   quantity: Quantity,
-  unit: Unit,
+  unit: Unit,  // As it was sent.
+  is_from_before_edit: Bool,
   amount: Amount,
   fate: Fate,
   place: Int?,
@@ -55,6 +56,7 @@ export query list(user: User, db: State, now: Now) -> List<SentRow> {
 
 fn SentRow.new(db: State, id: Str, posting: Posting, standing: Standing) -> SentRow {
   Standing { number, response, fate, place, verdict } = standing
+  answered = response.answered(posting.item)
   SentRow {
     id,
     number,
@@ -62,7 +64,8 @@ fn SentRow.new(db: State, id: Str, posting: Posting, standing: Standing) -> Sent
     field: db.oil_field(posting.field_id).name,
     made_at: response.made_at,
     quantity: response.portion()?.quantity else response.want.quantity,
-    unit: posting.item.unit,
+    unit: answered.unit,
+    is_from_before_edit: answered != posting.item,
     amount: response.portion()?.amount else response.amount,
     fate,
     place,
@@ -75,7 +78,10 @@ fn SentRow.new(db: State, id: Str, posting: Posting, standing: Standing) -> Sent
 spec fn is_their_own(db: State, user_id: Str, now: Moment, row: SentRow) -> Bool {
   listing = db.listing(row.id) else return false
   access.may_see(listing, db.post_of(user_id), now) and any number in 0..listing.responses.size {
+    answered = listing.responses[number].answered(listing.item)
     listing.responses[number].author_id == user_id
+      and row.unit == answered.unit
+      and row.is_from_before_edit == (answered != listing.item)
       and Portion { quantity: row.quantity, amount: row.amount } == stake(listing.responses[number])
       and standings.has_fate(listing, number, row.fate)
       and row.place == access.visible_place(listing, db.post_of(user_id), number)

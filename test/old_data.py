@@ -5,6 +5,7 @@ Red Mesa has an open lot of 120 joints, with a Gannet request for $162,000 and a
 Its lot of 6 valves was sold for $4,000, after a request was declined and the bid was changed.
 """
 import pathlib
+import shutil
 import tarfile
 
 from built_server import eventually, running, signed_in
@@ -21,9 +22,13 @@ def savings(keeper):
     return [(line["payoff"]["circle"], line["payoff"]["amount"]) for line in keeper.call("savings/ledger")]
 
 
-with tarfile.open(pathlib.Path(__file__).with_name("whole_lots.tar.gz")) as archive:
-    archive.extractall()
+def unpack():
+    shutil.rmtree("data", ignore_errors=True)
+    with tarfile.open(pathlib.Path(__file__).with_name("whole_lots.tar.gz")) as archive:
+        archive.extractall()
 
+
+unpack()
 with running():
     sam = eventually(lambda: signed_in("sam"))
     valves = sam.call("listings/one", id=VALVES)
@@ -50,3 +55,19 @@ with running():
     assert entries(casing, "fate") == [("accepted",), ("outranked",)] and "closed_at" in casing
     assert casing["entries"][0]["got"] == {"quantity": 120, "amount": 162_000}
     assert sorted(savings(sam)) == [("company", 162_000), ("dealers", 4_000)]
+
+# Those responses recorded no item. They go by the listing as it was found, even after an edit.
+unpack()
+with running():
+    sam = eventually(lambda: signed_in("sam"))
+    for number in range(2):
+        sam.call("decisions/decline", id=CASING, number=number, reason="It's being measured")
+    casing = sam.call("listings/one", id=CASING)
+    assert entries(casing, "unit", "is_from_before_edit") == [("joints", False)] * 2
+    in_feet = casing["item"] | {"quantity": 4_800, "unit": "feet"}
+    sam.call("listings/update", id=CASING, change={"was": casing["item"], "now": in_feet})
+
+with running():
+    casing = eventually(lambda: signed_in("sam")).call("listings/one", id=CASING)
+    assert casing["item"] == in_feet
+    assert entries(casing, "unit", "is_from_before_edit") == [("joints", True)] * 2

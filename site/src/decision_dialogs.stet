@@ -11,8 +11,6 @@ import ./layout { FormButtons }
 // `portion` is what the release would have given when the dialog opened, and the server gives no
 // other. What would remain follows the listing.
 pub view ReleaseDialog(page: ListingPage, entry: Entry, portion: Portion, on.close) {
-  live unit = page.item.unit
-
   <dialog.Dialog aria-label="Release this item" on.close={on.close()}>
     <form
       on.submit={
@@ -22,7 +20,7 @@ pub view ReleaseDialog(page: ListingPage, entry: Entry, portion: Portion, on.clo
     >
       <h2>"Release to {entry.author}?"</h2>
       <p>
-        "{page.item.title}: " <b>{@unit.count(portion.quantity)}</b>
+        "{page.item.title}: " <b>{entry.unit.count(portion.quantity)}</b>
         if portion.quantity < entry.want.quantity {
           " of the {entry.want.quantity.with_commas()} asked for"
         }
@@ -34,7 +32,7 @@ pub view ReleaseDialog(page: ListingPage, entry: Entry, portion: Portion, on.clo
       </p>
       <p>
         if page.left > portion.quantity {
-          "{@unit.count(page.left - portion.quantity)} will remain. This can't be undone."
+          "{page.item.unit.count(page.left - portion.quantity)} will remain. This can't be undone."
         } else if page.left == portion.quantity {
           "None will remain. This closes the listing, and can't be undone."
         } else {

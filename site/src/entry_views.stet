@@ -1,7 +1,6 @@
 // The parts of a request or a bid that several screens show.
 import locale
 import ../../share/fates { Fate }
-import ../../share/items { Item, Unit }
 import ../../share/money { Money, currency }
 import ../../src/entries { Entry }
 import ../../src/standings { Verdict }
@@ -23,13 +22,10 @@ pub fn per_unit(entry: Entry) -> Text {
   if cents % quantity == 0 { "{nearest} each" } else { "about {nearest} each" }
 }
 
-// Whether it's worth saying how many a response is for. A lot of one doesn't ask.
-pub fn is_counted(entry: Entry, item: Item) -> Bool { item.quantity > 1 or entry.want.quantity > 1 }
-
 // As in "90 joints, and will take fewer".
-pub fn wanted(entry: Entry, unit: Unit) -> Text {
+pub fn wanted(entry: Entry) -> Text {
   choice = if entry.want.takes_fewer { "will" } else { "won't" }
-  "{unit.count(entry.want.quantity)}, and {choice} take fewer"
+  "{entry.unit.count(entry.want.quantity)}, and {choice} take fewer"
 }
 
 pub view FateBadge(fate: Fate, place: Int? = none, ...span) {
@@ -46,6 +42,10 @@ pub view FateBadge(fate: Fate, place: Int? = none, ...span) {
       some(number) => "Number {number} in line"
     }
   </span>
+}
+
+pub view EditedNote() {
+  <small class="muted">"Sent before the listing was edited"</small>
 }
 
 // What a storekeeper said, with their name and the time.

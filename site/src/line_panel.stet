@@ -1,13 +1,12 @@
 // A listing's responses, as its storekeepers and head office see them.
 import icons { Icon }
 import locale
-import ../../share/items { Item }
 import ../../share/portions { Portion }
 import ../../src/entries { Entry }
 import ../../src/listings { ListingPage }
 import ../../src/marks
 import ./decision_dialogs { DeclineDialog, ReleaseDialog }
-import ./entry_views { FateBadge, Quote, dollars, is_counted, kind_of, per_unit, wanted }
+import ./entry_views { EditedNote, FateBadge, Quote, dollars, kind_of, per_unit, wanted }
 
 type Asking = release(Entry, Portion) | decline(Entry)
 
@@ -33,7 +32,7 @@ pub view LinePanel(page: ListingPage) {
       <ol class="line">
         for entry in @line {
           mark = @marked?.first_where(it => it.number == entry.number)
-          <EntryRow entry={entry} item={page.item}>
+          <EntryRow entry={entry}>
             if mark is some(found) {
               <span class="mark danger">
                 <Icon name={icons.user_x}/>{found.cause}
@@ -77,7 +76,7 @@ pub view LinePanel(page: ListingPage) {
       <h2>"On record"</h2>
       <ol class="record">
         for entry in @ended {
-          <EntryRow entry={entry} item={page.item}>
+          <EntryRow entry={entry}>
             <FateBadge fate={entry.fate}/>
             if entry.fate is :declined and entry.verdict is some(verdict) {
               <Quote verdict={verdict}/>
@@ -99,7 +98,7 @@ pub view LinePanel(page: ListingPage) {
   }
 }
 
-view EntryRow(entry: Entry, item: Item, children: view()) {
+view EntryRow(entry: Entry, children: view()) {
   <li class="{entry.circle.name}">
     if entry.place is some(place) { <span class="place">{place}</span> }
     <div class="response">
@@ -115,11 +114,12 @@ view EntryRow(entry: Entry, item: Item, children: view()) {
           if entry.circle is :dealers { "bid" } else { "purchase avoided" }
         </small>
       </div>
-      if is_counted(entry, item) {
-        <span class="want">{wanted(entry, item.unit)}</span>
+      if entry.is_counted {
+        <span class="want">{wanted(entry)}</span>
         <span class="each">{per_unit(entry)}</span>
       }
       if not entry.note.is_blank() { <p class="typed">{entry.note}</p> }
+      if entry.is_from_before_edit { <p><EditedNote/></p> }
       <div class="row after">children()</div>
     </div>
   </li>
@@ -141,8 +141,8 @@ pub view Outcome(page: ListingPage) {
           "{dollars(got.amount)} " if entry.circle is :dealers { "recovered" } else { "saved" }
         </p>
         <p>
-          if is_counted(entry, page.item) {
-            "Released {page.item.unit.count(got.quantity)} to {entry.author}, {entry.workplace}."
+          if entry.is_counted {
+            "Released {entry.unit.count(got.quantity)} to {entry.author}, {entry.workplace}."
           } else {
             "Released to {entry.author}, {entry.workplace}."
           }

@@ -38,7 +38,7 @@ view ListingScreen(id: Text) at "/listings/{id}" in Shell {
       if @is_open { <RespondPanel page={@page}/> }
       // Releases go to the side while it's open, so that they don't push the line down.
       if @oversees and @is_open { <Outcome page={@page}/> }
-      if not @oversees { <OwnHistory entries={@page.entries} item={@page.item}/> }
+      if not @oversees { <OwnHistory entries={@page.entries}/> }
       <div class="card stack">
         <h2>"Who can see it"</h2>
         <Timeline

@@ -9,7 +9,7 @@ import ../../share/portions { Want }
 import ../../src/entries { Entry }
 import ../../src/listings { ListingPage }
 import ../../src/responses
-import ./entry_views { FateBadge, Quote, dollars, is_counted, kind_of, wanted }
+import ./entry_views { EditedNote, FateBadge, Quote, dollars, kind_of, wanted }
 import ./layout { Field }
 
 pub view RespondPanel(page: ListingPage) {
@@ -224,7 +224,7 @@ view Waiting(entry: Entry, page: ListingPage) {
     <b class="figure">{dollars(entry.amount)}</b>
     <FateBadge class="end" fate={entry.fate} place={entry.place}/>
   </div>
-  if is_counted(entry, page.item) { <p class="want">"For {wanted(entry, page.item.unit)}"</p> }
+  if entry.is_counted { <p class="want">"For {wanted(entry)}"</p> }
   if not entry.want.fits(page.left) {
     <p class="alert warning">
       "With only {page.item.unit.count(page.left)} left, this can't be released. Change it to ask for fewer, or to say that you'll take fewer."
@@ -235,7 +235,7 @@ view Waiting(entry: Entry, page: ListingPage) {
 }
 
 // The person's own responses that have ended, with the newest first.
-pub view OwnHistory(entries: List<Entry>, item: Item) {
+pub view OwnHistory(entries: List<Entry>) {
   live ended = entries.filter(it => it.fate is not :waiting).reversed()
 
   if @ended.is_empty() { return }
@@ -248,7 +248,8 @@ pub view OwnHistory(entries: List<Entry>, item: Item) {
           <small class="muted">{locale.moment_date(entry.made_at)}</small>
           <FateBadge class="end" fate={entry.fate}/>
         </p>
-        if is_counted(entry, item) { <p class="want">{recap(entry, item)}</p> }
+        if entry.is_counted { <p class="want">{recap(entry)}</p> }
+        if entry.is_from_before_edit { <EditedNote/> }
         if entry.verdict is some(verdict) { <Quote verdict={verdict}/> }
         if entry.fate is :outranked {
           <p class="muted">"The item went to a response that ranked higher."</p>
@@ -258,8 +259,8 @@ pub view OwnHistory(entries: List<Entry>, item: Item) {
   </div>
 }
 
-fn recap(entry: Entry, item: Item) -> Text {
-  asked = item.unit.count(entry.want.quantity)
+fn recap(entry: Entry) -> Text {
+  asked = entry.unit.count(entry.want.quantity)
   got = entry.got else return "For {asked}"
   if got.quantity == entry.want.quantity { return "You got {asked}" }
   "You got {got.quantity.with_commas()} of the {asked} that you asked for"

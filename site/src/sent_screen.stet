@@ -4,7 +4,7 @@ import extra/data_table
 import ../../share/fates { Fate }
 import ../../src/account
 import ../../src/sent
-import ./entry_views { FateBadge, dollars }
+import ./entry_views { EditedNote, FateBadge, dollars }
 import ./shell { Shell }
 
 view SentScreen() at "/sent" in Shell {
@@ -40,6 +40,7 @@ view SentScreen() at "/sent" in Shell {
         "title" => <div class="two-lines">
           <a class="row-link" href="/listings/{row.id}">{row.title}</a>
           <small>"{row.id} · {row.field}"</small>
+          if row.is_from_before_edit { <EditedNote/> }
         </div>
         "made_at" => "{locale.moment_date(row.made_at)}"
         "quantity" => "{row.unit.count(row.quantity)}"
