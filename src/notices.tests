@@ -1,8 +1,9 @@
-import server/scenarios { checkpoint, wait }
-import ./account { signed_in }
-import ./cast { decline, list_item, mail_to, new_cast, release, respond, withdraw }
+import server/scenarios { anonymous, checkpoint, kill, set_peer, start, wait }
+import ./account { mailed_code, signed_in }
+import ./cast { decline, list_item, mail_to, new_cast, pump, release, respond, withdraw }
 import ./main { play }
-import ./people { account_of, give_post, invited }
+import ./people { Invitation, account_of, give_post, invited }
+import ./reset
 
 with scenarios
 
@@ -73,5 +74,50 @@ test "no mail goes to someone who has left, or whom the listing no longer reache
     withdraw(cast.sam, id, "Back in service")
     expect mail_to("eve", since) == ["The item was withdrawn: Triplex pump"]
     expect mail_to("eli", since).is_empty() and mail_to("ed", since).is_empty()
+  })
+}
+
+// ## Who may see the listing when the mail goes
+
+// A mail is tried again within ten minutes.
+fn end_outage() {
+  set_peer("smtp", :ok)
+  wait(11m)
+}
+
+test "a mail that the relay held up doesn't go to a storekeeper who has become a dealer" {
+  play(() => {
+    cast = new_cast()
+    _ = invited("sue", :storekeeper(cast.mesa))
+    (id, since) = (list_item(cast.sam, pump("Secret pump"), days: (14, 30)), checkpoint())
+    set_peer("smtp", :down)
+    respond(cast.eve, id, 100)
+    wait(10s)
+    give_post(signed_in("admin"), "sue", :dealer("Sue's Iron"))
+    if each(false, true) {
+      kill()
+      start([])
+    }
+
+    end_outage()
+    expect mail_to("sam", since) == ["An engineer has sent a request: Secret pump"]
+    expect mail_to("sue", since).is_empty()
+  })
+}
+
+test "someone who is invited gets no mail about a listing until they've accepted" {
+  play(() => {
+    (cast, before) = (new_cast(), checkpoint())
+    invitation = Invitation { name: "Ivy", email: "ivy@example.com", post: :storekeeper(cast.mesa) }
+    signed_in("admin").send(Server.people.invite(invitation))
+    code = mailed_code("ivy", before)
+    (id, since) = (list_item(cast.sam), checkpoint())
+    respond(cast.eve, id, 100)
+    expect mail_to("ivy", since).is_empty()
+
+    anonymous().send(Server.reset.set_password(code, "a-password"))
+    respond(cast.dee, id, 100)
+    wait(11m)
+    expect mail_to("ivy", since) == ["A dealer has bid: Triplex pump"]
   })
 }
