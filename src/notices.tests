@@ -1,8 +1,12 @@
 import server/scenarios { anonymous, checkpoint, kill, set_peer, start, wait }
+import ../share/circles { Days }
 import ./account { mailed_code, signed_in }
-import ./cast { decline, list_item, mail_to, new_cast, pump, release, respond, withdraw }
+import ./cast {
+  can_see, decline, every_post, list_item, mail_to, new_cast, page_of, pump, release, respond,
+  withdraw,
+}
 import ./main { play }
-import ./people { Invitation, account_of, give_post, invited }
+import ./people { Invitation, account_of, give_post, invited, shut_out }
 import ./reset
 
 with scenarios
@@ -119,5 +123,32 @@ test "someone who is invited gets no mail about a listing until they've accepted
     respond(cast.dee, id, 100)
     wait(11m)
     expect mail_to("ivy", since) == ["A dealer has bid: Triplex pump"]
+  })
+}
+
+test "a mail that was held up goes to just those who could read its news on the listing's page" {
+  set_time_limit(5m)
+  play(() => {
+    cast = new_cast()
+    (admin, sue) = (signed_in("admin"), invited("sue", :storekeeper(cast.mesa)))
+    days: (Days, Days) = each((14, 30), (0, 30), (0, 0))
+    (id, since) = (list_item(cast.sam, days: days), checkpoint())
+    set_peer("smtp", :down)
+    respond(cast.eve, id, 100)
+    decline(cast.sam, id, 0, "Too small")
+    wait(10s)
+
+    // Both are given another post, or else disabled.
+    posts = every_post(cast)
+    post = posts.get(each(0..=posts.size))
+    for name in ["sue", "eve"] {
+      if post is some(given) { give_post(admin, name, given) } else { shut_out(admin, name) }
+    }
+
+    end_outage()
+    for (name, person) in [("sue", sue), ("eve", cast.eve)] {
+      may_read = post is not none and can_see(person, id) and page_of(person, id).entries.size == 1
+      expect mail_to(name, since).size == if may_read { 1 } else { 0 }
+    }
   })
 }
