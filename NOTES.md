@@ -24,6 +24,7 @@
 18. Nobody gets more than they asked for, or fewer unless they agreed to.
 19. The rows of the savings by kind add up to the figures at the top of the page, to the cent, with each release in just one row.
 20. An amount is never saved with another quantity, unit or terms than its author left beside it, or for a changed description without their being told.
+21. No mail names a listing to someone who can't sign in and see it at the moment when it's sent.
 
 Each person has one post, which says what they may see and do:
 
@@ -68,4 +69,5 @@ Each person has one post, which says what they may see and do:
 - In the line, storekeepers and head office see a mark on each response whose author is disabled, has no post, has become a dealer since their request, or has moved where the listing hasn't reached, or that wants more than is left and won't take fewer. It names the first of those that applies, and goes when its cause does. A marked response has no Release button, and holds back those behind it until it's changed, taken back or declined.
 - A listing has up to six photos, which its storekeeper can add for as long as it's open, and remove unless rule 16 keeps them. A photo that's added while a response is on its way counts as having been there. The page sends a smaller copy, without the place where it was taken.
 - A field's storekeepers are mailed about each new response, but not about a change to a waiting one. Its author is mailed about what comes of it, and once if it comes to want more than is left and won't take fewer. Their page of the listing and their own list then say why. A mail has the item's name and a link, and no amount or reason. Nobody is mailed when a listing reaches them.
+- A mail that can't go by rule 21 is dropped, and isn't sent later, so someone who hasn't accepted their invitation gets none about a listing. By rule 11, so is a delayed mail about a new response, if its reader no longer oversees the listing.
 - Being an admin is apart from having a post. The first admin starts at head office. An admin can give anyone any post, including themselves, so has to be trusted.

@@ -285,6 +285,33 @@ pub fn payoffs(viewer: Viewer, stored: Private<Listing>) -> List<Payoff?> {
   })
 }
 
+// ## Mail
+
+// Whether someone could sign in just now, and read a mail's news on the listing's page.
+pub fn may_be_mailed(
+  db: State,
+  accounts: Members,
+  now: Moment,
+  user_id: Str,
+  id: Str,
+  is_about_another: Bool,
+) -> Bool {
+  claim result
+    == (accounts.get(user_id) is some(account)
+      and not account.disabled
+      and not account.invited
+      and db.listing(id) is some(saved)
+      and may_see(saved, db.post_of(user_id), now)
+      and (may_oversee(saved, db.post_of(user_id)) or not is_about_another))
+
+  member = accounts.get(user_id) else return false
+  if member.disabled or member.invited { return false }
+  reader = Viewer { id: user_id, post: db.post_of(user_id), now }
+  stored = db.listings.get(id) else return false
+  shown = posting(reader, stored) else return false
+  not is_about_another or oversees(reader.post, shown.field_id)
+}
+
 // ## Taking
 
 // Whether a response's author may be given the item, leaving aside their place in line.

@@ -12,7 +12,14 @@ import ./records { Listing }
 import ./standings
 import ./state { State, database }
 
-data Notice { user_id: Text, listing_id: Text, title: Text, news: Text }
+data Notice {
+  user_id: Text,
+  listing_id: Text,
+  title: Text,
+  news: Text,
+  is_about_another: Bool = false,  // Its news is of someone else's response.
+}
+
 Notice is Json { is_saved = true }
 
 data Notices {}
@@ -25,7 +32,7 @@ Notices is jobs.Queue {
 pub fn tell_keepers(db: State, edit tx: Tx, id: Str, listing: Listing, news: Str) {
   for row in db.people.all() {
     if row.value().post == :storekeeper(listing.field_id) {
-      tell(db, edit tx, row.key(), id, listing, news)
+      tell(db, edit tx, row.key(), id, listing, news, is_about_another: true)
     }
   }
 }
@@ -52,13 +59,22 @@ pub fn tell_authors(db: State, edit tx: Tx, id: Str, was: Listing, edited: Listi
   }
 }
 
-fn tell(db: State, edit tx: Tx, user_id: Str, id: Str, listing: Listing, news: Str) {
+fn tell(
+  db: State,
+  edit tx: Tx,
+  user_id: Str,
+  id: Str,
+  listing: Listing,
+  news: Str,
+  is_about_another: Bool = false,
+) {
   if not access.has_reached(listing, db.post_of(user_id), tx.now) { return }
   Notices {}.add(edit tx, user_id, Notice {
     user_id,
     listing_id: id,
     title: listing.item.title,
     news,
+    is_about_another,
   })
 }
 
@@ -67,11 +83,26 @@ pub fn send_all() {
   Notices {}.run_calls(database, :one_peer, job => send(job.value, job.idempotency_key))
 }
 
+// A notice may have waited for days, so this goes by how things stand now.
+fn may_go(notice: Notice) -> Bool {
+  Notice { user_id, listing_id, is_about_another, .. } = notice
+  (db, accounts) = (database.state(), database.members())
+  access.may_be_mailed(db, accounts, Clock.now(), user_id, listing_id, is_about_another)
+}
+
 fn send(notice: Notice, key: Str) {
+  claim before mail.try_send_smtp_if {
+    last access.may_be_mailed(
+      user_id: notice.user_id,
+      id: notice.listing_id,
+      is_about_another: notice.is_about_another,
+    ) returned true
+  }
+
   // The board works without mail, and account_mail has logged what's wrong with the settings.
   (mailer, site_url) = (mail_settings.mailer(), mail_settings.site_url()) catch _ { return }
   member = database.members().get(notice.user_id) else return
-  if member.disabled { return }
+  if not may_go(notice) { return }
 
   address =
     smtp.Address.parse_international(member.name) else fail jobs.give_up(error.other("bad address"))
@@ -83,5 +114,7 @@ fn send(notice: Notice, key: Str) {
     text: "{notice.news}: {notice.title}\n\n{link}\n",
   }
 
-  with mail.Transport = mailer.relay { jobs.require_sent(mail.try_send(key, message)) }
+  // A relay can be slow, so this asks again just before the mail is completed. If the answer has
+  // changed, the relay discards it, and the next try drops it.
+  jobs.require_sent(mail.try_send_smtp_if(mailer.relay, key, message, () => may_go(notice)))
 }

@@ -3,6 +3,7 @@ import contextlib
 import http.cookiejar
 import json
 import os
+import re
 import subprocess
 import time
 import urllib.request
@@ -49,9 +50,22 @@ def signed_in(name):
     return person
 
 
+def mailed_codes():
+    with open("server.log") as log:
+        return re.findall(r"/reset#([\w-]+)", log.read())
+
+
+def invited(admin, name, post):
+    earlier = len(mailed_codes())
+    admin.call("people/invite", invitation={"name": name, "email": f"{name}@example.com", "post": post})
+    code = eventually(lambda: mailed_codes()[earlier])
+    Person().call("reset/set_password", code=code, password=PASSWORD)
+    return signed_in(name)
+
+
 @contextlib.contextmanager
-def running():
-    settings = {"ADMIN_EMAIL": "admin@example.com", "ADMIN_PASSWORD": PASSWORD, "SMTP": "log"}
+def running(**more):
+    settings = {"ADMIN_EMAIL": "admin@example.com", "ADMIN_PASSWORD": PASSWORD, "SMTP": "log"} | more
     with open("server.log", "w") as output:
         server = subprocess.Popen([os.environ["PROGRAM"]], env=os.environ | settings, stdout=output, stderr=output)
     try:

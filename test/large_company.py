@@ -2,26 +2,12 @@
 """Runs the built server at the size of a large company, and checks its totals and its speed."""
 import collections
 import csv
-import re
 import time
 
-from built_server import PASSWORD, URL, Person, eventually, running, signed_in
+from built_server import URL, eventually, invited, running, signed_in
 
 LISTINGS = 1_000
 LONGEST_NOTE = "𝄞" * 2_000
-
-
-def mailed_codes():
-    with open("server.log") as log:
-        return re.findall(r"/reset#([\w-]+)", log.read())
-
-
-def invited(admin, name, post):
-    earlier = len(mailed_codes())
-    admin.call("people/invite", invitation={"name": name, "email": f"{name}@example.com", "post": post})
-    code = eventually(lambda: mailed_codes()[earlier])
-    Person().call("reset/set_password", code=code, password=PASSWORD)
-    return signed_in(name)
 
 
 def timed(person, export, **arguments):
