@@ -241,3 +241,35 @@ test "head office gets only the money until a listing reaches it, and a withdraw
     expect fates_of(signed_in("eve"), id) == [:accepted] and not can_see(signed_in("dee"), id)
   })
 }
+
+// ## On a narrow screen
+
+// Each of the three figures is on one line, inside its own box, on the screen and clear of the
+// rest.
+fn expect_figures_apart(tab: BrowserTab, width: Int) {
+  tab.resize(width, 800)
+  (figures, boxes) = (css(".stats dt + dd"), tab.bounding_boxes(css(".stats dt + dd")))
+  expect not tab.overflows_horizontally(figures) and not tab.overflows_horizontally(css("html"))
+  for at, box in boxes {
+    expect box.x >= 0.0 and box.x + box.width <= F64(width) and box.height < 48.0
+    expect not boxes[..at].any(other => other.overlaps(box))
+  }
+}
+
+test "on a phone, the figures at the top are whole and apart" with test_tabs {
+  play(() => {
+    cast = new_cast()
+    cases: [(Amount, Amount, List<Text>)] = [
+      (12_345_678.90, 1_234_567.89, ["$12,345,678.90", "$1,234,567.89", "$13,580,246.79"]),
+      (999_999_999.99, 999_999_999.99, ["$999,999,999.99", "$999,999,999.99", "$1,999,999,999.98"]),
+    ]
+    (saved, recovered, figures) = cases[each(0, 1)]
+    hand_over(cast.sam, "Reused", cast.eve, saved)
+    hand_over(cast.sam, "Sold", cast.dee, recovered)
+    tab = cast.sam.open_tab("/savings")
+    for width in [320, 375] {
+      expect_figures_apart(tab, width)
+      expect tab.texts(css(".stats dt + dd")) == figures
+    }
+  })
+}
