@@ -273,3 +273,26 @@ test "on a phone, the figures at the top are whole and apart" with test_tabs {
     }
   })
 }
+
+test "figures of any length up to ten billion dollars are apart at any width" with test_tabs {
+  set_time_limit(5m)
+  play(() => {
+    cast = new_cast()
+    tab = cast.sam.open_tab("/savings")
+
+    // The two take turns to grow, until each is a cent short of the limit.
+    rounds: [(Int, Amount)] = [(1, 9_999.99), (1, 990_000), (1, 99_000_000), (10, 990_000_000)]
+    for (count, amount) in rounds {
+      for taker in [cast.eve, cast.dee] {
+        for _ in 0..count { hand_over(cast.sam, "Pump", taker, amount) }
+        tab.reload()
+        for width in [320, 375, 430, 500, 580, 660, 768, 860, 1_024, 1_280] {
+          expect_figures_apart(tab, width)
+        }
+      }
+    }
+
+    expect tab.texts(css(".stats dt + dd"))
+      == ["$9,999,999,999.99", "$9,999,999,999.99", "$19,999,999,999.98"]
+  })
+}
