@@ -56,6 +56,7 @@ Each person has one post, which says what they may see and do:
 - Each listing stands alone, since the board can't know that two are of one item.
 - A listing stops widening when it closes. One that closes within its field is never shown outside it. Until a listing reaches the company, head office sees only the field, the date and the money of each release, and no quantity or kind.
 - A release to a request counts as money saved, and one to a bid as money recovered. Each has its own line in the savings, with its quantity and its listing's kind, which is also the spreadsheet's last column. The list's search finds a kind too, and filtering the list by kind narrows nothing else.
+- The three figures at the top of the savings are whole and apart, to the cent, from 320 pixels wide and up to $9,999,999,999.99. One that doesn't fit beside another goes below it.
 - "By kind" splits the chosen period's releases into Pumps, Valves, Pipe and Other, each with its number of releases, its money and its share of the period's total. A share is a whole percentage, and a half rounds up. The most money comes first, and a tie goes by the board's order. A kind with no releases has no row, and a period with none has no table.
 - A release whose kind is hidden from head office counts in a row of its own, "Not shown", which comes last in a tie. Its kind is blank in the list and the spreadsheet, and no kind's filter finds it. It moves to its kind's row if its listing reaches the company.
 - In the yard, a closed listing shows its taker, or the number of releases if there were several, and their total. That goes for one whose rest was withdrawn too.
