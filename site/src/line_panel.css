@@ -7,7 +7,7 @@ li:last-child { padding-bottom: 0 }
   border-radius: 50%; background: var(--circle); color: var(--card); font-weight: 650;
 }
 .response { display: grid; flex: 1; grid-template-columns: minmax(0, 1fr) auto; gap: .45rem 1rem; align-items: start }
-.response > p, .after { grid-column: 1 / -1 }
+.response > p, .after { grid-column: 1 / -1; margin: 0 }
 .after:empty { display: none }
 .after :global(.quote) { flex-basis: 100% }
 .author { overflow-wrap: anywhere }
