@@ -1,7 +1,7 @@
 # Notes
 
 ## Open questions about the spec
-- **May head office learn the kind of an item whose listing hasn't reached the company?** The savings by kind have to cover every release, but rule 1 hides such a listing, and its kind is part of it. Rule 1 is kept, so head office gets those releases in a fifth row, "Not shown". A listing that closes within its field stays in that row for good, so the company's split by kind leaves out much of what fields reuse themselves.
+None.
 
 ## Rules that must always hold
 1. Nobody sees a listing before it reaches their circle, not even an admin.
@@ -53,7 +53,7 @@ Each person has one post, which says what they may see and do:
 - A response is shown in the unit that it was sent with, and with no quantity if it was for a lot of one, except in a person's own list. It says "Sent before the listing was edited" while the written description or the quantity differs from what it answered. A change of photos doesn't count.
 - A response that was saved before its item was recorded counts as an answer to the listing as this build first found it.
 - A response that was saved before lots were shared is for the whole lot, as it was described when sharing began, and won't take fewer.
-- Each listing stands alone, since the board can't know that two are of one item.
+- Each listing stands alone, since the board can't know that two are of one item. An edited one keeps its dates, whatever it's edited into.
 - A listing stops widening when it closes. One that closes within its field is never shown outside it. Until a listing reaches the company, head office sees only the field, the date and the money of each release, and no quantity or kind.
 - A release to a request counts as money saved, and one to a bid as money recovered. Each has its own line in the savings, with its quantity and its listing's kind, which is also the spreadsheet's last column. The list's search finds a kind too, and filtering the list by kind narrows nothing else.
 - The three figures at the top of the savings are whole and apart, to the cent, from 320 pixels wide and up to $9,999,999,999.99. One that doesn't fit beside another goes below it.

@@ -1,4 +1,5 @@
 # Reviews
+Bugs 1 to 7 have since been fixed, and 8 and 9 are open. The owner has decided the questions of both reviews: an address that's only invited gets no mail about a listing, and on the rest the program stays as it is.
 
 ## 2027-01-09, of commit 275f6e6
 
