@@ -95,6 +95,7 @@ export mutation release(
   prove listing.unreleased() == left - quantity
   prove rules.has_one_waiting_each(listing) or not rules.has_one_waiting_each(was)
   prove rules.keeps_responses(was, listing)
+  prove rules.keeps_what_was_answered(was, listing)
   prove rules.ends_responses_fairly(was, listing, actor)
   prove rules.gives_reasons(was, listing)
   prove rules.releases_alone(was, listing)

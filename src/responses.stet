@@ -109,6 +109,7 @@ export mutation send(
 
   prove if had_one_each { rules.has_one_waiting_each(listing) }
   prove rules.keeps_responses(as_saved, listing)
+  prove rules.keeps_what_was_answered(as_saved, listing)
   prove rules.ends_responses_fairly(as_saved, listing, actor)
   prove rules.gives_reasons(as_saved, listing)
   prove rules.release_in(as_saved, listing) is none

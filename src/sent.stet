@@ -46,7 +46,9 @@ export query list(user: User, db: State, now: Now) -> List<SentRow> {
       invariant every found in rows { is_their_own(db, user.id, now, found) }
 
       if at == own.size - 1 or standing.fate is :accepted {
-        rows.push(SentRow(db, row.key(), posting, standing))
+        added = SentRow(db, row.key(), posting, standing)
+        prove is_their_own(db, user.id, now, added)
+        rows.push(added)
       }
     }
   }
