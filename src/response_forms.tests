@@ -376,6 +376,11 @@ test "a form that's been begun stays whole or starts afresh, whichever thing hap
   play(() => play_out(Start.all[each(0..Start.all.size)], [Event.all[each(0..Event.all.size)]]))
 }
 
+test "a response is refused once after an edit, even if a new post has since emptied its form" {
+  runs: [List<Event>] = [[:new_details, :new_post], [:new_post, :new_details, :new_post]]
+  play(() => play_out(:typing_all, runs[each(0, 1)]))
+}
+
 type Events = List<Event> where it.size <= 6
 
 test "a form that's been begun stays whole or starts afresh, as one thing follows another" (

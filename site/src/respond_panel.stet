@@ -36,13 +36,14 @@ view RespondCard(page: ListingPage, edit shown_photos: List<Text>) {
   }
 
   var has_begun = false    // They've entered something, or pressed Change.
+  var is_changing = false
   var was_emptied = false  // What they had begun was for another basis.
   var form_key = 0
 
   // After a reload or Back, Stet puts typing back in a form that has the same key. What it was
   // typed for would be forgotten, so no two forms share a key, and the typing is only quoted.
   fn reset_form() {
-    (@has_begun, @was_emptied) = (false, false)
+    (@has_begun, @is_changing, @was_emptied) = (false, false, false)
     @form_key = Random.below(1 << 50)
   }
 
@@ -52,7 +53,7 @@ view RespondCard(page: ListingPage, edit shown_photos: List<Text>) {
   task follow_basis {
     restart on @basis
 
-    if @has_begun { (@has_begun, @was_emptied) = (false, true) }
+    if @has_begun { (@has_begun, @is_changing, @was_emptied) = (false, false, true) }
   }
 
   fn note_photos() {
@@ -101,7 +102,9 @@ view RespondCard(page: ListingPage, edit shown_photos: List<Text>) {
       <h2>"Your {kind_of(entry)}"</h2>
       <Waiting entry={entry} page={page}/>
       <div class="row">
-        if @may_answer { <button on.click={@has_begun = true}>"Change"</button> }
+        if @may_answer {
+          <button on.click={(@has_begun, @is_changing) = (true, true)}>"Change"</button>
+        }
         <button class="ghost" on.click={await take_back(entry)}>"Take back"</button>
       </div>
     } else {
@@ -113,8 +116,17 @@ view RespondCard(page: ListingPage, edit shown_photos: List<Text>) {
         }
       </h2>
       // allow(unchecked-edit): `send` passes what was seen, which a newer response would change.
-      <form key={(@basis, @form_key)} on.input={@has_begun = true} on.submit={await send(form)}>
-        <FormContents page={page} has_begun={@has_begun} on.cancel={reset_form()}/>
+      <form key={@form_key} on.input={@has_begun = true} on.submit={await send(form)}>
+        // The button is outside this key, since `decision` doesn't stop one that a change has brought.
+        <FormContents key={@basis} page={page} has_begun={@has_begun}/>
+        <footer>
+          if @is_changing or page.own_waiting is not none {
+            <button type="button" on.click={reset_form()}>"Cancel"</button>
+          }
+          <button class="primary">
+            if @is_dealer { "Send bid" } else { "Send request" }
+          </button>
+        </footer>
       </form>
     }
   </div>
@@ -122,8 +134,7 @@ view RespondCard(page: ListingPage, edit shown_photos: List<Text>) {
 
 // A field follows its default until something is entered in it. So the defaults are vars, which
 // are set as the form appears, and never once the person has begun.
-view FormContents(page: ListingPage, has_begun: Bool, on.cancel) {
-  live is_dealer = page.circle is :dealers
+view FormContents(page: ListingPage, has_begun: Bool) {
   var earlier = page.own_waiting
   var first = page.own_waiting?.want else Want { quantity: page.left, takes_fewer: false }
 
@@ -134,20 +145,16 @@ view FormContents(page: ListingPage, has_begun: Bool, on.cancel) {
   }
 
   <WantInputs item={page.item} first={@first}/>
-  <ResponseInputs is_dealer={@is_dealer} is_single={page.item.quantity == 1} earlier={@earlier}/>
+  <ResponseInputs
+    is_dealer={page.circle is :dealers}
+    is_single={page.item.quantity == 1}
+    earlier={@earlier}
+  />
   if page.own_waiting is some(entry) and entry.number != @earlier?.number {
     <p class="alert warning">
       "Since you began, you've sent a {kind_of(entry)} of {dollars(entry.amount)}. This would replace it."
     </p>
   }
-  <footer>
-    if @earlier is not none or page.own_waiting is not none {
-      <button type="button" on.click={on.cancel()}>"Cancel"</button>
-    }
-    <button class="primary">
-      if @is_dealer { "Send bid" } else { "Send request" }
-    </button>
-  </footer>
 }
 
 view WantInputs(item: Item, first: Want) {
