@@ -7,6 +7,13 @@ It has three limits:
 - **It can't tell a correction from another item, so an edited listing keeps its dates.** While nobody is waiting and none has been released, a storekeeper could edit a listing that has reached dealers into something else, which the company then gets no days for.
 - **It doesn't wholly hide whether anyone is waiting.** An edited description, a removed photo or a page's load time can hint at that.
 
+It also has these smaller ones:
+- After a change of post, a person's own list calls an old request a bid, or an old bid a purchase avoided.
+- The yard's search doesn't find a taker's firm or field. The board's doesn't find an item's kind, or "4800" in "4,800".
+- A taker who moves to where the listing hasn't reached no longer sees how to collect the item.
+- A delayed mail can arrive after a later one.
+- A year with no releases, typed into the savings' address, leaves the Period menu blank.
+
 ## Starting it
 
     ADMIN_EMAIL=you@example.com ADMIN_PASSWORD=choose-a-long-one stet run --watch
