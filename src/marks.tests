@@ -5,6 +5,7 @@ import ./account { signed_in }
 import ./cast {
   ask, casing, exactly, list_item, mail_to, new_cast, page_of, release, respond, totals_of, up_to,
 }
+import ./form_filling { fill_in, press_send }
 import ./main { play }
 import ./people { give_post, invited, shut_out }
 
@@ -162,13 +163,12 @@ test "a request for more than is left is marked, and holds back the line until i
     own.click("Casing")
     expect own.has_text(css(".respond .alert"), "With only 80 joints left, this can't be released.")
     own.click("Change")
-    own.type("How many joints?", "81")
-    own.click("Send request")
+    fill_in(own, quantity: "81")
+    press_send(own)
     expect own.is_visible("Only 80 joints are left.")
     expect page_of(cast.gus, id).entries.map(it => (it.fate, it.want)) == [(:waiting, exactly(90))]
-    own.type("How many joints?", "80")
-    own.type("What that many would cost in all, in $", "144000")
-    own.click("Send request")
+    fill_in(own, quantity: "80", amount: "144000")
+    press_send(own)
     expect own.count(css(".respond .alert")) == 0
 
     release_once_unmarked(tab, "gus")

@@ -7,6 +7,7 @@ import ./account { signed_in }
 import ./cast {
   add_photo, every_post, line_of, list_item, new_cast, new_photo, page_of, remove_photo, respond,
 }
+import ./form_filling { fill_in, press_send }
 import ./main { play }
 import ./people { give_post, invited }
 
@@ -15,7 +16,7 @@ with scenarios, test_tabs
 fn send_while_given(tab: BrowserTab, name: Str, post: Post) {
   admin = signed_in("admin")
   tab.set_network(:late_request(2s))
-  tab.click(css("form .primary"))
+  press_send(tab)
   give_post(admin, name, post)
   wait(20s)
 }
@@ -28,8 +29,7 @@ test "a request or a bid is saved only under the post that it was written from" 
     was: Post = each(:engineer(cast.mesa), :dealer("Rex Iron"))
     now = posts[each(0..posts.size)]
     tab = invited("pat", was).open_tab("/listings/{id}")
-    tab.type(css("[name=note]"), "A new pump for well 12")
-    tab.type(css("[name=amount]"), "42000")
+    fill_in(tab, amount: "42000", note: "A new pump for well 12")
     send_while_given(tab, "pat", now)
     expect page_of(cast.sam, id).entries.size == if now == was { 1 } else { 0 }
   })
@@ -52,7 +52,7 @@ test "an item is listed only in the field that its form showed" {
 
 fn bid_form(dealer: TestClient, id: Str) -> BrowserTab {
   tab = dealer.open_tab("/listings/{id}")
-  tab.type(css("[name=amount]"), "9000")
+  fill_in(tab, amount: "9000")
   tab
 }
 
@@ -63,17 +63,17 @@ test "a bid on its way is refused if a photo is removed, and not if one is added
     a = new_photo(cast.sam, id)
     tab = bid_form(cast.dee, id)
     tab.set_network(:late_request(2s))
-    tab.click("Send bid")
+    press_send(tab)
     remove_photo(cast.sam, id, a)
     wait(20s)
     expect page_of(cast.sam, id).entries.is_empty()
     expect tab.has_text(css("body"), "A photo has been removed")
     tab.close()
 
-    bid_form(cast.dee, id).click("Send bid")
+    press_send(bid_form(cast.dee, id))
     second = bid_form(invited("rex", :dealer("Rex Iron")), id)
     second.set_network(:late_request(2s))
-    second.click("Send bid")
+    press_send(second)
     add_photo(cast.sam, id)
     expect line_of(cast.sam, id) == ["dee"]
     wait(20s)
@@ -102,14 +102,13 @@ test "a response is refused just when its screen has shown a photo that's gone, 
     id = list_item(cast.sam)
     for _ in 0..2 { add_photo(cast.sam, id) }
     tab = each(copy cast.gus, copy cast.dee).open_tab("/listings/{id}")
-    tab.type(css("[name=note]"), "A new pump for well 12")
-    tab.type(css("[name=amount]"), "9000")
+    fill_in(tab, amount: "9000", note: "A new pump for well 12")
 
     // The screen follows the change before the press, or else the change overtakes the response.
     (change, is_followed) = (PhotoChange.all[each(0..PhotoChange.all.size)], each(true, false))
     if is_followed { change_photos(cast.sam, id, change, 3s) }
     tab.set_network(:late_request(2s))
-    tab.click(css("form .primary"))
+    press_send(tab)
     if not is_followed { change_photos(cast.sam, id, change, 0s) }
     wait(20s)
 
@@ -117,7 +116,7 @@ test "a response is refused just when its screen has shown a photo that's gone, 
       expect page_of(cast.sam, id).entries.is_empty()
       expect tab.has_text(css("body"), "A photo has been removed")
       tab.set_network(:ok)
-      tab.click(css("form .primary"))
+      press_send(tab)
     }
 
     expect page_of(cast.sam, id).entries.map(it => it.amount) == [9_000]

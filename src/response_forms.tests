@@ -10,38 +10,46 @@ import ./cast {
   Cast, ask, casing, decline, edit_item, exactly, list_item, new_cast, new_photo, page_of, pump,
   release, remove_photo, take_back, up_to,
 }
+import ./form_filling {
+  Contents, amount_field, contents, fewer_box, fill_in, note_field, press_send_slowly, says_afresh,
+}
 import ./main { play }
 import ./people { give_post }
 
 with scenarios, test_tabs
 
-const quantity_field = css("[name=quantity]")
-const amount_field = css("[name=amount]")
-const note_field = css("[name=note]")
-const fewer_box = css("[name=takes_fewer]")
-
-// The pause lets the screen catch up, before and after.
-fn press_send(tab: BrowserTab) {
-  wait(3s)
-  tab.click(css("form .primary"))
-  wait(3s)
-}
-
-fn contents(tab: BrowserTab) -> (Text, Bool, Text, Text) {
-  if not tab.is_visible(fewer_box) {
-    return ("1", false, tab.value(amount_field), tab.value(note_field))
-  }
-
-  (
-    tab.value(quantity_field),
-    tab.is_checked(fewer_box),
-    tab.value(amount_field),
-    tab.value(note_field),
-  )
-}
-
 fn waiting_terms(person: TestClient, id: Str) -> (Want, Amount, Text)? {
   page_of(person, id).own_waiting.map(it => (it.want, it.amount, it.note))
+}
+
+// ## What it asks
+
+// The other tests find the fields by name, so this is the one that holds their labels.
+test "each field and the button have a label that suits the post and the lot" {
+  play(() => {
+    cast = new_cast()
+    (purchase, terms) = ("Which purchase would it avoid?", "Terms, if any")
+    cases: [(TestClient, Item, Str, Str, Str)] = [
+      (cast.gus, pump(), "What that would cost, in $", purchase, "Send request"),
+      (cast.gus, casing(), "What that many would cost in all, in $", purchase, "Send request"),
+      (cast.dee, pump(), "Your bid for the whole lot, in $", terms, "Send bid"),
+      (cast.dee, casing(), "Your total bid for that many, in $", terms, "Send bid"),
+    ]
+    for (person, item, amount_label, note_label, button) in cases {
+      id = list_item(cast.sam, item)
+      tab = person.open_tab("/listings/{id}")
+      if item.quantity > 1 {
+        tab.type("How many joints?", "10")
+        tab.click("I'll take fewer if that's all that's left")
+      }
+
+      tab.type(amount_label, "5000")
+      tab.type(note_label, "By Friday")
+      tab.click(button)
+      want = if item.quantity > 1 { up_to(10) } else { exactly(1) }
+      expect waiting_terms(person, id) == some((want, 5_000, "By Friday"))
+    }
+  })
 }
 
 // ## After a reload or Back
@@ -69,8 +77,7 @@ test "an amount that was typed for 120 joints isn't sent for 20 or 240 after a r
     cast = new_cast()
     (id, person) = (list_item(cast.sam, casing()), each(copy cast.dee, copy cast.gus))
     tab = person.open_tab("/listings/{id}")
-    tab.type(note_field, "New casing")
-    tab.type(amount_field, "60000")
+    fill_in(tab, amount: "60000", note: "New casing")
     is_edited = each(false, true)
     take_detour(tab, id, each(Detour.reload, Detour.back), () => {
       if is_edited {
@@ -81,9 +88,9 @@ test "an amount that was typed for 120 joints isn't sent for 20 or 240 after a r
       }
     })
 
-    expect tab.value(amount_field) == ""
-    expect tab.value(quantity_field) == if is_edited { "240" } else { "20" }
-    press_send(tab)
+    expect contents(tab).amount == ""
+    expect contents(tab).quantity == if is_edited { "240" } else { "20" }
+    press_send_slowly(tab)
     expect page_of(person, id).entries.is_empty()
   })
 }
@@ -94,7 +101,7 @@ test "after Back, a bid isn't sent for a pump that has been described anew, or h
     id = list_item(cast.sam, Item { ..pump(), condition: :unused })
     photo_id = new_photo(cast.sam, id)
     tab = cast.dee.open_tab("/listings/{id}")
-    tab.type(amount_field, "9000")
+    fill_in(tab, amount: "9000")
     tab.click("Board")
     if each(true, false) {
       edit_item(cast.sam, id, Item { ..pump(), condition: :needs_repair })
@@ -103,8 +110,8 @@ test "after Back, a bid isn't sent for a pump that has been described anew, or h
     }
 
     tab.back()
-    press_send(tab)
-    expect page_of(cast.dee, id).entries.is_empty() and tab.value(amount_field) == ""
+    press_send_slowly(tab)
+    expect page_of(cast.dee, id).entries.is_empty() and contents(tab).amount == ""
   })
 }
 
@@ -118,13 +125,8 @@ test "however someone comes back to a form, and whatever has changed, it's fresh
     (person, asks_for_part) = each((cast.dee, false), (cast.gus, true))
     photo_id = new_photo(cast.sam, id)
     tab = person.open_tab("/listings/{id}")
-    if asks_for_part {
-      tab.type(quantity_field, "10")
-      tab.click(fewer_box)
-    }
-
-    tab.type(note_field, "By Friday")
-    tab.type(amount_field, "60000")
+    if asks_for_part { fill_in(tab, quantity: "10", takes_fewer: true) }
+    fill_in(tab, amount: "60000", note: "By Friday")
     (upset, detour) = (Upset.all[each(0..Upset.all.size)], Detour.all[each(0..Detour.all.size)])
     take_detour(tab, id, detour, () => match upset {
       :nothing => {}
@@ -138,31 +140,24 @@ test "however someone comes back to a form, and whatever has changed, it's fresh
       :lost_photo => remove_photo(cast.sam, id, photo_id)
     })
 
-    expect contents(tab) == ("{page_of(person, id).left}", false, "", "")
+    expect contents(tab) == Contents { quantity: "{page_of(person, id).left}" }
   })
 }
 
 // ## While it's open
-
-fn says_afresh(tab: BrowserTab) -> Bool { tab.has_text(css("main"), "started afresh") }
-
-fn fill_in_for_ten(tab: BrowserTab) {
-  tab.type(quantity_field, "10")
-  tab.click(fewer_box)
-  tab.type(amount_field, "5000")
-}
 
 test "a bid for 10 joints or fewer stays that when the lot is corrected, and is refused once" {
   play(() => {
     cast = new_cast()
     id = list_item(cast.sam, casing())
     tab = cast.dee.open_tab("/listings/{id}")
-    fill_in_for_ten(tab)
+    fill_in(tab, quantity: "10", takes_fewer: true, amount: "5000")
     edit_item(cast.sam, id, Item { ..casing(), quantity: 118 })
-    press_send(tab)
-    expect contents(tab) == ("10", true, "5000", "") and not says_afresh(tab)
+    press_send_slowly(tab)
+    expect contents(tab) == Contents { quantity: "10", takes_fewer: true, amount: "5000" }
+      and not says_afresh(tab)
     expect waiting_terms(cast.dee, id) is none and tab.has_text(css("form"), "changed")
-    press_send(tab)
+    press_send_slowly(tab)
     expect waiting_terms(cast.dee, id) == some((up_to(10), 5_000, ""))
   })
 }
@@ -172,17 +167,17 @@ test "a form starts afresh when joints become feet, and says so" {
     cast = new_cast()
     id = list_item(cast.sam, casing())
     tab = cast.dee.open_tab("/listings/{id}")
-    fill_in_for_ten(tab)
+    fill_in(tab, quantity: "10", takes_fewer: true, amount: "5000")
     edit_item(cast.sam, id, Item { ..casing(), quantity: 4_800, unit: :feet })
     wait(3s)
-    expect contents(tab) == ("4800", false, "", "") and says_afresh(tab)
+    expect contents(tab) == Contents { quantity: "4800" } and says_afresh(tab)
 
     // Until a click or a pause, a page drops keys that were meant for a form that has gone.
     tab.click(amount_field)
-    tab.type(amount_field, "7000")
-    press_send(tab)
+    fill_in(tab, amount: "7000")
+    press_send_slowly(tab)
     expect waiting_terms(cast.dee, id) is none
-    press_send(tab)
+    press_send_slowly(tab)
     expect waiting_terms(cast.dee, id) == some((exactly(4_800), 7_000, "")) and not says_afresh(tab)
   })
 }
@@ -194,11 +189,11 @@ test "a bid that's being changed keeps its terms if it's declined meanwhile" {
     ask(cast.dee, id, exactly(10), 5_000, note: terms)
     tab = cast.dee.open_tab("/listings/{id}")
     tab.click("Change")
-    tab.type(amount_field, "6000")
+    fill_in(tab, amount: "6000")
     decline(cast.sam, id, 0, "Too low")
     wait(3s)
-    expect contents(tab) == ("10", false, "6000", terms)
-    press_send(tab)
+    expect contents(tab) == Contents { quantity: "10", amount: "6000", note: terms }
+    press_send_slowly(tab)
     expect waiting_terms(cast.dee, id) == some((exactly(10), 6_000, terms))
   })
 }
@@ -210,10 +205,10 @@ test "a bid that's being changed keeps its figures if it's changed in another ta
     ask(cast.dee, id, exactly(50), 25_000, note: "")
     (first, second) = (cast.dee.open_tab("/listings/{id}"), cast.dee.open_tab("/listings/{id}"))
     for tab in [first, second] { tab.click("Change") }
-    fill_in_for_ten(second)
-    press_send(second)
+    fill_in(second, quantity: "10", takes_fewer: true, amount: "5000")
+    press_send_slowly(second)
     expect waiting_terms(cast.dee, id) == some((up_to(10), 5_000, ""))
-    expect contents(first) == ("50", false, "25000.00", "")
+    expect contents(first) == Contents { quantity: "50", amount: "25000.00" }
   })
 }
 
@@ -222,14 +217,14 @@ test "a form that's open beside a bid from another tab says that it would replac
     cast = new_cast()
     id = list_item(cast.sam, casing())
     tab = cast.dee.open_tab("/listings/{id}")
-    fill_in_for_ten(tab)
+    fill_in(tab, quantity: "10", takes_fewer: true, amount: "5000")
     ask(cast.dee, id, exactly(50), 25_000)
     wait(3s)
     expect tab.texts(css("form .alert"))
       == ["Since you began, you've sent a bid of $25,000. This would replace it."]
     tab.click("Cancel")
     tab.click("Change")
-    expect contents(tab) == ("50", false, "25000.00", "A new one")
+    expect contents(tab) == Contents { quantity: "50", amount: "25000.00", note: "A new one" }
     expect not tab.is_visible(css("form .alert"))
   })
 }
@@ -241,7 +236,7 @@ test "a form that nobody has begun follows a correction, and has nothing to say 
     tab = cast.dee.open_tab("/listings/{id}")
     edit_item(cast.sam, id, Item { ..casing(), quantity: 118, unit: each(:joints, :feet) })
     wait(3s)
-    expect contents(tab) == ("118", false, "", "") and not says_afresh(tab)
+    expect contents(tab) == Contents { quantity: "118" } and not says_afresh(tab)
   })
 }
 
@@ -256,13 +251,16 @@ fn begin(cast: Cast, id: Str, tab: BrowserTab, start: Start) {
   if tab.is_visible("Change") { tab.click("Change") }
   tab.click(note_field)
   is_counted = tab.is_visible(fewer_box)
-  if is_counted and start is :ticking | :typing_all { tab.click(fewer_box) }
-  if is_counted and start is :typing_all { tab.type(quantity_field, "10") }
-  if start is :typing_all or (start is :ticking and not is_counted) {
-    tab.type(note_field, "By Friday")
+  if is_counted and start is :ticking | :typing_all {
+    fill_in(tab, takes_fewer: not contents(tab).takes_fewer)
   }
 
-  if start is :typing_amount | :typing_all | :changing_amount { tab.type(amount_field, "6000") }
+  if is_counted and start is :typing_all { fill_in(tab, quantity: "10") }
+  if start is :typing_all or (start is :ticking and not is_counted) {
+    fill_in(tab, note: "By Friday")
+  }
+
+  if start is :typing_amount | :typing_all | :changing_amount { fill_in(tab, amount: "6000") }
 }
 
 // No two of these are alike.
@@ -339,7 +337,7 @@ fn play_out(start: Start, events: [Event]) {
     page = page_of(cast.dee, id)
     expect says_afresh(tab) == (event is not :accepted)
     if page.own_waiting is none {
-      expect contents(tab) == ("{page.left}", false, "", "")
+      expect contents(tab) == Contents { quantity: "{page.left}" }
     } else {
       expect not tab.is_visible(amount_field)
     }
@@ -352,15 +350,13 @@ fn play_out(start: Start, events: [Event]) {
 }
 
 fn expect_sent_as_left(cast: Cast, id: Str, tab: BrowserTab, is_edited: Bool) {
-  for field in [amount_field, note_field] {
-    if tab.value(field) == "" { tab.type(field, "7000") }
-  }
-
-  (quantity, takes_fewer, amount, note) = contents(tab)
+  if contents(tab).amount == "" { fill_in(tab, amount: "7000") }
+  if contents(tab).note == "" { fill_in(tab, note: "7000") }
+  Contents { quantity, takes_fewer, amount, note } = contents(tab)
   before = page_of(cast.dee, id)
-  press_send(tab)
+  press_send_slowly(tab)
   if is_edited { expect page_of(cast.dee, id).entries == before.entries }
-  if tab.is_visible(amount_field) { press_send(tab) }
+  if tab.is_visible(amount_field) { press_send_slowly(tab) }
   if quantity.to_int() is some(wanted) and wanted <= before.left {
     expect waiting_terms(cast.dee, id) is some((want, saved_amount, saved_note))
       and want == Want { quantity: wanted, takes_fewer }

@@ -7,6 +7,7 @@ import ./cast {
   decline, every_post, exactly, line_of, list_item, new_cast, page_of, pump, release, respond,
   take_back,
 }
+import ./form_filling { contents, fill_in, press_send }
 import ./main { play }
 import ./people { give_post, invited }
 import ./sent
@@ -159,21 +160,20 @@ test "an engineer requests an item, waits, and changes their mind" with test_tab
     cast = new_cast()
     id = list_item(cast.sam)
     tab = cast.gus.open_tab("/listings/{id}")
-    tab.type("Which purchase would it avoid?", "A new pump for well 12")
-    tab.type("What that would cost, in $", "0")
-    tab.click("Send request")
+    fill_in(tab, amount: "0", note: "A new pump for well 12")
+    press_send(tab)
     expect tab.is_visible("Enter an amount from $0.01 to $1,000,000,000.")
-    tab.type("What that would cost, in $", "42000.50")
-    tab.click("Send request")
+    fill_in(tab, amount: "42000.50")
+    press_send(tab)
     expect tab.is_visible("$42,000.50") and tab.is_visible("Waiting")
 
     respond(cast.eve, id, 10)
     wait(5s)
     expect tab.texts(css(".respond .badge")) == ["Waiting"]
     tab.click("Change")
-    expect tab.value("Which purchase would it avoid?") == "A new pump for well 12"
-    tab.type("What that would cost, in $", "39000")
-    tab.click("Send request")
+    expect contents(tab).note == "A new pump for well 12"
+    fill_in(tab, amount: "39000")
+    press_send(tab)
     expect tab.texts(css(".respond .figure")) == ["$39,000"]
     tab.click("Take back")
     tab.click("Yes, take it back")
@@ -236,8 +236,8 @@ test "a dealer is told why they were declined, bids again, and learns how to col
     decline(cast.sam, id, 0, "That's below scrap value")
     tab = cast.dee.open_tab("/listings/{id}")
     expect tab.is_visible("Declined") and tab.is_visible("That's below scrap value")
-    tab.type("Your bid for the whole lot, in $", "900")
-    tab.click("Send bid")
+    fill_in(tab, amount: "900")
+    press_send(tab)
     expect tab.is_visible("Waiting")
 
     release(cast.sam, id, 1, note: "Gate 2, weekdays")
@@ -251,9 +251,9 @@ test "a bid is made once, whatever the network does" with test_tabs {
     cast = new_cast()
     id = list_item(cast.sam)
     tab = cast.dee.open_tab("/listings/{id}")
-    tab.type("Your bid for the whole lot, in $", "900")
+    fill_in(tab, amount: "900")
     tab.set_network(each(:lost_request(1), :lost_reply(1), :repeat(5s)))
-    tab.click("Send bid")
+    press_send(tab)
     wait(45s)
     expect page_of(cast.sam, id).entries.size == 1 and tab.is_visible("$900")
   })

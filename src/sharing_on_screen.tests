@@ -1,24 +1,14 @@
 // What people see and do on the screen of a lot that several takers share.
-import test_tabs { BrowserTab, css }
+import test_tabs { css }
 import server/scenarios { becomes_true, wait }
 import ../share/items { Item }
 import ./account { signed_in }
 import ./cast { ask, casing, exactly, list_item, new_cast, page_of, release, up_to }
+import ./form_filling { contents, fewer_box, fill_in, press_send, quantity_field }
 import ./main { play }
 import ./people { invited }
 
 with scenarios, test_tabs
-
-const how_many = "How many joints?"
-const fewer = "I'll take fewer if that's all that's left"
-const bid = "Your total bid for that many, in $"
-
-fn request(tab: BrowserTab, quantity: Int, amount: Int) {
-  tab.type(how_many, "{quantity}")
-  tab.type("Which purchase would it avoid?", "New casing")
-  tab.type("What that many would cost in all, in $", "{amount}")
-  tab.click("Send request")
-}
 
 test "the form starts at all that's left and not fewer, and a change starts from what was sent" {
   play(() => {
@@ -27,15 +17,15 @@ test "the form starts at all that's left and not fewer, and a change starts from
     ask(cast.eve, id, exactly(10), 18_000)
     release(cast.sam, id, 0, quantity: 10)
     tab = cast.gus.open_tab("/listings/{id}")
-    expect tab.value(how_many) == "110" and not tab.is_checked(fewer)
-    tab.click(fewer)
-    request(tab, 90, 162_000)
+    expect contents(tab).quantity == "110" and not contents(tab).takes_fewer
+    fill_in(tab, quantity: "90", takes_fewer: true, amount: "162000", note: "New casing")
+    press_send(tab)
     expect tab.texts(css(".respond .want")) == ["For 90 joints, and will take fewer"]
 
     tab.click("Change")
-    expect tab.value(how_many) == "90" and tab.is_checked(fewer)
-    tab.click(fewer)
-    tab.click("Send request")
+    expect contents(tab).quantity == "90" and contents(tab).takes_fewer
+    fill_in(tab, takes_fewer: false)
+    press_send(tab)
     expect page_of(cast.gus, id).entries.map(it => it.want) == [up_to(90), exactly(90)]
   })
 }
@@ -45,12 +35,12 @@ test "a lot of one asks for no quantity, until it's edited to be more" {
     cast = new_cast()
     id = list_item(cast.sam, Item { ..casing(), quantity: 1 })
     tab = cast.dee.open_tab("/listings/{id}")
-    expect not tab.is_visible(how_many) and not tab.is_visible(fewer)
+    expect not tab.is_visible(quantity_field) and not tab.is_visible(fewer_box)
 
     editor = cast.sam.open_tab("/listings/{id}/edit")
     editor.type("Quantity", "12")
     editor.click("Save")
-    expect becomes_true(5s, () => tab.is_visible(how_many)) and tab.value(how_many) == "12"
+    expect becomes_true(5s, () => tab.is_visible(quantity_field)) and contents(tab).quantity == "12"
   })
 }
 
@@ -59,24 +49,24 @@ test "from an old screen, a bid is refused if it's for more than is left, and ac
     cast = new_cast()
     id = list_item(cast.sam, casing())
     tab = cast.dee.open_tab("/listings/{id}")
-    tab.type(bid, "60000")
+    fill_in(tab, amount: "60000")
     ask(cast.eve, id, exactly(10), 18_000)
     release(cast.sam, id, 0, quantity: 10)
     wait(5s)
 
     // The amount was typed for 120, so the quantity mustn't have changed under it.
-    expect tab.value(how_many) == "120"
-    tab.click("Send bid")
+    expect contents(tab).quantity == "120"
+    press_send(tab)
     expect tab.is_visible("Only 110 joints are left.")
     for typed in ["0", "2.5"] {
-      tab.type(how_many, typed)
-      tab.click("Send bid")
+      fill_in(tab, quantity: typed)
+      press_send(tab)
       expect tab.has_text(css(".field-error"), "whole number")
     }
 
     expect page_of(cast.dee, id).entries.is_empty()
-    tab.type(how_many, "110")
-    tab.click("Send bid")
+    fill_in(tab, quantity: "110")
+    press_send(tab)
     expect page_of(cast.dee, id).entries.map(it => (it.want, it.amount)) == [(exactly(110), 60_000)]
   })
 }
@@ -154,19 +144,21 @@ test "being accepted ends a change in progress, and the next request goes at the
     cast = new_cast()
     id = list_item(cast.sam, casing())
     tab = cast.eve.open_tab("/listings/{id}")
-    request(tab, 10, 18_000)
+    fill_in(tab, quantity: "10", amount: "18000", note: "New casing")
+    press_send(tab)
     if each(false, true) {
       tab.click("Change")
-      tab.type(how_many, "15")
+      fill_in(tab, quantity: "15")
     }
 
     release(cast.sam, id, 0, quantity: 10, note: "Gate 2")
     expect becomes_true(5s, () => tab.is_visible("You got 10 joints") and tab.is_visible("Gate 2"))
-    expect tab.is_visible("Request more") and tab.value(how_many) == "110"
+    expect tab.is_visible("Request more") and contents(tab).quantity == "110"
 
     // For a moment, a page drops keys that were meant for a form that has been replaced.
     wait(3s)
-    request(tab, 5, 9_000)
+    fill_in(tab, quantity: "5", amount: "9000", note: "New casing")
+    press_send(tab)
     expect page_of(cast.eve, id).entries.map(it => (it.fate, it.want.quantity))
       == [(:accepted, 10), (:waiting, 5)]
   })
