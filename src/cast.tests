@@ -145,6 +145,10 @@ pub fn fates_of(person: TestClient, id: Str) -> List<Fate> {
   page_of(person, id).entries.map(it => it.fate)
 }
 
+pub fn waiting_terms(person: TestClient, id: Str) -> (Want, Amount, Text)? {
+  page_of(person, id).own_waiting.map(it => (it.want, it.amount, it.note))
+}
+
 pub fn totals_of(keeper: TestClient) -> Totals {
   payoffs.add_up(keeper.send(Server.savings.ledger()).map(it => it.payoff))
 }

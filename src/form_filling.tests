@@ -2,6 +2,9 @@
 // response_forms.tests.
 import test_tabs { BrowserTab, css }
 import server/scenarios { wait }
+import ../share/posts { Post }
+import ./account { signed_in }
+import ./people { give_post }
 
 pub const quantity_field = css("[name=quantity]")
 pub const fewer_box = css("[name=takes_fewer]")
@@ -48,4 +51,13 @@ pub fn press_send_slowly(tab: BrowserTab) {
   wait(3s)
   press_send(tab)
   wait(3s)
+}
+
+// The person is given that post while their form is on its way. This suits any form.
+pub fn send_while_given(tab: BrowserTab, name: Str, post: Post) {
+  admin = signed_in("admin")
+  tab.set_network(:late_request(2s))
+  press_send(tab)
+  give_post(admin, name, post)
+  wait(20s)
 }

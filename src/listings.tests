@@ -1,8 +1,11 @@
 import calls { Edit, Seen }
 import test_tabs { css }
-import server/scenarios { anonymous, kill, move_clock, start }
+import server/scenarios { anonymous, kill, move_clock, start, stored_rows }
 import ./account { joined, signed_in }
-import ./cast { can_see, exactly, list_item, new_cast, page_of, pump, release, respond, take_back }
+import ./cast {
+  can_see, every_post, exactly, list_item, new_cast, page_of, pump, release, respond, take_back,
+}
+import ./form_filling { send_while_given }
 import ./main { play }
 import ./people { give_post, invited }
 import ./responses
@@ -135,5 +138,20 @@ test "an item that stayed in its field shows the other circles as never reached"
     tab = cast.sam.open_tab("/listings/{id}")
     expect tab.texts(css(".timeline small"))
       == ["Since Mar 1, 2027, 9:00 AM", "Never reached", "Never reached"]
+  })
+}
+
+test "an item is listed only in the field that its form showed" with test_tabs {
+  set_time_limit(5m)
+  play(() => {
+    cast = new_cast()
+    posts = every_post(cast)
+    now = posts[each(0..posts.size)]
+    tab = cast.sam.open_tab("/new")
+    tab.type("What is it?", "Drill pipe")
+    tab.type("Kind", "Pipe")
+    tab.type("Condition", "Unused")
+    send_while_given(tab, "sam", now)
+    expect stored_rows("listings").size == if now == :storekeeper(cast.mesa) { 1 } else { 0 }
   })
 }

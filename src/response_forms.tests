@@ -1,26 +1,22 @@
-// The form for a request or a bid sends what its author left in it, whatever happens meanwhile.
+// Every example of using the form for a request or a bid goes here. It's filled in with
+// form_filling.tests, and response_form_events.tests tries it against generated runs of events.
 import test_tabs { BrowserTab, css }
-import server/scenarios { TestClient, wait }
+import server/scenarios { TestClient, becomes_true, wait }
 import ../share/items { Item }
-import ../share/money { Amount, Money }
-import ../share/portions { Want }
 import ../share/posts { Post }
 import ./account { signed_in }
 import ./cast {
-  Cast, ask, casing, decline, edit_item, exactly, list_item, new_cast, new_photo, page_of, pump,
-  release, remove_photo, take_back, up_to,
+  add_photo, ask, casing, decline, edit_item, every_post, exactly, line_of, list_item, new_cast,
+  new_photo, page_of, pump, release, remove_photo, respond, up_to, waiting_terms,
 }
 import ./form_filling {
-  Contents, amount_field, contents, fewer_box, fill_in, note_field, press_send_slowly, says_afresh,
+  Contents, amount_field, contents, fewer_box, fill_in, press_send, press_send_slowly,
+  quantity_field, says_afresh, send_while_given,
 }
 import ./main { play }
-import ./people { give_post }
+import ./people { give_post, invited }
 
 with scenarios, test_tabs
-
-fn waiting_terms(person: TestClient, id: Str) -> (Want, Amount, Text)? {
-  page_of(person, id).own_waiting.map(it => (it.want, it.amount, it.note))
-}
 
 // ## What it asks
 
@@ -49,6 +45,124 @@ test "each field and the button have a label that suits the post and the lot" {
       want = if item.quantity > 1 { up_to(10) } else { exactly(1) }
       expect waiting_terms(person, id) == some((want, 5_000, "By Friday"))
     }
+  })
+}
+
+test "the form starts at all that's left and not fewer, and a change starts from what was sent" {
+  play(() => {
+    cast = new_cast()
+    id = list_item(cast.sam, casing())
+    ask(cast.eve, id, exactly(10), 18_000)
+    release(cast.sam, id, 0, quantity: 10)
+    tab = cast.gus.open_tab("/listings/{id}")
+    expect contents(tab).quantity == "110" and not contents(tab).takes_fewer
+    fill_in(tab, quantity: "90", takes_fewer: true, amount: "162000", note: "New casing")
+    press_send(tab)
+    expect tab.texts(css(".respond .want")) == ["For 90 joints, and will take fewer"]
+
+    tab.click("Change")
+    expect contents(tab).quantity == "90" and contents(tab).takes_fewer
+    fill_in(tab, takes_fewer: false)
+    press_send(tab)
+    expect page_of(cast.gus, id).entries.map(it => it.want) == [up_to(90), exactly(90)]
+  })
+}
+
+test "a lot of one asks for no quantity, until it's edited to be more" {
+  play(() => {
+    cast = new_cast()
+    id = list_item(cast.sam, Item { ..casing(), quantity: 1 })
+    tab = cast.dee.open_tab("/listings/{id}")
+    expect not tab.is_visible(quantity_field) and not tab.is_visible(fewer_box)
+
+    editor = cast.sam.open_tab("/listings/{id}/edit")
+    editor.type("Quantity", "12")
+    editor.click("Save")
+    expect becomes_true(5s, () => tab.is_visible(quantity_field)) and contents(tab).quantity == "12"
+  })
+}
+
+// ## Sending, changing and taking back
+
+test "an engineer requests an item, waits, and changes their mind" {
+  play(() => {
+    cast = new_cast()
+    id = list_item(cast.sam)
+    tab = cast.gus.open_tab("/listings/{id}")
+    fill_in(tab, amount: "0", note: "A new pump for well 12")
+    press_send(tab)
+    expect tab.is_visible("Enter an amount from $0.01 to $1,000,000,000.")
+    fill_in(tab, amount: "42000.50")
+    press_send(tab)
+    expect tab.is_visible("$42,000.50") and tab.is_visible("Waiting")
+
+    respond(cast.eve, id, 10)
+    wait(5s)
+    expect tab.texts(css(".respond .badge")) == ["Waiting"]
+    tab.click("Change")
+    expect contents(tab).note == "A new pump for well 12"
+    fill_in(tab, amount: "39000")
+    press_send(tab)
+    expect tab.texts(css(".respond .figure")) == ["$39,000"]
+    tab.click("Take back")
+    tab.click("Yes, take it back")
+    expect tab.texts(css(".history b")) == ["$39,000", "$42,000.50"]
+    expect line_of(cast.sam, id) == ["eve"]
+  })
+}
+
+test "whatever post someone is given, they see their own waiting response and can take it back" {
+  set_time_limit(5m)
+  play(() => {
+    cast = new_cast()
+    id = list_item(cast.sam)
+    respond(cast.eve, id, 100)
+    (name, person) = each(("gus", cast.gus), ("dee", cast.dee))
+    respond(person, id, 900)
+
+    // Someone with no post can't see the listing at all.
+    posts = every_post(cast).filter(it => it is not :unplaced)
+    post = posts[each(0..posts.size)]
+    give_post(signed_in("admin"), name, post)
+    tab = person.open_tab("/listings/{id}")
+    expect tab.texts(css(".respond .figure")) == ["$900"]
+    may_answer = post is :engineer(_) | :dealer(_)
+    expect tab.is_visible("Change") == may_answer
+    tab.click("Take back")
+    tab.click("Yes, take it back")
+    expect line_of(cast.sam, id) == ["eve"]
+    expect tab.is_visible(css(".respond")) == may_answer
+  })
+}
+
+test "a dealer is told why they were declined, bids again, and learns how to collect" {
+  play(() => {
+    cast = new_cast()
+    id = list_item(cast.sam)
+    respond(cast.dee, id, 100)
+    decline(cast.sam, id, 0, "That's below scrap value")
+    tab = cast.dee.open_tab("/listings/{id}")
+    expect tab.is_visible("Declined") and tab.is_visible("That's below scrap value")
+    fill_in(tab, amount: "900")
+    press_send(tab)
+    expect tab.is_visible("Waiting")
+
+    release(cast.sam, id, 1, note: "Gate 2, weekdays")
+    expect becomes_true(5s, () => tab.is_visible("Accepted") and tab.is_visible("Gate 2, weekdays"))
+    expect tab.is_visible("Closed on Mar 1, 2027") and not tab.is_visible("Send bid")
+  })
+}
+
+test "a bid is made once, whatever the network does" {
+  play(() => {
+    cast = new_cast()
+    id = list_item(cast.sam)
+    tab = cast.dee.open_tab("/listings/{id}")
+    fill_in(tab, amount: "900")
+    tab.set_network(each(:lost_request(1), :lost_reply(1), :repeat(5s)))
+    press_send(tab)
+    wait(45s)
+    expect page_of(cast.sam, id).entries.size == 1 and tab.is_visible("$900")
   })
 }
 
@@ -240,149 +354,158 @@ test "a form that nobody has begun follows a correction, and has nothing to say 
   })
 }
 
-// ## Whatever happens while it's open
+test "being accepted ends a change in progress, and the next request goes at the first press" {
+  play(() => {
+    cast = new_cast()
+    id = list_item(cast.sam, casing())
+    tab = cast.eve.open_tab("/listings/{id}")
+    fill_in(tab, quantity: "10", amount: "18000", note: "New casing")
+    press_send(tab)
+    if each(false, true) {
+      tab.click("Change")
+      fill_in(tab, quantity: "15")
+    }
 
-type Start = ticking | typing_amount | typing_all | changing | changing_amount
+    release(cast.sam, id, 0, quantity: 10, note: "Gate 2")
+    expect becomes_true(5s, () => tab.is_visible("You got 10 joints") and tab.is_visible("Gate 2"))
+    expect tab.is_visible("Request more") and contents(tab).quantity == "110"
 
-// Has Dee begin on the form that's on her screen, or on a change.
-fn begin(cast: Cast, id: Str, tab: BrowserTab, start: Start) {
-  if start is :changing | :changing_amount { send_elsewhere(cast, id) }
-  wait(3s)
-  if tab.is_visible("Change") { tab.click("Change") }
-  tab.click(note_field)
-  is_counted = tab.is_visible(fewer_box)
-  if is_counted and start is :ticking | :typing_all {
-    fill_in(tab, takes_fewer: not contents(tab).takes_fewer)
-  }
-
-  if is_counted and start is :typing_all { fill_in(tab, quantity: "10") }
-  if start is :typing_all or (start is :ticking and not is_counted) {
-    fill_in(tab, note: "By Friday")
-  }
-
-  if start is :typing_amount | :typing_all | :changing_amount { fill_in(tab, amount: "6000") }
+    // For a moment, a page drops keys that were meant for a form that has been replaced.
+    wait(3s)
+    fill_in(tab, quantity: "5", amount: "9000", note: "New casing")
+    press_send(tab)
+    expect page_of(cast.eve, id).entries.map(it => (it.fate, it.want.quantity))
+      == [(:accepted, 10), (:waiting, 5)]
+  })
 }
 
-// No two of these are alike.
-fn send_elsewhere(cast: Cast, id: Str) {
-  page = page_of(cast.dee, id)
-  sent = page.entries.size + 1
-  want = if page.item.quantity == 1 { exactly(1) } else { up_to(sent + 1) }
-  ask(cast.dee, id, want, Amount.units(sent * 10_000), note: "Version {sent}")
+// ## From an old screen
+// A form may arrive after some of the lot has gone, its sender has been given another post, or a
+// photo that its screen showed has been removed.
+
+test "from an old screen, a bid is refused if it's for more than is left, and accepted if it fits" {
+  play(() => {
+    cast = new_cast()
+    id = list_item(cast.sam, casing())
+    tab = cast.dee.open_tab("/listings/{id}")
+    fill_in(tab, amount: "60000")
+    ask(cast.eve, id, exactly(10), 18_000)
+    release(cast.sam, id, 0, quantity: 10)
+    wait(5s)
+
+    // The amount was typed for 120, so the quantity mustn't have changed under it.
+    expect contents(tab).quantity == "120"
+    press_send(tab)
+    expect tab.is_visible("Only 110 joints are left.")
+    for typed in ["0", "2.5"] {
+      fill_in(tab, quantity: typed)
+      press_send(tab)
+      expect tab.has_text(css(".field-error"), "whole number")
+    }
+
+    expect page_of(cast.dee, id).entries.is_empty()
+    fill_in(tab, quantity: "110")
+    press_send(tab)
+    expect page_of(cast.dee, id).entries.map(it => (it.want, it.amount)) == [(exactly(110), 60_000)]
+  })
 }
 
-type Event =
-  | sent_elsewhere
-  | taken_back_elsewhere
-  | declined
-  | accepted
-  | rival_served
-  | recounted
-  | new_details
-  | new_unit
-  | one_or_many
-  | new_post
-
-// Returns false if the event can't happen just now.
-fn happen(cast: Cast, id: Str, event: Event) -> Bool {
-  page = page_of(cast.sam, id)
-  (item, waiting) = (page.item, page.entries.find_where(it => it.fate is :waiting))
-  match event {
-    :sent_elsewhere => send_elsewhere(cast, id)
-    :taken_back_elsewhere | :declined => {
-      number = waiting else return false
-      if event is :declined { decline(cast.sam, id, number, "No") } else { take_back(cast.dee, id) }
-    }
-    :accepted | :rival_served => {
-      if item.quantity == 1 { return false }
-      ask(if event is :accepted { cast.dee } else { cast.eve }, id, exactly(1), 900)
-      release(cast.sam, id, page.entries.size)
-    }
-    :recounted | :new_details | :new_unit | :one_or_many => {
-      if page.left < item.quantity or (event is :recounted and item.quantity == 1) { return false }
-      if waiting is some(number) { decline(cast.sam, id, number, "It's being corrected") }
-      edit_item(cast.sam, id, match event {
-        :recounted => Item { ..item, quantity: item.quantity + 2 }
-        :new_unit => Item { ..item, unit: if item.unit is :feet { :joints } else { :feet } }
-        :one_or_many => Item { ..item, quantity: if item.quantity == 1 { 120 } else { 1 } }
-        else => Item { ..item, description: "{item.description} Dented." }
-      })
-    }
-    :new_post => {
-      is_dealer = page_of(cast.dee, id).circle is :dealers
-      post: Post = if is_dealer { :engineer(cast.gannet) } else { :dealer("Dee Salvage") }
-      give_post(signed_in("admin"), "dee", post)
-    }
-  }
-
-  wait(3s)
-  true
-}
-
-fn play_out(start: Start, events: [Event]) {
-  cast = new_cast()
-  id = list_item(cast.sam, casing())
-  tab = cast.dee.open_tab("/listings/{id}")
-  begin(cast, id, tab, start)
-  var as_left = contents(tab), is_edited = false
-  for event in events {
-    if not happen(cast, id, event) { continue }
-    if event is :recounted | :new_details | :new_unit | :one_or_many { is_edited = true }
-    if event is not :accepted | :new_unit | :one_or_many | :new_post {
-      expect contents(tab) == as_left
-      continue
-    }
-
-    // Nothing of the old form is left, and so they begin again.
-    page = page_of(cast.dee, id)
-    expect says_afresh(tab) == (event is not :accepted)
-    if page.own_waiting is none {
-      expect contents(tab) == Contents { quantity: "{page.left}" }
-    } else {
-      expect not tab.is_visible(amount_field)
-    }
-
-    begin(cast, id, tab, start)
-    (as_left, is_edited) = (contents(tab), is_edited and event is not :accepted)
-  }
-
-  expect_sent_as_left(cast, id, tab, is_edited)
-}
-
-fn expect_sent_as_left(cast: Cast, id: Str, tab: BrowserTab, is_edited: Bool) {
-  if contents(tab).amount == "" { fill_in(tab, amount: "7000") }
-  if contents(tab).note == "" { fill_in(tab, note: "7000") }
-  Contents { quantity, takes_fewer, amount, note } = contents(tab)
-  before = page_of(cast.dee, id)
-  press_send_slowly(tab)
-  if is_edited { expect page_of(cast.dee, id).entries == before.entries }
-  if tab.is_visible(amount_field) { press_send_slowly(tab) }
-  if quantity.to_int() is some(wanted) and wanted <= before.left {
-    expect waiting_terms(cast.dee, id) is some((want, saved_amount, saved_note))
-      and want == Want { quantity: wanted, takes_fewer }
-      and Money.read(amount) == saved_amount
-      and saved_note == note
-  } else {
-    expect page_of(cast.dee, id).entries == before.entries
-  }
-}
-
-test "a form that's been begun stays whole or starts afresh, whichever thing happens" {
+test "a request or a bid is saved only under the post that it was written from" {
   set_time_limit(5m)
-  play(() => play_out(Start.all[each(0..Start.all.size)], [Event.all[each(0..Event.all.size)]]))
+  play(() => {
+    cast = new_cast()
+    (id, posts) = (list_item(cast.sam), every_post(cast))
+    was: Post = each(:engineer(cast.mesa), :dealer("Rex Iron"))
+    now = posts[each(0..posts.size)]
+    tab = invited("pat", was).open_tab("/listings/{id}")
+    fill_in(tab, amount: "42000", note: "A new pump for well 12")
+    send_while_given(tab, "pat", now)
+    expect page_of(cast.sam, id).entries.size == if now == was { 1 } else { 0 }
+  })
 }
 
-test "a response is refused once after an edit, even if a new post has since emptied its form" {
-  runs: [List<Event>] = [[:new_details, :new_post], [:new_post, :new_details, :new_post]]
-  play(() => play_out(:typing_all, runs[each(0, 1)]))
+fn bid_form(dealer: TestClient, id: Str) -> BrowserTab {
+  tab = dealer.open_tab("/listings/{id}")
+  fill_in(tab, amount: "9000")
+  tab
 }
 
-type Events = List<Event> where it.size <= 6
+test "a bid on its way is refused if a photo is removed, and not if one is added" {
+  play(() => {
+    cast = new_cast()
+    id = list_item(cast.sam)
+    a = new_photo(cast.sam, id)
+    tab = bid_form(cast.dee, id)
+    tab.set_network(:late_request(2s))
+    press_send(tab)
+    remove_photo(cast.sam, id, a)
+    wait(20s)
+    expect page_of(cast.sam, id).entries.is_empty()
+    expect tab.has_text(css("body"), "A photo has been removed")
+    tab.close()
 
-test "a form that's been begun stays whole or starts afresh, as one thing follows another" (
-  start: Start,
-  events: Events,
-) {
+    press_send(bid_form(cast.dee, id))
+    second = bid_form(invited("rex", :dealer("Rex Iron")), id)
+    second.set_network(:late_request(2s))
+    press_send(second)
+    add_photo(cast.sam, id)
+    expect line_of(cast.sam, id) == ["dee"]
+    wait(20s)
+    expect line_of(cast.sam, id) == ["dee", "rex"]
+  })
+}
+
+type PhotoChange = add | remove_first | swap | add_and_remove
+
+// A pause lets an open screen catch up after each part.
+fn change_photos(keeper: TestClient, id: Str, change: PhotoChange, pause: Duration) {
+  if change is :remove_first | :swap { remove_photo(keeper, id, page_of(keeper, id).photo_ids[0]) }
+  if change is not :remove_first {
+    added = new_photo(keeper, id)
+    wait(pause)
+    if change is :add_and_remove { remove_photo(keeper, id, added) }
+  }
+
+  wait(pause)
+}
+
+test "a response is refused just when its screen has shown a photo that's gone, and only once" {
   set_time_limit(5m)
-  play(() => play_out(start, events))
+  play(() => {
+    cast = new_cast()
+    id = list_item(cast.sam)
+    for _ in 0..2 { add_photo(cast.sam, id) }
+    tab = each(copy cast.gus, copy cast.dee).open_tab("/listings/{id}")
+    fill_in(tab, amount: "9000", note: "A new pump for well 12")
+
+    // The screen follows the change before the press, or else the change overtakes the response.
+    (change, is_followed) = (PhotoChange.all[each(0..PhotoChange.all.size)], each(true, false))
+    if is_followed { change_photos(cast.sam, id, change, 3s) }
+    tab.set_network(:late_request(2s))
+    press_send(tab)
+    if not is_followed { change_photos(cast.sam, id, change, 0s) }
+    wait(20s)
+
+    if change is :remove_first | :swap or (change is :add_and_remove and is_followed) {
+      expect page_of(cast.sam, id).entries.is_empty()
+      expect tab.has_text(css("body"), "A photo has been removed")
+      tab.set_network(:ok)
+      press_send(tab)
+    }
+
+    expect page_of(cast.sam, id).entries.map(it => it.amount) == [9_000]
+  })
+}
+
+test "a change of photos doesn't stop anyone from taking back their response" {
+  play(() => {
+    cast = new_cast()
+    id = list_item(cast.sam)
+    respond(cast.dee, id, 9_000)
+    tab = cast.dee.open_tab("/listings/{id}")
+    change_photos(cast.sam, id, :add_and_remove, 3s)
+    tab.click("Take back")
+    tab.click("Yes, take it back")
+    expect line_of(cast.sam, id).is_empty()
+  })
 }

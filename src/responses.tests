@@ -1,13 +1,9 @@
 import calls { Seen }
 import tasks
 import test_tabs { css }
-import server/scenarios { TestClient, becomes_true, move_clock, wait }
+import server/scenarios { TestClient, move_clock }
 import ./account { joined, signed_in }
-import ./cast {
-  decline, every_post, exactly, line_of, list_item, new_cast, page_of, pump, release, respond,
-  take_back,
-}
-import ./form_filling { contents, fill_in, press_send }
+import ./cast { exactly, line_of, list_item, new_cast, page_of, pump, respond, take_back }
 import ./main { play }
 import ./people { give_post, invited }
 import ./sent
@@ -155,33 +151,6 @@ test "one person answers a listing at most 20 times, which doesn't limit anyone 
 
 // ## Through the page
 
-test "an engineer requests an item, waits, and changes their mind" with test_tabs {
-  play(() => {
-    cast = new_cast()
-    id = list_item(cast.sam)
-    tab = cast.gus.open_tab("/listings/{id}")
-    fill_in(tab, amount: "0", note: "A new pump for well 12")
-    press_send(tab)
-    expect tab.is_visible("Enter an amount from $0.01 to $1,000,000,000.")
-    fill_in(tab, amount: "42000.50")
-    press_send(tab)
-    expect tab.is_visible("$42,000.50") and tab.is_visible("Waiting")
-
-    respond(cast.eve, id, 10)
-    wait(5s)
-    expect tab.texts(css(".respond .badge")) == ["Waiting"]
-    tab.click("Change")
-    expect contents(tab).note == "A new pump for well 12"
-    fill_in(tab, amount: "39000")
-    press_send(tab)
-    expect tab.texts(css(".respond .figure")) == ["$39,000"]
-    tab.click("Take back")
-    tab.click("Yes, take it back")
-    expect tab.texts(css(".history b")) == ["$39,000", "$42,000.50"]
-    expect line_of(cast.sam, id) == ["eve"]
-  })
-}
-
 test "an engineer sees only that they're waiting, whether or not they've topped a rival"
     with test_tabs {
   play(() => {
@@ -199,62 +168,5 @@ test "an engineer sees only that they're waiting, whether or not they've topped 
       expect tab.texts(css("tbody .badge")) == ["Waiting"]
       expect line_of(cast.sam, id).find("gus") == place - 1
     }
-  })
-}
-
-test "whatever post someone is given, they see their own waiting response and can take it back"
-    with test_tabs {
-  set_time_limit(5m)
-  play(() => {
-    cast = new_cast()
-    id = list_item(cast.sam)
-    respond(cast.eve, id, 100)
-    (name, person) = each(("gus", cast.gus), ("dee", cast.dee))
-    respond(person, id, 900)
-
-    // Someone with no post can't see the listing at all.
-    posts = every_post(cast).filter(it => it is not :unplaced)
-    post = posts[each(0..posts.size)]
-    give_post(signed_in("admin"), name, post)
-    tab = person.open_tab("/listings/{id}")
-    expect tab.texts(css(".respond .figure")) == ["$900"]
-    may_answer = post is :engineer(_) | :dealer(_)
-    expect tab.is_visible("Change") == may_answer
-    tab.click("Take back")
-    tab.click("Yes, take it back")
-    expect line_of(cast.sam, id) == ["eve"]
-    expect tab.is_visible(css(".respond")) == may_answer
-  })
-}
-
-test "a dealer is told why they were declined, bids again, and learns how to collect"
-    with test_tabs {
-  play(() => {
-    cast = new_cast()
-    id = list_item(cast.sam)
-    respond(cast.dee, id, 100)
-    decline(cast.sam, id, 0, "That's below scrap value")
-    tab = cast.dee.open_tab("/listings/{id}")
-    expect tab.is_visible("Declined") and tab.is_visible("That's below scrap value")
-    fill_in(tab, amount: "900")
-    press_send(tab)
-    expect tab.is_visible("Waiting")
-
-    release(cast.sam, id, 1, note: "Gate 2, weekdays")
-    expect becomes_true(5s, () => tab.is_visible("Accepted") and tab.is_visible("Gate 2, weekdays"))
-    expect tab.is_visible("Closed on Mar 1, 2027") and not tab.is_visible("Send bid")
-  })
-}
-
-test "a bid is made once, whatever the network does" with test_tabs {
-  play(() => {
-    cast = new_cast()
-    id = list_item(cast.sam)
-    tab = cast.dee.open_tab("/listings/{id}")
-    fill_in(tab, amount: "900")
-    tab.set_network(each(:lost_request(1), :lost_reply(1), :repeat(5s)))
-    press_send(tab)
-    wait(45s)
-    expect page_of(cast.sam, id).entries.size == 1 and tab.is_visible("$900")
   })
 }
