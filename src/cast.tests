@@ -1,8 +1,8 @@
 // The people that scenes use, and the things that they often do.
-import calls { Edit, Seen, Upload }
+import calls { Edit, ExportCall, Seen, Upload }
 import codec
-import server/scenarios { Checkpoint, TestClient, wait }
-import ../share/circles { Days }
+import server/scenarios { Checkpoint, TestClient, move_clock, wait }
+import ../share/circles { Circle, Days }
 import ../share/fates { Fate }
 import ../share/items { Item, Note, Quantity, Reason, Title }
 import ../share/money { Amount }
@@ -15,6 +15,7 @@ import ./listings { ListingPage, Offer }
 import ./oil_fields { add_field }
 import ./people { invited }
 import ./photos
+import ./records { Response }
 import ./responses
 import ./savings
 
@@ -64,6 +65,19 @@ pub fn casing() -> Item {
 pub fn up_to(quantity: Quantity) -> Want { Want { quantity, takes_fewer: true } }
 
 pub fn exactly(quantity: Quantity) -> Want { Want { quantity, takes_fewer: false } }
+
+// A saved response that's waiting, for the tests that need no server.
+pub fn sample_response(circle: Circle, amount: Amount, quantity: Quantity = 1) -> Response {
+  Response {
+    author_id: "",
+    post: if circle is :dealers { :dealer("Dee Salvage") } else { :engineer("mesa") },
+    circle,
+    want: exactly(quantity),
+    amount,
+    note: "A new one",
+    made_at: Moment.epoch(),
+  }
+}
 
 // With no days, the listing reaches everyone at once.
 pub fn list_item(keeper: TestClient, item: Item = pump(), days: (Days, Days) = (0, 0)) -> Text {
@@ -115,9 +129,18 @@ pub fn can_see(person: TestClient, id: Str) -> Bool {
 
 pub fn page_of(person: TestClient, id: Str) -> ListingPage { person.send(Server.listings.one(id)) }
 
+// The call that the form on that page would make, for a test that sends it later or in a race.
+pub fn response_call(
+  page: ListingPage,
+  amount: Amount,
+  want: Want = exactly(1),
+  note: Note = "A new one",
+) -> ExportCall<()> {
+  Server.responses.send(Seen.of(page.subject), page.photo_ids, want, amount, note)
+}
+
 pub fn ask(person: TestClient, id: Str, want: Want, amount: Amount, note: Note = "A new one") {
-  page = page_of(person, id)
-  person.send(Server.responses.send(Seen.of(page.subject), page.photo_ids, want, amount, note))
+  person.send(response_call(page_of(person, id), amount, want: want, note: note))
 }
 
 // Asks for a lot of one.
@@ -131,6 +154,20 @@ pub fn take_back(person: TestClient, id: Str) {
 
 pub fn release(keeper: TestClient, id: Str, number: Size, quantity: Quantity = 1, note: Note = "") {
   keeper.send(Server.decisions.release(id, number, quantity, note))
+}
+
+// Lists a lot of one and releases it. A minute then passes, so that no two releases tie.
+pub fn hand_over(
+  keeper: TestClient,
+  item: Item,
+  taker: TestClient,
+  amount: Amount,
+  field_days: Days = 0,
+) {
+  id = list_item(keeper, item, days: (field_days, 0))
+  respond(taker, id, amount)
+  release(keeper, id, 0)
+  move_clock(1m)
 }
 
 pub fn decline(keeper: TestClient, id: Str, number: Size, reason: Reason) {

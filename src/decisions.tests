@@ -3,14 +3,13 @@ import tasks
 import server/scenarios { kill, move_clock, start }
 import ./account { signed_in }
 import ./cast {
-  can_see, decline, every_post, exactly, fates_of, line_of, list_item, new_cast, page_of, pump,
-  release, respond, take_back, withdraw,
+  can_see, decline, every_post, fates_of, line_of, list_item, new_cast, page_of, pump, release,
+  respond, response_call, take_back, withdraw,
 }
 import ./main { play }
 import ./people { account_of, give_post, invited, shut_out }
 import ./board
 import ./listings
-import ./responses
 import ./yard
 
 with scenarios
@@ -221,8 +220,7 @@ test "if a request and a release to a dealer race, exactly one succeeds" {
     cast = new_cast()
     id = list_item(cast.sam)
     respond(cast.dee, id, 100)
-    request =
-      Server.responses.send(Seen.of(page_of(cast.gus, id).subject), [], exactly(1), 50, "A new one")
+    request = response_call(page_of(cast.gus, id), 50)
     simulate(only: [], () => {
       replies = tasks.map_index(2, i => {
         if i == 0 {

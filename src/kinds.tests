@@ -2,32 +2,19 @@
 import calls { Edit }
 import test_tabs { BrowserTab, css }
 import server/scenarios { TestClient, move_clock, wait }
-import ../share/circles { Days }
 import ../share/items { Category, Item }
-import ../share/money { Amount }
 import ./account { signed_in }
 import ./cast {
-  Cast, ask, casing, exactly, list_item, new_cast, pump, release, respond, sheet_of, withdraw,
+  Cast, ask, casing, exactly, hand_over, list_item, new_cast, pump, release, sheet_of, withdraw,
 }
 import ./listings
 import ./main { play }
 import ./people { invited }
+import ./savings { figures, releases }
 
 with scenarios, test_tabs
 
-// Lists one item of that kind, and releases it.
-fn hand_over(
-  keeper: TestClient,
-  category: Category,
-  taker: TestClient,
-  amount: Amount,
-  field_days: Days = 0,
-) {
-  id = list_item(keeper, Item { ..pump("Spare"), category }, days: (field_days, 0))
-  respond(taker, id, amount)
-  release(keeper, id, 0)
-  move_clock(1m)
-}
+fn spare(category: Category) -> Item { Item { ..pump("Spare"), category } }
 
 // All the casing goes to two takers, 2 of 6 valves to an engineer, and a pump to a dealer.
 fn four_releases() -> Cast {
@@ -44,7 +31,7 @@ fn four_releases() -> Cast {
   ask(cast.eve, valves, exactly(2), 9_000)
   release(cast.sam, valves, 0, quantity: 2)
   move_clock(1m)
-  hand_over(cast.sam, :pump, cast.dee, 4_000)
+  hand_over(cast.sam, spare(:pump), cast.dee, 4_000)
   cast
 }
 
@@ -68,11 +55,9 @@ fn rows_for(person: TestClient) -> List<Text> {
   shown
 }
 
-fn figures(tab: BrowserTab) -> List<Text> { tab.texts(css(".stats dt + dd")) }
-
 // One column of the list of releases, counted from 1.
 fn listed(tab: BrowserTab, column: Int) -> List<Text> {
-  tab.texts(css("table[aria-label=Releases] td:nth-child({column})"))
+  tab.texts(css("{releases} td:nth-child({column})"))
 }
 
 fn filter_by(tab: BrowserTab, kind: Str) {
@@ -95,7 +80,7 @@ test "a storekeeper's rows are for their own field, and head office's for every 
   play(() => {
     cast = four_releases()
     kit = invited("kit", :storekeeper(cast.gannet))
-    hand_over(kit, :pump, cast.eve, 80_000)
+    hand_over(kit, spare(:pump), cast.eve, 80_000)
     expect rows_for(cast.sam) == rows_of_four_releases
     expect rows_for(kit) == ["Pumps | 1 | $80,000 | $0 | $80,000 | 100%"]
     expect rows_for(signed_in("admin")) == [
@@ -109,7 +94,10 @@ test "a storekeeper's rows are for their own field, and head office's for every 
 test "a tie goes by the board's order" {
   play(() => {
     cast = new_cast()
-    for kind in [Category.other, :valve, :pump] { hand_over(cast.sam, kind, cast.eve, 1_000) }
+    for kind in [Category.other, :valve, :pump] {
+      hand_over(cast.sam, spare(kind), cast.eve, 1_000)
+    }
+
     expect rows_for(cast.sam)
       == ["Pumps", "Valves", "Other"].map(kind => "{kind} | 1 | $1,000 | $0 | $1,000 | 33%")
   })
@@ -118,8 +106,8 @@ test "a tie goes by the board's order" {
 test "half a percent rounds up, so the shares needn't come to 100" {
   play(() => {
     cast = new_cast()
-    hand_over(cast.sam, :pump, cast.eve, 199)
-    hand_over(cast.sam, :valve, cast.eve, 1)
+    hand_over(cast.sam, spare(:pump), cast.eve, 199)
+    hand_over(cast.sam, spare(:valve), cast.eve, 1)
     expect rows_for(cast.sam)
       == ["Pumps | 1 | $199 | $0 | $199 | 100%", "Valves | 1 | $1 | $0 | $1 | 1%"]
   })
@@ -132,9 +120,9 @@ test "the rows are for the chosen period, and one with no releases has no table"
     tab.close()
 
     move_clock(100 * 24h)  // to June 9, 2027
-    hand_over(signed_in("sam"), :valve, signed_in("eve"), 5_000)
+    hand_over(signed_in("sam"), spare(:valve), signed_in("eve"), 5_000)
     move_clock(250 * 24h)  // to February 14, 2028
-    hand_over(signed_in("sam"), :pump, signed_in("eve"), 7_000)
+    hand_over(signed_in("sam"), spare(:pump), signed_in("eve"), 7_000)
     move_clock(30 * 24h)
     later = signed_in("sam").open_tab("/savings")
     expect rows(later)
@@ -167,8 +155,10 @@ test "head office gets a release in a row of its own, until its listing reaches 
   set_time_limit(5m)
   play(() => {
     cast = new_cast()
-    hand_over(cast.sam, :pump, cast.eve, 1_000, field_days: 5)  // This closes within its field.
-    hand_over(cast.sam, :other, cast.dee, 4_000)
+
+    // This closes within its field.
+    hand_over(cast.sam, spare(:pump), cast.eve, 1_000, field_days: 5)
+    hand_over(cast.sam, spare(:other), cast.dee, 4_000)
     id = list_item(cast.sam, casing(), days: (5, 0))
     ask(cast.eve, id, exactly(10), 3_000)
     release(cast.sam, id, 0, quantity: 10)
@@ -191,7 +181,7 @@ test "filtering by kind narrows only the list" {
   play(() => {
     cast = four_releases()
     tab = cast.sam.open_tab("/savings")
-    expect tab.texts(css("table[aria-label=Releases] th"))[..3] == ["Item", "Kind", "Quantity"]
+    expect tab.texts(css("{releases} th"))[..3] == ["Item", "Kind", "Quantity"]
     expect listed(tab, 2) == ["Pump", "Valve", "Pipe", "Pipe"]
 
     filter_by(tab, "Pipe")
@@ -217,10 +207,10 @@ test "the list's search finds a release by its kind too" {
 test "no kind's filter finds a release whose listing hasn't reached head office" {
   play(() => {
     cast = new_cast()
-    hand_over(cast.sam, :pump, cast.eve, 500, field_days: 5)
-    hand_over(cast.sam, :other, cast.eve, 700, field_days: 5)
-    hand_over(cast.sam, :pump, cast.eve, 100)
-    hand_over(cast.sam, :other, cast.eve, 200)
+    hand_over(cast.sam, spare(:pump), cast.eve, 500, field_days: 5)
+    hand_over(cast.sam, spare(:other), cast.eve, 700, field_days: 5)
+    hand_over(cast.sam, spare(:pump), cast.eve, 100)
+    hand_over(cast.sam, spare(:other), cast.eve, 200)
     tab = signed_in("admin").open_tab("/savings")
     expect listed(tab, 2) == ["Other", "Pump", "", ""]
 

@@ -1,14 +1,14 @@
-import calls { Edit, Seen }
+import calls { Edit }
 import test_tabs { css }
 import server/scenarios { anonymous, kill, move_clock, start, stored_rows }
 import ./account { joined, signed_in }
 import ./cast {
-  can_see, every_post, exactly, list_item, new_cast, page_of, pump, release, respond, take_back,
+  can_see, every_post, list_item, new_cast, page_of, pump, release, respond, response_call,
+  take_back,
 }
 import ./form_filling { send_while_given }
 import ./main { play }
 import ./people { give_post, invited }
-import ./responses
 
 with scenarios
 
@@ -78,8 +78,7 @@ test "an item is edited only by its storekeeper, and never under someone who is 
     expect cast.sam.send(editing) fails e and e.message.starts_with("Someone is waiting")
 
     take_back(cast.eve, id)
-    bid_from_old_screen =
-      Server.responses.send(Seen.of(page_of(cast.dee, id).subject), [], exactly(1), 900, "")
+    bid_from_old_screen = response_call(page_of(cast.dee, id), 900, note: "")
     expect cast.sam.send(editing).title == "Half a pump"
     expect cast.dee.send(bid_from_old_screen) fails e and e.code == "changed_elsewhere"
   })

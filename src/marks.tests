@@ -77,9 +77,7 @@ test "an engineer who has been moved is marked until the listing reaches their n
     since = checkpoint()
     release_once_unmarked(tab, "eve")
     expect tab.is_visible("$42,000 saved") and totals_of(sam) == Totals { saved: 42_000 }
-    wait(10s)
-    expect since.outgoing_calls("MAIL eve@example.com").map(it => it.body.lines()[0])
-      == ["Your request was accepted: Triplex pump"]
+    expect mail_to("eve", since) == ["Your request was accepted: Triplex pump"]
     expect signed_in("eve").open_tab("/listings/{id}").is_visible("Gate 2")
   })
 }

@@ -1,15 +1,13 @@
-import calls { Seen }
 import tasks
 import test_tabs { css }
 import server/scenarios { TestClient, becomes_true, kill, move_clock, start }
 import ./cast {
-  add_photo, decline, exactly, list_item, new_cast, new_photo, page_of, remove_photo, respond,
+  add_photo, decline, list_item, new_cast, new_photo, page_of, remove_photo, respond, response_call,
   take_back, tiny_picture, withdraw,
 }
 import ./main { play }
 import ./people { invited }
 import ./photos
-import ./responses
 
 with scenarios
 
@@ -62,13 +60,7 @@ test "if a bid and the removal of its photo race, exactly one succeeds" {
     cast = new_cast()
     id = list_item(cast.sam)
     a = new_photo(cast.sam, id)
-    bid = Server.responses.send(
-      Seen.of(page_of(cast.dee, id).subject),
-      [copy a],
-      exactly(1),
-      9_000,
-      "",
-    )
+    bid = response_call(page_of(cast.dee, id), 9_000, note: "")
     simulate(only: [], () => {
       replies = tasks.map_index(2, i => {
         if i == 0 {

@@ -1,14 +1,7 @@
+import ./cast { sample_response }
+
 fn bid(made_at: Moment, photo_ids: List<Text>?) -> Response {
-  Response {
-    author_id: "dee",
-    post: :dealer("Dee Salvage"),
-    circle: :dealers,
-    want: Want { quantity: 1, takes_fewer: false },
-    amount: 9_000,
-    note: "",
-    made_at,
-    photo_ids,
-  }
+  Response { ..sample_response(:dealers, 9_000), made_at, photo_ids }
 }
 
 // These are written out, since saved photos have ids of just this form.

@@ -3,7 +3,9 @@ import tasks
 import test_tabs { css }
 import server/scenarios { TestClient, move_clock }
 import ./account { joined, signed_in }
-import ./cast { exactly, line_of, list_item, new_cast, page_of, pump, respond, take_back }
+import ./cast {
+  exactly, line_of, list_item, new_cast, page_of, pump, respond, response_call, take_back,
+}
 import ./main { play }
 import ./people { give_post, invited }
 import ./sent
@@ -74,15 +76,10 @@ test "if a person answers from three screens at once, one response waits" {
   play(() => {
     cast = new_cast()
     id = list_item(cast.sam)
-    seen = Seen.of(page_of(cast.eve, id).subject)
+    page = page_of(cast.eve, id)
     amounts: [Amount] = [100, 200, 300]
     simulate(only: [], () => {
-      replies = tasks.map(
-        amounts,
-        amount => cast.eve.post_call(
-          Server.responses.send(seen, [], exactly(1), amount, "A new one")
-        ),
-      )
+      replies = tasks.map(amounts, amount => cast.eve.post_call(response_call(page, amount)))
       saved = replies.find_where(it => it.status() < 300) else panic("all were refused")
       expect replies.count(it => it.status() < 300) == 1
       expect page_of(cast.sam, id).entries.map(it => (it.fate, it.amount))

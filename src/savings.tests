@@ -1,35 +1,21 @@
 import test_tabs { BrowserTab, css, open_blank_tab }
-import server/scenarios { TestClient, anonymous, move_clock }
-import ../share/items { Title }
+import server/scenarios { anonymous, move_clock }
 import ../share/money { Amount }
 import ./account { sign_in_by_form, signed_in }
 import ./cast {
-  ask, can_see, casing, decline, exactly, fates_of, list_item, new_cast, pump, release, respond,
-  sheet_of, up_to, withdraw,
+  ask, can_see, casing, decline, exactly, fates_of, hand_over, list_item, new_cast, pump, release,
+  respond, sheet_of, up_to, withdraw,
 }
 import ./main { play }
 import ./people { invited }
-
-fn hand_over(
-  keeper: TestClient,
-  title: Title,
-  taker: TestClient,
-  amount: Amount,
-  field_days: Int = 0,
-) {
-  id = list_item(keeper, pump(title), days: (field_days, 0))
-  respond(taker, id, amount)
-  release(keeper, id, 0)
-  move_clock(1m)
-}
 
 with scenarios
 
 test "the spreadsheet has each release that the person oversees, and hides what never reached them" {
   play(() => {
     cast = new_cast()
-    hand_over(cast.sam, "Kept at home", cast.eve, 1_200.50, field_days: 5)
-    hand_over(invited("kit", :storekeeper(cast.gannet)), "=Sold", cast.dee, 300)
+    hand_over(cast.sam, pump("Kept at home"), cast.eve, 1_200.50, field_days: 5)
+    hand_over(invited("kit", :storekeeper(cast.gannet)), pump("=Sold"), cast.dee, 300)
     withdraw(cast.sam, list_item(cast.sam), "Scrapped")
 
     own = sheet_of(cast.sam)
@@ -80,21 +66,25 @@ test "engineers and dealers don't see the savings" {
 
 // ## Through the page
 
-const releases = "table[aria-label=Releases]"
+pub const releases = "table[aria-label=Releases]"
+const top_figures = css(".stats dt + dd")
+
+// The money saved, recovered and together.
+pub fn figures(tab: BrowserTab) -> List<Text> { tab.texts(top_figures) }
 
 // Red Mesa saves $1,000 in March 2027. A year later it saves $6,000.50 and recovers $1,999.50,
 // and Gannet recovers $2,000 in April.
 fn two_years_of_releases() {
   cast = new_cast()
   _ = invited("kit", :storekeeper(cast.gannet))
-  hand_over(cast.sam, "Last year's", cast.gus, 1_000)
+  hand_over(cast.sam, pump("Last year's"), cast.gus, 1_000)
   move_clock(370 * 24h)
   sam = signed_in("sam")
-  hand_over(sam, "Kept at home", signed_in("eve"), 6_000.50, field_days: 5)
-  hand_over(sam, "Sold", signed_in("dee"), 1_999.50)
+  hand_over(sam, pump("Kept at home"), signed_in("eve"), 6_000.50, field_days: 5)
+  hand_over(sam, pump("Sold"), signed_in("dee"), 1_999.50)
   respond(signed_in("gus"), list_item(sam, pump("Still open")), 50_000)
   move_clock(31 * 24h)
-  hand_over(signed_in("kit"), "Gannet's", signed_in("dee"), 2_000)
+  hand_over(signed_in("kit"), pump("Gannet's"), signed_in("dee"), 2_000)
 }
 
 fn style_of(tab: BrowserTab, selector: Str) -> Text {
@@ -116,7 +106,7 @@ test "a storekeeper sees their own field's totals, for the last twelve months or
     ]
 
     tab.type("Period", "2027")
-    expect tab.texts(css(".stats dt + dd")) == ["$1,000", "$0", "$1,000"]
+    expect figures(tab) == ["$1,000", "$0", "$1,000"]
     expect tab.attribute(css(".months li:nth-child(3)"), "aria-label")
       == "March 2027: $1,000 saved, $0 recovered"
   })
@@ -127,7 +117,7 @@ test "head office sees every field's money, in bars that are to scale" with test
   play(() => {
     two_years_of_releases()
     tab = signed_in("admin").open_tab("/savings")
-    expect tab.texts(css(".stats dt + dd")) == ["$6,000.50", "$3,999.50", "$10,000"]
+    expect figures(tab) == ["$6,000.50", "$3,999.50", "$10,000"]
     expect tab.texts(css("{releases} td:first-child"))
       == ["Gannet's", "Sold", "An item that stayed in its field"]
     expect tab.texts(css(".fields b")) == ["$8,000", "$2,000"]
@@ -146,7 +136,7 @@ test "a sale that follows a declined request is recovered, in the month of its r
   play(() => {
     late_sale_after_a_request()
     tab = signed_in("sam").open_tab("/savings?year=2027")
-    expect tab.texts(css(".stats dt + dd")) == ["$0", "$54,000", "$54,000"]
+    expect figures(tab) == ["$0", "$54,000", "$54,000"]
     expect tab.texts(css("{releases} td"))
       == ["Triplex pump", "Pump", "1 unit", "Dee Salvage dee", "Apr 2, 2027", "", "$54,000"]
     expect [3, 4].map(
@@ -158,7 +148,7 @@ test "a sale that follows a declined request is recovered, in the month of its r
 test "a release counts in the month that it was for the reader" with test_tabs {
   play(() => {
     cast = new_cast()
-    hand_over(cast.sam, "Pump", cast.eve, 100)
+    hand_over(cast.sam, pump("Pump"), cast.eve, 100)
     tab = open_blank_tab()
     tab.set_time_zone("Pacific/Honolulu")  // 09:00 UTC on March 1 is the night before.
     tab.visit("/savings?year=2027")
@@ -171,7 +161,7 @@ test "a release counts in the month that it was for the reader" with test_tabs {
 test "with no releases, the savings are zero" with test_tabs {
   play(() => {
     tab = signed_in("admin").open_tab("/savings")
-    expect tab.texts(css(".stats dt + dd")) == ["$0", "$0", "$0"]
+    expect figures(tab) == ["$0", "$0", "$0"]
     expect tab.is_visible("Nothing was released in this period.")
   })
 }
@@ -193,7 +183,7 @@ test "each release of a lot has its own line, quantity and date, even while the 
     move_clock(24h)
     release(cast.sam, id, 2, quantity: 20)
     tab = cast.sam.open_tab("/savings")
-    expect tab.texts(css(".stats dt + dd")) == ["$180,000", "$10,000", "$190,000"]
+    expect figures(tab) == ["$180,000", "$10,000", "$190,000"]
     expect tab.texts(css("{releases} td")) == [
       "Casing", "Pipe", "20 joints", "Dee Salvage dee", "Mar 3, 2027", "", "$10,000",
       "Casing", "Pipe", "90 joints", "Gannet gus", "Mar 2, 2027", "$162,000", "",
@@ -248,8 +238,8 @@ test "head office gets only the money until a listing reaches it, and a withdraw
 // rest.
 fn expect_figures_apart(tab: BrowserTab, width: Int) {
   tab.resize(width, 800)
-  (figures, boxes) = (css(".stats dt + dd"), tab.bounding_boxes(css(".stats dt + dd")))
-  expect not tab.overflows_horizontally(figures) and not tab.overflows_horizontally(css("html"))
+  boxes = tab.bounding_boxes(top_figures)
+  expect not tab.overflows_horizontally(top_figures) and not tab.overflows_horizontally(css("html"))
   for at, box in boxes {
     expect box.x >= 0.0 and box.x + box.width <= F64(width) and box.height < 48.0
     expect not boxes[..at].any(other => other.overlaps(box))
@@ -263,13 +253,13 @@ test "on a phone, the figures at the top are whole and apart" with test_tabs {
       (12_345_678.90, 1_234_567.89, ["$12,345,678.90", "$1,234,567.89", "$13,580,246.79"]),
       (999_999_999.99, 999_999_999.99, ["$999,999,999.99", "$999,999,999.99", "$1,999,999,999.98"]),
     ]
-    (saved, recovered, figures) = cases[each(0, 1)]
-    hand_over(cast.sam, "Reused", cast.eve, saved)
-    hand_over(cast.sam, "Sold", cast.dee, recovered)
+    (saved, recovered, expected) = cases[each(0, 1)]
+    hand_over(cast.sam, pump("Reused"), cast.eve, saved)
+    hand_over(cast.sam, pump("Sold"), cast.dee, recovered)
     tab = cast.sam.open_tab("/savings")
     for width in [320, 375] {
       expect_figures_apart(tab, width)
-      expect tab.texts(css(".stats dt + dd")) == figures
+      expect figures(tab) == expected
     }
   })
 }
@@ -284,7 +274,7 @@ test "figures of any length up to ten billion dollars are apart at any width" wi
     rounds: [(Int, Amount)] = [(1, 9_999.99), (1, 990_000), (1, 99_000_000), (10, 990_000_000)]
     for (count, amount) in rounds {
       for taker in [cast.eve, cast.dee] {
-        for _ in 0..count { hand_over(cast.sam, "Pump", taker, amount) }
+        for _ in 0..count { hand_over(cast.sam, pump("Pump"), taker, amount) }
         tab.reload()
         for width in [320, 375, 430, 500, 580, 660, 768, 860, 1_024, 1_280] {
           expect_figures_apart(tab, width)
@@ -292,7 +282,6 @@ test "figures of any length up to ten billion dollars are apart at any width" wi
       }
     }
 
-    expect tab.texts(css(".stats dt + dd"))
-      == ["$9,999,999,999.99", "$9,999,999,999.99", "$19,999,999,999.98"]
+    expect figures(tab) == ["$9,999,999,999.99", "$9,999,999,999.99", "$19,999,999,999.98"]
   })
 }

@@ -1,19 +1,18 @@
 // Each test plays a scene twice, changing only a secret. The outsiders then try every query and
 // mutation, and it fails if they're sent anything different, even a count or a refusal.
-import calls { Edit, Seen, Upload }
+import calls { Edit, Upload }
 import server/scenarios { TestClient, anonymous, move_clock }
 import server/two_worlds
 import ../share/items { Item }
 import ./account { signed_in }
 import ./cast {
-  ask, casing, exactly, list_item, new_cast, page_of, pump, release, respond, take_back,
-  tiny_picture, up_to,
+  ask, casing, exactly, list_item, new_cast, page_of, pump, release, respond, response_call,
+  take_back, tiny_picture, up_to,
 }
 import ./listings { Offer }
 import ./main { play }
 import ./people { Invitation, account_of, give_post, invited }
 import ./photos
-import ./responses
 import ./decisions
 
 with scenarios
@@ -57,9 +56,7 @@ test "a dealer can't tell that anyone else has bid or asked" {
     (id, rival) = (list_item(cast.sam), invited("rex", :dealer("Rex Iron")))
     _ = worlds.secretly(owner: cast.sam, outsiders: [cast.dee], () => {
       respond(cast.eve, id, 700)
-      rival.post_call(
-        Server.responses.send(Seen.of(page_of(rival, id).subject), [], exactly(1), 9_000, "Cash")
-      )
+      rival.post_call(response_call(page_of(rival, id), 9_000, note: "Cash"))
     })
 
     respond(cast.dee, id, 400)
@@ -75,9 +72,7 @@ test "an engineer can't tell what a dealer has bid" {
     cast = new_cast()
     id = list_item(cast.sam)
     _ = worlds.secretly(owner: cast.sam, outsiders: [cast.eve], () => {
-      cast.dee.post_call(
-        Server.responses.send(Seen.of(page_of(cast.dee, id).subject), [], exactly(1), 9_000, "Cash")
-      )
+      cast.dee.post_call(response_call(page_of(cast.dee, id), 9_000, note: "Cash"))
     })
 
     respond(cast.eve, id, 400)
@@ -97,9 +92,7 @@ test "a dealer who has become an engineer can't tell that their old bid has been
     give_post(signed_in("admin"), "dee", :engineer(cast.mesa))
     _ = worlds.secretly(owner: cast.sam, outsiders: [cast.dee], () => {
       respond(rival, dropped, 9_000)
-      rival.post_call(
-        Server.responses.send(Seen.of(page_of(rival, kept).subject), [], exactly(1), 9_000, "Cash")
-      )
+      rival.post_call(response_call(page_of(rival, kept), 9_000, note: "Cash"))
     })
 
     take_back(cast.dee, dropped)
@@ -112,14 +105,12 @@ test "an engineer can't tell what a request from a closer circle says" {
   two_worlds.run(play, worlds => {
     cast = new_cast()
     id = list_item(cast.sam)
-    seen = Seen.of(page_of(cast.eve, id).subject)
+    page = page_of(cast.eve, id)
     _ = worlds.secretly_either(
       owner: cast.sam,
       outsiders: [cast.gus],
-      () => cast.eve.post_call(Server.responses.send(seen, [], exactly(1), 10, "A seal")),
-      () => cast.eve.post_call(
-        Server.responses.send(seen, [], exactly(1), 90_000, "A whole new pump")
-      ),
+      () => cast.eve.post_call(response_call(page, 10, note: "A seal")),
+      () => cast.eve.post_call(response_call(page, 90_000, note: "A whole new pump")),
     )
 
     respond(cast.gus, id, 400)
@@ -135,14 +126,14 @@ test "an engineer can't tell that a rival has asked, or for how much" {
   two_worlds.run(play, worlds => {
     cast = new_cast()
     (id, rival) = (list_item(cast.sam), invited("gil", :engineer(cast.gannet)))
-    seen = Seen.of(page_of(rival, id).subject)
-    higher = Server.responses.send(seen, [], exactly(1), 41_873.55, "A new one")
+    page = page_of(rival, id)
+    higher = response_call(page, 41_873.55)
     if against_a_lower_request {
       _ = worlds.secretly_either(
         owner: cast.sam,
         outsiders: [cast.gus],
         () => rival.post_call(higher),
-        () => rival.post_call(Server.responses.send(seen, [], exactly(1), 10_000, "A new one")),
+        () => rival.post_call(response_call(page, 10_000)),
       )
     } else {
       _ = worlds.secretly(owner: cast.sam, outsiders: [cast.gus], () => rival.post_call(higher))
@@ -200,12 +191,12 @@ test "engineers and dealers can't tell who took some of a lot, or for how much" 
     cast = new_cast()
     outsiders = [copy cast.gus, copy cast.dee]
     (id, eli) = (list_item(cast.sam, casing()), invited("eli", :engineer(cast.mesa)))
-    (by_eve, by_eli) = (Seen.of(page_of(cast.eve, id).subject), Seen.of(page_of(eli, id).subject))
+    (by_eve, by_eli) = (page_of(cast.eve, id), page_of(eli, id))
     _ = worlds.secretly_either(
       owner: cast.sam,
       outsiders: outsiders,
-      () => cast.eve.post_call(Server.responses.send(by_eve, [], exactly(10), 18_000, "Well 12")),
-      () => eli.post_call(Server.responses.send(by_eli, [], up_to(10), 5_000, "Well 7")),
+      () => cast.eve.post_call(response_call(by_eve, 18_000, want: exactly(10), note: "Well 12")),
+      () => eli.post_call(response_call(by_eli, 5_000, want: up_to(10), note: "Well 7")),
     )
 
     release(cast.sam, id, 0, quantity: 10)

@@ -1,5 +1,5 @@
 // A lot that several takers share. Unless a test says otherwise, it's 120 joints of casing.
-import calls { Edit, Seen }
+import calls { Edit }
 import tasks
 import server/scenarios { TestClient, checkpoint }
 import ../share/items { Item }
@@ -7,13 +7,12 @@ import ../share/payoffs { Totals }
 import ../share/portions { Portion }
 import ./cast {
   ask, casing, decline, exactly, fates_of, line_of, list_item, mail_to, new_cast, new_photo,
-  page_of, release, remove_photo, take_back, totals_of, up_to,
+  page_of, release, remove_photo, response_call, take_back, totals_of, up_to,
 }
 import ./decisions
 import ./listings
 import ./main { play }
 import ./people { invited }
-import ./responses
 
 with scenarios
 
@@ -131,15 +130,15 @@ test "a quantity is from 1 to what's left, even in a call that skips the page" {
   play(() => {
     cast = new_cast()
     id = list_item(cast.sam, casing())
-    seen = Seen.of(page_of(cast.dee, id).subject)
+    page = page_of(cast.dee, id)
     ask(cast.eve, id, exactly(10), 18_000)
     release(cast.sam, id, 0, quantity: 10)
     for want in [exactly(120), up_to(111)] {
-      expect cast.dee.send(Server.responses.send(seen, [], want, 900, "")) fails e
+      expect cast.dee.send(response_call(page, 900, want: want, note: "")) fails e
         and e.message == "Only 110 joints are left."
     }
 
-    fitting = cast.dee.new_call(Server.responses.send(seen, [], exactly(110), 900, ""))
+    fitting = cast.dee.new_call(response_call(page, 900, want: exactly(110), note: ""))
     for (quantity, status) in [("0", 400), ("2.5", 400), ("-1", 400), ("110", 200)] {
       body = fitting.body.replace(`"quantity":110`, `"quantity":` + quantity)
       expect cast.dee.post("/_calls/responses/send", body).status() == status
@@ -153,13 +152,13 @@ test "if a response is changed as it's released, its author doesn't end up with 
     cast = new_cast()
     id = list_item(cast.sam, casing())
     ask(cast.eve, id, exactly(10), 18_000)
-    seen = Seen.of(page_of(cast.eve, id).subject)
+    page = page_of(cast.eve, id)
     simulate(only: [], () => {
       replies = tasks.map_index(2, i => {
         if i == 0 {
           cast.sam.post_call(Server.decisions.release(id, 0, 10, ""))
         } else {
-          cast.eve.post_call(Server.responses.send(seen, [], exactly(15), 27_000, "A few more"))
+          cast.eve.post_call(response_call(page, 27_000, want: exactly(15), note: "A few more"))
         }
       })
 

@@ -1,26 +1,10 @@
-import ../share/circles { Circle, Schedule }
+import ../share/circles { Schedule }
 import ../share/items { Reason }
-import ../share/money { Amount }
 import ../share/portions { Portion }
-import ../share/posts { Post }
-import ./cast { exactly, pump }
+import ./cast { pump, sample_response }
 import ./records { Release, Stage, Status }
 
 const made_at = Moment.epoch()
-
-fn response(circle: Circle, amount: Amount, status: Status = :waiting) -> Response {
-  post = if circle is :dealers { Post.dealer("Dee Salvage") } else { :engineer("mesa") }
-  Response {
-    author_id: "",
-    post,
-    circle,
-    want: exactly(1),
-    amount,
-    note: "A new one",
-    made_at,
-    status,
-  }
-}
 
 fn decision(reason: Reason) -> Decision { Decision { by: "sam", at: made_at, reason } }
 
@@ -32,12 +16,12 @@ fn standings_at(stage: Stage, first: Status = :waiting) -> List<Standing> {
     schedule: Schedule { listed_at: made_at, field_days: 0, company_days: 0 },
     item: pump(),
     responses: [
-      response(:dealers, 900),
-      response(:field, 500, :declined(decision("Too small"))),
-      response(:company, 100),
-      response(:field, 400, :taken_back(made_at)),
-      response(:company, 100),
-      response(:field, 1, first),
+      sample_response(:dealers, 900),
+      Response { ..sample_response(:field, 500), status: :declined(decision("Too small")) },
+      sample_response(:company, 100),
+      Response { ..sample_response(:field, 400), status: :taken_back(made_at) },
+      sample_response(:company, 100),
+      Response { ..sample_response(:field, 1), status: first },
     ],
     stage,
   })

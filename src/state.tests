@@ -6,7 +6,7 @@ import ../share/circles { Circle, Schedule }
 import ../share/items { Quantity }
 import ../share/money { Amount }
 import ../share/portions { Portion, Want }
-import ./cast { casing, exactly, pump, up_to }
+import ./cast { casing, exactly, pump, sample_response, up_to }
 import ./records { Decision, Release, Response, Stage, Status }
 
 const mesa = OilField { name: "Red Mesa", division: "Permian" }
@@ -31,14 +31,10 @@ fn sample_state() -> State {
 }
 
 fn response(author_id: Str, circle: Circle, on_day: Int, amount: Amount = 100) -> Response {
-  post = sample_state().post_of(author_id)
   Response {
+    ..sample_response(circle, amount),
     author_id,
-    post,
-    circle,
-    want: exactly(1),
-    amount,
-    note: "A new one",
+    post: sample_state().post_of(author_id),
     made_at: day(on_day),
     photo_ids: some([]),
   }
