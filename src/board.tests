@@ -88,6 +88,22 @@ test "the board is searched by every word, and narrowed by kind" with test_tabs 
   })
 }
 
+test "the board's search finds a reference in lower case, and a field" with test_tabs {
+  play(() => {
+    cast = new_cast()
+    id = list_item(cast.sam, casing())
+    _ = list_item(cast.sam, pump("Triplex pump"))
+    _ = list_item(invited("kit", :storekeeper(cast.gannet)), pump("Mud pump"))
+    tab = cast.dee.open_tab("/")
+    tab.type("Search", id.lower_ascii())
+    expect tab.texts(css(titles)) == ["Casing"]
+    tab.type("Search", "gannet pump")
+    expect tab.texts(css(titles)) == ["Mud pump"]
+    expect tab.texts(css(".segmented button"))
+      == ["All 1", "Pumps 1", "Valves 0", "Pipe 0", "Other 0"]
+  })
+}
+
 test "the second page starts where the first one ends, and there's none after it" with test_tabs {
   play(() => {
     sam = new_cast().sam

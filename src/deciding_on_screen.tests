@@ -33,6 +33,30 @@ test "the line is ranked by circle and then value, and only its first can be rel
   })
 }
 
+test "a release's note is shown to its taker, and a dealer is only told that they were outranked" {
+  play(() => {
+    cast = new_cast()
+    id = list_item(cast.sam)
+    respond(cast.gus, id, 7_000, note: "Pump for well 7")
+    respond(cast.dee, id, 9_000)
+    tab = cast.sam.open_tab("/listings/{id}")
+    tab.click("Withdraw")
+    expect tab.has_text(css("dialog"), "2 people are waiting, and will see your reason.")
+    tab.click("Cancel")
+    tab.click("Release to gus")
+    tab.type("How to collect it (optional)", "Gate 2")
+    tab.click("Release item")
+    expect tab.is_visible("$7,000 saved") and tab.is_visible("Their request: Pump for well 7")
+    for screen in [tab, cast.gus.open_tab("/listings/{id}")] {
+      expect screen.texts(css(".quote > *")) == ["Gate 2", "sam, Mar 1, 2027, 9:00 AM"]
+    }
+
+    dealer = cast.dee.open_tab("/listings/{id}")
+    expect dealer.is_visible("Went to another") and not dealer.screen().contains("Gate 2")
+    expect dealer.is_visible("The item went to a response that ranked higher.")
+  })
+}
+
 test "a request is declined only with a reason, and the item can then go to a dealer" {
   play(() => {
     cast = new_cast()

@@ -4,7 +4,8 @@ import server/scenarios { kill, start, wait }
 import ../share/items { Item }
 import ./account { signed_in }
 import ./cast {
-  ask, casing, decline, edit_item, exactly, list_item, new_cast, pump, respond, take_back,
+  add_photo, ask, casing, decline, edit_item, exactly, list_item, new_cast, pump, respond,
+  take_back,
 }
 import ./main { play }
 
@@ -65,6 +66,28 @@ test "a request for a pump isn't shown as for one joint of the casing that it's 
     // The listing is what it answered again.
     edit_item(cast.sam, id, pump())
     expect not cast.sam.open_tab("/listings/{id}").is_visible(words)
+  })
+}
+
+test "a new photo isn't an edit, but a new place where it's kept is" {
+  play(() => {
+    cast = new_cast()
+    id = list_item(cast.sam, casing())
+    ask(cast.eve, id, exactly(100), 180_000)
+    decline(cast.sam, id, 0, "Too many")
+    add_photo(cast.sam, id)
+    for address in ["/listings/{id}", "/sent"] {
+      expect not cast.eve.open_tab(address).is_visible(words)
+    }
+
+    edit_item(cast.sam, id, Item { ..casing(), location: "Rack C" })
+    for (tab, part) in [
+      (cast.eve.open_tab("/listings/{id}"), css(".history")),
+      (cast.eve.open_tab("/sent"), css("tbody")),
+      (cast.sam.open_tab("/listings/{id}"), css(".record")),
+    ] {
+      expect tab.has_text(part, words) and tab.has_text(part, "100 joints")
+    }
   })
 }
 

@@ -59,6 +59,22 @@ test "an admin invites an engineer, makes them an admin, demotes them and disabl
   })
 }
 
+test "withdrawing an invitation ends its link, and frees its address" with test_tabs {
+  play(() => {
+    (field, admin, since) = (add_field("Red Mesa"), signed_in("admin"), checkpoint())
+    invitation = Invitation { name: "ann", email: "ann@example.com", post: :storekeeper(field) }
+    admin.send(Server.people.invite(invitation))
+    code = mailed_code("ann", since)
+    office = admin.open_tab("/people")
+    office.click("More for ann@example.com")
+    office.click("Withdraw invitation")
+    expect office.texts(css("tbody td:first-child small")) == ["admin@example.com"]
+    expect anonymous().send(Server.reset.set_password(code, "a-password")) fails e
+      and e.message == "This link has been used or has expired."
+    expect invited("ann", :engineer(field)).send(Server.account.me()).post == :engineer(field)
+  })
+}
+
 test "someone who joins waits until an admin gives them a post" with test_tabs {
   play(() => {
     dee = joined("dee")

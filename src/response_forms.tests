@@ -6,8 +6,8 @@ import ../share/items { Item }
 import ../share/posts { Post }
 import ./account { signed_in }
 import ./cast {
-  add_photo, ask, casing, decline, edit_item, every_post, exactly, line_of, list_item, new_cast,
-  new_photo, page_of, pump, release, remove_photo, respond, up_to, waiting_terms,
+  add_photo, ask, casing, decline, edit_item, every_post, exactly, fates_of, line_of, list_item,
+  new_cast, new_photo, page_of, pump, release, remove_photo, respond, up_to, waiting_terms,
 }
 import ./form_filling {
   Contents, amount_field, contents, fewer_box, fill_in, press_send, press_send_slowly,
@@ -111,6 +111,54 @@ test "an engineer requests an item, waits, and changes their mind" {
   })
 }
 
+test "Cancel forgets a change, and taking back leaves a fresh form" {
+  play(() => {
+    cast = new_cast()
+    id = list_item(cast.sam, casing())
+    ask(cast.dee, id, exactly(10), 5_000, note: "Cash")
+    tab = cast.dee.open_tab("/listings/{id}")
+    as_sent = tab.texts(css(".respond"))
+    tab.click("Change")
+    fill_in(tab, quantity: "30", takes_fewer: true, amount: "9000")
+    tab.click("Cancel")
+    expect tab.texts(css(".respond")) == as_sent
+    expect tab.texts(css(".respond :is(.figure, .want, .typed)"))
+      == ["$5,000", "For 10 joints, and won't take fewer", "Cash"]
+    tab.click("Change")
+    expect contents(tab) == Contents { quantity: "10", amount: "5000.00", note: "Cash" }
+
+    tab.click("Cancel")
+    tab.click("Take back")
+    expect tab.is_visible("Take back your bid?")
+    tab.click("Yes, take it back")
+    expect contents(tab) == Contents { quantity: "120" } and not tab.is_visible("Cancel")
+    expect fates_of(cast.sam, id) == [:taken_back]
+  })
+}
+
+test "a dealer who has had all but one joint bids for that one, which closes the listing" {
+  play(() => {
+    cast = new_cast()
+    id = list_item(cast.sam, casing())
+    ask(cast.dee, id, exactly(119), 59_500)
+    release(cast.sam, id, 0, quantity: 119)
+    tab = cast.dee.open_tab("/listings/{id}")
+    expect tab.texts(css(".respond h2")) == ["Bid for more"] and contents(tab).quantity == "1"
+    fill_in(tab, quantity: "2", amount: "1000")
+    press_send(tab)
+    expect tab.is_visible("Only 1 joint is left.")
+    fill_in(tab, quantity: "1")
+    press_send(tab)
+
+    keeper = cast.sam.open_tab("/listings/{id}")
+    keeper.click("Release to dee")
+    expect keeper.texts(css("dialog p")) == [
+      "Casing: 1 joint goes to Dee Salvage. The company recovers $1,000.",
+      "None will remain. This closes the listing, and can't be undone.",
+    ]
+  })
+}
+
 test "whatever post someone is given, they see their own waiting response and can take it back" {
   set_time_limit(5m)
   play(() => {
@@ -183,6 +231,20 @@ fn take_detour(tab: BrowserTab, id: Str, detour: Detour, meanwhile: fn()) {
   }
 
   wait(3s)
+}
+
+test "a reload empties the form and quotes what was typed, even if nothing has changed" {
+  play(() => {
+    cast = new_cast()
+    tab = cast.eve.open_tab("/listings/{list_item(cast.sam, casing())}")
+    fill_in(tab, amount: "60000", note: "Casing for well 7")
+    tab.reload()
+    wait(3s)
+    expect contents(tab) == Contents { quantity: "120" }
+    expect tab.texts(css("[role=status], [role=alert]")).any(notice => {
+      notice.contains("Casing for well 7") and notice.contains("60000")
+    })
+  })
 }
 
 test "an amount that was typed for 120 joints isn't sent for 20 or 240 after a reload or Back" {

@@ -68,6 +68,20 @@ test "a shared lot shows what's left and who is next, and then its releases and 
   })
 }
 
+test "an open lot that nobody is waiting for names no taker and no value, even after a release"
+    with test_tabs {
+  play(() => {
+    cast = new_cast()
+    id = list_item(cast.sam, casing())
+    ask(cast.eve, id, exactly(10), 18_000)
+    release(cast.sam, id, 0, quantity: 10)
+    tab = cast.sam.open_tab("/yard")
+    expect tab.texts(css("tbody td:first-child small")) == ["{id} · 110 of 120 joints left"]
+    expect tab.texts(css("tbody td:nth-child(n+4)")) == ["", "Nobody yet", ""]
+    expect tab.texts(css("header nav [aria-current]")) == ["My yard"]
+  })
+}
+
 test "a lot whose rest was withdrawn shows its one taker, and a total can pass the largest amount"
     with test_tabs {
   play(() => {
