@@ -1,5 +1,5 @@
-// How a listing may change. `State.rules` holds every change to these. They're written apart from
-// the mutations' own checks, so that one slip can't be in both.
+// How a listing may change. `State.rules` holds every change to these, in the same groups and
+// order. They're written apart from the mutations' own checks, so that one slip can't be in both.
 import server/members { Members }
 import ../share/circles { circle_of }
 import ../share/portions { Portion }
@@ -11,6 +11,8 @@ import ./words { has_words }
 pub data Actor { id: Text, post: Post, now: Moment }
 
 fn Actor.keeps(self, listing: Listing) -> Bool { @post == :storekeeper(listing.field_id) }
+
+// ## Listings
 
 pub fn starts_properly(listing: Listing, actor: Actor) -> Bool {
   actor.keeps(listing)
@@ -26,28 +28,16 @@ pub fn keeps_its_terms(was: Listing, edited: Listing) -> Bool {
     and edited.schedule == was.schedule
 }
 
-pub fn may_change_photos(listing: Listing, actor: Actor) -> Bool {
-  actor.keeps(listing) and listing.stage is :open
+pub fn is_edited_fairly(was: Listing, edited: Listing, actor: Actor) -> Bool {
+  edited.item == was.item or (actor.keeps(was) and not was.responses.any(holds_to_the_listing))
 }
 
 // Whether its author is waiting for the item as it was shown, or has been given some.
 fn holds_to_the_listing(response: Response) -> Bool { response.status is :waiting | :accepted(_) }
 
-// This goes for replacing a photo as well as removing it.
-pub fn may_lose_photo(listing: Listing, photo_id: Str) -> Bool {
-  listing.responses.all(it => not holds_to_the_listing(it) or not it.was_sent_with(photo_id))
-}
+pub fn stays_closed(was: Listing, edited: Listing) -> Bool { was.stage is :open or edited == was }
 
-// The rule above rests on this one.
-pub fn records_photos(was: Listing, edited: Listing, photo_ids: List<Text>) -> Bool {
-  every number in was.responses.size..edited.responses.size {
-    edited.responses[number].photo_ids == photo_ids
-  }
-}
-
-pub fn is_edited_fairly(was: Listing, edited: Listing, actor: Actor) -> Bool {
-  edited.item == was.item or (actor.keeps(was) and not was.responses.any(holds_to_the_listing))
-}
+// ## Responses
 
 // Each new response is the actor's own, and comes from a circle that the listing has reached.
 pub fn is_answered_in_turn(was: Listing, edited: Listing, actor: Actor) -> Bool {
@@ -83,7 +73,7 @@ pub fn has_one_waiting_each(listing: Listing) -> Bool {
 }
 
 // A response is never removed or reworded. Only its status can change, and where its item is kept,
-// which the next rule covers.
+// which `keeps_what_was_answered` covers.
 pub fn keeps_responses(was: Listing, edited: Listing) -> Bool {
   edited.responses.size >= was.responses.size and every number in 0..was.responses.size {
     later = edited.responses[number]
@@ -105,6 +95,8 @@ pub fn keeps_what_was_answered(was: Listing, edited: Listing) -> Bool {
     }
   }
 }
+
+// ## Endings
 
 // A response ends once, so a reason or a release that's been recorded is never replaced.
 pub fn ends_responses_fairly(was: Listing, edited: Listing, actor: Actor) -> Bool {
@@ -143,16 +135,6 @@ pub fn gives_reasons(was: Listing, edited: Listing) -> Bool {
   }
 }
 
-// The last four together, for the mutations' claims.
-pub spec fn leaves_the_record(was: Listing, edited: Listing, actor: Actor) -> Bool {
-  keeps_responses(was, edited)
-    and keeps_what_was_answered(was, edited)
-    and ends_responses_fairly(was, edited, actor)
-    and gives_reasons(was, edited)
-}
-
-pub fn stays_closed(was: Listing, edited: Listing) -> Bool { was.stage is :open or edited == was }
-
 // Withdrawing is a change of its own, so it turns down just those who were waiting.
 pub fn is_closed_by_keeper(was: Listing, edited: Listing, actor: Actor) -> Bool {
   if was.stage is not :open { return true }
@@ -168,7 +150,8 @@ pub fn is_closed_by_keeper(was: Listing, edited: Listing, actor: Actor) -> Bool 
 
 // ## Releases
 
-// The first release that a change makes, and its response's number. The next rule allows no second.
+// The first release that a change makes, and its response's number. `releases_alone` allows no
+// second.
 pub fn release_in(was: Listing, edited: Listing) -> (Size, Release)? {
   spec size = min(was.responses.size, edited.responses.size)
   claim if result is some((number, release)) {
@@ -201,10 +184,17 @@ pub fn releases_alone(was: Listing, edited: Listing) -> Bool {
   }
 }
 
-// A release leaves a listing open unless it takes the last, and nothing else marks one as released.
-pub fn closes_with_the_last(was: Listing, edited: Listing) -> Bool {
-  takes_the_last = release_in(was, edited) is not none and edited.left() == 0
-  was.stage is not :open or (edited.stage is :released(_)) == takes_the_last
+// This is a harm that sharing a lot could do, so it's said apart from `gives_its_share`.
+// A listing starts with nothing released, so it's enough that no edit is the first to overdraw it.
+pub fn stays_within_the_lot(was: Listing, edited: Listing) -> Bool {
+  edited.left() >= 0 or was.left() < 0
+}
+
+// Like `stays_within_the_lot`, this names a harm, with no mention of how a lot is shared.
+pub fn gives_only_what_was_agreed(was: Listing, edited: Listing) -> Bool {
+  (number, release) = release_in(was, edited) else return true
+  (want, given) = (was.responses[number].want, release.portion.quantity)
+  given == want.quantity or (given < want.quantity and want.takes_fewer)
 }
 
 // A release gives what was asked, or else all that's left, for that share of the amount rounded up.
@@ -215,16 +205,18 @@ pub fn gives_its_share(was: Listing, edited: Listing) -> Bool {
   quantity == min(asked, was.left()) and (amount.units - 1) * asked < due <= amount.units * asked
 }
 
-// The next two are the harms that sharing a lot could do, said with no mention of how it's shared.
-// A listing starts with nothing released, so it's enough that no edit is the first to overdraw it.
-pub fn stays_within_the_lot(was: Listing, edited: Listing) -> Bool {
-  edited.left() >= 0 or was.left() < 0
+// A release leaves a listing open unless it takes the last, and nothing else marks one as released.
+pub fn closes_with_the_last(was: Listing, edited: Listing) -> Bool {
+  takes_the_last = release_in(was, edited) is not none and edited.left() == 0
+  was.stage is not :open or (edited.stage is :released(_)) == takes_the_last
 }
 
-pub fn gives_only_what_was_agreed(was: Listing, edited: Listing) -> Bool {
-  (number, release) = release_in(was, edited) else return true
-  (want, given) = (was.responses[number].want, release.portion.quantity)
-  given == want.quantity or (given < want.quantity and want.takes_fewer)
+// This follows from `goes_to_first_in_line`. It's the harm that matters most, so it's also said by
+// itself, with no mention of the ranking.
+pub fn puts_the_company_first(was: Listing, edited: Listing) -> Bool {
+  (number, _) = release_in(was, edited) else return true
+  edited.responses[number].post is not :dealer(_)
+    or edited.responses.all(it => it.post is :dealer(_) or it.status is not :waiting)
 }
 
 pub fn goes_to_first_in_line(was: Listing, edited: Listing, actor: Actor) -> Bool {
@@ -243,16 +235,9 @@ pub fn goes_to_first_in_line(was: Listing, edited: Listing, actor: Actor) -> Boo
   }
 }
 
-// This follows from the rule above. It's the harm that matters most, so it's also said by itself,
-// with no mention of the ranking.
-pub fn puts_the_company_first(was: Listing, edited: Listing) -> Bool {
-  (number, _) = release_in(was, edited) else return true
-  edited.responses[number].post is not :dealer(_)
-    or edited.responses.all(it => it.post is :dealer(_) or it.status is not :waiting)
-}
-
-// The rules above go by the post that a response was made from. This goes by the one that its
-// author has now, so a dealer can't get an item through a request from their time in the company.
+// `puts_the_company_first` goes by the post that a response was made from. This goes by the one
+// that its author has now, so a dealer can't get an item through a request from their time in the
+// company.
 pub fn only_sells_to_dealers(was: Listing, edited: Listing, post_of: fn(Str) -> Post) -> Bool {
   (number, _) = release_in(was, edited) else return true
   chosen = edited.responses[number]
@@ -271,4 +256,32 @@ pub fn goes_to_someone_present(
   account = accounts.get(chosen.author_id) else return false
   circle = circle_of(post_of(chosen.author_id), was.field_id) else return false
   not account.disabled and was.schedule.has_reached(circle, release.at)
+}
+
+// ## Photos
+
+pub fn may_change_photos(listing: Listing, actor: Actor) -> Bool {
+  actor.keeps(listing) and listing.stage is :open
+}
+
+// `may_lose_photo` goes by what this has each response record.
+pub fn records_photos(was: Listing, edited: Listing, photo_ids: List<Text>) -> Bool {
+  every number in was.responses.size..edited.responses.size {
+    edited.responses[number].photo_ids == photo_ids
+  }
+}
+
+// This goes for replacing a photo as well as removing it.
+pub fn may_lose_photo(listing: Listing, photo_id: Str) -> Bool {
+  listing.responses.all(it => not holds_to_the_listing(it) or not it.was_sent_with(photo_id))
+}
+
+// ## For the mutations' claims
+
+// Each response stays as it was sent, or else is ended fairly and with a reason.
+pub spec fn leaves_the_record(was: Listing, edited: Listing, actor: Actor) -> Bool {
+  keeps_responses(was, edited)
+    and keeps_what_was_answered(was, edited)
+    and ends_responses_fairly(was, edited, actor)
+    and gives_reasons(was, edited)
 }

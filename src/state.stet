@@ -3,7 +3,7 @@
 import server/backend_uploads { SavedFile }
 import server/members
 import server/private_rows { Private }
-import server/saved_state
+import server/saved_state { Tx }
 import server/store
 import ../share/posts { FieldId, Name, Post }
 import ./records { Listing }
@@ -79,184 +79,220 @@ pub State is saved_state.Stored {
   staff_role = Role.admin.rank()  // The lowest rank for an export that takes `Staff`.
 
   // This runs after every change, whichever mutation, job or sign-up made it. If a rule is broken,
-  // nothing is saved.
-  fn rules(before: State, after: State, edit tx: saved_state.Tx) {
-    State { people, oil_fields, listings, photos } = after
-    actor = Actor { id: tx.user_id, post: before.post_of(tx.user_id), now: tx.now }
+  // nothing is saved. `keeps_rule` tests a rule then, and the line after it has that rule proved of
+  // every change that the code can make.
+  fn rules(before: State, after: State, edit tx: Tx) {
+    // A new table won't compile until it's listed here, so give it rules too.
+    State { people, oil_fields, listings: _, photos: _ } = after
     is_admin = tx.role >= Role.admin.rank()
 
-    is_joining = people.all_changes(before.people, (id, was, person) => {
-      id == tx.user_id and was is none and person?.post == :unplaced
-    })
+    // Keep at least one rule in this function itself. Only then does Stet prove those of the
+    // functions that it calls for each change, and not for any two states at all.
+    var kept = tx.keeps_rule(
+      "only an admin gives out posts",
+      is_admin or people.all_changes(before.people, (id, was, person) => {
+        id == tx.user_id and was is none and person?.post == :unplaced  // They've just joined.
+      }),
+    )
+    proved require kept
 
-    kept_posts = tx.keeps_rule("only an admin gives out posts", is_admin or is_joining)
-    proved require kept_posts
+    kept = tx.keeps_rule(
+      "only an admin edits the fields, and none is removed",
+      oil_fields.all_changes(before.oil_fields, (_, _, field) => is_admin and field is not none),
+    )
+    proved require kept
 
-    fields_in_order =
-      oil_fields.all_changes(before.oil_fields, (_, _, field) => is_admin and field is not none)
-    kept_fields =
-      tx.keeps_rule("only an admin edits the fields, and none is removed", fields_in_order)
-    proved require kept_fields
+    actor = Actor { id: tx.user_id, post: before.post_of(tx.user_id), now: tx.now }
+    guard_listings(before, after, actor, edit tx)
+    guard_responses(before, after, actor, edit tx)
+    guard_endings(before, after, actor, edit tx)
+    guard_releases(before, after, actor, edit tx)
+    guard_photos(before, after, actor, edit tx)
+  }
+}
 
-    own_photos = photos.all_changes(before.photos, ((id, _), _, _) => {
-      listings.get(id) is some(stored) and rules.may_change_photos(unsealed(stored), actor)
-    })
+// ## The rules on listings
+// What each one tests is in rules.stet, in the same groups and order.
 
-    kept_photos = tx.keeps_rule("only its storekeeper changes an open listing's photos", own_photos)
-    proved require kept_photos
-
-    starts_properly = listings.all_changes(before.listings, (_, was, edited) => {
+fn guard_listings(before: State, after: State, actor: Actor, edit tx: Tx) {
+  var kept = tx.keeps_rule(
+    "a listing is started today by its storekeeper, and never removed",
+    after.listings.all_changes(before.listings, (_, was, edited) => {
       edited is some(stored) and (was is not none or rules.starts_properly(unsealed(stored), actor))
-    })
+    }),
+  )
+  proved require kept
 
-    kept_start = tx.keeps_rule(
-      "a listing is started today by its storekeeper, and never removed",
-      starts_properly,
-    )
-    proved require kept_start
-
-    // The savings go by a row's owner, since head office can't always look inside it.
-    filed_properly = listings.all_changes(before.listings, (_, _, edited) => {
+  // The savings go by a row's owner, since head office can't always look inside it.
+  kept = tx.keeps_rule(
+    "a listing is filed under its own field",
+    after.listings.all_changes(before.listings, (_, _, edited) => {
       if edited is some(stored) { stored.owner == unsealed(stored).field_id } else { true }
-    })
+    }),
+  )
+  proved require kept
 
-    kept_filing = tx.keeps_rule("a listing is filed under its own field", filed_properly)
-    proved require kept_filing
+  kept = tx.keeps_rule(
+    "a listing's field and days never change",
+    all_edits(before, after, rules.keeps_its_terms),
+  )
+  proved require kept
 
-    keeps_its_terms = all_edits(before, after, rules.keeps_its_terms)
-    kept_terms = tx.keeps_rule("a listing's field and days never change", keeps_its_terms)
-    proved require kept_terms
+  kept = tx.keeps_rule(
+    "only its storekeeper edits an item, while nobody waits or has had any",
+    all_edits(before, after, (was, edited) => rules.is_edited_fairly(was, edited, actor)),
+  )
+  proved require kept
 
-    fair_edit =
-      all_edits(before, after, (was, edited) => rules.is_edited_fairly(was, edited, actor))
-    kept_fair_edit = tx.keeps_rule(
-      "only its storekeeper edits an item, while nobody waits or has had any",
-      fair_edit,
-    )
-    proved require kept_fair_edit
+  kept =
+    tx.keeps_rule("a closed listing never changes", all_edits(before, after, rules.stays_closed))
+  proved require kept
+}
 
-    in_turn =
-      all_edits(before, after, (was, edited) => rules.is_answered_in_turn(was, edited, actor))
-    kept_in_turn =
-      tx.keeps_rule("people answer as themselves, once a listing has reached them", in_turn)
-    proved require kept_in_turn
+fn guard_responses(before: State, after: State, actor: Actor, edit tx: Tx) {
+  var kept = tx.keeps_rule(
+    "people answer as themselves, once a listing has reached them",
+    all_edits(before, after, (was, edited) => rules.is_answered_in_turn(was, edited, actor)),
+  )
+  proved require kept
 
-    // A listing starts with no responses, so it's enough that no edit is the first to break this.
-    one_each = all_edits(before, after, (was, edited) => {
+  kept = tx.keeps_rule(
+    "nobody asks for more than is left",
+    all_edits(before, after, rules.asks_for_what_is_left),
+  )
+  proved require kept
+
+  // A listing starts with no responses, so it's enough that no edit is the first to break this.
+  kept = tx.keeps_rule(
+    "a person has one waiting response to a listing",
+    all_edits(before, after, (was, edited) => {
       rules.has_one_waiting_each(edited) or not rules.has_one_waiting_each(was)
-    })
+    }),
+  )
+  proved require kept
 
-    kept_one_each = tx.keeps_rule("a person has one waiting response to a listing", one_each)
-    proved require kept_one_each
+  kept = tx.keeps_rule(
+    "a response is never reworded or removed",
+    all_edits(before, after, rules.keeps_responses),
+  )
+  proved require kept
 
-    intact = all_edits(before, after, rules.keeps_responses)
-    kept_intact = tx.keeps_rule("a response is never reworded or removed", intact)
-    proved require kept_intact
+  kept = tx.keeps_rule(
+    "a response keeps the item that it answered",
+    all_edits(before, after, rules.keeps_what_was_answered),
+  )
+  proved require kept
+}
 
-    kept_answered = tx.keeps_rule(
-      "a response keeps the item that it answered",
-      all_edits(before, after, rules.keeps_what_was_answered),
-    )
-    proved require kept_answered
+// Who may end a response or close a listing, whether or not that's by a release.
+fn guard_endings(before: State, after: State, actor: Actor, edit tx: Tx) {
+  var kept = tx.keeps_rule(
+    "only its author or the storekeeper ends a response",
+    all_edits(before, after, (was, edited) => rules.ends_responses_fairly(was, edited, actor)),
+  )
+  proved require kept
 
-    fair =
-      all_edits(before, after, (was, edited) => rules.ends_responses_fairly(was, edited, actor))
-    kept_fair = tx.keeps_rule("only its author or the storekeeper ends a response", fair)
-    proved require kept_fair
+  kept =
+    tx.keeps_rule("a reason has something to read", all_edits(before, after, rules.gives_reasons))
+  proved require kept
 
-    kept_reasons =
-      tx.keeps_rule("a reason has something to read", all_edits(before, after, rules.gives_reasons))
-    proved require kept_reasons
+  kept = tx.keeps_rule(
+    "only its storekeeper closes a listing",
+    all_edits(before, after, (was, edited) => rules.is_closed_by_keeper(was, edited, actor)),
+  )
+  proved require kept
+}
 
-    kept_closed =
-      tx.keeps_rule("a closed listing never changes", all_edits(before, after, rules.stays_closed))
-    proved require kept_closed
+fn guard_releases(before: State, after: State, actor: Actor, edit tx: Tx) {
+  var kept = tx.keeps_rule(
+    "a release changes no other response",
+    all_edits(before, after, rules.releases_alone),
+  )
+  proved require kept
 
-    by_keeper =
-      all_edits(before, after, (was, edited) => rules.is_closed_by_keeper(was, edited, actor))
-    kept_by_keeper = tx.keeps_rule("only its storekeeper closes a listing", by_keeper)
-    proved require kept_by_keeper
+  kept = tx.keeps_rule(
+    "no more is released than was listed",
+    all_edits(before, after, rules.stays_within_the_lot),
+  )
+  proved require kept
 
-    kept_asking = tx.keeps_rule(
-      "nobody asks for more than is left",
-      all_edits(before, after, rules.asks_for_what_is_left),
-    )
-    proved require kept_asking
+  kept = tx.keeps_rule(
+    "nobody gets more than they asked for, or fewer unless they agreed",
+    all_edits(before, after, rules.gives_only_what_was_agreed),
+  )
+  proved require kept
 
-    kept_alone = tx.keeps_rule(
-      "a release changes no other response",
-      all_edits(before, after, rules.releases_alone),
-    )
-    proved require kept_alone
+  kept = tx.keeps_rule(
+    "a release gives all that it can, for that share of the amount",
+    all_edits(before, after, rules.gives_its_share),
+  )
+  proved require kept
 
-    kept_within = tx.keeps_rule(
-      "no more is released than was listed",
-      all_edits(before, after, rules.stays_within_the_lot),
-    )
-    proved require kept_within
+  kept = tx.keeps_rule(
+    "a listing is released just when the last of it goes",
+    all_edits(before, after, rules.closes_with_the_last),
+  )
+  proved require kept
 
-    kept_agreed = tx.keeps_rule(
-      "nobody gets more than they asked for, or fewer unless they agreed",
-      all_edits(before, after, rules.gives_only_what_was_agreed),
-    )
-    proved require kept_agreed
+  kept = tx.keeps_rule(
+    "no dealer gets what the company is waiting for",
+    all_edits(before, after, rules.puts_the_company_first),
+  )
+  proved require kept
 
-    kept_share = tx.keeps_rule(
-      "a release gives all that it can, for that share of the amount",
-      all_edits(before, after, rules.gives_its_share),
-    )
-    proved require kept_share
+  kept = tx.keeps_rule(
+    "an item goes to the first in line",
+    all_edits(before, after, (was, edited) => rules.goes_to_first_in_line(was, edited, actor)),
+  )
+  proved require kept
 
-    kept_open = tx.keeps_rule(
-      "a listing is released just when the last of it goes",
-      all_edits(before, after, rules.closes_with_the_last),
-    )
-    proved require kept_open
-
-    company_first = all_edits(before, after, rules.puts_the_company_first)
-    kept_company_first =
-      tx.keeps_rule("no dealer gets what the company is waiting for", company_first)
-    proved require kept_company_first
-
-    in_order =
-      all_edits(before, after, (was, edited) => rules.goes_to_first_in_line(was, edited, actor))
-    kept_in_order = tx.keeps_rule("an item goes to the first in line", in_order)
-    proved require kept_in_order
-
-    only_sold = all_edits(before, after, (was, edited) => {
+  kept = tx.keeps_rule(
+    "a dealer only gets an item by a bid",
+    all_edits(before, after, (was, edited) => {
       rules.only_sells_to_dealers(was, edited, id => before.post_of(id))
-    })
+    }),
+  )
+  proved require kept
 
-    kept_only_sold = tx.keeps_rule("a dealer only gets an item by a bid", only_sold)
-    proved require kept_only_sold
-
-    is_present = all_edits(before, after, (was, edited) => {
+  kept = tx.keeps_rule(
+    "an item goes to someone who can sign in and see it",
+    all_edits(before, after, (was, edited) => {
       rules.goes_to_someone_present(was, edited, tx.members, id => after.post_of(id))
-    })
+    }),
+  )
+  proved require kept
+}
 
-    kept_present = tx.keeps_rule("an item goes to someone who can sign in and see it", is_present)
-    proved require kept_present
+fn guard_photos(before: State, after: State, actor: Actor, edit tx: Tx) {
+  var kept = tx.keeps_rule(
+    "only its storekeeper changes an open listing's photos",
+    after.photos.all_changes(before.photos, ((id, _), _, _) => {
+      after.listings.get(id) is some(stored) and rules.may_change_photos(unsealed(stored), actor)
+    }),
+  )
+  proved require kept
 
-    has_record = listings.all_changes(before.listings, (id, was, edited) => {
+  kept = tx.keeps_rule(
+    "a response records the photos that were there",
+    after.listings.all_changes(before.listings, (id, was, edited) => {
       if was is some(earlier) and edited is some(later) {
         rules.records_photos(unsealed(earlier), unsealed(later), after.photo_ids(id))
       } else {
         true
       }
-    })
+    }),
+  )
+  proved require kept
 
-    kept_record = tx.keeps_rule("a response records the photos that were there", has_record)
-    proved require kept_record
-
-    photos_stay = photos.all_changes(before.photos, ((id, photo_id), was, _) => {
+  kept = tx.keeps_rule(
+    "a photo stays if those who had it wait or were accepted",
+    after.photos.all_changes(before.photos, ((id, photo_id), was, _) => {
       was is none
-        or (listings.get(id) is some(stored) and rules.may_lose_photo(unsealed(stored), photo_id))
-    })
-
-    kept_staying =
-      tx.keeps_rule("a photo stays if those who had it wait or were accepted", photos_stay)
-    proved require kept_staying
-  }
+        or (after.listings.get(id) is some(stored)
+          and rules.may_lose_photo(unsealed(stored), photo_id))
+    }),
+  )
+  proved require kept
 }
 
 // Whether the rule holds for every listing that has been edited, as it was and as it is now.
@@ -269,6 +305,8 @@ fn all_edits(before: State, after: State, rule: fn(Listing, Listing) -> Bool) ->
     }
   })
 }
+
+// ## Reading and saving rows
 
 // This tests nothing, so main.stet has a claim that lists who may call it.
 pub fn unsealed<T>(stored: Private<T>) -> read T {
