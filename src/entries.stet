@@ -8,6 +8,9 @@ import ./records { Listing }
 import ./standings { Standing, Verdict }
 import ./state { State }
 
+// A verdict as a page quotes it. `by` is the storekeeper's name.
+pub data SignedVerdict { by: Text, at: Moment, words: Text }
+
 // `unit` and `is_counted` go by the item as it was described when the response was sent.
 pub data Entry {
   key number: Size,
@@ -24,7 +27,7 @@ pub data Entry {
   fate: Fate,
   got: Portion?,
   place: Int?,
-  verdict: Verdict?,  // Its `by` is a name.
+  verdict: SignedVerdict?,
 }
 
 // `item` is the listing's, as it's described now.
@@ -46,12 +49,12 @@ pub fn Entry.new(db: State, item: Item, standing: Standing) -> Entry {
     fate,
     got: response.portion(),
     place,
-    verdict: verdict.map(it => named(db, it)),
+    verdict: verdict.map(it => SignedVerdict(db, it)),
   }
 }
 
-pub fn named(db: State, verdict: Verdict) -> Verdict {
-  Verdict { ..verdict, by: db.name_of(verdict.by) }
+pub fn SignedVerdict.new(db: State, verdict: Verdict) -> SignedVerdict {
+  SignedVerdict { by: db.name_of(verdict.keeper_id), at: verdict.at, words: verdict.words }
 }
 
 // Whether the entry says what that response did, and what became of it. Only claims use this.
@@ -69,6 +72,7 @@ pub spec fn is_true_of(db: State, listing: Listing, number: Size, entry: Entry) 
     and entry.made_at == response.made_at
     and standings.has_fate(listing, number, entry.fate)
     and entry.got == standings.portion_of(response)
-    and entry.verdict
-      == standings.verdict_on(listing, number).map(it => Verdict { ..it, by: db.name_of(it.by) })
+    and entry.verdict == standings.verdict_on(listing, number).map(it => {
+      SignedVerdict { by: db.name_of(it.keeper_id), at: it.at, words: it.words }
+    })
 }

@@ -6,7 +6,7 @@ import ../share/items { Item }
 import ../share/posts { FieldId }
 import ./access { Part }
 import ./decisions { Tally }
-import ./entries { Entry }
+import ./entries { Entry, SignedVerdict }
 import ./records { Listing }
 import ./responses { Subject }
 import ./standings { Verdict }
@@ -30,7 +30,7 @@ pub data ListingPage {
   entries: List<Entry>,
   own_waiting: Entry?,  // The viewer may have sent this from an earlier post.
   tally: Tally,
-  withdrawal: Verdict?,
+  withdrawal: SignedVerdict?,
 }
 
 export query one(user: User, db: State, now: Now, id: Text) -> ListingPage {
@@ -85,7 +85,7 @@ export query one(user: User, db: State, now: Now, id: Text) -> ListingPage {
     entries: visible.map(it => Entry(db, posting.item, it)),
     own_waiting: own.first_where(it => it.fate is :waiting).map(it => Entry(db, posting.item, it)),
     tally: Tally { id, responses: visible.size },
-    withdrawal: access.withdrawal(viewer, stored).map(it => entries.named(db, Verdict(it))),
+    withdrawal: access.withdrawal(viewer, stored).map(it => SignedVerdict(db, Verdict(it))),
   }
 }
 

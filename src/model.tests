@@ -437,24 +437,47 @@ fn World.compare_own_list(self, player: Player, seen: [Lot]) {
   expect shown == expected
 }
 
+// A name is "" if there's nobody to name.
+data YardSight {
+  id: Text,
+  waiting: Int,
+  first_in_line: Text,
+  first_cents: Int,
+  releases: Int,
+  only_taker: Text,
+  total_cents: Int,
+}
+
 fn World.compare_yard(self, player: Player, is_closed: Bool) {
-  var expected = List<(Text, Int, Int, Text, Int)>()
+  var expected = List<YardSight>()
   for lot in @lots {
     if not lot.is_overseen_by(player.post) or not lot.is_seen_by(player.post, @today) { continue }
     if (lot.closed_on is not none) != is_closed { continue }
     shown = lot.shown_to(player)
-    takers = shown.filter(it => it.fate is :accepted)
-    named = if is_closed { copy takers } else { shown.filter(it => it.place == 1) }
-    name: Text = if named.size == 1 { named[0].name } else { "" }
-    cents = named.sum(it => if is_closed { it.cents } else { it.amount.units })
-    expected.push((lot.id, shown.count(it => it.fate is :waiting), takers.size, name, cents))
+    (first, takers) =
+      (shown.first_where(it => it.place == 1), shown.filter(it => it.fate is :accepted))
+    expected.push(YardSight {
+      id: lot.id,
+      waiting: shown.count(it => it.fate is :waiting),
+      first_in_line: first?.name else "",
+      first_cents: first?.amount.units else 0,
+      releases: takers.size,
+      only_taker: if takers.size == 1 { takers[0].name } else { "" },
+      total_cents: takers.sum(it => it.cents),
+    })
   }
 
-  rows = player.client.send(Server.yard.list(is_closed)).rows.map(it => {
-    (it.id, it.waiting, it.releases, Text(it.taker?.name else ""), it.value?.units else 0)
+  rows = player.client.send(Server.yard.list(is_closed)).rows.map(it => YardSight {
+    id: it.id,
+    waiting: it.waiting,
+    first_in_line: it.first_in_line?.author.name else "",
+    first_cents: it.first_in_line?.amount.units else 0,
+    releases: it.releases,
+    only_taker: it.only_taker?.name else "",
+    total_cents: it.total?.units else 0,
   })
 
-  expect rows.sorted() == expected.sorted()
+  expect rows.sorted_by(it => it.id[..]) == expected.sorted_by(it => it.id[..])
 }
 
 fn World.compare_savings(self, player: Player) {

@@ -5,7 +5,7 @@ import ./ranking
 import ./records { Decision, Listing, Response }
 
 // What a storekeeper said in ending a response.
-pub data Verdict { by: Text, at: Moment, words: Text }
+pub data Verdict { keeper_id: Text, at: Moment, words: Text }
 
 // `place` counts from 1, and is none unless the response is in line.
 pub data Standing { number: Size, response: Response, fate: Fate, place: Int?, verdict: Verdict? }
@@ -42,7 +42,7 @@ fn outcome(listing: Listing, number: Size) -> (Fate, Verdict?) {
     (:taken_back(_), _) => (:taken_back, none)
     (:declined(decision), _) => (:declined, Verdict(decision))
     (:accepted(release), _) => {
-      (:accepted, Verdict { by: release.by, at: release.at, words: release.note })
+      (:accepted, Verdict { keeper_id: release.by, at: release.at, words: release.note })
     }
     (:waiting, :open) => (:waiting, none)
     (:waiting, :released(_)) => (:outranked, none)
@@ -51,7 +51,7 @@ fn outcome(listing: Listing, number: Size) -> (Fate, Verdict?) {
 }
 
 pub fn Verdict.new(decision: Decision) -> Verdict {
-  Verdict { by: decision.by, at: decision.at, words: decision.reason }
+  Verdict { keeper_id: decision.by, at: decision.at, words: decision.reason }
 }
 
 // ## What a standing has to say
@@ -91,11 +91,15 @@ pub spec fn portion_of(response: Response) -> Portion? {
 pub spec fn verdict_on(listing: Listing, number: Size) -> Verdict? {
   match (listing.responses[number].status, listing.stage) {
     (:declined(decision), _) | (:waiting, :withdrawn(decision)) => Verdict {
-      by: decision.by,
+      keeper_id: decision.by,
       at: decision.at,
       words: decision.reason,
     }
-    (:accepted(release), _) => Verdict { by: release.by, at: release.at, words: release.note }
+    (:accepted(release), _) => Verdict {
+      keeper_id: release.by,
+      at: release.at,
+      words: release.note,
+    }
     else => none
   }
 }

@@ -3,27 +3,30 @@ import fields
 import server/backend { Now, User }
 import server/private_rows { Private }
 import ../share/circles { Circle }
-import ../share/money { Money }
+import ../share/money { Amount, Money }
 import ./access { Viewer }
 import ./records { Listing, Response }
 import ./standings
 import ./state { State, unsealed }
 
-pub data Taker { name: Text, workplace: Text }
+// A response's author, and the field or firm that they sent it from.
+pub data Author { name: Text, workplace: Text }
 
-// While a listing is open, `taker` is whoever is first in line, and `value` is their amount. Once
-// it has closed, `taker` is its only one, and `value` is the total of its releases.
+pub data FirstInLine { author: Author, amount: Amount }
+
 pub data YardRow {
   key id: Text,
   title: Text,
   lot: Text,
   field: Text,
   reach: Circle,
+  listed_at: Moment,
+  closed_at: Moment?,
   waiting: Int,
+  first_in_line: FirstInLine?,
   releases: Int,
-  taker: Taker?,
-  value: Money?,
-  date: Moment,  // When it closed, or else when it was listed.
+  only_taker: Author?,  // This is none unless there has been just one release.
+  total: Money?,        // What its releases were worth, if there have been any.
 }
 
 pub YardRow is fields.Fields
@@ -43,7 +46,10 @@ export query list(user: User, db: State, now: Now, is_closed: Bool) -> Yard {
   viewer = access.viewer(db, user, now)
   overseen = access.overseen(db, viewer, is_closed)
   rows = overseen.filter_map(((id, stored)) => row_for(db, viewer, id, stored))
-  Yard { is_closed, rows: rows.sorted_by(it => (it.waiting == 0, -it.date.ms())) }
+  Yard {
+    is_closed,
+    rows: rows.sorted_by(it => (it.waiting == 0, -(it.closed_at else it.listed_at).ms())),
+  }
 }
 
 // How many of a storekeeper's listings have someone waiting.
@@ -63,19 +69,14 @@ fn row_for(db: State, viewer: Viewer, id: Str, stored: Private<Listing>) -> Yard
   }
 
   claim if result is some(row) and access.may_oversee(saved, viewer.post) {
-    if saved.stage is :open { names_the_first(db, saved, row) } else { sums_up(db, saved, row) }
+    names_the_first(db, saved, row) and sums_up(db, saved, row)
   }
 
   posting = try access.posting(viewer, stored)
   visible = access.visible_standings(viewer, stored)
   releases = visible.count(it => it.fate is :accepted)
-  is_open = posting.closed_at is none
-  leader = visible.first_where(it => if is_open {
-    it.place == 1
-  } else {
-    releases == 1 and it.fate is :accepted
-  })
-
+  first = visible.first_where(it => it.place == 1)
+  only_accepted = visible.first_where(it => releases == 1 and it.fate is :accepted)
   total = Money.units(visible.sum(it => it.response.portion()?.amount.units else 0))
   YardRow {
     id,
@@ -83,24 +84,30 @@ fn row_for(db: State, viewer: Viewer, id: Str, stored: Private<Listing>) -> Yard
     lot: posting.item.stock(posting.left),
     field: db.oil_field(posting.field_id).name,
     reach: posting.reach,
+    listed_at: posting.schedule.listed_at,
+    closed_at: posting.closed_at,
     waiting: visible.count(it => it.fate is :waiting),
-    releases,
-    taker: leader.map(it => Taker {
-      name: db.name_of(it.response.author_id),
-      workplace: db.workplace(it.response.post),
+    first_in_line: first.map(it => FirstInLine {
+      author: Author(db, it.response),
+      amount: it.response.amount,
     }),
-    value: if is_open { leader?.response.amount } else if releases > 0 { total } else { none },
-    date: posting.closed_at else posting.schedule.listed_at,
+    releases,
+    only_taker: only_accepted.map(it => Author(db, it.response)),
+    total: if releases > 0 { total } else { none },
   }
+}
+
+fn Author.new(db: State, response: Response) -> Author {
+  Author { name: db.name_of(response.author_id), workplace: db.workplace(response.post) }
 }
 
 // Only claims use these.
 spec fn names_the_first(db: State, listing: Listing, row: YardRow) -> Bool {
-  if row.taker is some(taker) {
+  if row.first_in_line is some(first) {
     any number in 0..listing.responses.size {
       standings.place_of(listing, number) == 1
-        and row.value?.units == listing.responses[number].amount.units
-        and taker.name == db.name_of(listing.responses[number].author_id)
+        and first.amount == listing.responses[number].amount
+        and first.author.name == db.name_of(listing.responses[number].author_id)
     }
   } else {
     every number in 0..listing.responses.size { standings.place_of(listing, number) != 1 }
@@ -109,10 +116,10 @@ spec fn names_the_first(db: State, listing: Listing, row: YardRow) -> Bool {
 
 spec fn sums_up(db: State, listing: Listing, row: YardRow) -> Bool {
   row.releases == listing.responses.count(it => it.status is :accepted(_))
-    and (row.value is not none) == (row.releases > 0)
-    and (row.taker is not none) == (row.releases == 1)
-    and (if row.value is some(total) { total.units == listing.responses.sum(cents_of) })
-    and if row.taker is some(taker) {
+    and (row.total is not none) == (row.releases > 0)
+    and (row.only_taker is not none) == (row.releases == 1)
+    and (if row.total is some(total) { total.units == listing.responses.sum(cents_of) })
+    and if row.only_taker is some(taker) {
       any it in listing.responses {
         it.status is :accepted(_) and taker.name == db.name_of(it.author_id)
       }

@@ -57,7 +57,7 @@ def run():
 
     timed(keeper, "decisions/release", id=listing_id, number=0, quantity=999_980, note=LONGEST_NOTE)
     [row] = [row for row in timed(keeper, "yard/list", is_closed=True)["rows"] if row["id"] == listing_id]
-    assert (row["releases"], row["value"]) == (21, 20_999_980_000)
+    assert (row["releases"], row["total"]) == (21, 20_999_980_000)
     assert len(timed(engineer, "sent/list")) == LISTINGS + 20
     assert len(timed(admin, "savings/ledger")) == LISTINGS / 2 + 21
     with admin.opener.open(f"{URL}/savings.csv", timeout=5) as reply:

@@ -2,8 +2,7 @@
 import locale
 import ../../share/fates { Fate }
 import ../../share/money { Money, currency }
-import ../../src/entries { Entry }
-import ../../src/standings { Verdict }
+import ../../src/entries { Entry, SignedVerdict }
 
 // Cents are left out when there are none.
 pub fn dollars(amount: Money) -> Text {
@@ -49,7 +48,7 @@ pub view EditedNote() {
 }
 
 // What a storekeeper said, with their name and the time.
-pub view Quote(verdict: Verdict) {
+pub view Quote(verdict: SignedVerdict) {
   <div class="quote">
     if not verdict.words.is_blank() { <p class="typed">{verdict.words}</p> }
     <small class="muted">"{verdict.by}, {locale.date_time(verdict.at)}"</small>

@@ -4,7 +4,7 @@ import locale
 import extra/data_table
 import widgets/tabs
 import ../../src/account
-import ../../src/yard { YardRow }
+import ../../src/yard { Author, YardRow }
 import ./circle_views { ReachBadge }
 import ./entry_views { dollars }
 import ./shell { Shell }
@@ -47,11 +47,19 @@ view YardTable(rows: List<YardRow>, is_closed: Bool, has_fields: Bool) {
   live table = data_table.table(rows, it => it.id, [
     data_table.column("title", "Item", cell_class: "wrap", also_shows: ["id"]),
     data_table.column("field", "Field", filter: has_fields, hidden: not has_fields),
-    data_table.column("date", if is_closed { "Closed" } else { "Listed" }),
+    if is_closed {
+      data_table.column("closed_at", "Closed")
+    } else {
+      data_table.column("listed_at", "Listed")
+    },
     data_table.column("reach", "Reached"),
     data_table.column("waiting", "Waiting", hidden: is_closed),
-    data_table.column("taker.name", if is_closed { "Went to" } else { "First in line" }),
-    data_table.column("value", "Value"),
+    if is_closed {
+      data_table.column("only_taker.name", "Went to")
+    } else {
+      data_table.column("first_in_line.author.name", "First in line")
+    },
+    data_table.column(if is_closed { "total" } else { "first_in_line.amount" }, "Value"),
   ])
 
   <data_table.DataTable
@@ -60,30 +68,39 @@ view YardTable(rows: List<YardRow>, is_closed: Bool, has_fields: Bool) {
     empty={if is_closed { "Nothing has closed yet." } else { "Nothing is listed." }}
   >
     view cell(row, column) {
-      <YardCell row={row} column={column} is_closed={is_closed}/>
+      <YardCell row={row} column={column}/>
     }
   </data_table.DataTable>
 }
 
-view YardCell(row: YardRow, column: Str, is_closed: Bool) {
+view YardCell(row: YardRow, column: Str) {
   match column {
     "title" => <div class="two-lines">
       <a class="row-link" href="/listings/{row.id}">{row.title}</a>
       <small>"{row.id} · {row.lot}"</small>
     </div>
     "field" => "{row.field}"
-    "date" => "{locale.moment_date(row.date)}"
+    "listed_at" => "{locale.moment_date(row.listed_at)}"
+    "closed_at" => if row.closed_at is some(at) { "{locale.moment_date(at)}" }
     "reach" => <ReachBadge reach={row.reach}/>
     "waiting" => if row.waiting > 0 { <span class="count">{row.waiting}</span> }
-    "taker.name" => if row.taker is some(taker) {
-      <div class="two-lines"><span>{taker.name}</span><small>{taker.workplace}</small></div>
-    } else if is_closed and row.releases > 1 {
+    "first_in_line.author.name" => if row.first_in_line is some(first) {
+      <AuthorCell author={first.author}/>
+    } else {
+      <span class="muted">"Nobody yet"</span>
+    }
+    "first_in_line.amount" => if row.first_in_line is some(first) { "{dollars(first.amount)}" }
+    "only_taker.name" => if row.only_taker is some(taker) {
+      <AuthorCell author={taker}/>
+    } else if row.releases > 1 {
       "{row.releases.with_commas()} releases"
     } else {
-      <span class="muted">
-        if is_closed { "Withdrawn" } else { "Nobody yet" }
-      </span>
+      <span class="muted">"Withdrawn"</span>
     }
-    else => if row.value is some(amount) { "{dollars(amount)}" }
+    else => if row.total is some(total) { "{dollars(total)}" }
   }
+}
+
+view AuthorCell(author: Author) {
+  <div class="two-lines"><span>{author.name}</span><small>{author.workplace}</small></div>
 }
