@@ -8,6 +8,12 @@ pub table Circle | title: Str {
   dealers        | "Dealers"
 }
 
+// What a response from that circle is called.
+pub table Circle.response_noun(self) -> Str {
+  :field or :company => "request"
+  :dealers           => "bid"
+}
+
 // Which circle a post is in, for a listing that `owner` has. Someone with no post is in none.
 pub fn circle_of(post: Post, owner: FieldId) -> Circle? {
   claim (result == :field) == (post == :storekeeper(owner) or post == :engineer(owner))

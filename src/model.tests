@@ -493,12 +493,12 @@ fn World.compare_savings(self, player: Player) {
     }
   }
 
-  ledger = player.client.send(Server.savings.ledger()).map(line => {
-    Payoff { at, circle, amount } = line.payoff
+  ledger = player.client.send(Server.savings.ledger()).map(it => {
+    Payoff { at, circle, amount } = it.payoff
     day = @today - (Clock.now() - at).ms() / 24h.ms()
-    (name, got) = (Text(line.particulars?.taker else ""), Int(line.particulars?.quantity else 0))
-    kind = Text(line.particulars?.category.name else "")
-    (line.field, day, Int(circle), amount.units, name, got, kind)
+    (name, got) = (Text(it.particulars?.taker else ""), Int(it.particulars?.quantity else 0))
+    kind = Text(it.particulars?.category.name else "")
+    (it.field, day, Int(circle), amount.units, name, got, kind)
   })
 
   expect ledger.sorted() == expected.sorted()

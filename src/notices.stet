@@ -43,14 +43,14 @@ pub fn tell_authors(db: State, edit tx: Tx, id: Str, was: Listing, edited: Listi
   (was_left, left) = (was.left(), edited.left())
   for standing in standings.of(edited) {
     if was.responses[standing.number].status is not :waiting { continue }
-    kind = if standing.response.circle is :dealers { "bid" } else { "request" }
+    noun = standing.response.circle.response_noun()
     want = standing.response.want
     news = match standing.fate {
       :waiting if want.fits(was_left) and not want.fits(left) =>
-        "Your {kind} is for more than is left"
+        "Your {noun} is for more than is left"
       :waiting | :taken_back => continue
-      :accepted => "Your {kind} was accepted"
-      :declined => "Your {kind} was declined"
+      :accepted => "Your {noun} was accepted"
+      :declined => "Your {noun} was declined"
       :outranked => "The item went to someone else"
       :withdrawn => "The item was withdrawn"
     }

@@ -25,47 +25,55 @@ pub data Particulars {
   workplace: Text,
 }
 
-pub data Line { field: Text, payoff: Payoff, particulars: Particulars? }
+// A release, as the savings show it.
+pub data LedgerRelease { field: Text, payoff: Payoff, particulars: Particulars? }
 
-export query ledger(user: User, db: State, now: Now) -> List<Line> {
+export query ledger(user: User, db: State, now: Now) -> List<LedgerRelease> {
   claim succeeds == (db.post_of(user.id) is :storekeeper(_) | :head_office)
   claim if succeeds { is_true_ledger(db, db.post_of(user.id), now, result) }
 
-  lines_for(db, access.viewer(db, user, now))
+  ledger_for(db, access.viewer(db, user, now))
 }
 
 // The newest comes first.
-fn lines_for(db: State, viewer: Viewer) -> List<Line> {
+fn ledger_for(db: State, viewer: Viewer) -> List<LedgerRelease> {
   claim succeeds == (viewer.post is :storekeeper(_) | :head_office)
   claim if succeeds { is_true_ledger(db, viewer.post, viewer.now, result) }
 
   rows = access.overseen(db, viewer, true) + access.overseen(db, viewer, false)
-  var lines = List<Line>()
+  var releases = List<LedgerRelease>()
   for done, (id, stored) in rows {
-    invariant identical(lines.map(it => some(it.payoff)), payoffs_in(rows[..done]))
-    invariant every line in lines { is_named_truly(db, viewer.post, viewer.now, line) }
+    invariant identical(releases.map(it => some(it.payoff)), payoffs_in(rows[..done]))
+    invariant every release in releases { is_named_truly(db, viewer.post, viewer.now, release) }
 
     prove identical(db.listings.row(id), some(stored))
       and access.may_oversee(unsealed(stored), viewer.post)
-    lines.append(lines_of(db, viewer, id, stored))
+    releases.append(releases_of(db, viewer, id, stored))
   }
 
-  prove identical(lines.map(it => some(it.payoff)), payoffs_in(rows))
+  prove identical(releases.map(it => some(it.payoff)), payoffs_in(rows))
   proof same_payoffs(
     rows,
     access.yard_of(db, viewer.post, true) + access.yard_of(db, viewer.post, false),
   )
-  lines.sorted_by(it => -it.payoff.at.ms())
+  releases.sorted_by(it => -it.payoff.at.ms())
 }
 
 // One listing's releases.
-fn lines_of(db: State, viewer: Viewer, id: Str, stored: Private<Listing>) -> List<Line> {
+fn releases_of(
+  db: State,
+  viewer: Viewer,
+  id: Str,
+  stored: Private<Listing>,
+) -> List<LedgerRelease> {
   spec saved = unsealed(stored)
   proved require access.may_oversee(saved, viewer.post)
   claim identical(result.map(it => some(it.payoff)), payoffs_of(saved.responses))
-  claim every line in result {
-    (line.particulars is not none) == access.may_see(saved, viewer.post, viewer.now)
-      and if line.particulars is some(it) { it.id == id and describes(db, saved, line.payoff, it) }
+  claim every release in result {
+    (release.particulars is not none) == access.may_see(saved, viewer.post, viewer.now)
+      and if release.particulars is some(it) {
+        it.id == id and describes(db, saved, release.payoff, it)
+      }
   }
 
   worths = access.payoffs(viewer, stored)
@@ -73,14 +81,14 @@ fn lines_of(db: State, viewer: Viewer, id: Str, stored: Private<Listing>) -> Lis
 
   field = db.oil_field(stored.owner).name
   (posting, visible) = (access.posting(viewer, stored), access.visible_standings(viewer, stored))
-  var lines = List<Line>()
+  var releases = List<LedgerRelease>()
   for number, worth in worths {
     payoff = worth else continue
     particulars = posting.map(it => Particulars(db, id, it.item, visible[number].response))
-    lines.push(Line { field, payoff, particulars })
+    releases.push(LedgerRelease { field, payoff, particulars })
   }
 
-  lines
+  releases
 }
 
 fn Particulars.new(db: State, id: Str, item: Item, taker: Response) -> Particulars {
@@ -97,7 +105,7 @@ fn Particulars.new(db: State, id: Str, item: Item, taker: Response) -> Particula
 
 pub fn download(user: User, request: Request, now: Now) -> http.Response {
   database.read(request, db => {
-    lines = lines_for(db, access.viewer(db, user, now)) catch _ { fail error.forbidden() }
+    releases = ledger_for(db, access.viewer(db, user, now)) catch _ { fail error.forbidden() }
     var sheet = csv.Writer.for_people(',', [:general, :words, :words, :words, :words, :words])
     sheet.write_row([
       "Released (UTC)",
@@ -112,17 +120,17 @@ pub fn download(user: User, request: Request, now: Now) -> http.Response {
       "Unit",
       "Kind",
     ])
-    for line in lines { sheet.write_row(cells(line)) }
+    for release in releases { sheet.write_row(cells(release)) }
     sheets.download("savings.csv", sheet)
   })
 }
 
-fn cells(line: Line) -> List<Text> {
-  about = line.particulars
-  totals = payoffs.add_up([line.payoff])
+fn cells(release: LedgerRelease) -> List<Text> {
+  about = release.particulars
+  totals = payoffs.add_up([release.payoff])
   [
-    "{time.date(line.payoff.at)}",
-    line.field,
+    "{time.date(release.payoff.at)}",
+    release.field,
     about?.id else "",
     about?.title else "",
     about?.taker else "",
@@ -139,9 +147,9 @@ fn cells(line: Line) -> List<Text> {
 // Only claims use these.
 
 // Each release that the post oversees is there once, and nothing else is.
-spec fn is_true_ledger(db: State, post: Post, now: Moment, lines: [Line]) -> Bool {
-  is_permutation(lines.map(it => some(it.payoff)), payoffs_for(db, post))
-    and every line in lines { is_named_truly(db, post, now, line) }
+spec fn is_true_ledger(db: State, post: Post, now: Moment, releases: [LedgerRelease]) -> Bool {
+  is_permutation(releases.map(it => some(it.payoff)), payoffs_for(db, post))
+    and every release in releases { is_named_truly(db, post, now, release) }
 }
 
 spec fn payoffs_for(db: State, post: Post) -> [Payoff?] {
@@ -156,12 +164,12 @@ spec fn payoffs_of(responses: [Response]) -> [Payoff?] {
   responses.map(access.worth_of).filter(it => it is not none)
 }
 
-// A line names only an item that has reached the post, and only the one that it's about.
-spec fn is_named_truly(db: State, post: Post, now: Moment, line: Line) -> Bool {
-  about = line.particulars else return true
+// A release's item is only named if it has reached the post, and is the one that was released.
+spec fn is_named_truly(db: State, post: Post, now: Moment, release: LedgerRelease) -> Bool {
+  about = release.particulars else return true
   db.listings.row(about.id) is some(stored)
     and access.may_see(unsealed(stored), post, now)
-    and describes(db, unsealed(stored), line.payoff, about)
+    and describes(db, unsealed(stored), release.payoff, about)
 }
 
 spec fn describes(db: State, listing: Listing, payoff: Payoff, about: Particulars) -> Bool {

@@ -166,7 +166,7 @@ test "with no releases, the savings are zero" with test_tabs {
   })
 }
 
-test "each release of a lot has its own line, quantity and date, even while the listing is open"
+test "each release of a lot has its own row, quantity and date, even while the listing is open"
     with test_tabs {
   play(() => {
     cast = new_cast()

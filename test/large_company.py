@@ -45,7 +45,7 @@ def run():
     assert timed(keeper, "yard/to_decide") == LISTINGS / 2
     assert len(timed(keeper, "yard/list", is_closed=False)["rows"]) == LISTINGS / 2
     assert len(timed(engineer, "sent/list")) == LISTINGS
-    assert sum(line["payoff"]["amount"] for line in timed(admin, "savings/ledger")) == LISTINGS / 2 * 1e9
+    assert sum(release["payoff"]["amount"] for release in timed(admin, "savings/ledger")) == LISTINGS / 2 * 1e9
 
     # The largest lot is shared as finely as one person may, and the rest goes for a share of the largest bid.
     offer["item"] |= {"quantity": 1_000_000, "unit": "feet", "category": "pipe"}

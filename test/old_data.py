@@ -19,7 +19,8 @@ def entries(page, *fields):
 
 
 def savings(keeper):
-    return [(line["payoff"]["circle"], line["payoff"]["amount"]) for line in keeper.call("savings/ledger")]
+    payoffs = [release["payoff"] for release in keeper.call("savings/ledger")]
+    return [(payoff["circle"], payoff["amount"]) for payoff in payoffs]
 
 
 def unpack():

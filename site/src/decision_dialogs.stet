@@ -5,7 +5,7 @@ import ../../share/portions { Portion }
 import ../../src/decisions { Tally }
 import ../../src/entries { Entry }
 import ../../src/listings { ListingPage }
-import ./entry_views { dollars, kind_of }
+import ./entry_views { dollars }
 import ./layout { FormButtons }
 
 // `portion` is what the release would have given when the dialog opened, and the server gives no
@@ -56,10 +56,14 @@ pub view DeclineDialog(id: Text, entry: Entry, on.close) {
         on.close()
       }
     >
-      <h2>"Decline {entry.author}'s {kind_of(entry)}?"</h2>
+      <h2>"Decline {entry.author}'s {entry.circle.response_noun()}?"</h2>
       <p>"They'll see your reason, and it stays on record under your name."</p>
       <label>"Reason" <textarea name="reason" rows="3" required autofocus></textarea></label>
-      <FormButtons accept="Decline {kind_of(entry)}" is_destructive={true} on.cancel={on.close()}/>
+      <FormButtons
+        accept="Decline {entry.circle.response_noun()}"
+        is_destructive={true}
+        on.cancel={on.close()}
+      />
     </form>
   </dialog.Dialog>
 }

@@ -9,10 +9,6 @@ pub fn dollars(amount: Money) -> Text {
   locale.money(amount, currency, decimals: if amount.units % 100 == 0 { 0 } else { 2 })
 }
 
-pub fn kind_of(entry: Entry) -> Str {
-  if entry.circle is :dealers { "bid" } else { "request" }
-}
-
 // As in "$1,800 each". The ranking uses the exact value, which may not be whole cents.
 pub fn per_unit(entry: Entry) -> Text {
   (cents, quantity) = (entry.amount.units, entry.want.quantity)

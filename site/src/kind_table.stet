@@ -2,7 +2,7 @@
 import fields
 import extra/data_table
 import ../../share/money { Money }
-import ../../src/savings { Line }
+import ../../src/savings { LedgerRelease }
 import ./entry_views { dollars }
 import ./kinds { KindRow, by_kind }
 
@@ -28,8 +28,8 @@ fn Row.new(row: KindRow) -> Row {
   }
 }
 
-pub view KindTable(lines: List<Line>) {
-  live rows = by_kind(lines)
+pub view KindTable(releases: List<LedgerRelease>) {
+  live rows = by_kind(releases)
   live table = data_table.table(@rows.map(it => Row(it)), it => it.kind, [
     data_table.column("kind", "Kind", sortable: false),
     data_table.column("releases", "Releases", sortable: false),

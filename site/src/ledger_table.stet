@@ -4,7 +4,7 @@ import locale
 import extra/data_table { FilterOption }
 import ../../share/items { Category, Quantity, Unit }
 import ../../share/money { Amount }
-import ../../src/savings { Line }
+import ../../src/savings { LedgerRelease }
 import ./entry_views { dollars }
 
 data Row {
@@ -24,26 +24,26 @@ data Row {
 
 Row is fields.Fields
 
-fn Row.new(position: Int, line: Line) -> Row {
-  is_sold = line.payoff.circle is :dealers
+fn Row.new(position: Int, release: LedgerRelease) -> Row {
+  is_sold = release.payoff.circle is :dealers
   Row {
     position,
-    id: line.particulars?.id,
-    title: line.particulars?.title else "An item that stayed in its field",
-    kind: line.particulars?.category,
-    quantity: line.particulars?.quantity,
-    unit: line.particulars?.unit,
-    field: line.field,
-    at: line.payoff.at,
-    taker: line.particulars?.taker else "",
-    workplace: line.particulars?.workplace else line.field,
-    saved: if is_sold { none } else { line.payoff.amount },
-    recovered: if is_sold { line.payoff.amount } else { none },
+    id: release.particulars?.id,
+    title: release.particulars?.title else "An item that stayed in its field",
+    kind: release.particulars?.category,
+    quantity: release.particulars?.quantity,
+    unit: release.particulars?.unit,
+    field: release.field,
+    at: release.payoff.at,
+    taker: release.particulars?.taker else "",
+    workplace: release.particulars?.workplace else release.field,
+    saved: if is_sold { none } else { release.payoff.amount },
+    recovered: if is_sold { release.payoff.amount } else { none },
   }
 }
 
-pub view LedgerTable(lines: List<Line>, has_fields: Bool) {
-  live rows = List.filled_by(lines.size, i => Row(i, lines[i]))
+pub view LedgerTable(releases: List<LedgerRelease>, has_fields: Bool) {
+  live rows = List.filled_by(releases.size, i => Row(i, releases[i]))
   live kinds = Category.all.map(it => FilterOption { value: it.name, label: it.title })
   live table = data_table.table(@rows, it => "{it.position}", [
     data_table.column("title", "Item", cell_class: "wrap"),
@@ -73,7 +73,7 @@ pub view LedgerTable(lines: List<Line>, has_fields: Bool) {
           "{unit.count(quantity)}"
         }
         "field" => "{row.field}"
-        "workplace" => <div class="two-lines">
+        "workplace" => <div class="two-releases">
           <span>{row.workplace}</span><small>{row.taker}</small>
         </div>
         "at" => "{locale.moment_date(row.at)}"

@@ -6,7 +6,7 @@ import ../../src/entries { Entry }
 import ../../src/listings { ListingPage }
 import ../../src/marks
 import ./decision_dialogs { DeclineDialog, ReleaseDialog }
-import ./entry_views { EditedNote, FateBadge, Quote, dollars, kind_of, per_unit, wanted }
+import ./entry_views { EditedNote, FateBadge, Quote, dollars, per_unit, wanted }
 
 type Asking = release(Entry, Portion) | decline(Entry)
 
@@ -148,7 +148,7 @@ pub view Outcome(page: ListingPage) {
           }
         </p>
         if not entry.note.is_blank() {
-          <p class="typed muted">"Their {kind_of(entry)}: {entry.note}"</p>
+          <p class="typed muted">"Their {entry.circle.response_noun()}: {entry.note}"</p>
         }
         if entry.verdict is some(verdict) { <Quote verdict={verdict}/> }
       </div>

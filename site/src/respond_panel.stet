@@ -17,7 +17,7 @@ import widgets/dialog
 import ../../src/entries { Entry }
 import ../../src/listings { ListingPage }
 import ../../src/responses
-import ./entry_views { EditedNote, FateBadge, Quote, dollars, kind_of, wanted }
+import ./entry_views { EditedNote, FateBadge, Quote, dollars, wanted }
 import ./form_progress { Basis, form_progress }
 import ./response_form { ResponseForm, Terms }
 import ./shown_photos { shown_photos }
@@ -68,7 +68,7 @@ view RespondCard(page: ListingPage, photos: shown_photos) {
 view WaitingResponse(entry: Entry, page: ListingPage, on.change, on.take_back) {
   fn ask_to_take_back() {
     if await dialog.confirm(
-      "Take back your {kind_of(entry)}?",
+      "Take back your {entry.circle.response_noun()}?",
       accept: "Yes, take it back",
       is_destructive: true,
     ) {
@@ -76,7 +76,7 @@ view WaitingResponse(entry: Entry, page: ListingPage, on.change, on.take_back) {
     }
   }
 
-  <h2>"Your {kind_of(entry)}"</h2>
+  <h2>"Your {entry.circle.response_noun()}"</h2>
   <div class="row">
     <b class="figure">{dollars(entry.amount)}</b>
     <FateBadge class="end" fate={entry.fate} place={entry.place}/>

@@ -4,7 +4,7 @@ import ../../share/money { Amount }
 import ../../share/portions { Want }
 import ../../src/entries { Entry }
 import ../../src/listings { ListingPage }
-import ./entry_views { dollars, kind_of }
+import ./entry_views { dollars }
 import ./form_progress { Basis, form_progress }
 import ./layout { Field }
 
@@ -54,7 +54,7 @@ view FormContents(page: ListingPage, has_begun: Bool) {
   <AmountAndNoteInputs basis={Basis(page)} response_to_change={@response_to_change}/>
   if page.own_waiting is some(entry) and entry.number != @response_to_change?.number {
     <p class="alert warning">
-      "Since you began, you've sent a {kind_of(entry)} of {dollars(entry.amount)}. This would replace it."
+      "Since you began, you've sent a {entry.circle.response_noun()} of {dollars(entry.amount)}. This would replace it."
     </p>
   }
 }

@@ -3,19 +3,19 @@ import locale
 import time { YearMonth }
 import ../../share/money { Money, currency }
 import ../../share/payoffs { Totals }
-import ../../src/savings { Line }
+import ../../src/savings { LedgerRelease }
 import ./entry_views { dollars }
 
 // The month where the reader is.
 pub fn month_of(at: Moment) -> YearMonth { (locale.local_date(at) else time.date(at)).year_month() }
 
-fn totals_where(lines: [Line], is_counted: fn(Line) -> Bool) -> Totals {
-  payoffs.add_up(lines.filter(is_counted).map(it => it.payoff))
+fn totals_where(releases: [LedgerRelease], is_counted: fn(LedgerRelease) -> Bool) -> Totals {
+  payoffs.add_up(releases.filter(is_counted).map(it => it.payoff))
 }
 
-pub view MonthChart(months: List<YearMonth>, lines: List<Line>) {
+pub view MonthChart(months: List<YearMonth>, releases: List<LedgerRelease>) {
   live bars =
-    months.map(month => (month, totals_where(lines, it => month_of(it.payoff.at) == month)))
+    months.map(month => (month, totals_where(releases, it => month_of(it.payoff.at) == month)))
   live most = @bars.map(it => it.1.sum()).max() else 0
 
   <p class="row legend">
@@ -38,8 +38,8 @@ pub view MonthChart(months: List<YearMonth>, lines: List<Line>) {
   </ol>
 }
 
-pub view FieldChart(lines: List<Line>) {
-  live bars = by_field(lines)
+pub view FieldChart(releases: List<LedgerRelease>) {
+  live bars = by_field(releases)
   live most = @bars.first()?.1.sum() else 0
 
   if @bars.is_empty() {
@@ -59,10 +59,10 @@ pub view FieldChart(lines: List<Line>) {
 }
 
 // The largest comes first.
-fn by_field(lines: [Line]) -> List<(Text, Totals)> {
+fn by_field(releases: [LedgerRelease]) -> List<(Text, Totals)> {
   var bars = List<(Text, Totals)>()
-  for name in Set.of(lines.map(it => it.field)) {
-    bars.push((name, totals_where(lines, it => it.field == name)))
+  for name in Set.of(releases.map(it => it.field)) {
+    bars.push((name, totals_where(releases, it => it.field == name)))
   }
 
   bars.sorted_by(it => -it.1.sum().units)

@@ -3,7 +3,7 @@ import icons { Icon }
 import time { YearMonth }
 import ../../share/payoffs
 import ../../src/account
-import ../../src/savings { Line }
+import ../../src/savings { LedgerRelease }
 import ./entry_views { dollars }
 import ./kind_table { KindTable }
 import ./ledger_table { LedgerTable }
@@ -24,7 +24,7 @@ view SavingsScreen(edit year: time.Year? = none) at "/savings" in Shell {
       latest_month(@ledger, @this_month)
     }
   )
-  live lines = @ledger.filter(it => @months.has(month_of(it.payoff.at)))
+  live releases = @ledger.filter(it => @months.has(month_of(it.payoff.at)))
   live is_head_office = @me.post is :head_office
   live all_time = payoffs.add_up(@ledger.map(it => it.payoff)).sum()
 
@@ -47,21 +47,25 @@ view SavingsScreen(edit year: time.Year? = none) at "/savings" in Shell {
       </a>
     </div>
   </header>
-  <Figures lines={@lines}/>
+  <Figures releases={@releases}/>
   <div class="columns">
-    <section class="wide"><h2>"By month"</h2><MonthChart months={@months} lines={@lines}/></section>
+    <section class="wide">
+      <h2>"By month"</h2><MonthChart months={@months} releases={@releases}/>
+    </section>
     if @is_head_office {
-      <section><h2>"By field"</h2><FieldChart lines={@lines}/></section>
+      <section><h2>"By field"</h2><FieldChart releases={@releases}/></section>
     }
   </div>
-  if not @lines.is_empty() {
-    <section><h2>"By kind"</h2><KindTable lines={@lines}/></section>
+  if not @releases.is_empty() {
+    <section><h2>"By kind"</h2><KindTable releases={@releases}/></section>
   }
-  <section><h2>"Releases"</h2><LedgerTable lines={@lines} has_fields={@is_head_office}/></section>
+  <section>
+    <h2>"Releases"</h2><LedgerTable releases={@releases} has_fields={@is_head_office}/>
+  </section>
 }
 
 // A release may be newer than `now`, if the screen has been open since last month.
-fn latest_month(ledger: [Line], now: YearMonth) -> YearMonth {
+fn latest_month(ledger: [LedgerRelease], now: YearMonth) -> YearMonth {
   newest = month_of((ledger.first() else return now).payoff.at)
   if now.months_until(newest) > 0 { newest } else { now }
 }
@@ -70,10 +74,10 @@ fn twelve_months_to(last: YearMonth) -> List<YearMonth> {
   (last.plus_months(-11) else last).through(last)
 }
 
-view Figures(lines: List<Line>) {
-  live totals = payoffs.add_up(lines.map(it => it.payoff))
-  live sold = lines.count(it => it.payoff.circle is :dealers)
-  live reused = lines.size - @sold
+view Figures(releases: List<LedgerRelease>) {
+  live totals = payoffs.add_up(releases.map(it => it.payoff))
+  live sold = releases.count(it => it.payoff.circle is :dealers)
+  live reused = releases.size - @sold
 
   <dl class="stats">
     <div>
@@ -89,7 +93,7 @@ view Figures(lines: List<Line>) {
     <div>
       <dt>"Together"</dt>
       <dd>{dollars(@totals.sum())}</dd>
-      <dd>{lines.size.with_noun("release", "releases")}</dd>
+      <dd>{releases.size.with_noun("release", "releases")}</dd>
     </div>
   </dl>
 }
