@@ -51,6 +51,8 @@ pub fn Schedule.reach(self, at: Moment) -> Circle {
   if at < @opens_to(:dealers) { :company } else { :dealers }
 }
 
+// This goes by the dates alone, so it's only right for a listing that's still open then. One that
+// has closed stops widening, which `Listing.reach` allows for.
 pub fn Schedule.has_reached(self, circle: Circle, at: Moment) -> Bool {
   Int(circle) <= Int(@reach(at))
 }

@@ -1,5 +1,5 @@
-// Who may see and do what. Listings are private rows, and only the functions here can look inside
-// one, so no query can show a listing to someone whom it hasn't reached.
+// Who may see and do what. Listings and photos are private rows, so no query can show one to
+// someone whom it hasn't reached. main.stet lists the functions here that may look inside them.
 part access_proofs
 
 import calls
@@ -57,7 +57,8 @@ fn reached_circle(listing: Listing, post: Post, now: Moment) -> Circle? {
   if Int(circle) <= Int(listing.reach(now)) { circle } else { none }
 }
 
-pub fn has_reached(listing: Listing, post: Post, now: Moment) -> Bool {
+// Unlike `Schedule.has_reached`, this knows that a listing stops widening when it closes.
+pub fn is_shown_to(listing: Listing, post: Post, now: Moment) -> Bool {
   reached_circle(listing, post, now) is not none
 }
 
@@ -173,7 +174,7 @@ pub fn visible_standings(viewer: Viewer, stored: Private<Listing>) -> List<Stand
   }
 
   listing = unsealed(stored)
-  if not has_reached(listing, viewer.post, viewer.now) { return [] }
+  if not is_shown_to(listing, viewer.post, viewer.now) { return [] }
   all = standings.of(listing)
   if oversees(viewer.post, listing.field_id) { return all }
 
@@ -185,47 +186,12 @@ pub fn visible_standings(viewer: Viewer, stored: Private<Listing>) -> List<Stand
   List.filled_by(own.size, number => Standing { ..own[number], number, place: none })
 }
 
-// The open or the closed listings that someone in that post oversees.
-pub spec fn yard_of(db: State, post: Post, is_closed: Bool) -> [(Text, Private<Listing>)] {
-  db.listings.entries().filter(row => is_in_yard(db, post, unsealed(row.1), is_closed))
-}
-
-spec fn is_in_yard(db: State, post: Post, listing: Listing, is_closed: Bool) -> Bool {
-  may_oversee(listing, post)
-    and (listing.stage is not :open) == is_closed
-    and (post is not :head_office or db.oil_fields.has(listing.field_id))
-}
-
-// The open or the closed listings of the fields that the viewer oversees. They're still sealed.
-pub fn overseen(db: State, viewer: Viewer, is_closed: Bool) -> List<(Text, Private<Listing>)> {
-  claim succeeds == (viewer.post is :storekeeper(_) | :head_office)
-  claim if succeeds { is_permutation(result, yard_of(db, viewer.post, is_closed)) }
-
-  field_ids: List<FieldId> = match viewer.post {
+// The fields whose listings the viewer oversees.
+pub fn overseen_fields(db: State, viewer: Viewer) -> List<FieldId> {
+  match viewer.post {
     :storekeeper(field_id) => [field_id]
     :head_office => db.oil_fields.all().keys()
     else => fail calls.forbidden("That's only for storekeepers and head office.")
-  }
-
-  var rows = List<(Text, Private<Listing>)>()
-  for done, field_id in field_ids {
-    invariant are_just(rows, db, field_ids[..done], is_closed)
-
-    rows.append(listings_of(db, field_id, is_closed))
-  }
-
-  prove every (_, stored) in rows { is_in_yard(db, viewer.post, unsealed(stored), is_closed) }
-  proof same_rows(rows, yard_of(db, viewer.post, is_closed))
-  rows
-}
-
-fn listings_of(db: State, field_id: FieldId, is_closed: Bool) -> List<(Text, Private<Listing>)> {
-  claim are_just(result, db, [field_id], is_closed)
-
-  if is_closed {
-    db.listings.all_with_key(it => it.closed_in, field_id).to_list()
-  } else {
-    db.listings.all_with_key(it => it.open_in, field_id).to_list()
   }
 }
 
@@ -245,7 +211,7 @@ pub fn withdrawal(viewer: Viewer, stored: Private<Listing>) -> Decision? {
   }
 
   listing = unsealed(stored)
-  if not has_reached(listing, viewer.post, viewer.now) { return none }
+  if not is_shown_to(listing, viewer.post, viewer.now) { return none }
   if oversees(viewer.post, listing.field_id) and listing.stage is :withdrawn(decision) {
     decision
   } else {
@@ -312,53 +278,6 @@ pub fn may_be_mailed(
   not is_about_another or oversees(reader.post, shown.field_id)
 }
 
-// ## Taking
-
-// Whether a response's author may be given the item, leaving aside their place in line.
-pub spec fn may_take(
-  db: State,
-  accounts: Members,
-  listing: Listing,
-  response: Response,
-  now: Moment,
-) -> Bool {
-  post = db.post_of(response.author_id)
-  accounts.get(response.author_id) is some(account)
-    and not account.disabled
-    and may_see(listing, post, now)
-    and (response.post is :dealer(_) or post is not :dealer(_))
-    and listing.unreleased() >= if response.want.takes_fewer { 1 } else { response.want.quantity }
-}
-
-pub type Obstacle = disabled | no_post | now_a_dealer | out_of_reach | too_many
-
-pub fn Obstacle.about(self, name: Str) -> Text {
-  match self {
-    :disabled => "{name}'s account is disabled"
-    :no_post => "{name} has no post"
-    :now_a_dealer => "{name} is now a dealer"
-    :out_of_reach => "{name} has moved where this listing hasn't reached"
-    :too_many => "{name} wants more than is left, and won't take fewer"
-  }
-}
-
-// What keeps a response's author from an item that `field_id` has, that has got as far as `reach`,
-// and of which that many are `left`. Nothing saves this, so it ends when its cause does.
-pub fn obstacle(
-  db: State,
-  accounts: Members,
-  field_id: FieldId,
-  reach: Circle,
-  left: Int,
-  response: Response,
-) -> Obstacle? {
-  if accounts.get(response.author_id)?.disabled != false { return :disabled }
-  circle = circle_of(db.post_of(response.author_id), field_id) else return :no_post
-  if circle is :dealers and response.circle is not :dealers { return :now_a_dealer }
-  if Int(circle) > Int(reach) { return :out_of_reach }
-  if response.want.fits(left) { none } else { :too_many }
-}
-
 // ## Changing
 // These return a whole listing, with everyone's responses. Each takes a Tx, which no query has.
 
@@ -374,7 +293,7 @@ pub fn open_listing(db: State, tx: Tx, id: Str) -> Listing {
 
   stored = db.listings.get(id) else fail no_such_listing()
   listing = unsealed(stored)
-  if not has_reached(listing, db.post_of(tx.user_id), tx.now) { fail no_such_listing() }
+  if not is_shown_to(listing, db.post_of(tx.user_id), tx.now) { fail no_such_listing() }
   match listing.stage {
     :open => listing
     :released(_) => fail calls.invalid("This item has already been released.")

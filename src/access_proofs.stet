@@ -1,4 +1,4 @@
-// The lemmas behind the claims in access.stet.
+// The lemma behind a claim in access.stet.
 part of access
 
 // Picking a person's standings picks the same ones as picking their responses' numbers.
@@ -17,41 +17,4 @@ proof fn filters_alike(listing: Listing, author_id: Str, all: [Standing]) {
     == listing.responses[..all.size].filter(it => it.author_id == author_id)
 
   if all.size > 0 { filters_alike(listing, author_id, all[..all.size - 1]) }
-}
-
-// Whether the rows are all of those fields' open or closed listings, once each, and no others.
-spec fn are_just(
-  rows: [(Text, Private<Listing>)],
-  db: State,
-  field_ids: [FieldId],
-  is_closed: Bool,
-) -> Bool {
-  rows.all_distinct(row => row.0)
-    and every (id, stored) in rows {
-      identical(db.listings.row(id), some(stored))
-        and is_among(unsealed(stored), field_ids, is_closed)
-    }
-    and every id: Text {
-      if db.listings.row(id) is some(stored) and is_among(unsealed(stored), field_ids, is_closed) {
-        any row in rows { row.0 == id }
-      }
-    }
-}
-
-spec fn is_among(listing: Listing, field_ids: [FieldId], is_closed: Bool) -> Bool {
-  field_ids.has(listing.field_id) and (listing.stage is not :open) == is_closed
-}
-
-// Two lists that have the same rows, and no id twice, differ only in their order.
-proof fn same_rows<T: Exact>(one: [(Text, T)], other: [(Text, T)]) {
-  require one.all_distinct(row => row.0) and other.all_distinct(row => row.0)
-  require every row in one {
-    any found in other { identical(found, row) }
-  }
-
-  require every row in other {
-    any found in one { identical(found, row) }
-  }
-
-  claim is_permutation(one, other)
 }

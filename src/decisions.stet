@@ -6,6 +6,7 @@ import ../share/items { Note, Quantity, Reason }
 import ../share/posts { Post }
 import ./access
 import ./notices
+import ./obstacles { Availability }
 import ./ranking
 import ./records { Decision, Listing, Release, Response, Stage }
 import ./rules { Actor }
@@ -31,7 +32,7 @@ export mutation release(
       and is_theirs_to_decide(it, old db.post_of(tx.user_id))
       and is_first(it.responses, number)
       and it.responses[number].author_id != old tx.user_id
-      and access.may_take(old db, old tx.members, it, it.responses[number], old tx.now)
+      and obstacles.may_take(old db, old tx.members, it, it.responses[number], old tx.now)
       and quantity == min(it.responses[number].want.quantity, it.unreleased()))
   claim if succeeds and found is some(it) {
     db.listing(id) is some(saved)
@@ -71,8 +72,9 @@ export mutation release(
     fail calls.forbidden("That response is your own, so another storekeeper has to release it.")
   }
 
-  (reach, left) = (was.reach(tx.now), was.left())
-  if access.obstacle(db, tx.members, was.field_id, reach, left, chosen) is some(obstacle) {
+  left = was.left()
+  lot = Availability { field_id: was.field_id, reach: was.reach(tx.now), left }
+  if obstacles.find(db, tx.members, lot, chosen) is some(obstacle) {
     fail calls.invalid(
       "{obstacle.about(db.name_of(chosen.author_id))}, so the item can't go to them. To pass them over, decline them with a reason."
     )

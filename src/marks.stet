@@ -2,6 +2,7 @@
 import server/backend { Now, Request, User }
 import server/members { Members }
 import ./access { Viewer }
+import ./obstacles { Availability }
 import ./standings
 import ./state { State, database }
 
@@ -22,7 +23,7 @@ fn marks_for(db: State, accounts: Members, viewer: Viewer, id: Str) -> List<Mark
     every number, response in saved.responses {
       result.any(it => it.number == number)
         == (standings.has_fate(saved, number, :waiting)
-          and not access.may_take(db, accounts, saved, response, viewer.now))
+          and not obstacles.may_take(db, accounts, saved, response, viewer.now))
     }
   } else {
     result.is_empty()
@@ -31,10 +32,10 @@ fn marks_for(db: State, accounts: Members, viewer: Viewer, id: Str) -> List<Mark
   stored = db.listings.get(id) else return []
   posting = access.posting(viewer, stored) else return []
   if access.part(viewer, posting.field_id) is not :keeper | :overseer { return [] }
+  lot = Availability { field_id: posting.field_id, reach: posting.reach, left: posting.left }
   access.visible_standings(viewer, stored).filter_map(it => {
     if it.fate is not :waiting { return none }
-    obstacle =
-      try access.obstacle(db, accounts, posting.field_id, posting.reach, posting.left, it.response)
+    obstacle = try obstacles.find(db, accounts, lot, it.response)
     Mark { number: it.number, cause: obstacle.about(db.name_of(it.response.author_id)) }
   })
 }

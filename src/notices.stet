@@ -68,7 +68,7 @@ fn tell(
   news: Str,
   is_about_another: Bool = false,
 ) {
-  if not access.has_reached(listing, db.post_of(user_id), tx.now) { return }
+  if not access.is_shown_to(listing, db.post_of(user_id), tx.now) { return }
   Notices {}.add(edit tx, user_id, Notice {
     user_id,
     listing_id: id,

@@ -10,6 +10,7 @@ import ../share/items { Category, Item, Quantity, Unit }
 import ../share/payoffs { Payoff }
 import ../share/posts { Post }
 import ./access { Viewer }
+import ./overseen
 import ./records { Listing, Response }
 import ./standings
 import ./state { State, database, unsealed }
@@ -40,7 +41,7 @@ fn ledger_for(db: State, viewer: Viewer) -> List<LedgerRelease> {
   claim succeeds == (viewer.post is :storekeeper(_) | :head_office)
   claim if succeeds { is_true_ledger(db, viewer.post, viewer.now, result) }
 
-  rows = access.overseen(db, viewer, true) + access.overseen(db, viewer, false)
+  rows = overseen.listings(db, viewer, true) + overseen.listings(db, viewer, false)
   var releases = List<LedgerRelease>()
   for done, (id, stored) in rows {
     invariant identical(releases.map(it => some(it.payoff)), payoffs_in(rows[..done]))
@@ -54,7 +55,7 @@ fn ledger_for(db: State, viewer: Viewer) -> List<LedgerRelease> {
   prove identical(releases.map(it => some(it.payoff)), payoffs_in(rows))
   proof same_payoffs(
     rows,
-    access.yard_of(db, viewer.post, true) + access.yard_of(db, viewer.post, false),
+    overseen.yard_of(db, viewer.post, true) + overseen.yard_of(db, viewer.post, false),
   )
   releases.sorted_by(it => -it.payoff.at.ms())
 }
@@ -153,7 +154,7 @@ spec fn is_true_ledger(db: State, post: Post, now: Moment, releases: [LedgerRele
 }
 
 spec fn payoffs_for(db: State, post: Post) -> [Payoff?] {
-  payoffs_in(access.yard_of(db, post, true) + access.yard_of(db, post, false))
+  payoffs_in(overseen.yard_of(db, post, true) + overseen.yard_of(db, post, false))
 }
 
 spec fn payoffs_in(rows: [(Text, Private<Listing>)]) -> [Payoff?] {

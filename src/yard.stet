@@ -5,6 +5,7 @@ import server/private_rows { Private }
 import ../share/circles { Circle }
 import ../share/money { Amount, Money }
 import ./access { Viewer }
+import ./overseen
 import ./records { Listing, Response }
 import ./standings
 import ./state { State, unsealed }
@@ -44,8 +45,8 @@ export query list(user: User, db: State, now: Now, is_closed: Bool) -> Yard {
   }
 
   viewer = access.viewer(db, user, now)
-  overseen = access.overseen(db, viewer, is_closed)
-  rows = overseen.filter_map(((id, stored)) => row_for(db, viewer, id, stored))
+  listings = overseen.listings(db, viewer, is_closed)
+  rows = listings.filter_map(((id, stored)) => row_for(db, viewer, id, stored))
   Yard {
     is_closed,
     rows: rows.sorted_by(it => (it.waiting == 0, -(it.closed_at else it.listed_at).ms())),
@@ -56,7 +57,7 @@ export query list(user: User, db: State, now: Now, is_closed: Bool) -> Yard {
 export query to_decide(user: User, db: State, now: Now) -> Int {
   viewer = access.viewer(db, user, now)
   if viewer.post is not :storekeeper(_) { return 0 }
-  access.overseen(db, viewer, false).count(((_, stored)) => {
+  overseen.listings(db, viewer, false).count(((_, stored)) => {
     access.visible_standings(viewer, stored).any(it => it.fate is :waiting)
   })
 }
