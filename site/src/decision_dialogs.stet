@@ -5,8 +5,8 @@ import ../../share/portions { Portion }
 import ../../src/decisions { Tally }
 import ../../src/entries { Entry }
 import ../../src/listings { ListingPage }
-import ./entry_views { dollars }
 import ./layout { FormButtons }
+import ./money_text { dollars }
 
 // `portion` is what the release would have given when the dialog opened, and the server gives no
 // other. What would remain follows the listing.

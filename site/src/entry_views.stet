@@ -1,13 +1,9 @@
 // The parts of a request or a bid that several screens show.
 import locale
 import ../../share/fates { Fate }
-import ../../share/money { Money, currency }
+import ../../share/money { Money }
 import ../../src/entries { Entry, SignedVerdict }
-
-// Cents are left out when there are none.
-pub fn dollars(amount: Money) -> Text {
-  locale.money(amount, currency, decimals: if amount.units % 100 == 0 { 0 } else { 2 })
-}
+import ./money_text { dollars }
 
 // As in "$1,800 each". The ranking uses the exact value, which may not be whole cents.
 pub fn per_unit(entry: Entry) -> Text {

@@ -3,8 +3,8 @@ import fields
 import extra/data_table
 import ../../share/money { Money }
 import ../../src/savings { LedgerRelease }
-import ./entry_views { dollars }
 import ./kinds { KindRow, by_kind }
+import ./money_text { dollars }
 
 data Row {
   kind: Text,

@@ -5,7 +5,7 @@ import extra/data_table { FilterOption }
 import ../../share/items { Category, Quantity, Unit }
 import ../../share/money { Amount }
 import ../../src/savings { LedgerRelease }
-import ./entry_views { dollars }
+import ./money_text { dollars }
 
 data Row {
   position: Int,

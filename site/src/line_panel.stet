@@ -6,7 +6,8 @@ import ../../src/entries { Entry }
 import ../../src/listings { ListingPage }
 import ../../src/marks
 import ./decision_dialogs { DeclineDialog, ReleaseDialog }
-import ./entry_views { EditedNote, FateBadge, Quote, dollars, per_unit, wanted }
+import ./entry_views { EditedNote, FateBadge, Quote, per_unit, wanted }
+import ./money_text { dollars }
 
 type Asking = release(Entry, Portion) | decline(Entry)
 

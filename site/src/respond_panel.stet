@@ -17,8 +17,9 @@ import widgets/dialog
 import ../../src/entries { Entry }
 import ../../src/listings { ListingPage }
 import ../../src/responses
-import ./entry_views { EditedNote, FateBadge, Quote, dollars, wanted }
+import ./entry_views { EditedNote, FateBadge, Quote, wanted }
 import ./form_progress { Basis, form_progress }
+import ./money_text { dollars }
 import ./response_form { ResponseForm, Terms }
 import ./shown_photos { shown_photos }
 

@@ -4,9 +4,9 @@ import ../../share/money { Amount }
 import ../../share/portions { Want }
 import ../../src/entries { Entry }
 import ../../src/listings { ListingPage }
-import ./entry_views { dollars }
 import ./form_progress { Basis, form_progress }
 import ./layout { Field }
+import ./money_text { dollars }
 
 pub data Terms { want: Want, amount: Amount, note: Note }
 

@@ -4,7 +4,7 @@ import time { YearMonth }
 import ../../share/money { Money, currency }
 import ../../share/payoffs { Totals }
 import ../../src/savings { LedgerRelease }
-import ./entry_views { dollars }
+import ./money_text { dollars }
 
 // The month where the reader is.
 pub fn month_of(at: Moment) -> YearMonth { (locale.local_date(at) else time.date(at)).year_month() }

@@ -4,9 +4,9 @@ import time { YearMonth }
 import ../../share/payoffs
 import ../../src/account
 import ../../src/savings { LedgerRelease }
-import ./entry_views { dollars }
 import ./kind_table { KindTable }
 import ./ledger_table { LedgerTable }
+import ./money_text { dollars }
 import ./savings_charts { FieldChart, MonthChart, month_of }
 import ./shell { Shell }
 

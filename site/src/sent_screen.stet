@@ -4,7 +4,8 @@ import extra/data_table
 import ../../share/fates { Fate }
 import ../../src/account
 import ../../src/sent
-import ./entry_views { EditedNote, FateBadge, dollars }
+import ./entry_views { EditedNote, FateBadge }
+import ./money_text { dollars }
 import ./shell { Shell }
 
 view SentScreen() at "/sent" in Shell {

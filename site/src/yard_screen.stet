@@ -6,7 +6,7 @@ import widgets/tabs
 import ../../src/account
 import ../../src/yard { Author, YardRow }
 import ./circle_views { ReachBadge }
-import ./entry_views { dollars }
+import ./money_text { dollars }
 import ./shell { Shell }
 
 view YardScreen(edit closed: Bool = false) at "/yard" in Shell {
