@@ -121,6 +121,17 @@ export mutation decline(edit db: State, edit tx: Tx, id: Text, number: Size, rea
         == :declined(Decision { by: old tx.user_id, at: old tx.now, reason })
   }
 
+  // The proofs of `State.rules` go by what's claimed here.
+  spec actor = Actor { id: old tx.user_id, post: old db.post_of(tx.user_id), now: old tx.now }
+  claim if succeeds and found is some(it) and db.listing(id) is some(saved) {
+    saved == Listing { ..it, responses: saved.responses }
+      and saved.responses.size == it.responses.size
+      and saved.unreleased() == it.unreleased()
+      and rules.release_in(it, saved) is none
+      and rules.leaves_the_record(it, saved, actor)
+      and (rules.has_one_waiting_each(saved) or not rules.has_one_waiting_each(it))
+  }
+
   was = access.listing_to_keep(db, tx, id)
   var listing = copy was
   check_waiting(listing.responses, number)
