@@ -6,7 +6,6 @@ import server/scenarios { TestClient, kill, move_clock, start }
 import ../share/fates { Fate }
 import ../share/items { Category, Item, Unit }
 import ../share/money { Amount }
-import ../share/payoffs { Payoff }
 import ../share/portions { Want }
 import ../share/posts { Post }
 import ./account { signed_in }
@@ -80,6 +79,8 @@ data Player { name: Text, post: Post, client: TestClient, has_left: Bool = false
 
 data World { players: List<Player>, mesa: Text, lots: List<Lot> = [], today: Int = 0 }
 
+// ## What people may see
+
 fn Lot.ring_of(self, post: Post) -> Int? {
   match post {
     :storekeeper(id) | :engineer(id) => if id == @field_id { 0 } else { 1 }
@@ -149,10 +150,73 @@ fn Lot.shown_to(self, player: Player) -> List<Sight> {
   shown
 }
 
-fn Lot.end_waiting(edit self, fate: Fate, name: Str? = none) {
-  for edit answer in @answers {
-    if answer.fate is :waiting and (name is none or name == answer.name) { answer.fate = fate }
+// Why the answer's author can't be given the item, or "" if they can.
+fn Lot.objection(self, answer: Answer, players: [Player], today: Int) -> Text {
+  author = players.first_where(it => it.name == answer.name) else panic("players only leave")
+  if author.has_left { return "{author.name}'s account is disabled" }
+  if author.post is :unplaced { return "{author.name} has no post" }
+  if author.post is :dealer(_) and answer.ring != 2 { return "{author.name} is now a dealer" }
+  if not @is_seen_by(author.post, today) {
+    return "{author.name} has moved where this listing hasn't reached"
   }
+
+  if answer.count <= @left or answer.takes_fewer { return "" }
+  "{author.name} wants more than is left, and won't take fewer"
+}
+
+fn World.marks_shown(self, lot: Lot, player: Player) -> List<(Size, Text)> {
+  if not lot.is_overseen_by(player.post) or not lot.is_seen_by(player.post, @today) { return [] }
+  var shown = List<(Size, Text)>()
+  for number, answer in lot.answers {
+    objection = lot.objection(answer, @players, @today)
+    if answer.fate is :waiting and not objection.is_empty() { shown.push((number, objection)) }
+  }
+
+  shown
+}
+
+// ## Taking a step
+
+fn World.take_step(edit self, step: Step) {
+  match step {
+    :list(who, field_days, company_days, size, kind) =>
+      @list(who, field_days, company_days, size, kind)
+    :answer(who, lot, hundreds, count, takes_fewer) =>
+      @on_lot(lot, (it, turn) => it.answer(turn, hundreds, count, takes_fewer), who: who)
+    :take_back(who, lot) => @on_lot(lot, (it, turn) => it.take_back(turn), who: who)
+    :decline(lot, number) => @on_lot(lot, (it, turn) => it.decline(turn, it.number_for(number)))
+    :release(lot, number, shown) =>
+      @on_lot(lot, (it, turn) => it.release(turn, it.number_for(number), shown + 1))
+    :release_to_first(lot) => @on_lot(lot, (it, turn) => it.release_to_first(turn))
+    :describe(lot, dots, unit) =>
+      @on_lot(lot, (it, turn) => it.describe(turn, Wording { dots, unit }))
+    :withdraw(lot) => @on_lot(lot, (it, turn) => it.withdraw(turn))
+    :add_photo(lot) => @on_lot(lot, (it, turn) => it.add_photo(turn))
+    :remove_photo(lot, photo) => @on_lot(lot, (it, turn) => it.remove_photo(turn, photo))
+    :swap_posts(who, other) => @swap_posts(who, other)
+    :leave_or_return(who) => @leave_or_return(who)
+    :next_day => {
+      move_clock(24h)
+      @today += 1
+    }
+    :crash => {
+      kill()
+      start([])
+    }
+  }
+}
+
+// Who is taking a step, and the rest of the world as they take it.
+data Turn { player: Player, players: List<Player>, today: Int }
+
+// Has `who` act on the lot, or else its storekeeper. Someone who has left is signed out, so
+// doesn't.
+fn World.on_lot(edit self, pick: Pick, act: fn(edit Lot, Turn), who: Pick? = none) {
+  at = pick % @lots.size
+  keeper = @players.find_where(it => it.post == :storekeeper(@lots[at].field_id))
+    else panic("posts are only swapped")
+  turn = Turn { player: @players[who else keeper], players: @players, today: @today }
+  if not turn.player.has_left { act(edit @lots[at], turn) }
 }
 
 // Makes a call, which has to be accepted if the model allows it, and otherwise refused.
@@ -166,210 +230,146 @@ fn attempt(is_allowed: Bool, call: fn() fails CallError) -> Bool {
   is_allowed
 }
 
-// Someone who has left is signed out, so takes no steps.
-fn World.is_possible(self, step: Step) -> Bool {
-  match step {
-    :list(who, _, _, _, _) | :answer(who, _, _, _, _) | :take_back(who, _) =>
-      not @players[who].has_left
-    :decline(lot, _)
-      | :release(lot, _, _)
-      | :release_to_first(lot)
-      | :describe(lot, _, _)
-      | :withdraw(lot)
-      | :add_photo(lot)
-      | :remove_photo(lot, _) => not @keeper_of(lot % @lots.size).has_left
-    :leave_or_return(who) => who != 0  // The admin can't disable themselves.
-    :swap_posts(_, _) | :next_day | :crash => true
+fn World.list(edit self, who: Pick, field_days: Few, company_days: Few, size: Few, kind: Category) {
+  player = copy @players[who]
+  if player.has_left { return }
+  :storekeeper(field_id) = player.post else {
+    expect list_item(player.client) fails e and e.kind is :forbidden
+    return
+  }
+
+  left = [1, 6, 14][size]
+  item = Item { ..pump("{@lots.size}"), category: kind, quantity: left }
+  id = list_item(player.client, item, days: (field_days, company_days))
+  opens_on: List<Int> = [@today, @today + field_days, @today + field_days + company_days]
+  @lots.push(Lot { id, field_id, kind, opens_on, left })
+}
+
+fn World.swap_posts(edit self, who: Pick, other: Pick) {
+  for (at, post) in [(who, copy @players[other].post), (other, copy @players[who].post)] {
+    give_post(@players[0].client, @players[at].name.lower_ascii(), post)
+    @players[at].post = post
   }
 }
 
-fn World.take_step(edit self, step: Step) {
-  if not @is_possible(step) { return }
-  match step {
-    :list(who, field_days, company_days, size, kind) => {
-      player = copy @players[who]
-      :storekeeper(field_id) = player.post else {
-        expect list_item(player.client) fails e and e.kind is :forbidden
-        return
-      }
+fn World.leave_or_return(edit self, who: Pick) {
+  if who == 0 { return }  // The admin can't disable themselves.
+  admin = copy @players[0].client
+  edit player = @players[who]
+  player.has_left = not player.has_left
+  shut_out(admin, player.name, is_disabled: player.has_left)
+  if not player.has_left { player.client = signed_in(player.name) }
+}
 
-      left = [1, 6, 14][size]
-      item = Item { ..pump("{@lots.size}"), category: kind, quantity: left }
-      id = list_item(player.client, item, days: (field_days, company_days))
-      @lots.push(Lot {
-        id,
-        field_id,
-        kind,
-        opens_on: [@today, @today + field_days, @today + field_days + company_days],
-        left,
-      })
-    }
-    :answer(who, lot, hundreds, pick, takes_fewer) => {
-      (player, amount) = (copy @players[who], Amount.units(10_000 * (hundreds + 1)))
-      edit it = @lots[lot % @lots.size]
-      count = 1 + pick % (it.left + 1)
-      may = it.closed_on is none
-        and count <= it.left
-        and it.is_seen_by(player.post, @today)
-        and player.post is :engineer(_) | :dealer(_)
-      if attempt(
-        may,
-        () => ask(player.client, it.id, Want { quantity: count, takes_fewer }, amount),
-      ) and it.ring_of(player.post) is some(ring) {
-        it.end_waiting(:taken_back, name: player.name)
-        it.answers.push(Answer {
-          name: player.name,
-          ring,
-          count,
-          takes_fewer,
-          amount,
-          photos: it.photos,
-          wording: it.wording,
-        })
-      }
-    }
-    :take_back(who, lot) => {
-      player = copy @players[who]
-      edit it = @lots[lot % @lots.size]
-      may = it.is_seen_by(player.post, @today)
-        and it.answers.any(answer => answer.name == player.name and answer.fate is :waiting)
-      if attempt(may, () => take_back(player.client, it.id)) {
-        it.end_waiting(:taken_back, name: player.name)
-      }
-    }
-    :decline(lot, pick) => {
-      keeper = @keeper_of(lot % @lots.size)
-      edit it = @lots[lot % @lots.size]
-      number = pick % max(1, it.answers.size)
-      may = it.answers.get(number)?.fate == :waiting
-      if attempt(may, () => decline(keeper.client, it.id, number, "No")) {
-        it.answers[number].fate = :declined
-      }
-    }
-    :release(lot, pick, shown) => {
-      at = lot % @lots.size
-      @give(at, pick % max(1, @lots[at].answers.size), shown + 1)
-    }
-    :release_to_first(lot) => {
-      it = copy @lots[lot % @lots.size]
-      for number, answer in it.answers {
-        if it.place(number) == 1 { @give(lot % @lots.size, number, min(answer.count, it.left)) }
-      }
-    }
-    :describe(lot, dots, unit) => {
-      keeper = @keeper_of(lot % @lots.size)
-      edit it = @lots[lot % @lots.size]
-      item = page_of(keeper.client, it.id).item
-      edited = Item { ..item, description: ".".repeat(dots), unit }
-      may = it.closed_on is none
-        and not it.answers.any(answer => answer.fate is :waiting | :accepted)
-      if attempt(may, () => edit_item(keeper.client, it.id, edited)) {
-        it.wording = Wording { dots, unit }
-      }
-    }
-    :withdraw(lot) => {
-      keeper = @keeper_of(lot % @lots.size)
-      edit it = @lots[lot % @lots.size]
-      if attempt(it.closed_on is none, () => withdraw(keeper.client, it.id, "Scrapped")) {
-        it.end_waiting(:withdrawn)
-        it.closed_on = @today
-      }
-    }
-    :add_photo(lot) => {
-      keeper = @keeper_of(lot % @lots.size)
-      edit it = @lots[lot % @lots.size]
-      if it.closed_on is none and it.photos.size < 6 {
-        it.photos.push(new_photo(keeper.client, it.id))
-      } else {
-        expect add_photo(keeper.client, it.id) fails e and e.kind is :invalid
-      }
-    }
-    :remove_photo(lot, pick) => {
-      keeper = @keeper_of(lot % @lots.size)
-      edit it = @lots[lot % @lots.size]
-      if it.photos.is_empty() { return }
-      photo = copy it.photos[pick % it.photos.size]
-      may = it.closed_on is none
-        and not it.answers.any(
-          answer => answer.fate is :waiting | :accepted and answer.photos.has(photo)
-        )
-      if attempt(may, () => remove_photo(keeper.client, it.id, photo)) {
-        it.photos.retain(other => other != photo)
-      }
-    }
-    :swap_posts(who, other) => {
-      for (at, post) in [(who, copy @players[other].post), (other, copy @players[who].post)] {
-        give_post(@players[0].client, @players[at].name.lower_ascii(), post)
-        @players[at].post = post
-      }
-    }
-    :leave_or_return(who) => {
-      admin = copy @players[0].client
-      edit player = @players[who]
-      player.has_left = not player.has_left
-      shut_out(admin, player.name, is_disabled: player.has_left)
-      if not player.has_left { player.client = signed_in(player.name) }
-    }
-    :next_day => {
-      move_clock(24h)
-      @today += 1
-    }
-    :crash => {
-      kill()
-      start([])
-    }
+// ## The steps on one lot
+
+fn Lot.number_for(self, pick: Pick) -> Int { pick % max(1, @answers.size) }
+
+fn Lot.end_waiting(edit self, fate: Fate, name: Str? = none) {
+  for edit answer in @answers {
+    if answer.fate is :waiting and (name is none or name == answer.name) { answer.fate = fate }
   }
 }
 
-fn World.keeper_of(self, lot: Int) -> Player {
-  @players.first_where(it => it.post == :storekeeper(@lots[lot].field_id))
-    else panic("posts are only swapped")
+fn Lot.answer(edit self, turn: Turn, hundreds: Few, pick: Pick, takes_fewer: Bool) {
+  Player { name, post, client, .. } = turn.player
+  (count, amount) = (1 + pick % (@left + 1), Amount.units(10_000 * (hundreds + 1)))
+  may = @closed_on is none
+    and count <= @left
+    and @is_seen_by(post, turn.today)
+    and post is :engineer(_) | :dealer(_)
+  if attempt(may, () => ask(client, @id, Want { quantity: count, takes_fewer }, amount))
+      and @ring_of(post) is some(ring) {
+    @end_waiting(:taken_back, name: name)
+    @answers.push(Answer {
+      name,
+      ring,
+      count,
+      takes_fewer,
+      amount,
+      photos: @photos,
+      wording: @wording,
+    })
+  }
 }
 
-// Why the answer's author can't be given the item, or "" if they can.
-fn World.objection(self, lot: Lot, answer: Answer) -> Text {
-  author = @players.first_where(it => it.name == answer.name) else panic("players only leave")
-  if author.has_left { return "{author.name}'s account is disabled" }
-  if author.post is :unplaced { return "{author.name} has no post" }
-  if author.post is :dealer(_) and answer.ring != 2 { return "{author.name} is now a dealer" }
-  if not lot.is_seen_by(author.post, @today) {
-    return "{author.name} has moved where this listing hasn't reached"
-  }
-
-  if answer.count <= lot.left or answer.takes_fewer { return "" }
-  "{author.name} wants more than is left, and won't take fewer"
+fn Lot.take_back(edit self, turn: Turn) {
+  Player { name, post, client, .. } = turn.player
+  may = @is_seen_by(post, turn.today)
+    and @answers.any(it => it.name == name and it.fate is :waiting)
+  if attempt(may, () => take_back(client, @id)) { @end_waiting(:taken_back, name: name) }
 }
 
-fn World.marks_shown(self, lot: Lot, player: Player) -> List<(Size, Text)> {
-  if not lot.is_overseen_by(player.post) or not lot.is_seen_by(player.post, @today) { return [] }
-  var shown = List<(Size, Text)>()
-  for number, answer in lot.answers {
-    objection = @objection(lot, answer)
-    if answer.fate is :waiting and not objection.is_empty() { shown.push((number, objection)) }
+fn Lot.decline(edit self, turn: Turn, number: Int) {
+  may = @answers.get(number)?.fate == :waiting
+  if attempt(may, () => decline(turn.player.client, @id, number, "No")) {
+    @answers[number].fate = :declined
   }
-
-  shown
 }
 
 // `shown` is the quantity that the storekeeper's screen showed.
-fn World.give(edit self, lot: Int, number: Int, shown: Int) {
-  keeper = @keeper_of(lot)
-  objections = @lots[lot].answers.map(answer => @objection(@lots[lot], answer))
-  edit it = @lots[lot]
-  may = it.answers.get(number) is some(answer)
-    and it.place(number) == 1
-    and answer.name != keeper.name
-    and objections[number].is_empty()
-    and shown == min(answer.count, it.left)
-  if not attempt(may, () => release(keeper.client, it.id, number, quantity: shown)) { return }
+fn Lot.release(edit self, turn: Turn, number: Int, shown: Int) {
+  may = @answers.get(number) is some(answer)
+    and @place(number) == 1
+    and answer.name != turn.player.name
+    and @objection(answer, turn.players, turn.today).is_empty()
+    and shown == min(answer.count, @left)
+  if not attempt(may, () => release(turn.player.client, @id, number, quantity: shown)) { return }
 
-  it.answers[number] = Answer { ..it.answers[number], fate: :accepted, got: shown, got_on: @today }
-  it.left -= shown
-  if it.left == 0 {
-    it.end_waiting(:outranked)
-    it.closed_on = @today
+  @answers[number] = Answer { ..@answers[number], fate: :accepted, got: shown, got_on: turn.today }
+  @left -= shown
+  if @left == 0 {
+    @end_waiting(:outranked)
+    @closed_on = turn.today
   }
 }
+
+fn Lot.release_to_first(edit self, turn: Turn) {
+  for number in 0..@answers.size {
+    if @place(number) == 1 {
+      return @release(turn, number, min(@answers[number].count, @left))
+    }
+  }
+}
+
+fn Lot.describe(edit self, turn: Turn, wording: Wording) {
+  keeper = turn.player.client
+  edited = Item {
+    ..page_of(keeper, @id).item,
+    description: ".".repeat(wording.dots),
+    unit: wording.unit,
+  }
+
+  may = @closed_on is none and not @answers.any(it => it.fate is :waiting | :accepted)
+  if attempt(may, () => edit_item(keeper, @id, edited)) { @wording = wording }
+}
+
+fn Lot.withdraw(edit self, turn: Turn) {
+  if attempt(@closed_on is none, () => withdraw(turn.player.client, @id, "Scrapped")) {
+    @end_waiting(:withdrawn)
+    @closed_on = turn.today
+  }
+}
+
+fn Lot.add_photo(edit self, turn: Turn) {
+  if @closed_on is none and @photos.size < 6 {
+    @photos.push(new_photo(turn.player.client, @id))
+  } else {
+    expect add_photo(turn.player.client, @id) fails e and e.kind is :invalid
+  }
+}
+
+fn Lot.remove_photo(edit self, turn: Turn, pick: Pick) {
+  if @photos.is_empty() { return }
+  photo = copy @photos[pick % @photos.size]
+  may = @closed_on is none
+    and not @answers.any(it => it.fate is :waiting | :accepted and it.photos.has(photo))
+  if attempt(may, () => remove_photo(turn.player.client, @id, photo)) {
+    @photos.retain(other => other != photo)
+  }
+}
+
+// ## Comparing
 
 fn World.compare(self, player: Player) {
   if player.has_left { return }
@@ -416,22 +416,39 @@ fn World.compare(self, player: Player) {
   }
 }
 
+// `count` and `cents` are what they got if they've been accepted, and otherwise what they asked.
+data OwnSight {
+  id: Text,
+  count: Int,
+  unit: Unit,
+  is_old: Bool,
+  cents: Int,
+  fate: Fate,
+  place: Int?,
+}
+
 fn World.compare_own_list(self, player: Player, seen: [Lot]) {
-  var expected = List<(Text, Int, Unit, Bool, Int, Fate, Int?)>()
+  var expected = List<OwnSight>()
   for lot in seen.sorted_by(it => it.id[..]) {
     own = lot.shown_to(player).filter(it => it.name == player.name)
-    for at, it in own {
-      if it.fate is :accepted {
-        expected.push((lot.id, it.got, it.unit, it.is_old, it.cents, it.fate, it.place))
-      } else if at == own.size - 1 {
-        expected.push((lot.id, it.count, it.unit, it.is_old, it.amount.units, it.fate, it.place))
-      }
+    for at, sight in own {
+      Sight { unit, is_old, fate, place, .. } = sight
+      if fate is not :accepted and at < own.size - 1 { continue }
+      count = if fate is :accepted { sight.got } else { sight.count }
+      cents = if fate is :accepted { sight.cents } else { sight.amount.units }
+      expected.push(OwnSight { id: lot.id, count, unit, is_old, cents, fate, place })
     }
   }
 
   rows = player.client.send(Server.sent.list()).sorted_by(it => (it.id[..], it.number))
-  shown = rows.map(it => {
-    (it.id, Int(it.quantity), it.unit, it.is_from_before_edit, it.amount.units, it.fate, it.place)
+  shown = rows.map(it => OwnSight {
+    id: it.id,
+    count: it.quantity,
+    unit: it.unit,
+    is_old: it.is_from_before_edit,
+    cents: it.amount.units,
+    fate: it.fate,
+    place: it.place,
   })
 
   expect shown == expected
@@ -480,25 +497,45 @@ fn World.compare_yard(self, player: Player, is_closed: Bool) {
   expect rows.sorted_by(it => it.id[..]) == expected.sorted_by(it => it.id[..])
 }
 
+// The defaults are for a release whose listing hasn't reached the reader.
+data SavingSight {
+  field: Text,
+  day: Int,
+  ring: Int,
+  cents: Int,
+  taker: Text = "",
+  got: Int = 0,
+  kind: Text = "",
+}
+
+SavingSight is Ordered
+
 fn World.compare_savings(self, player: Player) {
-  var expected = List<(Text, Int, Int, Int, Text, Int, Text)>()
+  var expected = List<SavingSight>()
   for lot in @lots {
     if not lot.is_overseen_by(player.post) { continue }
     for taker in lot.answers {
       if taker.fate is not :accepted { continue }
-      is_seen = lot.is_seen_by(player.post, @today)
-      (name, got) = if is_seen { (copy taker.name, taker.got) } else { (Text(""), 0) }
-      kind: Text = if is_seen { lot.kind.name } else { "" }
-      expected.push((@field_name(lot), taker.got_on, taker.ring, taker.cents(), name, got, kind))
+      money = SavingSight {
+        field: @field_name(lot),
+        day: taker.got_on,
+        ring: taker.ring,
+        cents: taker.cents(),
+      }
+
+      named = SavingSight { ..money, taker: taker.name, got: taker.got, kind: lot.kind.name }
+      expected.push(if lot.is_seen_by(player.post, @today) { named } else { money })
     }
   }
 
-  ledger = player.client.send(Server.savings.ledger()).map(it => {
-    Payoff { at, circle, amount } = it.payoff
-    day = @today - (Clock.now() - at).ms() / 24h.ms()
-    (name, got) = (Text(it.particulars?.taker else ""), Int(it.particulars?.quantity else 0))
-    kind = Text(it.particulars?.category.name else "")
-    (it.field, day, Int(circle), amount.units, name, got, kind)
+  ledger = player.client.send(Server.savings.ledger()).map(it => SavingSight {
+    field: it.field,
+    day: @today - (Clock.now() - it.payoff.at).ms() / 24h.ms(),
+    ring: Int(it.payoff.circle),
+    cents: it.payoff.amount.units,
+    taker: it.particulars?.taker else "",
+    got: it.particulars?.quantity else 0,
+    kind: it.particulars?.category.name else "",
   })
 
   expect ledger.sorted() == expected.sorted()
@@ -507,6 +544,8 @@ fn World.compare_savings(self, player: Player) {
 fn World.field_name(self, lot: Lot) -> Text {
   if lot.field_id == @mesa { "Red Mesa" } else { "Gannet" }
 }
+
+// ## The tests
 
 fn new_world() -> World {
   cast = new_cast()
