@@ -1,6 +1,6 @@
 # Our Own Fields First
 
-An oil company's board for surplus pumps, valves and pipe. A storekeeper lists an item, and it opens to their own field, then to the whole company, and then to outside dealers. Engineers request it and name the purchase that it would avoid, and dealers bid. Each says how many they want, so several can share a lot. The storekeeper releases to the first in line until none is left, and sees the money saved or recovered, by month and by kind. NOTES.md has the rules.
+This is a web app with which an oil company reuses its surplus pumps, valves and pipe before it sells them. A storekeeper lists an item, and it opens to their own field, then to the whole company, and then to outside dealers. Engineers request it and name the purchase that it would avoid, and dealers bid for it. Both are called *responses*, and each says how many it wants, so several people can share a lot. The storekeeper releases the item to the first in line until none is left, and sees the money saved or recovered. NOTES.md has the rules.
 
 It has three limits:
 - **It can't know that two listings are of one item.** So a storekeeper could leave a request waiting on one, list the item again with 0 and 0 days, and sell that to a dealer with no reason given.
@@ -14,75 +14,64 @@ It also has these smaller ones:
 - A delayed mail can arrive after a later one.
 - A year with no releases, typed into the savings' address, leaves the Period menu blank.
 
-## Starting it
+## Trying it
+This example goes from an empty server to money saved. Start the server in this folder:
 
-    ADMIN_EMAIL=you@example.com ADMIN_PASSWORD=choose-a-long-one stet run --watch
+    ADMIN_EMAIL=you@example.com ADMIN_PASSWORD=choose-a-long-one stet run
 
-Open http://127.0.0.1:8081 and sign in with those. Add a field under Fields, and then invite people and give them posts under People. Anyone can also join by themselves, and sees nothing until they have a post. With no mail settings, each mail is printed instead. To try every part alone, change your own post, and list an item with 0 days. The server starts with no settings too, but then has no admin. Admins can demote or disable each other.
+1. Once it prints `ready 8080`, open http://127.0.0.1:8080 and sign in with that address and password. You're an admin, at head office.
+2. Under **Fields**, press **Add a field**. Enter the name "Red Mesa" and the division "Permian", and save it.
+3. Under **People**, press **Set post** in your own row. Choose Storekeeper and Red Mesa, and save that.
+4. Press **Invite someone**, and invite "Eve", at eve@example.com, as an Engineer at Red Mesa. With no mail settings, the server prints her mail, so find the link that has `/reset#` in its output.
+5. Under **Board**, press **List an item**. Call it "Triplex pump", choose Pump and Unused, and press **List it**. Only Red Mesa will see it for the first 14 days.
+6. In a private window, open Eve's link, set a password such as "another-long-one", and sign in as her. Open the pump, enter the purchase "Pump for well 7" and the cost 42000, and press **Send request**.
+7. Back in your own window, Eve is now first in line. Press **Release**, and then **Release item**.
+8. Open **Savings**, which says "Red Mesa has saved or recovered $42,000 so far."
 
-`stet prove` and `stet test --scripts` check it. The tests need Node 22.15 or later, Chromium and Python 3.
+The server saves in data/, so stop it and remove that folder to start again. It also starts with no settings, but then has no admin. Anyone can join by themselves, and sees nothing until an admin gives them a post. Admins can demote or disable each other.
+
+To check the program, run `stet prove` and then `stet test --scripts`. The tests need Node 22.15 or later, Chromium and Python 3.
 
 ## What's proved
+Those who *oversee* a listing are its field's storekeepers and head office.
 
-These are proved of every change that the server can make, and are checked again as each is saved (`State.rules`, and src/rules.stet). No change may skip its proof.
-- Only an admin gives out posts or edits the fields. Someone who joins gets no post.
-- What's been released of a lot never comes to more than was listed, and nobody asks for more than is left.
-- Nobody gets more than they asked for, or fewer unless they agreed to and that's all that's left. The money is that share of their amount, rounded up to the cent.
-- No part of a lot goes to a dealer while a company request is waiting. Nor does any go to a request whose author has since become a dealer.
-- Each release goes to the first in line, and never to the person who releases it. The line goes by the circle that each author was in when they responded, then exact amount per unit, then order of arrival.
-- A release changes no other response, and closes the listing exactly when it takes the last of the lot.
-- An item goes only to someone who has an account that isn't disabled, and a post that the listing has reached, at the moment of the release.
-- People answer only as themselves, and only once the listing has reached their circle. A request's purchase isn't left empty. Nobody gets a second waiting response to a listing.
-- A response is never removed, and its words, amount and number wanted never change. Only its author takes it back, only the field's storekeeper declines it, and a recorded reason or release is never replaced or undone.
-- A response keeps the item as it was described when it was sent, with its unit, however the listing is edited afterward.
-- Declining a response or withdrawing a listing takes a reason that has something to read.
-- Only a field's storekeeper lists, edits, releases or withdraws its items, or changes their photos. An item's description and quantity aren't edited while someone waits for it, or after a release.
-- A response records the photos that its listing has, and none of those is removed or replaced while it waits, or once it's been accepted.
-- A listing's days never change, a closed listing never changes, and none is removed or filed under another field.
+**Every change that the server can make keeps these rules.** No change may skip their proof, and they're checked again as each is saved (`State.rules` and src/rules.stet).
+- Only an admin gives out posts or edits the fields. Only a field's storekeeper lists, edits, declines, releases or withdraws for it, or changes its photos.
+- People answer only as themselves, once the listing has reached their circle, and for no more than is left. Nobody gets a second waiting response to a listing.
+- Each release goes to the first in line, and nothing goes to a dealer while a company request is waiting. The taker isn't the person who releases it, isn't disabled, and has a post that the listing has reached.
+- No more is released than was listed. Nobody gets more than they asked for, or fewer unless they agreed to, and the money is that share of their amount, rounded up to the cent.
+- Declining or withdrawing takes a reason. A response is never removed or reworded, keeps the item that it answered, and ends only once.
+- A listing's days never change, and nor does a closed listing. An item's description and quantity, and the photos that a response recorded, stay while that response waits and after it's accepted.
 
-These are proved of the calls that the page makes, and the functions behind them. Those who *oversee* a listing are its field's storekeepers and head office.
-- **What's accepted.** Listing, responding, taking back, declining, releasing, withdrawing and removing a photo succeed whenever the rules allow, and only then. They save the item, days, quantity, amount and words that the server was sent, and so does an edit that succeeds.
-- **Old screens.** A release is refused if it would give another quantity than the page says it showed. A response or a new listing is refused if its sender's post has changed, and a response if a photo that the page says it showed has gone.
-- **A listing's page** is given out exactly when the listing has reached the viewer's circle. It has the saved item and days, how many are left, and the widest circle that the listing really reached. It has every response for those who oversee the listing, and just their own for anyone else, each with its true quantity, amount, fate and reason, what it got, the unit that it was sent with, and whether the item is now described otherwise. A place in line is one more than the number waiting ahead, and only those who oversee the listing are shown one.
-- **The marks.** A waiting response is marked exactly when its author can't be given the item, or it wants more than is left and won't take fewer. Only those who oversee the listing are shown marks.
-- **Secrets** (src/privacy.stet). Asking for the page of a hidden listing gets the same reply as if there were none. While a listing is open, other people's responses and releases change nothing on its page but how many are left, except for those who oversee it. The hints that are named at the top of this file aren't covered.
-- **The board, the yard and a person's own responses** show only listings that have reached the viewer. Each row of a person's own list has the quantity and money that one of their responses asked or got, its unit, whether the item is now described otherwise, and no place in line unless they oversee the listing. In the yard, an open listing names whoever is first in line. A closed one has the number of releases and their total, and the taker if there was just one. That these lists leave nothing out is only tested.
-- **Mail about a listing** is only begun after a check that its reader's account is neither disabled nor still invited, and that the listing has reached their post. That the check is given the present accounts, listings and time, and that the mail goes to that reader's address, are only tested.
-- **The savings** have each release that the viewer oversees exactly once, whether its listing is open or closed, with its money and time, and its taker's circle. A line names its item, kind, quantity and taker only if the listing has reached the viewer, and they're then those of a release with that money and time. Adding up counts each release once, and just the dealers' as recovered.
-- **The savings by kind** (site/src/kinds.stet). Each release of the period is in just one row: its kind's, or "Not shown" if its line has no kind. No row is empty. The rows add up to the period's releases, money saved and money recovered, to the cent. Each share is the nearest whole percentage, with a half rounded up. The most money comes first, and a tie goes by the board's order. Picking the period's releases and drawing the rows are only tested.
-- **Listings from before lots were shared** keep their responses' order and amounts. Each response is for the whole lot and won't take fewer, and a past release keeps its money and time. That they keep their authors and reasons is only tested.
+**The calls that the page makes give the right answers.**
+- Listing, responding, taking back, declining, releasing, withdrawing and removing a photo succeed just when the rules allow. They save what the server was sent, and so does an edit that succeeds.
+- A call from an old screen is refused if it would release another quantity than the page says it showed. So is a response or a new listing whose sender's post has changed, and a response if a photo that the page says it showed has gone.
+- A listing's page is given out exactly when the listing has reached the viewer, and a hidden one gets the same reply as a missing one. Those who oversee it get every response, with its true figures, fate, place in line and whether it's marked, and anyone else gets only their own. While it's open, other people's responses change nothing on that person's page but how many are left. The hints in the third limit above aren't covered.
+- The board, the yard and a person's own list show only listings that have reached the viewer. The yard names the true first in line, only taker and total, and each row of a person's own list is true of one of their responses.
+- The savings have each release that the viewer oversees exactly once, with its money and time, and name its item and taker only if the listing has reached the viewer. Only dealers' money is added up as recovered. The rows by kind add up to the releases that they're given, to the cent, with the right shares and order.
+- A mail about a listing is only begun after a check that its reader's account is neither disabled nor still invited, and that the listing has reached their post.
 
-The compiler checks that only a few functions in src/access.stet, the rules and the indexes can look inside a saved listing or photo (src/main.stet).
+A listing that was saved before lots were shared is proved to keep its responses' order and amounts, and a past release's money and time. Each such response is for the whole lot, as it was described when sharing began, and won't take fewer. The compiler also checks that only the rules, the indexes and a few functions in src/access.stet can look inside a saved listing or photo.
 
 ### Where the proofs stop
-- They start from what the server is sent. That a form sends what the person left in it is only tested.
-- A response that was saved before its item was recorded goes by the listing as this build found it, so an edit from before then isn't shown.
-- They cover calls that return or are refused, and don't rule out a panic, which saves nothing. They trust the server's clock, Stet's store, and its sign-in to say who is calling, whether they're an admin, and who is disabled.
-- One change is checked each time that it's made, since the prover can't see what the library promises: that the admin who is added from ADMIN_EMAIL is an admin as they get their first post.
-- Each rule is about one listing. Nothing knows whether two listings are of the same item, or whether a stated purchase is real.
-- The rules are about changes. Nothing checks rows that come from a backup or from another build.
-- Anything from a browser is checked against its type on every call. That's what keeps out an amount that's out of range, or text that's too long.
+The proofs start from what the server is sent, which is checked against its type on every call. That check is what keeps out an amount that's out of range, or text that's too long. The proofs cover calls that return or are refused, and don't rule out a panic, which saves nothing. They trust the server's clock, Stet's store, and its sign-in to say who is calling, whether they're an admin, and who is disabled. That the admin from ADMIN_EMAIL is an admin as they get their first post isn't proved, but is checked each time.
+
+Each rule is about a change to one listing. So nothing knows whether two listings are of the same item, or whether a stated purchase is real, and nothing checks rows from a backup or from another build. A response that was saved before its item was recorded goes by the listing as it was when recording began, so an edit from before then isn't shown.
 
 ## What's only tested
-
-- Everything else on the page, including each total, list, filter, bar and value per unit, and the month that a release is put in. The spreadsheet's cells, and mail, including the one for a response that has stopped fitting.
-- That the form for a request or a bid stays as it was left or starts wholly afresh, and is refused once after an edit (src/response_forms.tests). That the savings' top figures are apart, which is measured in Chromium.
-- That a mail's reader is checked again just before the relay has all of it (test/slow_relay.py), and that news of a new response only goes to those who still oversee the listing. A mail that the relay has taken can't be called back.
-- That the board, the yard and a person's own responses are complete, with the right counts, and that a savings line has the right field, and has its item and kind whenever the listing has reached the viewer. src/model.tests compares those with a plain model, as people list, edit, answer, decide, change photos, change posts and leave. Orders, the search, people's names and what the board and the yard say is left have example tests.
-- Which text counts as something to read (src/words.stet), and that names and edited titles have to.
-- Which cause a mark or a refused release names, and that the marks' query passes on the right viewer and accounts. An open screen asks for its marks every 2 seconds, so they can be that far behind.
-- That the page says which photos it has shown, and which quantity a release's dialog showed.
-- That the files of the last build before lots were shared still open (test/old_data.py).
-- Which photos a response holds if it was saved before responses recorded them. That goes by when each was added.
-- That a photo's address passes on the right viewer and time. Given those, it's proved to send one exactly when its listing has reached them.
-- That no other reply gives away a hidden listing or response, by a count, a refusal or a search (src/secrets.tests). How long a reply takes isn't compared.
-- What happens on an old screen, and in races, lost replies and crashes. Accounts are the starter's.
+- **The page is only tested,** apart from how it adds up the savings and splits them by kind. So are its other totals, lists, filters, bars and values per unit, which releases fall in a month or a period, and the spreadsheet's cells. The savings' top figures are measured in Chromium. It's also only tested that a form sends what the person left in it, stays as it was left or starts wholly afresh, and is refused once after an edit, and that the page truly says which photos and which quantity it showed.
+- **That the lists leave nothing out is only tested.** src/model.tests compares the board, the yard, a person's own list and their counts with a plain model, and checks that each release in the savings has the right field, and its item and kind whenever the viewer may see them. Orders, the search, people's names and what the board and the yard say is left have example tests.
+- **The rest of the mail is only tested.** That includes what it says, that it goes to its reader's address, and that news of a response only goes to those who still oversee the listing. It also includes that the check on its reader gets the present accounts, listings and time, and is made again just before the relay has the whole mail. A mail that the relay has taken can't be called back.
+- **Other secrets are only tested.** src/secrets.tests checks that no other reply gives away a hidden listing or response by a count, a refusal or a search, but doesn't compare how long replies take. Who gets a photo or a mark is proved only if its route passes on the right viewer, time and accounts, which is tested.
+- **Some wording is only tested:** which text counts as something to read in a reason or a purchase, that names and edited titles need some, and which cause a mark or a refused release names. An open screen's marks can be 2 seconds behind.
+- **The rest of old data is only tested.** That includes that files from before lots were shared still open, with their authors and reasons, and that a response which recorded no photos holds those that were added before it.
+- **Old screens, races, lost replies and crashes are tested in simulated runs.** Accounts are those of Stet's starter.
 
 ## Finding your way
-
 - share/ has what both sides know: posts, circles, items and money.
-- src/ is the server. Start with records.stet, rules.stet and access.stet. The files in routes.stet export what the page calls. whole_lots.stet reads listings that were saved before lots were shared. src/cast.tests has the people that scenes use.
+- src/ is the server. Start with records.stet for what's saved, rules.stet for how it may change, and access.stet for who may see it. The files that routes.stet names export what the page calls.
 - site/ is the page, which starts in site/src/app.stet.
+- The tests are the .tests files and the scripts in test/. AGENTS.md says where a new one goes.
 
 The page uses Stet's look, data tables, dialogs, menus, tabs, toasts, tooltips, uploads and zoomable. The board is cards and not extra/data_table, since people pick equipment by its picture. A post's field is a plain select and not a combobox, since a company has few enough to scroll through. The charts are drawn by hand, since Stet has no part for them.
 
