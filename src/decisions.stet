@@ -90,6 +90,8 @@ export mutation release(
   listing.end_response(number, :accepted(Release { by: tx.user_id, at: tx.now, note, portion }))
   if quantity == left { listing.stage = :released(tx.now) }
 
+  // These steps never run. They prove the claim for `State.rules` one rule at a time, before the
+  // listing is saved and the mail is queued. The prover gives up if it has to do all that at once.
   prove rules.release_in(was, listing) is some((at, given))
     and at == number
     and given.portion == portion

@@ -107,6 +107,8 @@ export mutation send(
     photo_ids: db.photo_ids(id),
   })
 
+  // These steps never run. They prove the claim for `State.rules` one rule at a time, before the
+  // listing is saved. The prover gives up if it has to do all that at once.
   prove if had_one_each { rules.has_one_waiting_each(listing) }
   prove rules.keeps_responses(as_saved, listing)
   prove rules.keeps_what_was_answered(as_saved, listing)

@@ -79,6 +79,8 @@ fn row_for(db: State, viewer: Viewer, id: Str, stored: Private<Listing>) -> Yard
   first = visible.first_where(it => it.place == 1)
   only_accepted = visible.first_where(it => releases == 1 and it.fate is :accepted)
   total = Money.units(visible.sum(it => it.response.portion()?.amount.units else 0))
+
+  // Without this step, `sums_up` takes the prover's longer search.
   prove if access.may_oversee(saved, viewer.post) { total.units == saved.responses.sum(cents_of) }
   YardRow {
     id,
