@@ -139,7 +139,14 @@ export mutation decline(edit db: State, edit tx: Tx, id: Text, number: Size, rea
   check_waiting(listing.responses, number)
   words.check_given(reason, "Give a reason.", field: "reason")
   listing.end_response(number, :declined(Decision { by: tx.user_id, at: tx.now, reason }))
+
+  // As in `release`, these prove the claim for `State.rules` a part at a time.
   prove rules.release_in(was, listing) is none and listing.unreleased() == was.unreleased()
+  prove rules.keeps_responses(was, listing)
+  prove rules.keeps_what_was_answered(was, listing)
+  prove rules.ends_responses_fairly(was, listing, actor)
+  prove rules.gives_reasons(was, listing)
+  prove rules.has_one_waiting_each(listing) or not rules.has_one_waiting_each(was)
   db.save_listing(id, listing)
   notices.tell_authors(db, edit tx, id, was, listing)
 }
