@@ -1,10 +1,10 @@
-import test_tabs { BrowserTab, css, open_blank_tab }
+import test_tabs { BrowserTab, becomes_true, css, open_blank_tab }
 import server/scenarios { anonymous, move_clock }
 import ../share/money { Amount }
 import ./account { sign_in_by_form, signed_in }
 import ./cast {
-  ask, can_see, casing, decline, exactly, fates_of, hand_over, list_item, new_cast, pump, release,
-  respond, sheet_of, up_to, withdraw,
+  Cast, ask, can_see, casing, decline, exactly, fates_of, hand_over, list_item, new_cast, pump,
+  release, respond, sheet_of, up_to, withdraw,
 }
 import ./main { play }
 import ./people { invited }
@@ -283,5 +283,74 @@ test "figures of any length up to ten billion dollars are apart at any width" wi
     }
 
     expect figures(tab) == ["$9,999,999,999.99", "$9,999,999,999.99", "$19,999,999,999.98"]
+  })
+}
+
+// ## The two lines under "To"
+
+// A cell's words that have a line of smaller type below them.
+const pairs = "td div:has(> small)"
+
+// To the nearest pixel.
+fn heights_of(tab: BrowserTab, selector: Str) -> List<F64> {
+  tab.bounding_boxes(css(selector)).map(it => it.height.round())
+}
+
+fn pump_sold_and_casing_shared() -> Cast {
+  cast = new_cast()
+  casing_id = list_item(cast.sam, casing())
+  hand_over(cast.sam, pump(), cast.dee, 9_000)
+  ask(cast.gus, casing_id, exactly(10), 18_000)
+  release(cast.sam, casing_id, 0, quantity: 10)
+  move_clock(1m)
+  cast
+}
+
+test "a taker's two lines are as close under To as under Went to, at any width" with test_tabs {
+  set_time_limit(5m)
+  play(() => {
+    cast = pump_sold_and_casing_shared()
+    yard = cast.sam.open_tab("/yard?closed=true")
+    savings = [cast.sam.open_tab("/savings"), signed_in("admin").open_tab("/savings")]
+    for width in [1_280, 390, 320] {
+      yard.resize(width, 800)
+      expect yard.texts(css("{pairs}:has(> span)")) == ["dee Dee Salvage"]
+      expect heights_of(yard, "{pairs}:has(> span)") == [35.0]
+      for tab in savings {
+        tab.resize(width, 800)
+        expect tab.texts(css("{releases} {pairs} > span")) == ["Gannet", "Dee Salvage"]
+        expect tab.texts(css("{releases} {pairs} > small")) == ["gus", "dee"]
+        expect heights_of(tab, "{releases} {pairs}") == [35.0, 35.0]
+      }
+    }
+  })
+}
+
+test "a taker who is hidden from head office leaves only the field, on one line" with test_tabs {
+  play(() => {
+    cast = pump_sold_and_casing_shared()
+    id = list_item(cast.sam, days: (14, 14))
+    respond(cast.eve, id, 5_000)
+    release(cast.sam, id, 0)
+    tab = signed_in("admin").open_tab("/savings")
+    tab.resize(390, 800)
+    expect tab.is_visible("The company has saved or recovered $32,000 so far.")
+    expect tab.texts(css("{releases} td:first-child"))
+      == ["An item that stayed in its field", "Casing", "Triplex pump"]
+    expect tab.texts(css("{releases} {pairs}")) == ["Red Mesa", "Gannet gus", "Dee Salvage dee"]
+    expect heights_of(tab, "{releases} {pairs}") == [18.0, 35.0, 35.0]
+  })
+}
+
+test "a search for a dealer's firm finds their release, with the firm over their name"
+    with test_tabs {
+  play(() => {
+    tab = pump_sold_and_casing_shared().sam.open_tab("/savings")
+    tab.type("Search", "Dee Salvage")
+    expect becomes_true(5s, () => tab.texts(css("{releases} td:first-child")) == ["Triplex pump"])
+    firm = tab.bounding_box(css("{releases} {pairs} > span", text: "Dee Salvage"))
+    name = tab.bounding_box(css("{releases} {pairs} > small", text: "dee"))
+    expect firm.y < name.y and not firm.overlaps(name)
+    expect heights_of(tab, "{releases} {pairs}") == [35.0]
   })
 }
