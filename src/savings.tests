@@ -289,10 +289,10 @@ test "figures of any length up to ten billion dollars are apart at any width" wi
 // ## The two lines under "To"
 
 // A cell's words that have a line of smaller type below them.
-const pairs = "td div:has(> small)"
+pub const pairs = "td div:has(> small)"
 
 // To the nearest pixel.
-fn heights_of(tab: BrowserTab, selector: Str) -> List<F64> {
+pub fn heights_of(tab: BrowserTab, selector: Str) -> List<F64> {
   tab.bounding_boxes(css(selector)).map(it => it.height.round())
 }
 
