@@ -73,7 +73,7 @@ pub view LedgerTable(releases: List<LedgerRelease>, has_fields: Bool) {
           "{unit.count(quantity)}"
         }
         "field" => "{row.field}"
-        "workplace" => <div class="two-releases">
+        "workplace" => <div class="two-lines">
           <span>{row.workplace}</span><small>{row.taker}</small>
         </div>
         "at" => "{locale.moment_date(row.at)}"
