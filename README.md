@@ -59,7 +59,7 @@ The proofs start from what the server is sent, which is checked against its type
 Each rule is about a change to one listing. So nothing knows whether two listings are of the same item, or whether a stated purchase is real, and nothing checks rows from a backup or from another build. A response that was saved before its item was recorded goes by the listing as it was when recording began, so an edit from before then isn't shown.
 
 ## What's only tested
-- **The page is only tested,** apart from how it adds up the savings and splits them by kind. So are its other totals, lists, filters, bars and values per unit, which releases fall in a month or a period, and the spreadsheet's cells. The savings' top figures are measured in Chromium. It's also only tested that a form sends what the person left in it, stays as it was left or starts wholly afresh, and is refused once after an edit, and that the page truly says which photos and which quantity it showed.
+- **The page is only tested,** apart from how it adds up the savings and splits them by kind. So are its other totals, lists, filters, bars and values per unit, which releases fall in a month or a period, and the spreadsheet's cells. The savings' top figures, and the spacing of the lists' cells that have two lines, are measured in Chromium. A script checks that each class that a view writes out has a rule in a style sheet. It's also only tested that a form sends what the person left in it, stays as it was left or starts wholly afresh, and is refused once after an edit, and that the page truly says which photos and which quantity it showed.
 - **That the lists leave nothing out is only tested.** src/model.tests compares the board, the yard, a person's own list and their counts with a plain model, and checks that each release in the savings has the right field, and its item and kind whenever the viewer may see them. Orders, the search, people's names and what the board and the yard say is left have example tests.
 - **The rest of the mail is only tested.** That includes what it says, that it goes to its reader's address, and that news of a response only goes to those who still oversee the listing. It also includes that the check on its reader gets the present accounts, listings and time, and is made again just before the relay has the whole mail. A mail that the relay has taken can't be called back.
 - **Other secrets are only tested.** src/secrets.tests checks that no other reply gives away a hidden listing or response by a count, a refusal or a search, but doesn't compare how long replies take. Who gets a photo or a mark is proved only if its route passes on the right viewer, time and accounts, which is tested.
